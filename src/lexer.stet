@@ -1,0 +1,177 @@
+// Finds the tokens of a script that arrives in pieces.
+//
+// The lexer is always in one mode, and a table says what the next two bytes do in each. A string or
+// a group in parentheses is one token, which is reported at its first byte. The rest of it is
+// passed over as it arrives, so no token is ever held in memory.
+import ./flaws { Problem }
+
+// How many bytes have to be in view to tell what token starts at the first of them.
+pub const lookahead = 32
+
+const blanks = ascii_set(" \t\r\n")
+
+// Bytes outside ASCII belong to words too.
+const word_ends = ascii_set_where(c => c is not 'a'..='z' | 'A'..='Z' | '0'..='9' | '_' | '.' | '@')
+
+table Mode      | unclosed: Problem? {
+  code          | none
+  word          | none
+  group         | :unclosed_group
+  single_quoted | :unclosed_quote
+  double_quoted | :unclosed_quote
+  backquoted    | :unclosed_quote
+  line_comment  | none
+  block_comment | :unclosed_comment
+}
+
+type Move =
+  | pass    // over one byte
+  | escape  // over two
+  | enter(Mode)
+  | leave         // after this byte
+  | leave_before  // this byte, which is looked at again
+  | open_group
+  | close_group
+  | open_comment
+  | close_comment
+  | token
+
+// The mode table. `next` is none at the end of the script.
+table move(mode: Mode, byte: u8, next: u8?) -> Move {
+  :code or :group                   | '-'  | some('-')  => :enter(:line_comment)
+  :code or :group or :block_comment | '/'  | some('*')  => :open_comment
+  :code                             | _    | _          => :token
+  :word                             | _    | _          => :leave_before
+  :group                            | '\'' | _          => :enter(:single_quoted)
+  :group                            | '"'  | _          => :enter(:double_quoted)
+  :group                            | '`'  | _          => :enter(:backquoted)
+  :group                            | '('  | _          => :open_group
+  :group                            | ')'  | _          => :close_group
+  :single_quoted or :double_quoted  | '\\' | some(_)    => :escape
+  :single_quoted                    | '\'' | some('\'') => :escape
+  :single_quoted                    | '\'' | _          => :leave
+  :double_quoted                    | '"'  | some('"')  => :escape
+  :double_quoted                    | '"'  | _          => :leave
+  :backquoted                       | '`'  | some('`')  => :escape
+  :backquoted                       | '`'  | _          => :leave
+  :line_comment                     | '\n' | _          => :leave
+  :block_comment                    | '*'  | some('/')  => :close_comment
+  _                                 | _    | _          => :pass
+}
+
+// Returns the position of the next byte that matters in this mode, or the size of the text. Each
+// arm names its own set, since a constant one is searched for with vectors.
+inline fn next_stop(mode: Mode, text: [u8], at: Size) -> Size {
+  require at <= text.size
+
+  rest = text[at..]
+  found = match mode {
+    :code => return text.skip(at, blanks)
+    :word => rest.find_in(word_ends)
+    :group => rest.find_in(ascii_set("'\"`()-/"))
+    :single_quoted => rest.find_in(ascii_set("'\\"))
+    :double_quoted => rest.find_in(ascii_set("\"\\"))
+    :backquoted => rest.find('`')
+    :line_comment => rest.find('\n')
+    :block_comment => rest.find_in(ascii_set("/*"))
+  }
+
+  at + (found else rest.size)
+}
+
+pub type Token =
+  | word        // begins with an ASCII letter or _
+  | bare_value  // a number, or a word that begins with a dot or outside ASCII
+  | quoted
+  | group
+  | stray_close
+  | terminator
+  | other
+
+// Returns the token that starts at `at`, and the position after as much of it as is read at once.
+pub inline fn token_at(text: [u8], at: Size) -> (Token, Size) {
+  require at < text.size
+
+  token: Token = match text[at] {
+    'a'..='z' | 'A'..='Z' | '_' => return (:word, next_stop(:word, text, at))
+    '0'..='9' | '.' | 0x80..=0xff => return (:bare_value, next_stop(:word, text, at))
+    '@' => return (:other, next_stop(:word, text, at))
+    '\'' | '"' | '`' => :quoted
+    '(' => :group
+    ')' => :stray_close
+    ';' => :terminator
+    else => :other
+  }
+
+  (token, at + 1)
+}
+
+pub type Lexer { mode: Mode = :code, group_depth: Size = 0, comment_depth: Size = 0 }
+
+pub fn Lexer.new() -> Lexer { Lexer {} }
+
+// Returns what's wrong if the script ends here.
+pub fn Lexer.unclosed(self) -> Problem? {
+  @mode.unclosed else (if @group_depth > 0 { :unclosed_group } else { none })
+}
+
+// Returns the position of the next token that starts before `end`. If there's none, it returns how
+// far it has read, which is `end` or more.
+pub inline fn Lexer.skip_to_token(edit self, text: [u8], from: Size, end: Size) -> Size {
+  require from <= text.size, end <= text.size
+
+  var at = from
+  loop {
+    at = next_stop(@mode, text, at)
+    if at >= end { return at }
+    next_move = move(@mode, text[at], text.get(at + 1))
+    if next_move is :token { return at }
+    at += @make(next_move)
+  }
+}
+
+// Steps into the token that `token_at` found, of which `text[from..to]` has been read.
+pub inline fn Lexer.enter_token(edit self, token: Token, text: [u8], from: Size, to: Size) {
+  if token is :quoted | :group {
+    _ = @make(move(:group, text[from], none))
+  } else if to == text.size and not word_ends.has(text[from]) {
+    @mode = :word  // It may go on in the next piece.
+  }
+}
+
+// Returns how many bytes the move takes.
+inline fn Lexer.make(edit self, next_move: Move) -> Size {
+  match next_move {
+    :pass | :escape | :token => {}
+    :enter(mode) => @mode = mode
+    :leave | :leave_before => @leave()
+    :open_group => {
+      @group_depth += 1
+      @mode = :group
+    }
+    :close_group => {
+      @group_depth -= 1
+      @leave()
+    }
+    :open_comment => {
+      @comment_depth += 1
+      @mode = :block_comment
+    }
+    :close_comment => {
+      @comment_depth -= 1
+      if @comment_depth == 0 { @leave() }
+    }
+  }
+
+  width(next_move)
+}
+
+table width(next_move: Move) -> Size {
+  :token or :leave_before                    => 0
+  :escape or :open_comment or :close_comment => 2
+  else                                       => 1
+}
+
+fn Lexer.leave(edit self) {
+  @mode = if @group_depth > 0 { :group } else { :code }
+}
