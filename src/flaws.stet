@@ -1,7 +1,21 @@
-// The reasons for refusing a dump.
+// The reasons for refusing a dump, and where they were found.
 
-pub table Problem | message: LogLine {
-  unclosed_quote    | "a quote in this statement is never closed"
-  unclosed_comment  | "a comment from here on is never closed"
-  unclosed_group    | "a parenthesis in this statement is never closed"
+pub table Problem  | message: LogLine {
+  unclosed_quote   | "a quote in this statement is never closed"
+  unclosed_comment | "a comment from here on is never closed"
+  unclosed_group   | "a parenthesis in this statement is never closed"
+  no_terminator    | "the dump ends before this statement's terminator"
+  stray_close      | "this parenthesis closes nothing"
+  no_first_word    | "a statement has to begin with a word"
+}
+
+// `offset` is the number of bytes before it in the dump.
+pub data Position { offset: Size = 0, line: Size = 1 }
+
+pub data Flaw { problem: Problem, position: Position }
+
+pub Flaw is Shown {
+  fn text(self) -> LogLine {
+    "line {@position.line}, byte {@position.offset + 1}: {@problem.message}"
+  }
 }

@@ -1,0 +1,100 @@
+// Follows a dump as it arrives in pieces, and says where each part ends. It keeps none of the data,
+// which its caller copies to the parts.
+import ./flaws { Flaw, Position, Problem }
+import ./grammar { Action, Place }
+import ./lexer { Lexer }
+
+// How many of the dump's bytes a part should hold.
+pub type Target = Size where it >= 1
+
+// A piece has to have this many bytes, unless it's the last.
+pub const min_piece_size = lexer.lookahead + 1
+
+// What to do with the piece that was scanned.
+pub type Progress =
+  | more(Size)  // Copy this many bytes to the part. The rest begin the next piece.
+  | cut(Cut)
+  | finished  // Copy it all. That's the end of the last part.
+
+// The part ends with `piece[..at]`, and the next piece starts there.
+pub data Cut { at: Size }
+
+const byte_order_mark: [u8; 3] = [0xef, 0xbb, 0xbf]
+
+pub type Splitter {
+  target: Target,
+  lexer: Lexer = Lexer.new(),
+  place: Place = :between,
+  piece_start: Size = 0,              // the offset of the piece in the dump
+  part_start: Size = 0,               // the offset at which this part's share of the dump begins
+  counted: Position = Position {},    // how far lines have been counted
+  statement: Position = Position {},  // where the latest statement began
+}
+
+pub fn Splitter.new(target: Target) -> Splitter { Splitter { target } }
+
+// Scans the piece as far as the next cut. `is_last` says that it reaches the end of the dump.
+pub fn Splitter.scan(edit self, piece: [u8], is_last: Bool) -> Progress {
+  require is_last or piece.size >= min_piece_size
+
+  end = if is_last { piece.size } else { piece.size - lexer.lookahead }
+  var at: Size = 0
+  if @piece_start == 0 and piece.starts_with(byte_order_mark) { at = byte_order_mark.size }
+  loop {
+    at = @lexer.skip_to_token(piece, at, end)
+    if at >= end { break }
+    (token, token_end) = lexer.token_at(piece, at)
+    if grammar.is_boundary(@place, token) and at >= @due_at() { return :cut(@cut(piece, at)) }
+
+    if @place is :between { @statement = @locate(piece, at) }
+    (place, action) = grammar.step(@place, token)
+    @place = place
+    @act(action, piece, at)
+    @lexer.enter_token(token, piece, at, token_end)
+    at = token_end
+  }
+
+  if is_last {
+    @check_end()
+    return :finished
+  }
+
+  @move_on(piece, at)
+  :more(at)
+}
+
+// Returns the position in the piece from which the part is large enough. It may be outside it.
+fn Splitter.due_at(self) -> Int { @part_start + @target - @piece_start }
+
+fn Splitter.cut(edit self, piece: [u8], at: Size) -> Cut {
+  @move_on(piece, at)
+  @part_start = @piece_start
+  Cut { at }
+}
+
+inline fn Splitter.act(edit self, action: Action, piece: [u8], at: Size) {
+  match action {
+    :carry_on => {}
+    :refuse(problem) => @refuse(problem, piece, at)
+  }
+}
+
+// A dump that stops in the middle of something has probably been cut short.
+fn Splitter.check_end(self) {
+  if @lexer.unclosed() is some(problem) { fail Flaw { problem, position: @statement } }
+  if @place is not :between { fail Flaw { problem: :no_terminator, position: @statement } }
+}
+
+fn Splitter.refuse(edit self, problem: Problem, piece: [u8], at: Size) -> never {
+  fail Flaw { problem, position: @locate(piece, at) }
+}
+
+// Leaves the piece, whose byte `at` will be the first of the next one.
+fn Splitter.move_on(edit self, piece: [u8], at: Size) { @piece_start = @locate(piece, at).offset }
+
+// Returns the position of `piece[at]`, which can't be before the last one that was asked for.
+fn Splitter.locate(edit self, piece: [u8], at: Size) -> Position {
+  lines = piece[@counted.offset - @piece_start..at].count(byte => byte == '\n')
+  @counted = Position { offset: @piece_start + at, line: @counted.line + lines }
+  @counted
+}

@@ -1,0 +1,70 @@
+// Returns the parts of a dump that arrives in pieces of `piece_size` bytes.
+fn split_bytes(dump: [u8], target: Target, piece_size: Size) -> List<List<u8>> {
+  var splitter = Splitter.new(target), parts = List<List<u8>>(), part = List<u8>(), at: Size = 0
+  loop {
+    piece = dump[at..].first_items(piece_size)
+    match splitter.scan(piece, piece.size < piece_size) {
+      :more(size) => {
+        part.extend(piece[..size])
+        at += size
+      }
+      :cut(cut) => {
+        parts.push(concat([part, piece[..cut.at]]))
+        part.clear()
+        at += cut.at
+      }
+      :finished => return parts + [concat([part, piece])]
+    }
+  }
+}
+
+// With the default target, a part ends wherever it may.
+fn split(dump: Str, target: Target = 1) -> List<Text> {
+  parts = split_bytes(dump, target, min_piece_size)
+  expect parts == split_bytes(dump, target, dump.size + min_piece_size)
+  parts.map(part => part.utf8_lossy())
+}
+
+fn flaw_in(dump: Str) -> Text {
+  _ = split(dump) catch flaw { return "{flaw}" }
+  "none"
+}
+
+fn problem_in(dump: Str) -> Problem? {
+  _ = split(dump) catch flaw { return flaw.problem }
+  none
+}
+
+test "a part ends before a statement's first word" {
+  expect split("a; b;\n;c;") == ["a; ", "b;\n;", "c;"]
+  expect split("a ';' (;) /* ; */ -- ;\n; b;") == ["a ';' (;) /* ; */ -- ;\n; ", "b;"]
+  expect split("a;\n-- the end\n") == ["a;\n-- the end\n"]
+  expect split("") == [""]
+}
+
+test "a part ends as soon as it has reached the target" {
+  expect split("a;b;c;d;e;", 4) == ["a;b;", "c;d;", "e;"]
+  expect split("a;b;c;d;e;", 5) == ["a;b;c;", "d;e;"]
+  expect split("a;b;", Size.largest()) == ["a;b;"]
+}
+
+test "a byte order mark is copied, and isn't part of the first word" {
+  expect split("\u{feff}a;b;", 4) == ["\u{feff}a;", "b;"]
+}
+
+test problem_in {
+  "a; b"         => :no_terminator
+  "a 'b;"        => :unclosed_quote
+  "a (b;"        => :unclosed_group
+  "a; /* b;"     => :unclosed_comment
+  "a b);"        => :stray_close
+  "# it's\na;"   => :no_first_word
+  "a;\u{feff}b;" => :no_first_word
+}
+
+test "a flaw says where it is" {
+  lines = "a 'x\ny';\n".repeat(20)
+  expect flaw_in(lines + "b\n );") == "line 42, byte 184: this parenthesis closes nothing"
+  expect flaw_in(lines + "b '" + "\n".repeat(99))
+    == "line 41, byte 181: a quote in this statement is never closed"
+}
