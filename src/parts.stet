@@ -1,0 +1,87 @@
+// Copies a dump into a new folder of numbered parts.
+import error
+import file_trees
+import io
+import system
+import ./splitter { Splitter, Target }
+
+pub data Summary { count: Size = 0, largest_name: Text = "", largest_size: Size = 0 }
+
+// The folder appears with all of its parts or not at all, so a dump that turns out to be damaged
+// leaves nothing that could be loaded by mistake. An empty folder may be there already.
+pub fn write_all(edit dump: io.Reader, folder: Path, target: Target) -> Summary {
+  options = system.TreeOptions {
+    max_total_bytes: Size.largest(),
+    max_entries: Size.largest(),
+    mode: 0o666,
+    allow_empty_target: true,
+  }
+
+  var scanner = Splitter.new(target), summary = Summary {}
+  file_trees.save_tree_with(folder, options, (edit tree) => {
+    var has_more = true
+    while has_more {
+      name = part_name(summary.count + 1)
+      var size: Size = 0
+      tree.add_file(name, fill: add => {
+        has_more = copy_part(edit dump, edit scanner, bytes => {
+          add(bytes)
+          size += bytes.size
+        })
+      })
+
+      summary.record(name, size)
+    }
+  })
+
+  summary
+}
+
+// Returns whether another part follows this one.
+fn copy_part(
+  edit dump: io.Reader,
+  edit scanner: Splitter,
+  add: fn([u8]) fails error.Error,
+) -> Bool {
+  loop {
+    is_last = dump.fill(splitter.min_piece_size) < splitter.min_piece_size
+    piece = dump.buffered()
+    match scanner.scan(piece, is_last) {
+      :more(size) => {
+        add(piece[..size])
+        dump.skip(size)
+      }
+      :cut(cut) => {
+        add(piece[..cut.at])
+        dump.skip(cut.at)
+        return true
+      }
+      :finished => {
+        add(piece)
+        return false
+      }
+    }
+  }
+}
+
+fn Summary.record(edit self, name: Str, size: Size) {
+  @count += 1
+  if @count == 1 or size > @largest_size { (@largest_name, @largest_size) = (name, size) }
+}
+
+// The names sort in the order of loading. For that, each digit after the sixth brings an x.
+fn part_name(number: Size) -> Text {
+  digits = number.zero_pad(6)
+  "part-{"x".repeat(digits.size - 6)}{digits}.sql"
+}
+
+test part_name {
+  1          => "part-000001.sql"
+  999_999    => "part-999999.sql"
+  1_000_000  => "part-x1000000.sql"
+  10_000_000 => "part-xx10000000.sql"
+}
+
+test "names sort in the order of their numbers" (a: u32, b: u32) {
+  expect (part_name(a) < part_name(b)) == (a < b)
+}
