@@ -4,8 +4,10 @@ pub table Problem  | message: LogLine {
   unclosed_quote   | "a quote in this statement is never closed"
   unclosed_comment | "a comment from here on is never closed"
   unclosed_group   | "a parenthesis in this statement is never closed"
+  unclosed_block   | "a BEGIN or CASE in this statement has no END"
   no_terminator    | "the dump ends before this statement's terminator"
   stray_close      | "this parenthesis closes nothing"
+  stray_end        | "this END has no BEGIN or CASE"
   no_first_word    | "a statement has to begin with a word"
 }
 

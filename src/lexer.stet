@@ -4,6 +4,7 @@
 // a group in parentheses is one token, which is reported at its first byte. The rest of it is
 // passed over as it arrives, so no token is ever held in memory.
 import ./flaws { Problem }
+import ./keywords { Keyword }
 
 // How many bytes have to be in view to tell what token starts at the first of them.
 pub const lookahead = 32
@@ -80,12 +81,13 @@ inline fn next_stop(mode: Mode, text: [u8], at: Size) -> Size {
 }
 
 pub type Token =
-  | word        // begins with an ASCII letter or _
-  | bare_value  // a number, or a word that begins with a dot or outside ASCII
+  | word(Keyword)  // begins with an ASCII letter or _
+  | bare_value     // a number, or a word that begins with a dot or outside ASCII
   | quoted
   | group
   | stray_close
   | terminator
+  | semicolon  // that doesn't end the statement
   | other
 
 // Returns the token that starts at `at`, and the position after as much of it as is read at once.
@@ -93,7 +95,10 @@ pub inline fn token_at(text: [u8], at: Size) -> (Token, Size) {
   require at < text.size
 
   token: Token = match text[at] {
-    'a'..='z' | 'A'..='Z' | '_' => return (:word, next_stop(:word, text, at))
+    'a'..='z' | 'A'..='Z' | '_' => {
+      word_end = next_stop(:word, text, at)
+      return (:word(keywords.of(text[at..word_end])), word_end)
+    }
     '0'..='9' | '.' | 0x80..=0xff => return (:bare_value, next_stop(:word, text, at))
     '@' => return (:other, next_stop(:word, text, at))
     '\'' | '"' | '`' => :quoted

@@ -22,7 +22,7 @@ fn tokens_of(script: Str) -> List<Token> { read_in_pieces(script, 1000).0 }
 fn left_open(script: Str) -> Problem? { read_in_pieces(script, 1000).1 }
 
 test tokens_of {
-  "drop a.b_2;"             => [:word, :word, :terminator]
+  "End a.end_2;"            => [:word(:end), :word(:other), :terminator]
   "1.5 é @a * )"            => [:bare_value, :bare_value, :other, :other, :stray_close]
   "'a;b' \"c;d\" `e;f`"     => [:quoted, :quoted, :quoted]
   `'it''s;' 'it\'s;' '\\';` => [:quoted, :quoted, :quoted, :terminator]

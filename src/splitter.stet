@@ -1,8 +1,8 @@
 // Follows a dump as it arrives in pieces, and says where each part ends. It keeps none of the data,
 // which its caller copies to the parts.
 import ./flaws { Flaw, Position, Problem }
-import ./grammar { Action, Place }
-import ./lexer { Lexer }
+import ./grammar { Place }
+import ./lexer { Lexer, Token }
 
 // How many of the dump's bytes a part should hold.
 pub type Target = Size where it >= 1
@@ -25,6 +25,7 @@ pub type Splitter {
   target: Target,
   lexer: Lexer = Lexer.new(),
   place: Place = :between,
+  open_blocks: Size = 0,
   piece_start: Size = 0,              // the offset of the piece in the dump
   part_start: Size = 0,               // the offset at which this part's share of the dump begins
   counted: Position = Position {},    // how far lines have been counted
@@ -46,10 +47,7 @@ pub fn Splitter.scan(edit self, piece: [u8], is_last: Bool) -> Progress {
     (token, token_end) = lexer.token_at(piece, at)
     if grammar.is_boundary(@place, token) and at >= @due_at() { return :cut(@cut(piece, at)) }
 
-    if @place is :between { @statement = @locate(piece, at) }
-    (place, action) = grammar.step(@place, token)
-    @place = place
-    @act(action, piece, at)
+    @follow(token, piece, at)
     @lexer.enter_token(token, piece, at, token_end)
     at = token_end
   }
@@ -72,9 +70,16 @@ fn Splitter.cut(edit self, piece: [u8], at: Size) -> Cut {
   Cut { at }
 }
 
-inline fn Splitter.act(edit self, action: Action, piece: [u8], at: Size) {
+// Takes the grammar's step for the token at `piece[at]`.
+inline fn Splitter.follow(edit self, token: Token, piece: [u8], at: Size) {
+  if @place is :between { @statement = @locate(piece, at) }
+  @open_blocks += grammar.blocks_opened(@place, token)
+  is_inner = token is :terminator and @open_blocks > 0
+  (place, action) = grammar.step(@place, if is_inner { :semicolon } else { token })
+  @place = place
   match action {
     :carry_on => {}
+    :need_block => if @open_blocks == 0 { @refuse(:stray_end, piece, at) }
     :refuse(problem) => @refuse(problem, piece, at)
   }
 }
@@ -82,6 +87,7 @@ inline fn Splitter.act(edit self, action: Action, piece: [u8], at: Size) {
 // A dump that stops in the middle of something has probably been cut short.
 fn Splitter.check_end(self) {
   if @lexer.unclosed() is some(problem) { fail Flaw { problem, position: @statement } }
+  if @open_blocks > 0 { fail Flaw { problem: :unclosed_block, position: @statement } }
   if @place is not :between { fail Flaw { problem: :no_terminator, position: @statement } }
 }
 

@@ -53,13 +53,16 @@ test "a byte order mark is copied, and isn't part of the first word" {
 }
 
 test problem_in {
-  "a; b"         => :no_terminator
-  "a 'b;"        => :unclosed_quote
-  "a (b;"        => :unclosed_group
-  "a; /* b;"     => :unclosed_comment
-  "a b);"        => :stray_close
-  "# it's\na;"   => :no_first_word
-  "a;\u{feff}b;" => :no_first_word
+  "a; b"                 => :no_terminator
+  "a 'b;"                => :unclosed_quote
+  "a (b;"                => :unclosed_group
+  "a; /* b;"             => :unclosed_comment
+  "a b);"                => :stray_close
+  "begin a; b;"          => :unclosed_block
+  "a; end;"              => :stray_end
+  "if a then b; end if;" => :stray_end
+  "# it's\na;"           => :no_first_word
+  "a;\u{feff}b;"         => :no_first_word
 }
 
 test "a flaw says where it is" {
@@ -67,4 +70,19 @@ test "a flaw says where it is" {
   expect flaw_in(lines + "b\n );") == "line 42, byte 184: this parenthesis closes nothing"
   expect flaw_in(lines + "b '" + "\n".repeat(99))
     == "line 41, byte 181: a quote in this statement is never closed"
+}
+
+test "a block is never broken" {
+  statement = each(
+    "create procedure p() BEGIN a; b; END;",
+    "begin begin a; end; begin end; b; end;",
+    "begin if a then b; end if; l: loop c; end loop l; while d do e; end while; end;",
+    "begin case a when 1 then b; end case; c; end;",
+    "begin select case when a then case b when 1 then 2 end end; c; end;",
+    "begin begin; a; begin transaction; b; end;",
+    "begin a 'end;' /* end; */ (end;) t.end, @end, `end`, end_1; end;",
+    "create table t (begin int, case int);",
+  )
+
+  expect split("{statement}x;") == [statement, "x;"]
 }

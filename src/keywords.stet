@@ -1,0 +1,34 @@
+// The words that mean something to the splitter, in upper or lower case.
+
+pub type Keyword =
+  | begin
+  | case
+  | end
+  | control  // IF, LOOP, WHILE or REPEAT
+  | work     // WORK or TRANSACTION
+  | other
+
+const max_size = "transaction".size
+
+pub fn of(word: [u8]) -> Keyword {
+  if word.size > max_size { return :other }
+  var lower = [u8(0); max_size]
+  for i, byte in word { lower[i] = byte.lower_ascii() }
+  of_lower_case(lower[..word.size])
+}
+
+table of_lower_case(word: [u8]) -> Keyword {
+  "begin"                               => :begin
+  "case"                                => :case
+  "end"                                 => :end
+  "if" or "loop" or "while" or "repeat" => :control
+  "work" or "transaction"               => :work
+  else                                  => :other
+}
+
+test of {
+  "BeGiN"        => :begin
+  "TRANSACTION"  => :work
+  "transactions" => :other
+  "en"           => :other
+}
