@@ -1,14 +1,17 @@
 // The reasons for refusing a dump, and where they were found.
 
-pub table Problem  | message: LogLine {
-  unclosed_quote   | "a quote in this statement is never closed"
-  unclosed_comment | "a comment from here on is never closed"
-  unclosed_group   | "a parenthesis in this statement is never closed"
-  unclosed_block   | "a BEGIN or CASE in this statement has no END"
-  no_terminator    | "the dump ends before this statement's terminator"
-  stray_close      | "this parenthesis closes nothing"
-  stray_end        | "this END has no BEGIN or CASE"
-  no_first_word    | "a statement has to begin with a word"
+pub table Problem      | message: LogLine {
+  unclosed_quote       | "a quote in this statement is never closed"
+  unclosed_comment     | "a comment from here on is never closed"
+  unclosed_group       | "a parenthesis in this statement is never closed"
+  unclosed_block       | "a BEGIN or CASE in this statement has no END"
+  no_terminator        | "the dump ends before this statement's terminator"
+  stray_close          | "this parenthesis closes nothing"
+  stray_end            | "this END has no BEGIN or CASE"
+  no_first_word        | "a statement has to begin with a word"
+  unclosed_transaction | "this transaction has no COMMIT or ROLLBACK"
+  nested_transaction   | "a transaction is already open"
+  no_transaction       | "no transaction is open"
 }
 
 // `offset` is the number of bytes before it in the dump.

@@ -8,36 +8,47 @@ pub type Place =
   | after_begin
   | after_case
   | after_end
+  | after_first_begin  // which may begin a transaction or a block
+  | after_start
+  | after_finish  // COMMIT or ROLLBACK, and perhaps WORK
 
-pub type Action = carry_on | need_block | refuse(Problem)
+pub type Action = carry_on | need_block | begin_transaction | end_transaction | refuse(Problem)
 
 // Returns how many more blocks are open at this token than at the last one. What BEGIN or END does
 // depends on the token after it. IF, LOOP, WHILE and REPEAT aren't counted, and nor are their ENDs,
 // as they only occur inside a BEGIN.
 pub table blocks_opened(place: Place, token: Token) -> Int {
-  :after_begin                | :terminator or :semicolon or :word(:work) => 0
-  :after_begin or :after_case | _                                         => 1
-  :after_end                  | :word(:control)                           => 0
-  :after_end                  | _                                         => -1
-  _                           | _                                         => 0
+  :after_begin or :after_first_begin | :terminator or :semicolon or :word(:work) => 0
+  :after_begin or :after_first_begin or :after_case | _                          => 1
+  :after_end                         | :word(:control)                           => 0
+  :after_end                         | _                                         => -1
+  _                                  | _                                         => 0
 }
 
 // Returns the place after a token, and what the token does. Inside a block, the caller passes a
 // terminator as a mere semicolon.
 pub table step(place: Place, token: Token) -> (Place, Action) {
-  _          | :stray_close  => (place, :refuse(:stray_close))
-  _          | :terminator   => (:between, :carry_on)
+  // Transactions. ROLLBACK TO and COMMIT AND CHAIN are ordinary, so they leave one open.
+  :between                           | :word(:begin)  => (:after_first_begin, :carry_on)
+  :after_first_begin                 | :terminator    => (:between, :begin_transaction)
+  :between                           | :word(:start)  => (:after_start, :carry_on)
+  :after_first_begin or :after_start | :word(:work)   => (:ordinary, :begin_transaction)
+  :between                           | :word(:finish) => (:after_finish, :carry_on)
+  :after_finish                      | :word(:work)   => (:after_finish, :carry_on)
+  :after_finish                      | :terminator    => (:between, :end_transaction)
 
   // Blocks
-  :after_end | :word(:case)  => (:ordinary, :carry_on)
-  _          | :word(:begin) => (:after_begin, :carry_on)
-  _          | :word(:case)  => (:after_case, :carry_on)
-  _          | :word(:end)   => (:after_end, :need_block)
+  :after_end                         | :word(:case)   => (:ordinary, :carry_on)
+  _                                  | :word(:begin)  => (:after_begin, :carry_on)
+  _                                  | :word(:case)   => (:after_case, :carry_on)
+  _                                  | :word(:end)    => (:after_end, :need_block)
 
   // Any other statement
-  :between   | :word(_)      => (:ordinary, :carry_on)
-  :between   | _             => (place, :refuse(:no_first_word))
-  _          | _             => (:ordinary, :carry_on)
+  _                                  | :stray_close   => (place, :refuse(:stray_close))
+  _                                  | :terminator    => (:between, :carry_on)
+  :between                           | :word(_)       => (:ordinary, :carry_on)
+  :between                           | _              => (place, :refuse(:no_first_word))
+  _                                  | _              => (:ordinary, :carry_on)
 }
 
 // Whether a part may end just before this token. Waiting for the next statement's first word means

@@ -6,6 +6,8 @@ pub type Keyword =
   | end
   | control  // IF, LOOP, WHILE or REPEAT
   | work     // WORK or TRANSACTION
+  | start
+  | finish  // COMMIT or ROLLBACK
   | other
 
 const max_size = "transaction".size
@@ -23,6 +25,8 @@ table of_lower_case(word: [u8]) -> Keyword {
   "end"                                 => :end
   "if" or "loop" or "while" or "repeat" => :control
   "work" or "transaction"               => :work
+  "start"                               => :start
+  "commit" or "rollback"                => :finish
   else                                  => :other
 }
 

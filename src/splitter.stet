@@ -30,6 +30,7 @@ pub type Splitter {
   part_start: Size = 0,               // the offset at which this part's share of the dump begins
   counted: Position = Position {},    // how far lines have been counted
   statement: Position = Position {},  // where the latest statement began
+  transaction: Position? = none,      // where the open one began
 }
 
 pub fn Splitter.new(target: Target) -> Splitter { Splitter { target } }
@@ -45,7 +46,7 @@ pub fn Splitter.scan(edit self, piece: [u8], is_last: Bool) -> Progress {
     at = @lexer.skip_to_token(piece, at, end)
     if at >= end { break }
     (token, token_end) = lexer.token_at(piece, at)
-    if grammar.is_boundary(@place, token) and at >= @due_at() { return :cut(@cut(piece, at)) }
+    if at >= @due_at() and @may_cut_before(token) { return :cut(@cut(piece, at)) }
 
     @follow(token, piece, at)
     @lexer.enter_token(token, piece, at, token_end)
@@ -64,6 +65,10 @@ pub fn Splitter.scan(edit self, piece: [u8], is_last: Bool) -> Progress {
 // Returns the position in the piece from which the part is large enough. It may be outside it.
 fn Splitter.due_at(self) -> Int { @part_start + @target - @piece_start }
 
+fn Splitter.may_cut_before(self, token: Token) -> Bool {
+  @transaction is none and grammar.is_boundary(@place, token)
+}
+
 fn Splitter.cut(edit self, piece: [u8], at: Size) -> Cut {
   @move_on(piece, at)
   @part_start = @piece_start
@@ -80,15 +85,26 @@ inline fn Splitter.follow(edit self, token: Token, piece: [u8], at: Size) {
   match action {
     :carry_on => {}
     :need_block => if @open_blocks == 0 { @refuse(:stray_end, piece, at) }
+    :begin_transaction => {
+      if @transaction is not none { @refuse_statement(:nested_transaction) }
+      @transaction = @statement
+    }
+    // A stray COMMIT means that a transaction began in some way that wasn't seen, and may be cut.
+    :end_transaction => if @transaction.take() is none { @refuse_statement(:no_transaction) }
     :refuse(problem) => @refuse(problem, piece, at)
   }
 }
 
 // A dump that stops in the middle of something has probably been cut short.
 fn Splitter.check_end(self) {
-  if @lexer.unclosed() is some(problem) { fail Flaw { problem, position: @statement } }
-  if @open_blocks > 0 { fail Flaw { problem: :unclosed_block, position: @statement } }
-  if @place is not :between { fail Flaw { problem: :no_terminator, position: @statement } }
+  if @lexer.unclosed() is some(problem) { @refuse_statement(problem) }
+  if @open_blocks > 0 { @refuse_statement(:unclosed_block) }
+  if @place is not :between { @refuse_statement(:no_terminator) }
+  if @transaction is some(position) { fail Flaw { problem: :unclosed_transaction, position } }
+}
+
+fn Splitter.refuse_statement(self, problem: Problem) -> never {
+  fail Flaw { problem, position: @statement }
 }
 
 fn Splitter.refuse(edit self, problem: Problem, piece: [u8], at: Size) -> never {

@@ -86,3 +86,20 @@ test "a block is never broken" {
 
   expect split("{statement}x;") == [statement, "x;"]
 }
+
+test "a transaction is never broken" {
+  opener = each("BEGIN;", "begin work;", "begin /**/ transaction;", "start transaction read only;")
+  closer = each("COMMIT;", "commit work;", "rollback;", "rollback transaction;")
+  transaction = "{opener} a; rollback to s; b; commit and chain; begin commit; end; c; {closer}"
+  expect split("x;{transaction}y;") == ["x;", transaction, "y;"]
+}
+
+test "only a statement's first words begin a transaction" {
+  expect split("start a;b begin;c start transaction;begin begin; end;d;").size == 5
+}
+
+test "transactions have to begin and end in turn" {
+  expect problem_in("begin; a; begin; commit; commit;") == :nested_transaction
+  expect problem_in("set autocommit = 0; a; commit;") == :no_transaction
+  expect flaw_in("a;\nbegin;\nb;\n") == "line 2, byte 4: this transaction has no COMMIT or ROLLBACK"
+}
