@@ -12,6 +12,9 @@ pub table Problem      | message: LogLine {
   unclosed_transaction | "this transaction has no COMMIT or ROLLBACK"
   nested_transaction   | "a transaction is already open"
   no_transaction       | "no transaction is open"
+  bad_set              | "expected SET name = value, where the value is one word, number or string"
+  bad_use              | "expected USE and one name"
+  settings_too_large   | "the settings in force would take more than 1 MiB"
 }
 
 // `offset` is the number of bytes before it in the dump.

@@ -2,24 +2,42 @@
 import ./flaws { Problem }
 import ./lexer { Token }
 
-pub type Place =
-  | between   // statements
-  | ordinary  // in a statement that's only copied
-  | after_begin
-  | after_case
-  | after_end
-  | after_first_begin  // which may begin a transaction or a block
-  | after_start
-  | after_finish  // COMMIT or ROLLBACK, and perhaps WORK
+// `is_held` says that the statement so far may have to be repeated in a later part.
+pub table Place  | is_held: Bool = false {
+  between   // statements
+  ordinary  // in a statement that's only copied
+  after_begin
+  after_case
+  after_end
+  after_first_begin  // which may begin a transaction or a block
+  after_start
+  after_finish  // COMMIT or ROLLBACK, and perhaps WORK
+  after_set      | true
+  after_name     | true
+  after_equals   | true
+  after_sign     | true
+  after_value    | true
+  after_use      | true
+  after_database | true
+}
 
-pub type Action = carry_on | need_block | begin_transaction | end_transaction | refuse(Problem)
+pub type Action =
+  | carry_on
+  | need_block
+  | begin_transaction
+  | end_transaction
+  | mark_name
+  | keep_setting
+  | keep_database
+  | refuse(Problem)
 
 // Returns how many more blocks are open at this token than at the last one. What BEGIN or END does
 // depends on the token after it. IF, LOOP, WHILE and REPEAT aren't counted, and nor are their ENDs,
 // as they only occur inside a BEGIN.
 pub table blocks_opened(place: Place, token: Token) -> Int {
   :after_begin or :after_first_begin | :terminator or :semicolon or :word(:work) => 0
-  :after_begin or :after_first_begin or :after_case | _                          => 1
+  :after_begin or :after_first_begin | _                                         => 1
+  :after_case                        | _                                         => 1
   :after_end                         | :word(:control)                           => 0
   :after_end                         | _                                         => -1
   _                                  | _                                         => 0
@@ -29,26 +47,46 @@ pub table blocks_opened(place: Place, token: Token) -> Int {
 // terminator as a mere semicolon.
 pub table step(place: Place, token: Token) -> (Place, Action) {
   // Transactions. ROLLBACK TO and COMMIT AND CHAIN are ordinary, so they leave one open.
-  :between                           | :word(:begin)  => (:after_first_begin, :carry_on)
-  :after_first_begin                 | :terminator    => (:between, :begin_transaction)
-  :between                           | :word(:start)  => (:after_start, :carry_on)
-  :after_first_begin or :after_start | :word(:work)   => (:ordinary, :begin_transaction)
-  :between                           | :word(:finish) => (:after_finish, :carry_on)
-  :after_finish                      | :word(:work)   => (:after_finish, :carry_on)
-  :after_finish                      | :terminator    => (:between, :end_transaction)
+  :between           | :word(:begin)                      => (:after_first_begin, :carry_on)
+  :after_first_begin | :terminator                        => (:between, :begin_transaction)
+  :between           | :word(:start)                      => (:after_start, :carry_on)
+  :after_first_begin | :word(:work)                       => (:ordinary, :begin_transaction)
+  :after_start       | :word(:work)                       => (:ordinary, :begin_transaction)
+  :between           | :word(:finish)                     => (:after_finish, :carry_on)
+  :after_finish      | :word(:work)                       => (:after_finish, :carry_on)
+  :after_finish      | :terminator                        => (:between, :end_transaction)
+
+  // Settings. A value that depended on another setting could differ when it's repeated.
+  :between           | :word(:set)                        => (:after_set, :carry_on)
+  :after_set         | :word(_)                           => (:after_name, :mark_name)
+  :after_set         | _                                  => (place, :refuse(:bad_set))
+  :after_name        | :equals                            => (:after_equals, :carry_on)
+  :after_name        | _                                  => (place, :refuse(:bad_set))
+  :after_equals      | :word(_) or :bare_value or :quoted => (:after_value, :carry_on)
+  :after_equals      | :sign                              => (:after_sign, :carry_on)
+  :after_equals      | _                                  => (place, :refuse(:bad_set))
+  :after_sign        | :bare_value                        => (:after_value, :carry_on)
+  :after_sign        | _                                  => (place, :refuse(:bad_set))
+  :after_value       | :terminator                        => (:between, :keep_setting)
+  :after_value       | _                                  => (place, :refuse(:bad_set))
+  :between           | :word(:use)                        => (:after_use, :carry_on)
+  :after_use         | :word(_) or :bare_value or :quoted => (:after_database, :carry_on)
+  :after_use         | _                                  => (place, :refuse(:bad_use))
+  :after_database    | :terminator                        => (:between, :keep_database)
+  :after_database    | _                                  => (place, :refuse(:bad_use))
 
   // Blocks
-  :after_end                         | :word(:case)   => (:ordinary, :carry_on)
-  _                                  | :word(:begin)  => (:after_begin, :carry_on)
-  _                                  | :word(:case)   => (:after_case, :carry_on)
-  _                                  | :word(:end)    => (:after_end, :need_block)
+  :after_end         | :word(:case)                       => (:ordinary, :carry_on)
+  _                  | :word(:begin)                      => (:after_begin, :carry_on)
+  _                  | :word(:case)                       => (:after_case, :carry_on)
+  _                  | :word(:end)                        => (:after_end, :need_block)
 
   // Any other statement
-  _                                  | :stray_close   => (place, :refuse(:stray_close))
-  _                                  | :terminator    => (:between, :carry_on)
-  :between                           | :word(_)       => (:ordinary, :carry_on)
-  :between                           | _              => (place, :refuse(:no_first_word))
-  _                                  | _              => (:ordinary, :carry_on)
+  _                  | :stray_close                       => (place, :refuse(:stray_close))
+  _                  | :terminator                        => (:between, :carry_on)
+  :between           | :word(_)                           => (:ordinary, :carry_on)
+  :between           | _                                  => (place, :refuse(:no_first_word))
+  _                  | _                                  => (:ordinary, :carry_on)
 }
 
 // Whether a part may end just before this token. Waiting for the next statement's first word means

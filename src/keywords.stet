@@ -8,6 +8,8 @@ pub type Keyword =
   | work     // WORK or TRANSACTION
   | start
   | finish  // COMMIT or ROLLBACK
+  | set
+  | use
   | other
 
 const max_size = "transaction".size
@@ -27,6 +29,8 @@ table of_lower_case(word: [u8]) -> Keyword {
   "work" or "transaction"               => :work
   "start"                               => :start
   "commit" or "rollback"                => :finish
+  "set"                                 => :set
+  "use"                                 => :use
   else                                  => :other
 }
 

@@ -88,6 +88,8 @@ pub type Token =
   | stray_close
   | terminator
   | semicolon  // that doesn't end the statement
+  | equals
+  | sign
   | other
 
 // Returns the token that starts at `at`, and the position after as much of it as is read at once.
@@ -105,10 +107,18 @@ pub inline fn token_at(text: [u8], at: Size) -> (Token, Size) {
     '(' => :group
     ')' => :stray_close
     ';' => :terminator
+    '=' => :equals
+    '+' | '-' => :sign
     else => :other
   }
 
   (token, at + 1)
+}
+
+pub fn word_at(text: [u8], at: Size) -> [u8] {
+  require at <= text.size
+
+  text[at..next_stop(:word, text, at)]
 }
 
 pub type Lexer { mode: Mode = :code, group_depth: Size = 0, comment_depth: Size = 0 }

@@ -19,12 +19,12 @@ pub fn write_all(edit dump: io.Reader, folder: Path, target: Target) -> Summary 
 
   var scanner = Splitter.new(target), summary = Summary {}
   file_trees.save_tree_with(folder, options, (edit tree) => {
-    var has_more = true
-    while has_more {
+    var next_opening: List<u8>? = []
+    while next_opening.take() is some(opening) {
       name = part_name(summary.count + 1)
       var size: Size = 0
       tree.add_file(name, fill: add => {
-        has_more = copy_part(edit dump, edit scanner, bytes => {
+        next_opening = copy_part(opening, edit dump, edit scanner, bytes => {
           add(bytes)
           size += bytes.size
         })
@@ -37,12 +37,14 @@ pub fn write_all(edit dump: io.Reader, folder: Path, target: Target) -> Summary 
   summary
 }
 
-// Returns whether another part follows this one.
+// Returns the opening of the next part, or none if this one is the last.
 fn copy_part(
+  opening: [u8],
   edit dump: io.Reader,
   edit scanner: Splitter,
   add: fn([u8]) fails error.Error,
-) -> Bool {
+) -> List<u8>? {
+  add(opening)
   loop {
     is_last = dump.fill(splitter.min_piece_size) < splitter.min_piece_size
     piece = dump.buffered()
@@ -54,11 +56,11 @@ fn copy_part(
       :cut(cut) => {
         add(piece[..cut.at])
         dump.skip(cut.at)
-        return true
+        return cut.opening
       }
       :finished => {
         add(piece)
-        return false
+        return none
       }
     }
   }

@@ -3,6 +3,7 @@
 import ./flaws { Flaw, Position, Problem }
 import ./grammar { Place }
 import ./lexer { Lexer, Token }
+import ./session { Session, Setting }
 
 // How many of the dump's bytes a part should hold.
 pub type Target = Size where it >= 1
@@ -10,14 +11,18 @@ pub type Target = Size where it >= 1
 // A piece has to have this many bytes, unless it's the last.
 pub const min_piece_size = lexer.lookahead + 1
 
+// The most bytes of one statement that are kept in memory.
+const max_held_size = 1 << 20
+
 // What to do with the piece that was scanned.
 pub type Progress =
   | more(Size)  // Copy this many bytes to the part. The rest begin the next piece.
   | cut(Cut)
   | finished  // Copy it all. That's the end of the last part.
 
-// The part ends with `piece[..at]`, and the next piece starts there.
-pub data Cut { at: Size }
+// The part ends with `piece[..at]`, and the next piece starts there. The next part begins with
+// `opening`.
+pub data Cut { at: Size, opening: List<u8> }
 
 const byte_order_mark: [u8; 3] = [0xef, 0xbb, 0xbf]
 
@@ -31,6 +36,9 @@ pub type Splitter {
   counted: Position = Position {},    // how far lines have been counted
   statement: Position = Position {},  // where the latest statement began
   transaction: Position? = none,      // where the open one began
+  session: Session = Session.new(),
+  held: List<u8> = [],  // the first bytes of the latest statement
+  name_at: Size = 0,    // where the setting's name is, in a SET statement
 }
 
 pub fn Splitter.new(target: Target) -> Splitter { Splitter { target } }
@@ -72,12 +80,16 @@ fn Splitter.may_cut_before(self, token: Token) -> Bool {
 fn Splitter.cut(edit self, piece: [u8], at: Size) -> Cut {
   @move_on(piece, at)
   @part_start = @piece_start
-  Cut { at }
+  Cut { at, opening: @session.restore_script() }
 }
 
 // Takes the grammar's step for the token at `piece[at]`.
 inline fn Splitter.follow(edit self, token: Token, piece: [u8], at: Size) {
-  if @place is :between { @statement = @locate(piece, at) }
+  if @place is :between {
+    @statement = @locate(piece, at)
+    @held.clear()
+  }
+
   @open_blocks += grammar.blocks_opened(@place, token)
   is_inner = token is :terminator and @open_blocks > 0
   (place, action) = grammar.step(@place, if is_inner { :semicolon } else { token })
@@ -91,8 +103,25 @@ inline fn Splitter.follow(edit self, token: Token, piece: [u8], at: Size) {
     }
     // A stray COMMIT means that a transaction began in some way that wasn't seen, and may be cut.
     :end_transaction => if @transaction.take() is none { @refuse_statement(:no_transaction) }
+    :mark_name => @name_at = @piece_start + at - @statement.offset
+    :keep_setting | :keep_database => @keep_setting(piece, at, action is :keep_setting)
     :refuse(problem) => @refuse(problem, piece, at)
   }
+}
+
+// Records the SET or USE statement that ends at `piece[at]`. The database has the empty name.
+fn Splitter.keep_setting(edit self, piece: [u8], at: Size, is_named: Bool) {
+  if not @hold(piece, at) { @refuse_statement(:settings_too_large) }
+  name: List<u8> = if is_named { lexer.word_at(@held, @name_at).lower_ascii() } else { [] }
+  setting = Setting { statement: @held, offset: @statement.offset }
+  if not @session.set(name, setting) { @refuse_statement(:settings_too_large) }
+}
+
+// Makes `held` the whole statement as far as `piece[..to]`, or returns false if that's too long.
+fn Splitter.hold(edit self, piece: [u8], to: Size) -> Bool {
+  if @piece_start + to - @statement.offset > max_held_size { return false }
+  @held.extend(piece[@statement.offset + @held.size - @piece_start..to])
+  true
 }
 
 // A dump that stops in the middle of something has probably been cut short.
@@ -112,7 +141,11 @@ fn Splitter.refuse(edit self, problem: Problem, piece: [u8], at: Size) -> never 
 }
 
 // Leaves the piece, whose byte `at` will be the first of the next one.
-fn Splitter.move_on(edit self, piece: [u8], at: Size) { @piece_start = @locate(piece, at).offset }
+fn Splitter.move_on(edit self, piece: [u8], at: Size) {
+  // A statement that's too long is only refused if it turns out to be needed.
+  if @place.is_held { _ = @hold(piece, at) }
+  @piece_start = @locate(piece, at).offset
+}
 
 // Returns the position of `piece[at]`, which can't be before the last one that was asked for.
 fn Splitter.locate(edit self, piece: [u8], at: Size) -> Position {

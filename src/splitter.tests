@@ -10,7 +10,7 @@ fn split_bytes(dump: [u8], target: Target, piece_size: Size) -> List<List<u8>> {
       }
       :cut(cut) => {
         parts.push(concat([part, piece[..cut.at]]))
-        part.clear()
+        part = cut.opening
         at += cut.at
       }
       :finished => return parts + [concat([part, piece])]
@@ -102,4 +102,47 @@ test "transactions have to begin and end in turn" {
   expect problem_in("begin; a; begin; commit; commit;") == :nested_transaction
   expect problem_in("set autocommit = 0; a; commit;") == :no_transaction
   expect flaw_in("a;\nbegin;\nb;\n") == "line 2, byte 4: this transaction has no COMMIT or ROLLBACK"
+}
+
+fn last_part(dump: Str) -> Text { split(dump).last() else panic("there's always a part") }
+
+test "a part begins with the settings in force, and no later ones" {
+  expect split("set a = 1;x;set a = 2;y;")
+    == ["set a = 1;", "set a = 1;\nx;", "set a = 1;\nset a = 2;", "set a = 2;\ny;"]
+}
+
+test last_part {
+  "SET a=1;SET b=-2.5;set A='x;';z;"           => "SET b=-2.5;\nset A='x;';\nz;"
+  "use a;set use = end;USE `b`;z;"             => "set use = end;\nUSE `b`;\nz;"
+  "set /**/ a.b = on -- c\n;z;"                => "set /**/ a.b = on -- c\n;\nz;"
+  "begin;set a = 1;rollback;z;"                => "set a = 1;\nz;"
+  "update t set a = 1;begin set b = 2; end;z;" => "z;"
+}
+
+test "a setting is kept whole, however many pieces it spans" {
+  name = "n".repeat(100)
+  kept = "set {name} = '{"v".repeat(100)}';"
+  expect last_part("set {name} = 1;set {name}2 = 2;{kept}z;") == "set {name}2 = 2;\n{kept}\nz;"
+}
+
+test "a setting that can't be repeated safely is refused" {
+  rest = each("a", "a =", "a 1", "a = 1, b = 2", "a = a + 1", "a = @b", "a = (b)", "a = -b", "= 1")
+  expect problem_in("set {rest};") == :bad_set
+  expect problem_in("use;") == :bad_use and problem_in("use a b;") == :bad_use
+}
+
+// Returns a SET statement that has `size` bytes before its terminator.
+fn setting_of_size(name: Str, size: Size) -> Text { "set {name}='{"x".repeat(size - 8)}';" }
+
+fn problem_in_large(dump: Str) -> Problem? {
+  _ = split_bytes(dump, Size.largest(), 1 << 16) catch flaw { return flaw.problem }
+  none
+}
+
+test "the settings in force may take 1 MiB" {
+  half = setting_of_size("a", 1 << 19)
+  expect problem_in_large(setting_of_size("a", 1 << 20)) is none
+  expect problem_in_large(setting_of_size("a", (1 << 20) + 1)) == :settings_too_large
+  expect problem_in_large(half + half + half + setting_of_size("b", 1 << 19)) is none
+  expect problem_in_large(half + setting_of_size("b", (1 << 19) + 1)) == :settings_too_large
 }

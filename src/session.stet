@@ -1,0 +1,34 @@
+// The settings in force, which a part has to repeat because it's loaded in a new session.
+
+// The most bytes that the statements of the settings in force may add up to.
+pub const max_settings_size = 1 << 20
+
+// `statement` has no terminator, and `offset` is where it began in the dump.
+pub data Setting { statement: List<u8>, offset: Size }
+
+// A setting's value is a constant, so the latest statement for each name is all that matters.
+pub type Session { settings: Map<List<u8>, Setting> = Map(), size: Size = 0 }
+
+pub fn Session.new() -> Session { Session {} }
+
+// Returns false, and changes nothing, if the settings would be too large.
+pub fn Session.set(edit self, name: [u8], take setting: Setting) -> Bool {
+  replaced_size = @settings.get(name)?.statement.size else 0
+  size = @size - replaced_size + setting.statement.size
+  if size > max_settings_size { return false }
+  @settings.put(copy name, setting)
+  @size = size
+  true
+}
+
+// Returns the statements that bring a new session to this state, in the dump's order.
+pub fn Session.restore_script(self) -> List<u8> {
+  var settings = @settings.values(), script = List<u8>()
+  settings.sort_by(setting => setting.offset)
+  for setting in settings {
+    script.extend(setting.statement)
+    script.extend(";\n")
+  }
+
+  script
+}
