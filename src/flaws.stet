@@ -14,6 +14,7 @@ pub table Problem      | message: LogLine {
   no_transaction       | "no transaction is open"
   bad_set              | "expected SET name = value, where the value is one word, number or string"
   bad_use              | "expected USE and one name"
+  bad_terminator       | "a terminator is 1 to 16 of ;$/|!#%&^~? and then a space or a new line"
   settings_too_large   | "the settings in force would take more than 1 MiB"
 }
 

@@ -19,6 +19,7 @@ pub table Place  | is_held: Bool = false {
   after_value    | true
   after_use      | true
   after_database | true
+  after_delimiter
 }
 
 pub type Action =
@@ -29,6 +30,7 @@ pub type Action =
   | mark_name
   | keep_setting
   | keep_database
+  | change_terminator
   | refuse(Problem)
 
 // Returns how many more blocks are open at this token than at the last one. What BEGIN or END does
@@ -74,6 +76,9 @@ pub table step(place: Place, token: Token) -> (Place, Action) {
   :after_use         | _                                  => (place, :refuse(:bad_use))
   :after_database    | :terminator                        => (:between, :keep_database)
   :after_database    | _                                  => (place, :refuse(:bad_use))
+  :between           | :word(:delimiter)                  => (:after_delimiter, :carry_on)
+  :after_delimiter   | :terminator                        => (:between, :change_terminator)
+  :after_delimiter   | _                                  => (place, :refuse(:bad_terminator))
 
   // Blocks
   :after_end         | :word(:case)                       => (:ordinary, :carry_on)

@@ -10,6 +10,7 @@ pub type Keyword =
   | finish  // COMMIT or ROLLBACK
   | set
   | use
+  | delimiter
   | other
 
 const max_size = "transaction".size
@@ -31,6 +32,7 @@ table of_lower_case(word: [u8]) -> Keyword {
   "commit" or "rollback"                => :finish
   "set"                                 => :set
   "use"                                 => :use
+  "delimiter"                           => :delimiter
   else                                  => :other
 }
 

@@ -11,6 +11,10 @@ pub const lookahead = 32
 
 const blanks = ascii_set(" \t\r\n")
 
+// None of these can be part of a word, or begin a string or a group.
+const terminator_bytes = ascii_set(";$/|!#%&^~?")
+const max_terminator_size = 16
+
 // Bytes outside ASCII belong to words too.
 const word_ends = ascii_set_where(c => c is not 'a'..='z' | 'A'..='Z' | '0'..='9' | '_' | '.' | '@')
 
@@ -93,7 +97,7 @@ pub type Token =
   | other
 
 // Returns the token that starts at `at`, and the position after as much of it as is read at once.
-pub inline fn token_at(text: [u8], at: Size) -> (Token, Size) {
+pub inline fn token_at(text: [u8], at: Size, terminator: [u8]) -> (Token, Size) {
   require at < text.size
 
   token: Token = match text[at] {
@@ -106,13 +110,24 @@ pub inline fn token_at(text: [u8], at: Size) -> (Token, Size) {
     '\'' | '"' | '`' => :quoted
     '(' => :group
     ')' => :stray_close
-    ';' => :terminator
     '=' => :equals
     '+' | '-' => :sign
+    _ if text[at..].starts_with(terminator) => return (:terminator, at + terminator.size)
+    ';' => :semicolon
     else => :other
   }
 
   (token, at + 1)
+}
+
+// Like `token_at`, for the token after DELIMITER. It's a terminator if it may be the new one.
+pub fn new_terminator_at(text: [u8], at: Size) -> (Token, Size) {
+  require at < text.size
+
+  end = text.skip(at, terminator_bytes)
+  stands_alone = end == text.size or blanks.has(text[end])
+  if 1 <= end - at <= max_terminator_size and stands_alone { return (:terminator, end) }
+  (:other, at + 1)
 }
 
 pub fn word_at(text: [u8], at: Size) -> [u8] {

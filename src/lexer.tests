@@ -8,7 +8,7 @@ fn read_in_pieces(script: [u8], piece_size: Size) -> (List<Token>, Problem?) {
     loop {
       at = lexer.skip_to_token(text, at, end)
       if at >= end { break }
-      (token, to) = token_at(text, at)
+      (token, to) = token_at(text, at, ";")
       lexer.enter_token(token, text, at, to)
       tokens.push(token)
       at = to

@@ -55,6 +55,7 @@ fn copy_part(
       }
       :cut(cut) => {
         add(piece[..cut.at])
+        add(cut.ending)
         dump.skip(cut.at)
         return cut.opening
       }

@@ -7,7 +7,11 @@ pub const max_settings_size = 1 << 20
 pub data Setting { statement: List<u8>, offset: Size }
 
 // A setting's value is a constant, so the latest statement for each name is all that matters.
-pub type Session { settings: Map<List<u8>, Setting> = Map(), size: Size = 0 }
+pub type Session {
+  settings: Map<List<u8>, Setting> = Map(),
+  size: Size = 0,
+  pub terminator: List<u8> = [';'],
+}
 
 pub fn Session.new() -> Session { Session {} }
 
@@ -30,5 +34,11 @@ pub fn Session.restore_script(self) -> List<u8> {
     script.extend(";\n")
   }
 
+  if @terminator != ";" { script.extend(concat(["DELIMITER ", @terminator, "\n"])) }
   script
+}
+
+// Returns what puts the terminator back, so that the parts can also be loaded in one session.
+pub fn Session.closing_script(self) -> [u8] {
+  if @terminator == ";" { "" } else { "\nDELIMITER ;\n" }
 }

@@ -20,9 +20,9 @@ pub type Progress =
   | cut(Cut)
   | finished  // Copy it all. That's the end of the last part.
 
-// The part ends with `piece[..at]`, and the next piece starts there. The next part begins with
-// `opening`.
-pub data Cut { at: Size, opening: List<u8> }
+// The part ends with `piece[..at]` and then `ending`, and the next piece starts at `at`. The next
+// part begins with `opening`.
+pub data Cut { at: Size, ending: List<u8>, opening: List<u8> }
 
 const byte_order_mark: [u8; 3] = [0xef, 0xbb, 0xbf]
 
@@ -53,10 +53,15 @@ pub fn Splitter.scan(edit self, piece: [u8], is_last: Bool) -> Progress {
   loop {
     at = @lexer.skip_to_token(piece, at, end)
     if at >= end { break }
-    (token, token_end) = lexer.token_at(piece, at)
+    (token, token_end) = if @place is :after_delimiter {
+      lexer.new_terminator_at(piece, at)
+    } else {
+      lexer.token_at(piece, at, @session.terminator)
+    }
+
     if at >= @due_at() and @may_cut_before(token) { return :cut(@cut(piece, at)) }
 
-    @follow(token, piece, at)
+    @follow(token, piece, at, token_end)
     @lexer.enter_token(token, piece, at, token_end)
     at = token_end
   }
@@ -80,11 +85,11 @@ fn Splitter.may_cut_before(self, token: Token) -> Bool {
 fn Splitter.cut(edit self, piece: [u8], at: Size) -> Cut {
   @move_on(piece, at)
   @part_start = @piece_start
-  Cut { at, opening: @session.restore_script() }
+  Cut { at, ending: @session.closing_script(), opening: @session.restore_script() }
 }
 
-// Takes the grammar's step for the token at `piece[at]`.
-inline fn Splitter.follow(edit self, token: Token, piece: [u8], at: Size) {
+// Takes the grammar's step for the token `piece[at..token_end]`.
+inline fn Splitter.follow(edit self, token: Token, piece: [u8], at: Size, token_end: Size) {
   if @place is :between {
     @statement = @locate(piece, at)
     @held.clear()
@@ -105,6 +110,7 @@ inline fn Splitter.follow(edit self, token: Token, piece: [u8], at: Size) {
     :end_transaction => if @transaction.take() is none { @refuse_statement(:no_transaction) }
     :mark_name => @name_at = @piece_start + at - @statement.offset
     :keep_setting | :keep_database => @keep_setting(piece, at, action is :keep_setting)
+    :change_terminator => @session.terminator = copy piece[at..token_end]
     :refuse(problem) => @refuse(problem, piece, at)
   }
 }

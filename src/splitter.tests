@@ -9,7 +9,7 @@ fn split_bytes(dump: [u8], target: Target, piece_size: Size) -> List<List<u8>> {
         at += size
       }
       :cut(cut) => {
-        parts.push(concat([part, piece[..cut.at]]))
+        parts.push(concat([part, piece[..cut.at], cut.ending]))
         part = cut.opening
         at += cut.at
       }
@@ -145,4 +145,28 @@ test "the settings in force may take 1 MiB" {
   expect problem_in_large(setting_of_size("a", (1 << 20) + 1)) == :settings_too_large
   expect problem_in_large(half + half + half + setting_of_size("b", 1 << 19)) is none
   expect problem_in_large(half + setting_of_size("b", (1 << 19) + 1)) == :settings_too_large
+}
+
+test "the script can change its terminator, and each part follows it" {
+  expect split("set a=1;delimiter $$\nb;c$d'$$'$$set a=2$$delimiter ;\ne;") == [
+    "set a=1;",
+    "set a=1;\ndelimiter $$\n\nDELIMITER ;\n",
+    "set a=1;\nDELIMITER $$\nb;c$d'$$'$$\nDELIMITER ;\n",
+    "set a=1;\nDELIMITER $$\nset a=2$$\nDELIMITER ;\n",
+    "set a=2;\nDELIMITER $$\ndelimiter ;\n",
+    "set a=2;\ne;",
+  ]
+}
+
+test "any terminator ends blocks and transactions" {
+  mark = each("//", "/", ";;", "$;$", "|".repeat(16))
+  work = "begin{mark} create p begin a; /* b */ end{mark} commit{mark} "
+  expect split("delimiter {mark}\r\n{work}z{mark}")[1] == "DELIMITER {mark}\n{work}\nDELIMITER ;\n"
+}
+
+test "a terminator is a short run of punctuation" {
+  mark = each("GO", "'", "(", ",", "$a", "$$'", "$".repeat(17))
+  expect problem_in("delimiter {mark}\n") == :bad_terminator
+  expect problem_in("delimiter $$") is none
+  expect problem_in("delimiter $$\na;") == :no_terminator
 }
