@@ -16,6 +16,8 @@ pub table Problem      | message: LogLine {
   bad_use              | "expected USE and one name"
   bad_terminator       | "a terminator is 1 to 16 of ;$/|!#%&^~? and then a space or a new line"
   settings_too_large   | "the settings in force would take more than 1 MiB"
+  bad_rows             | "only rows with commas between them can follow an insert's VALUES"
+  header_too_large     | "this insert takes more than 1 MiB to get to its rows"
 }
 
 // `offset` is the number of bytes before it in the dump.

@@ -20,6 +20,11 @@ pub table Place  | is_held: Bool = false {
   after_use      | true
   after_database | true
   after_delimiter
+  in_header      | true
+  after_columns  | true
+  after_values
+  after_row
+  after_comma
 }
 
 pub type Action =
@@ -31,6 +36,7 @@ pub type Action =
   | keep_setting
   | keep_database
   | change_terminator
+  | keep_header
   | refuse(Problem)
 
 // Returns how many more blocks are open at this token than at the last one. What BEGIN or END does
@@ -48,6 +54,21 @@ pub table blocks_opened(place: Place, token: Token) -> Int {
 // Returns the place after a token, and what the token does. Inside a block, the caller passes a
 // terminator as a mere semicolon.
 pub table step(place: Place, token: Token) -> (Place, Action) {
+  // Inserts. One that has no list of rows is ordinary. Nothing may follow the rows, since the parts
+  // that have been written by then wouldn't have it.
+  :between           | :word(:insert)                     => (:in_header, :carry_on)
+  :in_header         | :word(:values)                     => (:after_values, :keep_header)
+  :in_header         | :word(:select) or :word(:set)      => (:ordinary, :carry_on)
+  :in_header         | :word(_) or :bare_value or :quoted => (:in_header, :carry_on)
+  :in_header         | :group                             => (:after_columns, :carry_on)
+  :after_columns     | :word(:values)                     => (:after_values, :keep_header)
+  :after_values      | :group                             => (:after_row, :carry_on)
+  :after_row         | :comma                             => (:after_comma, :carry_on)
+  :after_row         | :terminator                        => (:between, :carry_on)
+  :after_row         | _                                  => (place, :refuse(:bad_rows))
+  :after_comma       | :group                             => (:after_row, :carry_on)
+  :after_comma       | _                                  => (place, :refuse(:bad_rows))
+
   // Transactions. ROLLBACK TO and COMMIT AND CHAIN are ordinary, so they leave one open.
   :between           | :word(:begin)                      => (:after_first_begin, :carry_on)
   :after_first_begin | :terminator                        => (:between, :begin_transaction)
@@ -97,6 +118,7 @@ pub table step(place: Place, token: Token) -> (Place, Action) {
 // Whether a part may end just before this token. Waiting for the next statement's first word means
 // that the blanks and comments at the end of a dump never get a part of their own.
 pub table is_boundary(place: Place, token: Token) -> Bool {
-  :between | :word(_) => true
-  _        | _        => false
+  :between   | :word(_) => true
+  :after_row | :comma   => true
+  _          | _        => false
 }

@@ -11,6 +11,9 @@ pub type Keyword =
   | set
   | use
   | delimiter
+  | insert
+  | values
+  | select
   | other
 
 const max_size = "transaction".size
@@ -33,6 +36,9 @@ table of_lower_case(word: [u8]) -> Keyword {
   "set"                                 => :set
   "use"                                 => :use
   "delimiter"                           => :delimiter
+  "insert"                              => :insert
+  "values"                              => :values
+  "select"                              => :select
   else                                  => :other
 }
 

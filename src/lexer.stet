@@ -94,6 +94,7 @@ pub type Token =
   | semicolon  // that doesn't end the statement
   | equals
   | sign
+  | comma
   | other
 
 // Returns the token that starts at `at`, and the position after as much of it as is read at once.
@@ -111,6 +112,7 @@ pub inline fn token_at(text: [u8], at: Size, terminator: [u8]) -> (Token, Size) 
     '(' => :group
     ')' => :stray_close
     '=' => :equals
+    ',' => :comma
     '+' | '-' => :sign
     _ if text[at..].starts_with(terminator) => return (:terminator, at + terminator.size)
     ';' => :semicolon

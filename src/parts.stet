@@ -56,7 +56,7 @@ fn copy_part(
       :cut(cut) => {
         add(piece[..cut.at])
         add(cut.ending)
-        dump.skip(cut.at)
+        dump.skip(cut.resume_at)
         return cut.opening
       }
       :finished => {

@@ -20,9 +20,9 @@ pub type Progress =
   | cut(Cut)
   | finished  // Copy it all. That's the end of the last part.
 
-// The part ends with `piece[..at]` and then `ending`, and the next piece starts at `at`. The next
-// part begins with `opening`.
-pub data Cut { at: Size, ending: List<u8>, opening: List<u8> }
+// The part ends with `piece[..at]` and then `ending`. The next part begins with `opening`, and the
+// next piece starts at `resume_at`. Only the comma between two rows is ever left out.
+pub data Cut { at: Size, resume_at: Size, ending: List<u8>, opening: List<u8> }
 
 const byte_order_mark: [u8; 3] = [0xef, 0xbb, 0xbf]
 
@@ -37,7 +37,7 @@ pub type Splitter {
   statement: Position = Position {},  // where the latest statement began
   transaction: Position? = none,      // where the open one began
   session: Session = Session.new(),
-  held: List<u8> = [],  // the first bytes of the latest statement
+  held: List<u8> = [],  // the latest setting, or insert's header
   name_at: Size = 0,    // where the setting's name is, in a SET statement
 }
 
@@ -82,10 +82,20 @@ fn Splitter.may_cut_before(self, token: Token) -> Bool {
   @transaction is none and grammar.is_boundary(@place, token)
 }
 
+// Between rows, a terminator takes the comma's place, and the next part repeats the header.
 fn Splitter.cut(edit self, piece: [u8], at: Size) -> Cut {
-  @move_on(piece, at)
+  var ending = List<u8>(), opening = @session.restore_script(), resume_at = at
+  if @place is :after_row {
+    ending = concat([@session.terminator, "\n"])
+    opening.extend(@held)
+    resume_at += 1
+    @place = :after_comma
+  }
+
+  ending.extend(@session.closing_script())
+  @move_on(piece, resume_at)
   @part_start = @piece_start
-  Cut { at, ending: @session.closing_script(), opening: @session.restore_script() }
+  Cut { at, resume_at, ending, opening }
 }
 
 // Takes the grammar's step for the token `piece[at..token_end]`.
@@ -111,6 +121,7 @@ inline fn Splitter.follow(edit self, token: Token, piece: [u8], at: Size, token_
     :mark_name => @name_at = @piece_start + at - @statement.offset
     :keep_setting | :keep_database => @keep_setting(piece, at, action is :keep_setting)
     :change_terminator => @session.terminator = copy piece[at..token_end]
+    :keep_header => if not @hold(piece, token_end) { @refuse_statement(:header_too_large) }
     :refuse(problem) => @refuse(problem, piece, at)
   }
 }

@@ -11,7 +11,7 @@ fn split_bytes(dump: [u8], target: Target, piece_size: Size) -> List<List<u8>> {
       :cut(cut) => {
         parts.push(concat([part, piece[..cut.at], cut.ending]))
         part = cut.opening
-        at += cut.at
+        at += cut.resume_at
       }
       :finished => return parts + [concat([part, piece])]
     }
@@ -169,4 +169,48 @@ test "a terminator is a short run of punctuation" {
   expect problem_in("delimiter {mark}\n") == :bad_terminator
   expect problem_in("delimiter $$") is none
   expect problem_in("delimiter $$\na;") == :no_terminator
+}
+
+test "an insert is broken between rows, and its header is repeated" {
+  expect split("INSERT INTO `t` (a, b) VALUES (1, '),('),\n(2, f(3), (4)) /* , */ ,(5);z;") == [
+    "INSERT INTO `t` (a, b) VALUES (1, '),(');\n",
+    "INSERT INTO `t` (a, b) VALUES\n(2, f(3), (4)) /* , */ ;\n",
+    "INSERT INTO `t` (a, b) VALUES(5);",
+    "z;",
+  ]
+}
+
+test "an insert's later parts have the settings and the terminator" {
+  expect split("use d;delimiter //\ninsert t values (1),(2),(3),(4)//", 34) == [
+    "use d;delimiter //\ninsert t values (1)//\n\nDELIMITER ;\n",
+    "use d;\nDELIMITER //\ninsert t values(2),(3),(4)//",
+  ]
+}
+
+test "commas that aren't between rows are no place to cut" {
+  statement = each(
+    "insert into t select (1), (2);",
+    "insert into t select a union values (1), (2);",
+    "insert into t (select 1) union values (1), (2);",
+    "insert into t set a = values(a), b = (2);",
+    "insert into t default values;",
+    "values (1), (2);",
+    "begin insert into t values (1), (2); end;",
+    "begin; insert into t values (1), (2); commit;",
+  )
+
+  expect split(statement) == [statement]
+}
+
+test "only rows can follow VALUES" {
+  rows = each("(1),", "(1),,(2)", "(1) (2)", "(1), 2", "(1), (2) on conflict do nothing")
+  expect problem_in("insert into t values {rows};") == :bad_rows
+  expect problem_in("insert into t values (1),") == :no_terminator
+}
+
+test "a header may take 1 MiB" {
+  padding = " ".repeat((1 << 20) - "insert t values".size)
+  expect problem_in_large("insert t {padding}values (1);") is none
+  expect problem_in_large("insert t  {padding}values (1);") == :header_too_large
+  expect problem_in_large("insert t {padding}{padding}select 1;") is none
 }
