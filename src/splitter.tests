@@ -1,6 +1,13 @@
-// Returns the parts of a dump that arrives in pieces of `piece_size` bytes.
-fn split_bytes(dump: [u8], target: Target, piece_size: Size) -> List<List<u8>> {
-  var splitter = Splitter.new(target), parts = List<List<u8>>(), part = List<u8>(), at: Size = 0
+import random
+import ./loader { Effect }
+import ./samples
+
+// `cuts` are the offsets in the dump at which parts end.
+data Outcome { parts: List<List<u8>> = [], cuts: List<Size> = [] }
+
+// Splits a dump that arrives in pieces of `piece_size` bytes.
+fn split_bytes(dump: [u8], target: Target, piece_size: Size) -> Outcome {
+  var splitter = Splitter.new(target), outcome = Outcome {}, part = List<u8>(), at: Size = 0
   loop {
     piece = dump[at..].first_items(piece_size)
     match splitter.scan(piece, piece.size < piece_size) {
@@ -9,20 +16,24 @@ fn split_bytes(dump: [u8], target: Target, piece_size: Size) -> List<List<u8>> {
         at += size
       }
       :cut(cut) => {
-        parts.push(concat([part, piece[..cut.at], cut.ending]))
+        outcome.parts.push(concat([part, piece[..cut.at], cut.ending]))
+        outcome.cuts.push(at + cut.at)
         part = cut.opening
         at += cut.resume_at
       }
-      :finished => return parts + [concat([part, piece])]
+      :finished => {
+        outcome.parts.push(concat([part, piece]))
+        return outcome
+      }
     }
   }
 }
 
 // With the default target, a part ends wherever it may.
 fn split(dump: Str, target: Target = 1) -> List<Text> {
-  parts = split_bytes(dump, target, min_piece_size)
-  expect parts == split_bytes(dump, target, dump.size + min_piece_size)
-  parts.map(part => part.utf8_lossy())
+  outcome = split_bytes(dump, target, min_piece_size)
+  expect outcome == split_bytes(dump, target, dump.size + min_piece_size)
+  outcome.parts.map(part => part.utf8_lossy())
 }
 
 fn flaw_in(dump: Str) -> Text {
@@ -213,4 +224,58 @@ test "a header may take 1 MiB" {
   expect problem_in_large("insert t {padding}values (1);") is none
   expect problem_in_large("insert t  {padding}values (1);") == :header_too_large
   expect problem_in_large("insert t {padding}{padding}select 1;") is none
+}
+
+// Checks rules 1 to 5 of NOTES.md against the plain loader, and that both refuse the same dumps.
+fn check_against_loader(dump: [u8], target: Target, piece_size: Size) {
+  loaded = loader.load(dump) catch _ {
+    expect split_bytes(dump, target, piece_size) fails Flaw { .. }
+    return
+  }
+
+  outcome = split_bytes(dump, target, piece_size)
+
+  // The parts do what the dump does, whether each has a new session or they all share one.
+  var effects = List<Effect>()
+  for part in outcome.parts { effects.append(loader.load(part).effects) }
+  expect effects == loaded.effects
+  expect loader.load(outcome.parts.flat_map(part => copy part)).effects == loaded.effects
+
+  var earliest_cuts = List<Size>(), part_start = 0
+  for at in loaded.boundaries {
+    if at - part_start < target { continue }
+    earliest_cuts.push(at)
+    part_start = if dump[at] == ',' { at + 1 } else { at }
+  }
+
+  expect outcome.cuts == earliest_cuts
+}
+
+test "the parts of a valid dump load as the dump does" (seed: u32) {
+  var rng = random.new(seed)
+  dump = samples.valid_dump(edit rng)
+  expect loader.load(dump) succeeds
+  for target in [1, 1 + rng.below(100), 1 + rng.below(1000)] {
+    check_against_loader(dump, target, min_piece_size + rng.below(500))
+  }
+}
+
+test "a damaged dump is refused, or else loads as its parts do" (seed: u32) {
+  var rng = random.new(seed)
+  dump = samples.valid_dump(edit rng)
+  for _ in 0..4 {
+    damaged = samples.damaged(edit rng, dump)
+    check_against_loader(damaged, 1 + rng.below(400), min_piece_size + rng.below(500))
+  }
+}
+
+test "any order of keywords is read as the loader reads it" (seed: u32) {
+  var rng = random.new(seed)
+  words =
+    "begin end case if work start commit set use insert values select a 1 = , () ; ; ; ;".words()
+      .list()
+  for _ in 0..40 {
+    dump = List.filled_by(rng.below(7), _ => words[rng.below(words.size)]).join(" ") + "; a;"
+    check_against_loader(dump, 1, min_piece_size)
+  }
 }

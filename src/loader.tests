@@ -1,0 +1,226 @@
+// A slow, plain loader for the script language, which says what a script would do to a database.
+// It reads a whole script at once, and shares no code with the splitter. It has no size limits.
+
+pub data Invalid {}
+
+// A row or a statement that reaches the database, with the settings that it runs under.
+pub data Effect { header: Text, text: Text, settings: List<Text>, is_in_transaction: Bool }
+
+// `boundaries` are the offsets at which a part may end.
+pub data Loaded { effects: List<Effect>, boundaries: List<Size> }
+
+// `kind` is a word in lower case, "'" for a string, "0" for a number, "(" for a group, or a symbol.
+data Item { kind: Text, from: Size, to: Size }
+
+type Loader {
+  script: List<u8>,
+  at: Size = 0,
+  terminator: List<u8> = [';'],
+  settings: List<(Text, Text)> = [],
+  is_in_transaction: Bool = false,
+  loaded: Loaded = Loaded { effects: [], boundaries: [] },
+}
+
+pub fn load(script: [u8]) -> Loaded {
+  var loader = Loader { script: copy script }
+  if script.starts_with("\u{feff}") { loader.at = 3 }
+  loop {
+    loader.skip_blanks()
+    if loader.at == script.size { break }
+    loader.run_statement()
+  }
+
+  check(not loader.is_in_transaction)
+  loader.loaded
+}
+
+fn check(is_valid: Bool) {
+  if not is_valid { fail Invalid {} }
+}
+
+fn is_word_byte(byte: u8) -> Bool {
+  byte.is_letter() or byte.is_digit() or byte is '_' | '.' | '@' | 128..=255
+}
+
+fn is_word(kind: Str) -> Bool { kind[0].is_letter() or kind[0] == '_' }
+fn is_value(kind: Str) -> Bool { is_word(kind) or kind is "0" | "'" }
+
+fn Loader.text(self, from: Size, to: Size) -> Text { @script[from..to].utf8_lossy() }
+
+fn Loader.eat(edit self, expected: [u8]) -> Bool {
+  if not @script[@at..].starts_with(expected) { return false }
+  @at += expected.size
+  true
+}
+
+fn Loader.eat_byte(edit self) -> u8 {
+  check(@at < @script.size)
+  @at += 1
+  @script[@at - 1]
+}
+
+fn Loader.eat_comment(edit self) -> Bool {
+  if @eat("--") {
+    while @at < @script.size and @eat_byte() != '\n' {}
+  } else if @eat("/*") {
+    var depth = 1
+    while depth > 0 {
+      if @eat("/*") { depth += 1 } else if @eat("*/") { depth -= 1 } else { _ = @eat_byte() }
+    }
+  } else {
+    return false
+  }
+
+  true
+}
+
+fn Loader.skip_blanks(edit self) {
+  while @eat(" ") or @eat("\t") or @eat("\r") or @eat("\n") or @eat_comment() {}
+}
+
+fn Loader.finish_string(edit self, quote: u8) {
+  loop {
+    byte = @eat_byte()
+    if byte == '\\' and quote != '`' { _ = @eat_byte() }
+    if byte == quote and not @eat([quote]) { return }
+  }
+}
+
+fn Loader.finish_group(edit self) {
+  var depth = 1
+  while depth > 0 {
+    if @eat_comment() { continue }
+    byte = @eat_byte()
+    if byte is '\'' | '"' | '`' { @finish_string(byte) }
+    depth += Int(byte == '(') - Int(byte == ')')
+  }
+}
+
+// The terminator's kind is "<end>".
+fn Loader.next_item(edit self) -> Item {
+  @skip_blanks()
+  from = @at
+  if @eat(copy @terminator) { return Item { kind: "<end>", from, to: @at } }
+  first = @eat_byte()
+  check(first != ')')
+  var kind = @text(from, @at)
+  if first == '(' { @finish_group() }
+  if first is '\'' | '"' | '`' {
+    @finish_string(first)
+    kind = "'"
+  } else if is_word_byte(first) {
+    while @at < @script.size and is_word_byte(@script[@at]) { @at += 1 }
+    kind = if first == '@' or is_word(kind) { @text(from, @at).lower_ascii() } else { "0" }
+  }
+
+  Item { kind, from, to: @at }
+}
+
+// Returns how many blocks are open after these items, the last of which is a terminator.
+fn open_blocks(kinds: [Text]) -> Int {
+  var depth = 0
+  for i in statement_body_start(kinds)..kinds.size - 1 {
+    next = kinds[i + 1]
+    if kinds[i] == "begin" and next is not "<end>" | ";" | "work" | "transaction" { depth += 1 }
+    if kinds[i] == "case" and (i == 0 or kinds[i - 1] != "end") { depth += 1 }
+    if kinds[i] == "end" {
+      check(depth > 0)
+      if next is not "if" | "loop" | "while" | "repeat" { depth -= 1 }
+    }
+  }
+
+  depth
+}
+
+// The first words of a setting or an insert are only names, so they open and close no blocks.
+fn statement_body_start(kinds: [Text]) -> Size {
+  if kinds[0] is "set" | "use" { return kinds.size - 1 }
+  if kinds[0] != "insert" { return 0 }
+  kinds.find_where(kind => not is_value(kind) or kind is "values" | "select" | "set") else 0
+}
+
+fn Loader.run_statement(edit self) {
+  var items: List<Item> = [@next_item()]
+  if items[0].kind == "<end>" { return }
+  check(is_word(items[0].kind))
+  @allow_cut(items[0].from)
+  if items[0].kind == "delimiter" { return @run_delimiter() }
+
+  var kinds: List<Text> = [items[0].kind]
+  while kinds.last() != "<end>" or open_blocks(kinds) > 0 {
+    item = @next_item()
+    kinds.push(item.kind)
+    items.push(item)
+  }
+
+  text = @text(items[0].from, items[items.size - 1].from)
+  match kinds[..] {
+    ["set", name, "=", "+" | "-", "0", "<end>"] if is_word(name) => @set(name, text)
+    ["set", name, "=", value, "<end>"] if is_word(name) and is_value(value) => @set(name, text)
+    ["use", name, "<end>"] if is_value(name) => @set("", text)
+    ["set" | "use", ..] => fail Invalid {}
+    ["begin", "<end>"] | ["begin" | "start", "work" | "transaction", ..] => @set_transaction(true)
+    ["commit" | "rollback", ..]
+      if kinds[1..].all(kind => kind is "work" | "transaction" | "<end>") => @set_transaction(false)
+    _ if first_row(kinds) is some(row) => @run_rows(items, row)
+    else => @run("", text)
+  }
+}
+
+fn first_row(kinds: [Text]) -> Size? {
+  if kinds[0] != "insert" { return none }
+  at = statement_body_start(kinds)
+  match kinds[at..] {
+    ["values", "(", ..] => at + 1
+    ["(", "values", "(", ..] => at + 2
+    else => none
+  }
+}
+
+fn Loader.run_rows(edit self, items: [Item], first: Size) {
+  header = @text(items[0].from, items[first - 1].to)
+  for i in first..items.size by 2 {
+    check(items[i].kind == "(" and items[i + 1].kind is "," | "<end>")
+    @run(header, @text(items[i].from, items[i].to))
+    if items[i + 1].kind == "," { @allow_cut(items[i + 1].from) }
+  }
+}
+
+fn Loader.run_delimiter(edit self) {
+  @skip_blanks()
+  from = @at
+  while @at < @script.size and not " \t\r\n".has(@script[@at]) { @at += 1 }
+  @terminator = copy @script[from..@at]
+  check(1 <= @terminator.size <= 16 and @terminator.all(byte => ";$/|!#%&^~?".bytes.has(byte)))
+}
+
+fn Loader.set(edit self, name: Str, text: Str) {
+  @settings.retain(setting => setting.0 != name)
+  @settings.push((name, text))
+}
+
+fn Loader.set_transaction(edit self, is_open: Bool) {
+  check(@is_in_transaction != is_open)
+  @is_in_transaction = is_open
+  @run("", if is_open { "begin" } else { "finish" })
+}
+
+fn Loader.run(edit self, header: Str, text: Str) {
+  settings = @settings.map(setting => setting.1)
+  @loaded.effects.push(Effect { header, text, settings, is_in_transaction: @is_in_transaction })
+}
+
+fn Loader.allow_cut(edit self, at: Size) {
+  if not @is_in_transaction { @loaded.boundaries.push(at) }
+}
+
+test "the loader runs rows one by one, under the settings in force" {
+  loaded = load("set a=1;insert t values (1),(2);")
+  expect loaded.boundaries == [0, 8, 27]
+  expect loaded.effects[1] == Effect {
+    header: "insert t values",
+    text: "(2)",
+    settings: ["set a=1"],
+    is_in_transaction: false,
+  }
+}

@@ -1,0 +1,100 @@
+// Random dumps, made of the things that are easy to get wrong.
+import random { Rng }
+
+fn pick(edit rng: Rng, choices: [Str]) -> Text { choices[rng.below(choices.size)] }
+
+fn gap(edit rng: Rng) -> Text {
+  if rng.below(4) > 0 { return pick(edit rng, ["", "", "", " ", "\n", "\r\n"]) }
+  pick(edit rng, ["  \t", " -- it's; ),(\n", " /* ; /* ), */ ( $$ ' */ "])
+}
+
+fn string(edit rng: Rng) -> Text {
+  quote = pick(edit rng, ["'", "'", "'", "'", "'", "\"", "`"])
+  escape = if quote == "`" { "\\" } else { "\\{quote}" }
+  pieces = [";", "),(", "$$", "--", "/*", "\\\\", "\n", "é", "end", "some more plain text", escape]
+  var text = copy quote
+  for _ in 0..rng.below(6) {
+    text += if rng.below(8) == 0 { quote + quote } else { pieces[rng.below(pieces.size)] }
+  }
+
+  text + quote
+}
+
+pub fn row(edit rng: Rng) -> Text {
+  var values = List<Text>()
+  for _ in 0..=rng.below(3) {
+    values.push(match rng.below(16) {
+      0 => gap(edit rng)
+      1..=7 => string(edit rng)
+      else => pick(edit rng, ["1", "-2.5", "null", "f(1, (2))", "(1),(2)", "4/2", "case;"])
+    })
+  }
+
+  "({values.join(",")})"
+}
+
+pub fn rows(edit rng: Rng) -> Text {
+  var text = row(edit rng)
+  for _ in 0..rng.below(9) {
+    if rng.below(8) == 0 { text += gap(edit rng) }
+    text += "," + gap(edit rng) + row(edit rng)
+  }
+
+  text
+}
+
+fn data_statement(edit rng: Rng) -> Text {
+  match rng.below(10) {
+    0 => "SET {pick(edit rng, ["a", "A", "b"])} ={gap(edit rng)}{string(edit rng)}"
+    1 => pick(edit rng, ["set b=-1", "set c = end", "use x", "USE `y`", "", "rollback to s"])
+    2 => "update t set a = case when b then {string(edit rng)} end, c = {row(edit rng)}"
+    3 => "create p() begin set a = 9; if x then begin; end if; case y when 1 then z; end case; end"
+    4 => "insert into t select {rows(edit rng)}"
+    else => {
+      header = pick(edit rng, ["INSERT INTO t VALUES", "insert into `u`.v (a, b) /**/ values"])
+      header + gap(edit rng) + rows(edit rng)
+    }
+  }
+}
+
+pub fn valid_dump(edit rng: Rng) -> Text {
+  var dump = "", terminator = ";", is_in_transaction = false
+  for _ in 0..rng.below(12) {
+    dump += " " + gap(edit rng)
+    match rng.below(8) {
+      0 => {
+        terminator = pick(edit rng, [";", "$$", "//", ";;", "/"])
+        dump += "DELIMITER {terminator}\n"
+      }
+      1 => {
+        choices = if is_in_transaction {
+          ["commit", "ROLLBACK WORK"]
+        } else {
+          ["begin", "start transaction"]
+        }
+
+        dump += pick(edit rng, choices) + terminator
+        is_in_transaction = not is_in_transaction
+      }
+      else => dump += data_statement(edit rng) + gap(edit rng) + terminator
+    }
+  }
+
+  if is_in_transaction { dump += " commit{terminator}" }
+  dump
+}
+
+// Removes a few bytes, or puts in something that has a meaning. The result is often still valid.
+pub fn damaged(edit rng: Rng, text: [u8]) -> List<u8> {
+  at = rng.below(text.size + 1)
+  if rng.below(2) == 0 {
+    return concat([text[..at], text[min(at + 1 + rng.below(3), text.size)..]])
+  }
+
+  extra = pick(edit rng, [
+    "'", "\"", "`", "\\", "(", ")", ",", ";", "-", "--", "/*", "*/", "$", "\n", "@", "=",
+    " begin ", " end ", " case ", " work ", " values ", " set ", " insert ", " delimiter ",
+  ])
+
+  concat([text[..at], extra, text[at..]])
+}
