@@ -3,6 +3,7 @@
 import ./flaws { Flaw, Position, Problem }
 import ./grammar { Place }
 import ./lexer { Lexer, Token }
+import ./rows
 import ./session { Session, Setting }
 
 // How many of the dump's bytes a part should hold.
@@ -63,7 +64,7 @@ pub fn Splitter.scan(edit self, piece: [u8], is_last: Bool) -> Progress {
 
     @follow(token, piece, at, token_end)
     @lexer.enter_token(token, piece, at, token_end)
-    at = token_end
+    at = if @place is :after_row { @skip_rows(piece, token_end) } else { token_end }
   }
 
   if is_last {
@@ -80,6 +81,12 @@ fn Splitter.due_at(self) -> Int { @part_start + @target - @piece_start }
 
 fn Splitter.may_cut_before(self, token: Token) -> Bool {
   @transaction is none and grammar.is_boundary(@place, token)
+}
+
+// Passes over rows, but not over a comma at which the part should end.
+fn Splitter.skip_rows(self, piece: [u8], from: Size) -> Size {
+  limit = if @transaction is none { min(@due_at(), piece.size) } else { piece.size }
+  if limit <= from { from } else { rows.skip(piece[..limit], from) }
 }
 
 // Between rows, a terminator takes the comma's place, and the next part repeats the header.
