@@ -68,6 +68,12 @@ table move(mode: Mode, byte: u8, next: u8?) -> Move {
 // arm names its own set, since a constant one is searched for with vectors.
 inline fn next_stop(mode: Mode, text: [u8], at: Size) -> Size {
   require at <= text.size
+  claim at <= result <= text.size
+
+  // It passes over nothing that the mode table would have acted on.
+  claim if mode is not :code | :word {
+    every i in at..result { move(mode, text[i], text.get(i + 1)) is :pass }
+  }
 
   rest = text[at..]
   found = match mode {
@@ -139,8 +145,12 @@ pub fn word_at(text: [u8], at: Size) -> [u8] {
 }
 
 pub type Lexer { mode: Mode = :code, group_depth: Size = 0, comment_depth: Size = 0 }
+  claim if @mode is :code | :word { @group_depth == 0 }
 
 pub fn Lexer.new() -> Lexer { Lexer {} }
+
+// Whether it's outside every string, comment and parenthesis.
+pub spec fn Lexer.is_outside(self) -> Bool { @mode is :code and @group_depth == 0 }
 
 // Returns what's wrong if the script ends here.
 pub fn Lexer.unclosed(self) -> Problem? {
@@ -151,6 +161,8 @@ pub fn Lexer.unclosed(self) -> Problem? {
 // far it has read, which is `end` or more.
 pub inline fn Lexer.skip_to_token(edit self, text: [u8], from: Size, end: Size) -> Size {
   require from <= text.size, end <= text.size
+  claim from <= result <= text.size
+  claim if result < end { @is_outside() }
 
   var at = from
   loop {
@@ -164,6 +176,8 @@ pub inline fn Lexer.skip_to_token(edit self, text: [u8], from: Size, end: Size) 
 
 // Steps into the token that `token_at` found, of which `text[from..to]` has been read.
 pub inline fn Lexer.enter_token(edit self, token: Token, text: [u8], from: Size, to: Size) {
+  proved require @is_outside()
+
   if token is :quoted | :group {
     _ = @make(move(:group, text[from], none))
   } else if to == text.size and not word_ends.has(text[from]) {
@@ -173,6 +187,8 @@ pub inline fn Lexer.enter_token(edit self, token: Token, text: [u8], from: Size,
 
 // Returns how many bytes the move takes.
 inline fn Lexer.make(edit self, next_move: Move) -> Size {
+  proved require next_move is not :enter(:code | :word)
+
   match next_move {
     :pass | :escape | :token => {}
     :enter(mode) => @mode = mode

@@ -12,11 +12,23 @@ pub type Session {
   size: Size = 0,
   pub terminator: List<u8> = [';'],
 }
+  claim @size == @settings.values().sum(setting => setting.statement.size)
+  claim @size <= max_settings_size
 
 pub fn Session.new() -> Session { Session {} }
 
 // Returns false, and changes nothing, if the settings would be too large.
 pub fn Session.set(edit self, name: [u8], take setting: Setting) -> Bool {
+  // The latest value wins, and no other setting is lost.
+  claim if result { @settings.get(name) == old setting } else { identical(self, old self) }
+  claim every other: List<u8> {
+    if other != name { @settings.get(other) == (old @settings).get(other) }
+  }
+
+  // It refuses only what doesn't fit.
+  spec freed = if (old @settings).get(name) is some(previous) { previous.statement.size } else { 0 }
+  claim result == (old @size - freed + old setting.statement.size <= max_settings_size)
+
   replaced_size = @settings.get(name)?.statement.size else 0
   size = @size - replaced_size + setting.statement.size
   if size > max_settings_size { return false }

@@ -41,12 +41,37 @@ pub type Splitter {
   held: List<u8> = [],  // the latest setting, or insert's header
   name_at: Size = 0,    // where the setting's name is, in a SET statement
 }
+  claim if @open_blocks > 0 {
+    @place is :ordinary | :after_begin | :after_first_begin | :after_case | :after_end
+  }
 
 pub fn Splitter.new(target: Target) -> Splitter { Splitter { target } }
 
 // Scans the piece as far as the next cut. `is_last` says that it reaches the end of the dump.
 pub fn Splitter.scan(edit self, piece: [u8], is_last: Bool) -> Progress {
   require is_last or piece.size >= min_piece_size
+
+  // A part ends only outside every string, block and transaction, once it has reached the target.
+  claim if succeeds and result is :cut(cut) {
+    @lexer.is_outside()
+      and @open_blocks == 0
+      and @transaction is none
+      and old @piece_start + cut.at >= old @part_start + @target
+  }
+
+  // It ends between statements, where nothing is left out, or between rows, where a comma is.
+  claim if succeeds and result is :cut(cut) {
+    if @place is :between {
+      cut.resume_at == cut.at
+    } else {
+      @place is :after_comma and piece.get(cut.at) == ',' and cut.resume_at == cut.at + 1
+    }
+  }
+
+  // A dump that stops in a statement or a transaction is refused.
+  claim if succeeds and result is :finished {
+    is_last and @place is :between and @transaction is none
+  }
 
   end = if is_last { piece.size } else { piece.size - lexer.lookahead }
   var at: Size = 0
