@@ -1,0 +1,33 @@
+#!/bin/sh
+# Pipes a dump of about 240 MB through the built program, $PROGRAM, and checks every row.
+set -eu
+export LC_ALL=C
+
+rows() { seq 1 "$1" | sed "s/.*/(&,'a;b),(c \\\\' -- d',-1.5)/"; }
+
+dump() {
+  printf 'SET mode = fast;\nDELIMITER $$\nINSERT INTO parts VALUES\n'
+  rows 6000000 | sed '$!s/$/,/'
+  printf '$$\nBEGIN$$\nINSERT INTO log VALUES\n'
+  rows 1000000 | sed '$!s/$/,/'
+  printf '$$\nCOMMIT$$\n'
+}
+
+dump | "$PROGRAM" - parts --size 16M
+
+expected=$({ rows 6000000; rows 1000000; } | cksum)
+actual=$(cat parts/* | grep '^(' | sed 's/[,$]*$//' | cksum)
+[ "$actual" = "$expected" ]
+
+# The transaction is larger than the target, and is all in the last part.
+last=$(ls parts/* | tail -n 1)
+[ "$(grep -cE '^(BEGIN|COMMIT)' "$last")" = 2 ]
+
+for part in parts/*; do
+  [ "$(head -n 3 "$part")" = "$(printf 'SET mode = fast;\nDELIMITER $$\nINSERT INTO parts VALUES')" ]
+  if [ "$part" != "$last" ]; then
+    extra=$(($(wc -c < "$part") - 16 * 1024 * 1024))
+    [ "$extra" -ge 0 ]
+    [ "$extra" -lt 200 ]
+  fi
+done
