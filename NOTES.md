@@ -7,6 +7,9 @@
 - **Is the target size a hard limit?** SPEC.md says "near", so it isn't. A part ends at the first
   place allowed once it has reached the target. A transaction, row or statement is never broken,
   however large it makes its part.
+- **How bounded are headers and settings?** SPEC.md gives no number, so each has 1 MiB.
+- **Does a session hold anything but SET, USE and the terminator?** Not in this language. If the real
+  dumps have temporary tables, locks or variables, those aren't carried into later parts.
 
 ## Rules that must always hold
 1. Every row and every other statement is in the parts exactly once, unchanged and in its order.
@@ -17,4 +20,21 @@
    in a new session.
 5. A part ends as soon as it may, once it has reached the target size.
 6. I get all of the parts or none, and nothing that I already had is overwritten.
-7. The dump is read once, and memory doesn't grow with it.
+7. The dump is read once, and its rows are never held in memory.
+
+## Other rules
+- Parts are named part-000001.sql and so on. From the millionth, each further digit brings an x, as
+  in part-x1000000.sql, so that the names still sort in order.
+- The settings and the header that a part repeats don't count toward the target.
+- An insert of any size is broken if the target falls inside it, unless it's in a transaction.
+- Comments before a statement stay in the earlier part. An empty dump has one empty part.
+- Settings are repeated in the order in which they were last set. ROLLBACK doesn't undo one.
+- If the terminator isn't `;` where a part is cut, the part ends with `DELIMITER ;`, so the parts can
+  also be loaded in one session.
+- A COMMIT or ROLLBACK with no open transaction is refused, since one may have begun unseen.
+- A dump that ends inside anything is refused. One that was cut short between statements, outside a
+  transaction, can't be told from a whole one.
+- The dump is bytes in UTF-8, Latin-1 or the like, where a byte below 128 is always ASCII. A UTF-8
+  byte order mark at its start goes in the first part.
+- A run that's killed leaves a hidden .partial-tree-of-FOLDER beside the folder, which the next run
+  for that folder removes.
