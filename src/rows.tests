@@ -3,16 +3,16 @@ import ./samples
 
 // The same job, a byte at a time.
 fn plain_skip(text: [u8], from: Size) -> Size {
-  var last_close = from, at = from, depth = 1, is_in_string = false
+  var last_close = from, at = from, depth = 1, quote: u8? = none
   while at < text.size {
     rest = text[at..]
-    if is_in_string {
+    if quote is not none {
       if rest[0] == '\\' { at += 1 }
-      if rest[0] == '\'' { is_in_string = false }
-    } else if ["--", "/*", "\\", "\"", "`"].any(unknown => rest.starts_with(unknown)) {
+      if rest[0] == quote { quote = none }
+    } else if ["--", "/*", "\\", "`"].any(unknown => rest.starts_with(unknown)) {
       break
-    } else if rest[0] == '\'' {
-      is_in_string = true
+    } else if rest[0] is '\'' | '"' {
+      quote = rest[0]
     } else if rest[0] == '(' {
       depth += 1
     } else if rest[0] == ')' {
@@ -35,13 +35,30 @@ fn padded(text: [u8]) -> List<u8> { concat([text, " ".repeat(block_size + 4)]) }
 test "it stops at the end of the last row that it understands" {
   expect skip(padded("(1),(')'),\n(f(2));"), 1) == 16
   expect skip(padded("(1),(2 -- )\n),(3)"), 1) == 2
-  expect skip(padded("(\"a\"),(2)"), 1) == 1
+  expect skip(padded(`("')",'")'),(4/2)`), 1) == 16
+  expect skip(padded("(`a`),(2)"), 1) == 1
   expect skip(padded("(1) (2)"), 1) == 2
 }
 
 test "each mark is understood on either side of a block's edge" {
   for width in 0..2 * block_size {
-    for mark in ["--", "/*", "- -", "),(", "),\r\n(", "),,(", "'')", `'\')'`, `'\\'`, `'\\\')'`] {
+    for mark in [
+      "--",
+      "/*",
+      "- -",
+      "/",
+      "),(",
+      "),\r\n(",
+      "),,(",
+      "'')",
+      `'\')'`,
+      `'\\'`,
+      `'\\\')'`,
+      `"')"`,
+      `"\")"'")'`,
+      `'\\'"\\"`,
+      `\"`,
+    ] {
       text = padded("({" ".repeat(width)}{mark}),(1)")
       expect skip(text, 1) == plain_skip(text, 1)
     }
@@ -50,8 +67,10 @@ test "each mark is understood on either side of a block's edge" {
 
 test "a run of backslashes can be any length" {
   for count in 0..3 * block_size {
-    text = padded("('{"\\".repeat(count)}'),(')")
-    expect skip(text, 1) == count + (if count % 2 == 0 { 3 } else { 7 })
+    for quote in ["'", "\""] {
+      text = padded("({quote}{"\\".repeat(count)}{quote}),({quote})")
+      expect skip(text, 1) == count + (if count % 2 == 0 { 3 } else { 7 })
+    }
   }
 }
 
