@@ -9,7 +9,7 @@ import ./keywords { Keyword }
 // How many bytes have to be in view to tell what token starts at the first of them.
 pub const lookahead = 32
 
-const blanks = ascii_set(" \t\r\n")
+pub const blanks = ascii_set(" \t\r\n")
 
 // None of these can be part of a word, or begin a string or a group.
 const terminator_bytes = ascii_set(";$/|!#%&^~?")

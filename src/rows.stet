@@ -13,11 +13,12 @@ const marks: [u8; 16] = ['`', 0, '"', 0, 0, 0, 0, '\'', '(', ')', 0, 0, '\\', 0,
 
 // Passes over whole rows and the commas between them. `from` is just after a row's `(`. It returns
 // the position of the `)` of that row or a later one, or else `from`. The lexer is in the same
-// state at either, so it can go on from there.
-pub simd fn skip(text: [u8], from: Size) -> Size {
-  require from <= text.size
+// state at either, so it can go on from there. `quote` is the kind that was met last, and is only
+// a guess at the next.
+pub inline fn skip(text: [u8], from: Size, edit quote: u8) -> Size {
+  require from <= text.size, quote is '\'' | '"'
 
-  var last_close = from, at = from, depth = 1, strings = Strings { quote: '\'' }
+  var last_close = from, at = from, depth = 1, strings = Strings { quote }
 
   // The extra bytes are for looking past the end of a block.
   while at + block_size + 4 <= text.size {
@@ -40,7 +41,8 @@ pub simd fn skip(text: [u8], from: Size) -> Size {
         depth += 1
       } else if byte is '\'' | '"' {
         // The rest of the block was read with the wrong quote in mind.
-        (strings, next_at) = (Strings { quote: byte }, at + bit)
+        quote = byte
+        (strings, next_at) = (Strings { quote }, at + bit)
         break
       } else if byte != '/' or block[bit + 1] == '*' {
         return last_close

@@ -29,15 +29,22 @@ fn plain_skip(text: [u8], from: Size) -> Size {
   last_close
 }
 
+fn fast_skip(text: [u8], from: Size) -> Size {
+  var single: u8 = '\'', double: u8 = '"'
+  last_close = skip(text, from, edit single)
+  expect skip(text, from, edit double) == last_close
+  last_close
+}
+
 // `skip` leaves the last bytes of a text alone, so this adds some that don't matter.
 fn padded(text: [u8]) -> List<u8> { concat([text, " ".repeat(block_size + 4)]) }
 
 test "it stops at the end of the last row that it understands" {
-  expect skip(padded("(1),(')'),\n(f(2));"), 1) == 16
-  expect skip(padded("(1),(2 -- )\n),(3)"), 1) == 2
-  expect skip(padded(`("')",'")'),(4/2)`), 1) == 16
-  expect skip(padded("(`a`),(2)"), 1) == 1
-  expect skip(padded("(1) (2)"), 1) == 2
+  expect fast_skip(padded("(1),(')'),\n(f(2));"), 1) == 16
+  expect fast_skip(padded("(1),(2 -- )\n),(3)"), 1) == 2
+  expect fast_skip(padded(`("')",'")'),(4/2)`), 1) == 16
+  expect fast_skip(padded("(`a`),(2)"), 1) == 1
+  expect fast_skip(padded("(1) (2)"), 1) == 2
 }
 
 test "each mark is understood on either side of a block's edge" {
@@ -60,7 +67,7 @@ test "each mark is understood on either side of a block's edge" {
       `\"`,
     ] {
       text = padded("({" ".repeat(width)}{mark}),(1)")
-      expect skip(text, 1) == plain_skip(text, 1)
+      expect fast_skip(text, 1) == plain_skip(text, 1)
     }
   }
 }
@@ -69,7 +76,7 @@ test "a run of backslashes can be any length" {
   for count in 0..3 * block_size {
     for quote in ["'", "\""] {
       text = padded("({quote}{"\\".repeat(count)}{quote}),({quote})")
-      expect skip(text, 1) == count + (if count % 2 == 0 { 3 } else { 7 })
+      expect fast_skip(text, 1) == count + (if count % 2 == 0 { 3 } else { 7 })
     }
   }
 }
@@ -78,6 +85,6 @@ test "it agrees with the plain version" (seed: u32) {
   var rng = random.new(seed)
   whole = samples.rows(edit rng)
   for text in [padded(whole), padded(samples.damaged(edit rng, whole))] {
-    expect skip(text, 1) == plain_skip(text, 1)
+    expect fast_skip(text, 1) == plain_skip(text, 1)
   }
 }

@@ -57,11 +57,23 @@ fn data_statement(edit rng: Rng) -> Text {
   }
 }
 
+// Inserts that share a header, most of which have one row. The last has no terminator.
+fn insert_run(edit rng: Rng, terminator: Str) -> Text {
+  header = pick(edit rng, ["INSERT INTO t (a, b) VALUES ", "insert `u's` -- \"\nvalues"])
+  var text = header + row(edit rng)
+  for _ in 0..rng.below(8) {
+    text += terminator + (if rng.below(4) == 0 { " " + gap(edit rng) } else { "\n" }) + header
+    text += if rng.below(4) == 0 { gap(edit rng) + rows(edit rng) } else { row(edit rng) }
+  }
+
+  text
+}
+
 pub fn valid_dump(edit rng: Rng) -> Text {
   var dump = "", terminator = ";", is_in_transaction = false
   for _ in 0..rng.below(12) {
     dump += " " + gap(edit rng)
-    match rng.below(8) {
+    match rng.below(9) {
       0 => {
         terminator = pick(edit rng, [";", "$$", "//", ";;", "/"])
         dump += "DELIMITER {terminator}\n"
@@ -76,6 +88,7 @@ pub fn valid_dump(edit rng: Rng) -> Text {
         dump += pick(edit rng, choices) + terminator
         is_in_transaction = not is_in_transaction
       }
+      2 => dump += insert_run(edit rng, terminator) + terminator
       else => dump += data_statement(edit rng) + gap(edit rng) + terminator
     }
   }

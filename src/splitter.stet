@@ -2,8 +2,8 @@
 // which its caller copies to the parts.
 import ./flaws { Flaw, Position, Problem }
 import ./grammar { Place }
+import ./inserts
 import ./lexer { Lexer, Token }
-import ./rows
 import ./session { Session, Setting }
 
 // How many of the dump's bytes a part should hold.
@@ -108,10 +108,13 @@ fn Splitter.may_cut_before(self, token: Token) -> Bool {
   @transaction is none and grammar.is_boundary(@place, token)
 }
 
-// Passes over rows, but not over a comma at which the part should end.
-fn Splitter.skip_rows(self, piece: [u8], from: Size) -> Size {
+// Passes over rows, and inserts like this one, but not over a place at which the part should end.
+fn Splitter.skip_rows(edit self, piece: [u8], from: Size) -> Size {
   limit = if @transaction is none { min(@due_at(), piece.size) } else { piece.size }
-  if limit <= from { from } else { rows.skip(piece[..limit], from) }
+  if limit <= from { return from }
+  reach = inserts.skip(piece[..limit], from, @session.terminator, @held)
+  if reach.statement is some(start) { @statement = @locate(piece, start) }
+  reach.at
 }
 
 // Between rows, a terminator takes the comma's place, and the next part repeats the header.

@@ -37,6 +37,7 @@ fn split(dump: Str, target: Target = 1) -> List<Text> {
 }
 
 fn flaw_in(dump: Str) -> Text {
+  expect answer(dump, Size.largest(), dump.size + 1) == answer(dump, Size.largest(), min_piece_size)
   _ = split(dump) catch flaw { return "{flaw}" }
   "none"
 }
@@ -81,6 +82,14 @@ test "a flaw says where it is" {
   expect flaw_in(lines + "b\n );") == "line 42, byte 184: this parenthesis closes nothing"
   expect flaw_in(lines + "b '" + "\n".repeat(99))
     == "line 41, byte 181: a quote in this statement is never closed"
+}
+
+test "a flaw says where it is after a run of inserts" {
+  run = "insert t values ('x\ny');\n".repeat(20)
+  expect flaw_in(run + "insert t values (1),(2" + " ".repeat(99))
+    == "line 41, byte 501: a parenthesis in this statement is never closed"
+  expect flaw_in(run + "insert t values (1) x" + " ".repeat(99))
+    == "line 41, byte 521: only rows with commas between them can follow an insert's VALUES"
 }
 
 test "a block is never broken" {
@@ -266,6 +275,27 @@ test "a damaged dump is refused, or else loads as its parts do" (seed: u32) {
   for _ in 0..4 {
     damaged = samples.damaged(edit rng, dump)
     check_against_loader(damaged, 1 + rng.below(400), min_piece_size + rng.below(500))
+  }
+}
+
+type Answer = parts(Outcome) | refused(Flaw)
+
+fn answer(dump: [u8], target: Target, piece_size: Size) -> Answer {
+  :parts(split_bytes(dump, target, piece_size) catch flaw { return :refused(flaw) })
+}
+
+// The smallest piece is too short for the fast paths, so there the lexer reads every byte.
+test "the fast paths change no part and no flaw" (seed: u32) {
+  var rng = random.new(seed)
+  whole = samples.valid_dump(edit rng).into_bytes()
+  for dump in [
+    copy whole,
+    samples.damaged(edit rng, whole),
+    copy whole[..rng.below(whole.size + 1)],
+  ] {
+    target = 1 + rng.below(2 * dump.size + 1)
+    expect answer(dump, target, min_piece_size + rng.below(2000))
+      == answer(dump, target, min_piece_size)
   }
 }
 
