@@ -31,6 +31,21 @@ test "it reads standard input, and an empty dump has one empty part" with scenar
   })
 }
 
+test "a part is copied whole, wherever it ends in a block" with scenarios {
+  // The statement has 256 KiB and a few bytes more or less.
+  long = "a '{"x".repeat((256 << 10) - 5 + each(-41, -9, -8, -7, 0, 1, 24, 25, 26, 33))}';"
+  with_tool(() => {
+    write_file("long", "use d;  " + long + long + long)
+    expect run_command("long out --size 300K").exit_code == 0
+    expect read_file("out/part-000001.sql") == "use d;  " + long + long
+    expect read_file("out/part-000002.sql") == "use d;\n" + long
+    expect run_command("long small --size 1K").exit_code == 0
+    expect read_file("small/part-000001.sql") == "use d;  " + long
+    expect read_file("small/part-000002.sql") == "use d;\n" + long
+    expect read_file("small/part-000003.sql") == "use d;\n" + long
+  })
+}
+
 test "a damaged dump leaves no parts" with scenarios {
   with_tool(() => {
     expect run_command("- out -s 1", input: "a;\nb;\nc")

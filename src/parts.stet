@@ -5,6 +5,9 @@ import io
 import system
 import ./splitter { Splitter, Target }
 
+// The system takes writes fastest if they're this large, and start at a multiple of it.
+const block_size = 256 << 10
+
 pub data Summary { count: Size = 0, largest_name: Text = "", largest_size: Size = 0 }
 
 // The folder appears with all of its parts or not at all, so a dump that turns out to be damaged
@@ -45,22 +48,27 @@ fn copy_part(
   add: fn([u8]) fails error.Error,
 ) -> List<u8>? {
   add(opening)
+
+  // The splitter reads a little past each block, and those bytes begin the next one.
+  var room = block_size - opening.size % block_size, scanned: Size = 0
   loop {
-    is_last = dump.fill(splitter.min_piece_size) < splitter.min_piece_size
-    piece = dump.buffered()
-    match scanner.scan(piece, is_last) {
+    wanted = room + splitter.min_piece_size
+    is_last = dump.fill(wanted) < wanted
+    unwritten = dump.buffered().first_items(wanted)
+    match scanner.scan(unwritten[scanned..], is_last) {
       :more(size) => {
-        add(piece[..size])
-        dump.skip(size)
+        add(unwritten[..room])
+        dump.skip(room)
+        (room, scanned) = (block_size, scanned + size - room)
       }
       :cut(cut) => {
-        add(piece[..cut.at])
+        add(unwritten[..scanned + cut.at])
         add(cut.ending)
-        dump.skip(cut.resume_at)
+        dump.skip(scanned + cut.resume_at)
         return cut.opening
       }
       :finished => {
-        add(piece)
+        add(unwritten)
         return none
       }
     }
