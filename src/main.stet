@@ -5,7 +5,7 @@ import io
 import settings
 import system
 import ./flaws { Flaw }
-import ./parts { Summary }
+import ./parts { Summary, Tuning }
 import ./splitter { Target }
 
 // Divides a database script into numbered parts that can be loaded one after another.
@@ -23,22 +23,24 @@ const exit_unwritable = 3
 
 fn parse_target(text: Str) -> Target? { Target.of(try settings.SizeBase.binary.parse_size(text)) }
 
-fn split(options: Options, target: Target) -> Summary {
+fn split(options: Options, target: Target, tuning: Tuning) -> Summary {
   var dump = io.reader_or_stdin(options.dump.path())
-  parts.write_all(edit dump, options.folder.path(), target)
+  parts.write_all(edit dump, options.folder.path(), target, tuning)
 }
 
 fn report(exit_code: u8, message: Str) -> u8 {
   io.report(exit_code, "dump-split: {system.unquoted_line(message)}")
 }
 
-fn main() -> u8 {
+fn main() -> u8 { run(Tuning {}) }
+
+fn run(tuning: Tuning) -> u8 {
   options = cli.read<Options>("dump-split") catch e { return cli.report(e) }
   target = parse_target(options.size) else return cli.report(
     cli.invalid("dump-split", "--size has to be 1 or more bytes, such as 64M")
   )
 
-  summary = split(options, target) catch e {
+  summary = split(options, target, tuning) catch e {
     return match e {
       Flaw(flaw) => report(exit_refused, "{flaw}")
       io.Error(failure) => report(exit_unreadable, "can't read the dump: {failure}")

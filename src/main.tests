@@ -9,6 +9,14 @@ fn with_tool(scene: fn()) {
   scenarios.run(main, autostart: false, files: [("dump", sample), ("other", "a;b;c;")], scene)
 }
 
+// It treats a few bytes as main treats megabytes.
+fn small_main() -> u8 { run(Tuning { block_size: 33, sync_step: 1 }) }
+
+fn with_small_tool(scene: fn()) {
+  long = "insert t values {"('some text'),".repeat(6)}(1);"
+  scenarios.run(small_main, autostart: false, files: [("dump", long), ("other", sample)], scene)
+}
+
 fn failure(exit_code: u8, message: Str) -> CommandResult {
   CommandResult { exit_code, stderr: "dump-split: {message}\n" }
 }
@@ -80,6 +88,14 @@ test parse_target {
 
 test "whatever fails, there are all of the parts or none" with scenarios {
   with_tool(() => check_all_or_nothing("dump out -s 1"))
+}
+
+test "whatever fails while parts are synced early, there are all or none" with scenarios {
+  with_small_tool(() => check_all_or_nothing("dump out -s 50"))
+}
+
+test "two runs that sync early never mix their parts" with scenarios {
+  with_small_tool(() => check_concurrent("dump out -s 50", "other out -s 1", busy: ["busy"]))
 }
 
 test "two runs never mix their parts in one folder" with scenarios {

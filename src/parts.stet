@@ -3,16 +3,23 @@ import error
 import file_trees
 import io
 import system
+import ./early_sync
 import ./splitter { Splitter, Target }
 
-// The system takes writes fastest if they're this large, and start at a multiple of it.
-const block_size = 256 << 10
+// These only affect the speed, and tests make them small.
+pub data Tuning {
+  // The system takes writes fastest if they're this large, and start at a multiple of it.
+  block_size: BlockSize = 256 << 10,
+  sync_step: Size = 64 << 20,
+}
+
+pub type BlockSize = Size where it >= splitter.min_piece_size
 
 pub data Summary { count: Size = 0, largest_name: Text = "", largest_size: Size = 0 }
 
 // The folder appears with all of its parts or not at all, so a dump that turns out to be damaged
 // leaves nothing that could be loaded by mistake. An empty folder may be there already.
-pub fn write_all(edit dump: io.Reader, folder: Path, target: Target) -> Summary {
+pub fn write_all(edit dump: io.Reader, folder: Path, target: Target, tuning: Tuning) -> Summary {
   options = system.TreeOptions {
     max_total_bytes: Size.largest(),
     max_entries: Size.largest(),
@@ -21,21 +28,26 @@ pub fn write_all(edit dump: io.Reader, folder: Path, target: Target) -> Summary 
   }
 
   var scanner = Splitter.new(target), summary = Summary {}
-  file_trees.save_tree_with(folder, options, (edit tree) => {
-    var next_opening: List<u8>? = []
-    while next_opening.take() is some(opening) {
-      name = part_name(summary.count + 1)
-      var size: Size = 0
-      tree.add_file(name, fill: add => {
-        next_opening = copy_part(opening, edit dump, edit scanner, bytes => {
-          add(bytes)
-          size += bytes.size
+  file_trees.save_tree_with(
+    folder,
+    options,
+    (edit tree) => early_sync.during(folder, tuning.sync_step, wrote => {
+      var next_opening: List<u8>? = []
+      while next_opening.take() is some(opening) {
+        name = part_name(summary.count + 1)
+        var size: Size = 0
+        tree.add_file(name, fill: add => {
+          next_opening = copy_part(opening, edit dump, edit scanner, tuning.block_size, bytes => {
+            add(bytes)
+            wrote(name, bytes.size)
+            size += bytes.size
+          })
         })
-      })
 
-      summary.record(name, size)
-    }
-  })
+        summary.record(name, size)
+      }
+    }),
+  )
 
   summary
 }
@@ -45,6 +57,7 @@ fn copy_part(
   opening: [u8],
   edit dump: io.Reader,
   edit scanner: Splitter,
+  block_size: BlockSize,
   add: fn([u8]) fails error.Error,
 ) -> List<u8>? {
   add(opening)
