@@ -4,6 +4,7 @@
 // to be compared with the last one.
 import ./lexer
 import ./rows
+import ./stops { Stops }
 
 // `at` is directly inside a row's parentheses, so the lexer can go on from there. `statement` is
 // where that row's insert began, if it's a later one.
@@ -17,13 +18,13 @@ data Joint { text: [u8], header_at: Size }
 pub simd fn skip(text: [u8], from: Size, terminator: [u8], header: [u8]) -> Reach {
   require from <= text.size
 
-  var quote: u8 = '\''
-  var reach = Reach { at: rows.skip(text, from, edit quote) }
+  var ahead = Stops.new()
+  var reach = Reach { at: rows.skip(text, from, edit ahead) }
   while joint_at(text[reach.at..], terminator, header) is some(joint) {
     // The blanks in it are usually the same each time too.
     while text[reach.at..].starts_with(joint.text) {
       reach.statement = reach.at + joint.header_at
-      reach.at = rows.skip(text, reach.at + joint.text.size, edit quote)
+      reach.at = rows.skip(text, reach.at + joint.text.size, edit ahead)
     }
   }
 

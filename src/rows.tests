@@ -1,6 +1,8 @@
 import random
 import ./samples
 
+const block_size = 64
+
 // The same job, a byte at a time.
 fn plain_skip(text: [u8], from: Size) -> Size {
   var last_close = from, at = from, depth = 1, quote: u8? = none
@@ -30,10 +32,8 @@ fn plain_skip(text: [u8], from: Size) -> Size {
 }
 
 fn fast_skip(text: [u8], from: Size) -> Size {
-  var single: u8 = '\'', double: u8 = '"'
-  last_close = skip(text, from, edit single)
-  expect skip(text, from, edit double) == last_close
-  last_close
+  var ahead = Stops.new()
+  skip(text, from, edit ahead)
 }
 
 // `skip` leaves the last bytes of a text alone, so this adds some that don't matter.
@@ -47,8 +47,8 @@ test "it stops at the end of the last row that it understands" {
   expect fast_skip(padded("(1) (2)"), 1) == 2
 }
 
-test "each mark is understood on either side of a block's edge" {
-  for width in 0..2 * block_size {
+test "each mark is understood on either side of a block's or a window's edge" {
+  for width in 0..2 * block_size + 4 {
     for mark in [
       "--",
       "/*",
@@ -73,7 +73,7 @@ test "each mark is understood on either side of a block's edge" {
 }
 
 test "a run of backslashes can be any length" {
-  for count in 0..3 * block_size {
+  for count in 0..7 * block_size {
     for quote in ["'", "\""] {
       text = padded("({quote}{"\\".repeat(count)}{quote}),({quote})")
       expect fast_skip(text, 1) == count + (if count % 2 == 0 { 3 } else { 7 })
@@ -85,6 +85,14 @@ test "it agrees with the plain version" (seed: u32) {
   var rng = random.new(seed)
   whole = samples.rows(edit rng)
   for text in [padded(whole), padded(samples.damaged(edit rng, whole))] {
+    expect fast_skip(text, 1) == plain_skip(text, 1)
+  }
+}
+
+test "it agrees with the plain version over many windows" (seed: u32) {
+  var rng = random.new(seed)
+  whole = List.filled_by(rng.below(100), _ => samples.long_row(edit rng)).join(",\n")
+  for text in [padded("(1),{whole}"), padded(samples.damaged(edit rng, "(1),{whole}"))] {
     expect fast_skip(text, 1) == plain_skip(text, 1)
   }
 }

@@ -33,6 +33,14 @@ pub fn row(edit rng: Rng) -> Text {
   "({values.join(",")})"
 }
 
+// A row that the fast path understands. Its string is seldom in double quotes, and may be long.
+pub fn long_row(edit rng: Rng) -> Text {
+  quote = if rng.below(50) == 0 { "\"" } else { "'" }
+  piece = pick(edit rng, ["\\\\", "\\'", "\\\"", "''", "),(", "--", "`\n", "plain text"])
+  count = rng.below(if rng.below(50) == 0 { 3000 } else { 40 })
+  "({pick(edit rng, ["", "-1,", "f(4/2), "])}{quote}{piece.repeat(count)}{quote})"
+}
+
 pub fn rows(edit rng: Rng) -> Text {
   var text = row(edit rng)
   for _ in 0..rng.below(9) {

@@ -299,6 +299,16 @@ test "the fast paths change no part and no flaw" (seed: u32) {
   }
 }
 
+test "the fast paths change nothing in a long run of inserts" (seed: u32) {
+  var rng = random.new(seed)
+  header = ["insert t values ", "insert `t's` values", "insert t /* ' \\ */ values"][rng.below(3)]
+  whole = List.filled_by(rng.below(60), _ => header + samples.long_row(edit rng) + ";\n").join("")
+  for dump in [copy whole.bytes, samples.damaged(edit rng, whole)] {
+    target = 1 + rng.below(2 * dump.size + 1)
+    expect answer(dump, target, dump.size + min_piece_size) == answer(dump, target, min_piece_size)
+  }
+}
+
 test "any order of keywords is read as the loader reads it" (seed: u32) {
   var rng = random.new(seed)
   words =
