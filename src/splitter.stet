@@ -4,6 +4,7 @@ import ./flaws { Flaw, Position, Problem }
 import ./grammar { Place }
 import ./inserts
 import ./lexer { Lexer, Token }
+import ./lines
 import ./session { Session, Setting }
 
 // How many of the dump's bytes a part should hold.
@@ -201,7 +202,7 @@ fn Splitter.move_on(edit self, piece: [u8], at: Size) {
 
 // Returns the position of `piece[at]`, which can't be before the last one that was asked for.
 fn Splitter.locate(edit self, piece: [u8], at: Size) -> Position {
-  lines = piece[@counted.offset - @piece_start..at].count(byte => byte == '\n')
-  @counted = Position { offset: @piece_start + at, line: @counted.line + lines }
+  newlines = lines.count_newlines(piece[@counted.offset - @piece_start..at])
+  @counted = Position { offset: @piece_start + at, line: @counted.line + newlines }
   @counted
 }
