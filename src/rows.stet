@@ -2,6 +2,7 @@
 //
 // It only knows parentheses and strings in single or double quotes. It stops at anything else, and
 // leaves that to the lexer.
+import ./lexer
 import ./stops { Stops }
 
 // Passes over whole rows and the commas between them. `from` is just after a row's `(`. It returns
@@ -17,7 +18,7 @@ pub inline fn skip(text: [u8], from: Size, edit ahead: Stops) -> Size {
     at = stop + 1
     if byte == ')' and depth == 1 {
       last_close = stop
-      at += way_to_next_row(text.load_le32(at)) else break
+      at = next_row(text, at) else break
     } else if byte is '(' | ')' {
       depth += if byte == '(' { 1 } else { -1 }
     } else if byte is '\'' | '"' {
@@ -30,14 +31,19 @@ pub inline fn skip(text: [u8], from: Size, edit ahead: Stops) -> Size {
   last_close
 }
 
-// If these four bytes, lowest first, begin with one of the usual ways into the next row, it returns
-// how many that takes.
-inline fn way_to_next_row(bytes: u32) -> Size? {
-  if has_prefix(bytes, ",\n(") or has_prefix(bytes, ", (") { return 3 }
-  if has_prefix(bytes, ",(") { return 2 }
-  if has_prefix(bytes, ",\r\n(") { 4 } else { none }
+// If a comma, any blanks and a `(` come at `at`, it returns the position after them.
+inline fn next_row(text: [u8], at: Size) -> Size? {
+  require at + stops.lookahead <= text.size
+
+  bytes = text.load_le32(at)
+  if has_prefix(bytes, ",\n(") or has_prefix(bytes, ", (") { return at + 3 }
+  if has_prefix(bytes, ",(") { return at + 2 }
+  if not has_prefix(bytes, ",") { return none }
+  open = text.skip(at + 1, lexer.blanks)
+  if text.get(open) == '(' { open + 1 } else { none }
 }
 
+// Whether these four bytes, lowest first, begin with the prefix.
 inline fn has_prefix(bytes: u32, prefix: [u8]) -> Bool {
   var wanted: u32 = 0, mask: u32 = 0
   for byte in reverse prefix { (wanted, mask) = ((wanted << 8) | byte, (mask << 8) | 0xff) }

@@ -21,7 +21,9 @@ fn plain_skip(text: [u8], from: Size) -> Size {
       depth -= 1
       if depth == 0 {
         last_close = at
-        if not ["),(", "), (", "),\n(", "),\r\n("].any(way => rest.starts_with(way)) { break }
+        after_blanks =
+          rest[min(2, rest.size)..].first_where(byte => byte is not ' ' | '\t' | '\r' | '\n')
+        if not rest.starts_with("),") or after_blanks != '(' { break }
       }
     }
 
@@ -45,6 +47,7 @@ test "it stops at the end of the last row that it understands" {
   expect fast_skip(padded(`("')",'")'),(4/2)`), 1) == 16
   expect fast_skip(padded("(`a`),(2)"), 1) == 1
   expect fast_skip(padded("(1) (2)"), 1) == 2
+  expect fast_skip(padded("(1),{" ".repeat(999)}(2)"), 1) == 1005
 }
 
 test "each mark is understood on either side of a block's or a window's edge" {
