@@ -5,7 +5,7 @@ import io
 import settings
 import system
 import ./flaws { Flaw }
-import ./parts { Summary, Tuning }
+import ./pipeline { Tuning }
 import ./splitter { Target }
 
 // Divides a database script into numbered parts that can be loaded one after another.
@@ -23,11 +23,6 @@ const exit_unwritable = 3
 
 fn parse_target(text: Str) -> Target? { Target.of(try settings.SizeBase.binary.parse_size(text)) }
 
-fn split(options: Options, target: Target, tuning: Tuning) -> Summary {
-  var dump = io.reader_or_stdin(options.dump.path())
-  parts.write_all(edit dump, options.folder.path(), target, tuning)
-}
-
 fn report(exit_code: u8, message: Str) -> u8 {
   io.report(exit_code, "dump-split: {system.unquoted_line(message)}")
 }
@@ -40,7 +35,7 @@ fn run(tuning: Tuning) -> u8 {
     cli.invalid("dump-split", "--size has to be 1 or more bytes, such as 64M")
   )
 
-  summary = split(options, target, tuning) catch e {
+  summary = pipeline.split(options.dump.path(), options.folder.path(), target, tuning) catch e {
     return match e {
       Flaw(flaw) => report(exit_refused, "{flaw}")
       io.Error(failure) => report(exit_unreadable, "can't read the dump: {failure}")

@@ -1,25 +1,20 @@
-// Copies a dump into a new folder of numbered parts.
+// Writes a new folder of numbered parts.
 import error
 import file_trees
-import io
 import system
+import ./blocks { Next }
 import ./early_sync
-import ./splitter { Splitter, Target }
-
-// These only affect the speed, and tests make them small.
-pub data Tuning {
-  // The system takes writes fastest if they're this large, and start at a multiple of it.
-  block_size: BlockSize = 256 << 10,
-  sync_step: Size = 64 << 20,
-}
-
-pub type BlockSize = Size where it >= splitter.min_piece_size
 
 pub data Summary { count: Size = 0, largest_name: Text = "", largest_size: Size = 0 }
 
 // The folder appears with all of its parts or not at all, so a dump that turns out to be damaged
 // leaves nothing that could be loaded by mistake. An empty folder may be there already.
-pub fn write_all(edit dump: io.Reader, folder: Path, target: Target, tuning: Tuning) -> Summary {
+// `copy_part` passes on the next part's bytes, and returns what comes after it.
+pub fn write_all<E>(
+  folder: Path,
+  sync_step: Size,
+  copy_part: fn(fn([u8]) fails error.Error) -> Next fails E | error.Error,
+) -> Summary {
   options = system.TreeOptions {
     max_total_bytes: Size.largest(),
     max_entries: Size.largest(),
@@ -27,17 +22,17 @@ pub fn write_all(edit dump: io.Reader, folder: Path, target: Target, tuning: Tun
     allow_empty_target: true,
   }
 
-  var scanner = Splitter.new(target), summary = Summary {}
+  var summary = Summary {}
   file_trees.save_tree_with(
     folder,
     options,
-    (edit tree) => early_sync.during(folder, tuning.sync_step, wrote => {
-      var next_opening: List<u8>? = []
-      while next_opening.take() is some(opening) {
+    (edit tree) => early_sync.during(folder, sync_step, wrote => {
+      var next: Next = :new_part
+      while next is :new_part {
         name = part_name(summary.count + 1)
         var size: Size = 0
         tree.add_file(name, fill: add => {
-          next_opening = copy_part(opening, edit dump, edit scanner, tuning.block_size, bytes => {
+          next = copy_part(bytes => {
             add(bytes)
             wrote(name, bytes.size)
             size += bytes.size
@@ -50,42 +45,6 @@ pub fn write_all(edit dump: io.Reader, folder: Path, target: Target, tuning: Tun
   )
 
   summary
-}
-
-// Returns the opening of the next part, or none if this one is the last.
-fn copy_part(
-  opening: [u8],
-  edit dump: io.Reader,
-  edit scanner: Splitter,
-  block_size: BlockSize,
-  add: fn([u8]) fails error.Error,
-) -> List<u8>? {
-  add(opening)
-
-  // The splitter reads a little past each block, and those bytes begin the next one.
-  var room = block_size - opening.size % block_size, scanned: Size = 0
-  loop {
-    wanted = room + splitter.min_piece_size
-    is_last = dump.fill(wanted) < wanted
-    unwritten = dump.buffered().first_items(wanted)
-    match scanner.scan(unwritten[scanned..], is_last) {
-      :more(size) => {
-        add(unwritten[..room])
-        dump.skip(room)
-        (room, scanned) = (block_size, scanned + size - room)
-      }
-      :cut(cut) => {
-        add(unwritten[..scanned + cut.at])
-        add(cut.ending)
-        dump.skip(scanned + cut.resume_at)
-        return cut.opening
-      }
-      :finished => {
-        add(unwritten)
-        return none
-      }
-    }
-  }
 }
 
 fn Summary.record(edit self, name: Str, size: Size) {

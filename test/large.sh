@@ -13,7 +13,15 @@ dump() {
   printf '$$\nCOMMIT$$\n'
 }
 
-dump | "$PROGRAM" - parts --size 16M
+dump | tee dump.sql | "$PROGRAM" - parts --size 16M
+
+# A large file is read in another way, and with one core there's no thread for the reader.
+"$PROGRAM" dump.sql from_file --size 16M
+diff -r parts from_file
+rm -r from_file
+STET_CORES=1 "$PROGRAM" dump.sql one_core --size 16M
+diff -r parts one_core
+rm -r one_core dump.sql
 
 expected=$({ rows 6000000; rows 1000000; } | cksum)
 actual=$(cat parts/* | grep '^(' | sed 's/[,$]*$//' | cksum)

@@ -30,6 +30,16 @@ mkdir place
 head -c 20 dump | expect_exit 1 "$PROGRAM" - place/parts --size 1
 [ -z "$(ls -A place)" ]
 
+# A failure doesn't wait for a dump that's still arriving.
+mkfifo slow
+exec 3<> slow
+expect_exit 3 timeout 60 "$PROGRAM" - parts < slow
+head -c 1000000 /dev/zero >&3 &
+expect_exit 1 timeout 60 "$PROGRAM" slow place/parts
+kill $! 2> err || true
+exec 3>&-
+
+expect_exit 2 "$PROGRAM" missing parts
 expect_exit 2 "$PROGRAM" missing place/parts
 expect_exit 0 "$PROGRAM" --help
 grep -q usage out

@@ -1,0 +1,78 @@
+import io
+import random
+import system { FakeDisk }
+import ./flaws { Flaw }
+import ./samples
+
+with Fs, Disk, FileInfo, FileControl = FakeDisk.new()
+
+type Answer = parts(List<List<u8>>) | refused(Flaw)
+
+// The same job, with the whole dump in view and no blocks.
+fn plain_answer(dump: [u8], target: Target) -> Answer {
+  var scanner = Splitter.new(target), parts = List<List<u8>>(), opening = List<u8>(), rest = dump
+  while (scanner.scan(rest, true) catch flaw { return :refused(flaw) }) is :cut(cut) {
+    parts.push(concat([opening, rest[..cut.at], cut.ending]))
+    (opening, rest) = (cut.opening, rest[cut.resume_at..])
+  }
+
+  parts.push(concat([opening, rest]))
+  :parts(parts)
+}
+
+fn answer(take dump: Dump, target: Target, block_size: BlockSize) -> Answer {
+  var source = dump, parts = List<List<u8>>(), part = List<u8>()
+  read(
+    edit source,
+    target,
+    block_size,
+    () => Buffer.new(0),
+    (take block) => {
+      part.extend(block.buffer.bytes())
+      if block.next is :same_part {
+        expect part.size % block_size == 0
+      } else {
+        parts.push(replace(edit part, []))
+      }
+    },
+  ) catch Flaw(flaw) {
+    return :refused(flaw)
+  }
+
+  :parts(parts)
+}
+
+test "the blocks add up to the parts, from a stream or a file" (seed: u32) {
+  var rng = random.new(seed)
+  whole = samples.valid_dump(edit rng)
+  for dump in [copy whole.bytes, samples.damaged(edit rng, whole)] {
+    Fs.files["dump"] = dump
+    target = 1 + rng.below(400)
+    for large_size in [0, dump.size] {
+      expect answer(dumps.open("dump", large_size), target, 1 + rng.below(200))
+        == plain_answer(dump, target)
+    }
+  }
+}
+
+test "a part can be larger than a read, which is smaller than a block" {
+  dump = "use d;" + "insert t values {"('some text'),".repeat(3000)}(1);".repeat(2)
+  Fs.files["dump"] = copy dump.bytes
+  target = each(1000, small_read_size + 1, 70_000)
+  expect answer(dumps.open("dump", each(0, dump.size)), target, 50_000)
+    == plain_answer(dump, target)
+}
+
+test "a file is read as far as it went when it was opened" {
+  Fs.files["dump"] = copy "a;b;".bytes
+  dump = dumps.open("dump", each(0, 4))
+  io.open_to_write("dump").add("c")
+  expect answer(dump, 9, 2) == plain_answer("a;b;", 9)
+}
+
+test "a file that gets shorter isn't taken for a whole one" {
+  Fs.files["dump"] = copy "a;b;".bytes
+  dump = dumps.open("dump", each(0, 4))
+  io.open_to_write("dump").resize(2)
+  expect answer(dump, 9, 2) fails io.Error { reason: :busy, .. }
+}

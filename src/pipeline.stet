@@ -1,0 +1,129 @@
+// One thread reads and scans the dump while another writes the parts. A few buffers go round
+// between them, so the reader can't get far ahead.
+import cores
+import error
+import io
+import queue
+import tasks
+import ./blocks { Block, BlockSize, Next }
+import ./buffers { Buffer }
+import ./dumps
+import ./flaws { Flaw }
+import ./parts { Summary }
+import ./splitter { Target }
+
+// These only affect the speed, and tests make them small.
+pub data Tuning {
+  // The system takes writes fastest if they're this large, and start at a multiple of it.
+  block_size: BlockSize = 256 << 10,
+  sync_step: Size = 64 << 20,
+}
+
+// One is being filled, one is being written, and one lets each side go on without waiting.
+const buffer_count = 3
+
+// A buffer also has room for what's read past its block, and for a part's ending.
+const spare_room = 1024
+
+// The reader's failures are messages too, so that they come after the blocks before them.
+type Message = opened | block(Block) | refused(Flaw) | unreadable(io.Error)
+
+data Canceled {}
+
+locked port Messages = queue.Queue<Message> { handle }
+locked port Spares = queue.Queue<Buffer> { handle }
+locked port Readers = cores.Crew<Target>
+
+// Splits the dump, or standard input if there's no path, into a new folder.
+pub fn split(path: Path?, folder: Path, target: Target, tuning: Tuning) -> Summary {
+  with Messages = queue.Queue<Message>.new(buffer_count),
+      Spares = queue.Queue<Buffer>.new(buffer_count),
+      Readers = cores.Crew<Target>.new(1) {
+    cores.with_threads(
+      Readers,
+      () => {
+        // If there's no thread to be had, the two take turns on this one.
+        has_thread = cores.count() > 1 and Readers.start(target)
+        (summary, _) = tasks.all(
+          () => write(folder, tuning),
+          () => {
+            if not has_thread { read(path, target, tuning.block_size) }
+          },
+        )
+
+        summary
+      },
+      job => read(path, job, tuning.block_size),
+    )
+  }
+}
+
+// The folder is only begun once the dump is open, and the dump is only read once the folder is
+// begun.
+fn write(folder: Path, tuning: Tuning) -> Summary {
+  _ = receive()
+  var has_buffers = false
+  parts.write_all(folder, tuning.sync_step, add => {
+    if not has_buffers {
+      for _ in 0..buffer_count {
+        _ = queue.put(spares, Buffer.new(tuning.block_size + spare_room))
+      }
+
+      has_buffers = true
+    }
+
+    copy_part(add)
+  })
+}
+
+// Passes each block of the next part to `add`, and returns what comes after the part.
+fn copy_part(add: fn([u8]) fails error.Error) -> Next {
+  loop {
+    var block = receive() else panic("the dump is only opened once")
+    add(block.buffer.bytes())
+    block.buffer.truncate(0)
+    _ = queue.put(spares, take block.buffer)
+    if block.next is not :same_part { return block.next }
+  }
+}
+
+// Returns the reader's next block, or none at first, once it has opened the dump.
+fn receive() -> Block? {
+  :ok(message) = queue.pop(messages) else fail error.other("it was canceled")
+  match take message {
+    :opened => none
+    :block(block) => block
+    :refused(flaw) => fail flaw
+    :unreadable(failure) => fail failure
+  }
+}
+
+fn read(path: Path?, target: Target, block_size: BlockSize) {
+  send_blocks(path, target, block_size) catch e {
+    match e {
+      Flaw(flaw) => send(:refused(flaw))
+      io.Error(failure) => send(:unreadable(failure))
+      Canceled(_) => {}
+    }
+  }
+}
+
+fn send_blocks(path: Path?, target: Target, block_size: BlockSize) {
+  var dump = dumps.open(path, large_size: block_size)
+  send(:opened)
+  blocks.read(edit dump, target, block_size, take_spare, (take block) => send(:block(block)))
+}
+
+// The reader is only canceled once the writer has failed, and then nobody needs the message.
+fn send(take message: Message) { _ = queue.put(messages, message) }
+
+fn take_spare() -> Buffer {
+  :ok(buffer) = queue.pop(spares) else fail Canceled {}
+  buffer
+}
+
+fn messages(take request: queue.Request<Message>) -> queue.Response<Message> {
+  Messages.handle(request)
+}
+
+fn spares(take request: queue.Request<Buffer>) -> queue.Response<Buffer> { Spares.handle(request) }
