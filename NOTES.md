@@ -36,5 +36,7 @@
   transaction, can't be told from a whole one.
 - The dump is bytes in UTF-8, Latin-1 or the like, where a byte below 128 is always ASCII. A UTF-8
   byte order mark at its start goes in the first part.
+- A dump that's a file is read as far as it went when it was opened. If it gets shorter meanwhile,
+  the run fails.
 - A run that's killed leaves a hidden .partial-tree-of-FOLDER beside the folder, which the next run
   for that folder removes.

@@ -37,9 +37,13 @@ An insert's header, as far as `VALUES`, may take 1 MiB, and so may the settings 
 Nothing else has a limit.
 
 ## Speed
-On one core, 1 GiB of long inserts took about 1.5 s and under 1 MB of memory, which is about as long
-as copying and syncing the file took. With one row in each insert it took 2.5 s, and with nothing but
-procedures and settings, 6 s. Each part that's written adds about 70 bytes of memory.
+One thread reads and scans the dump while another writes the parts, and the disk is synced as they
+go. On four cores, the 2 GiB dump that `python3 bench/make_dump.py 2048` prints took about 2 s and
+4 MB of memory. That was as fast as the disk could take it, and the scanning took about 0.5 s.
+
+Rows, and runs of inserts that have the same header, take a fast path. If each insert has one row and
+a different header from the last, 1 GiB takes about 3.5 s, and with nothing but procedures and
+settings, 10 s. A tiny dump takes 8 ms. Each part that's written adds about 70 bytes of memory.
 
 ## What's proved, and what's tested
 These are proved for every input:
@@ -53,9 +57,11 @@ These are proved for every input:
 - Recording a setting replaces the one of that name and keeps all the others. It's refused only if
   they wouldn't fit in 1 MiB.
 
-That the splitter reads the language correctly is only tested, as are the fast path over rows, the
-text that's added to each part, and the copying to files. Random dumps, both whole and damaged, are
-split and run through a separate, plain loader. The parts have to give the same rows and statements
-as the dump, in the same order and under the same settings, and end at the earliest places allowed.
-Other tests kill the command, cut its power, fail its disk, run two at once, and check every row of
-a 240 MB dump. Some indexes and sums are only checked as it runs.
+That the splitter reads the language correctly is only tested, as are the fast path over rows and
+inserts, the text that's added to each part, and the copying between threads and to files. Random
+dumps, both whole and damaged, are split and run through a separate, plain loader. The parts have to
+give the same rows and statements as the dump, in the same order and under the same settings, and end
+at the earliest places allowed. They're also split without the fast path, and without buffers, which
+has to give the same parts or the same refusal. Other tests kill the command, cut its power, fail its
+disk, run two at once, and check every row of a 240 MB dump. Some indexes and sums are only checked
+as it runs.
