@@ -107,6 +107,22 @@ test "a block is never broken" {
   expect split("{statement}x;") == [statement, "x;"]
 }
 
+test "begin, case and end are only names in an insert's header, a SET or a USE" {
+  name = each("begin", "case", "end", "BEGIN")
+  header = "INSERT INTO {name} {each("", "(a) ")}VALUES"
+  expect split("{header} (1),(2);z;") == ["{header} (1);\n", "{header}(2);", "z;"]
+  expect split("insert into {name} select 1;z;") == ["insert into {name} select 1;", "z;"]
+  expect last_part("use {name};set {name} = {name};z;") == "use {name};\nset {name} = {name};\nz;"
+}
+
+test "anywhere else outside parentheses, those names have to be quoted" {
+  (name, problem) =
+    each(("begin", Problem.unclosed_block), ("case", :unclosed_block), ("end", :stray_end))
+  start = each("update", "insert into t select", "insert into t set", "insert into t (a)")
+  expect problem_in("{start} {name} a;") == problem
+  expect split("{start} `{name}` a;z;") == ["{start} `{name}` a;", "z;"]
+}
+
 test "a transaction is never broken" {
   opener = each("BEGIN;", "begin work;", "begin /**/ transaction;", "start transaction read only;")
   closer = each("COMMIT;", "commit work;", "rollback;", "rollback transaction;")
