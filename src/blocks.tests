@@ -76,3 +76,33 @@ test "a file that gets shorter isn't taken for a whole one" {
   io.open_to_write("dump").resize(2)
   expect answer(dump, 9, 2) fails io.Error { reason: :busy, .. }
 }
+
+test "a block stays small, however large a row, a comment or a transaction is" {
+  (start, middle, end) = each(
+    ("insert t values (1),('", "some text ", "'),(2);"),
+    ("insert t values (0", ",(1, 2, 3)", ");"),
+    ("insert t values (0)", ",(1, 2, 3)", ";"),
+    ("a; /*", "some text ", "*/ b;"),
+    ("a; --", "some text ", "\nb;"),
+    ("a; ", "long_word_", ";"),
+    ("a;", "          ", "b;"),
+    ("begin;", "insert t values (1);", "commit; a;"),
+    ("begin ", "drop t; ", "end; a;"),
+  )
+
+  Fs.files["dump"] = concat(["use d;", start, middle.repeat(300), end])
+  var dump = dumps.open("dump", each(0, Size.largest())), total = 0
+  read(
+    edit dump,
+    each(1, 1000, Size.largest()),
+    100,
+    () => Buffer.new(0),
+    (take block) => {
+      // Beyond its 100 bytes, it may have what the lexer looked ahead at, and what a cut adds.
+      expect block.buffer.size <= 100 + 33 + "use d;\ninsert t values;\n".size
+      total += block.buffer.size
+    },
+  )
+
+  expect total >= Fs.files["dump"].size
+}
