@@ -18,7 +18,14 @@ pub type Keyword =
 
 const max_size = "transaction".size
 
+// The keyword that a word spells.
+pub spec fn spelled(word: [u8]) -> Keyword {
+  if word.size > 11 { :other } else { of_lower_case(word.lower_ascii()) }
+}
+
 pub fn of(word: [u8]) -> Keyword {
+  claim result == spelled(word)
+
   if word.size > max_size { return :other }
   var lower = [u8(0); max_size]
   for i, byte in word { lower[i] = byte.lower_ascii() }

@@ -3,6 +3,8 @@
 // The lexer is always in one mode, and a table says what the next two bytes do in each. A string or
 // a group in parentheses is one token, which is reported at its first byte. The rest of it is
 // passed over as it arrives, so no token is ever held in memory.
+part model/tokens, proofs/lexer
+
 import ./flaws { Problem }
 import ./keywords { Keyword }
 
@@ -18,7 +20,7 @@ const max_terminator_size = 16
 // Bytes outside ASCII belong to words too.
 const word_ends = ascii_set_where(c => c is not 'a'..='z' | 'A'..='Z' | '0'..='9' | '_' | '.' | '@')
 
-table Mode      | unclosed: Problem? {
+pub table Mode  | unclosed: Problem? {
   code          | none
   word          | none
   group         | :unclosed_group
@@ -75,6 +77,10 @@ inline fn next_stop(mode: Mode, text: [u8], at: Size) -> Size {
     every i in at..result { move(mode, text[i], text.get(i + 1)) is :pass }
   }
 
+  claim is_passed(mode, text, at, result)
+  claim if mode is :code { result == text.size or not blanks.has(text[result]) }
+  claim if mode is :word { result == word_end(text, at) }
+
   rest = text[at..]
   found = match mode {
     :code => return text.skip(at, blanks)
@@ -106,11 +112,13 @@ pub type Token =
 // Returns the token that starts at `at`, and the position after as much of it as is read at once.
 pub inline fn token_at(text: [u8], at: Size, terminator: [u8]) -> (Token, Size) {
   require at < text.size
+  spec lexeme = lexeme_at(text, at, terminator)
+  claim if terminator.size > 0 { result.0 == lexeme.token and result.1 == lexeme.to }
 
   token: Token = match text[at] {
     'a'..='z' | 'A'..='Z' | '_' => {
-      word_end = next_stop(:word, text, at)
-      return (:word(keywords.of(text[at..word_end])), word_end)
+      end = next_stop(:word, text, at)
+      return (:word(keywords.of(text[at..end])), end)
     }
     '0'..='9' | '.' | 0x80..=0xff => return (:bare_value, next_stop(:word, text, at))
     '@' => return (:other, next_stop(:word, text, at))
@@ -131,6 +139,8 @@ pub inline fn token_at(text: [u8], at: Size, terminator: [u8]) -> (Token, Size) 
 // Like `token_at`, for the token after DELIMITER. It's a terminator if it may be the new one.
 pub fn new_terminator_at(text: [u8], at: Size) -> (Token, Size) {
   require at < text.size
+  spec lexeme = new_terminator_lexeme(text, at)
+  claim result.0 == lexeme.token and result.1 == lexeme.to
 
   end = text.skip(at, terminator_bytes)
   stands_alone = end == text.size or blanks.has(text[end])
@@ -146,14 +156,30 @@ pub fn word_at(text: [u8], at: Size) -> [u8] {
 
 pub type Lexer { mode: Mode = :code, group_depth: Size = 0, comment_depth: Size = 0 }
   claim if @mode is :code | :word { @group_depth == 0 }
+  claim if @mode is not :block_comment { @comment_depth == 0 }
 
 pub fn Lexer.new() -> Lexer { Lexer {} }
 
 // Whether it's outside every string, comment and parenthesis.
 pub spec fn Lexer.is_outside(self) -> Bool { @mode is :code and @group_depth == 0 }
 
+spec fn Lexer.spot(self, at: Int) -> Spot {
+  Spot { at, mode: @mode, groups: @group_depth, comments: @comment_depth }
+}
+
+// Where the mode table finds the next token of the whole script, if this lexer is at `at` in it.
+pub spec fn Lexer.next_token(self, script: [u8], at: Int) -> Int {
+  require 0 <= at <= script.size
+
+  next_token(script, if @mode is :word { Spot { at: word_end(script, at) } } else { @spot(at) })
+}
+
 // Returns what's wrong if the script ends here.
 pub fn Lexer.unclosed(self) -> Problem? {
+  claim every script: List<u8> {
+    (result is none) == (@next_token(script, script.size) == script.size)
+  }
+
   @mode.unclosed else (if @group_depth > 0 { :unclosed_group } else { none })
 }
 
@@ -164,19 +190,56 @@ pub inline fn Lexer.skip_to_token(edit self, text: [u8], from: Size, end: Size) 
   claim from <= result <= text.size
   claim if result < end { @is_outside() }
 
+  // It stays in step with the mode table's reading of any script that this is a piece of.
+  claim every script: List<u8>, start: Size {
+    if is_piece(script, start, text) and (end < text.size or start + text.size == script.size) {
+      @next_token(script, start + result) == (old self).next_token(script, start + from)
+        and (result >= end or @next_token(script, start + result) == start + result)
+    }
+  }
+
   var at = from
   loop {
+    invariant every script: List<u8>, start: Size {
+      if is_piece(script, start, text) and (end < text.size or start + text.size == script.size) {
+        @next_token(script, start + at) == (old self).next_token(script, start + from)
+      }
+    }
+
+    spec (before, passed_from) = (self, at)
     at = next_stop(@mode, text, at)
+    prove every script: List<u8>, start: Size {
+      if is_piece(script, start, text) {
+        @next_token(script, start + at) == @next_token(script, start + passed_from)
+      }
+    } by {
+      passing_keeps_step(self, script, start, text, passed_from, at)
+    }
+
     if at >= end { return at }
     next_move = move(@mode, text[at], text.get(at + 1))
     if next_move is :token { return at }
+    spec stop = at
     at += @make(next_move)
+    prove every script: List<u8>, start: Size {
+      if is_piece(script, start, text) and (end < text.size or start + text.size == script.size) {
+        @next_token(script, start + at) == before.next_token(script, start + stop)
+      }
+    } by {
+      moving_keeps_step(before, self, script, start + stop, next_move)
+    }
   }
 }
 
 // Steps into the token that `token_at` found, of which `text[from..to]` has been read.
 pub inline fn Lexer.enter_token(edit self, token: Token, text: [u8], from: Size, to: Size) {
   proved require @is_outside()
+  claim every script: List<u8>, start: Size {
+    if is_piece(script, start, text) and from < to <= text.size and may_begin(token, text[from]) {
+      @next_token(script, start + to)
+        == token_after(script, whole_lexeme(script, start, text, token, from, to))
+    }
+  }
 
   if token is :quoted | :group {
     _ = @make(move(:group, text[from], none))
@@ -188,6 +251,8 @@ pub inline fn Lexer.enter_token(edit self, token: Token, text: [u8], from: Size,
 // Returns how many bytes the move takes.
 inline fn Lexer.make(edit self, next_move: Move) -> Size {
   proved require next_move is not :enter(:code | :word)
+  proved require if @mode is :block_comment { next_move is :pass | :open_comment | :close_comment }
+  claim @spot(result) == (old self).spot(0).after(next_move)
 
   match next_move {
     :pass | :escape | :token => {}
@@ -221,5 +286,7 @@ table width(next_move: Move) -> Size {
 }
 
 fn Lexer.leave(edit self) {
+  proved require @comment_depth == 0
+
   @mode = if @group_depth > 0 { :group } else { :code }
 }

@@ -1,0 +1,121 @@
+// Why the lexer, which sees only a piece of a script, reads it as the mode table reads the whole.
+part of lexer
+
+// Whether `text[from..to]` changes nothing in this mode.
+spec fn is_passed(mode: Mode, text: [u8], from: Int, to: Int) -> Bool {
+  0 <= from <= to <= text.size and every i in from..to {
+    match mode {
+      :code => blanks.has(text[i])
+      :word => is_word_byte(text[i])
+      else => every next: u8? { move(mode, text[i], next) is :pass }
+    }
+  }
+}
+
+proof fn passing_keeps_step(
+  lexer: Lexer,
+  script: [u8],
+  start: Int,
+  text: [u8],
+  from: Int,
+  to: Int,
+) {
+  require is_piece(script, start, text), is_passed(lexer.mode, text, from, to)
+  decreases to - from
+  claim lexer.next_token(script, start + to) == lexer.next_token(script, start + from)
+
+  if from < to {
+    prove script[start + from] == text[from]
+    prove lexer.mode is :code | :word
+      or move(lexer.mode, text[from], script.get(start + from + 1)) is :pass
+    prove lexer.next_token(script, start + from + 1) == lexer.next_token(script, start + from)
+    passing_keeps_step(lexer, script, start, text, from + 1, to)
+  }
+}
+
+proof fn moving_keeps_step(before: Lexer, after: Lexer, script: [u8], at: Int, next_move: Move) {
+  require 0 <= at < script.size, next_move == move(before.mode, script[at], script.get(at + 1))
+  require if before.mode is :code { not blanks.has(script[at]) }
+  require if before.mode is :word { not is_word_byte(script[at]) }
+  require after.spot(width(next_move)) == before.spot(0).after(next_move)
+  claim at + width(next_move) <= script.size
+  claim after.next_token(script, at + width(next_move)) == before.next_token(script, at)
+  claim if next_move is :token { before.next_token(script, at) == at }
+
+  prove after.spot(at + width(next_move)) == before.spot(at).after(next_move)
+}
+
+// The token that's seen as `text[from..to]`, of which a word may go on past the piece.
+pub spec fn whole_lexeme(
+  script: [u8],
+  start: Int,
+  text: [u8],
+  token: Token,
+  from: Int,
+  to: Int,
+) -> Lexeme {
+  require is_piece(script, start, text), 0 <= from < to <= text.size
+
+  may_go_on = to == text.size and is_word_byte(text[from])
+  Lexeme {
+    token,
+    from: start + from,
+    to: if may_go_on { word_end(script, start + to) } else { start + to },
+  }
+}
+
+// Whether the piece has the lookahead after `at`, or else reaches the end of the script.
+pub spec fn is_in_view(script: [u8], start: Int, text: [u8], at: Int) -> Bool {
+  is_piece(script, start, text)
+    and 0 <= at < text.size
+    and (at + lookahead < text.size or start + text.size == script.size)
+}
+
+pub proof fn word_in_piece(script: [u8], start: Int, text: [u8], at: Int) {
+  require is_piece(script, start, text), 0 <= at <= text.size
+  decreases text.size - at
+
+  spec end = word_end(text, at)
+  claim word_end(script, start + at)
+    == if end == text.size { word_end(script, start + end) } else { start + end }
+
+  if at < text.size {
+    prove script[start + at] == text[at]
+    word_in_piece(script, start, text, at + 1)
+  }
+}
+
+pub proof fn lookahead_shows_token(
+  script: [u8],
+  start: Int,
+  text: [u8],
+  at: Int,
+  terminator: [u8],
+) {
+  require is_in_view(script, start, text, at), terminator.size <= 16
+
+  spec seen = lexeme_at(text, at, terminator)
+  spec whole = lexeme_at(script, start + at, terminator)
+  claim whole == whole_lexeme(script, start, text, seen.token, at, seen.to)
+  claim if seen.token is not :word(:other) | :bare_value | :other { whole.to == start + seen.to }
+
+  unfold lexeme_at(text, at, terminator)
+  unfold lexeme_at(script, start + at, terminator)
+  prove script[start + at] == text[at]
+  word_in_piece(script, start, text, at)
+  prove appears_at(script, terminator, start + at) == appears_at(text, terminator, at)
+  prove script[start + at..start + word_end(text, at)] == text[at..word_end(text, at)]
+}
+
+pub proof fn lookahead_shows_terminator(script: [u8], start: Int, text: [u8], at: Int) {
+  require is_in_view(script, start, text, at)
+
+  spec seen = new_terminator_lexeme(text, at)
+  claim new_terminator_lexeme(script, start + at)
+    == Lexeme { token: seen.token, from: start + at, to: start + seen.to }
+
+  unfold new_terminator_lexeme(text, at)
+  unfold new_terminator_lexeme(script, start + at)
+  prove every i in at..text.size { script[start + i] == text[i] }
+  prove terminator_end(text, at) == min(terminator_end(script, start + at) - start, text.size)
+}
