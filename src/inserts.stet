@@ -21,8 +21,12 @@ pub simd fn skip(text: [u8], from: Size, terminator: [u8], header: [u8]) -> Reac
   var ahead = Stops.new()
   var reach = Reach { at: rows.skip(text, from, edit ahead) }
   while joint_at(text[reach.at..], terminator, header) is some(joint) {
+    invariant ahead.is_for(text)
+
     // The blanks in it are usually the same each time too.
     while text[reach.at..].starts_with(joint.text) {
+      invariant ahead.is_for(text)
+
       reach.statement = reach.at + joint.header_at
       reach.at = rows.skip(text, reach.at + joint.text.size, edit ahead)
     }

@@ -10,10 +10,14 @@ import ./stops { Stops }
 // state at either, so it can go on from there. `ahead` is new, or was used earlier in this text.
 pub inline fn skip(text: [u8], from: Size, edit ahead: Stops) -> Size {
   require from <= text.size
+  proved require ahead.is_for(text)
+  claim ahead.is_for(text)
 
   ahead.enter_row(from)
   var last_close = from, at = from, depth = 1
   while ahead.next(text, at) is some(stop) {
+    invariant ahead.is_for(text) and ahead.start <= at
+
     byte = text[stop]
     at = stop + 1
     if byte == ')' and depth == 1 {
