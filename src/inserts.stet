@@ -17,6 +17,7 @@ data Joint { text: [u8], header_at: Size }
 // `(`, in an insert that has it.
 pub simd fn skip(text: [u8], from: Size, terminator: [u8], header: [u8]) -> Reach {
   require from <= text.size
+  proved require text.get(from - 1) == '('
 
   var ahead = Stops.new()
   var reach = Reach { at: rows.skip(text, from, edit ahead) }

@@ -2,6 +2,8 @@
 //
 // It only knows parentheses and strings in single or double quotes. It stops at anything else, and
 // leaves that to the lexer.
+part model/rows, proofs/rows
+
 import ./lexer
 import ./stops { Stops }
 
@@ -10,19 +12,34 @@ import ./stops { Stops }
 // state at either, so it can go on from there. `ahead` is new, or was used earlier in this text.
 pub inline fn skip(text: [u8], from: Size, edit ahead: Stops) -> Size {
   require from <= text.size
-  proved require ahead.is_for(text)
+  proved require ahead.is_for(text), text.get(from - 1) == '('
   claim ahead.is_for(text)
+
+  // It passes over nothing but what the mode table reads as rows, and stops where one closes.
+  claim result == from or are_rows(text, from, result)
 
   ahead.enter_row(from)
   var last_close = from, at = from, depth = 1
+  spec var row = Int(from)
   while ahead.next(text, at) is some(stop) {
     invariant ahead.is_for(text) and ahead.start <= at
+    invariant depth >= 1 and is_in_step(text, ahead.strings(), at)
+    invariant close_from(text, ahead.strings(), at, depth)
+      == lexer.group_close(text, lexer.in_group(row))
+    invariant (row == from and last_close == from)
+      or (are_rows(text, from, last_close) and row_after(text, last_close + 1) == row)
+
+    proof run_is_passed(text, ahead.strings(), at, stop, depth)
+    proof stop_is_passed(text, ahead.strings(), stop, depth)
 
     byte = text[stop]
     at = stop + 1
     if byte == ')' and depth == 1 {
+      proof if row != from { one_more_row(text, from, last_close, row, stop) }
       last_close = stop
       at = next_row(text, at) else break
+      proof row_is_entered(text, ahead.strings(), stop, at)
+      spec row = at
     } else if byte is '(' | ')' {
       depth += if byte == '(' { 1 } else { -1 }
     } else if byte is '\'' | '"' {
@@ -38,6 +55,7 @@ pub inline fn skip(text: [u8], from: Size, edit ahead: Stops) -> Size {
 // If a comma, any blanks and a `(` come at `at`, it returns the position after them.
 inline fn next_row(text: [u8], at: Size) -> Size? {
   require at + stops.lookahead <= text.size
+  claim result == row_after(text, at)
 
   bytes = text.load_le32(at)
   if has_prefix(bytes, ",\n(") or has_prefix(bytes, ", (") { return at + 3 }

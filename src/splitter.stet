@@ -111,6 +111,8 @@ fn Splitter.may_cut_before(self, token: Token) -> Bool {
 
 // Passes over rows, and inserts like this one, but not over a place at which the part should end.
 fn Splitter.skip_rows(edit self, piece: [u8], from: Size) -> Size {
+  proved require piece.get(from - 1) == '('
+
   limit = if @transaction is none { min(@due_at(), piece.size) } else { piece.size }
   if limit <= from { return from }
   reach = inserts.skip(piece[..limit], from, @session.terminator, @held)

@@ -148,7 +148,7 @@ pub spec fn token_after(script: [u8], lexeme: Lexeme) -> Int {
   claim lexeme.from < result <= script.size + 1
 
   next_token(script, match lexeme.token {
-    :group => Spot { at: lexeme.to, mode: :group, groups: 1 }
+    :group => in_group(lexeme.to)
     :quoted => Spot { at: lexeme.to, mode: string_mode(script[lexeme.from]) }
     else => Spot { at: lexeme.to }
   })
@@ -165,4 +165,18 @@ pub spec fn string_mode(quote: u8) -> Mode {
 // Whether `text` is the piece of the script that begins at `start`.
 pub spec fn is_piece(script: [u8], start: Int, text: [u8]) -> Bool {
   0 <= start and start + text.size <= script.size and text == script[start..start + text.size]
+}
+
+// Directly inside one pair of parentheses.
+pub spec fn in_group(at: Int) -> Spot { Spot { at, mode: :group, groups: 1 } }
+
+// Returns the position of the `)` that closes the outermost group, if it's in this text.
+pub spec fn group_close(text: [u8], spot: Spot) -> Int? {
+  decreases max(text.size - spot.at, 0)
+  claim if result is some(close) { 0 <= spot.at <= close < text.size and text[close] == ')' }
+
+  byte = text.get(spot.at) else return none
+  if byte == ')' and spot == in_group(spot.at) { return spot.at }
+  next_move = move(spot.mode, byte, text.get(spot.at + 1))
+  if width(next_move) == 0 { none } else { group_close(text, spot.after(next_move)) }
 }
