@@ -138,6 +138,11 @@ fn Splitter.cut(edit self, piece: [u8], at: Size) -> Cut {
 
 // Takes the grammar's step for the token `piece[at..token_end]`.
 inline fn Splitter.follow(edit self, token: Token, piece: [u8], at: Size, token_end: Size) {
+  proved require at < token_end <= piece.size
+  proved require if @place is :after_delimiter and token is :terminator {
+    lexer.is_terminator(piece[at..token_end])
+  }
+
   if @place is :between {
     @statement = @locate(piece, at)
     @held.clear()
@@ -158,7 +163,7 @@ inline fn Splitter.follow(edit self, token: Token, piece: [u8], at: Size, token_
     :end_transaction => if @transaction.take() is none { @refuse_statement(:no_transaction) }
     :mark_name => @name_at = @piece_start + at - @statement.offset
     :keep_setting | :keep_database => @keep_setting(piece, at, action is :keep_setting)
-    :change_terminator => @session.terminator = copy piece[at..token_end]
+    :change_terminator => @session.set_terminator(piece[at..token_end])
     :keep_header => if not @hold(piece, token_end) { @refuse_statement(:header_too_large) }
     :refuse(problem) => @refuse(problem, piece, at)
   }
