@@ -1,0 +1,191 @@
+// A plain splitter, which says what the parts of a dump are. Only claims use it.
+//
+// It has the whole dump in view, and takes a step of the grammar for every token. It has no pieces,
+// no buffers and no fast path, and shares only the tables with the real one.
+part proofs/plain
+
+import ./grammar { Place }
+import ./lexer { Lexeme, Spot }
+import ./session { InForce }
+
+// All that's known just before the token at `at`.
+pub spec data Reading {
+  at: Int,
+  place: Place = :between,
+  open_blocks: Int = 0,
+  is_in_transaction: Bool = false,
+  statement_at: Int = 0,
+  name_at: Int = 0,  // in a SET statement
+  settings: List<InForce> = [],
+  terminator: List<u8> = [';'],
+  header: List<u8> = [],  // of the insert whose rows are being read
+}
+
+// Where the first token may be, which is after any byte order mark.
+pub spec fn text_start(dump: [u8]) -> Int {
+  if appears_at(dump, [0xef, 0xbb, 0xbf], 0) { 3 } else { 0 }
+}
+
+pub spec fn first_reading(dump: [u8]) -> Reading {
+  Reading { at: lexer.next_token(dump, Spot { at: text_start(dump) }) }
+}
+
+pub spec fn is_in_rows(place: Place) -> Bool { place is :after_values | :after_row | :after_comma }
+
+pub spec fn excerpt(text: [u8], from: Int, to: Int) -> [u8] {
+  if 0 <= from <= to <= text.size { text[from..to] } else { [] }
+}
+
+// The word at `at`, in lower case.
+pub spec fn word_at(text: [u8], at: Int) -> [u8] {
+  if 0 <= at <= text.size { text[at..lexer.word_end(text, at)].lower_ascii() } else { [] }
+}
+
+pub spec fn Reading.lexeme(self, dump: [u8]) -> Lexeme {
+  require 0 <= @at < dump.size
+
+  if @place is :after_delimiter {
+    lexer.new_terminator_lexeme(dump, @at)
+  } else {
+    lexer.lexeme_at(dump, @at, @terminator)
+  }
+}
+
+// What the token changes, apart from `at`. It's none if the dump is refused there.
+pub spec fn Reading.with_token(self, dump: [u8], lexeme: Lexeme) -> Reading? {
+  opaque
+
+  statement_at = if @place is :between { lexeme.from } else { @statement_at }
+  open_blocks = @open_blocks + grammar.blocks_opened(@place, lexeme.token)
+  is_inner = lexeme.token is :terminator and open_blocks > 0
+  (place, action) = grammar.step(@place, if is_inner { :semicolon } else { lexeme.token })
+  next = Reading {
+    ..self,
+    place,
+    open_blocks,
+    statement_at,
+    header: if is_in_rows(place) { @header } else { [] },
+  }
+
+  match action {
+    :carry_on => next
+    :need_block => if open_blocks == 0 { none } else { next }
+    :begin_transaction => if @is_in_transaction {
+      none
+    } else {
+      Reading { ..next, is_in_transaction: true }
+    }
+    :end_transaction => if @is_in_transaction {
+      Reading { ..next, is_in_transaction: false }
+    } else {
+      none
+    }
+    :mark_name => Reading { ..next, name_at: lexeme.from - statement_at }
+    :keep_setting | :keep_database => {
+      statement = excerpt(dump, statement_at, lexeme.from)
+      name: [u8] = if action is :keep_setting { word_at(statement, @name_at) } else { [] }
+      settings = session.with_setting(@settings, InForce { name, statement, offset: statement_at })
+      if session.total_size(settings) > 1 << 20 { none } else { Reading { ..next, settings } }
+    }
+    :change_terminator => Reading { ..next, terminator: excerpt(dump, lexeme.from, lexeme.to) }
+    :keep_header => {
+      header = excerpt(dump, statement_at, lexeme.to)
+      if header.size > 1 << 20 { none } else { Reading { ..next, header } }
+    }
+    :refuse(_) => none
+  }
+}
+
+pub spec fn Reading.next(self, dump: [u8]) -> Reading? {
+  require 0 <= @at < dump.size
+
+  lexeme = @lexeme(dump)
+  changed = @with_token(dump, lexeme) else return none
+  Reading { ..changed, at: lexer.token_after(dump, lexeme) }
+}
+
+// A part may end before a statement's first word or the comma after a row, outside a transaction.
+pub spec fn Reading.may_cut(self, dump: [u8]) -> Bool {
+  0 <= @at < dump.size and not @is_in_transaction and match @place {
+    :between => dump[@at] is 'a'..='z' | 'A'..='Z' | '_'
+    :after_row => dump[@at] == ','
+    else => false
+  }
+}
+
+// Reads on to the first place from `due` on at which a part may end, or else to the end of the
+// dump. It's none if the dump is refused before then.
+pub spec fn Reading.part_end(self, dump: [u8], due: Int) -> Reading? {
+  decreases max(dump.size - @at, 0)
+  claim if result is some(end) {
+    @at <= end.at and (end.at == dump.size or (end.at >= due and end.may_cut(dump)))
+  }
+
+  if not (0 <= @at < dump.size) {
+    is_whole = @at == dump.size and @place is :between and not @is_in_transaction
+    return if is_whole { self } else { none }
+  }
+
+  if @at >= due and @may_cut(dump) { return self }
+  next = @next(dump) else return none
+  next.part_end(dump, due)
+}
+
+// These four say what a cut here does. Between rows, a terminator takes the comma's place.
+pub spec fn Reading.ending(self) -> [u8] {
+  (if @place is :after_row { @terminator + "\n" } else { [] }) + session.closing(@terminator)
+}
+
+pub spec fn Reading.opening(self) -> [u8] { session.restoring(@settings, @terminator) + @header }
+
+pub spec fn Reading.resume_at(self) -> Int {
+  if @place is :after_row { @at + 1 } else { @at }
+}
+
+pub spec fn Reading.resumed(self, dump: [u8]) -> Reading {
+  if @place is not :after_row { return self }
+  Reading { ..self, place: :after_comma, at: lexer.next_token(dump, Spot { at: @at + 1 }) }
+}
+
+// `share` is the part's own bytes of the dump.
+pub spec data Part {
+  opening: List<u8>,
+  share: List<u8>,
+  ending: List<u8> = [],
+  ends_between_rows: Bool = false,
+}
+
+pub spec fn Part.text(self) -> [u8] { @opening + @share + @ending }
+
+// The parts of a dump, or none if it's refused.
+pub spec fn parts(dump: [u8], target: Int) -> List<Part>? {
+  require target >= 1
+
+  first_reading(dump).parts(dump, target, [], 0)
+}
+
+// The part that this reading is in, whose share began at `from`, and all those after it.
+pub spec fn Reading.parts(self, dump: [u8], target: Int, opening: [u8], from: Int) -> List<Part>? {
+  require target >= 1
+  decreases max(dump.size - from, 0)
+
+  end = @part_end(dump, from + target) else return none
+  share = excerpt(dump, from, end.at)
+  if end.at == dump.size { return [Part { opening, share }] }
+  later = end.resumed(dump).parts(dump, target, end.opening(), end.resume_at()) else return none
+  [Part { opening, share, ending: end.ending(), ends_between_rows: end.place is :after_row }]
+    + later
+}
+
+// The parts' shares, with a comma put back wherever an insert was broken.
+pub spec fn rejoined(all: [Part]) -> [u8] {
+  all.flat_map(part => if part.ends_between_rows { part.share + "," } else { part.share })
+}
+
+// No byte of the dump is lost, repeated, changed or moved.
+pub proof fn parts_rejoin(dump: [u8], target: Int) {
+  require target >= 1
+  claim if parts(dump, target) is some(all) { rejoined(all) == dump }
+
+  later_parts_rejoin(first_reading(dump), dump, target, [], 0)
+}

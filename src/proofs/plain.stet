@@ -1,0 +1,69 @@
+// What stays true as the plain splitter reads a dump.
+part of plain
+
+proof fn later_parts_rejoin(reading: Reading, dump: [u8], target: Int, opening: [u8], from: Int) {
+  require target >= 1, 0 <= from <= dump.size
+  decreases dump.size - from
+  claim if reading.parts(dump, target, opening, from) is some(all) { rejoined(all) == dump[from..] }
+
+  if reading.part_end(dump, from + target) is some(end) and end.at != dump.size {
+    later_parts_rejoin(end.resumed(dump), dump, target, end.opening(), end.resume_at())
+  }
+}
+
+// Returns where the header's VALUES ends, if the tokens from `at` on lead to one.
+pub spec fn header_end(dump: [u8], at: Int, place: Place, terminator: [u8]) -> Int? {
+  decreases max(dump.size - at, 0)
+  claim if result is some(end) { 0 <= at < end <= dump.size }
+
+  if not (0 <= at < dump.size and place is :between | :in_header | :after_columns) { return none }
+  lexeme = lexer.lexeme_at(dump, at, terminator)
+  next = grammar.step(place, lexeme.token).0
+  if next is :between { return none }
+  if next is :after_values {
+    lexeme.to
+  } else {
+    header_end(dump, lexer.token_after(dump, lexeme), next, terminator)
+  }
+}
+
+pub spec fn Reading.has_sound_header(self, dump: [u8]) -> Bool {
+  end = header_end(dump, @statement_at, :between, @terminator)
+  if is_in_rows(@place) {
+    end == @statement_at + @header.size
+      and appears_at(dump, @header, @statement_at)
+      and @header.size <= 1 << 20
+  } else {
+    @place is not :in_header | :after_columns or end == header_end(dump, @at, @place, @terminator)
+  }
+}
+
+pub spec fn Reading.has_sound_settings(self) -> Bool {
+  next_offset = if @place is :between { @at } else { @statement_at }
+  0 <= next_offset <= @at
+    and session.is_in_order(@settings)
+    and every setting in @settings { setting.offset < next_offset }
+}
+
+// Its header is one that the grammar has read, and its settings are in the dump's order.
+pub spec fn Reading.is_sound(self, dump: [u8]) -> Bool {
+  opaque
+  @has_sound_header(dump) and @has_sound_settings()
+}
+
+// Whether going on from `later` instead gives the same part.
+pub spec fn Reading.leads_to(self, later: Reading, dump: [u8], due: Int) -> Bool {
+  later.is_sound(dump) and later.part_end(dump, due) == @part_end(dump, due)
+}
+
+pub proof fn step_is_sound(reading: Reading, dump: [u8]) {
+  require reading.is_sound(dump), 0 <= reading.at < dump.size
+  claim if reading.next(dump) is some(next) { next.is_sound(dump) }
+
+  unfold reading.is_sound(dump)
+  unfold reading.with_token(dump, reading.lexeme(dump))
+  if reading.next(dump) is some(next) {
+    prove next.has_sound_settings()
+    prove next.has_sound_header(dump)
+  }
+}
