@@ -2,7 +2,7 @@
 //
 // It has the whole dump in view, and takes a step of the grammar for every token. It has no pieces,
 // no buffers and no fast path, and shares only the tables with the real one.
-part proofs/plain
+part model/statements, proofs/plain
 
 import ./grammar { Place }
 import ./lexer { Lexeme, Spot }

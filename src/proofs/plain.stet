@@ -34,7 +34,9 @@ pub spec fn Reading.has_sound_header(self, dump: [u8]) -> Bool {
       and appears_at(dump, @header, @statement_at)
       and @header.size <= 1 << 20
   } else {
-    @place is not :in_header | :after_columns or end == header_end(dump, @at, @place, @terminator)
+    @header.size == 0
+      and (@place is not :in_header | :after_columns
+        or end == header_end(dump, @at, @place, @terminator))
   }
 }
 
@@ -45,10 +47,21 @@ pub spec fn Reading.has_sound_settings(self) -> Bool {
     and every setting in @settings { setting.offset < next_offset }
 }
 
-// Its header is one that the grammar has read, and its settings are in the dump's order.
+pub spec fn Reading.has_sound_place(self, dump: [u8]) -> Bool {
+  is_in_setting = @place is :after_set | :after_name | :after_equals | :after_sign | :after_value
+    | :after_use | :after_database
+  (@place is :between or is_in_setting == is_setting(dump, @statement_at))
+    and if @place is :after_finish {
+      is_finish(dump, @statement_at)
+        and after_any_work(dump, after_word(dump, @statement_at)) == after_any_work(dump, @at)
+    }
+}
+
+// What's true of every reading that's reached: its place and header fit the statement's words, and
+// its settings are in the dump's order.
 pub spec fn Reading.is_sound(self, dump: [u8]) -> Bool {
   opaque
-  @has_sound_header(dump) and @has_sound_settings()
+  @has_sound_header(dump) and @has_sound_settings() and @has_sound_place(dump)
 }
 
 // Whether going on from `later` instead gives the same part.
@@ -56,14 +69,53 @@ pub spec fn Reading.leads_to(self, later: Reading, dump: [u8], due: Int) -> Bool
   later.is_sound(dump) and later.part_end(dump, due) == @part_end(dump, due)
 }
 
+pub proof fn start_is_sound(dump: [u8]) { claim first_reading(dump).is_sound(dump) }
+
 pub proof fn step_is_sound(reading: Reading, dump: [u8]) {
   require reading.is_sound(dump), 0 <= reading.at < dump.size
   claim if reading.next(dump) is some(next) { next.is_sound(dump) }
 
   unfold reading.is_sound(dump)
   unfold reading.with_token(dump, reading.lexeme(dump))
+  keyword_is_spelled(dump, reading.at, reading.terminator)
   if reading.next(dump) is some(next) {
     prove next.has_sound_settings()
     prove next.has_sound_header(dump)
+    prove next.has_sound_place(dump)
+  }
+}
+
+proof fn keyword_is_spelled(dump: [u8], at: Int, terminator: [u8]) {
+  require 0 <= at < dump.size
+
+  spec lexeme = lexer.lexeme_at(dump, at, terminator)
+  spec word = word_at(dump, at)
+  claim (lexeme.token is :word(:begin)) == (word == "begin")
+  claim (lexeme.token is :word(:start)) == (word == "start")
+  claim (lexeme.token is :word(:insert)) == (word == "insert")
+  claim (lexeme.token is :word(:values)) == (word == "values")
+  claim (lexeme.token is :word(:work)) == is_work(dump, at)
+  claim (lexeme.token is :word(:finish)) == is_finish(dump, at)
+  claim (lexeme.token is :word(:set | :use)) == is_setting(dump, at)
+  claim if lexeme.token is :word(_) { lexeme.to == lexer.word_end(dump, at) }
+
+  unfold lexer.lexeme_at(dump, at, terminator)
+}
+
+pub proof fn header_has_its_words(dump: [u8], at: Int, place: Place, terminator: [u8]) {
+  decreases max(dump.size - at, 0)
+  claim if header_end(dump, at, place, terminator) is some(end) {
+    word_at(dump, end - 6) == "values" and (place is not :between or word_at(dump, at) == "insert")
+  }
+
+  if 0 <= at < dump.size {
+    lexeme = lexer.lexeme_at(dump, at, terminator)
+    keyword_is_spelled(dump, at, terminator)
+    header_has_its_words(
+      dump,
+      lexer.token_after(dump, lexeme),
+      grammar.step(place, lexeme.token).0,
+      terminator,
+    )
   }
 }

@@ -1,0 +1,100 @@
+// What transactions and settings do in the plain splitter, in terms of the dump's own words. These
+// claims name none of the grammar's actions, so a slip in its table or the keywords' would break
+// them.
+part of plain
+
+// Where the token after the word at `at` is.
+pub spec fn after_word(dump: [u8], at: Int) -> Int {
+  claim if word_at(dump, at).size > 0 { 0 <= at < dump.size and at < result }
+
+  if 0 <= at < dump.size {
+    lexer.next_token(dump, Spot { at: lexer.word_end(dump, at) })
+  } else {
+    at
+  }
+}
+
+pub spec fn is_work(dump: [u8], at: Int) -> Bool {
+  word_at(dump, at) == "work" or word_at(dump, at) == "transaction"
+}
+
+pub spec fn is_finish(dump: [u8], at: Int) -> Bool {
+  word_at(dump, at) == "commit" or word_at(dump, at) == "rollback"
+}
+
+pub spec fn is_setting(dump: [u8], at: Int) -> Bool {
+  word_at(dump, at) == "set" or word_at(dump, at) == "use"
+}
+
+pub spec fn after_any_work(dump: [u8], at: Int) -> Int {
+  decreases max(dump.size - at, 0)
+
+  if is_work(dump, at) { after_any_work(dump, after_word(dump, at)) } else { at }
+}
+
+// `BEGIN;`, `BEGIN TRANSACTION` and `START TRANSACTION` open a transaction before a part can end.
+pub proof fn transaction_begins(first: Reading, second: Reading, dump: [u8]) {
+  require 0 <= first.at < dump.size, first.place is :between, first.open_blocks == 0
+  require first.next(dump) == second, 0 <= second.at < dump.size
+
+  spec word = word_at(dump, first.at)
+
+  require (word == "begin" and second.lexeme(dump).token is :terminator)
+    or ((word == "begin" or word == "start") and is_work(dump, second.at))
+
+  claim not second.may_cut(dump)
+  claim if second.next(dump) is some(third) {
+    third.is_in_transaction
+  } else {
+    first.is_in_transaction
+  }
+
+  keyword_is_spelled(dump, first.at, first.terminator)
+  keyword_is_spelled(dump, second.at, second.terminator)
+  unfold first.with_token(dump, first.lexeme(dump))
+  unfold second.with_token(dump, second.lexeme(dump))
+}
+
+// It stays open until the terminator of a statement that's just COMMIT or ROLLBACK, and any WORK.
+pub proof fn transaction_lasts(reading: Reading, next: Reading, dump: [u8]) {
+  require reading.is_sound(dump), 0 <= reading.at < dump.size, reading.next(dump) == next
+  claim if reading.is_in_transaction and not next.is_in_transaction {
+    is_finish(dump, reading.statement_at)
+      and after_any_work(dump, after_word(dump, reading.statement_at)) == reading.at
+      and reading.lexeme(dump).token is :terminator
+  }
+
+  keyword_is_spelled(dump, reading.at, reading.terminator)
+  unfold reading.is_sound(dump)
+  unfold reading.with_token(dump, reading.lexeme(dump))
+}
+
+// A statement that begins with SET or USE becomes the latest setting, and no other changes them.
+pub proof fn settings_are_kept(reading: Reading, next: Reading, dump: [u8]) {
+  require reading.is_sound(dump), 0 <= reading.at < dump.size, reading.next(dump) == next
+
+  spec ends_statement = reading.place is not :between and next.place is :between
+  claim if ends_statement and is_setting(dump, reading.statement_at) {
+    next.settings.last() is some(latest)
+      and latest.statement == excerpt(dump, reading.statement_at, reading.at)
+  } else {
+    next.settings == reading.settings
+  }
+
+  unfold reading.is_sound(dump)
+  unfold reading.with_token(dump, reading.lexeme(dump))
+}
+
+// A cut between rows repeats the insert's own text, from its INSERT to its VALUES.
+pub proof fn header_is_kept(reading: Reading, dump: [u8]) {
+  require reading.is_sound(dump)
+  claim if reading.place is :between { reading.header.size == 0 }
+  claim if reading.place is :after_row {
+    word_at(dump, reading.statement_at) == "insert"
+      and appears_at(dump, reading.header, reading.statement_at)
+      and word_at(dump, reading.statement_at + reading.header.size - 6) == "values"
+  }
+
+  unfold reading.is_sound(dump)
+  header_has_its_words(dump, reading.statement_at, :between, reading.terminator)
+}
