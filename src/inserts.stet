@@ -2,7 +2,11 @@
 //
 // A header that's the same bytes under the same terminator is read in the same way, so it only has
 // to be compared with the last one.
+part proofs/inserts
+
+import ./grammar { Place }
 import ./lexer
+import ./plain { Reading }
 import ./rows
 import ./stops { Stops }
 
@@ -13,23 +17,85 @@ pub data Reach { at: Size, statement: Size? = none }
 // The text from an insert's last `)` to the next one's first `(`, and where the header is in it.
 data Joint { text: [u8], header_at: Size }
 
+// The plain splitter's side of a call of `skip`, whose text begins at `start` in the dump. `first`
+// is its reading after the row that the call begins in, and the part may end from `due` on.
+pub spec data Run { dump: List<u8>, start: Int, first: Reading, due: Int }
+
+// Whether the text is from this dump, and has no place at which the part should end.
+pub spec fn Run.is_over(self, text: [u8]) -> Bool {
+  lexer.is_piece(@dump, @start, text)
+    and (@first.is_in_transaction or @start + text.size <= @due)
+    and @first.place is :after_row
+    and @first.open_blocks == 0
+    and lexer.is_terminator(@first.terminator)
+}
+
+pub spec fn Run.begins(self, text: [u8], from: Int, terminator: [u8], header: [u8]) -> Bool {
+  @is_over(text)
+    and @first.is_sound(@dump)
+    and @first.at == @token_after_row(from)
+    and @first.terminator == terminator
+    and @first.header == header
+}
+
+pub spec fn Run.token_after_row(self, inside: Int) -> Int {
+  lexer.next_token(@dump, lexer.in_group(@start + inside))
+}
+
+pub spec fn Run.reading_at(self, reach: Reach) -> Reading {
+  statement_at = if reach.statement is some(at) { @start + at } else { @first.statement_at }
+  Reading { ..@first, at: @token_after_row(reach.at), statement_at }
+}
+
+pub spec fn Run.leads_to(self, reach: Reach) -> Bool {
+  @first.leads_to(@reading_at(reach), @dump, @due)
+}
+
 // Passes over rows, and on into each next insert that has this header. `from` is just after a row's
 // `(`, in an insert that has it.
 pub simd fn skip(text: [u8], from: Size, terminator: [u8], header: [u8]) -> Reach {
   require from <= text.size
   proved require text.get(from - 1) == '('
 
+  // The plain splitter gets to the same place, with nothing else changed and no cut on the way.
+  claim every run: Run {
+    if run.begins(text, from, terminator, header) { run.leads_to(result) }
+  }
+
+  claim from <= result.at <= text.size
+
   var ahead = Stops.new()
   var reach = Reach { at: rows.skip(text, from, edit ahead) }
+  prove every run: Run {
+    if run.begins(text, from, terminator, header) { run.leads_to(reach) }
+  } by {
+    rows_are_passed(run, text, Reach { at: from }, reach.at)
+  }
+
   while joint_at(text[reach.at..], terminator, header) is some(joint) {
-    invariant ahead.is_for(text)
+    invariant ahead.is_for(text) and from <= reach.at <= text.size
+    invariant every run: Run {
+      if run.begins(text, from, terminator, header) { run.leads_to(reach) }
+    }
 
     // The blanks in it are usually the same each time too.
     while text[reach.at..].starts_with(joint.text) {
-      invariant ahead.is_for(text)
+      invariant ahead.is_for(text) and from <= reach.at <= text.size
+      invariant every run: Run {
+        if run.begins(text, from, terminator, header) { run.leads_to(reach) }
+      }
 
+      spec last = reach
+      proof joint_is_found(text, reach.at, joint.text, joint.header_at, terminator, header)
       reach.statement = reach.at + joint.header_at
       reach.at = rows.skip(text, reach.at + joint.text.size, edit ahead)
+      prove every run: Run {
+        if run.begins(text, from, terminator, header) { run.leads_to(reach) }
+      } by {
+        row = last.at + joint.text.size
+        joint_is_passed(run, text, run.reading_at(last), last.at, last.at + joint.header_at, row)
+        rows_are_passed(run, text, Reach { ..reach, at: row }, reach.at)
+      }
     }
   }
 
@@ -37,6 +103,10 @@ pub simd fn skip(text: [u8], from: Size, terminator: [u8], header: [u8]) -> Reac
 }
 
 fn joint_at(text: [u8], terminator: [u8], header: [u8]) -> Joint? {
+  claim if result is some(joint) {
+    is_joint(joint.text, 0, joint.header_at, joint.text.size, terminator, header)
+  }
+
   if not text.starts_with(")") or not text[1..].starts_with(terminator) { return none }
   header_at = text.skip(1 + terminator.size, lexer.blanks)
   if not text[header_at..].starts_with(header) { return none }

@@ -147,11 +147,17 @@ pub spec fn token_after(script: [u8], lexeme: Lexeme) -> Int {
   require 0 <= lexeme.from < lexeme.to <= script.size
   claim lexeme.from < result <= script.size + 1
 
-  next_token(script, match lexeme.token {
+  next_token(script, spot_after(script, lexeme))
+}
+
+spec fn spot_after(script: [u8], lexeme: Lexeme) -> Spot {
+  require 0 <= lexeme.from < script.size
+
+  match lexeme.token {
     :group => in_group(lexeme.to)
     :quoted => Spot { at: lexeme.to, mode: string_mode(script[lexeme.from]) }
     else => Spot { at: lexeme.to }
-  })
+  }
 }
 
 pub spec fn string_mode(quote: u8) -> Mode {

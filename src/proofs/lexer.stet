@@ -119,3 +119,92 @@ pub proof fn lookahead_shows_terminator(script: [u8], start: Int, text: [u8], at
   prove every i in at..text.size { script[start + i] == text[i] }
   prove terminator_end(text, at) == min(terminator_end(script, start + at) - start, text.size)
 }
+
+// The mode table is directly inside the group again at the `)` that closes it.
+pub proof fn closing_keeps_step(script: [u8], start: Int, text: [u8], spot: Spot, close: Int) {
+  require is_piece(script, start, text), group_close(text, spot) == close
+  decreases close - spot.at
+  claim next_token(script, spot.moved(start)) == next_token(script, in_group(start + close))
+
+  if not (text[spot.at] == ')' and spot == in_group(spot.at)) {
+    next_move = move(spot.mode, text[spot.at], text.get(spot.at + 1))
+    closing_keeps_step(script, start, text, spot.after(next_move), close)
+    prove script[start + spot.at] == text[spot.at]
+      and script[start + spot.at + 1] == text[spot.at + 1]
+    prove spot.moved(start).after(next_move) == spot.after(next_move).moved(start)
+  }
+}
+
+pub spec fn Spot.moved(self, distance: Int) -> Spot { Spot { ..self, at: @at + distance } }
+
+pub proof fn blanks_are_passed(script: [u8], start: Int, text: [u8], from: Int, to: Int) {
+  require is_piece(script, start, text), 0 <= from <= to < text.size
+  require (every i in from..to { blanks.has(text[i]) }),
+    text[to] is '(' | ',' or is_word_byte(text[to])
+  decreases to - from
+  claim next_token(script, Spot { at: start + from }) == start + to
+    and script[start + to] == text[to]
+
+  prove script[start + from] == text[from]
+
+  if from < to { blanks_are_passed(script, start, text, from + 1, to) }
+}
+
+// Whether `script[from..to]` comes again `distance` bytes later, and ends with a whole word in
+// both.
+pub spec fn is_repeated(script: [u8], from: Int, to: Int, distance: Int) -> Bool {
+  0 <= from < to
+    and distance >= 0
+    and to + distance < script.size
+    and (every i in from..to { script[i + distance] == script[i] })
+    and is_word_byte(script[to - 1])
+    and not is_word_byte(script[to])
+    and not is_word_byte(script[to + distance])
+}
+
+proof fn gap_is_repeated(script: [u8], spot: Spot, to: Int, distance: Int) {
+  require is_repeated(script, spot.at, to, distance), next_token(script, spot) < to
+  decreases to - spot.at
+  claim next_token(script, spot.moved(distance)) == next_token(script, spot) + distance
+
+  byte = script[spot.at]
+  prove script[spot.at + distance] == byte
+  prove spot.at + 1 == to or script[spot.at + 1 + distance] == script[spot.at + 1]
+  by_table = move(spot.mode, byte, script.get(spot.at + 1))
+  prove move(spot.mode, byte, script.get(spot.at + distance + 1)) == by_table
+  next_move: Move = if spot.mode is :code and blanks.has(byte) { :pass } else { by_table }
+  if width(next_move) > 0 {
+    prove spot.moved(distance).after(next_move) == spot.after(next_move).moved(distance)
+    gap_is_repeated(script, spot.after(next_move), to, distance)
+  }
+}
+
+// The same bytes are read as the same token of a header.
+pub proof fn token_is_repeated(script: [u8], from: Int, to: Int, distance: Int, terminator: [u8]) {
+  require is_repeated(script, from, to, distance)
+
+  spec first = lexeme_at(script, from, terminator)
+  spec again = lexeme_at(script, from + distance, terminator)
+
+  require first.token is :word(_) | :bare_value | :quoted | :group
+
+  claim again.token == first.token and again.to == first.to + distance
+  claim if token_after(script, first) < to {
+    token_after(script, again) == token_after(script, first) + distance
+  }
+
+  unfold lexeme_at(script, from, terminator)
+  unfold lexeme_at(script, from + distance, terminator)
+  prove script[from + distance] == script[from]
+  text = script[from..to]
+  prove is_piece(script, from + distance, text)
+  word_in_piece(script, from, text, 0)
+  word_in_piece(script, from + distance, text, 0)
+  end = word_end(script, from)
+  prove word_end(script, from + distance) == end + distance
+  prove script[from + distance..end + distance] == script[from..end]
+  prove again.token == first.token and again.to == first.to + distance
+  if token_after(script, first) < to {
+    gap_is_repeated(script, spot_after(script, first), to, distance)
+  }
+}

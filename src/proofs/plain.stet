@@ -18,8 +18,8 @@ pub spec fn header_end(dump: [u8], at: Int, place: Place, terminator: [u8]) -> I
 
   if not (0 <= at < dump.size and place is :between | :in_header | :after_columns) { return none }
   lexeme = lexer.lexeme_at(dump, at, terminator)
-  next = grammar.step(place, lexeme.token).0
-  if next is :between { return none }
+  (next, action) = grammar.step(place, lexeme.token)
+  if next is :between or action is :refuse(_) { return none }
   if next is :after_values {
     lexeme.to
   } else {
