@@ -163,6 +163,9 @@ pub fn Lexer.new() -> Lexer { Lexer {} }
 // Whether it's outside every string, comment and parenthesis.
 pub spec fn Lexer.is_outside(self) -> Bool { @mode is :code and @group_depth == 0 }
 
+// Whether it's directly inside one pair of parentheses.
+pub spec fn Lexer.is_in_group(self) -> Bool { @mode is :group and @group_depth == 1 }
+
 spec fn Lexer.spot(self, at: Int) -> Spot {
   Spot { at, mode: @mode, groups: @group_depth, comments: @comment_depth }
 }
@@ -234,6 +237,7 @@ pub inline fn Lexer.skip_to_token(edit self, text: [u8], from: Size, end: Size) 
 // Steps into the token that `token_at` found, of which `text[from..to]` has been read.
 pub inline fn Lexer.enter_token(edit self, token: Token, text: [u8], from: Size, to: Size) {
   proved require @is_outside()
+  claim if token is :group and text.get(from) == '(' { @is_in_group() }
   claim every script: List<u8>, start: Size {
     if is_piece(script, start, text) and from < to <= text.size and may_begin(token, text[from]) {
       @next_token(script, start + to)

@@ -51,6 +51,16 @@ pub spec fn Reading.lexeme(self, dump: [u8]) -> Lexeme {
   }
 }
 
+// The SET or USE statement `dump[from..to]`. The database has the empty name.
+pub spec fn setting_at(dump: [u8], from: Int, to: Int, name_at: Int?) -> InForce {
+  statement = excerpt(dump, from, to)
+  InForce {
+    name: if name_at is some(at) { word_at(statement, at) } else { [] },
+    statement,
+    offset: from,
+  }
+}
+
 // What the token changes, apart from `at`. It's none if the dump is refused there.
 pub spec fn Reading.with_token(self, dump: [u8], lexeme: Lexeme) -> Reading? {
   opaque
@@ -82,9 +92,9 @@ pub spec fn Reading.with_token(self, dump: [u8], lexeme: Lexeme) -> Reading? {
     }
     :mark_name => Reading { ..next, name_at: lexeme.from - statement_at }
     :keep_setting | :keep_database => {
-      statement = excerpt(dump, statement_at, lexeme.from)
-      name: [u8] = if action is :keep_setting { word_at(statement, @name_at) } else { [] }
-      settings = session.with_setting(@settings, InForce { name, statement, offset: statement_at })
+      name_at: Int? = if action is :keep_setting { @name_at } else { none }
+      settings =
+        session.with_setting(@settings, setting_at(dump, statement_at, lexeme.from, name_at))
       if session.total_size(settings) > 1 << 20 { none } else { Reading { ..next, settings } }
     }
     :change_terminator => Reading { ..next, terminator: excerpt(dump, lexeme.from, lexeme.to) }

@@ -1,10 +1,13 @@
 // Follows a dump as it arrives in pieces, and says where each part ends. It keeps none of the data,
 // which its caller copies to the parts.
+part model/splitter, proofs/splitter
+
 import ./flaws { Flaw, Position, Problem }
 import ./grammar { Place }
 import ./inserts
-import ./lexer { Lexer, Token }
+import ./lexer { Lexeme, Lexer, Token }
 import ./lines
+import ./plain { Reading }
 import ./session { Session, Setting }
 
 // How many of the dump's bytes a part should hold.
@@ -29,15 +32,15 @@ pub data Cut { at: Size, resume_at: Size, ending: List<u8>, opening: List<u8> }
 const byte_order_mark: [u8; 3] = [0xef, 0xbb, 0xbf]
 
 pub type Splitter {
-  target: Target,
+  pub readonly target: Target,
   lexer: Lexer = Lexer.new(),
   place: Place = :between,
   open_blocks: Size = 0,
-  piece_start: Size = 0,              // the offset of the piece in the dump
-  part_start: Size = 0,               // the offset at which this part's share of the dump begins
-  counted: Position = Position {},    // how far lines have been counted
-  statement: Position = Position {},  // where the latest statement began
-  transaction: Position? = none,      // where the open one began
+  pub readonly piece_start: Size = 0,  // the offset of the piece in the dump
+  pub readonly part_start: Size = 0,   // where this part's share of the dump begins
+  counted: Position = Position {},     // how far lines have been counted
+  statement: Position = Position {},   // where the latest statement began
+  transaction: Position? = none,       // where the open one began
   session: Session = Session.new(),
   held: List<u8> = [],  // the latest setting, or insert's header
   name_at: Size = 0,    // where the setting's name is, in a SET statement
@@ -46,7 +49,15 @@ pub type Splitter {
     @place is :ordinary | :after_begin | :after_first_begin | :after_case | :after_end
   }
 
-pub fn Splitter.new(target: Target) -> Splitter { Splitter { target } }
+pub fn Splitter.new(target: Target) -> Splitter {
+  claim every dump: List<u8> {
+    result.follows(dump) and result.reading(dump) == plain.first_reading(dump)
+  } by {
+    plain.start_is_sound(dump)
+  }
+
+  Splitter { target }
+}
 
 // Scans the piece as far as the next cut. `is_last` says that it reaches the end of the dump.
 pub fn Splitter.scan(edit self, piece: [u8], is_last: Bool) -> Progress {
@@ -74,11 +85,57 @@ pub fn Splitter.scan(edit self, piece: [u8], is_last: Bool) -> Progress {
     is_last and @place is :between and @transaction is none
   }
 
+  // It does just what the plain splitter does with the whole dump. So it passes no place at which
+  // the part should end, adds the same text at a cut, and refuses only what that one does.
+  claim every dump: List<u8> {
+    if (old self).is_given(dump, piece, is_last) {
+      part_end = (old self).part_end(dump)
+      if fails {
+        part_end is none
+      } else {
+        match result {
+          :more(_) => @follows(dump) and @part_end(dump) == part_end
+          :cut(cut) => part_end is some(last)
+            and cut.is_at(old @piece_start, last)
+            and @follows(dump)
+            and @reading(dump) == last.resumed(dump)
+          :finished => part_end is some(last) and last.at == dump.size
+        }
+      }
+    }
+  }
+
+  // It leaves no more than the lookahead unscanned, unless it cuts.
+  claim if succeeds and result is :more(size) {
+    not is_last
+      and piece.size - lexer.lookahead <= size <= piece.size
+      and @piece_start == old @piece_start + size
+      and @part_start == old @part_start
+  }
+
+  claim if succeeds and result is :cut(cut) {
+    cut.at < piece.size
+      and @part_start == old @piece_start + cut.resume_at
+      and @piece_start == @part_start
+  }
+
   end = if is_last { piece.size } else { piece.size - lexer.lookahead }
   var at: Size = 0
   if @piece_start == 0 and piece.starts_with(byte_order_mark) { at = byte_order_mark.size }
   loop {
+    invariant every dump: List<u8> {
+      if (old self).is_given(dump, piece, is_last) { @is_in_step(dump, at, old self) }
+    }
+
     at = @lexer.skip_to_token(piece, at, end)
+    prove every dump: List<u8> {
+      if (old self).is_given(dump, piece, is_last) {
+        @is_in_step(dump, at, old self)
+          and (at >= end
+            or @reading_from(dump, @piece_start + at) == @reading_at(@piece_start + at))
+      }
+    }
+
     if at >= end { break }
     (token, token_end) = if @place is :after_delimiter {
       lexer.new_terminator_at(piece, at)
@@ -86,10 +143,22 @@ pub fn Splitter.scan(edit self, piece: [u8], is_last: Bool) -> Progress {
       lexer.token_at(piece, at, @session.terminator)
     }
 
+    prove every dump: List<u8> {
+      if (old self).is_given(dump, piece, is_last) {
+        @steps_as_plain(dump, token, piece, at, token_end)
+      }
+    } by {
+      token_is_seen(self, dump, token, piece, at, token_end)
+    }
+
     if at >= @due_at() and @may_cut_before(token) { return :cut(@cut(piece, at)) }
 
     @follow(token, piece, at, token_end)
     @lexer.enter_token(token, piece, at, token_end)
+    prove every dump: List<u8> {
+      if (old self).is_given(dump, piece, is_last) { @is_in_step(dump, token_end, old self) }
+    }
+
     at = if @place is :after_row { @skip_rows(piece, token_end) } else { token_end }
   }
 
@@ -111,17 +180,47 @@ fn Splitter.may_cut_before(self, token: Token) -> Bool {
 
 // Passes over rows, and inserts like this one, but not over a place at which the part should end.
 fn Splitter.skip_rows(edit self, piece: [u8], from: Size) -> Size {
-  proved require piece.get(from - 1) == '('
+  proved require piece.get(from - 1) == '(', @place is :after_row, @lexer.is_in_group()
+  claim from <= result <= piece.size
+  claim every dump: List<u8> {
+    if lexer.is_piece(dump, @piece_start, piece)
+        and (old self).follows_from(dump, @piece_start + from) {
+      @follows_from(dump, @piece_start + result)
+        and (old self).reading_from(dump, @piece_start + from)
+          .leads_to(@reading_from(dump, @piece_start + result), dump, @part_start + @target)
+    }
+  }
 
   limit = if @transaction is none { min(@due_at(), piece.size) } else { piece.size }
   if limit <= from { return from }
   reach = inserts.skip(piece[..limit], from, @session.terminator, @held)
   if reach.statement is some(start) { @statement = @locate(piece, start) }
+  prove every dump: List<u8> {
+    first = (old self).reading_from(dump, @piece_start + from)
+    run = inserts.Run { dump, start: @piece_start, first, due: @part_start + @target }
+    if lexer.is_piece(dump, @piece_start, piece) and first.is_sound(dump) {
+      run.begins(piece[..limit], from, @session.terminator, @held)
+        and run.leads_to(reach)
+        and @reading_from(dump, @piece_start + reach.at) == run.reading_at(reach)
+        and appears_at(dump, @held, @statement.offset)
+    }
+  }
+
   reach.at
 }
 
 // Between rows, a terminator takes the comma's place, and the next part repeats the header.
 fn Splitter.cut(edit self, piece: [u8], at: Size) -> Cut {
+  proved require @place is :between | :after_row
+
+  // The next part begins with every setting in force, in order, the terminator, and any header.
+  claim if session.is_in_order(@session.in_force) {
+    result.is_at(old @piece_start, (old self).reading_at(old @piece_start + at))
+  }
+
+  claim @held == old @held
+    and @place == if old @place is :after_row { Place.after_comma } else { :between }
+
   var ending = List<u8>(), opening = @session.restore_script(), resume_at = at
   if @place is :after_row {
     ending = concat([@session.terminator, "\n"])
@@ -142,6 +241,21 @@ inline fn Splitter.follow(edit self, token: Token, piece: [u8], at: Size, token_
   proved require if @place is :after_delimiter and token is :terminator {
     lexer.is_terminator(piece[at..token_end])
   }
+
+  claim every dump: List<u8> {
+    if lexer.is_piece(dump, @piece_start, piece)
+        and appears_at(dump, old @held, old @statement.offset) {
+      lexeme = Lexeme { token, from: @piece_start + at, to: @piece_start + token_end }
+      changed = (old self).reading_at(lexeme.from).with_token(dump, lexeme)
+      if fails {
+        changed is none
+      } else {
+        changed == @reading_at(lexeme.from) and appears_at(dump, @held, @statement.offset)
+      }
+    }
+  }
+
+  claim if succeeds and @place is :after_row { token is :group }
 
   if @place is :between {
     @statement = @locate(piece, at)
@@ -171,6 +285,26 @@ inline fn Splitter.follow(edit self, token: Token, piece: [u8], at: Size, token_
 
 // Records the SET or USE statement that ends at `piece[at]`. The database has the empty name.
 fn Splitter.keep_setting(edit self, piece: [u8], at: Size, is_named: Bool) {
+  claim @session.terminator == old @session.terminator
+  claim every dump: List<u8> {
+    if lexer.is_piece(dump, @piece_start, piece)
+        and at <= piece.size
+        and appears_at(dump, old @held, @statement.offset) {
+      latest = plain.setting_at(
+        dump,
+        @statement.offset,
+        @piece_start + at,
+        if is_named { some(Int(@name_at)) } else { none },
+      )
+      settings = session.with_setting(old @session.in_force, latest)
+      if session.total_size(settings) > 1 << 20 {
+        fails
+      } else {
+        succeeds and @session.in_force == settings and appears_at(dump, @held, @statement.offset)
+      }
+    }
+  }
+
   if not @hold(piece, at) { @refuse_statement(:settings_too_large) }
   name: List<u8> = if is_named { lexer.word_at(@held, @name_at).lower_ascii() } else { [] }
   setting = Setting { statement: @held, offset: @statement.offset }
@@ -179,6 +313,17 @@ fn Splitter.keep_setting(edit self, piece: [u8], at: Size, is_named: Bool) {
 
 // Makes `held` the whole statement as far as `piece[..to]`, or returns false if that's too long.
 fn Splitter.hold(edit self, piece: [u8], to: Size) -> Bool {
+  claim every dump: List<u8> {
+    if lexer.is_piece(dump, @piece_start, piece)
+        and to <= piece.size
+        and appears_at(dump, old @held, @statement.offset) {
+      statement = plain.excerpt(dump, @statement.offset, @piece_start + to)
+      appears_at(dump, @held, @statement.offset)
+        and result == (statement.size <= 1 << 20)
+        and (not result or @held == statement)
+    }
+  }
+
   if @piece_start + to - @statement.offset > max_held_size { return false }
   @held.extend(piece[@statement.offset + @held.size - @piece_start..to])
   true
