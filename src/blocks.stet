@@ -1,6 +1,12 @@
 // Reads a dump, and turns it into the blocks that its parts are written in.
+part proofs/blocks
+
+import io
 import ./buffers { Buffer }
 import ./dumps { Dump }
+import ./flaws { Flaw }
+import ./lexer
+import ./plain
 import ./splitter { Splitter, Target, min_piece_size }
 
 pub type BlockSize = Size where it >= 1
@@ -11,46 +17,155 @@ pub type Next = same_part | new_part | nothing
 // Each block of a part but its last has a multiple of the block size.
 pub data Block { buffer: Buffer, next: Next }
 
+// A record of the blocks that have been sent, which only claims read. It takes no memory.
+pub type Sent {
+  pub readonly parts: ProofOnly<List<List<u8>>> = proof_only([]),
+  unfinished: ProofOnly<List<u8>> = proof_only([]),
+  pub readonly is_all: ProofOnly<Bool> = proof_only(false),
+}
+
+// Every block has to be sent through here, or the claims won't see it.
+inline fn Sent.send<E>(edit self, take block: Block, send: fn(take Block) fails E) {
+  proved require not @is_all
+
+  spec part = @unfinished + block.buffer.bytes()
+  @parts = proof_only(if block.next is :same_part { @parts } else { @parts + [part] })
+  @unfinished = proof_only(if block.next is :same_part { part } else { [] })
+  @is_all = proof_only(block.next is :nothing)
+  send(block)
+}
+
 // What was read past a cut has to be moved, so reads are no larger than the target, or than this.
 const small_read_size = 16 << 10
 
-// The dump is read and scanned in the buffer that's then sent. `spare` returns an empty one.
+// Whether these are the dump's contents, and every read so far has agreed with them.
+pub spec fn is_source(dump: Dump, contents: [u8]) -> Bool {
+  io.holds(dump.name(), contents) and dump.spans(contents)
+}
+
+// The dump is read and scanned in the buffer that's then sent. `spare` returns one to use again.
 pub fn read<E>(
   edit dump: Dump,
   target: Target,
   block_size: BlockSize,
   spare: fn() -> Buffer fails E,
   send: fn(take Block) fails E,
-) {
+) -> Sent {
+  proved require dump.position() == 0
+
+  // As long as nothing changes the dump meanwhile, the blocks add up to the plain splitter's parts.
+  claim every contents: List<u8> {
+    if is_source(old dump, contents) {
+      expected = plain.part_texts(contents, target)
+      if succeeds {
+        result.is_all and expected == result.parts
+      } else if fails Flaw(_) {
+        expected is none
+      }
+    }
+  }
+
   read_size = max(target, small_read_size)
-  var scanner = Splitter.new(target), buffer = spare(), scanned: Size = 0, is_last = false
+  var scanner = Splitter.new(target), buffer = empty(spare), scanned: Size = 0, is_last = false
+  var sent = Sent {}
+  spec var opening: List<u8> = []
   loop {
+    invariant dump.name() == (old dump).name() and scanner.target == target and not sent.is_all
+    invariant scanned <= buffer.size
+      and dump.position() == scanner.piece_start + buffer.size - scanned
+    invariant every contents: List<u8> {
+      if is_source(old dump, contents) {
+        dump.spans(contents) and scanner.is_given(contents, buffer.bytes()[scanned..], is_last)
+      }
+    }
+
+    invariant every contents: List<u8> {
+      if is_source(old dump, contents) {
+        has_its_bytes(scanner, contents, opening, sent.unfinished + buffer.bytes()[..scanned])
+      }
+    }
+
+    invariant every contents: List<u8> {
+      if is_source(old dump, contents) { finds_the_rest(scanner, contents, sent.parts, opening) }
+    }
+
     if not is_last and buffer.size - scanned < min_piece_size {
       goal = min(scanned + read_size, (scanned + 1).round_up(block_size))
       is_last = not dump.read_onto(edit buffer, goal + min_piece_size - buffer.size)
     }
 
+    spec (before, done) = (scanner, sent.parts)
+    spec (part, piece) = (sent.unfinished + buffer.bytes()[..scanned], buffer.bytes()[scanned..])
+    prove every contents: List<u8> {
+      if is_source(old dump, contents) {
+        scanner.is_given(contents, buffer.bytes()[scanned..], is_last)
+          and has_its_bytes(scanner, contents, opening, sent.unfinished + buffer.bytes()[..scanned])
+          and finds_the_rest(scanner, contents, done, opening)
+          and (scanner.part_end(contents) is not none or plain.part_texts(contents, target) is none)
+      }
+    } by {
+      part_goes_on(before, scanner, contents, done, opening)
+    }
+
     match scanner.scan(buffer.bytes()[scanned..], is_last) {
       :more(size) => {
+        prove every contents: List<u8> {
+          if is_source(old dump, contents) { finds_the_rest(scanner, contents, done, opening) }
+        } by {
+          part_goes_on(before, scanner, contents, done, opening)
+        }
+
         scanned += size
         if scanned < block_size { continue }
         whole = scanned.round_down(block_size)
-        var next = spare()
+        var next = empty(spare)
         next.extend(buffer.bytes()[whole..])
         buffer.truncate(whole)
-        send(Block { buffer: replace(edit buffer, next), next: :same_part })
+        sent.send(Block { buffer: replace(edit buffer, next), next: :same_part }, send)
         scanned -= whole
       }
       :cut(cut) => {
-        var next = spare()
+        prove every contents: List<u8> {
+          if is_source(old dump, contents) {
+            finds_the_rest(
+              scanner,
+              contents,
+              done + [part + piece[..cut.at] + cut.ending],
+              cut.opening,
+            )
+          }
+        } by {
+          part_ends(before, scanner, contents, done, opening)
+          part_grows(before, contents, opening, part, piece, cut.at)
+        }
+
+        var next = empty(spare)
         next.extend(cut.opening)
         next.extend(buffer.bytes()[scanned + cut.resume_at..])
         buffer.truncate(scanned + cut.at)
         buffer.extend(cut.ending)
-        send(Block { buffer: replace(edit buffer, next), next: :new_part })
+        sent.send(Block { buffer: replace(edit buffer, next), next: :new_part }, send)
+        prove sent.parts == done + [part + piece[..cut.at] + cut.ending]
+        prove buffer.bytes() == cut.opening + piece[cut.resume_at..]
+        spec opening = cut.opening
         scanned = cut.opening.size
       }
-      :finished => return send(Block { buffer, next: :nothing })
+      :finished => {
+        sent.send(Block { buffer, next: :nothing }, send)
+        prove every contents: List<u8> {
+          if is_source(old dump, contents) { plain.part_texts(contents, target) == sent.parts }
+        } by {
+          part_ends(before, scanner, contents, done, opening)
+        }
+
+        return sent
+      }
     }
   }
+}
+
+inline fn empty<E>(spare: fn() -> Buffer fails E) -> Buffer {
+  var buffer = spare()
+  buffer.truncate(0)
+  buffer
 }

@@ -20,22 +20,23 @@ fn plain_answer(dump: [u8], target: Target) -> Answer {
   :parts(parts)
 }
 
+// A spare buffer still has the block that was last written from it.
+fn used_buffer() -> Buffer {
+  var buffer = Buffer.new(0)
+  buffer.extend("stale;")
+  buffer
+}
+
 fn answer(take dump: Dump, target: Target, block_size: BlockSize) -> Answer {
   var source = dump, parts = List<List<u8>>(), part = List<u8>()
-  read(
-    edit source,
-    target,
-    block_size,
-    () => Buffer.new(0),
-    (take block) => {
-      part.extend(block.buffer.bytes())
-      if block.next is :same_part {
-        expect part.size % block_size == 0
-      } else {
-        parts.push(replace(edit part, []))
-      }
-    },
-  ) catch Flaw(flaw) {
+  _ = read(edit source, target, block_size, used_buffer, (take block) => {
+    part.extend(block.buffer.bytes())
+    if block.next is :same_part {
+      expect part.size % block_size == 0
+    } else {
+      parts.push(replace(edit part, []))
+    }
+  }) catch Flaw(flaw) {
     return :refused(flaw)
   }
 
@@ -92,7 +93,7 @@ test "a block stays small, however large a row, a comment or a transaction is" {
 
   Fs.files["dump"] = concat(["use d;", start, middle.repeat(300), end])
   var dump = dumps.open("dump", each(0, Size.largest())), total = 0
-  read(
+  _ = read(
     edit dump,
     each(1, 1000, Size.largest()),
     100,

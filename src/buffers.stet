@@ -13,6 +13,8 @@ pub fn Buffer.bytes(self) -> [u8] { @room[..@size] }
 pub fn Buffer.truncate(edit self, size: Size) { @size = min(@size, size) }
 
 pub fn Buffer.extend(edit self, bytes: [u8]) {
+  claim @bytes() == (old self).bytes() + bytes
+
   @extend_by(bytes.size, (edit added) => added.copy_from(bytes))
 }
 

@@ -1,13 +1,42 @@
 // Reads a dump in order, onto the end of its caller's buffer.
 import io
+import system
 import ./buffers { Buffer }
 
 // A large file is read straight into the buffer, which saves copying it. Like a Reader, that stops
 // at the size that the file had when it was opened.
 pub type Dump = stream(io.Reader) | file(file: io.File, at: Size, size: Size)
 
+pub spec fn Dump.name(self) -> Str {
+  match self {
+    :stream(reader) => reader.name
+    :file(file, _, _) => file.name
+  }
+}
+
+// How many bytes have been read.
+pub spec fn Dump.position(self) -> Int {
+  match self {
+    :stream(reader) => reader.position()
+    :file(_, at, _) => at
+  }
+}
+
+// Whether it will read as far as the end of these contents, and no further.
+pub spec fn Dump.spans(self, contents: [u8]) -> Bool {
+  @position() <= contents.size and match self {
+    :stream(reader) => reader.end == system.no_limit
+    :file(_, _, size) => size == contents.size
+  }
+}
+
 // With no path, it's standard input. A file is large if it has over `large_size` bytes.
 pub fn open(path: Path?, large_size: Size) -> Dump {
+  claim if succeeds { result.position() == 0 }
+  claim every contents: List<u8> {
+    if succeeds and io.holds(result.name(), contents) { result.spans(contents) }
+  }
+
   if path is some(named) and is_large_file(named, large_size) {
     file = io.open(named)
     size = file.size()
@@ -24,9 +53,41 @@ fn is_large_file(path: Path, large_size: Size) -> Bool {
 
 // Adds the next `count` bytes to `buffer`, or returns false if there were fewer.
 pub fn Dump.read_onto(edit self, edit buffer: Buffer, count: Size) -> Bool {
+  claim never uses files except [files.read]
+  claim @name() == (old self).name()
+  claim if succeeds {
+    added = buffer.size - old buffer.size
+    0 <= added <= count
+      and result == (added == count)
+      and @position() == (old self).position() + added
+  }
+
+  // They're the dump's next bytes, as long as nothing changes it meanwhile.
+  claim every contents: List<u8> {
+    if succeeds and io.holds((old self).name(), contents) and (old self).spans(contents) {
+      @spans(contents)
+        and (result or @position() == contents.size)
+        and buffer.bytes() == (old buffer).bytes() + contents[(old self).position()..@position()]
+    }
+  }
+
   start = buffer.size
   match edit self {
     :stream(reader) => while buffer.size < start + count and reader.fill(1) > 0 {
+      spec first = (old self).position()
+
+      invariant old self is :stream(before)
+        and reader.name == before.name
+        and reader.end == before.end
+      invariant start <= buffer.size <= start + count
+        and reader.position() == first + buffer.size - start
+      invariant every contents: List<u8> {
+        if io.holds((old self).name(), contents) and (old self).spans(contents) {
+          reader.position() <= contents.size
+            and buffer.bytes() == (old buffer).bytes() + contents[first..reader.position()]
+        }
+      }
+
       piece = reader.buffered().first_items(start + count - buffer.size)
       buffer.extend(piece)
       reader.skip(piece.size)

@@ -81,7 +81,6 @@ fn copy_part(add: fn([u8]) fails error.Error) -> Next {
   loop {
     var block = receive() else panic("the dump is only opened once")
     add(block.buffer.bytes())
-    block.buffer.truncate(0)
     _ = queue.put(spares, take block.buffer)
     if block.next is not :same_part { return block.next }
   }
@@ -111,7 +110,7 @@ fn read(path: Path?, target: Target, block_size: BlockSize) {
 fn send_blocks(path: Path?, target: Target, block_size: BlockSize) {
   var dump = dumps.open(path, large_size: block_size)
   send(:opened)
-  blocks.read(edit dump, target, block_size, take_spare, (take block) => send(:block(block)))
+  _ = blocks.read(edit dump, target, block_size, take_spare, (take block) => send(:block(block)))
 }
 
 // The reader is only canceled once the writer has failed, and then nobody needs the message.

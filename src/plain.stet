@@ -174,6 +174,13 @@ pub spec fn parts(dump: [u8], target: Int) -> List<Part>? {
   first_reading(dump).parts(dump, target, [], 0)
 }
 
+pub spec fn part_texts(dump: [u8], target: Int) -> List<List<u8>>? {
+  require target >= 1
+
+  all = parts(dump, target) else return none
+  all.map(part => part.text())
+}
+
 // The part that this reading is in, whose share began at `from`, and all those after it.
 pub spec fn Reading.parts(self, dump: [u8], target: Int, opening: [u8], from: Int) -> List<Part>? {
   require target >= 1
