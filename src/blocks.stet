@@ -65,12 +65,21 @@ pub fn read<E>(
     }
   }
 
+  // No buffer grows with a row, a comment or a transaction. Beyond a block and the lookahead, it
+  // only has what a cut adds, which is the settings and a header.
+  spec limit = block_size + (5 << 19) + 100
+  claim before Dump.read_onto(_, filled, count) { filled.size + count <= limit }
+  claim before Sent.send(_, block, _) { block.buffer.size <= limit }
+
   read_size = max(target, small_read_size)
   var scanner = Splitter.new(target), buffer = empty(spare), scanned: Size = 0, is_last = false
   var sent = Sent {}
   spec var opening: List<u8> = []
   loop {
     invariant dump.name() == (old dump).name() and scanner.target == target and not sent.is_all
+    invariant opening.size <= splitter.max_opening_size
+      and (scanned < block_size or scanned == opening.size)
+    invariant buffer.size <= min(scanned, opening.size) + block_size + min_piece_size
     invariant scanned <= buffer.size
       and dump.position() == scanner.piece_start + buffer.size - scanned
     invariant every contents: List<u8> {

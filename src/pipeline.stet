@@ -10,6 +10,7 @@ import ./buffers { Buffer }
 import ./dumps
 import ./flaws { Flaw }
 import ./parts { Summary }
+import ./plain
 import ./splitter { Target }
 
 // These only affect the speed, and tests make them small.
@@ -108,6 +109,18 @@ fn read(path: Path?, target: Target, block_size: BlockSize) {
 }
 
 fn send_blocks(path: Path?, target: Target, block_size: BlockSize) {
+  // It opens the dump once and goes through it once, from its start to its end.
+  claim dumps.open.calls.size <= 1 and blocks.read.calls.size <= 1
+  claim if succeeds {
+    any dumps.open(_, _) returned opened {
+      any blocks.read returned sent {
+        every contents: List<u8> {
+          if io.holds(opened.name(), contents) { plain.part_texts(contents, target) == sent.parts }
+        }
+      }
+    }
+  }
+
   var dump = dumps.open(path, large_size: block_size)
   send(:opened)
   _ = blocks.read(edit dump, target, block_size, take_spare, (take block) => send(:block(block)))

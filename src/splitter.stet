@@ -19,6 +19,10 @@ pub const min_piece_size = lexer.lookahead + 1
 // The most bytes of one statement that are kept in memory.
 const max_held_size = 1 << 20
 
+// The most bytes that a cut adds to the part before it, and to the part after it.
+pub const max_ending_size = 30
+pub const max_opening_size = session.max_script_size + max_held_size
+
 // What to do with the piece that was scanned.
 pub type Progress =
   | more(Size)  // Copy this many bytes to the part. The rest begin the next piece.
@@ -45,6 +49,7 @@ pub type Splitter {
   held: List<u8> = [],  // the latest setting, or insert's header
   name_at: Size = 0,    // where the setting's name is, in a SET statement
 }
+  claim @held.size <= 1 << 20
   claim if @open_blocks > 0 {
     @place is :ordinary | :after_begin | :after_first_begin | :after_case | :after_end
   }
@@ -117,6 +122,10 @@ pub fn Splitter.scan(edit self, piece: [u8], is_last: Bool) -> Progress {
     cut.at < piece.size
       and @part_start == old @piece_start + cut.resume_at
       and @piece_start == @part_start
+  }
+
+  claim if succeeds and result is :cut(cut) {
+    cut.ending.size <= max_ending_size and cut.opening.size <= max_opening_size
   }
 
   end = if is_last { piece.size } else { piece.size - lexer.lookahead }
