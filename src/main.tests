@@ -1,7 +1,10 @@
 // These tests run the real main on a simulated machine.
+import random
 import server/scenarios {
   CommandResult, check_all_or_nothing, check_concurrent, read_file, run_command, write_file,
 }
+import ./loader { Effect }
+import ./samples
 
 const sample = "drop a;\ndrop ';';\n"
 
@@ -51,6 +54,25 @@ test "a part is copied whole, wherever it ends in a block" with scenarios {
     expect read_file("small/part-000001.sql") == "use d;  " + long
     expect read_file("small/part-000002.sql") == "use d;\n" + long
     expect read_file("small/part-000003.sql") == "use d;\n" + long
+  })
+}
+
+// The proofs stop at the blocks that the reader sends, so this follows them into the files.
+test "the files of a random dump load as the dump does" (seed: u32) with scenarios {
+  var rng = random.new(seed)
+  dump = samples.valid_dump(edit rng)
+  command = "{["random", "-"][rng.below(2)]} out -s {1 + rng.below(300)}"
+  with_small_tool(() => {
+    write_file("random", dump)
+    outcome = run_command(command, input: dump)
+    var effects = List<Effect>(), count = 0
+    while read_file("out/part-{(count + 1).zero_pad(6)}.sql") is some(part) {
+      effects.append(loader.load(part).effects)
+      count += 1
+    }
+
+    expect outcome.exit_code == 0 and outcome.stdout.starts_with("Wrote {count} part")
+    expect effects == loader.load(dump).effects
   })
 }
 
