@@ -80,11 +80,6 @@ pub simd fn skip(text: [u8], from: Size, terminator: [u8], header: [u8]) -> Reac
 
     // The blanks in it are usually the same each time too.
     while text[reach.at..].starts_with(joint.text) {
-      invariant ahead.is_for(text) and from <= reach.at <= text.size
-      invariant every run: Run {
-        if run.begins(text, from, terminator, header) { run.leads_to(reach) }
-      }
-
       spec last = reach
       proof joint_is_found(text, reach.at, joint.text, joint.header_at, terminator, header)
       reach.statement = reach.at + joint.header_at

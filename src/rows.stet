@@ -22,7 +22,6 @@ pub inline fn skip(text: [u8], from: Size, edit ahead: Stops) -> Size {
   var last_close = from, at = from, depth = 1
   spec var row = Int(from)
   while ahead.next(text, at) is some(stop) {
-    invariant ahead.is_for(text) and ahead.start <= at
     invariant depth >= 1 and is_in_step(text, ahead.strings(), at)
     invariant close_from(text, ahead.strings(), at, depth)
       == lexer.group_close(text, lexer.in_group(row))

@@ -57,8 +57,6 @@ pub type Splitter {
 pub fn Splitter.new(target: Target) -> Splitter {
   claim every dump: List<u8> {
     result.follows(dump) and result.reading(dump) == plain.first_reading(dump)
-  } by {
-    plain.start_is_sound(dump)
   }
 
   Splitter { target }

@@ -58,14 +58,6 @@ pub inline fn Stops.enter_row(edit self, at: Size) {
 
   offset = at - 1 - @start
   is_in_step = 0 <= offset and at <= @end and (@found[offset >> 6] >> (offset & 63)) & 1 == 1
-  prove every text: List<u8> {
-    if is_in_step and @is_for(text) { @strings().is_stop(text, at - 1) }
-  } by {
-    if is_in_step {
-      unfold has_stops(@found[offset >> 6], text, @start + (offset >> 6) * 64, @strings())
-    }
-  }
-
   if not is_in_step { @restart(at) }
 }
 
@@ -98,7 +90,6 @@ pub inline fn Stops.next(edit self, text: [u8], from: Size) -> Size? {
 
   var at = from
   loop {
-    invariant @is_for(text) and @strings() == (old self).strings()
     invariant @start <= at and from <= at and @strings().is_clear(text, from, at)
 
     if at < @end {
@@ -133,13 +124,16 @@ simd fn Stops.read_window(edit self, text: [u8], count: BlockCount) {
   quote = @quote
   var last_backslashes = @backslashes[0]
   for k in 0..count {
-    invariant every i in 0..k { has_bytes(@quotes[i], text, base + i * 64, quote) }
-    invariant every i in 0..k { has_marks(@found[i], text, base + i * 64, quote) }
+    // This pass finds each block's quotes, marks and backslashes, whether or not in a string.
+    invariant every i in 0..k {
+      has_bytes(@quotes[i], text, base + i * 64, quote)
+        and has_marks(@found[i], text, base + i * 64, quote)
+    }
+
     invariant every i in 0..k {
       has_backslashes(@backslashes[i + 1], @backslashes[i], text, base + i * 64)
     }
 
-    invariant @backslashes[0] == old @backslashes[0]
     invariant last_backslashes == @backslashes[k] and last_backslashes != u64.max_value()
 
     block = window[k * block_size..k * block_size + block_size + 1]
@@ -156,7 +150,8 @@ simd fn Stops.read_window(edit self, text: [u8], count: BlockCount) {
   // A doubled quote closes its string and opens another, which comes to the same thing.
   for k in 0..count {
     invariant every i in 0..k { has_flips(@quotes[i], text, base + i * 64, strings) }
-    invariant every i in k..count { has_bytes(@quotes[i], text, base + i * 64, quote) }
+
+    // The mask before a block says whether its first byte is escaped.
     invariant carries_escape(@backslashes[k], text, base + k * 64, strings)
 
     proof strings_are_found(
@@ -174,8 +169,9 @@ simd fn Stops.read_window(edit self, text: [u8], count: BlockCount) {
   var open_string = @open_string, blocks_with_stops: u64 = 0
   for k in 0..count {
     invariant every i in 0..k { has_stops(@found[i], text, base + i * 64, strings) }
-    invariant every i in k..count { has_marks(@found[i], text, base + i * 64, quote) }
     invariant every i in 0..64 { has_bit(blocks_with_stops, i) == (i < k and @found[i] != 0) }
+
+    // All that one block passes to the next is whether a string is open.
     invariant open_string == all_bits(strings.is_open(text, base + k * 64))
 
     proof stops_are_found(@found[k], @quotes[k], open_string, text, base + k * 64, strings)

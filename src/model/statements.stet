@@ -51,8 +51,6 @@ pub proof fn transaction_begins(first: Reading, second: Reading, dump: [u8]) {
 
   keyword_is_spelled(dump, first.at, first.terminator)
   keyword_is_spelled(dump, second.at, second.terminator)
-  unfold first.with_token(dump, first.lexeme(dump))
-  unfold second.with_token(dump, second.lexeme(dump))
 }
 
 // It stays open until the terminator of a statement that's just COMMIT or ROLLBACK, and any WORK.
@@ -65,8 +63,6 @@ pub proof fn transaction_lasts(reading: Reading, next: Reading, dump: [u8]) {
   }
 
   keyword_is_spelled(dump, reading.at, reading.terminator)
-  unfold reading.is_sound(dump)
-  unfold reading.with_token(dump, reading.lexeme(dump))
 }
 
 // A statement that begins with SET or USE becomes the latest setting, and no other changes them.
@@ -80,9 +76,6 @@ pub proof fn settings_are_kept(reading: Reading, next: Reading, dump: [u8]) {
   } else {
     next.settings == reading.settings
   }
-
-  unfold reading.is_sound(dump)
-  unfold reading.with_token(dump, reading.lexeme(dump))
 }
 
 // A cut between rows repeats the insert's own text, from its INSERT to its VALUES.
@@ -95,6 +88,5 @@ pub proof fn header_is_kept(reading: Reading, dump: [u8]) {
       and word_at(dump, reading.statement_at + reading.header.size - 6) == "values"
   }
 
-  unfold reading.is_sound(dump)
   header_has_its_words(dump, reading.statement_at, :between, reading.terminator)
 }

@@ -25,9 +25,6 @@ proof fn part_goes_on(
       and after.part_end(contents) == before.part_end(contents) {
     finds_the_rest(after, contents, done, opening)
   }
-
-  unfold finds_the_rest(before, contents, done, opening)
-  unfold finds_the_rest(after, contents, done, opening)
 }
 
 proof fn part_ends(

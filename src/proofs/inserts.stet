@@ -24,12 +24,7 @@ proof fn comma_is_passed(run: Run, text: [u8], reading: Reading, close: Int, row
 
   lexer.blanks_are_passed(run.dump, run.start, text, close + 1, close + 1)
   lexer.blanks_are_passed(run.dump, run.start, text, close + 2, row - 1)
-  prove run.dump[run.start + close] == ')'
-  prove reading.at == run.start + close + 1
-  unfold lexer.lexeme_at(run.dump, reading.at, reading.terminator)
-  unfold reading.with_token(run.dump, reading.lexeme(run.dump))
   before_row = Reading { ..reading, place: :after_comma, at: run.start + row - 1 }
-  prove reading.next(run.dump) == before_row
   plain.step_is_sound(reading, run.dump)
   row_is_opened(before_row, run.dump, run.due)
 }
@@ -55,9 +50,6 @@ proof fn row_is_opened(reading: Reading, dump: [u8], due: Int) {
 
   claim reading.leads_to(after_row, dump, due)
 
-  unfold lexer.lexeme_at(dump, reading.at, reading.terminator)
-  unfold reading.with_token(dump, reading.lexeme(dump))
-  prove reading.next(dump) == after_row
   plain.step_is_sound(reading, dump)
 }
 
@@ -93,7 +85,6 @@ proof fn header_is_repeated(
 
   lexeme = lexer.lexeme_at(dump, at, terminator)
   next = grammar.step(place, lexeme.token).0
-  header_step(place, lexeme.token)
   lexer.token_is_repeated(dump, at, end, distance, terminator)
   if next is not :after_values {
     header_is_repeated(dump, lexer.token_after(dump, lexeme), next, terminator, end, distance)
@@ -121,13 +112,6 @@ proof fn header_is_read(reading: Reading, dump: [u8], due: Int, end: Int) {
   unfold reading.with_token(dump, reading.lexeme(dump))
   lexeme = reading.lexeme(dump)
   header_step(reading.place, lexeme.token)
-  place = grammar.step(reading.place, lexeme.token).0
-  prove if place is :after_values {
-    reading.next(dump) == Reading { ..reading, place, statement_at, header, at }
-  } else {
-    reading.next(dump)
-      == Reading { ..reading, place, statement_at, header: [], at: lexer.token_after(dump, lexeme) }
-  }
 
   plain.step_is_sound(reading, dump)
   if reading.next(dump) is some(next) and next.place is not :after_values {
@@ -156,16 +140,9 @@ proof fn terminator_is_passed(run: Run, text: [u8], reading: Reading, close: Int
 
   lexer.blanks_are_passed(run.dump, run.start, text, gap, header_at)
   at = run.start + close + 1
-  prove run.dump[at - 1] == ')' and run.dump[at] == reading.terminator[0]
-  prove reading.terminator.size == 1 or text[close + 2] == reading.terminator[1]
   prove run.dump[at + 1] == text[close + 2] and text[close + 2] != '*'
-  prove lexer.next_token(run.dump, lexer.Spot { at }) == at
   prove reading.at == at and appears_at(run.dump, reading.terminator, at)
-  unfold lexer.lexeme_at(run.dump, reading.at, reading.terminator)
   unfold reading.with_token(run.dump, reading.lexeme(run.dump))
-  prove reading.next(run.dump)
-    == Reading { ..reading, place: :between, header: [], at: run.start + header_at }
-  plain.step_is_sound(reading, run.dump)
 }
 
 proof fn joint_is_passed(
@@ -187,17 +164,11 @@ proof fn joint_is_passed(
   )
 
   (dump, header, earlier) = (run.dump, reading.header, reading.statement_at)
-  unfold reading.is_sound(dump)
   plain.header_has_its_words(dump, earlier, :between, reading.terminator)
-  prove text[header_at] == header[0] and header[0] == dump[earlier]
   terminator_is_passed(run, text, reading, close, header_at)
 
   end = statement_at + header.size
   prove dump[statement_at..end] == header and dump[earlier..earlier + header.size] == header
-  prove dump[end] == text[header_at + header.size]
-  prove every i in earlier..earlier + header.size {
-    dump[i + (statement_at - earlier)] == header[i - earlier] and header[i - earlier] == dump[i]
-  }
 
   header_is_repeated(
     dump,
@@ -254,6 +225,4 @@ proof fn joint_is_found(
   require is_joint(joint, 0, header_at, joint.size, terminator, header),
     lexer.is_piece(text, at, joint)
   claim is_joint(text, at, at + header_at, at + joint.size, terminator, header)
-
-  prove every i in at..at + joint.size { text[i] == joint[i - at] }
 }

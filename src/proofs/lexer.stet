@@ -24,13 +24,7 @@ proof fn passing_keeps_step(
   decreases to - from
   claim lexer.next_token(script, start + to) == lexer.next_token(script, start + from)
 
-  if from < to {
-    prove script[start + from] == text[from]
-    prove lexer.mode is :code | :word
-      or move(lexer.mode, text[from], script.get(start + from + 1)) is :pass
-    prove lexer.next_token(script, start + from + 1) == lexer.next_token(script, start + from)
-    passing_keeps_step(lexer, script, start, text, from + 1, to)
-  }
+  if from < to { passing_keeps_step(lexer, script, start, text, from + 1, to) }
 }
 
 proof fn moving_keeps_step(before: Lexer, after: Lexer, script: [u8], at: Int, next_move: Move) {
@@ -79,10 +73,7 @@ pub proof fn word_in_piece(script: [u8], start: Int, text: [u8], at: Int) {
   claim word_end(script, start + at)
     == if end == text.size { word_end(script, start + end) } else { start + end }
 
-  if at < text.size {
-    prove script[start + at] == text[at]
-    word_in_piece(script, start, text, at + 1)
-  }
+  if at < text.size { word_in_piece(script, start, text, at + 1) }
 }
 
 pub proof fn lookahead_shows_token(
@@ -98,13 +89,6 @@ pub proof fn lookahead_shows_token(
   spec whole = lexeme_at(script, start + at, terminator)
   claim whole == whole_lexeme(script, start, text, seen.token, at, seen.to)
   claim if seen.token is not :word(:other) | :bare_value | :other { whole.to == start + seen.to }
-
-  unfold lexeme_at(text, at, terminator)
-  unfold lexeme_at(script, start + at, terminator)
-  prove script[start + at] == text[at]
-  word_in_piece(script, start, text, at)
-  prove appears_at(script, terminator, start + at) == appears_at(text, terminator, at)
-  prove script[start + at..start + word_end(text, at)] == text[at..word_end(text, at)]
 }
 
 pub proof fn lookahead_shows_terminator(script: [u8], start: Int, text: [u8], at: Int) {
@@ -113,11 +97,6 @@ pub proof fn lookahead_shows_terminator(script: [u8], start: Int, text: [u8], at
   spec seen = new_terminator_lexeme(text, at)
   claim new_terminator_lexeme(script, start + at)
     == Lexeme { token: seen.token, from: start + at, to: start + seen.to }
-
-  unfold new_terminator_lexeme(text, at)
-  unfold new_terminator_lexeme(script, start + at)
-  prove every i in at..text.size { script[start + i] == text[i] }
-  prove terminator_end(text, at) == min(terminator_end(script, start + at) - start, text.size)
 }
 
 // The mode table is directly inside the group again at the `)` that closes it.
@@ -129,9 +108,6 @@ pub proof fn closing_keeps_step(script: [u8], start: Int, text: [u8], spot: Spot
   if not (text[spot.at] == ')' and spot == in_group(spot.at)) {
     next_move = move(spot.mode, text[spot.at], text.get(spot.at + 1))
     closing_keeps_step(script, start, text, spot.after(next_move), close)
-    prove script[start + spot.at] == text[spot.at]
-      and script[start + spot.at + 1] == text[spot.at + 1]
-    prove spot.moved(start).after(next_move) == spot.after(next_move).moved(start)
   }
 }
 
@@ -144,8 +120,6 @@ pub proof fn blanks_are_passed(script: [u8], start: Int, text: [u8], from: Int, 
   decreases to - from
   claim next_token(script, Spot { at: start + from }) == start + to
     and script[start + to] == text[to]
-
-  prove script[start + from] == text[from]
 
   if from < to { blanks_are_passed(script, start, text, from + 1, to) }
 }
@@ -168,10 +142,7 @@ proof fn gap_is_repeated(script: [u8], spot: Spot, to: Int, distance: Int) {
   claim next_token(script, spot.moved(distance)) == next_token(script, spot) + distance
 
   byte = script[spot.at]
-  prove script[spot.at + distance] == byte
-  prove spot.at + 1 == to or script[spot.at + 1 + distance] == script[spot.at + 1]
   by_table = move(spot.mode, byte, script.get(spot.at + 1))
-  prove move(spot.mode, byte, script.get(spot.at + distance + 1)) == by_table
   next_move: Move = if spot.mode is :code and blanks.has(byte) { :pass } else { by_table }
   if width(next_move) > 0 {
     prove spot.moved(distance).after(next_move) == spot.after(next_move).moved(distance)
@@ -193,17 +164,6 @@ pub proof fn token_is_repeated(script: [u8], from: Int, to: Int, distance: Int, 
     token_after(script, again) == token_after(script, first) + distance
   }
 
-  unfold lexeme_at(script, from, terminator)
-  unfold lexeme_at(script, from + distance, terminator)
-  prove script[from + distance] == script[from]
-  text = script[from..to]
-  prove is_piece(script, from + distance, text)
-  word_in_piece(script, from, text, 0)
-  word_in_piece(script, from + distance, text, 0)
-  end = word_end(script, from)
-  prove word_end(script, from + distance) == end + distance
-  prove script[from + distance..end + distance] == script[from..end]
-  prove again.token == first.token and again.to == first.to + distance
   if token_after(script, first) < to {
     gap_is_repeated(script, spot_after(script, first), to, distance)
   }

@@ -69,6 +69,7 @@ pub spec fn Reading.leads_to(self, later: Reading, dump: [u8], due: Int) -> Bool
   later.is_sound(dump) and later.part_end(dump, due) == @part_end(dump, due)
 }
 
+// These two show that every reading of a dump is sound.
 pub proof fn start_is_sound(dump: [u8]) { claim first_reading(dump).is_sound(dump) }
 
 pub proof fn step_is_sound(reading: Reading, dump: [u8]) {
@@ -98,8 +99,6 @@ proof fn keyword_is_spelled(dump: [u8], at: Int, terminator: [u8]) {
   claim (lexeme.token is :word(:finish)) == is_finish(dump, at)
   claim (lexeme.token is :word(:set | :use)) == is_setting(dump, at)
   claim if lexeme.token is :word(_) { lexeme.to == lexer.word_end(dump, at) }
-
-  unfold lexer.lexeme_at(dump, at, terminator)
 }
 
 pub proof fn header_has_its_words(dump: [u8], at: Int, place: Place, terminator: [u8]) {
@@ -110,7 +109,6 @@ pub proof fn header_has_its_words(dump: [u8], at: Int, place: Place, terminator:
 
   if 0 <= at < dump.size {
     lexeme = lexer.lexeme_at(dump, at, terminator)
-    keyword_is_spelled(dump, at, terminator)
     header_has_its_words(
       dump,
       lexer.token_after(dump, lexeme),

@@ -24,9 +24,6 @@ proof fn byte_is_passed(text: [u8], strings: stops.Strings, at: Int, depth: Int)
     not strings.is_stop(text, at)
   claim is_in_step(text, strings, at + 1)
   claim close_from(text, strings, at + 1, depth) == close_from(text, strings, at, depth)
-
-  unfold strings.is_open(text, at + 1)
-  unfold strings.is_escaped(text, at + 1)
 }
 
 proof fn run_is_passed(text: [u8], strings: stops.Strings, from: Int, to: Int, depth: Int) {
@@ -60,9 +57,6 @@ proof fn stop_is_passed(text: [u8], before: stops.Strings, stop: Int, depth: Int
     is_in_step(text, after, stop + 1)
       and close_from(text, after, stop + 1, new_depth) == close_from(text, before, stop, depth)
   }
-
-  unfold after.is_open(text, stop + 1) 2
-  unfold after.is_escaped(text, stop + 1) 2
 }
 
 proof fn row_is_entered(text: [u8], strings: stops.Strings, close: Int, row: Int) {
@@ -71,7 +65,6 @@ proof fn row_is_entered(text: [u8], strings: stops.Strings, close: Int, row: Int
   claim is_in_step(text, strings, row)
   claim close_from(text, strings, row, 1) == lexer.group_close(text, lexer.in_group(row))
 
-  prove every i in close..row { text[i] != strings.quote }
   prove every i in close..row + 1 { not strings.is_open(text, i) }
 }
 
@@ -80,8 +73,6 @@ proof fn one_more_row(text: [u8], from: Int, close: Int, row: Int, next_close: I
   require lexer.group_close(text, lexer.in_group(row)) == next_close
   decreases text.size - from
   claim are_rows(text, from, next_close)
-
-  prove are_rows(text, row, next_close)
 
   if lexer.group_close(text, lexer.in_group(from)) is some(first)
       and first != close

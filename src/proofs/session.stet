@@ -13,13 +13,6 @@ proof fn replacing_is_moving(settings: [InForce], at: Int, latest: InForce) {
   require 0 <= at < settings.size
   require every i in 0..settings.size { (settings[i].name == latest.name) == (i == at) }
   claim is_permutation(with_setting(settings, latest), settings.with_item_at(at, latest))
-
-  (before, after) = (settings[..at], settings[at + 1..])
-  prove settings == before + [settings[at]] + after
-  prove before.filter(setting => setting.name != latest.name) == before
-  prove after.filter(setting => setting.name != latest.name) == after
-  prove with_setting(settings, latest) == before + after + [latest]
-  prove settings.with_item_at(at, latest) == before + [latest] + after
 }
 
 // `after` is `before` with the latest setting put in the place that its name has, or at the end.
@@ -61,20 +54,8 @@ proof fn sorting_gives_order(session: Session, sorted: [Setting]) {
   a = sorted.map(setting => (Int(setting.offset), setting.statement))
   b = session.in_force.map(setting => (setting.offset, setting.statement))
   middle = listed(session.settings).map(setting => (setting.offset, setting.statement))
-  permutation_map(
-    sorted,
-    session.settings.values(),
-    setting => (Int(setting.offset), setting.statement),
-  )
-  permutation_map(
-    session.in_force,
-    listed(session.settings),
-    setting => (setting.offset, setting.statement),
-  )
   prove middle == session.settings.values().map(setting => (Int(setting.offset), setting.statement))
-  permutation_transitive(a, middle, b)
   permutation_sorted(a, b, (x, y) => x.0 < y.0)
-  prove every i in 0..sorted.size { a[i] == b[i] }
 }
 
 proof fn size_with_setting(session: Session, name: List<u8>, latest: InForce) {

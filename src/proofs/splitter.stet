@@ -79,7 +79,4 @@ proof fn boundary_is_seen(reading: Reading, dump: [u8]) {
   claim if reading.may_cut(dump) and reading.place is :after_row {
     reading.next(dump) == reading.resumed(dump)
   }
-
-  unfold lexer.lexeme_at(dump, reading.at, reading.terminator)
-  unfold reading.with_token(dump, reading.lexeme(dump))
 }

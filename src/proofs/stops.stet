@@ -71,9 +71,6 @@ proof fn escapes_are_found(backslashes: u64, escaped: u64, text: [u8], at: Int, 
   }
 
   claim every j in 0..64 { has_bit(escaped, j) == strings.is_escaped(text, at + j) }
-
-  unfold has_bytes(backslashes, text, at, '\\')
-  prove every j in 0..64 { has_bit(escaped, j) == strings.is_escaped(text, at + j) }
 }
 
 proof fn backslashes_pair_off(text: [u8], at: Int, strings: Strings) {
@@ -81,29 +78,8 @@ proof fn backslashes_pair_off(text: [u8], at: Int, strings: Strings) {
   claim strings.is_escaped(text, at + 64) == strings.is_escaped(text, at)
   claim every j in 0..64 { text.get(at + j) == '\\' }
 
-  unfold has_bytes(u64.max_value(), text, at, '\\')
-  prove every j in 0..64 { has_bit(u64.max_value(), j) }
-  prove every j in 0..64 { text.get(at + j) == '\\' }
   prove every j in 0..65 {
     strings.is_escaped(text, at + j) == (strings.is_escaped(text, at) != (j % 2 == 1))
-  }
-}
-
-proof fn flips_are_found(edges: u64, flips: u64, text: [u8], at: Int, strings: Strings) {
-  require strings.origin <= at
-  require every j in 0..64 {
-    has_bit(edges, j)
-      == (text.get(at + j) == strings.quote and not strings.is_escaped(text, at + j))
-  }
-
-  require every j in 0..64 {
-    has_bit(flips, j) == (has_bit(flips, j - 1) != has_bit(edges, j))
-  }
-
-  claim has_flips(flips, text, at, strings)
-
-  prove every j in 0..64 {
-    has_bit(flips, j) == (strings.is_open(text, at + j + 1) != strings.is_open(text, at))
   }
 }
 
@@ -123,25 +99,13 @@ proof fn strings_are_found(
   claim has_flips(prefix_xor(quotes & ~escaped), text, at, strings)
   claim carries_escape(backslashes, text, at + 64, strings)
 
-  unfold has_backslashes(backslashes, before, text, at)
-  unfold has_bytes(quotes, text, at, strings.quote)
-  unfold carries_escape(before, text, at, strings)
-  unfold carries_escape(backslashes, text, at + 64, strings)
-  bits_of_difference(quotes, escaped)
   if has_bytes(backslashes, text, at, '\\') {
     escapes_alternate(backslashes, escapes_next(before))
     escapes_are_found(backslashes, escaped, text, at, strings)
     prove has_bit(backslashes, 63) == (text.get(at + 63) == '\\')
-    prove has_bit(escaped, 63) == strings.is_escaped(text, at + 63)
   } else {
     backslashes_pair_off(text, at, strings)
   }
-
-  flips_are_found(quotes & ~escaped, prefix_xor(quotes & ~escaped), text, at, strings)
-}
-
-proof fn bits_of_difference(a: u64, b: u64) {
-  claim every j in 0..64 { has_bit(a & ~b, j) == (has_bit(a, j) and not has_bit(b, j)) }
 }
 
 proof fn stops_are_found(
@@ -160,15 +124,6 @@ proof fn stops_are_found(
   claim has_stops(found & ~in_string, text, at, strings)
   claim u64(0) -% (in_string >> 63) == all_bits(strings.is_open(text, at + 64))
 
-  unfold has_marks(found, text, at, strings.quote)
-  unfold has_flips(flips, text, at, strings)
-  bits_of_difference(found, in_string)
-  prove every j in 0..64 {
-    has_bit(in_string, j) == (has_bit(flips, j) != (open_string != 0))
-  }
-
-  prove every j in 0..64 { has_bit(in_string, j) == strings.is_open(text, at + j + 1) }
-  prove has_bit(in_string, 63) == strings.is_open(text, at + 64)
   prove every j in 0..64 {
     has_bit(found & ~in_string, j) == strings.is_stop(text, at + j)
   }
@@ -182,12 +137,6 @@ proof fn first_in_block(found: u64, text: [u8], at: Int, strings: Strings, from:
   spec first = if here == 0 { at + 64 } else { at + from + masks.first_set_bit(here) }
   claim strings.is_clear(text, at + from, first)
   claim here == 0 or (strings.is_stop(text, first) and first < at + 64)
-
-  unfold has_stops(found, text, at, strings)
-  prove every j in 0..64 { has_bit(here, j) == has_bit(found, from + j) }
-  prove every i in at + from..first {
-    not has_bit(here, i - at - from) and not has_bit(found, i - at) and not strings.is_stop(text, i)
-  }
 }
 
 proof fn blocks_are_clear(stops: Stops, text: [u8], from: Int, to: Int) {
@@ -198,7 +147,6 @@ proof fn blocks_are_clear(stops: Stops, text: [u8], from: Int, to: Int) {
 
   if from < to {
     prove not has_bit(stops.blocks_with_stops, from)
-    first_in_block(stops.found[from], text, stops.start + from * 64, stops.strings(), 0)
     blocks_are_clear(stops, text, from + 1, to)
   }
 }
@@ -227,13 +175,8 @@ proof fn first_after_block(stops: Stops, text: [u8], block: Int) {
     has_bit(later, j) == has_bit(stops.blocks_with_stops, block + 1 + j)
   }
 
-  prove every k in block + 1..min(next_block, 64) {
-    not has_bit(later, k - block - 1) and not has_bit(stops.blocks_with_stops, k)
-  }
-
   blocks_are_clear(stops, text, block + 1, min(next_block, stops.block_count()))
   if later != 0 {
-    prove has_bit(stops.blocks_with_stops, next_block)
     first_in_block(stops.found[next_block], text, stops.start + next_block * 64, stops.strings(), 0)
   }
 }
