@@ -151,6 +151,7 @@ test last_part {
   "SET a=1;SET b=-2.5;set A='x;';z;"           => "SET b=-2.5;\nset A='x;';\nz;"
   "use a;set use = end;USE `b`;z;"             => "set use = end;\nUSE `b`;\nz;"
   "set /**/ a.b = on -- c\n;z;"                => "set /**/ a.b = on -- c\n;\nz;"
+  "use'';set a=1;z;"                           => "use'';\nset a=1;\nz;"
   "begin;set a = 1;rollback;z;"                => "set a = 1;\nz;"
   "update t set a = 1;begin set b = 2; end;z;" => "z;"
 }
