@@ -46,22 +46,44 @@ a different header from the last, 1 GiB takes about 3.5 s, and with nothing but 
 settings, 10 s. A tiny dump takes 8 ms. Each part that's written adds about 70 bytes of memory.
 
 ## What's proved, and what's tested
-These are proved for every input:
-- A part never ends while the splitter has a string, a comment, a parenthesis, a block or a
-  transaction open, or before it has reached the target size.
-- It ends only where the splitter is between statements or between rows. A cut leaves out nothing but
-  the comma between two rows.
-- A dump is refused if it ends while the splitter is in a statement or a transaction.
-- The lexer's quick search through a string, a comment or parentheses skips no byte that its mode
-  table would act on.
-- Recording a setting replaces the one of that name and keeps all the others. It's refused only if
-  they wouldn't fit in 1 MiB.
+src/plain.stet says what the parts of a dump are. It's a plain splitter that sees the whole dump, and
+follows the lexer's and the grammar's tables token by token. The rest of it is in src/model/, and the
+lemmas are in src/proofs/.
 
-That the splitter reads the language correctly is only tested, as are the fast path over rows and
-inserts, the text that's added to each part, and the copying between threads and to files. Random
-dumps, both whole and damaged, are split and run through a separate, plain loader. The parts have to
-give the same rows and statements as the dump, in the same order and under the same settings, and end
-at the earliest places allowed. They're also split without the fast path, and without buffers, which
-has to give the same parts or the same refusal. Other tests kill the command, cut its power, fail its
-disk, run two at once, and check every row of a 240 MB dump. Some indexes and sums are only checked
-as it runs.
+**Proved,** for every dump and size: the bytes that the reading thread sends to be written are exactly
+the plain splitter's parts, and it refuses a dump only if that one does. This covers reading a file or
+a stream, the buffers, and the whole fast path, down to its bit masks. Of those parts, it's proved that:
+- **Nothing is lost, repeated, changed or moved.** Take away what each cut adds, put back the comma
+  where an insert was broken, and the parts join up into the dump, byte for byte.
+- **A part ends only before a statement or between rows,** and never while a string, a comment, a
+  parenthesis, a block or a transaction is open. A dump that ends in a statement or a transaction is
+  refused.
+- **A transaction stays open** from its `BEGIN;`, `BEGIN TRANSACTION` or `START TRANSACTION`. Nothing
+  ends it but a statement that's just `COMMIT` or `ROLLBACK`, with any `WORK` or `TRANSACTION`.
+- **Each later part begins with every setting in force,** in the order they were last set, then the
+  terminator if it isn't `;`, and between rows the insert's own text from `INSERT` to `VALUES`. Every
+  `SET` or `USE` statement replaces the setting of its name, and no other statement changes them.
+- **A part ends at the first place allowed** once it has SIZE bytes of the dump, and never sooner.
+
+It's also proved that the reader goes through the dump once, and that what it keeps doesn't grow with
+a row, a comment or a transaction. A buffer has at most its block of 256 KiB, and about 2.5 MiB for the
+settings and the header that a part repeats. The splitter keeps at most 1 MiB of one statement, and
+1 MiB of settings' text.
+
+**Where the proofs stop.**
+- They suppose that the dump doesn't change while it's read, and say nothing of a run that panics or
+  never ends. Some indexes, sums and sizes are only checked as it runs.
+- Both splitters use the same tables of modes, keywords and grammar. Beyond what's said above of
+  transactions, settings and headers, it's only tested that those describe the language: where a
+  string or a block ends, which inserts have rows, and what's refused.
+- They end where `Sent.send` in src/blocks.stet hands a block on. Passing it to the other thread and
+  writing it to its file are only tested, as is that the folder has all of its parts or none, and
+  that nothing is overwritten.
+- The line, the byte and the reason in a refusal are only tested, and so is the process's real memory.
+
+**Tested.** Random dumps, both whole and damaged, are split and run through a separate, plain loader
+that shares no table with the splitter. The parts have to give the same rows and statements as the
+dump, in the same order and under the same settings, and end at the earliest places allowed. Whole ones
+also go through the command, into files. Other tests kill the command, cut its power, fail its disk,
+run two at once, and check every row of a 240 MB dump. test/memory.py gives it 96 MiB of one row,
+comment, transaction or the like, and fails if its peak memory is over 24 MiB.
