@@ -130,6 +130,15 @@ test "a transaction is never broken" {
   expect split("x;{transaction}y;") == ["x;", transaction, "y;"]
 }
 
+test "BEGIN; opens a transaction under any terminator" {
+  transaction = "begin; a$$ b$$ commit$$ "
+  expect split("delimiter $$\n{transaction}z$$")[1] == "DELIMITER $$\n{transaction}\nDELIMITER ;\n"
+}
+
+test "a transaction isn't cut when its statements have a semicolon before the terminator" {
+  expect problem_in("delimiter $$\nbegin;$$ a;$$ commit;$$") == :unclosed_transaction
+}
+
 test "only a statement's first words begin a transaction" {
   expect split("start a;b begin;c start transaction;begin begin; end;d;").size == 5
 }
