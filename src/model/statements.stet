@@ -53,7 +53,16 @@ pub proof fn transaction_begins(first: Reading, second: Reading, dump: [u8]) {
   keyword_is_spelled(dump, second.at, second.terminator)
 }
 
-// It stays open until the terminator of a statement that's just COMMIT or ROLLBACK, and any WORK.
+// Whatever follows a statement's first BEGIN is in a block or a transaction.
+pub proof fn begin_opens_something(first: Reading, second: Reading, dump: [u8]) {
+  require 0 <= first.at < dump.size, first.place is :between, first.open_blocks == 0
+  require word_at(dump, first.at) == "begin", first.next(dump) == second, 0 <= second.at < dump.size
+  claim if second.next(dump) is some(third) { third.open_blocks > 0 or third.is_in_transaction }
+
+  keyword_is_spelled(dump, first.at, first.terminator)
+}
+
+// A transaction lasts until the end of a statement that's just COMMIT or ROLLBACK, and any WORK.
 pub proof fn transaction_lasts(reading: Reading, next: Reading, dump: [u8]) {
   require reading.is_sound(dump), 0 <= reading.at < dump.size, reading.next(dump) == next
   claim if reading.is_in_transaction and not next.is_in_transaction {
