@@ -31,6 +31,8 @@
 - Settings are repeated in the order in which they were last set. ROLLBACK doesn't undo one.
 - If the terminator isn't `;` where a part is cut, the part ends with `DELIMITER ;`, so the parts can
   also be loaded in one session.
+- A statement that starts with `BEGIN;` opens a transaction under any terminator. Only the terminator
+  can follow the COMMIT that ends it, so under `$$`, `COMMIT;$$` leaves it open.
 - A COMMIT or ROLLBACK with no open transaction is refused, since one may have begun unseen.
 - A dump that ends inside anything is refused. One that was cut short between statements, outside a
   transaction, can't be told from a whole one.

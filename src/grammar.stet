@@ -73,7 +73,7 @@ pub table step(place: Place, token: Token) -> (Place, Action) {
   :between           | :word(:begin)                      => (:after_first_begin, :carry_on)
   :after_first_begin | :terminator                        => (:between, :begin_transaction)
   :between           | :word(:start)                      => (:after_start, :carry_on)
-  :after_first_begin | :word(:work)                       => (:ordinary, :begin_transaction)
+  :after_first_begin | :word(:work) or :semicolon         => (:ordinary, :begin_transaction)
   :after_start       | :word(:work)                       => (:ordinary, :begin_transaction)
   :between           | :word(:finish)                     => (:after_finish, :carry_on)
   :after_finish      | :word(:work)                       => (:after_finish, :carry_on)

@@ -159,7 +159,8 @@ fn Loader.run_statement(edit self) {
     ["set", name, "=", value, "<end>"] if is_word(name) and is_value(value) => @set(name, text)
     ["use", name, "<end>"] if is_value(name) => @set("", text)
     ["set" | "use", ..] => fail Invalid {}
-    ["begin", "<end>"] | ["begin" | "start", "work" | "transaction", ..] => @set_transaction(true)
+    ["begin", "<end>" | ";", ..] | ["begin" | "start", "work" | "transaction", ..] =>
+      @set_transaction(true)
     ["commit" | "rollback", ..]
       if kinds[1..].all(kind => kind is "work" | "transaction" | "<end>") => @set_transaction(false)
     _ if first_row(kinds) is some(row) => @run_rows(items, row)
