@@ -149,6 +149,11 @@ test "transactions have to begin and end in turn" {
   expect flaw_in("a;\nbegin;\nb;\n") == "line 2, byte 4: this transaction has no COMMIT or ROLLBACK"
 }
 
+test "a longer COMMIT or ROLLBACK needs an open transaction too" {
+  finish = each("rollback to s", "commit and chain", "commit release", "commit transaction t")
+  expect flaw_in("savepoint s;\na;\n{finish};") == "line 3, byte 17: no transaction is open"
+}
+
 fn last_part(dump: Str) -> Text { split(dump).last() else panic("there's always a part") }
 
 test "a part begins with the settings in force, and no later ones" {
