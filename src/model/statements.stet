@@ -74,6 +74,14 @@ pub proof fn transaction_lasts(reading: Reading, next: Reading, dump: [u8]) {
   keyword_is_spelled(dump, reading.at, reading.terminator)
 }
 
+// However it goes on, a statement that begins with COMMIT or ROLLBACK needs an open transaction.
+pub proof fn finish_needs_transaction(reading: Reading, dump: [u8]) {
+  require 0 <= reading.at < dump.size, reading.place is :between, is_finish(dump, reading.at)
+  claim (reading.next(dump) is not none) == reading.is_in_transaction
+
+  keyword_is_spelled(dump, reading.at, reading.terminator)
+}
+
 // A statement that begins with SET or USE becomes the latest setting, and no other changes them.
 pub proof fn settings_are_kept(reading: Reading, next: Reading, dump: [u8]) {
   require reading.is_sound(dump), 0 <= reading.at < dump.size, reading.next(dump) == next
