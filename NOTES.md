@@ -33,7 +33,8 @@
   also be loaded in one session.
 - A statement that starts with `BEGIN;` opens a transaction under any terminator. Only the terminator
   can follow the COMMIT that ends it, so under `$$`, `COMMIT;$$` leaves it open.
-- A COMMIT or ROLLBACK with no open transaction is refused, since one may have begun unseen.
+- A COMMIT or ROLLBACK with no open transaction is refused, since one may have begun unseen. That
+  includes ROLLBACK TO and COMMIT AND CHAIN.
 - A dump that ends inside anything is refused. One that was cut short between statements, outside a
   transaction, can't be told from a whole one.
 - The dump is bytes in UTF-8, Latin-1 or the like, where a byte below 128 is always ASCII. A UTF-8

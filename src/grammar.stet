@@ -31,6 +31,7 @@ pub type Action =
   | carry_on
   | need_block
   | begin_transaction
+  | need_transaction
   | end_transaction
   | mark_name
   | keep_setting
@@ -75,7 +76,7 @@ pub table step(place: Place, token: Token) -> (Place, Action) {
   :between           | :word(:start)                      => (:after_start, :carry_on)
   :after_first_begin | :word(:work) or :semicolon         => (:ordinary, :begin_transaction)
   :after_start       | :word(:work)                       => (:ordinary, :begin_transaction)
-  :between           | :word(:finish)                     => (:after_finish, :carry_on)
+  :between           | :word(:finish)                     => (:after_finish, :need_transaction)
   :after_finish      | :word(:work)                       => (:after_finish, :carry_on)
   :after_finish      | :terminator                        => (:between, :end_transaction)
 

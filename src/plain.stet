@@ -85,11 +85,8 @@ pub spec fn Reading.with_token(self, dump: [u8], lexeme: Lexeme) -> Reading? {
     } else {
       Reading { ..next, is_in_transaction: true }
     }
-    :end_transaction => if @is_in_transaction {
-      Reading { ..next, is_in_transaction: false }
-    } else {
-      none
-    }
+    :need_transaction => if @is_in_transaction { next } else { none }
+    :end_transaction => Reading { ..next, is_in_transaction: false }
     :mark_name => Reading { ..next, name_at: lexeme.from - statement_at }
     :keep_setting | :keep_database => {
       name_at: Int? = if action is :keep_setting { @name_at } else { none }

@@ -54,7 +54,7 @@ pub fn rows(edit rng: Rng) -> Text {
 fn data_statement(edit rng: Rng) -> Text {
   match rng.below(10) {
     0 => "SET {pick(edit rng, ["a", "A", "b"])} ={gap(edit rng)}{string(edit rng)}"
-    1 => pick(edit rng, ["set b=-1", "set c = end", "use x", "USE `y`", "", "rollback to s"])
+    1 => pick(edit rng, ["set b=-1", "set c = end", "use x", "USE `y`", "", "savepoint s"])
     2 => "update t set a = case when b then {string(edit rng)} end, c = {row(edit rng)}"
     3 => "create p() begin set a = 9; if x then begin; end if; case y when 1 then z; end case; end"
     4 => "insert into t select {rows(edit rng)}"
@@ -97,6 +97,7 @@ pub fn valid_dump(edit rng: Rng) -> Text {
         is_in_transaction = not is_in_transaction
       }
       2 => dump += insert_run(edit rng, terminator) + terminator
+      3 if is_in_transaction => dump += "rollback to s{terminator}"
       else => dump += data_statement(edit rng) + gap(edit rng) + terminator
     }
   }

@@ -281,7 +281,8 @@ inline fn Splitter.follow(edit self, token: Token, piece: [u8], at: Size, token_
       @transaction = @statement
     }
     // A stray COMMIT means that a transaction began in some way that wasn't seen, and may be cut.
-    :end_transaction => if @transaction.take() is none { @refuse_statement(:no_transaction) }
+    :need_transaction => if @transaction is none { @refuse_statement(:no_transaction) }
+    :end_transaction => @transaction = none
     :mark_name => @name_at = @piece_start + at - @statement.offset
     :keep_setting | :keep_database => @keep_setting(piece, at, action is :keep_setting)
     :change_terminator => @session.set_terminator(piece[at..token_end])
