@@ -115,6 +115,17 @@ test "begin, case and end are only names in an insert's header, a SET or a USE" 
   expect last_part("use {name};set {name} = {name};z;") == "use {name};\nset {name} = {name};\nz;"
 }
 
+test "a table named end doesn't end its procedure" {
+  procedure = "create p() begin insert into end values (1); drop t; "
+    + "if a then insert into begin values (2); end if; end;"
+  expect split("{procedure}z;") == [procedure, "z;"]
+}
+
+test "a setting between two procedures that set begin and end is kept" {
+  expect last_part("create p() begin set begin = 1; end;use d;create q() begin set end = 2; end;z;")
+    == "use d;\nz;"
+}
+
 test "anywhere else outside parentheses, those names have to be quoted" {
   (name, problem) =
     each(("begin", Problem.unclosed_block), ("case", :unclosed_block), ("end", :stray_end))
