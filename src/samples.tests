@@ -51,6 +51,32 @@ pub fn rows(edit rng: Rng) -> Text {
   text
 }
 
+// A block whose names are often keywords, wherever README.md lets them go without quotes.
+pub fn block(edit rng: Rng, depth: Size) -> Text { "begin {body(edit rng, depth)}end" }
+
+fn body(edit rng: Rng, depth: Size) -> Text {
+  List
+    .filled_by(1 + rng.below(3), _ => inner_statement(edit rng, depth) + "; " + gap(edit rng))
+    .join("")
+}
+
+fn inner_statement(edit rng: Rng, depth: Size) -> Text {
+  match rng.below(if depth == 0 { 4 } else { 10 }) {
+    0 => "set {name(edit rng)} = {name(edit rng)}"
+    1 => "set {name(edit rng)} = case when a then use else b end"
+    2 => "insert into {name(edit rng)} {pick(edit rng, ["values", "(a) values", "select"])} (1)"
+    3 => "update t set a = 1 where case when b then 1 end = 1"
+    4 => "if a then {body(edit rng, depth - 1)}else {body(edit rng, depth - 1)}end if"
+    5 => "case a when 1 then {body(edit rng, depth - 1)}end case"
+    6 => "while a do {body(edit rng, depth - 1)}end while"
+    7 => "l: loop {body(edit rng, depth - 1)}end loop l"
+    8 => "repeat {body(edit rng, depth - 1)}until a end repeat"
+    else => block(edit rng, depth - 1)
+  }
+}
+
+fn name(edit rng: Rng) -> Text { pick(edit rng, ["begin", "case", "end", "END", "a"]) }
+
 fn data_statement(edit rng: Rng) -> Text {
   match rng.below(10) {
     0 => "SET {pick(edit rng, ["a", "A", "b"])} ={gap(edit rng)}{string(edit rng)}"
@@ -58,6 +84,7 @@ fn data_statement(edit rng: Rng) -> Text {
     2 => "update t set a = case when b then {string(edit rng)} end, c = {row(edit rng)}"
     3 => "create p() begin set a = 9; if x then begin; end if; case y when 1 then z; end case; end"
     4 => "insert into t select {rows(edit rng)}"
+    5 => block(edit rng, 1)
     else => {
       header = pick(edit rng, ["INSERT INTO t VALUES", "insert into `u`.v (a, b) /**/ values"])
       header + gap(edit rng) + rows(edit rng)

@@ -126,6 +126,13 @@ test "a setting between two procedures that set begin and end is kept" {
     == "use d;\nz;"
 }
 
+// The answer comes from how the block was built, so no mistake in the loader can hide one here.
+test "a random block is exactly one part" (seed: u32) {
+  var rng = random.new(seed)
+  statement = "{["", "create p() "][rng.below(2)]}{samples.block(edit rng, rng.below(4))};"
+  expect split("a;{statement}z;") == ["a;", statement, "z;"]
+}
+
 test "anywhere else outside parentheses, those names have to be quoted" {
   (name, problem) =
     each(("begin", Problem.unclosed_block), ("case", :unclosed_block), ("end", :stray_end))
