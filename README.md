@@ -27,7 +27,7 @@ It looks like SQL, but is no vendor's dialect. Keywords and the names of setting
 | Statements | One begins with a word and ends with the terminator, which is `;` at first. A terminator doesn't count in a string, a comment, parentheses or a block. |
 | Strings | `'…'`, `"…"` and `` `…` ``. A doubled quote stands for itself, and in the first two, `\` escapes the next byte. |
 | Comments | `--` to the end of the line, and `/* … */`, which nests. |
-| Blocks | `BEGIN … END` and `CASE … END` or `END CASE`, which nest. `END IF`, `END LOOP`, `END WHILE` and `END REPEAT` only occur inside one. A name that's `begin`, `case` or `end` needs no quotes in parentheses, in a `SET` or `USE`, or as an insert's table, so `INSERT INTO begin VALUES (1),(2);` is an ordinary insert. Quote it anywhere else. What a block does has no effect on the session. |
+| Blocks | `BEGIN … END` and `CASE … END` or `END CASE`, which nest. `END IF`, `END LOOP`, `END WHILE` and `END REPEAT` only occur inside one. A name that's `begin`, `case` or `end` needs no quotes in parentheses, as the name or the whole value in a `SET` statement, in a `USE` outside a block, or straight after `INTO`, so `INSERT INTO begin VALUES (1),(2);` is an ordinary insert. Quote it anywhere else, as in an `UPDATE`, and quote a column named `set` or `into`. What a block does has no effect on the session. |
 | Terminator | `DELIMITER $$` changes it, to any 1 to 16 of `;$/\|!#%&^~?`. |
 | Settings | `SET name = value` and `USE name`. A value is one word, number or string, and stands for itself. |
 | Transactions | From `BEGIN;`, `BEGIN TRANSACTION` or `START TRANSACTION` to `COMMIT` or `ROLLBACK`. `WORK` means `TRANSACTION`. They don't nest, and `ROLLBACK TO` doesn't end one. |

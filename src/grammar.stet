@@ -10,6 +10,11 @@ pub table Place  | is_held: Bool = false {
   after_case
   after_end
   after_first_begin  // which may begin a transaction or a block
+  inner_start        // where a statement may begin inside a block
+  inner_set          // These three are in a SET that begins there, which isn't a setting.
+  inner_name
+  inner_equals
+  before_name  // after an INTO that isn't in a header
   after_start
   after_finish  // COMMIT or ROLLBACK, and perhaps WORK
   after_set      | true
@@ -40,12 +45,13 @@ pub type Action =
   | keep_header
   | refuse(Problem)
 
-// Returns how many more blocks are open at this token than at the last one. What BEGIN or END does
-// depends on the token after it. IF, LOOP, WHILE and REPEAT aren't counted, and nor are their ENDs,
-// as they only occur inside a BEGIN.
+// Returns how many more blocks are open at this token than at the last one. What BEGIN, CASE or END
+// does depends on the token after it. IF, LOOP, WHILE and REPEAT aren't counted, and nor are their
+// ENDs, as they only occur inside a BEGIN.
 pub table blocks_opened(place: Place, token: Token) -> Int {
   :after_begin or :after_first_begin | :terminator or :semicolon or :word(:work) => 0
   :after_begin or :after_first_begin | _                                         => 1
+  :after_case                        | :terminator or :semicolon                 => 0
   :after_case                        | _                                         => 1
   :after_end                         | :word(:control)                           => 0
   :after_end                         | _                                         => -1
@@ -73,8 +79,9 @@ pub table step(place: Place, token: Token) -> (Place, Action) {
   // Transactions. ROLLBACK TO and COMMIT AND CHAIN are ordinary, so they leave one open.
   :between           | :word(:begin)                      => (:after_first_begin, :carry_on)
   :after_first_begin | :terminator                        => (:between, :begin_transaction)
+  :after_first_begin | :semicolon                         => (:inner_start, :begin_transaction)
   :between           | :word(:start)                      => (:after_start, :carry_on)
-  :after_first_begin | :word(:work) or :semicolon         => (:ordinary, :begin_transaction)
+  :after_first_begin | :word(:work)                       => (:ordinary, :begin_transaction)
   :after_start       | :word(:work)                       => (:ordinary, :begin_transaction)
   :between           | :word(:finish)                     => (:after_finish, :need_transaction)
   :after_finish      | :word(:work)                       => (:after_finish, :carry_on)
@@ -102,6 +109,17 @@ pub table step(place: Place, token: Token) -> (Place, Action) {
   :after_delimiter   | :terminator                        => (:between, :change_terminator)
   :after_delimiter   | _                                  => (place, :refuse(:bad_terminator))
 
+  // Inside a block too, a SET's name and value and an insert's table open and close nothing.
+  :inner_start       | :word(:set)                        => (:inner_set, :carry_on)
+  :after_begin       | :word(:set)                        => (:inner_set, :carry_on)
+  :after_first_begin | :word(:set)                        => (:inner_set, :carry_on)
+  :inner_set         | :word(_)                           => (:inner_name, :carry_on)
+  :inner_name        | :equals                            => (:inner_equals, :carry_on)
+  :inner_equals      | :word(:end)                        => (:ordinary, :carry_on)
+  :before_name       | :word(_)                           => (:ordinary, :carry_on)
+  _                  | :word(:into)                       => (:before_name, :carry_on)
+  _                  | :word(:then) or :word(:control)    => (:inner_start, :carry_on)
+
   // Blocks
   :after_end         | :word(:case)                       => (:ordinary, :carry_on)
   _                  | :word(:begin)                      => (:after_begin, :carry_on)
@@ -113,6 +131,7 @@ pub table step(place: Place, token: Token) -> (Place, Action) {
   _                  | :terminator                        => (:between, :carry_on)
   :between           | :word(_)                           => (:ordinary, :carry_on)
   :between           | _                                  => (place, :refuse(:no_first_word))
+  _                  | :semicolon                         => (:inner_start, :carry_on)
   _                  | _                                  => (:ordinary, :carry_on)
 }
 

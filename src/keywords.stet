@@ -5,6 +5,7 @@ pub type Keyword =
   | case
   | end
   | control  // IF, LOOP, WHILE or REPEAT
+  | then     // THEN, ELSE or DO
   | work     // WORK or TRANSACTION
   | start
   | finish  // COMMIT or ROLLBACK
@@ -12,6 +13,7 @@ pub type Keyword =
   | use
   | delimiter
   | insert
+  | into
   | values
   | select
   | other
@@ -37,6 +39,7 @@ table of_lower_case(word: [u8]) -> Keyword {
   "case"                                => :case
   "end"                                 => :end
   "if" or "loop" or "while" or "repeat" => :control
+  "then" or "else" or "do"              => :then
   "work" or "transaction"               => :work
   "start"                               => :start
   "commit" or "rollback"                => :finish
@@ -44,6 +47,7 @@ table of_lower_case(word: [u8]) -> Keyword {
   "use"                                 => :use
   "delimiter"                           => :delimiter
   "insert"                              => :insert
+  "into"                                => :into
   "values"                              => :values
   "select"                              => :select
   else                                  => :other

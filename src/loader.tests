@@ -117,12 +117,16 @@ fn Loader.next_item(edit self) -> Item {
 }
 
 // Returns how many blocks are open after these items, the last of which is a terminator.
-fn open_blocks(kinds: [Text]) -> Int {
+fn open_blocks(statement: [Text]) -> Int {
+  kinds = with_plain_names(statement[statement_body_start(statement)..])
   var depth = 0
-  for i in statement_body_start(kinds)..kinds.size - 1 {
+  for i in 0..kinds.size - 1 {
     next = kinds[i + 1]
     if kinds[i] == "begin" and next is not "<end>" | ";" | "work" | "transaction" { depth += 1 }
-    if kinds[i] == "case" and (i == 0 or kinds[i - 1] != "end") { depth += 1 }
+    if kinds[i] == "case" and (i == 0 or kinds[i - 1] != "end") and next is not "<end>" | ";" {
+      depth += 1
+    }
+
     if kinds[i] == "end" {
       check(depth > 0)
       if next is not "if" | "loop" | "while" | "repeat" { depth -= 1 }
@@ -130,6 +134,25 @@ fn open_blocks(kinds: [Text]) -> Int {
   }
 
   depth
+}
+
+// Puts "name" for the word after INTO, and for the name and any value `end` of a SET in a block.
+fn with_plain_names(statement: [Text]) -> List<Text> {
+  var kinds = copy statement
+  for i in 0..kinds.size - 1 {
+    if not is_word(kinds[i + 1]) { continue }
+    if kinds[i] == "into" { kinds[i + 1] = "name" }
+    if kinds[i] == "set" and i > 0 and is_before_statement(kinds[i - 1]) {
+      kinds[i + 1] = "name"
+      if kinds[i + 2..] is ["=", "end", ..] { kinds[i + 3] = "name" }
+    }
+  }
+
+  kinds
+}
+
+fn is_before_statement(kind: Str) -> Bool {
+  kind is "<end>" | ";" | "begin" | "then" | "else" | "do" | "if" | "loop" | "while" | "repeat"
 }
 
 // The first words of a setting or an insert are only names, so they open and close no blocks.

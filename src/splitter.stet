@@ -52,6 +52,7 @@ pub type Splitter {
   claim @held.size <= 1 << 20
   claim if @open_blocks > 0 {
     @place is :ordinary | :after_begin | :after_first_begin | :after_case | :after_end
+      | :inner_start | :inner_set | :inner_name | :inner_equals | :before_name
   }
 
 pub fn Splitter.new(target: Target) -> Splitter {

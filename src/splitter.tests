@@ -360,9 +360,9 @@ test "the fast paths change nothing in a long run of inserts" (seed: u32) {
 
 test "any order of keywords is read as the loader reads it" (seed: u32) {
   var rng = random.new(seed)
-  words =
-    "begin end case if work start commit set use insert values select a 1 = , () ; ; ; ;".words()
-      .list()
+  keywords = "begin end case if then work start commit set use insert into values select"
+  tokens = "{keywords} a 1 = , () ; ; ; ;"
+  words = tokens.words().list()
   for _ in 0..40 {
     dump = List.filled_by(rng.below(7), _ => words[rng.below(words.size)]).join(" ") + "; a;"
     check_against_loader(dump, 1, min_piece_size)
