@@ -271,6 +271,13 @@ test "commas that aren't between rows are no place to cut" {
   expect split(statement) == [statement]
 }
 
+test "an insert that does more than add its rows is kept whole" {
+  start =
+    each("insert overwrite table t", "insert overwrite `t`", "insert into t table u union all")
+  statement = "{start} values (1), (2);"
+  expect split(statement) == [statement]
+}
+
 test "only rows can follow VALUES" {
   rows = each("(1),", "(1),,(2)", "(1) (2)", "(1), 2", "(1), (2) on conflict do nothing")
   expect problem_in("insert into t values {rows};") == :bad_rows
