@@ -278,6 +278,18 @@ test "an insert that does more than add its rows is kept whole" {
   expect split(statement) == [statement]
 }
 
+test "a header is repeated whatever its table is called, but not if it has any other word" {
+  name = each("t", "`t`", "d.t", "`d`.t", "d.\"t\"", "`d`.`t`", "été", "values", "select", "into")
+  var words: List<Text> = ["insert", "into", name, each("", "(a, b)"), "values"]
+  header = words.join(" ")
+
+  // A word straight after INTO would be the table's name.
+  words.insert(each(1, 3, 4), each("overwrite", "union", "if", "commit"))
+  other = "{words.join(" ")}(1),(2);"
+  expect split(other) == [other]
+  expect split("{header}(1),(2);") == ["{header}(1);\n", "{header}(2);"]
+}
+
 test "only rows can follow VALUES" {
   rows = each("(1),", "(1),,(2)", "(1) (2)", "(1), 2", "(1), (2) on conflict do nothing")
   expect problem_in("insert into t values {rows};") == :bad_rows
