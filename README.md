@@ -31,7 +31,7 @@ It looks like SQL, but is no vendor's dialect. Keywords and the names of setting
 | Terminator | `DELIMITER $$` changes it, to any 1 to 16 of `;$/\|!#%&^~?`. |
 | Settings | `SET name = value` and `USE name`. A value is one word, number or string, and stands for itself. |
 | Transactions | From `BEGIN;`, `BEGIN TRANSACTION` or `START TRANSACTION` to `COMMIT` or `ROLLBACK`. `WORK` means `TRANSACTION`. They don't nest, and `ROLLBACK TO` doesn't end one. |
-| Inserts | `INSERT INTO name (columns) VALUES (row), (row)`, where the columns are optional, and nothing follows the rows. Any other insert is kept whole. |
+| Inserts | `INSERT INTO name (columns) VALUES (row), (row)`, where the columns are optional, and so is `INTO` before a name of one word or string. If anything follows its rows, the dump is refused. Any other insert, such as `INSERT IGNORE INTO`, is kept whole. |
 
 An insert's header, as far as `VALUES`, may take 1 MiB, and so may the settings in force together.
 Nothing else has a limit.

@@ -25,7 +25,10 @@ pub table Place  | is_held: Bool = false {
   after_use      | true
   after_database | true
   after_delimiter
-  in_header      | true
+  after_insert   | true
+  after_into     | true
+  in_table       | true  // whose name may have several pieces, as in `a`.b
+  after_table    | true
   after_columns  | true
   after_values
   after_row
@@ -61,13 +64,18 @@ pub table blocks_opened(place: Place, token: Token) -> Int {
 // Returns the place after a token, and what the token does. Inside a block, the caller passes a
 // terminator as a mere semicolon.
 pub table step(place: Place, token: Token) -> (Place, Action) {
-  // Inserts. One that has no list of rows is ordinary. Nothing may follow the rows, since the parts
-  // that have been written by then wouldn't have it.
-  :between           | :word(:insert)                     => (:in_header, :carry_on)
-  :in_header         | :word(:values)                     => (:after_values, :keep_header)
-  :in_header         | :word(:select) or :word(:set)      => (:ordinary, :carry_on)
-  :in_header         | :word(_) or :bare_value or :quoted => (:in_header, :carry_on)
-  :in_header         | :group                             => (:after_columns, :carry_on)
+  // Inserts. One with no list of rows is ordinary, and so is one with any other word in its header,
+  // which might not be safe to repeat. Nothing may follow the rows, since the parts that have been
+  // written by then wouldn't have it.
+  :between           | :word(:insert)                     => (:after_insert, :carry_on)
+  :after_insert      | :word(:into)                       => (:after_into, :carry_on)
+  :after_insert      | :word(_) or :bare_value or :quoted => (:after_table, :carry_on)
+  :after_into        | :word(_) or :bare_value or :quoted => (:in_table, :carry_on)
+  :in_table          | :bare_value or :quoted             => (:in_table, :carry_on)
+  :in_table          | :group                             => (:after_columns, :carry_on)
+  :after_table       | :group                             => (:after_columns, :carry_on)
+  :in_table          | :word(:values)                     => (:after_values, :keep_header)
+  :after_table       | :word(:values)                     => (:after_values, :keep_header)
   :after_columns     | :word(:values)                     => (:after_values, :keep_header)
   :after_values      | :group                             => (:after_row, :carry_on)
   :after_row         | :comma                             => (:after_comma, :carry_on)

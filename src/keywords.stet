@@ -15,7 +15,6 @@ pub type Keyword =
   | insert
   | into
   | values
-  | select
   | other
 
 const max_size = "transaction".size
@@ -49,7 +48,6 @@ table of_lower_case(word: [u8]) -> Keyword {
   "insert"                              => :insert
   "into"                                => :into
   "values"                              => :values
-  "select"                              => :select
   else                                  => :other
 }
 

@@ -158,8 +158,17 @@ fn is_before_statement(kind: Str) -> Bool {
 // The first words of a setting or an insert are only names, so they open and close no blocks.
 fn statement_body_start(kinds: [Text]) -> Size {
   if kinds[0] is "set" | "use" { return kinds.size - 1 }
-  if kinds[0] != "insert" { return 0 }
-  kinds.find_where(kind => not is_value(kind) or kind is "values" | "select" | "set") else 0
+  table_end(kinds) else 0
+}
+
+// If it's an insert that names a table, this is the position after the name.
+fn table_end(kinds: [Text]) -> Size? {
+  match kinds {
+    ["insert", "into", name, ..] if is_value(name) =>
+      3 + try kinds[3..].find_where(kind => kind is not "0" | "'")
+    ["insert", name, ..] if is_value(name) and name != "into" => 2
+    else => none
+  }
 }
 
 fn Loader.run_statement(edit self) {
@@ -193,8 +202,7 @@ fn Loader.run_statement(edit self) {
 }
 
 fn first_row(kinds: [Text]) -> Size? {
-  if kinds[0] != "insert" { return none }
-  at = statement_body_start(kinds)
+  at = try table_end(kinds)
   match kinds[at..] {
     ["values", "(", ..] => at + 1
     ["(", "values", "(", ..] => at + 2

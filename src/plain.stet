@@ -30,6 +30,10 @@ pub spec fn first_reading(dump: [u8]) -> Reading {
   Reading { at: lexer.next_token(dump, Spot { at: text_start(dump) }) }
 }
 
+pub spec fn is_in_header(place: Place) -> Bool {
+  place is :after_insert | :after_into | :in_table | :after_table | :after_columns
+}
+
 pub spec fn is_in_rows(place: Place) -> Bool { place is :after_values | :after_row | :after_comma }
 
 pub spec fn excerpt(text: [u8], from: Int, to: Int) -> [u8] {

@@ -56,8 +56,8 @@ proof fn row_is_opened(reading: Reading, dump: [u8], due: Int) {
 proof fn header_step(place: Place, token: lexer.Token) {
   spec step = grammar.step(place, token)
 
-  require place is :between | :in_header | :after_columns,
-    step.0 is :in_header | :after_columns | :after_values
+  require place is :between or plain.is_in_header(place),
+    plain.is_in_header(step.0) or step.0 is :after_values
 
   require step.1 is not :refuse(_)
 

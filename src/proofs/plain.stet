@@ -16,7 +16,7 @@ pub spec fn header_end(dump: [u8], at: Int, place: Place, terminator: [u8]) -> I
   decreases max(dump.size - at, 0)
   claim if result is some(end) { 0 <= at < end <= dump.size }
 
-  if not (0 <= at < dump.size and place is :between | :in_header | :after_columns) { return none }
+  if not (0 <= at < dump.size and (place is :between or is_in_header(place))) { return none }
   lexeme = lexer.lexeme_at(dump, at, terminator)
   (next, action) = grammar.step(place, lexeme.token)
   if next is :between or action is :refuse(_) { return none }
@@ -35,8 +35,7 @@ pub spec fn Reading.has_sound_header(self, dump: [u8]) -> Bool {
       and @header.size <= 1 << 20
   } else {
     @header.size == 0
-      and (@place is not :in_header | :after_columns
-        or end == header_end(dump, @at, @place, @terminator))
+      and (not is_in_header(@place) or end == header_end(dump, @at, @place, @terminator))
   }
 }
 
