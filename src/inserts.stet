@@ -74,12 +74,18 @@ pub simd fn skip(text: [u8], from: Size, terminator: [u8], header: [u8]) -> Reac
 
   while joint_at(text[reach.at..], terminator, header) is some(joint) {
     invariant ahead.is_for(text) and from <= reach.at <= text.size
+    decreases text.size - reach.at
     invariant every run: Run {
       if run.begins(text, from, terminator, header) { run.leads_to(reach) }
     }
 
+    spec found_at = reach.at
+
     // The blanks in it are usually the same each time too.
     while text[reach.at..].starts_with(joint.text) {
+      invariant reach.at > found_at
+        or (reach.at == found_at and text[reach.at..].starts_with(joint.text))
+
       spec last = reach
       proof joint_is_found(text, reach.at, joint.text, joint.header_at, terminator, header)
       reach.statement = reach.at + joint.header_at
@@ -100,6 +106,7 @@ pub simd fn skip(text: [u8], from: Size, terminator: [u8], header: [u8]) -> Reac
 fn joint_at(text: [u8], terminator: [u8], header: [u8]) -> Joint? {
   claim if result is some(joint) {
     is_joint(joint.text, 0, joint.header_at, joint.text.size, terminator, header)
+      and text.starts_with(joint.text)
   }
 
   if not text.starts_with(")") or not text[1..].starts_with(terminator) { return none }

@@ -203,6 +203,7 @@ pub inline fn Lexer.skip_to_token(edit self, text: [u8], from: Size, end: Size) 
 
   var at = from
   loop {
+    decreases (text.size - at, Int(@mode is :word))
     invariant every script: List<u8>, start: Size {
       if is_piece(script, start, text) and (end < text.size or start + text.size == script.size) {
         @next_token(script, start + at) == (old self).next_token(script, start + from)

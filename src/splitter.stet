@@ -66,6 +66,7 @@ pub fn Splitter.new(target: Target) -> Splitter {
 // Scans the piece as far as the next cut. `is_last` says that it reaches the end of the dump.
 pub fn Splitter.scan(edit self, piece: [u8], is_last: Bool) -> Progress {
   require is_last or piece.size >= min_piece_size
+  claim terminates
 
   // A part ends only outside every string, block and transaction, once it has reached the target.
   claim if succeeds and result is :cut(cut) {
