@@ -82,14 +82,22 @@ pub proof fn finish_needs_transaction(reading: Reading, dump: [u8]) {
   keyword_is_spelled(dump, reading.at, reading.terminator)
 }
 
-// A statement that begins with SET or USE becomes the latest setting, and no other changes them.
+// A SET replaces the setting that its second word names, and a USE the database. No other statement
+// changes the settings.
 pub proof fn settings_are_kept(reading: Reading, next: Reading, dump: [u8]) {
   require reading.is_sound(dump), 0 <= reading.at < dump.size, reading.next(dump) == next
 
   spec ends_statement = reading.place is not :between and next.place is :between
   claim if ends_statement and is_setting(dump, reading.statement_at) {
-    next.settings.last() is some(latest)
-      and latest.statement == excerpt(dump, reading.statement_at, reading.at)
+    start = reading.statement_at
+    name_at: Int? = if word_at(dump, start) == "set" {
+      after_word(dump, start) - start
+    } else {
+      none
+    }
+
+    next.settings
+      == session.with_setting(reading.settings, setting_at(dump, start, reading.at, name_at))
   } else {
     next.settings == reading.settings
   }

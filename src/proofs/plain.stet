@@ -56,11 +56,25 @@ pub spec fn Reading.has_sound_place(self, dump: [u8]) -> Bool {
     }
 }
 
+pub spec fn Reading.has_sound_name(self, dump: [u8]) -> Bool {
+  (first_word, second_at) = (word_at(dump, @statement_at), after_word(dump, @statement_at))
+  match @place {
+    :after_set => first_word == "set" and @at == second_at
+    :after_name | :after_equals | :after_sign | :after_value =>
+      first_word == "set" and @statement_at + @name_at == second_at
+    :after_use | :after_database => first_word == "use"
+    else => true
+  }
+}
+
 // What's true of every reading that's reached: its place and header fit the statement's words, and
 // its settings are in the dump's order.
 pub spec fn Reading.is_sound(self, dump: [u8]) -> Bool {
   opaque
-  @has_sound_header(dump) and @has_sound_settings() and @has_sound_place(dump)
+  @has_sound_header(dump)
+    and @has_sound_settings()
+    and @has_sound_place(dump)
+    and @has_sound_name(dump)
 }
 
 // Whether going on from `later` instead gives the same part.
@@ -82,6 +96,7 @@ pub proof fn step_is_sound(reading: Reading, dump: [u8]) {
     prove next.has_sound_settings()
     prove next.has_sound_header(dump)
     prove next.has_sound_place(dump)
+    prove next.has_sound_name(dump)
   }
 }
 
@@ -94,6 +109,7 @@ proof fn keyword_is_spelled(dump: [u8], at: Int, terminator: [u8]) {
   claim (lexeme.token is :word(:start)) == (word == "start")
   claim (lexeme.token is :word(:insert)) == (word == "insert")
   claim (lexeme.token is :word(:values)) == (word == "values")
+  claim (lexeme.token is :word(:set)) == (word == "set")
   claim (lexeme.token is :word(:work)) == is_work(dump, at)
   claim (lexeme.token is :word(:finish)) == is_finish(dump, at)
   claim (lexeme.token is :word(:set | :use)) == is_setting(dump, at)
