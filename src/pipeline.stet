@@ -121,6 +121,9 @@ fn send_blocks(path: Path?, target: Target, block_size: BlockSize) {
     }
   }
 
+  // There's a message for each block that's recorded as sent, after the one for opening the dump.
+  claim if succeeds { send.calls.size == blocks.Sent.send.calls.size + 1 }
+
   var dump = dumps.open(path, large_size: block_size)
   send(:opened)
   _ = blocks.read(edit dump, target, block_size, take_spare, (take block) => send(:block(block)))
