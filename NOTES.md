@@ -10,6 +10,16 @@
 - **How bounded are headers and settings?** SPEC.md gives no number, so each has 1 MiB.
 - **Does a session hold anything but SET, USE and the terminator?** Not in this language. If the real
   dumps have temporary tables, locks or variables, those aren't carried into later parts.
+- **Should a dump that's still being written be refused?** It isn't. If the file grows or is edited
+  during a run, the run can succeed without the later rows. Comparing its size and time at the end
+  would catch most of those, but would also fail a run whose dump was only touched.
+- **Should INSERT IGNORE and the like be broken too?** They're kept whole, since some other words,
+  such as OVERWRITE, aren't safe to repeat. If the real dumps have harmless ones, they need listing.
+- **Do the real dumps quote columns named begin, case or end?** If not, they're usually refused. But
+  two can pair up as a block: in `UPDATE t SET begin = 1; SET a = 2; UPDATE t SET end = 2;` the setting
+  isn't seen. Telling them apart would take the whole grammar.
+- **Does `;` still separate statements under another terminator?** It doesn't, so `a; SET b = 1$$` and
+  `a; BEGIN$$` are each one ordinary statement, which sets and begins nothing.
 
 ## Rules that must always hold
 1. Every row and every other statement is in the parts exactly once, unchanged and in its order.
@@ -35,11 +45,15 @@
   can follow the COMMIT that ends it, so under `$$`, `COMMIT;$$` leaves it open.
 - A COMMIT or ROLLBACK with no open transaction is refused, since one may have begun unseen. That
   includes ROLLBACK TO and COMMIT AND CHAIN.
+- A number with a signed exponent, such as 1e-5, isn't one value, so a SET of it is refused.
+- END LOOP and BEGIN WORK always mean that. So a loop whose condition ends with a CASE's END is
+  refused, as is a block that starts with a label named work.
+- Only a line feed ends a line, so a `--` comment goes on past a lone carriage return.
 - A dump that ends inside anything is refused. One that was cut short between statements, outside a
   transaction, can't be told from a whole one.
 - The dump is bytes in UTF-8, Latin-1 or the like, where a byte below 128 is always ASCII. A UTF-8
   byte order mark at its start goes in the first part.
 - A dump that's a file is read as far as it went when it was opened. If it gets shorter meanwhile,
   the run fails.
-- A run that's killed leaves a hidden .partial-tree-of-FOLDER beside the folder, which the next run
-  for that folder removes.
+- A run that's killed, or can open no more files, leaves a hidden .partial-tree-of-FOLDER beside the
+  folder, which the next run for that folder removes.

@@ -9,7 +9,8 @@ were in force there.
     cat tmp/parts/part-000002.sql
 
 The command is `dump-split DUMP FOLDER [--size SIZE]`. DUMP may be `-` for standard input, and FOLDER
-has to be new or empty. Load the parts in the order of their names.
+has to be new or empty. An empty one is replaced, so it can't be `.` or a link, and it loses its group
+and any ACL. Load the parts in the order of their names.
 
 A part ends at the first place allowed once it has SIZE bytes of the dump (64M by default, where K is
 1,024). So it's a little over SIZE, or a lot if a transaction, statement or row is large. **If the
@@ -17,7 +18,8 @@ new system has a hard limit, check it against the largest part,** which the comm
 
 The folder appears with all of its parts or not at all. The exit code is 1 if the dump is refused,
 with the line, the byte and the reason. It's 2 for a wrong option or a dump that can't be read, and 3
-if the parts can't be written.
+if the parts can't be written. If only the closing message can't be printed, the parts are all there,
+and it's 101, or 141 for a closed pipe.
 
 ## The script language
 It looks like SQL, but is no vendor's dialect. Keywords and the names of settings ignore case.
@@ -30,7 +32,7 @@ It looks like SQL, but is no vendor's dialect. Keywords and the names of setting
 | Blocks | `BEGIN … END` and `CASE … END` or `END CASE`, which nest. `END IF`, `END LOOP`, `END WHILE` and `END REPEAT` only occur inside one. A name that's `begin`, `case` or `end` needs no quotes in parentheses, as the name or the whole value in a `SET` statement, in a `USE` outside a block, or straight after `INTO`, so `INSERT INTO begin VALUES (1),(2);` is an ordinary insert. Quote it anywhere else, as in an `UPDATE`, and quote a column named `set` or `into`. What a block does has no effect on the session. |
 | Terminator | `DELIMITER $$` changes it, to any 1 to 16 of `;$/\|!#%&^~?`. |
 | Settings | `SET name = value` and `USE name`. A value is one word, number or string, and stands for itself. |
-| Transactions | From `BEGIN;`, `BEGIN TRANSACTION` or `START TRANSACTION` to `COMMIT` or `ROLLBACK`. `WORK` means `TRANSACTION`. They don't nest, and `ROLLBACK TO` doesn't end one. |
+| Transactions | From `BEGIN;`, `BEGIN TRANSACTION` or `START TRANSACTION` to `COMMIT` or `ROLLBACK`. `WORK` means `TRANSACTION`. They don't nest, and a longer statement such as `ROLLBACK TO s` or `COMMIT TRANSACTION t` doesn't end one. |
 | Inserts | `INSERT INTO name (columns) VALUES (row), (row)`, where the columns are optional, and so is `INTO` before a name of one word or string. If anything follows its rows, the dump is refused. Any other insert, such as `INSERT IGNORE INTO`, is kept whole. |
 
 An insert's header, as far as `VALUES`, may take 1 MiB, and so may the settings in force together.
@@ -43,7 +45,8 @@ go. On four cores, the 2 GiB dump that `python3 bench/make_dump.py 2048` prints 
 
 Rows, and runs of inserts that have the same header, take a fast path. If each insert has one row and
 a different header from the last, 1 GiB takes about 3.5 s, and with nothing but procedures and
-settings, 10 s. A tiny dump takes 8 ms. Each part that's written adds about 70 bytes of memory.
+settings, 10 s. A tiny dump takes 8 ms. Each part that's written adds about 70 bytes of memory, and
+100,000 settings in force at once take about 30 MB.
 
 ## What's proved, and what's tested
 src/plain.stet says what the parts of a dump are. It's a plain splitter that sees the whole dump, and
@@ -59,7 +62,9 @@ a stream, the buffers, and the whole fast path, down to its bit masks. Of those 
   parenthesis, a block or a transaction is open. A dump that ends in a statement or a transaction is
   refused.
 - **A transaction stays open** from its `BEGIN;`, `BEGIN TRANSACTION` or `START TRANSACTION`. Nothing
-  ends it but a statement that's just `COMMIT` or `ROLLBACK`, with any `WORK` or `TRANSACTION`.
+  ends it but a statement that's just `COMMIT` or `ROLLBACK`, with any `WORK` or `TRANSACTION`. A
+  statement that begins with `BEGIN` always opens a block or a transaction, and one that begins with
+  `COMMIT` or `ROLLBACK` is refused outside a transaction.
 - **Each later part begins with every setting in force,** in the order they were last set, then the
   terminator if it isn't `;`, and between rows the insert's own text from `INSERT` to `VALUES`. Every
   `SET` or `USE` statement replaces the setting of its name, and no other statement changes them.
@@ -68,22 +73,24 @@ a stream, the buffers, and the whole fast path, down to its bit masks. Of those 
 It's also proved that the reader goes through the dump once, and that what it keeps doesn't grow with
 a row, a comment or a transaction. A buffer has at most its block of 256 KiB, and about 2.5 MiB for the
 settings and the header that a part repeats. The splitter keeps at most 1 MiB of one statement, and
-1 MiB of settings' text.
+1 MiB of settings' text. Scanning what has been read always comes to an end.
 
 **Where the proofs stop.**
-- They suppose that the dump doesn't change while it's read, and say nothing of a run that panics or
-  never ends. Some indexes, sums and sizes are only checked as it runs.
+- They suppose that the dump doesn't change while it's read, and say nothing of a run that panics,
+  can't read the dump, or never ends outside a scan. Some indexes, sums and sizes are only checked as
+  it runs.
 - Both splitters use the same tables of modes, keywords and grammar. Beyond what's said above of
   transactions, settings and headers, it's only tested that those describe the language: where a
   string or a block ends, which inserts have rows, and what's refused.
-- They end where `Sent.send` in src/blocks.stet hands a block on. Passing it to the other thread and
-  writing it to its file are only tested, as is that the folder has all of its parts or none, and
-  that nothing is overwritten.
+- They end where `Sent.send` in src/blocks.stet is given a block, and beyond that only count one
+  message for each. That its bytes reach the other thread and its file is only tested, as is that the
+  folder has all of its parts or none, and that nothing is overwritten.
 - The line, the byte and the reason in a refusal are only tested, and so is the process's real memory.
 
 **Tested.** Random dumps, both whole and damaged, are split and run through a separate, plain loader
 that shares no table with the splitter. The parts have to give the same rows and statements as the
 dump, in the same order and under the same settings, and end at the earliest places allowed. Whole ones
-also go through the command, into files. Other tests kill the command, cut its power, fail its disk,
-run two at once, and check every row of a 240 MB dump. test/memory.py gives it 96 MiB of one row,
-comment, transaction or the like, and fails if its peak memory is over 24 MiB.
+also go through the command, into files. Generated blocks and headers are checked without the loader
+too, in case it shares a mistake. Other tests kill the command, cut its power, fail its disk, run two
+at once, and check every row of a 240 MB dump. test/memory.py gives it 96 MiB of one row, comment,
+transaction or the like, and fails if its peak memory is over 24 MiB.
