@@ -58,8 +58,6 @@ pub proof fn begin_opens_something(first: Reading, second: Reading, dump: [u8]) 
   require 0 <= first.at < dump.size, first.place is :between, first.open_blocks == 0
   require word_at(dump, first.at) == "begin", first.next(dump) == second, 0 <= second.at < dump.size
   claim if second.next(dump) is some(third) { third.open_blocks > 0 or third.is_in_transaction }
-
-  keyword_is_spelled(dump, first.at, first.terminator)
 }
 
 // A transaction lasts until the end of a statement that's just COMMIT or ROLLBACK, and any WORK.
@@ -70,16 +68,12 @@ pub proof fn transaction_lasts(reading: Reading, next: Reading, dump: [u8]) {
       and after_any_work(dump, after_word(dump, reading.statement_at)) == reading.at
       and reading.lexeme(dump).token is :terminator
   }
-
-  keyword_is_spelled(dump, reading.at, reading.terminator)
 }
 
 // However it goes on, a statement that begins with COMMIT or ROLLBACK needs an open transaction.
 pub proof fn finish_needs_transaction(reading: Reading, dump: [u8]) {
   require 0 <= reading.at < dump.size, reading.place is :between, is_finish(dump, reading.at)
   claim (reading.next(dump) is not none) == reading.is_in_transaction
-
-  keyword_is_spelled(dump, reading.at, reading.terminator)
 }
 
 // A SET replaces the setting that its second word names, and a USE the database. No other statement
