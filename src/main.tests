@@ -1,8 +1,10 @@
 // These tests run the real main on a simulated machine.
 import random
 import server/scenarios {
-  CommandResult, check_all_or_nothing, check_concurrent, read_file, run_command, write_file,
+  CommandResult, check_all_or_nothing, check_concurrent, main_host, read_file, run_command,
+  write_file,
 }
+import sim
 import ./loader { Effect }
 import ./samples
 
@@ -81,6 +83,49 @@ test "a damaged dump leaves no parts" with scenarios {
     expect run_command("- out -s 1", input: "a;\nb;\nc")
       == failure(1, "line 3, byte 7: the dump ends before this statement's terminator")
     expect read_file("out/part-000001.sql") is none
+  })
+}
+
+// This counts those in the hidden folder too.
+fn part_count() -> Size {
+  main_host().edit_disk(disk => disk.files.count((path, _) => path.ends_with(".sql")))
+}
+
+test "however and whenever a dump changes while it's read, there are no parts" with scenarios {
+  // It's a small file or a large one, and its last statement may not be all there yet.
+  dump = each("a;", "drop a;").repeat(7) + each("z;", "z")
+  start = dump[..dump.size - 2]
+  later = each(dump + ";", "{start}y;", "{start});", copy dump[..2], copy dump)
+  with_small_tool(() => {
+    write_file("live", later)
+    on_later = run_command("live later -s 1")
+    write_file("live", dump)
+    on_first = run_command("live first -s 1")
+    for operation in 1..1000 {
+      write_file("live", dump)
+      earlier_parts = part_count()
+      (outcome, parts_begun) = sim.pause_at_file_operation(
+        operation,
+        1m,
+        () => run_command("live out{operation} -s 1"),
+        _ => {
+          main_host().edit_disk(disk => { disk.time += 1_000_000_000 })
+          write_file("live", later)
+          part_count() - earlier_parts
+        },
+      )
+
+      begun = parts_begun else return
+      if outcome == failure(2, "the dump changed while it was being read") {
+        expect part_count() == earlier_parts
+      } else if begun == 0 {
+        expect outcome == on_later  // It wasn't open yet.
+      } else {
+        expect begun >= 5 and outcome == on_first  // The reader is at most three parts ahead.
+      }
+    }
+
+    panic("a run has fewer file operations than that")
   })
 }
 
