@@ -10,9 +10,8 @@
 - **How bounded are headers and settings?** SPEC.md gives no number, so each has 1 MiB.
 - **Does a session hold anything but SET, USE and the terminator?** Not in this language. If the real
   dumps have temporary tables, locks or variables, those aren't carried into later parts.
-- **Should a dump that's still being written be refused?** It isn't. If the file grows or is edited
-  during a run, the run can succeed without the later rows. Comparing its size and time at the end
-  would catch most of those, but would also fail a run whose dump was only touched.
+- **Has a dump changed if another file takes its name during a run,** as after `mv` or `sed -i`? It
+  hasn't, since the file that was opened is still whole. The run succeeds, with that file's parts.
 - **Should INSERT IGNORE and the like be broken too?** They're kept whole, since some other words,
   such as OVERWRITE, aren't safe to repeat. If the real dumps have harmless ones, they need listing.
 - **Do the real dumps quote columns named begin, case or end?** If not, they're usually refused. But
@@ -31,6 +30,7 @@
 5. A part ends as soon as it may, once it has reached the target size.
 6. I get all of the parts or none, and nothing that I already had is overwritten.
 7. The dump is read once, and its rows are never held in memory.
+8. I get no parts from a file that was seen to change while it was read.
 
 ## Other rules
 - Parts are named part-000001.sql and so on. From the millionth, each further digit brings an x, as
@@ -53,7 +53,7 @@
   transaction, can't be told from a whole one.
 - The dump is bytes in UTF-8, Latin-1 or the like, where a byte below 128 is always ASCII. A UTF-8
   byte order mark at its start goes in the first part.
-- A dump that's a file is read as far as it went when it was opened. If it gets shorter meanwhile,
-  the run fails.
+- A file is checked for changes when its reading ends. If it has changed and also seems damaged, the
+  change is what's reported.
 - A run that's killed, or can open no more files, leaves a hidden .partial-tree-of-FOLDER beside the
   folder, which the next run for that folder removes.

@@ -17,9 +17,14 @@ A part ends at the first place allowed once it has SIZE bytes of the dump (64M b
 new system has a hard limit, check it against the largest part,** which the command prints.
 
 The folder appears with all of its parts or not at all. The exit code is 1 if the dump is refused,
-with the line, the byte and the reason. It's 2 for a wrong option or a dump that can't be read, and 3
-if the parts can't be written. If only the closing message can't be printed, the parts are all there,
-and it's 101, or 141 for a closed pipe.
+with the line, the byte and the reason. It's 2 for a wrong option or a dump that can't be read or has
+changed, and 3 if the parts can't be written. If only the closing message can't be printed, the parts
+are all there, and it's 101, or 141 for a closed pipe.
+
+If DUMP names a regular file, and its size or modification time changes between its opening and the end
+of its reading, the run fails and leaves no parts. A mere touch does that too. **An export that pauses
+for the whole run isn't noticed,** and nor is an edit that keeps both the size and the time. Standard
+input and pipes aren't checked.
 
 ## The script language
 It looks like SQL, but is no vendor's dialect. Keywords and the names of settings ignore case.

@@ -160,6 +160,8 @@ pub fn read<E>(
         scanned = cut.opening.size
       }
       :finished => {
+        // The folder appears once the last block is written, so this has to come first.
+        dump.check_unchanged()
         sent.send(Block { buffer, next: :nothing }, send)
         prove every contents: List<u8> {
           if is_source(old dump, contents) { plain.part_texts(contents, target) == sent.parts }

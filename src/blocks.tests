@@ -64,11 +64,11 @@ test "a part can be larger than a read, which is smaller than a block" {
     == plain_answer(dump, target)
 }
 
-test "a file is read as far as it went when it was opened" {
+test "a file that gets longer isn't taken for a whole one" {
   Fs.files["dump"] = copy "a;b;".bytes
   dump = dumps.open("dump", each(0, 4))
   io.open_to_write("dump").add("c")
-  expect answer(dump, 9, 2) == plain_answer("a;b;", 9)
+  expect answer(dump, 9, 2) fails io.Error { reason: :changed, .. }
 }
 
 test "a file that gets shorter isn't taken for a whole one" {

@@ -3,21 +3,26 @@ import io
 import system
 import ./buffers { Buffer }
 
+// A regular file, and how it was when it was opened.
+pub data Watched { file: io.File, opened: io.Stat }
+
 // A large file is read straight into the buffer, which saves copying it. Like a Reader, that stops
 // at the size that the file had when it was opened.
-pub type Dump = stream(io.Reader) | file(file: io.File, at: Size, size: Size)
+pub type Dump =
+  | stream(reader: io.Reader, small_file: Watched?)
+  | file(large_file: Watched, at: Size, size: Size)
 
 pub spec fn Dump.name(self) -> Str {
   match self {
-    :stream(reader) => reader.name
-    :file(file, _, _) => file.name
+    :stream(reader, _) => reader.name
+    :file(watched, _, _) => watched.file.name
   }
 }
 
 // How many bytes have been read.
 pub spec fn Dump.position(self) -> Int {
   match self {
-    :stream(reader) => reader.position()
+    :stream(reader, _) => reader.position()
     :file(_, at, _) => at
   }
 }
@@ -25,7 +30,7 @@ pub spec fn Dump.position(self) -> Int {
 // Whether it will read as far as the end of these contents, and no further.
 pub spec fn Dump.spans(self, contents: [u8]) -> Bool {
   @position() <= contents.size and match self {
-    :stream(reader) => reader.end == system.no_limit
+    :stream(reader, _) => reader.end == system.no_limit
     :file(_, _, size) => size == contents.size
   }
 }
@@ -37,18 +42,30 @@ pub fn open(path: Path?, large_size: Size) -> Dump {
     if succeeds and io.holds(result.name(), contents) { result.spans(contents) }
   }
 
-  if path is some(named) and is_large_file(named, large_size) {
-    file = io.open(named)
-    size = file.size()
-    return :file(file, 0, size)
+  named = path else return :stream(io.stdin(), none)
+  file = io.open(named)
+  opened = file.stat()
+  if opened.kind is not :file { return :stream(file.into_reader(), none) }
+  if opened.size <= large_size {
+    reader = file.reader()
+    return :stream(reader, Watched { file, opened })
   }
 
-  :stream(io.reader_or_stdin(path))
+  size = file.size()
+  :file(Watched { file, opened }, 0, size)
 }
 
-fn is_large_file(path: Path, large_size: Size) -> Bool {
-  // Opening it will say what's wrong.
-  (io.stat(path) catch _ { none }) is some(stat) and stat.kind is :file and stat.size > large_size
+// Fails with `:changed` if a regular file's size or time isn't what it was when it was opened.
+pub fn Dump.check_unchanged(self) {
+  match self {
+    :stream(_, none) => {}
+    :stream(_, some(watched)) | :file(watched, _, _) => {
+      now = watched.file.stat()
+      if now.size != watched.opened.size or now.modified != watched.opened.modified {
+        fail watched.file.error(:changed)
+      }
+    }
+  }
 }
 
 // Adds the next `count` bytes to `buffer`, or returns false if there were fewer.
@@ -73,10 +90,10 @@ pub fn Dump.read_onto(edit self, edit buffer: Buffer, count: Size) -> Bool {
 
   start = buffer.size
   match edit self {
-    :stream(reader) => while buffer.size < start + count and reader.fill(1) > 0 {
+    :stream(reader, _) => while buffer.size < start + count and reader.fill(1) > 0 {
       spec first = (old self).position()
 
-      invariant old self is :stream(before)
+      invariant old self is :stream(before, _)
         and reader.name == before.name
         and reader.end == before.end
       invariant start <= buffer.size <= start + count
@@ -92,10 +109,10 @@ pub fn Dump.read_onto(edit self, edit buffer: Buffer, count: Size) -> Bool {
       buffer.extend(piece)
       reader.skip(piece.size)
     }
-    :file(file, at, size) => {
+    :file(watched, at, size) => {
       expected = min(count, size - at)
       buffer.extend_by(expected, (edit added) => {
-        if file.read_at(at, edit added) < expected { fail file.error(:busy) }
+        if watched.file.read_at(at, edit added) < expected { fail watched.file.error(:busy) }
       })
 
       at += expected

@@ -38,6 +38,8 @@ fn run(tuning: Tuning) -> u8 {
   summary = pipeline.split(options.dump.path(), options.folder.path(), target, tuning) catch e {
     return match e {
       Flaw(flaw) => report(exit_refused, "{flaw}")
+      io.Error(failure) if failure.reason is :changed =>
+        report(exit_unreadable, "the dump changed while it was being read")
       io.Error(failure) => report(exit_unreadable, "can't read the dump: {failure}")
       error.Error(failure) =>
         report(exit_unwritable, "can't write the parts: {failure.operator_message()}")

@@ -101,10 +101,11 @@ test "however and whenever a dump changes while it's read, there are no parts" w
     on_later = run_command("live later -s 1")
     write_file("live", dump)
     on_first = run_command("live first -s 1")
+    var begun: Int = 0
     for operation in 1..1000 {
       write_file("live", dump)
       earlier_parts = part_count()
-      (outcome, parts_begun) = sim.pause_at_file_operation(
+      (outcome, parts_seen) = sim.pause_at_file_operation(
         operation,
         1m,
         () => run_command("live out{operation} -s 1"),
@@ -115,7 +116,8 @@ test "however and whenever a dump changes while it's read, there are no parts" w
         },
       )
 
-      begun = parts_begun else return
+      seen = parts_seen else return
+      begun = max(begun, seen)  // A refused run ends by removing its parts.
       if outcome == failure(2, "the dump changed while it was being read") {
         expect part_count() == earlier_parts
       } else if begun == 0 {

@@ -126,7 +126,13 @@ fn send_blocks(path: Path?, target: Target, block_size: BlockSize) {
 
   var dump = dumps.open(path, large_size: block_size)
   send(:opened)
-  _ = blocks.read(edit dump, target, block_size, take_spare, (take block) => send(:block(block)))
+  {
+    _ = blocks.read(edit dump, target, block_size, take_spare, (take block) => send(:block(block)))
+  } catch e {
+    // If the dump has changed, that may be why it seems damaged or cut short.
+    dump.check_unchanged()
+    fail e
+  }
 }
 
 // The reader is only canceled once the writer has failed, and then nobody needs the message.
