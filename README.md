@@ -78,7 +78,8 @@ a stream, the buffers, and the whole fast path, down to its bit masks. Of those 
 It's also proved that the reader goes through the dump once, and that what it keeps doesn't grow with
 a row, a comment or a transaction. A buffer has at most its block of 256 KiB, and about 2.5 MiB for the
 settings and the header that a part repeats. The splitter keeps at most 1 MiB of one statement, and
-1 MiB of settings' text. Scanning what has been read always comes to an end.
+1 MiB of settings' text. Scanning what has been read always comes to an end. A regular file's last
+block is only sent if, after its last read, it has the size and the time that it was opened with.
 
 **Where the proofs stop.**
 - They suppose that the dump doesn't change while it's read, and say nothing of a run that panics,
@@ -90,12 +91,14 @@ settings and the header that a part repeats. The splitter keeps at most 1 MiB of
 - They end where `Sent.send` in src/blocks.stet is given a block, and beyond that only count one
   message for each. That its bytes reach the other thread and its file is only tested, as is that the
   folder has all of its parts or none, and that nothing is overwritten.
-- The line, the byte and the reason in a refusal are only tested, and so is the process's real memory.
+- The line, the byte and the reason in a refusal are only tested, and so are the exit codes and the
+  process's real memory.
 
 **Tested.** Random dumps, both whole and damaged, are split and run through a separate, plain loader
 that shares no table with the splitter. The parts have to give the same rows and statements as the
 dump, in the same order and under the same settings, and end at the earliest places allowed. Whole ones
 also go through the command, into files. Generated blocks and headers are checked without the loader
 too, in case it shares a mistake. Other tests kill the command, cut its power, fail its disk, run two
-at once, and check every row of a 240 MB dump. test/memory.py gives it 96 MiB of one row, comment,
-transaction or the like, and fails if its peak memory is over 24 MiB.
+at once, change the dump before each file operation, and check every row of a 240 MB dump.
+test/memory.py gives it 96 MiB of one row, comment, transaction or the like, and fails if its peak
+memory is over 24 MiB.

@@ -65,6 +65,19 @@ pub fn read<E>(
     }
   }
 
+  // A file's last block is only sent if, after its last read, it has the size and the time that it
+  // was opened with.
+  claim before Dump.read_onto(_, _, _) { io.File.stat never called }
+  claim before Sent.send(_, block, _) {
+    if block.next is :nothing and (old dump).opened() is some(opened) {
+      any io.File.stat(file) returned now {
+        file.name == (old dump).name()
+          and now.size == opened.size
+          and now.modified == opened.modified
+      }
+    }
+  }
+
   // No buffer grows with a row, a comment or a transaction. Beyond a block and the lookahead, it
   // only has what a cut adds, which is the settings and a header.
   spec limit = block_size + (5 << 19) + 100
@@ -76,7 +89,8 @@ pub fn read<E>(
   var sent = Sent {}
   spec var opening: List<u8> = []
   loop {
-    invariant dump.name() == (old dump).name() and scanner.target == target and not sent.is_all
+    invariant dump.name() == (old dump).name() and dump.opened() == (old dump).opened()
+    invariant scanner.target == target and not sent.is_all
     invariant opening.size <= splitter.max_opening_size
       and (scanned < block_size or scanned == opening.size)
     invariant buffer.size <= min(scanned, opening.size) + block_size + min_piece_size

@@ -35,9 +35,24 @@ pub spec fn Dump.spans(self, contents: [u8]) -> Bool {
   }
 }
 
+// How it was when it was opened, if the file that it reads is watched.
+pub spec fn Dump.opened(self) -> io.Stat? {
+  match self {
+    :stream(reader, some(watched)) if watched.file.name == reader.name => watched.opened
+    :stream(_, _) => none
+    :file(watched, _, _) => watched.opened
+  }
+}
+
 // With no path, it's standard input. A file is large if it has over `large_size` bytes.
 pub fn open(path: Path?, large_size: Size) -> Dump {
   claim if succeeds { result.position() == 0 }
+  claim if succeeds and path is not none {
+    any io.File.stat(file) returned stat {
+      file.name == result.name() and (stat.kind is not :file or result.opened() == stat)
+    }
+  }
+
   claim every contents: List<u8> {
     if succeeds and io.holds(result.name(), contents) { result.spans(contents) }
   }
@@ -71,7 +86,7 @@ pub fn Dump.check_unchanged(self) {
 // Adds the next `count` bytes to `buffer`, or returns false if there were fewer.
 pub fn Dump.read_onto(edit self, edit buffer: Buffer, count: Size) -> Bool {
   claim never uses files except [files.read]
-  claim @name() == (old self).name()
+  claim @name() == (old self).name() and @opened() == (old self).opened()
   claim if succeeds {
     added = buffer.size - old buffer.size
     0 <= added <= count
