@@ -44,6 +44,54 @@ test "it reads standard input, and an empty dump has one empty part" with scenar
   })
 }
 
+// Splits the dump into out/, with a part ending wherever it may.
+fn split_finely(dump: Str) -> CommandResult {
+  write_file("dump.sql", dump)
+  run_command("dump.sql out --size 1")
+}
+
+test "INSERT IGNORE INTO is broken between rows" with scenarios {
+  with_tool(() => {
+    expect split_finely("INSERT IGNORE INTO t VALUES (1),(2),(3);\n")
+      == CommandResult { stdout: "Wrote 3 parts. The largest is part-000001.sql, with 33 bytes.\n" }
+    expect read_file("out/part-000001.sql") == "INSERT IGNORE INTO t VALUES (1);\n"
+    expect read_file("out/part-000002.sql") == "INSERT IGNORE INTO t VALUES(2);\n"
+    expect read_file("out/part-000003.sql") == "INSERT IGNORE INTO t VALUES(3);\n"
+  })
+}
+
+test "so are INSERT OR IGNORE INTO, INSERT OR REPLACE INTO and REPLACE INTO" with scenarios {
+  dump = "USE shop;\ninsert or ignore into a values (1),(2);\n"
+    + "INSERT OR /* ; */ REPLACE\nINTO b VALUES (3),(4);\n"
+    + "DELIMITER $$\nREPLACE INTO `c d` (id, note) VALUES (5,'a'), (6,'x$$y')$$\n"
+  with_tool(() => {
+    expect split_finely(dump)
+      == CommandResult { stdout: "Wrote 8 parts. The largest is part-000007.sql, with 83 bytes.\n" }
+    expect read_file("out/part-000008.sql")
+      == "USE shop;\nDELIMITER $$\nREPLACE INTO `c d` (id, note) VALUES (6,'x$$y')$$\n"
+  })
+}
+
+test "an insert is kept whole in a transaction, or if it has any other opening" with scenarios {
+  dump = "BEGIN;\nREPLACE INTO t VALUES (1),(2);\nCOMMIT;\n"
+    + "INSERT OVERWRITE INTO t VALUES (3),(4);\nINSERT OR ABORT INTO t VALUES (5),(6);\n"
+    + "INSERT IGNORE t VALUES (7),(8);\nREPLACE t VALUES (9),(10);\n"
+    + "REPLACE INTO t SELECT a, b FROM u;\n"
+  with_tool(() => {
+    expect split_finely(dump)
+      == CommandResult { stdout: "Wrote 6 parts. The largest is part-000001.sql, with 46 bytes.\n" }
+  })
+}
+
+test "nothing can follow the rows of an INSERT IGNORE INTO" with scenarios {
+  dump = "a;\nINSERT IGNORE INTO t VALUES (1),(2) ON DUPLICATE KEY UPDATE a = 1;\n"
+  reason = "only rows with commas between them can follow an insert's VALUES"
+  with_tool(() => {
+    expect split_finely(dump) == failure(1, "line 2, byte 40: {reason}")
+    expect read_file("out/part-000001.sql") is none
+  })
+}
+
 test "a part is copied whole, wherever it ends in a block" with scenarios {
   // The statement has 256 KiB and a few bytes more or less.
   long = "a '{"x".repeat((256 << 10) - 5 + each(-41, -9, -8, -7, 0, 1, 24, 25, 26, 33))}';"
