@@ -8,6 +8,24 @@ fn gap(edit rng: Rng) -> Text {
   pick(edit rng, ["  \t", " -- it's; ),(\n", " /* ; /* ), */ ( $$ ' */ "])
 }
 
+// The words, in any case, and each with some blanks or comments after it.
+pub fn respelled(edit rng: Rng, words: [Text]) -> Text {
+  words
+    .map(word => pick(edit rng, [word, word.upper_ascii()]) + pick(edit rng, [" ", "/**/"]) + gap(edit rng))
+    .join("")
+}
+
+// How an insert that may be broken begins, unless it's just INSERT.
+pub const openings: List<Text> = [
+  "insert into",
+  "insert ignore into",
+  "insert or ignore into",
+  "insert or replace into",
+  "replace into",
+]
+
+pub fn opening(edit rng: Rng) -> Text { openings[rng.below(openings.size)] }
+
 fn string(edit rng: Rng) -> Text {
   quote = pick(edit rng, ["'", "'", "'", "'", "'", "\"", "`"])
   escape = if quote == "`" { "\\" } else { "\\{quote}" }

@@ -290,6 +290,56 @@ test "a header is repeated whatever its table is called, but not if it has any o
   expect split("{header}(1),(2);") == ["{header}(1);\n", "{header}(2);"]
 }
 
+test "an insert is broken just if its opening is a listed one, however that's spelled" (seed: u32) {
+  var rng = random.new(seed)
+  words = ["insert", "replace", "or", "ignore", "into", "overwrite"]
+  for _ in 0..10 {
+    // Most are a listed one, or nearly.
+    var opening = samples.opening(edit rng).words().map(word => copy word)
+    at = rng.below(opening.size)
+    match rng.below(4) {
+      0 => opening.insert(at, words[rng.below(words.size)])
+      1 => opening[at] = words[rng.below(words.size)]
+      2 => _ = opening.remove(at)
+      else => {}
+    }
+
+    header = "{samples.respelled(edit rng, opening)}t values"
+    if opening.join(" ") == "insert" or samples.openings.has(opening.join(" ")) {
+      expect split("{header}(1),(2);") == ["{header}(1);\n", "{header}(2);"]
+    } else {
+      expect split("{header}(1),(2);") == ["{header}(1),(2);"]
+    }
+  }
+}
+
+test "whatever follows a listed opening is read as it is after INSERT INTO" (seed: u32) {
+  var rng = random.new(seed)
+  words = ["t", "`t`", ".t", "(a)", "values", "values", "into", "ignore", "begin", "end", "select"]
+  for _ in 0..10 {
+    middle = List.filled_by(rng.below(4), _ => words[rng.below(words.size)]).join(" ")
+    rest = samples.damaged(edit rng, "{middle} values {samples.rows(edit rng)}; z;")
+
+    // They're the same size, so that the cuts and flaws are at the same offsets.
+    (plain, other) = ("insert into".pad_end(30), samples.opening(edit rng).pad_end(30))
+    expected = match take answer(concat([plain, rest]), 1, min_piece_size) {
+      :parts(outcome) => Answer.parts(Outcome {
+        parts: outcome.parts.map(part => part.replace(plain, other)),
+        cuts: outcome.cuts,
+      })
+      :refused(flaw) => :refused(flaw)
+    }
+
+    expect answer(concat([other, rest]), 1, min_piece_size + rng.below(200)) == expected
+  }
+}
+
+test "a table can be named like a word of an opening" {
+  start = each("insert", "insert into", "insert or ignore into", "replace into")
+  header = "{start} {each("ignore", "or", "replace")} {each("", "(a) ")}values"
+  expect split("{header}(1),(2);") == ["{header}(1);\n", "{header}(2);"]
+}
+
 test "only rows can follow VALUES" {
   rows = each("(1),", "(1),,(2)", "(1) (2)", "(1), 2", "(1), (2) on conflict do nothing")
   expect problem_in("insert into t values {rows};") == :bad_rows
@@ -301,6 +351,21 @@ test "a header may take 1 MiB" {
   expect problem_in_large("insert t {padding}values (1);") is none
   expect problem_in_large("insert t  {padding}values (1);") == :header_too_large
   expect problem_in_large("insert t {padding}{padding}select 1;") is none
+}
+
+test "a header's 1 MiB includes the blanks in its opening" {
+  (start, rest) = each(
+    ("insert ignore", "into"),
+    ("insert or", "ignore into"),
+    ("insert or replace", "into"),
+    ("replace", "into"),
+  )
+
+  padding = " ".repeat((1 << 20) - "{start}{rest} t values".size)
+  header = "{start}{padding}{rest} t values"
+  expect split_bytes("{header}(1),(2);", 1, 1 << 16).parts[1] == "{header}(2);".bytes
+  expect problem_in_large("{start} {padding}{rest} t values (1);") == :header_too_large
+  expect problem_in_large("{start} {padding}{padding}t values (1);") is none
 }
 
 // Checks rules 1 to 5 of NOTES.md against the plain loader, and that both refuse the same dumps.
