@@ -12,8 +12,6 @@
   dumps have temporary tables, locks or variables, those aren't carried into later parts.
 - **Has a dump changed if another file takes its name during a run,** as after `mv` or `sed -i`? It
   hasn't, since the file that was opened is still whole. The run succeeds, with that file's parts.
-- **Should INSERT IGNORE and the like be broken too?** They're kept whole, since some other words,
-  such as OVERWRITE, aren't safe to repeat. If the real dumps have harmless ones, they need listing.
 - **Do the real dumps quote columns named begin, case or end?** If not, they're usually refused. But
   two can pair up as a block: in `UPDATE t SET begin = 1; SET a = 2; UPDATE t SET end = 2;` the setting
   isn't seen. Telling them apart would take the whole grammar.
@@ -31,12 +29,15 @@
 6. I get all of the parts or none, and nothing that I already had is overwritten.
 7. The dump is read once, and its rows are never held in memory.
 8. I get no parts from a file that was seen to change while it was read.
+9. Whichever opening an insert has, each of its rows is in the parts exactly once, in order, under its
+   own header.
 
 ## Other rules
 - Parts are named part-000001.sql and so on. From the millionth, each further digit brings an x, as
   in part-x1000000.sql, so that the names still sort in order.
 - The settings and the header that a part repeats don't count toward the target.
 - An insert of any size is broken if the target falls inside it, unless it's in a transaction.
+- In `INSERT IGNORE VALUES (1),(2)`, which has no INTO, IGNORE is the table's name.
 - Comments before a statement stay in the earlier part. An empty dump has one empty part.
 - Settings are repeated in the order in which they were last set. ROLLBACK doesn't undo one.
 - If the terminator isn't `;` where a part is cut, the part ends with `DELIMITER ;`, so the parts can

@@ -38,7 +38,7 @@ It looks like SQL, but is no vendor's dialect. Keywords and the names of setting
 | Terminator | `DELIMITER $$` changes it, to any 1 to 16 of `;$/\|!#%&^~?`. |
 | Settings | `SET name = value` and `USE name`. A value is one word, number or string, and stands for itself. |
 | Transactions | From `BEGIN;`, `BEGIN TRANSACTION` or `START TRANSACTION` to `COMMIT` or `ROLLBACK`. `WORK` means `TRANSACTION`. They don't nest, and a longer statement such as `ROLLBACK TO s` or `COMMIT TRANSACTION t` doesn't end one. |
-| Inserts | `INSERT INTO name (columns) VALUES (row), (row)`, where the columns are optional, and so is `INTO` before a name of one word or string. If anything follows its rows, the dump is refused. Any other insert, such as `INSERT IGNORE INTO`, is kept whole. |
+| Inserts | `INSERT INTO name (columns) VALUES (row), (row)`, where the columns are optional, and so is `INTO` before a name of one word or string. `INSERT IGNORE INTO`, `INSERT OR IGNORE INTO`, `INSERT OR REPLACE INTO` and `REPLACE INTO` are read just as `INSERT INTO` is, but need their `INTO`. If anything follows the rows, the dump is refused. Any other insert, such as `INSERT OVERWRITE`, is kept whole. |
 
 An insert's header, as far as `VALUES`, may take 1 MiB, and so may the settings in force together.
 Nothing else has a limit.
@@ -71,8 +71,8 @@ a stream, the buffers, and the whole fast path, down to its bit masks. Of those 
   statement that begins with `BEGIN` always opens a block or a transaction, and one that begins with
   `COMMIT` or `ROLLBACK` is refused outside a transaction.
 - **Each later part begins with every setting in force,** in the order they were last set, then the
-  terminator if it isn't `;`, and between rows the insert's own text from `INSERT` to `VALUES`. Every
-  `SET` or `USE` statement replaces the setting of its name, and no other statement changes them.
+  terminator if it isn't `;`, and between rows the insert's own text from its first word to `VALUES`.
+  Every `SET` or `USE` statement replaces the setting of its name, and no other statement changes them.
 - **A part ends at the first place allowed** once it has SIZE bytes of the dump, and never sooner.
 
 It's also proved that the reader goes through the dump once, and that what it keeps doesn't grow with

@@ -26,6 +26,9 @@ pub table Place  | is_held: Bool = false {
   after_database | true
   after_delimiter
   after_insert   | true
+  after_ignore   | true  // These two are straight after INSERT, so they may be its table's name.
+  after_or       | true
+  before_into    | true  // after REPLACE, or INSERT OR and its word
   after_into     | true
   in_table       | true  // whose name may have several pieces, as in `a`.b
   after_table    | true
@@ -68,14 +71,24 @@ pub table step(place: Place, token: Token) -> (Place, Action) {
   // which might not be safe to repeat. Nothing may follow the rows, since the parts that have been
   // written by then wouldn't have it.
   :between           | :word(:insert)                     => (:after_insert, :carry_on)
+  :between           | :word(:replace)                    => (:before_into, :carry_on)
+  :after_insert      | :word(:ignore)                     => (:after_ignore, :carry_on)
+  :after_insert      | :word(:or_word)                    => (:after_or, :carry_on)
+  :after_or          | :word(:ignore) or :word(:replace)  => (:before_into, :carry_on)
   :after_insert      | :word(:into)                       => (:after_into, :carry_on)
+  :after_ignore      | :word(:into)                       => (:after_into, :carry_on)
+  :before_into       | :word(:into)                       => (:after_into, :carry_on)
   :after_insert      | :word(_) or :bare_value or :quoted => (:after_table, :carry_on)
   :after_into        | :word(_) or :bare_value or :quoted => (:in_table, :carry_on)
   :in_table          | :bare_value or :quoted             => (:in_table, :carry_on)
   :in_table          | :group                             => (:after_columns, :carry_on)
   :after_table       | :group                             => (:after_columns, :carry_on)
+  :after_ignore      | :group                             => (:after_columns, :carry_on)
+  :after_or          | :group                             => (:after_columns, :carry_on)
   :in_table          | :word(:values)                     => (:after_values, :keep_header)
   :after_table       | :word(:values)                     => (:after_values, :keep_header)
+  :after_ignore      | :word(:values)                     => (:after_values, :keep_header)
+  :after_or          | :word(:values)                     => (:after_values, :keep_header)
   :after_columns     | :word(:values)                     => (:after_values, :keep_header)
   :after_values      | :group                             => (:after_row, :carry_on)
   :after_row         | :comma                             => (:after_comma, :carry_on)

@@ -13,6 +13,9 @@ pub type Keyword =
   | use
   | delimiter
   | insert
+  | replace
+  | or_word
+  | ignore
   | into
   | values
   | other
@@ -46,6 +49,9 @@ table of_lower_case(word: [u8]) -> Keyword {
   "use"                                 => :use
   "delimiter"                           => :delimiter
   "insert"                              => :insert
+  "replace"                             => :replace
+  "or"                                  => :or_word
+  "ignore"                              => :ignore
   "into"                                => :into
   "values"                              => :values
   else                                  => :other

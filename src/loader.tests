@@ -163,12 +163,16 @@ fn statement_body_start(kinds: [Text]) -> Size {
 
 // If it's an insert that names a table, this is the position after the name.
 fn table_end(kinds: [Text]) -> Size? {
-  match kinds {
-    ["insert", "into", name, ..] if is_value(name) =>
-      3 + try kinds[3..].find_where(kind => kind is not "0" | "'")
-    ["insert", name, ..] if is_value(name) and name != "into" => 2
-    else => none
+  name_at = match kinds {
+    ["insert" | "replace", "into", _, ..] => 2
+    ["insert", "ignore", "into", _, ..] => 3
+    ["insert", "or", "ignore" | "replace", "into", _, ..] => 4
+    ["insert", name, ..] if is_value(name) and name != "into" => return 2
+    else => return none
   }
+
+  if not is_value(kinds[name_at]) { return none }
+  name_at + 1 + try kinds[name_at + 1..].find_where(kind => kind is not "0" | "'")
 }
 
 fn Loader.run_statement(edit self) {

@@ -31,7 +31,8 @@ pub spec fn first_reading(dump: [u8]) -> Reading {
 }
 
 pub spec fn is_in_header(place: Place) -> Bool {
-  place is :after_insert | :after_into | :in_table | :after_table | :after_columns
+  place is :after_insert | :after_ignore | :after_or | :before_into | :after_into | :in_table
+    | :after_table | :after_columns
 }
 
 pub spec fn is_in_rows(place: Place) -> Bool { place is :after_values | :after_row | :after_comma }

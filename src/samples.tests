@@ -11,7 +11,11 @@ fn gap(edit rng: Rng) -> Text {
 // The words, in any case, and each with some blanks or comments after it.
 pub fn respelled(edit rng: Rng, words: [Text]) -> Text {
   words
-    .map(word => pick(edit rng, [word, word.upper_ascii()]) + pick(edit rng, [" ", "/**/"]) + gap(edit rng))
+    .map(
+      word => pick(edit rng, [word, word.upper_ascii()])
+        + pick(edit rng, [" ", "/**/"])
+        + gap(edit rng)
+    )
     .join("")
 }
 
@@ -104,7 +108,7 @@ fn data_statement(edit rng: Rng) -> Text {
     4 => "insert into t select {rows(edit rng)}"
     5 => block(edit rng, 1)
     else => {
-      header = pick(edit rng, ["INSERT INTO t VALUES", "insert into `u`.v (a, b) /**/ values"])
+      header = opening(edit rng) + pick(edit rng, [" t VALUES", " `u`.v (a, b) /**/ values"])
       header + gap(edit rng) + rows(edit rng)
     }
   }
@@ -112,7 +116,8 @@ fn data_statement(edit rng: Rng) -> Text {
 
 // Inserts that share a header, most of which have one row. The last has no terminator.
 fn insert_run(edit rng: Rng, terminator: Str) -> Text {
-  header = pick(edit rng, ["INSERT INTO t (a, b) VALUES ", "insert `u's` -- \"\nvalues"])
+  listed = "{opening(edit rng).upper_ascii()} t (a, b) VALUES "
+  header = pick(edit rng, [listed, "insert `u's` -- \"\nvalues"])
   var text = header + row(edit rng)
   for _ in 0..rng.below(8) {
     text += terminator + (if rng.below(4) == 0 { " " + gap(edit rng) } else { "\n" }) + header

@@ -455,9 +455,11 @@ test "any order of keywords is read as the loader reads it" (seed: u32) {
 
 test "any words between INSERT and its rows are read as the loader reads them" (seed: u32) {
   var rng = random.new(seed)
-  words = ["into", "into", "t", "`t`", ".t", "(a)", "values", "set", "begin", "end"]
+  words = "into into t `t` .t (a) values set begin end or ignore replace".words().list()
   for _ in 0..40 {
     header = List.filled_by(rng.below(5), _ => words[rng.below(words.size)]).join(" ")
-    check_against_loader("insert {header} values (1),(2);", 1, min_piece_size)
+    for first in ["insert", "replace"] {
+      check_against_loader("{first} {header} values (1),(2);", 1, min_piece_size)
+    }
   }
 }

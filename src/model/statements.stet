@@ -26,6 +26,10 @@ pub spec fn is_setting(dump: [u8], at: Int) -> Bool {
   word_at(dump, at) == "set" or word_at(dump, at) == "use"
 }
 
+pub spec fn is_insert(dump: [u8], at: Int) -> Bool {
+  word_at(dump, at) == "insert" or word_at(dump, at) == "replace"
+}
+
 pub spec fn after_any_work(dump: [u8], at: Int) -> Int {
   decreases max(dump.size - at, 0)
 
@@ -97,12 +101,12 @@ pub proof fn settings_are_kept(reading: Reading, next: Reading, dump: [u8]) {
   }
 }
 
-// A cut between rows repeats the insert's own text, from its INSERT to its VALUES.
+// A cut between rows repeats the insert's own text, from its first word to its VALUES.
 pub proof fn header_is_kept(reading: Reading, dump: [u8]) {
   require reading.is_sound(dump)
   claim if reading.place is :between { reading.header.size == 0 }
   claim if reading.place is :after_row {
-    word_at(dump, reading.statement_at) == "insert"
+    is_insert(dump, reading.statement_at)
       and appears_at(dump, reading.header, reading.statement_at)
       and word_at(dump, reading.statement_at + reading.header.size - 6) == "values"
   }

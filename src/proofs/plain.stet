@@ -108,6 +108,7 @@ proof fn keyword_is_spelled(dump: [u8], at: Int, terminator: [u8]) {
   claim (lexeme.token is :word(:begin)) == (word == "begin")
   claim (lexeme.token is :word(:start)) == (word == "start")
   claim (lexeme.token is :word(:insert)) == (word == "insert")
+  claim (lexeme.token is :word(:replace)) == (word == "replace")
   claim (lexeme.token is :word(:values)) == (word == "values")
   claim (lexeme.token is :word(:set)) == (word == "set")
   claim (lexeme.token is :word(:work)) == is_work(dump, at)
@@ -119,7 +120,7 @@ proof fn keyword_is_spelled(dump: [u8], at: Int, terminator: [u8]) {
 pub proof fn header_has_its_words(dump: [u8], at: Int, place: Place, terminator: [u8]) {
   decreases max(dump.size - at, 0)
   claim if header_end(dump, at, place, terminator) is some(end) {
-    word_at(dump, end - 6) == "values" and (place is not :between or word_at(dump, at) == "insert")
+    word_at(dump, end - 6) == "values" and (place is not :between or is_insert(dump, at))
   }
 
   if 0 <= at < dump.size {
