@@ -92,6 +92,25 @@ test "nothing can follow the rows of an INSERT IGNORE INTO" with scenarios {
   })
 }
 
+test "under another terminator, a semicolon can't hide a setting or a transaction" with scenarios {
+  (statements, position) = each(
+    ("a; SET b = 1$$ c$$", "line 2, byte 17"),
+    ("a; BEGIN$$ c$$ d; COMMIT$$", "line 2, byte 22"),
+    ("a;\nBEGIN$$\nc$$\nd; COMMIT$$\n", "line 3, byte 22"),
+    (
+      "DROP PROCEDURE p; -- the old one\nSET b = 1;\nCREATE PROCEDURE p() BEGIN a; END$$\n"
+        + "DELIMITER ;\nINSERT INTO t VALUES (1);\n",
+      "line 3, byte 47",
+    ),
+  )
+
+  reason = "end the statement before this setting or transaction with the terminator"
+  with_tool(() => {
+    expect split_finely("DELIMITER $$\n{statements}") == failure(1, "{position}: {reason}")
+    expect read_file("out/part-000001.sql") is none
+  })
+}
+
 test "a part is copied whole, wherever it ends in a block" with scenarios {
   // The statement has 256 KiB and a few bytes more or less.
   long = "a '{"x".repeat((256 << 10) - 5 + each(-41, -9, -8, -7, 0, 1, 24, 25, 26, 33))}';"
