@@ -3,7 +3,7 @@ import random { Rng }
 
 fn pick(edit rng: Rng, choices: [Str]) -> Text { choices[rng.below(choices.size)] }
 
-fn gap(edit rng: Rng) -> Text {
+pub fn gap(edit rng: Rng) -> Text {
   if rng.below(4) > 0 { return pick(edit rng, ["", "", "", " ", "\n", "\r\n"]) }
   pick(edit rng, ["  \t", " -- it's; ),(\n", " /* ; /* ), */ ( $$ ' */ "])
 }

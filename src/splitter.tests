@@ -233,6 +233,25 @@ test "any terminator ends blocks and transactions" {
   expect split("delimiter {mark}\r\n{work}z{mark}")[1] == "DELIMITER {mark}\n{work}\nDELIMITER ;\n"
 }
 
+// The answer comes from how the statement was built, and not from the loader.
+test "after a semicolon, just a setting or a transaction outside a block is refused" (seed: u32) {
+  var rng = random.new(seed)
+  mark = ["$$", "//", ";;", "$;$"][rng.below(4)]
+  earlier = ["a", "a ';'", "begin a; end", "a case b end", "insert t", "replace", "a into", "start"]
+  hidden = ["set a = 1", "use d", "begin", "begin ; a", "begin work", "start transaction read only"]
+  harmless = ["a", "update t set a = 1", "begin set a = 1; end", "start a", "commit", "", "`set`"]
+  before = "{earlier[rng.below(earlier.size)]} ; {samples.gap(edit rng)}"
+  for (choices, is_hidden) in [(hidden[..], true), (harmless[..], false)] {
+    words = choices[rng.below(choices.size)].words().map(word => copy word)
+    statement = before + samples.respelled(edit rng, words)
+    expect (problem_in("delimiter {mark}\n{statement}{mark}") is not none) == is_hidden
+
+    for (open, close) in [("begin ", "; end"), ("a (", ")"), ("a /*", "*/")] {
+      expect split("delimiter {mark}\n{open}{statement}{close}{mark}z{mark}").size == 3
+    }
+  }
+}
+
 test "a terminator is a short run of punctuation" {
   mark = each("GO", "'", "(", ",", "$a", "$$'", "$".repeat(17))
   expect problem_in("delimiter {mark}\n") == :bad_terminator

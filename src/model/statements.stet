@@ -101,6 +101,31 @@ pub proof fn settings_are_kept(reading: Reading, next: Reading, dump: [u8]) {
   }
 }
 
+// Whether the words here would be a setting, or begin a transaction, if they began a statement.
+pub spec fn is_session_change(dump: [u8], at: Int, terminator: [u8]) -> Bool {
+  (word, second_at) = (word_at(dump, at), after_word(dump, at))
+  is_alone = 0 <= second_at < dump.size
+    and lexer.lexeme_at(dump, second_at, terminator).token is :terminator | :semicolon
+  is_setting(dump, at)
+    or (word == "begin" and is_alone)
+    or ((word == "begin" or word == "start") and is_work(dump, second_at))
+}
+
+// Outside a block, no setting or transaction goes unseen behind a `;` that isn't the terminator.
+// The dump is refused at its first token or its second.
+pub proof fn semicolon_hides_nothing(first: Reading, second: Reading, dump: [u8]) {
+  require 0 <= first.at < dump.size, first.lexeme(dump).token is :semicolon
+  require first.next(dump) == second, second.open_blocks == 0
+  require is_session_change(dump, second.at, first.terminator)
+
+  claim if second.next(dump) is some(third) { third.at < dump.size and third.next(dump) is none }
+
+  keyword_is_spelled(dump, second.at, second.terminator)
+  if second.next(dump) is some(third) and third.at < dump.size {
+    keyword_is_spelled(dump, third.at, third.terminator)
+  }
+}
+
 // A cut between rows repeats the insert's own text, from its first word to its VALUES.
 pub proof fn header_is_kept(reading: Reading, dump: [u8]) {
   require reading.is_sound(dump)
