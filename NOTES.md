@@ -15,8 +15,6 @@
 - **Do the real dumps quote columns named begin, case or end?** If not, they're usually refused. But
   two can pair up as a block: in `UPDATE t SET begin = 1; SET a = 2; UPDATE t SET end = 2;` the setting
   isn't seen. Telling them apart would take the whole grammar.
-- **Does `;` still separate statements under another terminator?** It doesn't, so `a; SET b = 1$$` and
-  `a; BEGIN$$` are each one ordinary statement, which sets and begins nothing.
 
 ## Rules that must always hold
 1. Every row and every other statement is in the parts exactly once, unchanged and in its order.
@@ -43,7 +41,11 @@
 - If the terminator isn't `;` where a part is cut, the part ends with `DELIMITER ;`, so the parts can
   also be loaded in one session.
 - A statement that starts with `BEGIN;` opens a transaction under any terminator. Only the terminator
-  can follow the COMMIT that ends it, so under `$$`, `COMMIT;$$` leaves it open.
+  can follow the COMMIT that ends it, so under `$$`, `COMMIT;$$` leaves it open, and so does
+  `a; COMMIT$$`.
+- A setting behind a `;` that isn't the terminator is refused at its SET or USE, and a transaction at
+  the token after its BEGIN or START. If that `;` follows a setting or an insert's rows, it's refused
+  first, as anything else there would be.
 - A COMMIT or ROLLBACK with no open transaction is refused, since one may have begun unseen. That
   includes ROLLBACK TO and COMMIT AND CHAIN.
 - A number with a signed exponent, such as 1e-5, isn't one value, so a SET of it is refused.

@@ -10,8 +10,11 @@ pub table Place  | is_held: Bool = false {
   after_case
   after_end
   after_first_begin  // which may begin a transaction or a block
-  inner_start        // where a statement may begin inside a block
-  inner_set          // These three are in a SET that begins there, which isn't a setting.
+  after_semicolon    // that didn't end the statement
+  later_begin        // These two are straight after such a semicolon.
+  later_start
+  inner_start  // anywhere else that a statement may begin inside a block
+  inner_set    // These three are in a SET that begins there, which isn't a setting.
   inner_name
   inner_equals
   before_name  // after an INTO that isn't in a header
@@ -40,7 +43,7 @@ pub table Place  | is_held: Bool = false {
 
 pub type Action =
   | carry_on
-  | need_block
+  | need_block(Problem)  // It's refused outside one.
   | begin_transaction
   | need_transaction
   | end_transaction
@@ -55,6 +58,8 @@ pub type Action =
 // does depends on the token after it. IF, LOOP, WHILE and REPEAT aren't counted, and nor are their
 // ENDs, as they only occur inside a BEGIN.
 pub table blocks_opened(place: Place, token: Token) -> Int {
+  :later_begin                       | :terminator or :semicolon or :word(:work) => 0
+  :later_begin                       | _                                         => 1
   :after_begin or :after_first_begin | :terminator or :semicolon or :word(:work) => 0
   :after_begin or :after_first_begin | _                                         => 1
   :after_case                        | :terminator or :semicolon                 => 0
@@ -100,7 +105,7 @@ pub table step(place: Place, token: Token) -> (Place, Action) {
   // Transactions. ROLLBACK TO and COMMIT AND CHAIN are ordinary, so they leave one open.
   :between           | :word(:begin)                      => (:after_first_begin, :carry_on)
   :after_first_begin | :terminator                        => (:between, :begin_transaction)
-  :after_first_begin | :semicolon                         => (:inner_start, :begin_transaction)
+  :after_first_begin | :semicolon                         => (:after_semicolon, :begin_transaction)
   :between           | :word(:start)                      => (:after_start, :carry_on)
   :after_first_begin | :word(:work)                       => (:ordinary, :begin_transaction)
   :after_start       | :word(:work)                       => (:ordinary, :begin_transaction)
@@ -130,10 +135,21 @@ pub table step(place: Place, token: Token) -> (Place, Action) {
   :after_delimiter   | :terminator                        => (:between, :change_terminator)
   :after_delimiter   | _                                  => (place, :refuse(:bad_terminator))
 
+  // Outside a block, a setting or a transaction after a mere semicolon would go unseen.
+  :after_semicolon   | :word(:set)                        => (:inner_set, :need_block(:hidden_statement))
+  :after_semicolon   | :word(:use)                        => (:ordinary, :need_block(:hidden_statement))
+  :after_semicolon   | :word(:begin)                      => (:later_begin, :carry_on)
+  :after_semicolon   | :word(:start)                      => (:later_start, :carry_on)
+  :later_begin       | :terminator                        => (place, :refuse(:hidden_statement))
+  :later_begin       | :semicolon                         => (:after_semicolon, :need_block(:hidden_statement))
+  :later_begin       | :word(:work)                       => (:ordinary, :need_block(:hidden_statement))
+  :later_start       | :word(:work)                       => (:ordinary, :need_block(:hidden_statement))
+
   // Inside a block too, a SET's name and value and an insert's table open and close nothing.
   :inner_start       | :word(:set)                        => (:inner_set, :carry_on)
   :after_begin       | :word(:set)                        => (:inner_set, :carry_on)
   :after_first_begin | :word(:set)                        => (:inner_set, :carry_on)
+  :later_begin       | :word(:set)                        => (:inner_set, :carry_on)
   :inner_set         | :word(_)                           => (:inner_name, :carry_on)
   :inner_name        | :equals                            => (:inner_equals, :carry_on)
   :inner_equals      | :word(:end)                        => (:ordinary, :carry_on)
@@ -145,14 +161,14 @@ pub table step(place: Place, token: Token) -> (Place, Action) {
   :after_end         | :word(:case)                       => (:ordinary, :carry_on)
   _                  | :word(:begin)                      => (:after_begin, :carry_on)
   _                  | :word(:case)                       => (:after_case, :carry_on)
-  _                  | :word(:end)                        => (:after_end, :need_block)
+  _                  | :word(:end)                        => (:after_end, :need_block(:stray_end))
 
   // Any other statement
   _                  | :stray_close                       => (place, :refuse(:stray_close))
   _                  | :terminator                        => (:between, :carry_on)
   :between           | :word(_)                           => (:ordinary, :carry_on)
   :between           | _                                  => (place, :refuse(:no_first_word))
-  _                  | :semicolon                         => (:inner_start, :carry_on)
+  _                  | :semicolon                         => (:after_semicolon, :carry_on)
   _                  | _                                  => (:ordinary, :carry_on)
 }
 

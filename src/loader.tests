@@ -116,7 +116,7 @@ fn Loader.next_item(edit self) -> Item {
   Item { kind, from, to: @at }
 }
 
-// Returns how many blocks are open after these items, the last of which is a terminator.
+// Returns how many blocks are open after these items, the last of which is a terminator or a `;`.
 fn open_blocks(statement: [Text]) -> Int {
   kinds = with_plain_names(statement[statement_body_start(statement)..])
   var depth = 0
@@ -189,6 +189,10 @@ fn Loader.run_statement(edit self) {
     items.push(item)
   }
 
+  for i, kind in kinds {
+    if kind == ";" and is_session_change(kinds[i + 1..]) { check(open_blocks(kinds[..=i]) > 0) }
+  }
+
   text = @text(items[0].from, items[items.size - 1].from)
   match kinds[..] {
     ["set", name, "=", "+" | "-", "0", "<end>"] if is_word(name) => @set(name, text)
@@ -203,6 +207,12 @@ fn Loader.run_statement(edit self) {
     _ if first_row(kinds) is some(row) => @run_rows(items, row)
     else => @run("", text)
   }
+}
+
+fn is_session_change(kinds: [Text]) -> Bool {
+  kinds is ["set" | "use", ..]
+    | ["begin", "<end>" | ";", ..]
+    | ["begin" | "start", "work" | "transaction", ..]
 }
 
 fn first_row(kinds: [Text]) -> Size? {

@@ -84,7 +84,7 @@ pub spec fn Reading.with_token(self, dump: [u8], lexeme: Lexeme) -> Reading? {
 
   match action {
     :carry_on => next
-    :need_block => if open_blocks == 0 { none } else { next }
+    :need_block(_) => if open_blocks == 0 { none } else { next }
     :begin_transaction => if @is_in_transaction {
       none
     } else {

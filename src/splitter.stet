@@ -52,7 +52,8 @@ pub type Splitter {
   claim @held.size <= 1 << 20
   claim if @open_blocks > 0 {
     @place is :ordinary | :after_begin | :after_first_begin | :after_case | :after_end
-      | :inner_start | :inner_set | :inner_name | :inner_equals | :before_name
+      | :after_semicolon | :later_begin | :later_start | :inner_start | :inner_set | :inner_name
+      | :inner_equals | :before_name
   }
 
 pub fn Splitter.new(target: Target) -> Splitter {
@@ -277,7 +278,7 @@ inline fn Splitter.follow(edit self, token: Token, piece: [u8], at: Size, token_
   @place = place
   match action {
     :carry_on => {}
-    :need_block => if @open_blocks == 0 { @refuse(:stray_end, piece, at) }
+    :need_block(problem) => if @open_blocks == 0 { @refuse(problem, piece, at) }
     :begin_transaction => {
       if @transaction is not none { @refuse_statement(:nested_transaction) }
       @transaction = @statement

@@ -472,6 +472,17 @@ test "any order of keywords is read as the loader reads it" (seed: u32) {
   }
 }
 
+test "any order of keywords under another terminator is read as the loader reads it" (seed: u32) {
+  var rng = random.new(seed)
+  words =
+    "begin begin end case then work start commit set use into a = ; ; ; ; $$ $$".words().list()
+  for _ in 0..40 {
+    statements = ["a; ", "begin "][rng.below(2)]
+      + List.filled_by(rng.below(8), _ => words[rng.below(words.size)]).join(" ")
+    check_against_loader("delimiter $$\n{statements}$$ a$$", 1, min_piece_size)
+  }
+}
+
 test "any words between INSERT and its rows are read as the loader reads them" (seed: u32) {
   var rng = random.new(seed)
   words = "into into t `t` .t (a) values set begin end or ignore replace".words().list()
