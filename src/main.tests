@@ -111,6 +111,30 @@ test "under another terminator, a semicolon can't hide a setting or a transactio
   })
 }
 
+test "two unquoted columns can't hide a setting" with scenarios {
+  (dump, position) = each(
+    ("UPDATE t SET begin = 1; SET a = 2; UPDATE t SET end = 2; X;", "line 1, byte 20"),
+    ("a;\nUPDATE t SET begin = 1;\nSET a = 2;\nUPDATE t SET end = 2;\nX;\n", "line 2, byte 23"),
+  )
+
+  reason = "quote the name before this =, or it would be read as BEGIN or CASE"
+  with_tool(() => {
+    expect split_finely(dump) == failure(1, "{position}: {reason}")
+    expect read_file("out/part-000001.sql") is none
+  })
+}
+
+test "names, blocks and semicolons that hide nothing are accepted" with scenarios {
+  dump = "SET begin = 1;\nUPDATE t SET `begin` = 1, `case` = 2;\nDELIMITER $$\nDROP PROCEDURE p;\n"
+    + "CREATE PROCEDURE p() BEGIN a; SET begin = 2; START TRANSACTION; COMMIT; END;$$\n"
+    + "b; BEGIN c; END$$\nUPDATE t SET a = '; SET b = 1'$$\n"
+  with_tool(() => {
+    expect split_finely(dump) == CommandResult {
+      stdout: "Wrote 6 parts. The largest is part-000004.sql, with 138 bytes.\n",
+    }
+  })
+}
+
 test "a part is copied whole, wherever it ends in a block" with scenarios {
   // The statement has 256 KiB and a few bytes more or less.
   long = "a '{"x".repeat((256 << 10) - 5 + each(-41, -9, -8, -7, 0, 1, 24, 25, 26, 33))}';"
