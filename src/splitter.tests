@@ -141,6 +141,34 @@ test "anywhere else outside parentheses, those names have to be quoted" {
   expect split("{start} `{name}` a;z;") == ["{start} `{name}` a;", "z;"]
 }
 
+test "wherever BEGIN or CASE would open a block, an = after it is refused" {
+  start = each(
+    "",
+    "update t set ",
+    "update t set a = 1, ",
+    "a where ",
+    "begin ",
+    "begin a; ",
+    "if a then ",
+  )
+  assignment = "{each("begin", "CASE")}{each("", " ", " /* a */ -- b\n")}= 1"
+  expect flaw_in("{start}{assignment}; use d; update t set end = 2; z;").contains("quote the name")
+}
+
+test "a name that needs no quotes can come before an =" {
+  assignment = "{each("begin", "case")} = 1"
+  statement = each(
+    "set {assignment};",
+    "a ({assignment});",
+    "a into {assignment};",
+    "begin set {assignment}; set {assignment}; begin set {assignment}; end; end;",
+    "begin if a then set {assignment}; end if; end;",
+    "a case when b then c end case = 1;",
+  )
+
+  expect split("{statement}z;")[0] == statement
+}
+
 test "a transaction is never broken" {
   opener = each("BEGIN;", "begin work;", "begin /**/ transaction;", "start transaction read only;")
   closer = each("COMMIT;", "commit work;", "rollback;", "rollback transaction;")

@@ -126,6 +126,12 @@ pub proof fn semicolon_hides_nothing(first: Reading, second: Reading, dump: [u8]
   }
 }
 
+// A block opens at the token after its BEGIN or CASE. That's never an `=`, which follows a name.
+pub proof fn name_opens_no_block(reading: Reading, next: Reading, dump: [u8]) {
+  require 0 <= reading.at < dump.size, dump[reading.at] == '=', reading.next(dump) == next
+  claim next.open_blocks <= reading.open_blocks
+}
+
 // A cut between rows repeats the insert's own text, from its first word to its VALUES.
 pub proof fn header_is_kept(reading: Reading, dump: [u8]) {
   require reading.is_sound(dump)
