@@ -12,9 +12,6 @@
   dumps have temporary tables, locks or variables, those aren't carried into later parts.
 - **Has a dump changed if another file takes its name during a run,** as after `mv` or `sed -i`? It
   hasn't, since the file that was opened is still whole. The run succeeds, with that file's parts.
-- **Do the real dumps quote columns named begin, case or end?** If not, they're usually refused. But
-  two can pair up as a block: in `UPDATE t SET begin = 1; SET a = 2; UPDATE t SET end = 2;` the setting
-  isn't seen. Telling them apart would take the whole grammar.
 
 ## Rules that must always hold
 1. Every row and every other statement is in the parts exactly once, unchanged and in its order.
@@ -48,6 +45,7 @@
   first, as anything else there would be.
 - A COMMIT or ROLLBACK with no open transaction is refused, since one may have begun unseen. That
   includes ROLLBACK TO and COMMIT AND CHAIN.
+- An unquoted begin or case before `=` is refused at the `=`.
 - A number with a signed exponent, such as 1e-5, isn't one value, so a SET of it is refused.
 - END LOOP and BEGIN WORK always mean that. So a loop whose condition ends with a CASE's END is
   refused, as is a block that starts with a label named work.

@@ -34,7 +34,7 @@ It looks like SQL, but is no vendor's dialect. Keywords and the names of setting
 | Statements | One begins with a word and ends with the terminator, which is `;` at first. A terminator doesn't count in a string, a comment, parentheses or a block. |
 | Strings | `'…'`, `"…"` and `` `…` ``. A doubled quote stands for itself, and in the first two, `\` escapes the next byte. |
 | Comments | `--` to the end of the line, and `/* … */`, which nests. |
-| Blocks | `BEGIN … END` and `CASE … END` or `END CASE`, which nest. `END IF`, `END LOOP`, `END WHILE` and `END REPEAT` only occur inside one. A name that's `begin`, `case` or `end` needs no quotes in parentheses, as the name or the whole value in a `SET` statement, in a `USE` outside a block, or straight after `INTO`, so `INSERT INTO begin VALUES (1),(2);` is an ordinary insert. Quote it anywhere else, as in an `UPDATE`, and quote a column named `set` or `into`. What a block does has no effect on the session. |
+| Blocks | `BEGIN … END` and `CASE … END` or `END CASE`, which nest. `END IF`, `END LOOP`, `END WHILE` and `END REPEAT` only occur inside one. A name that's `begin`, `case` or `end` needs no quotes in parentheses, as the name or the whole value in a `SET` statement, in a `USE` outside a block, or straight after `INTO`, so `INSERT INTO begin VALUES (1),(2);` is an ordinary insert. Quote it anywhere else, as in an `UPDATE`, and quote a column named `set` or `into`. If a `BEGIN` or `CASE` that would open a block is followed by `=`, the dump is refused. Elsewhere two unquoted names can still pair up as a block, and hide what's between them, as in `SELECT begin FROM t; SET a = 2; SELECT end FROM t;`. What a block does has no effect on the session. |
 | Terminator | `DELIMITER $$` changes it, to any 1 to 16 of `;$/\|!#%&^~?`. Only the terminator ends a statement. So outside a block, the dump is refused if any other `;` is followed by `SET`, `USE` or the start of a transaction, as in `a; SET b = 1$$` or `a; BEGIN$$`. |
 | Settings | `SET name = value` and `USE name`. A value is one word, number or string, and stands for itself. |
 | Transactions | From `BEGIN;`, `BEGIN TRANSACTION` or `START TRANSACTION` to `COMMIT` or `ROLLBACK`. `WORK` means `TRANSACTION`. They don't nest, and a longer statement such as `ROLLBACK TO s` or `COMMIT TRANSACTION t` doesn't end one. |
@@ -72,6 +72,7 @@ a stream, the buffers, and the whole fast path, down to its bit masks. Of those 
   `COMMIT` or `ROLLBACK` is refused outside a transaction.
 - **A `;` that isn't the terminator hides no setting or transaction.** Outside a block, the dump is
   refused if `SET`, `USE` or the start of a transaction comes next.
+- **No block opens at a `BEGIN` or `CASE` that's followed by `=`.**
 - **Each later part begins with every setting in force,** in the order they were last set, then the
   terminator if it isn't `;`, and between rows the insert's own text from its first word to `VALUES`.
   Every `SET` or `USE` statement replaces the setting of its name, and no other statement changes them.

@@ -8,6 +8,7 @@ pub table Problem      | message: LogLine {
   no_terminator        | "the dump ends before this statement's terminator"
   stray_close          | "this parenthesis closes nothing"
   stray_end            | "this END has no BEGIN or CASE"
+  unquoted_name        | "quote the name before this =, or it would be read as BEGIN or CASE"
   no_first_word        | "a statement has to begin with a word"
   unclosed_transaction | "this transaction has no COMMIT or ROLLBACK"
   nested_transaction   | "a transaction is already open"

@@ -157,7 +157,11 @@ pub table step(place: Place, token: Token) -> (Place, Action) {
   _                  | :word(:into)                       => (:before_name, :carry_on)
   _                  | :word(:then) or :word(:control)    => (:inner_start, :carry_on)
 
-  // Blocks
+  // Blocks. None begins with `=`, so there the BEGIN or CASE was meant as a name.
+  :after_begin       | :equals                            => (place, :refuse(:unquoted_name))
+  :after_first_begin | :equals                            => (place, :refuse(:unquoted_name))
+  :later_begin       | :equals                            => (place, :refuse(:unquoted_name))
+  :after_case        | :equals                            => (place, :refuse(:unquoted_name))
   :after_end         | :word(:case)                       => (:ordinary, :carry_on)
   _                  | :word(:begin)                      => (:after_begin, :carry_on)
   _                  | :word(:case)                       => (:after_case, :carry_on)

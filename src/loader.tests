@@ -122,8 +122,10 @@ fn open_blocks(statement: [Text]) -> Int {
   var depth = 0
   for i in 0..kinds.size - 1 {
     next = kinds[i + 1]
-    if kinds[i] == "begin" and next is not "<end>" | ";" | "work" | "transaction" { depth += 1 }
-    if kinds[i] == "case" and (i == 0 or kinds[i - 1] != "end") and next is not "<end>" | ";" {
+    is_begin = kinds[i] == "begin" and next is not "work" | "transaction"
+    is_case = kinds[i] == "case" and (i == 0 or kinds[i - 1] != "end")
+    if (is_begin or is_case) and next is not "<end>" | ";" {
+      check(next != "=")
       depth += 1
     }
 
