@@ -27,13 +27,23 @@ pub spec fn spelled(word: [u8]) -> Keyword {
   if word.size > 11 { :other } else { of_lower_case(word.lower_ascii()) }
 }
 
-pub fn of(word: [u8]) -> Keyword {
-  claim result == spelled(word)
+// The keyword that the first `size` bytes of the text spell.
+pub inline fn of(text: [u8], size: Size) -> Keyword {
+  require size <= text.size
+  claim result == spelled(text[..size])
 
-  if word.size > max_size { return :other }
-  var lower = [u8(0); max_size]
-  for i, byte in word { lower[i] = byte.lower_ascii() }
-  of_lower_case(lower[..word.size])
+  if size > max_size { return :other }
+
+  // A whole vector is lowered if there is one, as bytes that were stored singly are slow to
+  // compare.
+  var lower = [u8(0); 16]
+  if text.size >= 16 {
+    for i in 0..16 { lower[i] = text[i].lower_ascii() }
+  } else {
+    for i in 0..size { lower[i] = text[i].lower_ascii() }
+  }
+
+  of_lower_case(lower[..size])
 }
 
 table of_lower_case(word: [u8]) -> Keyword {
@@ -57,9 +67,9 @@ table of_lower_case(word: [u8]) -> Keyword {
   else                                  => :other
 }
 
-test of {
-  "BeGiN"        => :begin
-  "TRANSACTION"  => :work
-  "transactions" => :other
-  "en"           => :other
+test "a word is read alone, in either case, however much follows it" {
+  (word, keyword) =
+    each(("BeGiN", Keyword.begin), ("TRANSACTION", :work), ("transactions", :other), ("en", :other))
+
+  expect of(word + "d".repeat(each(0..20)), word.size) == keyword
 }

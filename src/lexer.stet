@@ -118,7 +118,7 @@ pub inline fn token_at(text: [u8], at: Size, terminator: [u8]) -> (Token, Size) 
   token: Token = match text[at] {
     'a'..='z' | 'A'..='Z' | '_' => {
       end = next_stop(:word, text, at)
-      return (:word(keywords.of(text[at..end])), end)
+      return (:word(keywords.of(text[at..], end - at)), end)
     }
     '0'..='9' | '.' | 0x80..=0xff => return (:bare_value, next_stop(:word, text, at))
     '@' => return (:other, next_stop(:word, text, at))
