@@ -229,8 +229,6 @@ pub inline fn Lexer.skip_to_token(edit self, text: [u8], from: Size, end: Size) 
       if is_piece(script, start, text) and (end < text.size or start + text.size == script.size) {
         @next_token(script, start + at) == before.next_token(script, start + stop)
       }
-    } by {
-      moving_keeps_step(before, self, script, start + stop, next_move)
     }
   }
 }

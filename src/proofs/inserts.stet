@@ -49,8 +49,6 @@ proof fn row_is_opened(reading: Reading, dump: [u8], due: Int) {
   }
 
   claim reading.leads_to(after_row, dump, due)
-
-  plain.step_is_sound(reading, dump)
 }
 
 proof fn header_step(place: Place, token: lexer.Token) {
@@ -140,6 +138,8 @@ proof fn terminator_is_passed(run: Run, text: [u8], reading: Reading, close: Int
 
   lexer.blanks_are_passed(run.dump, run.start, text, gap, header_at)
   at = run.start + close + 1
+
+  // So the terminator `/` begins no comment here.
   prove run.dump[at + 1] == text[close + 2] and text[close + 2] != '*'
   prove reading.at == at and appears_at(run.dump, reading.terminator, at)
   unfold reading.with_token(run.dump, reading.lexeme(run.dump))

@@ -27,18 +27,6 @@ proof fn passing_keeps_step(
   if from < to { passing_keeps_step(lexer, script, start, text, from + 1, to) }
 }
 
-proof fn moving_keeps_step(before: Lexer, after: Lexer, script: [u8], at: Int, next_move: Move) {
-  require 0 <= at < script.size, next_move == move(before.mode, script[at], script.get(at + 1))
-  require if before.mode is :code { not blanks.has(script[at]) }
-  require if before.mode is :word { not is_word_byte(script[at]) }
-  require after.spot(width(next_move)) == before.spot(0).after(next_move)
-  claim at + width(next_move) <= script.size
-  claim after.next_token(script, at + width(next_move)) == before.next_token(script, at)
-  claim if next_move is :token { before.next_token(script, at) == at }
-
-  prove after.spot(at + width(next_move)) == before.spot(at).after(next_move)
-}
-
 // The token that's seen as `text[from..to]`, of which a word may go on past the piece.
 pub spec fn whole_lexeme(
   script: [u8],
@@ -144,10 +132,7 @@ proof fn gap_is_repeated(script: [u8], spot: Spot, to: Int, distance: Int) {
   byte = script[spot.at]
   by_table = move(spot.mode, byte, script.get(spot.at + 1))
   next_move: Move = if spot.mode is :code and blanks.has(byte) { :pass } else { by_table }
-  if width(next_move) > 0 {
-    prove spot.moved(distance).after(next_move) == spot.after(next_move).moved(distance)
-    gap_is_repeated(script, spot.after(next_move), to, distance)
-  }
+  if width(next_move) > 0 { gap_is_repeated(script, spot.after(next_move), to, distance) }
 }
 
 // The same bytes are read as the same token of a header.

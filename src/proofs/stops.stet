@@ -102,7 +102,6 @@ proof fn strings_are_found(
   if has_bytes(backslashes, text, at, '\\') {
     escapes_alternate(backslashes, escapes_next(before))
     escapes_are_found(backslashes, escaped, text, at, strings)
-    prove has_bit(backslashes, 63) == (text.get(at + 63) == '\\')
   } else {
     backslashes_pair_off(text, at, strings)
   }
@@ -123,10 +122,6 @@ proof fn stops_are_found(
   spec in_string = flips ^ open_string
   claim has_stops(found & ~in_string, text, at, strings)
   claim u64(0) -% (in_string >> 63) == all_bits(strings.is_open(text, at + 64))
-
-  prove every j in 0..64 {
-    has_bit(found & ~in_string, j) == strings.is_stop(text, at + j)
-  }
 }
 
 // A mask that's shifted down to `from` shows the first stop from there on in its block.
