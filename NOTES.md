@@ -4,14 +4,11 @@
 - **What is the script language?** SPEC.md calls it invented and doesn't define it, so README.md
   does. It looks like SQL, but is no vendor's dialect. Where a dump says something that couldn't be
   carried safely into a later part, the whole dump is refused.
-- **Is the target size a hard limit?** SPEC.md says "near", so it isn't. A part ends at the first
-  place allowed once it has reached the target. A transaction, row or statement is never broken,
-  however large it makes its part.
 - **How bounded are headers and settings?** SPEC.md gives no number, so each has 1 MiB.
 - **Does a session hold anything but SET, USE and the terminator?** Not in this language. If the real
   dumps have temporary tables, locks or variables, those aren't carried into later parts.
-- **Has a dump changed if another file takes its name during a run,** as after `mv` or `sed -i`? It
-  hasn't, since the file that was opened is still whole. The run succeeds, with that file's parts.
+- **Which is reported, if a part can't fit and the dump is damaged after its first place?** The ticket
+  only says that damage before that place comes first. So the part is reported, as it's earlier.
 
 ## Rules that must always hold
 1. Every row and every other statement is in the parts exactly once, unchanged and in its order.
@@ -20,20 +17,28 @@
 3. A part never ends inside a transaction.
 4. Each part begins with the settings and the terminator that were in force there, so that it loads
    in a new session.
-5. A part ends as soon as it may, once it has reached the target size.
+5. A part ends as soon as it may, once it has reached the target size. It only ends sooner if it
+   wouldn't fit the limit there, and then at the last place where it does.
 6. I get all of the parts or none, and nothing that I already had is overwritten.
 7. The dump is read once, and its rows are never held in memory.
 8. I get no parts from a file that was seen to change while it was read.
 9. Whichever opening an insert has, each of its rows is in the parts exactly once, in order, under its
    own header.
+10. With `--limit`, no part is ever larger than the limit.
+11. A row, statement or transaction that moves to the next part is there whole, exactly once and in
+    order, under the settings that were in force for it.
+12. Without `--limit`, a dump's parts and the speed are what they were before there was one.
 
 ## Other rules
 - Parts are named part-000001.sql and so on. From the millionth, each further digit brings an x, as
   in part-x1000000.sql, so that the names still sort in order.
 - The settings and the header that a part repeats don't count toward the target.
+- A part can fit at a later place though it didn't at an earlier one, since the dump's end adds
+  nothing and a cut under `;` adds no `DELIMITER ;`. It then goes on to the later one.
 - An insert of any size is broken if the target falls inside it, unless it's in a transaction.
 - In `INSERT IGNORE VALUES (1),(2)`, which has no INTO, IGNORE is the table's name.
-- Comments before a statement stay in the earlier part. An empty dump has one empty part.
+- Comments before a statement stay in the earlier part. So those at the dump's start can be a part
+  of their own, under a small target or limit. An empty dump has one empty part.
 - Settings are repeated in the order in which they were last set. ROLLBACK doesn't undo one.
 - If the terminator isn't `;` where a part is cut, the part ends with `DELIMITER ;`, so the parts can
   also be loaded in one session.
@@ -54,7 +59,7 @@
   transaction, can't be told from a whole one.
 - The dump is bytes in UTF-8, Latin-1 or the like, where a byte below 128 is always ASCII. A UTF-8
   byte order mark at its start goes in the first part.
-- A file is checked for changes when its reading ends. If it has changed and also seems damaged, the
-  change is what's reported.
+- A file is checked for changes when its reading ends. If it has changed and also seems damaged or has
+  a part that can't fit, the change is what's reported.
 - A run that's killed, or can open no more files, leaves a hidden .partial-tree-of-FOLDER beside the
   folder, which the next run for that folder removes.

@@ -24,7 +24,8 @@ are all there, and it's 101, or 141 for a closed pipe.
 If DUMP names a regular file, and its size or modification time changes between its opening and the end
 of its reading, the run fails and leaves no parts. A mere touch does that too. **An export that pauses
 for the whole run isn't noticed,** and nor is an edit that keeps both the size and the time. Standard
-input and pipes aren't checked.
+input and pipes aren't checked. If another file takes the dump's name during a run, as after `mv` or
+`sed -i`, that's no change to the dump, and the parts are those of the file that was opened.
 
 ## The script language
 It looks like SQL, but is no vendor's dialect. Keywords and the names of settings ignore case.
