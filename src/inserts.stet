@@ -11,8 +11,9 @@ import ./rows
 import ./stops { Stops }
 
 // `at` is directly inside a row's parentheses, so the lexer can go on from there. `statement` is
-// where that row's insert began, if it's a later one.
-pub data Reach { at: Size, statement: Size? = none }
+// where that row's insert began, if it's a later one, and `comma` is the one before that row, if
+// it was passed.
+pub data Reach { at: Size, statement: Size? = none, comma: Size? = none }
 
 // The text from an insert's last `)` to the next one's first `(`, and where the header is in it.
 data Joint { text: [u8], header_at: Size }
@@ -65,7 +66,8 @@ pub simd fn skip(text: [u8], from: Size, terminator: [u8], header: [u8]) -> Reac
   claim from <= result.at <= text.size
 
   var ahead = Stops.new()
-  var reach = Reach { at: rows.skip(text, from, edit ahead) }
+  var reach = Reach { at: from }
+  (reach.at, reach.comma) = rows.skip(text, from, edit ahead)
   prove every run: Run {
     if run.begins(text, from, terminator, header) { run.leads_to(reach) }
   } by {
@@ -89,7 +91,7 @@ pub simd fn skip(text: [u8], from: Size, terminator: [u8], header: [u8]) -> Reac
       spec last = reach
       proof joint_is_found(text, reach.at, joint.text, joint.header_at, terminator, header)
       reach.statement = reach.at + joint.header_at
-      reach.at = rows.skip(text, reach.at + joint.text.size, edit ahead)
+      (reach.at, reach.comma) = rows.skip(text, reach.at + joint.text.size, edit ahead)
       prove every run: Run {
         if run.begins(text, from, terminator, header) { run.leads_to(reach) }
       } by {

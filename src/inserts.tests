@@ -30,3 +30,11 @@ test "it stops before anything but the terminator, the header and a row" {
 
   expect stop_in("(1{rest}") == (none, rest)
 }
+
+fn comma_in(script: Str) -> Size? { skip(script + " ".repeat(100), 1, "$$", header).comma }
+
+test "it gives the last comma that it passed, unless another insert began after it" {
+  expect comma_in("(1),(2),(3)$$") == 7
+  expect comma_in("(1),(2)$${header}(3)$$") is none
+  expect comma_in("(1)$${header}(2),(3),(`a`)$$") == header.size + 8
+}

@@ -9,24 +9,30 @@ import ./stops { Stops }
 
 // Passes over whole rows and the commas between them. `from` is just after a row's `(`. It returns
 // the position of the `)` of that row or a later one, or else `from`. The lexer is in the same
-// state at either, so it can go on from there. `ahead` is new, or was used earlier in this text.
-pub inline fn skip(text: [u8], from: Size, edit ahead: Stops) -> Size {
+// state at either, so it can go on from there. It also returns the last comma that it passed, if
+// any. `ahead` is new, or was used earlier in this text.
+pub inline fn skip(text: [u8], from: Size, edit ahead: Stops) -> (Size, Size?) {
   require from <= text.size
   proved require ahead.is_for(text), text.get(from - 1) == '('
   claim ahead.is_for(text)
 
   // It passes over nothing but what the mode table reads as rows, and stops where one closes.
-  claim result == from or are_rows(text, from, result)
+  claim from <= result.0 <= text.size and has_passed(text, from, result.0, result.1)
 
   ahead.enter_row(from)
   var last_close = from, at = from, depth = 1
+  var last_comma: Size? = none, comma: Size? = none  // before the last whole row, and this one
   spec var row = Int(from)
   while ahead.next(text, at) is some(stop) {
     invariant depth >= 1 and is_in_step(text, ahead.strings(), at)
     invariant close_from(text, ahead.strings(), at, depth)
       == lexer.group_close(text, lexer.in_group(row))
-    invariant (row == from and last_close == from)
-      or (are_rows(text, from, last_close) and row_after(text, last_close + 1) == row)
+    invariant has_passed(text, from, last_close, last_comma)
+    invariant if comma is some(before) {
+      are_rows(text, from, before - 1) and row_after(text, before) == row
+    } else {
+      row == from
+    }
 
     proof run_is_passed(text, ahead.strings(), at, stop, depth)
     proof stop_is_passed(text, ahead.strings(), stop, depth)
@@ -34,8 +40,8 @@ pub inline fn skip(text: [u8], from: Size, edit ahead: Stops) -> Size {
     byte = text[stop]
     at = stop + 1
     if byte == ')' and depth == 1 {
-      proof if row != from { one_more_row(text, from, last_close, row, stop) }
-      last_close = stop
+      proof if comma is some(before) { one_more_row(text, from, before - 1, row, stop) }
+      (last_close, last_comma, comma) = (stop, comma, at)
       at = next_row(text, at) else break
       proof row_is_entered(text, ahead.strings(), stop, at)
       spec row = at
@@ -48,7 +54,7 @@ pub inline fn skip(text: [u8], from: Size, edit ahead: Stops) -> Size {
     }
   }
 
-  last_close
+  (last_close, last_comma)
 }
 
 // If a comma, any blanks and a `(` come at `at`, it returns the position after them.

@@ -29,3 +29,12 @@ pub spec fn are_rows(text: [u8], from: Int, close: Int) -> Bool {
   first = lexer.group_close(text, lexer.in_group(from)) else return false
   first == close or (row_after(text, first + 1) is some(next) and are_rows(text, next, close))
 }
+
+// Whether `close` is the `)` of the row after this comma, with only rows before it. With no comma,
+// it's still in the row that `from` is directly inside.
+pub spec fn has_passed(text: [u8], from: Int, close: Int, comma: Size?) -> Bool {
+  at = comma else return close == from or lexer.group_close(text, lexer.in_group(from)) == close
+  are_rows(text, from, at - 1)
+    and row_after(text, at) is some(row)
+    and lexer.group_close(text, lexer.in_group(row)) == close
+}
