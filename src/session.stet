@@ -14,21 +14,33 @@ pub const max_script_size = max_settings_size * 3 / 2 + 32
 pub data Setting { statement: List<u8>, offset: Size } where statement.size > "USE".size
 
 // A setting's value is a constant, so the latest statement for each name is all that matters.
+//
+// It can also restore the settings that were in force at one earlier offset, the mark. Those are
+// the ones that were set before it, and the `superseded` ones that have been replaced since.
 pub type Session {
   settings: Map<List<u8>, Setting> = Map(),
   size: Size = 0,
   pub readonly terminator: List<u8> = [';'],
   pub readonly in_force: ProofOnly<List<InForce>> = proof_only([]),  // in the order they were set
+  pub readonly marked_at: Size = 0,
+  superseded: List<Setting> = [],
+  pub readonly marked_terminator: List<u8> = [';'],
+  pub readonly marked: ProofOnly<List<InForce>> = proof_only([]),  // in force at the mark
 }
   claim is_permutation(@in_force, listed(@settings))
   claim lexer.is_terminator(@terminator)
   claim @size == @settings.values().sum(setting => setting.statement.size)
   claim @size <= max_settings_size
+  claim is_remembered(@marked, @in_force, @marked_at, @superseded)
+  claim lexer.is_terminator(@marked_terminator)
+  claim total_size(@marked) <= max_settings_size
 
 pub fn Session.new() -> Session { Session {} }
 
 // Returns false, and changes nothing, if the settings would be too large.
 pub fn Session.set(edit self, name: [u8], take setting: Setting) -> Bool {
+  require setting.offset >= @marked_at
+
   // The latest value wins, and no other setting is lost.
   claim if result { @settings.get(name) == old setting } else { identical(self, old self) }
   claim every other: List<u8> {
@@ -47,6 +59,10 @@ pub fn Session.set(edit self, name: [u8], take setting: Setting) -> Bool {
   size = @size - replaced_size + setting.statement.size
   proof size_with_setting(self, name, latest)
   if size > max_settings_size { return false }
+  if @settings.get(name) is some(replaced) and replaced.offset < @marked_at {
+    @superseded.push(replaced)
+  }
+
   @settings.put(copy name, setting)
   @size = size
   proof putting_keeps_all(@in_force, listed(old @settings), listed(@settings), latest)
@@ -60,17 +76,29 @@ pub fn Session.set_terminator(edit self, terminator: [u8]) {
   @terminator = copy terminator
 }
 
-// Returns the statements that bring a new session to this state, in the dump's order.
+// Moves the mark to `offset`, which is after every setting so far. It copies none of them.
+pub fn Session.mark(edit self, offset: Size) {
+  claim if @in_force.all(setting => setting.offset < offset) { @marked == @in_force }
+
+  @marked_at = offset
+  @superseded.clear()
+  if @marked_terminator != @terminator { @marked_terminator = @terminator }
+  @marked = proof_only(set_before(@in_force, offset))
+}
+
+// Returns the statements that bring a new session to the state at the mark, in the dump's order.
 pub fn Session.restore_script(self) -> List<u8> {
-  claim if is_in_order(@in_force) { result == restoring(@in_force, @terminator) }
+  claim if is_in_order(@marked) { result == restoring(@marked, @marked_terminator) }
   claim result.size <= max_script_size
 
   var settings = @settings.values(), script = List<u8>()
+  settings.retain(setting => setting.offset < @marked_at)
+  settings.extend(@superseded)
   settings.sort_by(setting => setting.offset)
-  proof if is_in_order(@in_force) { sorting_gives_order(self, settings) }
+  proof if is_in_order(@marked) { sorting_gives_order(self, settings) }
   for done, setting in settings {
-    invariant if is_in_order(@in_force) {
-      script == @in_force[..done].flat_map(each => each.statement + ";\n")
+    invariant if is_in_order(@marked) {
+      script == @marked[..done].flat_map(each => each.statement + ";\n")
     }
 
     invariant 2 * script.size <= 3 * settings[..done].sum(each => each.statement.size)
@@ -79,13 +107,16 @@ pub fn Session.restore_script(self) -> List<u8> {
     script.extend(";\n")
   }
 
-  if @terminator != ";" { script.extend(concat(["DELIMITER ", @terminator, "\n"])) }
+  if @marked_terminator != ";" {
+    script.extend(concat(["DELIMITER ", @marked_terminator, "\n"]))
+  }
+
   script
 }
 
-// Returns what puts the terminator back, so that the parts can also be loaded in one session.
-pub fn Session.closing_script(self) -> [u8] {
-  claim result == closing(@terminator)
+// Returns what puts a terminator back, so that the parts can also be loaded in one session.
+pub fn closing_script(terminator: [u8]) -> [u8] {
+  claim result == closing(terminator)
 
-  if @terminator == ";" { "" } else { "\nDELIMITER ;\n" }
+  if terminator == ";" { "" } else { "\nDELIMITER ;\n" }
 }

@@ -231,6 +231,7 @@ fn Splitter.cut(edit self, piece: [u8], at: Size) -> Cut {
   claim @held == old @held
     and @place == if old @place is :after_row { Place.after_comma } else { :between }
 
+  @session.mark(@piece_start + at)
   var ending = List<u8>(), opening = @session.restore_script(), resume_at = at
   if @place is :after_row {
     ending = concat([@session.terminator, "\n"])
@@ -239,7 +240,7 @@ fn Splitter.cut(edit self, piece: [u8], at: Size) -> Cut {
     @place = :after_comma
   }
 
-  ending.extend(@session.closing_script())
+  ending.extend(session.closing_script(@session.terminator))
   @move_on(piece, resume_at)
   @part_start = @piece_start
   Cut { at, resume_at, ending, opening }

@@ -81,3 +81,25 @@ proof fn size_with_setting(session: Session, name: List<u8>, latest: InForce) {
   permutation_sum(with_setting(session.in_force, latest), after, setting => setting.statement.size)
   prove total_size(before) == session.size
 }
+
+spec fn set_before(settings: [InForce], offset: Int) -> [InForce] {
+  settings.filter(setting => setting.offset < offset)
+}
+
+// Names don't matter in restoring the settings, and superseded ones have none.
+spec fn unnamed(settings: [InForce]) -> [(Int, List<u8>)] {
+  settings.map(setting => (setting.offset, setting.statement))
+}
+
+spec fn paired(settings: [Setting]) -> [(Int, List<u8>)] {
+  settings.map(setting => (Int(setting.offset), setting.statement))
+}
+
+spec fn is_remembered(
+  marked: [InForce],
+  in_force: [InForce],
+  marked_at: Int,
+  superseded: [Setting],
+) -> Bool {
+  is_permutation(unnamed(marked), unnamed(set_before(in_force, marked_at)) + paired(superseded))
+}
