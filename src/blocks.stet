@@ -7,7 +7,7 @@ import ./dumps { Dump }
 import ./flaws { Flaw }
 import ./lexer
 import ./plain
-import ./splitter { Splitter, Target, min_piece_size }
+import ./splitter { Sizes, Splitter, Target, min_piece_size }
 
 pub type BlockSize = Size where it >= 1
 
@@ -85,12 +85,15 @@ pub fn read<E>(
   claim before Sent.send(_, block, _) { block.buffer.size <= limit }
 
   read_size = max(target, small_read_size)
-  var scanner = Splitter.new(target), buffer = empty(spare), scanned: Size = 0, is_last = false
+  var scanner = Splitter.new(Sizes { target })
+  var buffer = empty(spare)
+  var scanned: Size = 0
+  var is_last = false
   var sent = Sent {}
   spec var opening: List<u8> = []
   loop {
     invariant dump.name() == (old dump).name() and dump.opened() == (old dump).opened()
-    invariant scanner.target == target and not sent.is_all
+    invariant scanner.sizes.target == target and not sent.is_all
     invariant opening.size <= splitter.max_opening_size
       and (scanned < block_size or scanned == opening.size)
     invariant buffer.size <= min(scanned, opening.size) + block_size + min_piece_size
@@ -173,6 +176,7 @@ pub fn read<E>(
         spec opening = cut.opening
         scanned = cut.opening.size
       }
+      :earlier_cut(_) => panic("there's no limit")
       :finished => {
         // The folder appears once the last block is written, so this has to come first.
         dump.check_unchanged()

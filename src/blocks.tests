@@ -10,7 +10,10 @@ type Answer = parts(List<List<u8>>) | refused(Flaw)
 
 // The same job, with the whole dump in view and no blocks.
 fn plain_answer(dump: [u8], target: Target) -> Answer {
-  var scanner = Splitter.new(target), parts = List<List<u8>>(), opening = List<u8>(), rest = dump
+  var scanner = Splitter.new(Sizes { target })
+  var parts = List<List<u8>>()
+  var opening = List<u8>()
+  var rest = dump
   while (scanner.scan(rest, true) catch flaw { return :refused(flaw) }) is :cut(cut) {
     parts.push(concat([opening, rest[..cut.at], cut.ending]))
     (opening, rest) = (cut.opening, rest[cut.resume_at..])

@@ -1,4 +1,5 @@
 // The reasons for refusing a dump, and where they were found.
+import system
 
 pub table Problem      | message: LogLine {
   unclosed_quote       | "a quote in this statement is never closed"
@@ -20,15 +21,19 @@ pub table Problem      | message: LogLine {
   settings_too_large   | "the settings in force would take more than 1 MiB"
   bad_rows             | "only rows with commas between them can follow an insert's VALUES"
   header_too_large     | "this insert takes more than 1 MiB to get to its rows"
+  over_limit           | "which is over the limit"
 }
 
 // `offset` is the number of bytes before it in the dump.
 pub data Position { offset: Size = 0, line: Size = 1 }
 
-pub data Flaw { problem: Problem, position: Position }
+// `part_size` is that of a part that's over the limit.
+pub data Flaw { problem: Problem, position: Position, part_size: Size? = none }
 
 pub Flaw is Shown {
   fn text(self) -> LogLine {
-    "line {@position.line}, byte {@position.offset + 1}: {@problem.message}"
+    place: LogLine = "line {@position.line}, byte {@position.offset + 1}"
+    size = @part_size else return "{place}: {@problem.message}"
+    "{place}: this needs a part of {system.unquoted_line(size.with_commas())} bytes, {@problem.message}"
   }
 }

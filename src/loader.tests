@@ -9,6 +9,10 @@ pub data Effect { header: Text, text: Text, settings: List<Text>, is_in_transact
 // `boundaries` are the offsets at which a part may end.
 pub data Loaded { effects: List<Effect>, boundaries: List<Size> }
 
+// What a cut at `at` would add to the parts on each side. `first` is the offset of the statement or
+// row after it.
+pub data Place { at: Size, first: Size, ending: Text = "", opening: Text = "" }
+
 // `kind` is a word in lower case, "'" for a string, "0" for a number, "(" for a group, or a symbol.
 data Item { kind: Text, from: Size, to: Size }
 
@@ -19,19 +23,31 @@ type Loader {
   settings: List<(Text, Text)> = [],
   is_in_transaction: Bool = false,
   loaded: Loaded = Loaded { effects: [], boundaries: [] },
+  places: List<Place> = [],
 }
 
 pub fn load(script: [u8]) -> Loaded {
   var loader = Loader { script: copy script }
-  if script.starts_with("\u{feff}") { loader.at = 3 }
+  loader.run_all()
+  loader.loaded
+}
+
+// The places at which a part of a valid script may end, apart from the script's end.
+pub fn places(script: [u8]) -> List<Place> {
+  var loader = Loader { script: copy script }
+  loader.run_all()
+  loader.places
+}
+
+fn Loader.run_all(edit self) {
+  if @script.starts_with("\u{feff}") { @at = 3 }
   loop {
-    loader.skip_blanks()
-    if loader.at == script.size { break }
-    loader.run_statement()
+    @skip_blanks()
+    if @at == @script.size { break }
+    @run_statement()
   }
 
-  check(not loader.is_in_transaction)
-  loader.loaded
+  check(not @is_in_transaction)
 }
 
 fn check(is_valid: Bool) {
@@ -181,7 +197,7 @@ fn Loader.run_statement(edit self) {
   var items: List<Item> = [@next_item()]
   if items[0].kind == "<end>" { return }
   check(is_word(items[0].kind))
-  @allow_cut(items[0].from)
+  @allow_cut(items[0].from, items[0].from, "")
   if items[0].kind == "delimiter" { return @run_delimiter() }
 
   var kinds: List<Text> = [items[0].kind]
@@ -231,7 +247,7 @@ fn Loader.run_rows(edit self, items: [Item], first: Size) {
   for i in first..items.size by 2 {
     check(items[i].kind == "(" and items[i + 1].kind is "," | "<end>")
     @run(header, @text(items[i].from, items[i].to))
-    if items[i + 1].kind == "," { @allow_cut(items[i + 1].from) }
+    if items[i + 1].kind == "," { @allow_cut(items[i + 1].from, items[i + 2].from, header) }
   }
 }
 
@@ -259,8 +275,19 @@ fn Loader.run(edit self, header: Str, text: Str) {
   @loaded.effects.push(Effect { header, text, settings, is_in_transaction: @is_in_transaction })
 }
 
-fn Loader.allow_cut(edit self, at: Size) {
-  if not @is_in_transaction { @loaded.boundaries.push(at) }
+fn Loader.allow_cut(edit self, at: Size, first: Size, header: Str) {
+  if @is_in_transaction { return }
+  @loaded.boundaries.push(at)
+  terminator = @terminator.utf8_lossy()
+  var place = Place { at, first, opening: @settings.map(setting => setting.1 + ";\n").join("") }
+  if header != "" { place.ending = terminator + "\n" }
+  if terminator != ";" {
+    place.ending += "\nDELIMITER ;\n"
+    place.opening += "DELIMITER {terminator}\n"
+  }
+
+  place.opening += header
+  @places.push(place)
 }
 
 test "the loader runs rows one by one, under the settings in force" {

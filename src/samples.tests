@@ -156,6 +156,23 @@ pub fn valid_dump(edit rng: Rng) -> Text {
   dump
 }
 
+// A valid dump with a place to cut every few bytes, and often a new terminator or setting.
+pub fn dense_dump(edit rng: Rng) -> Text {
+  var dump = "", terminator = ";"
+  for _ in 0..rng.below(14) {
+    if rng.below(4) == 0 {
+      terminator = pick(edit rng, [";", ";", "$", "$$", "|".repeat(16)])
+      dump += "delimiter {terminator}\n"
+    } else {
+      insert = "insert t values()" + ",()".repeat(rng.below(6))
+      work = "begin{terminator}use b{terminator}commit"
+      dump += pick(edit rng, ["a", "a", "", "use a", insert, insert, work]) + terminator
+    }
+  }
+
+  dump
+}
+
 // Removes a few bytes, or puts in something that has a meaning. The result is often still valid.
 pub fn damaged(edit rng: Rng, text: [u8]) -> List<u8> {
   at = rng.below(text.size + 1)

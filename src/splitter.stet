@@ -13,8 +13,15 @@ import ./session { Session, Setting }
 // How many of the dump's bytes a part should hold.
 pub type Target = Size where it >= 1
 
-// A piece has to have this many bytes, unless it's the last.
+// A part ends once it has reached the target, or sooner if its whole file would be over the limit.
+pub data Sizes { target: Target, limit: Target? = none }
+
+// A piece has to have this many bytes, unless it's the last. With a limit, it's more.
 pub const min_piece_size = lexer.lookahead + 1
+
+pub fn Sizes.min_piece_size(self) -> Size {
+  min_piece_size + if @limit is none { 0 } else { max_ending_size }
+}
 
 // The most bytes of one statement that are kept in memory.
 const max_held_size = 1 << 20
@@ -27,16 +34,33 @@ pub const max_opening_size = session.max_script_size + max_held_size
 pub type Progress =
   | more(Size)  // Copy this many bytes to the part. The rest begin the next piece.
   | cut(Cut)
+  | earlier_cut(EarlierCut)
   | finished  // Copy it all. That's the end of the last part.
 
 // The part ends with `piece[..at]` and then `ending`. The next part begins with `opening`, and the
 // next piece starts at `resume_at`. Only the comma between two rows is ever left out.
 pub data Cut { at: Size, resume_at: Size, ending: List<u8>, opening: List<u8> }
 
+// The part has no room for all that was scanned. Copy `scanned` bytes, as for `more`, and then take
+// back the last `unsure` bytes of the part, which may be from earlier pieces. They begin the next.
+pub data EarlierCut { scanned: Size, unsure: Size, seam: Seam }
+
+// What goes between a part and the bytes that were taken back from it, of which the first `gap` are
+// left out. That's the comma between two rows.
+pub data Seam { ending: List<u8> = [], opening: List<u8> = [], gap: Size = 0 }
+
+// The latest place at which a part could have ended. The session has its offset and its settings.
+// Without a limit there's no going back, so a place is only marked to be cut at.
+data Mark {
+  is_between_rows: Bool = false,
+  header: List<u8> = [],
+  first: Position = Position {},  // of the statement or row after it
+}
+
 const byte_order_mark: [u8; 3] = [0xef, 0xbb, 0xbf]
 
 pub type Splitter {
-  pub readonly target: Target,
+  pub readonly sizes: Sizes,
   lexer: Lexer = Lexer.new(),
   place: Place = :between,
   open_blocks: Size = 0,
@@ -46,27 +70,29 @@ pub type Splitter {
   statement: Position = Position {},   // where the latest statement began
   transaction: Position? = none,       // where the open one began
   session: Session = Session.new(),
-  held: List<u8> = [],  // the latest setting, or insert's header
-  name_at: Size = 0,    // where the setting's name is, in a SET statement
+  held: List<u8> = [],                  // the latest setting, or insert's header
+  name_at: Size = 0,                    // where the setting's name is, in a SET statement
+  pub readonly opening_size: Size = 0,  // of this part
+  mark: Mark = Mark {},
 }
-  claim @held.size <= 1 << 20
+  claim @held.size <= 1 << 20 and @mark.header.size <= 1 << 20
   claim if @open_blocks > 0 {
     @place is :ordinary | :after_begin | :after_first_begin | :after_case | :after_end
       | :after_semicolon | :later_begin | :later_start | :inner_start | :inner_set | :inner_name
       | :inner_equals | :before_name
   }
 
-pub fn Splitter.new(target: Target) -> Splitter {
+pub fn Splitter.new(sizes: Sizes) -> Splitter {
   claim every dump: List<u8> {
     result.follows(dump) and result.reading(dump) == plain.first_reading(dump)
   }
 
-  Splitter { target }
+  Splitter { sizes }
 }
 
 // Scans the piece as far as the next cut. `is_last` says that it reaches the end of the dump.
 pub fn Splitter.scan(edit self, piece: [u8], is_last: Bool) -> Progress {
-  require is_last or piece.size >= min_piece_size
+  require is_last or piece.size >= @sizes.min_piece_size()
   claim terminates
 
   // A part ends only outside every string, block and transaction, once it has reached the target.
@@ -74,7 +100,7 @@ pub fn Splitter.scan(edit self, piece: [u8], is_last: Bool) -> Progress {
     @lexer.is_outside()
       and @open_blocks == 0
       and @transaction is none
-      and old @piece_start + cut.at >= old @part_start + @target
+      and old @piece_start + cut.at >= old @part_start + @sizes.target
   }
 
   // It ends between statements, where nothing is left out, or between rows, where a comma is.
@@ -105,6 +131,7 @@ pub fn Splitter.scan(edit self, piece: [u8], is_last: Bool) -> Progress {
             and cut.is_at(old @piece_start, last)
             and @follows(dump)
             and @reading(dump) == last.resumed(dump)
+          :earlier_cut(_) => part_end is not none
           :finished => part_end is some(last) and last.at == dump.size
         }
       }
@@ -114,7 +141,7 @@ pub fn Splitter.scan(edit self, piece: [u8], is_last: Bool) -> Progress {
   // It leaves no more than the lookahead unscanned, unless it cuts.
   claim if succeeds and result is :more(size) {
     not is_last
-      and piece.size - lexer.lookahead <= size <= piece.size
+      and piece.size - @sizes.min_piece_size() < size <= piece.size
       and @piece_start == old @piece_start + size
       and @part_start == old @part_start
   }
@@ -129,9 +156,74 @@ pub fn Splitter.scan(edit self, piece: [u8], is_last: Bool) -> Progress {
     cut.ending.size <= max_ending_size and cut.opening.size <= max_opening_size
   }
 
-  end = if is_last { piece.size } else { piece.size - lexer.lookahead }
   var at: Size = 0
   if @piece_start == 0 and piece.starts_with(byte_order_mark) { at = byte_order_mark.size }
+  loop {
+    match @seek(piece, at, is_last) {
+      :beyond(scanned) => {
+        @move_on(piece, scanned)
+        return :more(scanned)
+      }
+      :place(found) => at = found
+    }
+
+    if @full_at() is some(full_at)
+        and @end_with_ending(piece, at) > full_at
+        and not @fits_later(piece, at, is_last, full_at) {
+      return :earlier_cut(@cut_earlier(piece, at))
+    }
+
+    if at == piece.size { return :finished }
+    @mark_here(piece, at)
+    if @piece_start + at >= @target_at() { return :cut(@cut(piece, at)) }
+  }
+}
+
+// How many of the last bytes that were scanned may yet be taken back by an earlier cut.
+pub fn Splitter.unsure(self) -> Size {
+  if @sizes.limit is none { 0 } else { @piece_start - @latest_place() }
+}
+
+// These three are offsets in the dump.
+fn Splitter.latest_place(self) -> Size { max(@session.marked_at, @part_start) }
+fn Splitter.target_at(self) -> Int { @part_start + @sizes.target }
+fn Splitter.full_at(self) -> Int? { @part_start + (try @sizes.limit) - @opening_size }
+
+// The offset of the place `piece[at]`, plus what a cut there would add to the part.
+fn Splitter.end_with_ending(self, piece: [u8], at: Size) -> Int {
+  if at == piece.size { return @piece_start + at }
+  terminator = @session.terminator
+  row_ending = if @place is :after_row { terminator.size + 1 } else { 0 }
+  @piece_start + at + row_ending + session.closing_script(terminator).size
+}
+
+// A part that has no room for its ending here may still fit a few bytes on, where a cut adds less.
+// The piece shows that far, so a copy of this splitter, with no limit, tries each of those places.
+fn Splitter.fits_later(self, piece: [u8], from: Size, is_last: Bool, full_at: Int) -> Bool {
+  last = min(full_at, @target_at()) - @piece_start
+  if from >= last { return false }
+  var ahead = Splitter { ..self, sizes: Sizes { target: 1 } }, at = from
+  while at < last {
+    ahead.part_start = @piece_start + at
+
+    // Any damage is found again, unless the dump is refused before then.
+    :place(found) = (ahead.seek(piece, at, is_last) catch _ { return false }) else return false
+    at = found
+    if ahead.end_with_ending(piece, at) <= full_at { return true }
+  }
+
+  false
+}
+
+// Where `seek` stopped. The dump's end is a place too, and is the only one at a piece's end.
+type Found = place(Size) | beyond(Size)
+
+// Goes on to the first place, from `due_at` on, at which a part may end. With a limit, it leaves
+// the mark at the last one that it passed.
+fn Splitter.seek(edit self, piece: [u8], from: Size, is_last: Bool) -> Found {
+  end = if is_last { piece.size } else { piece.size + 1 - @sizes.min_piece_size() }
+  (due, has_limit) = (@due_at() - @piece_start, @sizes.limit is not none)
+  var at = from
   loop {
     invariant every dump: List<u8> {
       if (old self).is_given(dump, piece, is_last) { @is_in_step(dump, at, old self) }
@@ -161,7 +253,8 @@ pub fn Splitter.scan(edit self, piece: [u8], is_last: Bool) -> Progress {
       token_is_seen(self, dump, token, piece, at, token_end)
     }
 
-    if at >= @due_at() and @may_cut_before(token) { return :cut(@cut(piece, at)) }
+    if at >= due and @may_cut_before(token) { return :place(at) }
+    if has_limit { @keep_mark(token, piece, at) }
 
     @follow(token, piece, at, token_end)
     @lexer.enter_token(token, piece, at, token_end)
@@ -169,27 +262,53 @@ pub fn Splitter.scan(edit self, piece: [u8], is_last: Bool) -> Progress {
       if (old self).is_given(dump, piece, is_last) { @is_in_step(dump, token_end, old self) }
     }
 
-    at = if @place is :after_row { @skip_rows(piece, token_end) } else { token_end }
+    at = if @place is :after_row { @skip_rows(piece, token_end, due) } else { token_end }
   }
 
-  if is_last {
-    @check_end()
-    return :finished
-  }
-
-  @move_on(piece, at)
-  :more(at)
+  if not is_last { return :beyond(at) }
+  @check_end()
+  :place(piece.size)
 }
 
-// Returns the position in the piece from which the part is large enough. It may be outside it.
-fn Splitter.due_at(self) -> Int { @part_start + @target - @piece_start }
+// Returns the offset from which a place has to be looked at. Before it, the part hasn't reached the
+// target, and has room for any ending.
+fn Splitter.due_at(self) -> Int {
+  full_at = @full_at() else return @target_at()
+  max(min(@target_at(), full_at - max_ending_size + 1), @latest_place() + 1)
+}
+
+fn Splitter.keep_mark(edit self, token: Token, piece: [u8], at: Size) {
+  if @may_cut_before(token) {
+    @mark_here(piece, at)
+  } else if @place is :after_comma and @mark.is_between_rows {
+    @mark.first = @locate(piece, at)
+  }
+}
+
+fn Splitter.mark_here(edit self, piece: [u8], at: Size) {
+  if @place is :after_row { @mark_comma(at) } else { @mark_statement(@locate(piece, at)) }
+}
+
+fn Splitter.mark_statement(edit self, statement: Position) {
+  @session.mark(statement.offset)
+  (@mark.is_between_rows, @mark.first) = (false, statement)
+  @mark.header.clear()
+}
+
+fn Splitter.mark_comma(edit self, at: Size) {
+  @session.mark(@piece_start + at)
+  @mark.is_between_rows = true
+
+  // A header may be long, so it's only copied for an insert's first comma.
+  if @mark.header.is_empty() { @mark.header.extend(@held) }
+}
 
 fn Splitter.may_cut_before(self, token: Token) -> Bool {
   @transaction is none and grammar.is_boundary(@place, token)
 }
 
 // Passes over rows, and inserts like this one, but not over a place at which the part should end.
-fn Splitter.skip_rows(edit self, piece: [u8], from: Size) -> Size {
+fn Splitter.skip_rows(edit self, piece: [u8], from: Size, due: Int) -> Size {
   proved require piece.get(from - 1) == '(', @place is :after_row, @lexer.is_in_group()
   claim from <= result <= piece.size
   claim every dump: List<u8> {
@@ -197,17 +316,26 @@ fn Splitter.skip_rows(edit self, piece: [u8], from: Size) -> Size {
         and (old self).follows_from(dump, @piece_start + from) {
       @follows_from(dump, @piece_start + result)
         and (old self).reading_from(dump, @piece_start + from)
-          .leads_to(@reading_from(dump, @piece_start + result), dump, @part_start + @target)
+          .leads_to(@reading_from(dump, @piece_start + result), dump, @part_start + @sizes.target)
     }
   }
 
-  limit = if @transaction is none { min(@due_at(), piece.size) } else { piece.size }
+  limit = if @transaction is none { min(due, piece.size) } else { piece.size }
   if limit <= from { return from }
   reach = inserts.skip(piece[..limit], from, @session.terminator, @held)
   if reach.statement is some(start) { @statement = @locate(piece, start) }
+  if @sizes.limit is not none and @transaction is none {
+    if reach.comma is some(comma) {
+      @mark_comma(comma)
+      @mark.first = @locate(piece, piece.skip(comma + 1, lexer.blanks))
+    } else if reach.statement is not none {
+      @mark_statement(@statement)
+    }
+  }
+
   prove every dump: List<u8> {
     first = (old self).reading_from(dump, @piece_start + from)
-    run = inserts.Run { dump, start: @piece_start, first, due: @part_start + @target }
+    run = inserts.Run { dump, start: @piece_start, first, due: @part_start + @sizes.target }
     if lexer.is_piece(dump, @piece_start, piece) and first.is_sound(dump) {
       run.begins(piece[..limit], from, @session.terminator, @held)
         and run.leads_to(reach)
@@ -219,7 +347,7 @@ fn Splitter.skip_rows(edit self, piece: [u8], from: Size) -> Size {
   reach.at
 }
 
-// Between rows, a terminator takes the comma's place, and the next part repeats the header.
+// Ends the part at `piece[at]`, which has been marked.
 fn Splitter.cut(edit self, piece: [u8], at: Size) -> Cut {
   proved require @place is :between | :after_row
 
@@ -231,19 +359,36 @@ fn Splitter.cut(edit self, piece: [u8], at: Size) -> Cut {
   claim @held == old @held
     and @place == if old @place is :after_row { Place.after_comma } else { :between }
 
-  @session.mark(@piece_start + at)
-  var ending = List<u8>(), opening = @session.restore_script(), resume_at = at
-  if @place is :after_row {
-    ending = concat([@session.terminator, "\n"])
-    opening.extend(@held)
-    resume_at += 1
-    @place = :after_comma
+  Seam { ending, opening, gap } = take @begin_part()
+  if @place is :after_row { @place = :after_comma }
+  @move_on(piece, at + gap)
+  Cut { at, resume_at: at + gap, ending, opening }
+}
+
+// Ends the part at the mark, since it doesn't fit at the next place, `piece[at]`, or any later one.
+fn Splitter.cut_earlier(edit self, piece: [u8], at: Size) -> EarlierCut {
+  if @session.marked_at <= @part_start {
+    part_size = @opening_size + @end_with_ending(piece, at) - @part_start
+    fail Flaw { problem: :over_limit, position: @mark.first, part_size }
   }
 
-  ending.extend(session.closing_script(@session.terminator))
-  @move_on(piece, resume_at)
-  @part_start = @piece_start
-  Cut { at, resume_at, ending, opening }
+  @move_on(piece, at)
+  unsure = @unsure()
+  EarlierCut { scanned: at, unsure, seam: @begin_part() }
+}
+
+// Begins a part at the mark. Between rows, a terminator takes the comma's place, and the new part
+// repeats the header.
+fn Splitter.begin_part(edit self) -> Seam {
+  var seam = Seam { opening: @session.restore_script() }
+  if @mark.is_between_rows {
+    (seam.ending, seam.gap) = (concat([@session.marked_terminator, "\n"]), 1)
+    seam.opening.append(replace(edit @mark.header, []))
+  }
+
+  seam.ending.extend(session.closing_script(@session.marked_terminator))
+  (@part_start, @opening_size) = (@session.marked_at + seam.gap, seam.opening.size)
+  seam
 }
 
 // Takes the grammar's step for the token `piece[at..token_end]`.

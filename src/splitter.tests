@@ -1,4 +1,5 @@
 import random
+import ./limits { Expected }
 import ./loader { Effect }
 import ./samples
 
@@ -6,8 +7,9 @@ import ./samples
 data Outcome { parts: List<List<u8>> = [], cuts: List<Size> = [] }
 
 // Splits a dump that arrives in pieces of `piece_size` bytes.
-fn split_bytes(dump: [u8], target: Target, piece_size: Size) -> Outcome {
-  var splitter = Splitter.new(target), outcome = Outcome {}, part = List<u8>(), at: Size = 0
+fn split_bytes(dump: [u8], target: Target, piece_size: Size, limit: Target? = none) -> Outcome {
+  var splitter = Splitter.new(Sizes { target, limit })
+  var outcome = Outcome {}, part = List<u8>(), at: Size = 0
   loop {
     piece = dump[at..].first_items(piece_size)
     match splitter.scan(piece, piece.size < piece_size) {
@@ -20,6 +22,14 @@ fn split_bytes(dump: [u8], target: Target, piece_size: Size) -> Outcome {
         outcome.cuts.push(at + cut.at)
         part = cut.opening
         at += cut.resume_at
+      }
+      :earlier_cut(cut) => {
+        part.extend(piece[..cut.scanned])
+        at += cut.scanned
+        moved = part.split_off(part.size - cut.unsure)
+        outcome.parts.push(concat([part, cut.seam.ending]))
+        outcome.cuts.push(at - cut.unsure)
+        part = concat([cut.seam.opening, moved[cut.seam.gap..]])
       }
       :finished => {
         outcome.parts.push(concat([part, piece]))
@@ -520,4 +530,108 @@ test "any words between INSERT and its rows are read as the loader reads them" (
       check_against_loader("{first} {header} values (1),(2);", 1, min_piece_size)
     }
   }
+}
+
+const small_piece_size = Sizes { target: 1, limit: 1 }.min_piece_size()
+
+fn limited(dump: [u8], target: Target, limit: Target, piece_size: Size) -> Expected {
+  outcome = split_bytes(dump, target, piece_size, limit) catch flaw {
+    return Expected { refusal: "{flaw}" }
+  }
+
+  expect outcome.parts.all(part => part.size <= limit)
+  Expected { parts: outcome.parts }
+}
+
+// Returns the parts, or just the reason why there are none.
+fn within(dump: Str, limit: Target, target: Target = Size.largest()) -> List<Text> {
+  outcome = limited(dump, target, limit, small_piece_size)
+  expect outcome == limited(dump, target, limit, dump.size + small_piece_size)
+  if outcome.refusal is some(reason) {
+    [reason]
+  } else {
+    outcome.parts.map(part => part.utf8_lossy())
+  }
+}
+
+fn over_limit(position: Str, size: Str) -> List<Text> {
+  ["{position}: this needs a part of {size} bytes, which is over the limit"]
+}
+
+test "a part that wouldn't fit ends at the last place where it does" {
+  expect within("a;b;c;d;e;", 5) == ["a;b;", "c;d;", "e;"]
+  expect within("a;b;c;d;e;", 5, target: 5) == ["a;b;", "c;d;", "e;"]
+  expect within("a;b;c;d;e;", 99, target: 5) == ["a;b;c;", "d;e;"]
+  expect within("a;b;", Size.largest()) == ["a;b;"]
+  expect within("", 1) == [""]
+}
+
+test "a part goes on past a place where it has no room for its ending, if it fits at a later one" {
+  start = "delimiter $$\na '{"x".repeat(each(0..70))}'$$"
+  expect within("{start}b$$c$$", start.size + 6) == ["{start}b$$c$$"]
+  expect within("{start}delimiter ;\nb;c;", start.size + 12) == ["{start}delimiter ;\n", "b;c;"]
+}
+
+test "but it doesn't go on past the place where it would end without a limit" {
+  expect within("delimiter $$\na$$b$$", 19, target: 14) == over_limit("line 1, byte 1", "26")
+}
+
+test "what moves has the settings, terminator and header of its place, whatever came later" {
+  long = "/*{"x".repeat(99)}*/"
+  work = "begin;set b=2;set a=3;set a=4;{long}commit;"
+  expect within("set a=1;x {long};{work}y {long};", 160)
+    == ["set a=1;x {long};", "set a=1;\n{work}", "set b=2;\nset a=4;\ny {long};"]
+  expect within("x {long};delimiter $$ {long}a$$", 130) == ["x {long};", "delimiter $$ {long}a$$"]
+  expect within("insert t values ({long}),(2);;{long}", 130)
+    == ["insert t values ({long});\n", "insert t values(2);;{long}"]
+}
+
+test "a part that fits nowhere is reported at its first statement or row" {
+  long = "'{"x".repeat(1000)}'"
+  expect within("-- a\n\nb {long};", 5) == over_limit("line 1, byte 1", "6")
+  expect within("a;\n begin;\nb {long};\ncommit;c;", 99) == over_limit("line 2, byte 5", "1,020")
+  expect within("insert t values (1),(2),\n ({long}),(3);", 99)
+    == over_limit("line 2, byte 27", "1,023")
+  expect within("insert t values (1), -- a\n({long});", 99)
+    == over_limit("line 2, byte 27", "1,026")
+}
+
+test "damage is only reported if it's before the first place of a part that can't fit" {
+  expect within("a;b 'long' );c;", 4) == ["line 1, byte 12: this parenthesis closes nothing"]
+  expect within("a;b 'long'", 4)
+    == ["line 1, byte 3: the dump ends before this statement's terminator"]
+  expect within("a;b 'long';c );", 4) == over_limit("line 1, byte 3", "9")
+  expect within("delimiter $$\na)", 20) == over_limit("line 1, byte 1", "26")
+}
+
+test "the parts of a valid dump are those that a limit's rules give" (seed: u32) {
+  var rng = random.new(seed)
+  dump = samples.valid_dump(edit rng)
+  for _ in 0..6 {
+    target = [Size.largest(), 1 + rng.below(400)][rng.below(2)]
+    limit = 1 + rng.below(dump.size + 60)
+    outcome = limited(dump, target, limit, small_piece_size + rng.below(2) * rng.below(2000))
+    expect outcome == limits.expected(dump, target, limit)
+    if outcome.refusal is none {
+      expect outcome.parts.flat_map(part => loader.load(part).effects) == loader.load(dump).effects
+    }
+  }
+}
+
+test "every limit is followed, among statements that are shorter than an ending" (seed: u32) {
+  var rng = random.new(seed)
+  dump = samples.dense_dump(edit rng)
+  target = [Size.largest(), 1 + rng.below(100)][rng.below(2)]
+  for limit in 1..dump.size + 2 {
+    expect limited(dump, target, limit, small_piece_size + rng.below(2) * rng.below(200))
+      == limits.expected(dump, target, limit)
+  }
+}
+
+test "with a limit, the size of the pieces changes no part and no flaw" (seed: u32) {
+  var rng = random.new(seed)
+  dump = samples.damaged(edit rng, samples.valid_dump(edit rng))
+  limit = 1 + rng.below(dump.size + 60)
+  expect limited(dump, Size.largest(), limit, small_piece_size + rng.below(2000))
+    == limited(dump, Size.largest(), limit, small_piece_size)
 }

@@ -36,7 +36,7 @@ pub spec fn Splitter.follows(self, dump: [u8]) -> Bool { @follows_from(dump, @of
 
 // Where the plain splitter ends the part that this one is in.
 pub spec fn Splitter.part_end(self, dump: [u8]) -> Reading? {
-  @reading(dump).part_end(dump, @part_start + @target)
+  @reading(dump).part_end(dump, @part_start + @sizes.target)
 }
 
 // Whether it follows this dump, and the piece comes next in it.

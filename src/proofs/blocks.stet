@@ -5,8 +5,9 @@ part of blocks
 spec fn finds_the_rest(scanner: Splitter, contents: [u8], done: [List<u8>], opening: [u8]) -> Bool {
   opaque
 
-  rest = scanner.reading(contents).parts(contents, scanner.target, opening, scanner.part_start)
-  all = plain.part_texts(contents, scanner.target)
+  rest =
+    scanner.reading(contents).parts(contents, scanner.sizes.target, opening, scanner.part_start)
+  all = plain.part_texts(contents, scanner.sizes.target)
   if rest is some(parts) { all == done + parts.map(part => part.text()) } else { all is none }
 }
 
@@ -17,9 +18,9 @@ proof fn part_goes_on(
   done: [List<u8>],
   opening: [u8],
 ) {
-  require finds_the_rest(before, contents, done, opening), after.target == before.target
+  require finds_the_rest(before, contents, done, opening), after.sizes.target == before.sizes.target
 
-  spec all = plain.part_texts(contents, before.target)
+  spec all = plain.part_texts(contents, before.sizes.target)
   claim if before.part_end(contents) is none { all is none }
   claim if after.part_start == before.part_start
       and after.part_end(contents) == before.part_end(contents) {
@@ -34,11 +35,11 @@ proof fn part_ends(
   done: [List<u8>],
   opening: [u8],
 ) {
-  require finds_the_rest(before, contents, done, opening), after.target == before.target
+  require finds_the_rest(before, contents, done, opening), after.sizes.target == before.sizes.target
   claim if before.part_end(contents) is some(end) {
     text = opening + plain.excerpt(contents, before.part_start, end.at)
     if end.at == contents.size {
-      plain.part_texts(contents, before.target) == done + [text]
+      plain.part_texts(contents, before.sizes.target) == done + [text]
     } else if after.part_start == end.resume_at()
         and after.reading(contents) == end.resumed(contents) {
       finds_the_rest(after, contents, done + [text + end.ending()], end.opening())
@@ -46,7 +47,7 @@ proof fn part_ends(
   }
 
   unfold finds_the_rest(before, contents, done, opening)
-  unfold before.reading(contents).parts(contents, before.target, opening, before.part_start)
+  unfold before.reading(contents).parts(contents, before.sizes.target, opening, before.part_start)
 }
 
 // Whether the part so far is its opening and all that has been scanned since.

@@ -4,7 +4,7 @@ part of splitter
 // Whether it has got to `piece[at]`, and is still bound for the part's end that `first` was.
 spec fn Splitter.is_in_step(self, dump: [u8], at: Int, first: Splitter) -> Bool {
   @follows_from(dump, @piece_start + at)
-    and @reading_from(dump, @piece_start + at).part_end(dump, @part_start + @target)
+    and @reading_from(dump, @piece_start + at).part_end(dump, @part_start + @sizes.target)
       == first.part_end(dump)
 }
 
@@ -23,7 +23,7 @@ spec fn Splitter.steps_as_plain(
 ) -> Bool {
   require lexer.is_piece(dump, @piece_start, piece), 0 <= at < to <= piece.size
 
-  (start, due) = (@piece_start, @part_start + @target)
+  (start, due) = (@piece_start, @part_start + @sizes.target)
   reading = @reading_at(start + at)
   if start + at >= due and @may_cut_before(token) {
     return reading.part_end(dump, due) == reading and reading.resumed(dump).is_sound(dump)
