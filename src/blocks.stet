@@ -7,7 +7,7 @@ import ./dumps { Dump }
 import ./flaws { Flaw }
 import ./lexer
 import ./plain
-import ./splitter { Sizes, Splitter, Target, min_piece_size }
+import ./splitter { Seam, Sizes, Splitter }
 
 pub type BlockSize = Size where it >= 1
 
@@ -15,12 +15,16 @@ pub type BlockSize = Size where it >= 1
 pub type Next = same_part | new_part | nothing
 
 // Each block of a part but its last has a multiple of the block size.
-pub data Block { buffer: Buffer, next: Next }
+//
+// The last `unsure` bytes so far, which may begin in earlier blocks, have to be held back. If the
+// part ends here they move to the next one, and the seam goes before them.
+pub data Block { buffer: Buffer, next: Next, unsure: Size = 0, seam: Seam = Seam {} }
 
 // A record of the blocks that have been sent, which only claims read. It takes no memory.
 pub type Sent {
   pub readonly parts: ProofOnly<List<List<u8>>> = proof_only([]),
   unfinished: ProofOnly<List<u8>> = proof_only([]),
+  unsure: ProofOnly<Size> = proof_only(0),
   pub readonly is_all: ProofOnly<Bool> = proof_only(false),
 }
 
@@ -28,14 +32,22 @@ pub type Sent {
 inline fn Sent.send<E>(edit self, take block: Block, send: fn(take Block) fails E) {
   proved require not @is_all
 
-  spec part = @unfinished + block.buffer.bytes()
+  // No byte is taken back once it has been sent as sure.
+  proved require @unsure <= @unfinished.size
+    and block.seam.gap <= block.unsure <= @unsure + block.buffer.size
+
+  spec bytes = @unfinished + block.buffer.bytes()
+  spec end = bytes.size - block.unsure
+  spec (part, moved) = (bytes[..end] + block.seam.ending, bytes[end + block.seam.gap..])
   @parts = proof_only(if block.next is :same_part { @parts } else { @parts + [part] })
-  @unfinished = proof_only(if block.next is :same_part { part } else { [] })
+  @unfinished =
+    proof_only(if block.next is :same_part { bytes } else { block.seam.opening + moved })
+  @unsure = proof_only(block.unsure - block.seam.gap)
   @is_all = proof_only(block.next is :nothing)
   send(block)
 }
 
-// What was read past a cut has to be moved, so reads are no larger than the target, or than this.
+// What was read past a cut has to be moved, so reads are no larger than a part, or than this.
 const small_read_size = 16 << 10
 
 // Whether these are the dump's contents, and every read so far has agreed with them.
@@ -46,7 +58,7 @@ pub spec fn is_source(dump: Dump, contents: [u8]) -> Bool {
 // The dump is read and scanned in the buffer that's then sent. `spare` returns one to use again.
 pub fn read<E>(
   edit dump: Dump,
-  target: Target,
+  sizes: Sizes,
   block_size: BlockSize,
   spare: fn() -> Buffer fails E,
   send: fn(take Block) fails E,
@@ -56,7 +68,7 @@ pub fn read<E>(
   // As long as nothing changes the dump meanwhile, the blocks add up to the plain splitter's parts.
   claim every contents: List<u8> {
     if is_source(old dump, contents) {
-      expected = plain.part_texts(contents, target)
+      expected = plain.part_texts(contents, sizes)
       if succeeds {
         result.is_all and expected == result.parts
       } else if fails Flaw(_) {
@@ -84,8 +96,9 @@ pub fn read<E>(
   claim before Dump.read_onto(_, filled, count) { filled.size + count <= limit }
   claim before Sent.send(_, block, _) { block.buffer.size <= limit }
 
-  read_size = max(target, small_read_size)
-  var scanner = Splitter.new(Sizes { target })
+  read_size = max(min(sizes.target, sizes.limit else Size.largest()), small_read_size)
+  min_piece_size = sizes.min_piece_size()
+  var scanner = Splitter.new(sizes)
   var buffer = empty(spare)
   var scanned: Size = 0
   var is_last = false
@@ -93,7 +106,7 @@ pub fn read<E>(
   spec var opening: List<u8> = []
   loop {
     invariant dump.name() == (old dump).name() and dump.opened() == (old dump).opened()
-    invariant scanner.sizes.target == target and not sent.is_all
+    invariant scanner.sizes == sizes and not sent.is_all
     invariant opening.size <= splitter.max_opening_size
       and (scanned < block_size or scanned == opening.size)
     invariant buffer.size <= min(scanned, opening.size) + block_size + min_piece_size
@@ -127,7 +140,7 @@ pub fn read<E>(
         scanner.is_given(contents, buffer.bytes()[scanned..], is_last)
           and has_its_bytes(scanner, contents, opening, sent.unfinished + buffer.bytes()[..scanned])
           and finds_the_rest(scanner, contents, done, opening)
-          and (scanner.part_end(contents) is not none or plain.part_texts(contents, target) is none)
+          and (scanner.part_end(contents) is not none or plain.part_texts(contents, sizes) is none)
       }
     } by {
       part_goes_on(before, scanner, contents, done, opening)
@@ -147,8 +160,9 @@ pub fn read<E>(
         var next = empty(spare)
         next.extend(buffer.bytes()[whole..])
         buffer.truncate(whole)
-        sent.send(Block { buffer: replace(edit buffer, next), next: :same_part }, send)
         scanned -= whole
+        unsure = max(scanner.unsure() - scanned, 0)
+        sent.send(Block { buffer: replace(edit buffer, next), next: :same_part, unsure }, send)
       }
       :cut(cut) => {
         prove every contents: List<u8> {
@@ -176,13 +190,21 @@ pub fn read<E>(
         spec opening = cut.opening
         scanned = cut.opening.size
       }
-      :earlier_cut(_) => panic("there's no limit")
+      :earlier_cut(cut) => {
+        var next = empty(spare)
+        next.extend(buffer.bytes()[scanned + cut.scanned..])
+        buffer.truncate(scanned + cut.scanned)
+        spec opening = cut.seam.opening
+        full = replace(edit buffer, next)
+        sent.send(Block { buffer: full, next: :new_part, unsure: cut.unsure, seam: cut.seam }, send)
+        scanned = 0
+      }
       :finished => {
         // The folder appears once the last block is written, so this has to come first.
         dump.check_unchanged()
         sent.send(Block { buffer, next: :nothing }, send)
         prove every contents: List<u8> {
-          if is_source(old dump, contents) { plain.part_texts(contents, target) == sent.parts }
+          if is_source(old dump, contents) { plain.part_texts(contents, sizes) == sent.parts }
         } by {
           part_ends(before, scanner, contents, done, opening)
         }

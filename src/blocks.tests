@@ -3,6 +3,7 @@ import random
 import system { FakeDisk }
 import ./flaws { Flaw }
 import ./samples
+import ./splitter { Target }
 
 with Fs, Disk, FileInfo, FileControl = FakeDisk.new()
 
@@ -32,7 +33,7 @@ fn used_buffer() -> Buffer {
 
 fn answer(take dump: Dump, target: Target, block_size: BlockSize) -> Answer {
   var source = dump, parts = List<List<u8>>(), part = List<u8>()
-  _ = read(edit source, target, block_size, used_buffer, (take block) => {
+  _ = read(edit source, Sizes { target }, block_size, used_buffer, (take block) => {
     part.extend(block.buffer.bytes())
     if block.next is :same_part {
       expect part.size % block_size == 0
@@ -98,7 +99,7 @@ test "a block stays small, however large a row, a comment or a transaction is" {
   var dump = dumps.open("dump", each(0, Size.largest())), total = 0
   _ = read(
     edit dump,
-    each(1, 1000, Size.largest()),
+    Sizes { target: each(1, 1000, Size.largest()) },
     100,
     () => Buffer.new(0),
     (take block) => {

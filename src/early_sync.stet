@@ -44,7 +44,7 @@ fn sync(folder: Path, names: [Text]) {
 }
 
 // `file_trees` builds it in the only subfolder of a hidden folder beside `folder`.
-fn unfinished_tree(folder: Path) -> io.Folder? {
+pub fn unfinished_tree(folder: Path) -> io.Folder? {
   name = try folder.name()
   :ok(handle) = FileInfo.open_parent(folder, :manage) else return none
   parent = file_details.folder_of(io.File.of(handle, folder.display()))

@@ -1,4 +1,4 @@
-// dump-split DUMP FOLDER [--size SIZE]
+// dump-split DUMP FOLDER [--size SIZE] [--limit SIZE]
 import cli
 import error
 import io
@@ -6,22 +6,43 @@ import settings
 import system
 import ./flaws { Flaw }
 import ./pipeline { Tuning }
-import ./splitter { Target }
+import ./splitter { Sizes, Target }
 
 // Divides a database script into numbered parts that can be loaded one after another.
 data Options {
   dump: cli.FileOrDash,  // the script, or - for standard input
   folder: cli.File,      // where the parts go, which has to be new or empty
-  size: Text = "64M",    // how much of the script goes in each part, such as 500K or 2G
+  // how much of the script goes in each part, such as 500K or 2G (64M if there's no limit)
+  size: Text?,
+  limit: Text?,  // the most bytes that a part's file may have; a script that can't fit is refused
 }
 
-Options is cli.Cli { dump as "DUMP", folder as "FOLDER", size as "-s --size SIZE" }
+Options is cli.Cli {
+  dump as "DUMP", folder as "FOLDER", size as "-s --size SIZE", limit as "--limit SIZE"
+}
+
+const default_target = 64 << 20
 
 const exit_refused = 1
 const exit_unreadable = 2
 const exit_unwritable = 3
 
 fn parse_target(text: Str) -> Target? { Target.of(try settings.SizeBase.binary.parse_size(text)) }
+
+fn read_size(option: Str, text: Text?) -> Target? {
+  given = try text
+  parse_target(given) else fail cli.invalid(
+    "dump-split",
+    "{system.unquoted_line(option)} has to be 1 or more bytes, such as 64M",
+  )
+}
+
+fn Options.sizes(self) -> Sizes {
+  (size, limit) = (read_size("--size", @size), read_size("--limit", @limit))
+
+  // A limit alone has no target, so it gets one that no dump reaches.
+  Sizes { target: size else (if limit is none { default_target } else { Size.largest() }), limit }
+}
 
 fn report(exit_code: u8, message: Str) -> u8 {
   io.report(exit_code, "dump-split: {system.unquoted_line(message)}")
@@ -31,11 +52,8 @@ fn main() -> u8 { run(Tuning {}) }
 
 fn run(tuning: Tuning) -> u8 {
   options = cli.read<Options>("dump-split") catch e { return cli.report(e) }
-  target = parse_target(options.size) else return cli.report(
-    cli.invalid("dump-split", "--size has to be 1 or more bytes, such as 64M")
-  )
-
-  summary = pipeline.split(options.dump.path(), options.folder.path(), target, tuning) catch e {
+  sizes = options.sizes() catch e { return cli.report(e) }
+  summary = pipeline.split(options.dump.path(), options.folder.path(), sizes, tuning) catch e {
     return match e {
       Flaw(flaw) => report(exit_refused, "{flaw}")
       io.Error(failure) if failure.reason is :changed =>

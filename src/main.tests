@@ -5,6 +5,7 @@ import server/scenarios {
   write_file,
 }
 import sim
+import ./limits
 import ./loader { Effect }
 import ./samples
 
@@ -15,7 +16,9 @@ fn with_tool(scene: fn()) {
 }
 
 // It treats a few bytes as main treats megabytes.
-fn small_main() -> u8 { run(Tuning { block_size: 33, sync_step: 1 }) }
+fn small_main() -> u8 {
+  run(Tuning { block_size: 33, sync_step: 1, max_held_size: 20 })
+}
 
 fn with_small_tool(scene: fn()) {
   long = "insert t values {"('some text'),".repeat(6)}(1);"
@@ -260,4 +263,141 @@ test "two runs that sync early never mix their parts" with scenarios {
 
 test "two runs never mix their parts in one folder" with scenarios {
   with_tool(() => check_concurrent("dump out -s 1", "other out -s 1", busy: ["busy"]))
+}
+
+// Returns the parts in out/.
+fn written_parts() -> List<Text> {
+  var parts = List<Text>()
+  while read_file("out/part-{(parts.size + 1).zero_pad(6)}.sql") is some(part) { parts.push(part) }
+  parts
+}
+
+fn split_with(dump: Str, options: Str) -> CommandResult {
+  write_file("dump.sql", dump)
+  run_command("dump.sql out {options}")
+}
+
+fn success(count: Int, largest: Int, size: Int) -> CommandResult {
+  CommandResult {
+    stdout: "Wrote {count} parts. The largest is part-00000{largest}.sql, with {size} bytes.\n",
+  }
+}
+
+const seven_rows = "USE shop;\nINSERT INTO t VALUES (1),(2),(3),(4),(5),(6),(7);\n"
+const short_work = "a;\nb;\nBEGIN;\nINSERT INTO t VALUES (1),(2);\nCOMMIT;\nc;\nd;\ne;\nf;\ng;\n"
+
+test "a part may have exactly as many bytes as the limit" with scenarios {
+  with_tool(() => {
+    expect split_with(seven_rows, "--limit 44") == success(3, 1, 44)
+    expect written_parts() == [
+      "USE shop;\nINSERT INTO t VALUES (1),(2),(3);\n",
+      "USE shop;\nINSERT INTO t VALUES(4),(5),(6);\n",
+      "USE shop;\nINSERT INTO t VALUES(7);\n",
+    ]
+  })
+}
+
+test "a row that would overflow moves to the next part" with scenarios {
+  with_tool(() => {
+    expect split_with(seven_rows, "--limit 43") == success(3, 2, 43)
+    expect written_parts() == [" (1),(2)", "(3),(4),(5)", "(6),(7)"].map(
+      rows => "USE shop;\nINSERT INTO t VALUES{rows};\n"
+    )
+  })
+}
+
+test "a transaction moves whole, even from a part that hasn't reached the target" with scenarios {
+  with_tool(() => {
+    expect split_with(short_work, "--size 8 --limit 46") == success(4, 2, 45)
+    expect written_parts() == [
+      "a;\nb;\n",
+      "BEGIN;\nINSERT INTO t VALUES (1),(2);\nCOMMIT;\n",
+      "c;\nd;\ne;\n",
+      "f;\ng;\n",
+    ]
+  })
+}
+
+test "a transaction or a row that fits in no part leaves no parts" with scenarios {
+  long_row = "SET currency = 'EUR';\nINSERT INTO t VALUES\n"
+    + "  (1,'a'),\n  (2,'a long note; it is too long'),\n  (3,'c');\n"
+  (dump, limit, reason) = each(
+    (copy short_work, 44, "line 3, byte 7: this needs a part of 45 bytes"),
+    (long_row, 70, "line 4, byte 57: this needs a part of 80 bytes"),
+  )
+
+  with_tool(() => {
+    expect split_with(dump, "--limit {limit}") == failure(1, "{reason}, which is over the limit")
+    expect part_count() == 1  // That's dump.sql.
+  })
+}
+
+test "the limit counts the terminator and its DELIMITER lines" with scenarios {
+  start = "SET a = 1;\nDELIMITER $$\nREPLACE INTO t VALUES"
+  dump = "{start} (1),(2),(3),(4),(5),(6),(7),(8)$$\nDELIMITER ;\nx;\n"
+  with_tool(() => {
+    expect run_command("- out --limit 69", input: dump) == success(5, 1, 69)
+    expect written_parts() == [
+      "{start} (1),(2)$$\n\nDELIMITER ;\n",
+      "{start}(3),(4)$$\n\nDELIMITER ;\n",
+      "{start}(5),(6)$$\n\nDELIMITER ;\n",
+      "{start}(7),(8)$$\nDELIMITER ;\n",
+      "SET a = 1;\nx;\n",
+    ]
+  })
+}
+
+test "a transaction that moves has the settings from before it" with scenarios {
+  dump = "SET a = 1;\nCALL first();\nBEGIN;\nSET a = 2;\nCOMMIT;\nCALL second();\n"
+  with_tool(() => {
+    expect split_with(dump, "--size 1K --limit 45") == success(3, 2, 37)
+    expect written_parts() == [
+      "SET a = 1;\nCALL first();\n",
+      "SET a = 1;\nBEGIN;\nSET a = 2;\nCOMMIT;\n",
+      "SET a = 2;\nCALL second();\n",
+    ]
+  })
+}
+
+test "a bad limit exits with 2" with scenarios {
+  with_tool(() => {
+    refused = split_with("a;\n", "--limit {each("0", "lots", "1.5")}")
+    expect refused.exit_code == 2 and refused.stderr.contains("--limit has to be 1 or more bytes")
+  })
+}
+
+// What's held back goes through the scratch file here, once it has over 20 bytes.
+test "the files of a random dump are those that a limit's rules give" (seed: u32) with scenarios {
+  var rng = random.new(seed)
+  dump = if rng.below(2) == 0 { samples.valid_dump(edit rng) } else { samples.dense_dump(edit rng) }
+  (target, limit) = (1 + rng.below(2 * dump.size + 1), 1 + rng.below(dump.size + 60))
+  command = "{["random", "-"][rng.below(2)]} out -s {target} --limit {limit}"
+  expected = limits.expected(dump, target, limit)
+  with_small_tool(() => {
+    write_file("random", dump)
+    outcome = run_command(command, input: dump)
+    expect written_parts() == expected.parts.map(part => part.utf8_lossy())
+    expect if expected.refusal is some(reason) {
+      outcome == failure(1, reason)
+    } else {
+      outcome.exit_code == 0
+    }
+  })
+}
+
+fn with_moving_work(scene: fn()) {
+  with_small_tool(() => {
+    write_file("work", "{"drop a;".repeat(5)}begin;{"drop b;".repeat(15)}commit;")
+    scene()
+  })
+}
+
+test "whatever fails while a transaction moves, there are all of the parts or none" with scenarios {
+  with_moving_work(() => check_all_or_nothing("work out --limit 120"))
+}
+
+test "two runs that use scratch files never mix their parts" with scenarios {
+  with_moving_work(() => check_concurrent("work out --limit 120", "work out --limit 140", busy: [
+    "busy",
+  ]))
 }

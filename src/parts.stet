@@ -1,19 +1,23 @@
 // Writes a new folder of numbered parts.
 import error
 import file_trees
+import io
 import system
-import ./blocks { Next }
+import ./backlog { Backlog }
+import ./blocks { Block, Next }
 import ./early_sync
 
 pub data Summary { count: Size = 0, largest_name: Text = "", largest_size: Size = 0 }
 
 // The folder appears with all of its parts or not at all, so a dump that turns out to be damaged
 // leaves nothing that could be loaded by mistake. An empty folder may be there already.
-// `copy_part` passes on the next part's bytes, and returns what comes after it.
+// `copy_part` passes on the next part's blocks, and returns what comes after it.
 pub fn write_all<E>(
   folder: Path,
+  limit: Size?,
   sync_step: Size,
-  copy_part: fn(fn([u8]) fails error.Error) -> Next fails E | error.Error,
+  max_held_size: Size,
+  copy_part: fn(fn(Block) fails error.Error) -> Next fails E | error.Error,
 ) -> Summary {
   options = system.TreeOptions {
     max_total_bytes: Size.largest(),
@@ -27,24 +31,58 @@ pub fn write_all<E>(
     folder,
     options,
     (edit tree) => early_sync.during(folder, sync_step, wrote => {
-      var next: Next = :new_part
+      var next: Next = :new_part, opening = List<u8>()
+      var backlog = Backlog.new(limit else Size.largest(), max_held_size)
       while next is :new_part {
         name = part_name(summary.count + 1)
         var size: Size = 0
         tree.add_file(name, fill: add => {
-          next = copy_part(bytes => {
-            add(bytes)
-            wrote(name, bytes.size)
-            size += bytes.size
+          add(opening)
+          size += opening.size
+          next = copy_part(block => {
+            earlier_size = size
+            backlog.pass_on(
+              block.buffer.bytes(),
+              block.unsure,
+              () => new_scratch(folder),
+              bytes => {
+                add(bytes)
+                size += bytes.size
+              },
+            )
+
+            if block.next is not :same_part {
+              add(block.seam.ending)
+              size += block.seam.ending.size
+              backlog.skip(block.seam.gap)
+              opening = block.seam.opening
+            }
+
+            wrote(name, size - earlier_size)
           })
         })
 
         summary.record(name, size)
       }
+
+      if limit is some(most) and summary.largest_size > most { panic("a part is over the limit") }
     }),
   )
 
   summary
+}
+
+// The file loses its name at once. Until then it's in the unfinished tree, so that a run that's
+// killed leaves nothing anywhere else.
+fn new_scratch(folder: Path) -> io.File {
+  {
+    tree = early_sync.unfinished_tree(folder) else fail io.error(folder, :invalid)
+    file = tree.create_new("scratch", replacing: none)
+    tree.remove("scratch", durable: false)
+    file
+  } catch e {
+    fail error.other("there's no place for a scratch file: {e}")
+  }
 }
 
 fn Summary.record(edit self, name: Str, size: Size) {

@@ -11,13 +11,14 @@ import ./dumps
 import ./flaws { Flaw }
 import ./parts { Summary }
 import ./plain
-import ./splitter { Target }
+import ./splitter { Sizes }
 
 // These only affect the speed, and tests make them small.
 pub data Tuning {
   // The system takes writes fastest if they're this large, and start at a multiple of it.
   block_size: BlockSize = 256 << 10,
   sync_step: Size = 64 << 20,
+  max_held_size: Size = 2 << 20,  // Beyond this, bytes that may move wait on the disk.
 }
 
 // One is being filled, one is being written, and one lets each side go on without waiting.
@@ -33,22 +34,22 @@ data Canceled {}
 
 locked port Messages = queue.Queue<Message> { handle }
 locked port Spares = queue.Queue<Buffer> { handle }
-locked port Readers = cores.Crew<Target>
+locked port Readers = cores.Crew<Sizes>
 
 // Splits the dump, or standard input if there's no path, into a new folder.
-pub fn split(path: Path?, folder: Path, target: Target, tuning: Tuning) -> Summary {
+pub fn split(path: Path?, folder: Path, sizes: Sizes, tuning: Tuning) -> Summary {
   with Messages = queue.Queue<Message>.new(buffer_count),
       Spares = queue.Queue<Buffer>.new(buffer_count),
-      Readers = cores.Crew<Target>.new(1) {
+      Readers = cores.Crew<Sizes>.new(1) {
     cores.with_threads(
       Readers,
       () => {
         // If there's no thread to be had, the two take turns on this one.
-        has_thread = cores.count() > 1 and Readers.start(target)
+        has_thread = cores.count() > 1 and Readers.start(sizes)
         (summary, _) = tasks.all(
-          () => write(folder, tuning),
+          () => write(folder, sizes.limit, tuning),
           () => {
-            if not has_thread { read(path, target, tuning.block_size) }
+            if not has_thread { read(path, sizes, tuning.block_size) }
           },
         )
 
@@ -61,10 +62,10 @@ pub fn split(path: Path?, folder: Path, target: Target, tuning: Tuning) -> Summa
 
 // The folder is only begun once the dump is open, and the dump is only read once the folder is
 // begun.
-fn write(folder: Path, tuning: Tuning) -> Summary {
+fn write(folder: Path, limit: Size?, tuning: Tuning) -> Summary {
   _ = receive()
   var has_buffers = false
-  parts.write_all(folder, tuning.sync_step, add => {
+  parts.write_all(folder, limit, tuning.sync_step, tuning.max_held_size, write_block => {
     if not has_buffers {
       for _ in 0..buffer_count {
         _ = queue.put(spares, Buffer.new(tuning.block_size + spare_room))
@@ -73,15 +74,15 @@ fn write(folder: Path, tuning: Tuning) -> Summary {
       has_buffers = true
     }
 
-    copy_part(add)
+    copy_part(write_block)
   })
 }
 
-// Passes each block of the next part to `add`, and returns what comes after the part.
-fn copy_part(add: fn([u8]) fails error.Error) -> Next {
+// Passes each block of the next part to `write_block`, and returns what comes after the part.
+fn copy_part(write_block: fn(Block) fails error.Error) -> Next {
   loop {
     var block = receive() else panic("the dump is only opened once")
-    add(block.buffer.bytes())
+    write_block(block)
     _ = queue.put(spares, take block.buffer)
     if block.next is not :same_part { return block.next }
   }
@@ -98,8 +99,8 @@ fn receive() -> Block? {
   }
 }
 
-fn read(path: Path?, target: Target, block_size: BlockSize) {
-  send_blocks(path, target, block_size) catch e {
+fn read(path: Path?, sizes: Sizes, block_size: BlockSize) {
+  send_blocks(path, sizes, block_size) catch e {
     match e {
       Flaw(flaw) => send(:refused(flaw))
       io.Error(failure) => send(:unreadable(failure))
@@ -108,14 +109,14 @@ fn read(path: Path?, target: Target, block_size: BlockSize) {
   }
 }
 
-fn send_blocks(path: Path?, target: Target, block_size: BlockSize) {
+fn send_blocks(path: Path?, sizes: Sizes, block_size: BlockSize) {
   // It opens the dump once and goes through it once, from its start to its end.
   claim dumps.open.calls.size <= 1 and blocks.read.calls.size <= 1
   claim if succeeds {
     any dumps.open(_, _) returned opened {
       any blocks.read returned sent {
         every contents: List<u8> {
-          if io.holds(opened.name(), contents) { plain.part_texts(contents, target) == sent.parts }
+          if io.holds(opened.name(), contents) { plain.part_texts(contents, sizes) == sent.parts }
         }
       }
     }
@@ -127,7 +128,7 @@ fn send_blocks(path: Path?, target: Target, block_size: BlockSize) {
   var dump = dumps.open(path, large_size: block_size)
   send(:opened)
   {
-    _ = blocks.read(edit dump, target, block_size, take_spare, (take block) => send(:block(block)))
+    _ = blocks.read(edit dump, sizes, block_size, take_spare, (take block) => send(:block(block)))
   } catch e {
     // If the dump has changed, that may be why it seems damaged or cut short.
     dump.check_unchanged()

@@ -7,6 +7,7 @@ part model/statements, proofs/plain
 import ./grammar { Place }
 import ./lexer { Lexeme, Spot }
 import ./session { InForce }
+import ./splitter { Sizes }
 
 // All that's known just before the token at `at`.
 pub spec data Reading {
@@ -159,6 +160,46 @@ pub spec fn Reading.resumed(self, dump: [u8]) -> Reading {
   Reading { ..self, place: :after_comma, at: lexer.next_token(dump, Spot { at: @at + 1 }) }
 }
 
+// Whether a part that's full at the offset `full_at` has room to end here. The dump's end adds
+// nothing.
+pub spec fn Reading.fits(self, dump: [u8], full_at: Int) -> Bool {
+  @at + (if @at == dump.size { 0 } else { @ending().size }) <= full_at
+}
+
+// The last place at which a part fits, from this one up to the first from `due` on. If the dump is
+// refused before then, it's the last one before that.
+pub spec fn Reading.last_fit(self, dump: [u8], due: Int, full_at: Int) -> Reading? {
+  decreases max(dump.size - @at, 0)
+  claim if result is some(end) {
+    @at <= end.at
+      and end.fits(dump, full_at)
+      and (end == self or end.at == dump.size or end.may_cut(dump))
+  }
+
+  if @at < min(due, dump.size)
+      and @part_end(dump, @at + 1) is some(next)
+      and next.last_fit(dump, due, full_at) is some(later) {
+    return later
+  }
+
+  if @fits(dump, full_at) { self } else { none }
+}
+
+// Where the part ends that this reading is in, and whose share of the dump began at `from`.
+pub spec fn Reading.chosen_end(
+  self,
+  dump: [u8],
+  sizes: Sizes,
+  opening_size: Int,
+  from: Int,
+) -> Reading? {
+  claim if result is some(end) { end.at == dump.size or (end.at > from and end.may_cut(dump)) }
+
+  limit = sizes.limit else return @part_end(dump, from + sizes.target)
+  first = @part_end(dump, from + 1) else return none
+  first.last_fit(dump, from + sizes.target, from + limit - opening_size)
+}
+
 // `share` is the part's own bytes of the dump.
 pub spec data Part {
   opening: List<u8>,
@@ -170,28 +211,23 @@ pub spec data Part {
 pub spec fn Part.text(self) -> [u8] { @opening + @share + @ending }
 
 // The parts of a dump, or none if it's refused.
-pub spec fn parts(dump: [u8], target: Int) -> List<Part>? {
-  require target >= 1
-
-  first_reading(dump).parts(dump, target, [], 0)
+pub spec fn parts(dump: [u8], sizes: Sizes) -> List<Part>? {
+  first_reading(dump).parts(dump, sizes, [], 0)
 }
 
-pub spec fn part_texts(dump: [u8], target: Int) -> List<List<u8>>? {
-  require target >= 1
-
-  all = parts(dump, target) else return none
+pub spec fn part_texts(dump: [u8], sizes: Sizes) -> List<List<u8>>? {
+  all = parts(dump, sizes) else return none
   all.map(part => part.text())
 }
 
 // The part that this reading is in, whose share began at `from`, and all those after it.
-pub spec fn Reading.parts(self, dump: [u8], target: Int, opening: [u8], from: Int) -> List<Part>? {
-  require target >= 1
+pub spec fn Reading.parts(self, dump: [u8], sizes: Sizes, opening: [u8], from: Int) -> List<Part>? {
   decreases max(dump.size - from, 0)
 
-  end = @part_end(dump, from + target) else return none
+  end = @chosen_end(dump, sizes, opening.size, from) else return none
   share = excerpt(dump, from, end.at)
   if end.at == dump.size { return [Part { opening, share }] }
-  later = end.resumed(dump).parts(dump, target, end.opening(), end.resume_at()) else return none
+  later = end.resumed(dump).parts(dump, sizes, end.opening(), end.resume_at()) else return none
   [Part { opening, share, ending: end.ending(), ends_between_rows: end.place is :after_row }]
     + later
 }
@@ -202,9 +238,8 @@ pub spec fn rejoined(all: [Part]) -> [u8] {
 }
 
 // No byte of the dump is lost, repeated, changed or moved.
-pub proof fn parts_rejoin(dump: [u8], target: Int) {
-  require target >= 1
-  claim if parts(dump, target) is some(all) { rejoined(all) == dump }
+pub proof fn parts_rejoin(dump: [u8], sizes: Sizes) {
+  claim if parts(dump, sizes) is some(all) { rejoined(all) == dump }
 
-  later_parts_rejoin(first_reading(dump), dump, target, [], 0)
+  later_parts_rejoin(first_reading(dump), dump, sizes, [], 0)
 }

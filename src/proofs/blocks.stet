@@ -5,9 +5,8 @@ part of blocks
 spec fn finds_the_rest(scanner: Splitter, contents: [u8], done: [List<u8>], opening: [u8]) -> Bool {
   opaque
 
-  rest =
-    scanner.reading(contents).parts(contents, scanner.sizes.target, opening, scanner.part_start)
-  all = plain.part_texts(contents, scanner.sizes.target)
+  rest = scanner.reading(contents).parts(contents, scanner.sizes, opening, scanner.part_start)
+  all = plain.part_texts(contents, scanner.sizes)
   if rest is some(parts) { all == done + parts.map(part => part.text()) } else { all is none }
 }
 
@@ -18,9 +17,9 @@ proof fn part_goes_on(
   done: [List<u8>],
   opening: [u8],
 ) {
-  require finds_the_rest(before, contents, done, opening), after.sizes.target == before.sizes.target
+  require finds_the_rest(before, contents, done, opening), after.sizes == before.sizes
 
-  spec all = plain.part_texts(contents, before.sizes.target)
+  spec all = plain.part_texts(contents, before.sizes)
   claim if before.part_end(contents) is none { all is none }
   claim if after.part_start == before.part_start
       and after.part_end(contents) == before.part_end(contents) {
@@ -35,11 +34,11 @@ proof fn part_ends(
   done: [List<u8>],
   opening: [u8],
 ) {
-  require finds_the_rest(before, contents, done, opening), after.sizes.target == before.sizes.target
+  require finds_the_rest(before, contents, done, opening), after.sizes == before.sizes
   claim if before.part_end(contents) is some(end) {
     text = opening + plain.excerpt(contents, before.part_start, end.at)
     if end.at == contents.size {
-      plain.part_texts(contents, before.sizes.target) == done + [text]
+      plain.part_texts(contents, before.sizes) == done + [text]
     } else if after.part_start == end.resume_at()
         and after.reading(contents) == end.resumed(contents) {
       finds_the_rest(after, contents, done + [text + end.ending()], end.opening())
@@ -47,7 +46,7 @@ proof fn part_ends(
   }
 
   unfold finds_the_rest(before, contents, done, opening)
-  unfold before.reading(contents).parts(contents, before.sizes.target, opening, before.part_start)
+  unfold before.reading(contents).parts(contents, before.sizes, opening, before.part_start)
 }
 
 // Whether the part so far is its opening and all that has been scanned since.

@@ -1,13 +1,13 @@
 // What stays true as the plain splitter reads a dump.
 part of plain
 
-proof fn later_parts_rejoin(reading: Reading, dump: [u8], target: Int, opening: [u8], from: Int) {
-  require target >= 1, 0 <= from <= dump.size
+proof fn later_parts_rejoin(reading: Reading, dump: [u8], sizes: Sizes, opening: [u8], from: Int) {
+  require 0 <= from <= dump.size
   decreases dump.size - from
-  claim if reading.parts(dump, target, opening, from) is some(all) { rejoined(all) == dump[from..] }
+  claim if reading.parts(dump, sizes, opening, from) is some(all) { rejoined(all) == dump[from..] }
 
-  if reading.part_end(dump, from + target) is some(end) and end.at != dump.size {
-    later_parts_rejoin(end.resumed(dump), dump, target, end.opening(), end.resume_at())
+  if reading.chosen_end(dump, sizes, opening.size, from) is some(end) and end.at != dump.size {
+    later_parts_rejoin(end.resumed(dump), dump, sizes, end.opening(), end.resume_at())
   }
 }
 
