@@ -401,3 +401,37 @@ test "two runs that use scratch files never mix their parts" with scenarios {
     "busy",
   ]))
 }
+
+test "a change to the dump is reported ahead of a part that can't fit" with scenarios {
+  dump = "{"drop a;".repeat(9)}drop {"b".repeat(99)};"
+  refusal = failure(1, "line 1, byte 64: this needs a part of 105 bytes, which is over the limit")
+  with_small_tool(() => {
+    var changes_seen = 0
+    for operation in 1..1000 {
+      write_file("live", dump)
+      (outcome, paused) = sim.pause_at_file_operation(
+        operation,
+        1m,
+        () => run_command("live out --limit 7"),
+        _ => {
+          main_host().edit_disk(disk => { disk.time += 1_000_000_000 })
+          write_file("live", dump)
+          part_count()
+        },
+      )
+
+      begun = paused else {
+        expect changes_seen > 0 and outcome == refusal
+        return
+      }
+
+      if outcome == failure(2, "the dump changed while it was being read") {
+        changes_seen += 1
+      } else {
+        expect outcome == refusal and (begun == 0 or changes_seen > 0)
+      }
+    }
+
+    panic("a run has fewer file operations than that")
+  })
+}

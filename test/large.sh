@@ -21,11 +21,19 @@ diff -r parts from_file
 rm -r from_file
 STET_CORES=1 "$PROGRAM" dump.sql one_core --size 16M
 diff -r parts one_core
+rm -r one_core
+
+# The transaction has about 34 MB, so it has to move out of the part that it begins in.
+"$PROGRAM" dump.sql limited --limit 40M
+STET_CORES=1 "$PROGRAM" - one_core --limit 40M < dump.sql
+diff -r limited one_core
 rm -r one_core dump.sql
 
 expected=$({ rows 6000000; rows 1000000; } | cksum)
 actual=$(cat parts/* | grep '^(' | sed 's/[,$]*$//' | cksum)
 [ "$actual" = "$expected" ]
+[ "$(cat limited/* | grep '^(' | sed 's/[,$]*$//' | cksum)" = "$expected" ]
+[ -z "$(find limited -type f -size +$((40 * 1024 * 1024))c)" ]
 
 # The transaction is larger than the target, and is all in the last part.
 last=$(ls parts/* | tail -n 1)

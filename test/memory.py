@@ -1,5 +1,6 @@
 #!/usr/bin/env python3
 """Checks the peak memory of the built program, $PROGRAM, on dumps that have one huge thing each."""
+import itertools
 import os
 import shutil
 import subprocess
@@ -33,13 +34,13 @@ for name, (start, middle, end, expected_code) in DUMPS.items():
         dump.write(end)
 
     # A large file and standard input are read in different ways.
-    for source in ["dump.sql", "-"]:
+    for source, options in itertools.product(["dump.sql", "-"], [[], ["--limit", "100M"]]):
         with open("dump.sql", "rb") as dump:
-            child = subprocess.Popen([os.environ["PROGRAM"], source, "parts"], stdin=dump)
+            child = subprocess.Popen([os.environ["PROGRAM"], source, "parts", *options], stdin=dump)
             _, status, usage = os.wait4(child.pid, 0)
 
         code, peak_mib = os.waitstatus_to_exitcode(status), usage.ru_maxrss / 1024
-        outcome = f"a huge {name} from {source}: exit code {code}, and {peak_mib:.0f} MiB"
+        outcome = f"a huge {name} from {source} {options}: exit code {code}, and {peak_mib:.0f} MiB"
         print(outcome)
         assert code == expected_code and peak_mib <= LIMIT_MIB, outcome
         if code == 0:
