@@ -2,12 +2,12 @@
 //
 // It has the whole dump in view, and takes a step of the grammar for every token. It has no pieces,
 // no buffers and no fast path, and shares only the tables with the real one.
-part model/statements, proofs/plain
+part model/statements, proofs/places, proofs/plain
 
 import ./grammar { Place }
 import ./lexer { Lexeme, Spot }
 import ./session { InForce }
-import ./splitter { Sizes }
+import ./splitter { Sizes, Target }
 
 // All that's known just before the token at `at`.
 pub spec data Reading {
@@ -242,4 +242,47 @@ pub proof fn parts_rejoin(dump: [u8], sizes: Sizes) {
   claim if parts(dump, sizes) is some(all) { rejoined(all) == dump }
 
   later_parts_rejoin(first_reading(dump), dump, sizes, [], 0)
+}
+
+// With a limit, no part is larger than it.
+pub proof fn parts_fit(dump: [u8], sizes: Sizes) {
+  claim if sizes.limit is some(limit) and part_texts(dump, sizes) is some(texts) {
+    every text in texts { text.size <= limit }
+  }
+
+  later_parts_fit(first_reading(dump), dump, sizes, [], 0)
+}
+
+// A part ends where it would without a limit, if it fits there, and otherwise at the last earlier
+// place where it fits. It only has no end if it fits at none of them. The places are where the part
+// would end if it were due at some offset after `from`, up to the target.
+pub proof fn part_ends_at_last_fit(
+  reading: Reading,
+  dump: [u8],
+  target: Target,
+  limit: Target,
+  opening_size: Int,
+  from: Int,
+  due: Int,
+) {
+  require from < due <= from + target
+
+  spec chosen = reading.chosen_end(dump, Sizes { target, limit }, opening_size, from)
+  spec full_at = from + limit - opening_size
+  claim if chosen is some(end) {
+    end.fits(dump, full_at) and reading.part_end(dump, end.at.clamp(from + 1, from + target)) == end
+  }
+
+  claim if reading.part_end(dump, due) is some(place) and place.fits(dump, full_at) {
+    chosen is some(end) and end.at >= place.at
+  }
+
+  ends_compose(reading, dump, from + 1, due)
+  if reading.part_end(dump, from + 1) is some(first) {
+    last_fit_is_last(first, dump, from + target, full_at, due)
+    last_fit_is_reached(first, dump, from + target, full_at)
+    if chosen is some(end) {
+      ends_compose(reading, dump, from + 1, end.at.clamp(from + 1, from + target))
+    }
+  }
 }

@@ -66,6 +66,7 @@ pub fn Session.set(edit self, name: [u8], take setting: Setting) -> Bool {
   @settings.put(copy name, setting)
   @size = size
   proof putting_keeps_all(@in_force, listed(old @settings), listed(@settings), latest)
+  proof setting_keeps_mark(old self, name, latest, @superseded)
   @in_force = proof_only(with_setting(@in_force, latest))
   true
 }
@@ -78,8 +79,11 @@ pub fn Session.set_terminator(edit self, terminator: [u8]) {
 
 // Moves the mark to `offset`, which is after every setting so far. It copies none of them.
 pub fn Session.mark(edit self, offset: Size) {
-  claim if @in_force.all(setting => setting.offset < offset) { @marked == @in_force }
+  require offset >= @marked_at
+  claim if every setting in @in_force { setting.offset < offset } { @marked == @in_force }
+  claim @marked_at == offset and @marked_terminator == @terminator
 
+  proof marked_are_fewer(self, offset)
   @marked_at = offset
   @superseded.clear()
   if @marked_terminator != @terminator { @marked_terminator = @terminator }
@@ -94,8 +98,10 @@ pub fn Session.restore_script(self) -> List<u8> {
   var settings = @settings.values(), script = List<u8>()
   settings.retain(setting => setting.offset < @marked_at)
   settings.extend(@superseded)
+  spec unsorted = settings
   settings.sort_by(setting => setting.offset)
-  proof if is_in_order(@marked) { sorting_gives_order(self, settings) }
+  proof marked_are_gathered(self, unsorted, settings)
+  proof if is_in_order(@marked) { sorting_gives_order(@marked, settings) }
   for done, setting in settings {
     invariant if is_in_order(@marked) {
       script == @marked[..done].flat_map(each => each.statement + ";\n")

@@ -24,7 +24,7 @@ pub spec fn row_after(text: [u8], at: Int) -> Int? {
 // only commas and blanks between the rows.
 pub spec fn are_rows(text: [u8], from: Int, close: Int) -> Bool {
   decreases max(text.size - from, 0)
-  claim if result { from <= close < text.size }
+  claim if result { from <= close < text.size and text[close] == ')' }
 
   first = lexer.group_close(text, lexer.in_group(from)) else return false
   first == close or (row_after(text, first + 1) is some(next) and are_rows(text, next, close))

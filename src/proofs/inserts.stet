@@ -1,8 +1,54 @@
 // Why the plain splitter, token by token, gets to the reading that the fast path jumps to.
 part of inserts
 
+// Whether no part is due at this position in the text, or before it.
+spec fn Run.passes(self, at: Int) -> Bool { @first.is_in_transaction or @start + at < @due }
+
+proof fn rows_agree(run: Run, text: [u8], before: Reach, after: Reach) {
+  require run.is_over(text), run.agrees(before), before.comma is none, before.is_after(0)
+  require after.statement == before.statement, after.earlier_statement == before.earlier_statement
+  require rows.has_passed(text, before.at, after.at, after.comma)
+  claim run.agrees(after)
+
+  if after.comma is some(comma) {
+    if run.passes(comma - 1) and rows.row_after(text, comma) is some(row) {
+      rows_are_passed(run, text, before, comma - 1)
+      reading = run.reading_at(Reach { ..before, at: comma - 1 })
+      lexer.blanks_are_passed(run.dump, run.start, text, comma, comma)
+      prove text[comma - 1] == ')'
+      prove reading == run.reading_before(after)
+      prove run.dump[reading.at] == ','
+      if run.passes(comma) {
+        comma_is_passed(run, text, reading, comma - 1, row)
+        lexer.closing_keeps_step(run.dump, run.start, text, lexer.in_group(row), after.at)
+      }
+    }
+  } else if after.at != before.at {
+    lexer.closing_keeps_step(run.dump, run.start, text, lexer.in_group(before.at), after.at)
+  }
+}
+
+proof fn joint_agrees(run: Run, text: [u8], before: Reach, header_at: Int, after: Reach) {
+  require run.is_over(text), run.agrees(before), before.is_after(0)
+  require is_joint(text, before.at, header_at, after.at, run.first.terminator, run.first.header)
+  require after.statement is some(at) and at == header_at, after.comma is none
+  require after.earlier_statement == before.statement
+  claim run.agrees(after)
+
+  reading = run.reading_at(before)
+  if run.passes(header_at) {
+    joint_is_passed(run, text, reading, before.at, header_at, after.at)
+  } else if run.due == run.start + header_at {
+    plain.header_has_its_words(run.dump, reading.statement_at, :between, reading.terminator)
+    prove run.dump[run.due] == text[header_at] and text[header_at] == reading.header[0]
+    prove reading.header[0] == run.dump[reading.statement_at]
+    prove run.dump[run.due] is 'a'..='z' | 'A'..='Z'
+    terminator_is_passed(run, text, reading, before.at, header_at)
+  }
+}
+
 proof fn rows_are_passed(run: Run, text: [u8], reach: Reach, close: Size) {
-  require run.is_over(text), run.leads_to(reach)
+  require run.is_over(text), run.leads_to(reach), run.passes(close)
   require close == reach.at or rows.are_rows(text, reach.at, close)
   decreases close - reach.at
   claim run.leads_to(Reach { ..reach, at: close })
@@ -19,7 +65,8 @@ proof fn rows_are_passed(run: Run, text: [u8], reach: Reach, close: Size) {
 proof fn comma_is_passed(run: Run, text: [u8], reading: Reading, close: Int, row: Int) {
   require run.is_over(text),
     run.is_after_row(reading, text, close),
-    rows.row_after(text, close + 1) == row
+    rows.row_after(text, close + 1) == row,
+    run.passes(close + 1)
   claim reading.leads_to(Reading { ..reading, at: run.token_after_row(row) }, run.dump, run.due)
 
   lexer.blanks_are_passed(run.dump, run.start, text, close + 1, close + 1)
@@ -153,7 +200,7 @@ proof fn joint_is_passed(
   header_at: Int,
   row: Int,
 ) {
-  require run.is_over(text), run.is_after_row(reading, text, close)
+  require run.is_over(text), run.is_after_row(reading, text, close), run.passes(header_at)
   require is_joint(text, close, header_at, row, reading.terminator, reading.header)
 
   spec statement_at = run.start + header_at

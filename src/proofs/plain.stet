@@ -11,6 +11,18 @@ proof fn later_parts_rejoin(reading: Reading, dump: [u8], sizes: Sizes, opening:
   }
 }
 
+proof fn later_parts_fit(reading: Reading, dump: [u8], sizes: Sizes, opening: [u8], from: Int) {
+  require 0 <= from <= dump.size
+  decreases dump.size - from
+  claim if sizes.limit is some(limit) and reading.parts(dump, sizes, opening, from) is some(all) {
+    every part in all { part.text().size <= limit }
+  }
+
+  if reading.chosen_end(dump, sizes, opening.size, from) is some(end) and end.at != dump.size {
+    later_parts_fit(end.resumed(dump), dump, sizes, end.opening(), end.resume_at())
+  }
+}
+
 // Returns where the header's VALUES ends, if the tokens from `at` on lead to one.
 pub spec fn header_end(dump: [u8], at: Int, place: Place, terminator: [u8]) -> Int? {
   decreases max(dump.size - at, 0)
