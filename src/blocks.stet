@@ -6,7 +6,7 @@ import ./buffers { Buffer }
 import ./dumps { Dump }
 import ./flaws { Flaw }
 import ./lexer
-import ./plain
+import ./plain { Part, Reading }
 import ./splitter { Seam, Sizes, Splitter }
 
 pub type BlockSize = Size where it >= 1
@@ -27,14 +27,14 @@ pub type Sent {
   unsure: ProofOnly<Size> = proof_only(0),
   pub readonly is_all: ProofOnly<Bool> = proof_only(false),
 }
+  claim @unsure <= @unfinished.size
 
 // Every block has to be sent through here, or the claims won't see it.
 inline fn Sent.send<E>(edit self, take block: Block, send: fn(take Block) fails E) {
   proved require not @is_all
 
   // No byte is taken back once it has been sent as sure.
-  proved require @unsure <= @unfinished.size
-    and block.seam.gap <= block.unsure <= @unsure + block.buffer.size
+  proved require block.seam.gap <= block.unsure <= @unsure + block.buffer.size
 
   spec bytes = @unfinished + block.buffer.bytes()
   spec end = bytes.size - block.unsure
@@ -92,7 +92,7 @@ pub fn read<E>(
 
   // No buffer grows with a row, a comment or a transaction. Beyond a block and the lookahead, it
   // only has what a cut adds, which is the settings and a header.
-  spec limit = block_size + (5 << 19) + 100
+  spec limit = block_size + (5 << 19) + 100 + if sizes.limit is none { 0 } else { 30 }
   claim before Dump.read_onto(_, filled, count) { filled.size + count <= limit }
   claim before Sent.send(_, block, _) { block.buffer.size <= limit }
 
@@ -102,6 +102,10 @@ pub fn read<E>(
   var buffer = empty(spare)
   var scanned: Size = 0
   var is_last = false
+  prove every contents: List<u8> { finds_the_rest(scanner, contents, [], []) } by {
+    parts_go_by_end(plain.first_reading(contents), contents, sizes, [], 0)
+  }
+
   var sent = Sent {}
   spec var opening: List<u8> = []
   loop {
@@ -110,6 +114,8 @@ pub fn read<E>(
     invariant opening.size <= splitter.max_opening_size
       and (scanned < block_size or scanned == opening.size)
     invariant buffer.size <= min(scanned, opening.size) + block_size + min_piece_size
+    invariant sizes.limit is none
+      or scanner.piece_start - scanner.latest_place() <= sent.unsure + scanned
     invariant scanned <= buffer.size
       and dump.position() == scanner.piece_start + buffer.size - scanned
     invariant every contents: List<u8> {
@@ -140,7 +146,8 @@ pub fn read<E>(
         scanner.is_given(contents, buffer.bytes()[scanned..], is_last)
           and has_its_bytes(scanner, contents, opening, sent.unfinished + buffer.bytes()[..scanned])
           and finds_the_rest(scanner, contents, done, opening)
-          and (scanner.part_end(contents) is not none or plain.part_texts(contents, sizes) is none)
+          and (not splitter.is_refused(contents, sizes, scanner.part_end(contents))
+            or plain.part_texts(contents, sizes) is none)
       }
     } by {
       part_goes_on(before, scanner, contents, done, opening)
@@ -191,12 +198,34 @@ pub fn read<E>(
         scanned = cut.opening.size
       }
       :earlier_cut(cut) => {
+        spec (bytes, seam) = (part + piece[..cut.scanned], cut.seam)
+        spec end = bytes.size - cut.unsure
+        prove every contents: List<u8> {
+          if is_source(old dump, contents) {
+            finds_the_rest(scanner, contents, done + [bytes[..end] + seam.ending], seam.opening)
+              and has_its_bytes(
+                scanner,
+                contents,
+                seam.opening,
+                seam.opening + bytes[end + seam.gap..],
+              )
+          }
+        } by {
+          part_ends(before, scanner, contents, done, opening)
+          part_grows(before, contents, opening, part, piece, cut.scanned)
+          part_is_divided(
+            contents, opening, before.part_start, scanner.piece_start, cut.unsure, seam.gap,
+          )
+        }
+
         var next = empty(spare)
         next.extend(buffer.bytes()[scanned + cut.scanned..])
         buffer.truncate(scanned + cut.scanned)
         spec opening = cut.seam.opening
         full = replace(edit buffer, next)
         sent.send(Block { buffer: full, next: :new_part, unsure: cut.unsure, seam: cut.seam }, send)
+        prove sent.parts == done + [bytes[..end] + seam.ending]
+        prove sent.unfinished == seam.opening + bytes[end + seam.gap..]
         scanned = 0
       }
       :finished => {

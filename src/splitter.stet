@@ -1,6 +1,6 @@
 // Follows a dump as it arrives in pieces, and says where each part ends. It keeps none of the data,
 // which its caller copies to the parts.
-part model/splitter, proofs/splitter
+part model/splitter, proofs/search, proofs/splitter
 
 import ./flaws { Flaw, Position, Problem }
 import ./grammar { Place }
@@ -43,7 +43,7 @@ pub data Cut { at: Size, resume_at: Size, ending: List<u8>, opening: List<u8> }
 
 // The part has no room for all that was scanned. Copy `scanned` bytes, as for `more`, and then take
 // back the last `unsure` bytes of the part, which may be from earlier pieces. They begin the next.
-pub data EarlierCut { scanned: Size, unsure: Size, seam: Seam }
+pub data EarlierCut { scanned: Size, unsure: Size, seam: Seam } where 0 < unsure, seam.gap <= unsure
 
 // What goes between a part and the bytes that were taken back from it, of which the first `gap` are
 // left out. That's the comma between two rows.
@@ -55,6 +55,8 @@ data Mark {
   is_between_rows: Bool = false,
   header: List<u8> = [],
   first: Position = Position {},  // of the statement or row after it
+  statement_at: ProofOnly<Int> = proof_only(0),
+  name_at: ProofOnly<Size> = proof_only(0),
 }
 
 const byte_order_mark: [u8; 3] = [0xef, 0xbb, 0xbf]
@@ -76,6 +78,7 @@ pub type Splitter {
   mark: Mark = Mark {},
 }
   claim @held.size <= 1 << 20 and @mark.header.size <= 1 << 20
+  claim @mark.is_between_rows or @mark.header.size == 0
   claim if @open_blocks > 0 {
     @place is :ordinary | :after_begin | :after_first_begin | :after_case | :after_end
       | :after_semicolon | :later_begin | :later_start | :inner_start | :inner_set | :inner_name
@@ -84,10 +87,21 @@ pub type Splitter {
 
 pub fn Splitter.new(sizes: Sizes) -> Splitter {
   claim every dump: List<u8> {
-    result.follows(dump) and result.reading(dump) == plain.first_reading(dump)
+    result.follows(dump)
+      and result.part_end(dump) == plain.first_reading(dump).chosen_end(dump, sizes, 0, 0)
   }
 
-  Splitter { sizes }
+  splitter = Splitter { sizes }
+  prove every dump: List<u8> {
+    splitter.follows(dump)
+      and splitter.part_end(dump) == plain.first_reading(dump).chosen_end(dump, sizes, 0, 0)
+  } by {
+    plain.start_is_sound(dump)
+    prove splitter.reading(dump) == plain.first_reading(dump)
+    search_begins(splitter.search(), splitter.reading(dump), dump, sizes, 0)
+  }
+
+  splitter
 }
 
 // Scans the piece as far as the next cut. `is_last` says that it reaches the end of the dump.
@@ -123,15 +137,18 @@ pub fn Splitter.scan(edit self, piece: [u8], is_last: Bool) -> Progress {
     if (old self).is_given(dump, piece, is_last) {
       part_end = (old self).part_end(dump)
       if fails {
-        part_end is none
+        is_refused(dump, @sizes, part_end)
       } else {
         match result {
           :more(_) => @follows(dump) and @part_end(dump) == part_end
-          :cut(cut) => part_end is some(last)
-            and cut.is_at(old @piece_start, last)
-            and @follows(dump)
-            and @reading(dump) == last.resumed(dump)
-          :earlier_cut(_) => part_end is not none
+          :cut(cut) =>
+            part_end is some(last) and cut.is_at(old @piece_start, last) and @is_after(dump, last)
+          :earlier_cut(cut) => part_end is some(last)
+            and last.at == @piece_start - cut.unsure
+            and last.may_cut(dump)
+            and last.open_blocks == 0
+            and cut.seam.is_at(last)
+            and @is_after(dump, last)
           :finished => part_end is some(last) and last.at == dump.size
         }
       }
@@ -144,12 +161,26 @@ pub fn Splitter.scan(edit self, piece: [u8], is_last: Bool) -> Progress {
       and piece.size - @sizes.min_piece_size() < size <= piece.size
       and @piece_start == old @piece_start + size
       and @part_start == old @part_start
+      and @opening_size == old @opening_size
+      and @latest_place() >= (old self).latest_place()
+  }
+
+  // It only takes back what came after the latest place.
+  claim if succeeds and result is :earlier_cut(cut) {
+    @sizes.limit is not none
+      and cut.scanned <= piece.size
+      and @piece_start == old @piece_start + cut.scanned
+      and @piece_start - cut.unsure >= (old self).latest_place()
+      and @part_start == @piece_start - cut.unsure + cut.seam.gap
+      and cut.seam.ending.size <= max_ending_size
+      and cut.seam.opening.size <= max_opening_size
   }
 
   claim if succeeds and result is :cut(cut) {
     cut.at < piece.size
       and @part_start == old @piece_start + cut.resume_at
       and @piece_start == @part_start
+      and @latest_place() == @part_start
   }
 
   claim if succeeds and result is :cut(cut) {
@@ -159,6 +190,14 @@ pub fn Splitter.scan(edit self, piece: [u8], is_last: Bool) -> Progress {
   var at: Size = 0
   if @piece_start == 0 and piece.starts_with(byte_order_mark) { at = byte_order_mark.size }
   loop {
+    decreases @piece_start + piece.size - min(@latest_place(), @piece_start + piece.size)
+    invariant at <= piece.size and @latest_place() >= (old self).latest_place()
+    invariant every dump: List<u8> {
+      if (old self).is_given(dump, piece, is_last) {
+        @is_in_step(dump, at, (old self).part_end(dump))
+      }
+    }
+
     match @seek(piece, at, is_last) {
       :beyond(scanned) => {
         @move_on(piece, scanned)
@@ -167,15 +206,29 @@ pub fn Splitter.scan(edit self, piece: [u8], is_last: Bool) -> Progress {
       :place(found) => at = found
     }
 
+    prove every dump: List<u8> {
+      if (old self).is_given(dump, piece, is_last) {
+        @is_at(dump, piece, at, is_last)
+          and @is_at_place(dump, piece, at)
+          and (old self).part_end(dump) == @search().end_at(dump, @reading_at(@piece_start + at))
+      }
+    } by {
+      search_stops(@search(), @reading_at(@piece_start + at), dump)
+    }
+
     if @full_at() is some(full_at)
         and @end_with_ending(piece, at) > full_at
         and not @fits_later(piece, at, is_last, full_at) {
       return :earlier_cut(@cut_earlier(piece, at))
     }
 
+    prove every dump: List<u8> {
+      if (old self).is_given(dump, piece, is_last) { @can_end_from(dump, at) }
+    }
+
     if at == piece.size { return :finished }
-    @mark_here(piece, at)
     if @piece_start + at >= @target_at() { return :cut(@cut(piece, at)) }
+    @pass_place(piece, at)
   }
 }
 
@@ -185,12 +238,16 @@ pub fn Splitter.unsure(self) -> Size {
 }
 
 // These three are offsets in the dump.
-fn Splitter.latest_place(self) -> Size { max(@session.marked_at, @part_start) }
+pub fn Splitter.latest_place(self) -> Size { max(@session.marked_at, @part_start) }
 fn Splitter.target_at(self) -> Int { @part_start + @sizes.target }
 fn Splitter.full_at(self) -> Int? { @part_start + (try @sizes.limit) - @opening_size }
 
 // The offset of the place `piece[at]`, plus what a cut there would add to the part.
 fn Splitter.end_with_ending(self, piece: [u8], at: Size) -> Int {
+  claim result
+    == @piece_start + at + if at == piece.size { 0 } else { @reading_at(0).ending().size }
+  claim result <= @piece_start + at + max_ending_size
+
   if at == piece.size { return @piece_start + at }
   terminator = @session.terminator
   row_ending = if @place is :after_row { terminator.size + 1 } else { 0 }
@@ -200,15 +257,58 @@ fn Splitter.end_with_ending(self, piece: [u8], at: Size) -> Int {
 // A part that has no room for its ending here may still fit a few bytes on, where a cut adds less.
 // The piece shows that far, so a copy of this splitter, with no limit, tries each of those places.
 fn Splitter.fits_later(self, piece: [u8], from: Size, is_last: Bool, full_at: Int) -> Bool {
+  proved require from <= piece.size, @end_with_ending(piece, from) > full_at
+  proved require is_last or from + lexer.lookahead + max_ending_size < piece.size
+  claim terminates
+  claim every dump: List<u8> {
+    if @is_at(dump, piece, from, is_last) and @is_at_place(dump, piece, from) {
+      result == @has_fit(dump, from, @part_start + @sizes.target, full_at)
+    }
+  }
+
   last = min(full_at, @target_at()) - @piece_start
   if from >= last { return false }
-  var ahead = Splitter { ..self, sizes: Sizes { target: 1 } }, at = from
+  var ahead = Splitter { ..self, sizes: Sizes { target: 1 }, mark: Mark {} }, at = from
   while at < last {
+    spec due = @part_start + @sizes.target
+
+    decreases last - min(at, last)
+    invariant from <= at <= piece.size and ahead.end_with_ending(piece, at) > full_at
+    invariant ahead.piece_start == @piece_start and ahead.sizes == Sizes { target: 1 }
+    invariant every dump: List<u8> {
+      if @is_at(dump, piece, from, is_last) and @is_at_place(dump, piece, from) {
+        ahead.can_try(dump, piece, at)
+          and ahead.has_fit(dump, at, due, full_at) == @has_fit(dump, from, due, full_at)
+      }
+    }
+
     ahead.part_start = @piece_start + at
+    prove every dump: List<u8> {
+      if @is_at(dump, piece, from, is_last) and @is_at_place(dump, piece, from) {
+        ahead.is_at(dump, piece, at, is_last)
+          and @has_fit(dump, from, due, full_at)
+            == (ahead.end_from(dump, at) is some(next)
+              and next.last_fit(dump, due, full_at) is not none)
+      }
+    } by {
+      trial_begins(ahead, dump, piece, at, due, full_at)
+    }
 
     // Any damage is found again, unless the dump is refused before then.
     :place(found) = (ahead.seek(piece, at, is_last) catch _ { return false }) else return false
     at = found
+    prove every dump: List<u8> {
+      if @is_at(dump, piece, from, is_last) and @is_at_place(dump, piece, from) {
+        ahead.has_fit(dump, at, due, full_at) == @has_fit(dump, from, due, full_at)
+          and (ahead.end_with_ending(piece, at) > full_at or ahead.has_fit(dump, at, due, full_at))
+      }
+    } by {
+      place = ahead.reading_at(@piece_start + at)
+      search_stops(ahead.search(), place, dump)
+      prove ahead.end_from(dump, at) == place
+      unfold place.last_fit(dump, due, full_at)
+    }
+
     if ahead.end_with_ending(piece, at) <= full_at { return true }
   }
 
@@ -221,18 +321,63 @@ type Found = place(Size) | beyond(Size)
 // Goes on to the first place, from `due_at` on, at which a part may end. With a limit, it leaves
 // the mark at the last one that it passed.
 fn Splitter.seek(edit self, piece: [u8], from: Size, is_last: Bool) -> Found {
+  require is_last or piece.size >= @sizes.min_piece_size()
+  proved require from <= piece.size
+  claim terminates
+  claim @latest_place() >= (old self).latest_place()
+  claim @sizes.limit is not none
+    or (identical(@mark, old @mark) and @session.marked_at == old @session.marked_at)
+  claim if succeeds and result is :beyond(at) {
+    not is_last and from <= at and piece.size - @sizes.min_piece_size() < at <= piece.size
+  }
+
+  claim if succeeds and result is :place(at) {
+    from <= at <= piece.size
+      and @transaction is none
+      and @open_blocks == 0
+      and if at == piece.size {
+        is_last and @place is :between
+      } else {
+        @piece_start + at >= @search().next_due()
+          and (is_last or at + @sizes.min_piece_size() <= piece.size)
+          and @lexer.is_outside()
+          and (@place is :between or (@place is :after_row and piece[at] == ','))
+      }
+  }
+
+  claim every dump: List<u8> {
+    if (old self).is_at(dump, piece, from, is_last) {
+      end = (old self).end_from(dump, from)
+      if fails {
+        is_refused(dump, @sizes, end)
+      } else {
+        match result {
+          :beyond(at) => @is_in_step(dump, at, end)
+          :place(at) => @is_in_step(dump, at, end) and @is_at_place(dump, piece, at)
+        }
+      }
+    }
+  }
+
   end = if is_last { piece.size } else { piece.size + 1 - @sizes.min_piece_size() }
   (due, has_limit) = (@due_at() - @piece_start, @sizes.limit is not none)
   var at = from
   loop {
+    decreases piece.size - at
+    invariant from <= at <= piece.size and @due_at() == @piece_start + due
+    invariant @latest_place() >= (old self).latest_place()
+    invariant has_limit
+      or (identical(@mark, old @mark) and @session.marked_at == old @session.marked_at)
     invariant every dump: List<u8> {
-      if (old self).is_given(dump, piece, is_last) { @is_in_step(dump, at, old self) }
+      if (old self).is_at(dump, piece, from, is_last) {
+        @is_in_step(dump, at, (old self).end_from(dump, from))
+      }
     }
 
     at = @lexer.skip_to_token(piece, at, end)
     prove every dump: List<u8> {
-      if (old self).is_given(dump, piece, is_last) {
-        @is_in_step(dump, at, old self)
+      if (old self).is_at(dump, piece, from, is_last) {
+        @is_in_step(dump, at, (old self).end_from(dump, from))
           and (at >= end
             or @reading_from(dump, @piece_start + at) == @reading_at(@piece_start + at))
       }
@@ -246,7 +391,7 @@ fn Splitter.seek(edit self, piece: [u8], from: Size, is_last: Bool) -> Found {
     }
 
     prove every dump: List<u8> {
-      if (old self).is_given(dump, piece, is_last) {
+      if (old self).is_at(dump, piece, from, is_last) {
         @steps_as_plain(dump, token, piece, at, token_end)
       }
     } by {
@@ -254,18 +399,43 @@ fn Splitter.seek(edit self, piece: [u8], from: Size, is_last: Bool) -> Found {
     }
 
     if at >= due and @may_cut_before(token) { return :place(at) }
+    spec unmarked = self
     if has_limit { @keep_mark(token, piece, at) }
+    prove identical(@reading_at(@piece_start + at), unmarked.reading_at(@piece_start + at))
+    prove every dump: List<u8> {
+      if (old self).is_at(dump, piece, from, is_last) {
+        @steps_on(dump, at, (old self).end_from(dump, from))
+          and @steps_as_plain(dump, token, piece, at, token_end)
+      }
+    } by {
+      prove @is_in_step(dump, at, (old self).end_from(dump, from))
+      search_steps(@search(), @reading_at(@piece_start + at), dump, @sizes)
+      search_has_passed(@search(), @reading_at(@piece_start + at), dump)
+    }
 
     @follow(token, piece, at, token_end)
     @lexer.enter_token(token, piece, at, token_end)
     prove every dump: List<u8> {
-      if (old self).is_given(dump, piece, is_last) { @is_in_step(dump, token_end, old self) }
+      if (old self).is_at(dump, piece, from, is_last) {
+        @is_in_step(dump, token_end, (old self).end_from(dump, from))
+      }
     }
 
     at = if @place is :after_row { @skip_rows(piece, token_end, due) } else { token_end }
   }
 
   if not is_last { return :beyond(at) }
+  prove every dump: List<u8> {
+    if (old self).is_at(dump, piece, from, is_last) {
+      reading = @reading_from(dump, dump.size)
+      (reading.at == dump.size and reading.is_place(dump))
+        or is_refused(dump, @sizes, (old self).end_from(dump, from))
+    }
+  } by {
+    reading = @reading_from(dump, dump.size)
+    if not reading.is_place(dump) { search_fails(@search(), reading, dump, @sizes) }
+  }
+
   @check_end()
   :place(piece.size)
 }
@@ -278,26 +448,97 @@ fn Splitter.due_at(self) -> Int {
 }
 
 fn Splitter.keep_mark(edit self, token: Token, piece: [u8], at: Size) {
+  proved require @sizes.limit is not none,
+    not @may_cut_before(token) or @piece_start + at < @due_at()
+  claim @due_at() == (old self).due_at() and @latest_place() >= (old self).latest_place()
+  claim not @may_cut_before(token) or @piece_start + at <= @latest_place()
+  claim @is_same_but_mark(old self)
+  claim every dump: List<u8> {
+    reading = (old self).reading_at(@piece_start + at)
+    if (old self).follows_from(dump, @piece_start + at)
+        and (old self).reading_from(dump, @piece_start + at) == reading
+        and reading.may_cut(dump) == @may_cut_before(token) {
+      @is_in_step(dump, at, (old self).end_from(dump, at))
+    }
+  }
+
   if @may_cut_before(token) {
-    @mark_here(piece, at)
+    if @piece_start + at > @latest_place() { @pass_place(piece, at) }
   } else if @place is :after_comma and @mark.is_between_rows {
     @mark.first = @locate(piece, at)
   }
 }
 
-fn Splitter.mark_here(edit self, piece: [u8], at: Size) {
-  if @place is :after_row { @mark_comma(at) } else { @mark_statement(@locate(piece, at)) }
+// Marks a place that the part goes on past, where it fits or is known to fit later.
+fn Splitter.pass_place(edit self, piece: [u8], at: Size) {
+  proved require @place is :between | :after_row, @transaction is none, @sizes.limit is not none
+  proved require @latest_place() < @piece_start + at < @target_at()
+  claim @session.marked_at == @piece_start + at and @is_same_but_mark(old self)
+  claim every dump: List<u8> {
+    reading = (old self).reading_at(@piece_start + at)
+    if (old self).follows_from(dump, @piece_start + at)
+        and (old self).reading_from(dump, @piece_start + at) == reading
+        and reading.may_cut(dump)
+        and (old self).can_end_from(dump, at) {
+      @is_in_step(dump, at, (old self).end_from(dump, at))
+    }
+  }
+
+  @mark_here(piece, at)
+  prove every dump: List<u8> {
+    reading = (old self).reading_at(@piece_start + at)
+    if (old self).follows_from(dump, @piece_start + at)
+        and (old self).reading_from(dump, @piece_start + at) == reading
+        and reading.may_cut(dump)
+        and (old self).can_end_from(dump, at) {
+      @is_in_step(dump, at, (old self).end_from(dump, at))
+    }
+  } by {
+    reading = (old self).reading_at(@piece_start + at)
+    prove (old self).can_mark(reading) by { marking_is_sound(old self, reading, dump) }
+    mark_moves((old self).search(), reading, reading, reading, dump)
+    prove @search() == Search { ..(old self).search(), marked: reading }
+  }
 }
 
-fn Splitter.mark_statement(edit self, statement: Position) {
+fn Splitter.mark_here(edit self, piece: [u8], at: Size) {
+  proved require @place is :between | :after_row, @transaction is none
+  claim @session.marked_at == @piece_start + at >= old @session.marked_at
+    and @is_same_but_mark(old self)
+  claim @mark.is_between_rows == (@place is :after_row)
+
+  spec reading = (old self).reading_at(old @piece_start + at)
+  claim if (old self).can_mark(reading) { @marked_reading() == reading }
+
+  if @place is :after_row {
+    @mark_comma(at)
+  } else {
+    @mark_statement(@locate(piece, at), proof_only(@statement.offset))
+  }
+}
+
+fn Splitter.mark_statement(edit self, statement: Position, earlier_at: ProofOnly<Int>) {
+  claim @session.marked_at == statement.offset >= old @session.marked_at
+    and @is_same_but_mark(old self)
+  claim not @mark.is_between_rows and @mark.statement_at == earlier_at
+  claim if (old self).is_set_before(statement.offset) { @has_marked_session() }
+
   @session.mark(statement.offset)
   (@mark.is_between_rows, @mark.first) = (false, statement)
+  (@mark.statement_at, @mark.name_at) = (earlier_at, proof_only(@name_at))
   @mark.header.clear()
 }
 
 fn Splitter.mark_comma(edit self, at: Size) {
+  claim @session.marked_at == @piece_start + at >= old @session.marked_at
+    and @is_same_but_mark(old self)
+  claim @mark.is_between_rows and @mark.statement_at == @statement.offset
+  claim @mark.header == if old @mark.header.size == 0 { @held } else { old @mark.header }
+  claim if (old self).is_set_before(@piece_start + at) { @has_marked_session() }
+
   @session.mark(@piece_start + at)
   @mark.is_between_rows = true
+  (@mark.statement_at, @mark.name_at) = (proof_only(@statement.offset), proof_only(@name_at))
 
   // A header may be long, so it's only copied for an insert's first comma.
   if @mark.header.is_empty() { @mark.header.extend(@held) }
@@ -310,13 +551,16 @@ fn Splitter.may_cut_before(self, token: Token) -> Bool {
 // Passes over rows, and inserts like this one, but not over a place at which the part should end.
 fn Splitter.skip_rows(edit self, piece: [u8], from: Size, due: Int) -> Size {
   proved require piece.get(from - 1) == '(', @place is :after_row, @lexer.is_in_group()
+  proved require @piece_start + due == @due_at()
   claim from <= result <= piece.size
+  claim @due_at() == (old self).due_at() and @latest_place() >= (old self).latest_place()
+  claim @sizes.limit is not none
+    or (identical(@mark, old @mark) and @session.marked_at == old @session.marked_at)
   claim every dump: List<u8> {
     if lexer.is_piece(dump, @piece_start, piece)
-        and (old self).follows_from(dump, @piece_start + from) {
-      @follows_from(dump, @piece_start + result)
-        and (old self).reading_from(dump, @piece_start + from)
-          .leads_to(@reading_from(dump, @piece_start + result), dump, @part_start + @sizes.target)
+        and (old self).follows_from(dump, @piece_start + from)
+        and (old self).latest_place() < @piece_start + from {
+      @is_in_step(dump, result, (old self).end_from(dump, from))
     }
   }
 
@@ -324,49 +568,129 @@ fn Splitter.skip_rows(edit self, piece: [u8], from: Size, due: Int) -> Size {
   if limit <= from { return from }
   reach = inserts.skip(piece[..limit], from, @session.terminator, @held)
   if reach.statement is some(start) { @statement = @locate(piece, start) }
+  spec earlier_at = if reach.earlier_statement is some(start) {
+    @piece_start + start
+  } else {
+    old @statement.offset
+  }
+
   if @sizes.limit is not none and @transaction is none {
     if reach.comma is some(comma) {
       @mark_comma(comma)
       @mark.first = @locate(piece, piece.skip(comma + 1, lexer.blanks))
     } else if reach.statement is not none {
-      @mark_statement(@statement)
+      @mark_statement(@statement, proof_only(earlier_at))
     }
   }
 
   prove every dump: List<u8> {
-    first = (old self).reading_from(dump, @piece_start + from)
-    run = inserts.Run { dump, start: @piece_start, first, due: @part_start + @sizes.target }
-    if lexer.is_piece(dump, @piece_start, piece) and first.is_sound(dump) {
-      run.begins(piece[..limit], from, @session.terminator, @held)
-        and run.leads_to(reach)
-        and @reading_from(dump, @piece_start + reach.at) == run.reading_at(reach)
-        and appears_at(dump, @held, @statement.offset)
+    if lexer.is_piece(dump, @piece_start, piece)
+        and (old self).follows_from(dump, @piece_start + from)
+        and (old self).latest_place() < @piece_start + from {
+      @is_in_step(dump, reach.at, (old self).end_from(dump, from))
     }
+  } by {
+    (search, first) = ((old self).search(), (old self).reading_from(dump, @piece_start + from))
+    run = inserts.Run { dump, start: @piece_start, first, due: search.next_due() }
+    after = run.reading_at(reach)
+    prove run.begins(piece[..limit], from, @session.terminator, @held) and run.agrees(reach)
+    prove @reading_from(dump, @piece_start + reach.at) == after
+    if @sizes.limit is not none and @transaction is none and reach.place() is some(place) {
+      at_place = inserts.Run { ..run, due: @piece_start + place }
+      past_place = inserts.Run { ..run, due: @piece_start + place + 1 }
+      prove at_place.begins(piece[..limit], from, @session.terminator, @held)
+        and at_place.agrees(reach)
+      prove past_place.begins(piece[..limit], from, @session.terminator, @held)
+        and past_place.agrees(reach)
+      marked = at_place.reading_before(reach)
+      prove first.part_end(dump, marked.at) == marked and marked.may_cut(dump)
+      marking_is_sound(old self, first, dump)
+      prove (old self).is_set_before(marked.at)
+      prove @marked_reading() == marked
+      prove search.full_at is some(full_at) and marked.fits(dump, full_at)
+      mark_moves(search, first, marked, after, dump)
+      prove @search() == Search { ..search, marked }
+      prove after.is_sound(dump)
+    } else {
+      prove run.leads_to(reach)
+      mark_stays(search, first, after, dump)
+      prove @search() == search
+    }
+
+    prove appears_at(dump, @held, @statement.offset)
   }
 
   reach.at
 }
 
-// Ends the part at `piece[at]`, which has been marked.
+// Ends the part at the place `piece[at]`.
 fn Splitter.cut(edit self, piece: [u8], at: Size) -> Cut {
-  proved require @place is :between | :after_row
+  proved require @place is :between | :after_row,
+    @transaction is none,
+    at < piece.size,
+    @lexer.is_outside()
+  claim @place == if old @place is :after_row { Place.after_comma } else { :between }
+  claim result.at == at and result.resume_at == at + if old @place is :after_row { 1 } else { 0 }
+  claim @piece_start == old @piece_start + result.resume_at
+    and @part_start == @piece_start
+    and @latest_place() == @part_start
+  claim result.ending.size <= max_ending_size and result.opening.size <= max_opening_size
 
   // The next part begins with every setting in force, in order, the terminator, and any header.
-  claim if session.is_in_order(@session.in_force) {
-    result.is_at(old @piece_start, (old self).reading_at(old @piece_start + at))
+  spec end = (old self).reading_at(old @piece_start + at)
+  claim every dump: List<u8> {
+    if (old self).is_at(dump, piece, at, false)
+        and (old self).is_at_place(dump, piece, at)
+        and end.at > 0 {
+      result.is_at(old @piece_start, end) and @is_after(dump, end)
+    }
   }
 
-  claim @held == old @held
-    and @place == if old @place is :after_row { Place.after_comma } else { :between }
-
+  @mark_here(piece, at)
   Seam { ending, opening, gap } = take @begin_part()
   if @place is :after_row { @place = :after_comma }
   @move_on(piece, at + gap)
+  prove every dump: List<u8> {
+    if (old self).is_at(dump, piece, at, false)
+        and (old self).is_at_place(dump, piece, at)
+        and end.at > 0 {
+      ending == end.ending() and opening == end.opening() and @is_after(dump, end)
+    }
+  } by {
+    marking_is_sound(old self, end, dump)
+    prove ending == end.ending() and opening == end.opening()
+    boundary_is_seen(end, dump)
+    plain.step_is_sound(end, dump)
+    prove @reading(dump) == end.resumed(dump)
+    search_begins(@search(), end.resumed(dump), dump, @sizes, @opening_size)
+  }
+
   Cut { at, resume_at: at + gap, ending, opening }
 }
 
 // Ends the part at the mark, since it doesn't fit at the next place, `piece[at]`, or any later one.
 fn Splitter.cut_earlier(edit self, piece: [u8], at: Size) -> EarlierCut {
+  proved require @place is :between | :after_row, @sizes.limit is not none
+  claim fails == (old @session.marked_at <= old @part_start)
+  claim if succeeds {
+    result.scanned == at
+      and @piece_start == old @piece_start + at
+      and @piece_start - result.unsure == old @session.marked_at
+      and @part_start == old @session.marked_at + result.seam.gap
+      and @latest_place() == @part_start
+      and result.seam.ending.size <= max_ending_size
+      and result.seam.opening.size <= max_opening_size
+  }
+
+  spec end = (old self).marked_reading()
+  claim every dump: List<u8> {
+    if succeeds
+        and (old self).is_at(dump, piece, at, false)
+        and (old self).is_at_place(dump, piece, at) {
+      end.may_cut(dump) and result.seam.is_at(end) and @is_after(dump, end)
+    }
+  }
+
   if @session.marked_at <= @part_start {
     part_size = @opening_size + @end_with_ending(piece, at) - @part_start
     fail Flaw { problem: :over_limit, position: @mark.first, part_size }
@@ -374,12 +698,31 @@ fn Splitter.cut_earlier(edit self, piece: [u8], at: Size) -> EarlierCut {
 
   @move_on(piece, at)
   unsure = @unsure()
-  EarlierCut { scanned: at, unsure, seam: @begin_part() }
+  cut = EarlierCut { scanned: at, unsure, seam: @begin_part() }
+  prove every dump: List<u8> {
+    if (old self).is_at(dump, piece, at, false) and (old self).is_at_place(dump, piece, at) {
+      cut.seam.is_at(end) and @is_after(dump, end)
+    }
+  } by {
+    reading = (old self).reading_at(@piece_start)
+    search_goes_back((old self).search(), reading, dump, @sizes)
+    prove cut.seam.is_at(end)
+    prove @reading(dump) == reading
+    search_begins(@search(), reading, dump, @sizes, @opening_size)
+  }
+
+  cut
 }
 
 // Begins a part at the mark. Between rows, a terminator takes the comma's place, and the new part
 // repeats the header.
 fn Splitter.begin_part(edit self) -> Seam {
+  claim if session.is_in_order(@session.marked) { result.is_at((old self).marked_reading()) }
+  claim result.ending.size <= max_ending_size and result.opening.size <= max_opening_size
+  claim result.gap == if @mark.is_between_rows { 1 } else { 0 }
+  claim @part_start == @session.marked_at + result.gap and @opening_size == result.opening.size
+  claim @mark.header.size == 0
+
   var seam = Seam { opening: @session.restore_script() }
   if @mark.is_between_rows {
     (seam.ending, seam.gap) = (concat([@session.marked_terminator, "\n"]), 1)

@@ -21,7 +21,84 @@ spec fn Splitter.reading_from(self, dump: [u8], offset: Int) -> Reading {
 }
 
 spec fn Splitter.follows_from(self, dump: [u8], offset: Int) -> Bool {
-  appears_at(dump, @held, @statement.offset) and @reading_from(dump, offset).is_sound(dump)
+  appears_at(dump, @held, @statement.offset)
+    and @reading_from(dump, offset).is_sound(dump)
+    and @search().is_sound(dump, @reading_from(dump, offset))
+    and (@mark.header.size == 0 or @session.marked_at > @part_start)
+}
+
+spec fn Splitter.marked_reading(self) -> Reading {
+  Reading {
+    at: @session.marked_at,
+    place: if @mark.is_between_rows { :after_row } else { :between },
+    statement_at: @mark.statement_at,
+    name_at: @mark.name_at,
+    settings: @session.marked,
+    terminator: @session.marked_terminator,
+    header: @mark.header,
+  }
+}
+
+// How far the search for a part's end has got. Its share begins at `from`, and `marked` is the last
+// place in it that has been passed.
+spec data Search { from: Int, due: Int, full_at: Int?, marked: Reading? }
+
+spec fn Splitter.search(self) -> Search {
+  Search {
+    from: @part_start,
+    due: @part_start + @sizes.target,
+    full_at: if @sizes.limit is some(limit) {
+      some(@part_start + limit - @opening_size)
+    } else {
+      none
+    },
+    marked: if @session.marked_at > @part_start { some(@marked_reading()) } else { none },
+  }
+}
+
+spec fn Search.latest(self) -> Int {
+  if @marked is some(place) { place.at } else { @from }
+}
+
+// From where the next place counts.
+spec fn Search.next_due(self) -> Int {
+  if @full_at is none { @due } else { @latest() + 1 }
+}
+
+// Where the part ends, if the search goes on from this reading.
+spec fn Search.end(self, dump: [u8], reading: Reading) -> Reading? {
+  opaque
+
+  next = reading.part_end(dump, @next_due())
+  full_at = @full_at else return next
+  if next is some(place) and place.last_fit(dump, @due, full_at) is some(last) {
+    last
+  } else {
+    @marked
+  }
+}
+
+// Whether the marked place is a real one, with no other between it and this reading.
+spec fn Search.is_sound(self, dump: [u8], reading: Reading) -> Bool {
+  opaque
+
+  @latest() <= reading.at
+    and if @marked is some(place) {
+      @full_at is not none
+        and @from < place.at < @due
+        and place.may_cut(dump)
+        and session.is_in_order(place.settings)
+        and place.part_end(dump, place.at + 1) == reading.part_end(dump, place.at + 1)
+        and (place.place is :between or is_in_same_insert(place, reading))
+    }
+}
+
+// Whether no statement has begun since this place between rows.
+spec fn is_in_same_insert(place: Reading, reading: Reading) -> Bool {
+  not reading.is_in_transaction
+    and reading.open_blocks == 0
+    and (reading.place is :between
+      or (reading.place is :after_row | :after_comma and reading.header == place.header))
 }
 
 // Where the lexer goes on from, between two pieces.
@@ -35,14 +112,35 @@ pub spec fn Splitter.reading(self, dump: [u8]) -> Reading { @reading_from(dump, 
 pub spec fn Splitter.follows(self, dump: [u8]) -> Bool { @follows_from(dump, @offset(dump)) }
 
 // Where the plain splitter ends the part that this one is in.
-pub spec fn Splitter.part_end(self, dump: [u8]) -> Reading? {
-  @reading(dump).part_end(dump, @part_start + @sizes.target)
+pub spec fn Splitter.part_end(self, dump: [u8]) -> Reading? { @search().end(dump, @reading(dump)) }
+
+// Where it ends the part after one that ends here.
+pub spec fn next_end(dump: [u8], sizes: Sizes, end: Reading) -> Reading? {
+  end.resumed(dump).chosen_end(dump, sizes, end.opening().size, end.resume_at())
+}
+
+// Whether it finds no end for this part, or none for the next.
+pub spec fn is_refused(dump: [u8], sizes: Sizes, part_end: Reading?) -> Bool {
+  end = part_end else return true
+  sizes.limit is not none and end.at != dump.size and next_end(dump, sizes, end) is none
+}
+
+// Whether it follows the dump, in the part after one that ends here.
+pub spec fn Splitter.is_after(self, dump: [u8], end: Reading) -> Bool {
+  @follows(dump)
+    and end.at != dump.size
+    and @part_start == end.resume_at()
+    and @opening_size == end.opening().size
+    and @part_end(dump) == next_end(dump, @sizes, end)
 }
 
 // Whether it follows this dump, and the piece comes next in it.
 pub spec fn Splitter.is_given(self, dump: [u8], piece: [u8], is_last: Bool) -> Bool {
-  @follows(dump)
-    and lexer.is_piece(dump, @piece_start, piece)
+  @follows(dump) and @is_next(dump, piece, is_last)
+}
+
+spec fn Splitter.is_next(self, dump: [u8], piece: [u8], is_last: Bool) -> Bool {
+  lexer.is_piece(dump, @piece_start, piece)
     and (not is_last or @piece_start + piece.size == dump.size)
 }
 
@@ -52,4 +150,9 @@ pub spec fn Cut.is_at(self, start: Int, end: Reading) -> Bool {
     and start + @resume_at == end.resume_at()
     and @ending == end.ending()
     and @opening == end.opening()
+}
+
+// Whether this is what the plain splitter adds and leaves out, if it cuts at `end`.
+pub spec fn Seam.is_at(self, end: Reading) -> Bool {
+  end.at + @gap == end.resume_at() and @ending == end.ending() and @opening == end.opening()
 }
