@@ -118,7 +118,6 @@ pub simd fn skip(text: [u8], from: Size, terminator: [u8], header: [u8]) -> Reac
         or (reach.at == found_at and text[reach.at..].starts_with(joint.text))
 
       spec last = reach
-      proof joint_is_found(text, reach.at, joint.text, joint.header_at, terminator, header)
       reach.earlier_statement = proof_only(reach.statement)
       reach.statement = reach.at + joint.header_at
       (reach.at, reach.comma) = rows.skip(text, reach.at + joint.text.size, edit ahead)

@@ -281,8 +281,5 @@ pub proof fn part_ends_at_last_fit(
   if reading.part_end(dump, from + 1) is some(first) {
     last_fit_is_last(first, dump, from + target, full_at, due)
     last_fit_is_reached(first, dump, from + target, full_at)
-    if chosen is some(end) {
-      ends_compose(reading, dump, from + 1, end.at.clamp(from + 1, from + target))
-    }
   }
 }

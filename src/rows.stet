@@ -27,6 +27,8 @@ pub inline fn skip(text: [u8], from: Size, edit ahead: Stops) -> (Size, Size?) {
     invariant depth >= 1 and is_in_step(text, ahead.strings(), at)
     invariant close_from(text, ahead.strings(), at, depth)
       == lexer.group_close(text, lexer.in_group(row))
+
+    // The answer so far is right, and `comma` comes between it and this row.
     invariant has_passed(text, from, last_close, last_comma)
     invariant if comma is some(before) {
       are_rows(text, from, before - 1) and row_after(text, before) == row

@@ -306,7 +306,6 @@ fn Splitter.fits_later(self, piece: [u8], from: Size, is_last: Bool, full_at: In
       place = ahead.reading_at(@piece_start + at)
       search_stops(ahead.search(), place, dump)
       prove ahead.end_from(dump, at) == place
-      unfold place.last_fit(dump, due, full_at)
     }
 
     if ahead.end_with_ending(piece, at) <= full_at { return true }
@@ -495,9 +494,7 @@ fn Splitter.pass_place(edit self, piece: [u8], at: Size) {
     }
   } by {
     reading = (old self).reading_at(@piece_start + at)
-    prove (old self).can_mark(reading) by { marking_is_sound(old self, reading, dump) }
     mark_moves((old self).search(), reading, reading, reading, dump)
-    prove @search() == Search { ..(old self).search(), marked: reading }
   }
 }
 
@@ -706,8 +703,6 @@ fn Splitter.cut_earlier(edit self, piece: [u8], at: Size) -> EarlierCut {
   } by {
     reading = (old self).reading_at(@piece_start)
     search_goes_back((old self).search(), reading, dump, @sizes)
-    prove cut.seam.is_at(end)
-    prove @reading(dump) == reading
     search_begins(@search(), reading, dump, @sizes, @opening_size)
   }
 

@@ -26,8 +26,6 @@ proof fn parts_go_by_end(reading: Reading, contents: [u8], sizes: Sizes, opening
     opening,
     from,
   )
-
-  unfold reading.parts(contents, sizes, opening, from)
 }
 
 // Whether the parts that have been sent, and those that the scanner will find, are all of them.
@@ -54,11 +52,6 @@ proof fn part_goes_on(
   claim if after.part_start == before.part_start
       and after.part_end(contents) == before.part_end(contents) {
     finds_the_rest(after, contents, done, opening)
-  }
-
-  unfold finds_the_rest(before, contents, done, opening)
-  if before.part_end(contents) is some(end) {
-    parts_go_by_end(end.resumed(contents), contents, before.sizes, end.opening(), end.resume_at())
   }
 }
 

@@ -15,9 +15,7 @@ proof fn rows_agree(run: Run, text: [u8], before: Reach, after: Reach) {
       rows_are_passed(run, text, before, comma - 1)
       reading = run.reading_at(Reach { ..before, at: comma - 1 })
       lexer.blanks_are_passed(run.dump, run.start, text, comma, comma)
-      prove text[comma - 1] == ')'
       prove reading == run.reading_before(after)
-      prove run.dump[reading.at] == ','
       if run.passes(comma) {
         comma_is_passed(run, text, reading, comma - 1, row)
         lexer.closing_keeps_step(run.dump, run.start, text, lexer.in_group(row), after.at)
@@ -39,10 +37,8 @@ proof fn joint_agrees(run: Run, text: [u8], before: Reach, header_at: Int, after
   if run.passes(header_at) {
     joint_is_passed(run, text, reading, before.at, header_at, after.at)
   } else if run.due == run.start + header_at {
-    plain.header_has_its_words(run.dump, reading.statement_at, :between, reading.terminator)
     prove run.dump[run.due] == text[header_at] and text[header_at] == reading.header[0]
     prove reading.header[0] == run.dump[reading.statement_at]
-    prove run.dump[run.due] is 'a'..='z' | 'A'..='Z'
     terminator_is_passed(run, text, reading, before.at, header_at)
   }
 }
@@ -72,7 +68,6 @@ proof fn comma_is_passed(run: Run, text: [u8], reading: Reading, close: Int, row
   lexer.blanks_are_passed(run.dump, run.start, text, close + 1, close + 1)
   lexer.blanks_are_passed(run.dump, run.start, text, close + 2, row - 1)
   before_row = Reading { ..reading, place: :after_comma, at: run.start + row - 1 }
-  plain.step_is_sound(reading, run.dump)
   row_is_opened(before_row, run.dump, run.due)
 }
 
@@ -188,7 +183,6 @@ proof fn terminator_is_passed(run: Run, text: [u8], reading: Reading, close: Int
 
   // So the terminator `/` begins no comment here.
   prove run.dump[at + 1] == text[close + 2] and text[close + 2] != '*'
-  prove reading.at == at and appears_at(run.dump, reading.terminator, at)
   unfold reading.with_token(run.dump, reading.lexeme(run.dump))
 }
 
@@ -259,17 +253,4 @@ spec fn is_joint(
     and (every i in gap..header_at { lexer.blanks.has(text[i]) })
     and appears_at(text, header, header_at)
     and every i in header_at + header.size..row - 1 { lexer.blanks.has(text[i]) }
-}
-
-proof fn joint_is_found(
-  text: [u8],
-  at: Int,
-  joint: [u8],
-  header_at: Int,
-  terminator: [u8],
-  header: [u8],
-) {
-  require is_joint(joint, 0, header_at, joint.size, terminator, header),
-    lexer.is_piece(text, at, joint)
-  claim is_joint(text, at, at + header_at, at + joint.size, terminator, header)
 }

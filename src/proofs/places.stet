@@ -27,13 +27,9 @@ pub proof fn resuming_passes_no_place(place: Reading, dump: [u8]) {
     == place.part_end(dump, place.at + 1)
 
   if place.place is :after_row {
-    unfold place.with_token(dump, place.lexeme(dump))
     resumed = place.resumed(dump)
     prove place.next(dump) == resumed
     ends_compose(resumed, dump, place.at + 1, place.at + 2)
-    if resumed.at < dump.size and resumed.next(dump) is some(next) {
-      ends_compose(next, dump, place.at + 1, place.at + 2)
-    }
   }
 }
 
@@ -76,8 +72,5 @@ proof fn last_fit_is_reached(place: Reading, dump: [u8], due: Int, full_at: Int)
   if place.at < min(due, dump.size) and place.part_end(dump, place.at + 1) is some(next) {
     ends_compose(place, dump, place.at + 1, place.at + 1)
     last_fit_is_reached(next, dump, due, full_at)
-    if next.last_fit(dump, due, full_at) is some(end) {
-      ends_compose(place, dump, place.at + 1, min(end.at, due))
-    }
   }
 }

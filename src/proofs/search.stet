@@ -13,9 +13,6 @@ proof fn search_begins(
     == if sizes.limit is some(limit) { some(search.from + limit - opening_size) } else { none }
   claim search.is_sound(dump, reading)
   claim search.end(dump, reading) == reading.chosen_end(dump, sizes, opening_size, search.from)
-
-  unfold search.end(dump, reading)
-  unfold search.is_sound(dump, reading)
 }
 
 proof fn search_has_passed(search: Search, reading: Reading, dump: [u8]) {
@@ -41,20 +38,10 @@ proof fn search_steps(search: Search, reading: Reading, dump: [u8], sizes: Sizes
   }
 
   plain.step_is_sound(reading, dump)
-  unfold search.is_sound(dump, reading)
-  unfold search.end(dump, reading)
   if reading.next(dump) is some(next) {
-    prove next.part_end(dump, search.next_due()) == reading.part_end(dump, search.next_due())
     if search.marked is some(place) and place.place is :after_row {
       boundary_is_seen(reading, dump)
-      prove reading.place is not :between or reading.lexeme(dump).token is not :word(_)
-      prove is_in_same_insert(place, next) by {
-        unfold reading.with_token(dump, reading.lexeme(dump))
-      }
     }
-
-    unfold search.is_sound(dump, next)
-    unfold search.end(dump, next)
   } else {
     search_fails(search, reading, dump, sizes)
   }
@@ -65,8 +52,6 @@ proof fn search_fails(search: Search, reading: Reading, dump: [u8], sizes: Sizes
   require (search.full_at is none) == (sizes.limit is none)
   claim is_refused(dump, sizes, search.end(dump, reading))
 
-  unfold search.is_sound(dump, reading)
-  unfold search.end(dump, reading)
   if search.marked is some(place) { plain.resuming_passes_no_place(place, dump) }
 }
 
@@ -79,8 +64,6 @@ spec fn Search.end_at(self, dump: [u8], place: Reading) -> Reading? {
 proof fn search_stops(search: Search, place: Reading, dump: [u8]) {
   require place.is_place(dump), place.at >= search.next_due() or place.at == dump.size
   claim search.end(dump, place) == search.end_at(dump, place)
-
-  unfold search.end(dump, place)
 }
 
 // `place` is the last one between the two readings, and the part can end there or later.
@@ -95,16 +78,10 @@ proof fn mark_moves(search: Search, before: Reading, place: Reading, after: Read
   spec moved = Search { ..search, marked: place }
   claim moved.is_sound(dump, after) and moved.end(dump, after) == search.end(dump, before)
 
-  plain.ends_compose(before, dump, place.at, place.at + 1)
   plain.ends_compose(before, dump, search.next_due(), place.at)
   if before.part_end(dump, search.next_due()) is some(first) and search.full_at is some(full_at) {
     plain.last_fit_is_ahead(first, place, dump, search.due, full_at)
-    unfold place.last_fit(dump, search.due, full_at)
   }
-
-  unfold search.end(dump, before)
-  unfold moved.end(dump, after)
-  unfold moved.is_sound(dump, after)
 }
 
 // The two readings are in the rows of inserts, with no place between them that counts.
@@ -113,11 +90,6 @@ proof fn mark_stays(search: Search, before: Reading, after: Reading, dump: [u8])
   require after == Reading { ..before, at: after.at, statement_at: after.statement_at }
   require after.part_end(dump, search.next_due()) == before.part_end(dump, search.next_due())
   claim search.is_sound(dump, after) and search.end(dump, after) == search.end(dump, before)
-
-  unfold search.end(dump, before)
-  unfold search.end(dump, after)
-  unfold search.is_sound(dump, before)
-  unfold search.is_sound(dump, after)
 }
 
 // After a cut at the mark, the next part's search may as well begin at this reading.
@@ -132,9 +104,5 @@ proof fn search_goes_back(search: Search, reading: Reading, dump: [u8], sizes: S
       }
   }
 
-  unfold search.is_sound(dump, reading)
-  if search.marked is some(place) {
-    plain.resuming_passes_no_place(place, dump)
-    if place.at < reading.at { prove reading.part_end(dump, place.at + 1) == reading }
-  }
+  if search.marked is some(place) { plain.resuming_passes_no_place(place, dump) }
 }

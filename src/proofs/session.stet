@@ -104,7 +104,6 @@ proof fn marked_are_fewer(session: Session, offset: Int) {
   claim total_size(set_before(session.in_force, offset)) <= session.size
 
   permutation_sum(session.in_force, listed(session.settings), setting => setting.statement.size)
-  prove total_size(listed(session.settings)) == session.size
 }
 
 proof fn filters_agree(settings: [InForce], values: [Setting], offset: Int) {
@@ -113,7 +112,6 @@ proof fn filters_agree(settings: [InForce], values: [Setting], offset: Int) {
   claim unnamed(set_before(settings, offset)) == paired(values.filter(each => each.offset < offset))
 
   if settings.size > 0 {
-    prove unnamed(settings)[settings.size - 1] == paired(values)[settings.size - 1]
     filters_agree(settings[..settings.size - 1], values[..settings.size - 1], offset)
   }
 }
@@ -128,12 +126,9 @@ proof fn marked_are_gathered(session: Session, unsorted: [Setting], sorted: [Set
 
   (all, at) = (listed(session.settings), session.marked_at)
   filters_agree(all, session.settings.values(), at)
-  permutation_filter(session.in_force, all, setting => setting.offset < at)
   prove is_permutation(unnamed(set_before(session.in_force, at)), paired(kept))
-  prove paired(unsorted) == paired(kept) + paired(session.superseded)
   prove is_permutation(paired(unsorted), unnamed(session.marked))
   prove is_permutation(paired(sorted), paired(unsorted))
-  permutation_transitive(paired(sorted), paired(unsorted), unnamed(session.marked))
   permutation_sum(paired(sorted), unnamed(session.marked), pair => pair.1.size)
 }
 
@@ -187,7 +182,6 @@ proof fn setting_keeps_mark(
     set_before(with_setting(before.in_force, latest), at),
     set_before(before.in_force.filter(setting => setting.name == name), at),
   )
-  prove unnamed(gone) == paired(added)
   prove is_permutation(unnamed(set_before(before.in_force, at)), unnamed(kept + gone))
   prove unnamed(kept + gone) == unnamed(kept) + paired(added)
   prove paired(superseded) == paired(before.superseded) + paired(added)

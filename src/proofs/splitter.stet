@@ -142,9 +142,6 @@ proof fn marking_is_sound(splitter: Splitter, reading: Reading, dump: [u8]) {
   require splitter.mark.header.size == 0 or splitter.session.marked_at > splitter.part_start
   claim splitter.can_mark(reading) and session.is_in_order(reading.settings)
   claim reading.place is :between or splitter.is_set_before(reading.statement_at)
-
-  unfold reading.is_sound(dump)
-  search_has_passed(splitter.search(), reading, dump)
 }
 
 // Whether it's at a place from which it could look for the next, as a new part.
@@ -167,7 +164,4 @@ proof fn trial_begins(ahead: Splitter, dump: [u8], piece: [u8], at: Int, due: In
   claim ahead.follows_from(dump, place.at)
   claim ahead.has_fit(dump, at, due, full_at)
     == (ahead.end_from(dump, at) is some(next) and next.last_fit(dump, due, full_at) is not none)
-
-  search_begins(ahead.search(), place, dump, ahead.sizes, 0)
-  unfold place.last_fit(dump, due, full_at)
 }
