@@ -8,13 +8,13 @@ were in force there.
     tmp/dump-split demo/suppliers.sql tmp/parts --size 300
     cat tmp/parts/part-000002.sql
 
-The command is `dump-split DUMP FOLDER [--size SIZE]`. DUMP may be `-` for standard input, and FOLDER
-has to be new or empty. An empty one is replaced, so it can't be `.` or a link, and it loses its group
-and any ACL. Load the parts in the order of their names.
+The command is `dump-split DUMP FOLDER [--size SIZE] [--limit SIZE]`. DUMP may be `-` for standard
+input, and FOLDER has to be new or empty. An empty one is replaced, so it can't be `.` or a link, and it
+loses its group and any ACL. Load the parts in the order of their names.
 
 A part ends at the first place allowed once it has SIZE bytes of the dump (64M by default, where K is
 1,024). So it's a little over SIZE, or a lot if a transaction, statement or row is large. **If the
-new system has a hard limit, check it against the largest part,** which the command prints.
+new system has a hard limit, give it as `--limit`,** which is described below.
 
 The folder appears with all of its parts or not at all. The exit code is 1 if the dump is refused,
 with the line, the byte and the reason. It's 2 for a wrong option or a dump that can't be read or has
@@ -26,6 +26,26 @@ of its reading, the run fails and leaves no parts. A mere touch does that too. *
 for the whole run isn't noticed,** and nor is an edit that keeps both the size and the time. Standard
 input and pipes aren't checked. If another file takes the dump's name during a run, as after `mv` or
 `sed -i`, that's no change to the dump, and the parts are those of the file that was opened.
+
+## A hard limit
+With `--limit 1M`, no part's file has more than 1M. It's written as `--size` is, but counts all that a
+cut adds: the repeated settings, terminator and header at the start, and the terminator after a row
+and any `DELIMITER ;` at the end. Either option may be the larger, and with `--limit` alone there's no
+target, not even 64M.
+
+A part ends where it would without the limit, if it fits there. Otherwise it ends at the last earlier
+place where it fits. So a row, statement or transaction that would overflow moves whole to the next
+part, which begins with the settings that were in force before it. Nothing is broken to make it fit.
+If a part fits nowhere, the dump is refused:
+
+    dump-split: line 3, byte 7: this needs a part of 1,045 bytes, which is over the limit
+
+That's where the part's first statement or row is, or line 1, byte 1 for the first part, and the size
+that it would have at its first place allowed. Damage before that place is reported instead.
+
+What may yet have to move is held back. Beyond 2 MiB it waits in a scratch file on FOLDER's disk, which
+has no name and takes at most the limit. If FOLDER's own name has over 238 bytes, that file can't be
+made, so a run that needs it exits with 3.
 
 ## The script language
 It looks like SQL, but is no vendor's dialect. Keywords and the names of settings ignore case.
@@ -54,12 +74,15 @@ a different header from the last, 1 GiB takes about 3.5 s, and with nothing but 
 settings, 10 s. A tiny dump takes 8 ms. Each part that's written adds about 70 bytes of memory, and
 100,000 settings in force at once take about 30 MB.
 
+`--limit` takes up to about 15% longer. A row, comment or transaction of over 2 MiB is written twice
+with it, so a dump of nothing but 10 MB transactions took 60% longer.
+
 ## What's proved, and what's tested
 src/plain.stet says what the parts of a dump are. It's a plain splitter that sees the whole dump, and
 follows the lexer's and the grammar's tables token by token. The rest of it is in src/model/, and the
 lemmas are in src/proofs/.
 
-**Proved,** for every dump and size: the bytes that the reading thread sends to be written are exactly
+**Proved,** for every dump, size and limit: the bytes that the reading thread sends to be written are exactly
 the plain splitter's parts, and it refuses a dump only if that one does. This covers reading a file or
 a stream, the buffers, and the whole fast path, down to its bit masks. Of those parts, it's proved that:
 - **Nothing is lost, repeated, changed or moved.** Take away what each cut adds, put back the comma
@@ -77,13 +100,18 @@ a stream, the buffers, and the whole fast path, down to its bit masks. Of those 
 - **Each later part begins with every setting in force,** in the order they were last set, then the
   terminator if it isn't `;`, and between rows the insert's own text from its first word to `VALUES`.
   Every `SET` or `USE` statement replaces the setting of its name, and no other statement changes them.
-- **A part ends at the first place allowed** once it has SIZE bytes of the dump, and never sooner.
+- **Without a limit, a part ends at the first place allowed** once it has SIZE bytes of the dump, and
+  never sooner.
+- **With a limit, no part is larger than it.** A part ends where it would without one if it fits there,
+  and otherwise at the last earlier place where it fits. It's only refused for its size if it fits at
+  none of those.
 
 It's also proved that the reader goes through the dump once, and that what it keeps doesn't grow with
 a row, a comment or a transaction. A buffer has at most its block of 256 KiB, and about 2.5 MiB for the
 settings and the header that a part repeats. The splitter keeps at most 1 MiB of one statement, and
-1 MiB of settings' text. Scanning what has been read always comes to an end. A regular file's last
-block is only sent if, after its last read, it has the size and the time that it was opened with.
+1 MiB of settings' text, and as much again for the last place where a part could end. Scanning what has
+been read always comes to an end. A regular file's last block is only sent if, after its last read, it
+has the size and the time that it was opened with.
 
 **Where the proofs stop.**
 - They suppose that the dump doesn't change while it's read, and say nothing of a run that panics,
@@ -95,8 +123,11 @@ block is only sent if, after its last read, it has the size and the time that it
 - They end where `Sent.send` in src/blocks.stet is given a block, and beyond that only count one
   message for each. That its bytes reach the other thread and its file is only tested, as is that the
   folder has all of its parts or none, and that nothing is overwritten.
-- The line, the byte and the reason in a refusal are only tested, and so are the exit codes and the
-  process's real memory.
+- With a limit, a block says which bytes to hold back and which move to the next part. That the writer
+  does so, in memory or through the scratch file, is only tested. The count of bytes written to each
+  part is also checked against the limit on every run, before the folder appears.
+- The line, the byte, the reason and the size in a refusal are only tested, and so are reading the
+  options, the exit codes, the scratch file's size and the process's real memory.
 
 **Tested.** Random dumps, both whole and damaged, are split and run through a separate, plain loader
 that shares no table with the splitter. The parts have to give the same rows and statements as the
@@ -105,4 +136,6 @@ also go through the command, into files. Generated blocks and headers are checke
 too, in case it shares a mistake. Other tests kill the command, cut its power, fail its disk, run two
 at once, change the dump before each file operation, and check every row of a 240 MB dump.
 test/memory.py gives it 96 MiB of one row, comment, transaction or the like, and fails if its peak
-memory is over 24 MiB.
+memory is over 24 MiB. With a limit, the parts and refusals of random dumps are compared with those of
+src/limits.tests, which follows the rules above over the loader's places. test/limit.py moves a 500 MB
+transaction under `--limit 600M` in the same memory, with no file allowed to outgrow the limit.
