@@ -435,3 +435,11 @@ test "a change to the dump is reported ahead of a part that can't fit" with scen
     panic("a run has fewer file operations than that")
   })
 }
+
+// A power cut can bring back part of a killed run's hidden folder, which then isn't removed.
+test "a scratch file that an earlier run left isn't in the way" with scenarios {
+  with_moving_work(() => {
+    write_file(".partial-tree-of-out/.partial-tree-0/scratch", "stale")
+    expect run_command("work out --limit 120") == success(2, 2, 118)
+  })
+}

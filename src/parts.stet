@@ -77,7 +77,10 @@ pub fn write_all<E>(
 fn new_scratch(folder: Path) -> io.File {
   {
     tree = early_sync.unfinished_tree(folder) else fail io.error(folder, :invalid)
-    file = tree.create_new("scratch", replacing: none)
+
+    // The tree may be one that a power cut left behind, with its scratch file's name.
+    tree.remove("scratch", durable: false)
+    file = tree.create_new("scratch", replacing: none, mode: 0o600)
     tree.remove("scratch", durable: false)
     file
   } catch e {
