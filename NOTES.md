@@ -1,14 +1,9 @@
 # Notes
 
 ## Open questions
-- **What is the script language?** SPEC.md calls it invented and doesn't define it, so README.md
-  does. It looks like SQL, but is no vendor's dialect. Where a dump says something that couldn't be
-  carried safely into a later part, the whole dump is refused.
-- **How bounded are headers and settings?** SPEC.md gives no number, so each has 1 MiB.
-- **Does a session hold anything but SET, USE and the terminator?** Not in this language. If the real
-  dumps have temporary tables, locks or variables, those aren't carried into later parts.
-- **Which is reported, if a part can't fit and the dump is damaged after its first place?** The ticket
-  only says that damage before that place comes first. So the part is reported, as it's earlier.
+- **Does a label count toward `--limit`?** The ticket only says that it doesn't count toward the target.
+  Rule 10 says that no part is larger than the limit, so it counts. A label can then make a part end
+  sooner, or get a dump refused that would fit without labels, even an empty one.
 
 ## Rules that must always hold
 1. Every row and every other statement is in the parts exactly once, unchanged and in its order.
@@ -16,7 +11,7 @@
    a comment, parentheses or a block.
 3. A part never ends inside a transaction.
 4. Each part begins with the settings and the terminator that were in force there, so that it loads
-   in a new session.
+   in a new session. Only its label comes before them.
 5. A part ends as soon as it may, once it has reached the target size. It only ends sooner if it
    wouldn't fit the limit there, and then at the last place where it does.
 6. I get all of the parts or none, and nothing that I already had is overwritten.
@@ -28,11 +23,18 @@
 11. A row, statement or transaction that moves to the next part is there whole, exactly once and in
     order, under the settings that were in force for it.
 12. Without `--limit`, a dump's parts and the speed are what they were before there was one.
+13. A label is true: counting on from it, each line of the part's share is at that line of the dump.
+14. Without `--label`, every dump gives the same parts as before there was one, as fast.
 
 ## Other rules
+- The script language is the one that README.md defines. Where a dump says something that couldn't be
+  carried safely into a later part, the whole dump is refused.
+- A session holds only SET, USE and the terminator. Temporary tables, locks and variables aren't carried
+  into later parts.
+- If a part can't fit and the dump is only damaged after its first place, the part is what's reported.
 - Parts are named part-000001.sql and so on. From the millionth, each further digit brings an x, as
   in part-x1000000.sql, so that the names still sort in order.
-- The settings and the header that a part repeats don't count toward the target.
+- A part's label, and the settings and the header that it repeats, don't count toward the target.
 - A part can fit at a later place though it didn't at an earlier one, since the dump's end adds
   nothing and a cut under `;` adds no `DELIMITER ;`. It then goes on to the later one.
 - An insert of any size is broken if the target falls inside it, unless it's in a transaction.
@@ -58,7 +60,7 @@
 - A dump that ends inside anything is refused. One that was cut short between statements, outside a
   transaction, can't be told from a whole one.
 - The dump is bytes in UTF-8, Latin-1 or the like, where a byte below 128 is always ASCII. A UTF-8
-  byte order mark at its start goes in the first part.
+  byte order mark at its start goes at the very start of the first part, and counts toward the target.
 - A file is checked for changes when its reading ends. If it has changed and also seems damaged or has
   a part that can't fit, the change is what's reported.
 - A run that's killed, or can open no more files, leaves a hidden .partial-tree-of-FOLDER beside the
