@@ -98,16 +98,18 @@ pub fn read<E>(
 
   read_size = max(min(sizes.target, sizes.limit else Size.largest()), small_read_size)
   min_piece_size = sizes.min_piece_size()
-  var scanner = Splitter.new(sizes)
-  var buffer = empty(spare)
-  var scanned: Size = 0
-  var is_last = false
+  var buffer = empty(spare), start = Buffer.new(0)
+  var is_last = not dump.read_onto(edit start, splitter.byte_order_mark.size)
+  var (scanner, first_opening) = splitter.begin(sizes, start.bytes())
+  buffer.extend(first_opening)
+  var scanned: Size = buffer.size
+  buffer.extend(start.bytes()[scanner.piece_start..])
   prove every contents: List<u8> { finds_the_rest(scanner, contents, [], []) } by {
     parts_go_by_end(plain.first_reading(contents), contents, sizes, [], 0)
   }
 
   var sent = Sent {}
-  spec var opening: List<u8> = []
+  spec var opening: List<u8> = first_opening
   loop {
     invariant dump.name() == (old dump).name() and dump.opened() == (old dump).opened()
     invariant scanner.sizes == sizes and not sent.is_all

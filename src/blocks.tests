@@ -11,10 +11,9 @@ type Answer = parts(List<List<u8>>) | refused(Flaw)
 
 // The same job, with the whole dump in view and no blocks.
 fn plain_answer(dump: [u8], target: Target) -> Answer {
-  var scanner = Splitter.new(Sizes { target })
+  var (scanner, opening) = splitter.begin(Sizes { target }, dump)
   var parts = List<List<u8>>()
-  var opening = List<u8>()
-  var rest = dump
+  var rest = dump[scanner.piece_start..]
   while (scanner.scan(rest, true) catch flaw { return :refused(flaw) }) is :cut(cut) {
     parts.push(concat([opening, rest[..cut.at], cut.ending]))
     (opening, rest) = (cut.opening, rest[cut.resume_at..])
@@ -58,6 +57,14 @@ test "the blocks add up to the parts, from a stream or a file" (seed: u32) {
         == plain_answer(dump, target)
     }
   }
+}
+
+test "a byte order mark, or the start of one, can be all of a dump or span blocks" {
+  dump = concat([splitter.byte_order_mark[..each(0..=3)], each("", "a;b;")])
+  Fs.files["dump"] = dump
+  target = each(1, 4)
+  expect answer(dumps.open("dump", each(0, dump.size)), target, each(1, 2, 99))
+    == plain_answer(dump, target)
 }
 
 test "a part can be larger than a read, which is smaller than a block" {

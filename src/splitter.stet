@@ -59,7 +59,7 @@ data Mark {
   name_at: ProofOnly<Size> = proof_only(0),
 }
 
-const byte_order_mark: [u8; 3] = [0xef, 0xbb, 0xbf]
+pub const byte_order_mark: [u8; 3] = [0xef, 0xbb, 0xbf]
 
 pub type Splitter {
   pub readonly sizes: Sizes,
@@ -85,23 +85,30 @@ pub type Splitter {
       | :inner_equals | :before_name
   }
 
-pub fn Splitter.new(sizes: Sizes) -> Splitter {
+// Returns a splitter, and what the first part begins with. That's any byte order mark, which the
+// first piece has to start after. `start` is enough of the dump to show one.
+pub fn begin(sizes: Sizes, start: [u8]) -> (Splitter, List<u8>) {
   claim every dump: List<u8> {
-    result.follows(dump)
-      and result.part_end(dump) == plain.first_reading(dump).chosen_end(dump, sizes, 0, 0)
+    if start == dump.first_items(byte_order_mark.size) {
+      result.0.follows(dump)
+        and result.0.part_end(dump) == plain.first_reading(dump).chosen_end(dump, sizes, 0, 0)
+    }
   }
 
-  splitter = Splitter { sizes }
+  offset = if start.starts_with(byte_order_mark) { byte_order_mark.size } else { 0 }
+  splitter = Splitter { sizes, piece_start: offset, counted: Position { offset } }
   prove every dump: List<u8> {
-    splitter.follows(dump)
-      and splitter.part_end(dump) == plain.first_reading(dump).chosen_end(dump, sizes, 0, 0)
+    if start == dump.first_items(byte_order_mark.size) {
+      splitter.follows(dump)
+        and splitter.part_end(dump) == plain.first_reading(dump).chosen_end(dump, sizes, 0, 0)
+    }
   } by {
     plain.start_is_sound(dump)
     prove splitter.reading(dump) == plain.first_reading(dump)
     search_begins(splitter.search(), splitter.reading(dump), dump, sizes, 0)
   }
 
-  splitter
+  (splitter, copy start[..offset])
 }
 
 // Scans the piece as far as the next cut. `is_last` says that it reaches the end of the dump.
@@ -188,7 +195,6 @@ pub fn Splitter.scan(edit self, piece: [u8], is_last: Bool) -> Progress {
   }
 
   var at: Size = 0
-  if @piece_start == 0 and piece.starts_with(byte_order_mark) { at = byte_order_mark.size }
   loop {
     decreases @piece_start + piece.size - min(@latest_place(), @piece_start + piece.size)
     invariant at <= piece.size and @latest_place() >= (old self).latest_place()

@@ -8,8 +8,8 @@ data Outcome { parts: List<List<u8>> = [], cuts: List<Size> = [] }
 
 // Splits a dump that arrives in pieces of `piece_size` bytes.
 fn split_bytes(dump: [u8], target: Target, piece_size: Size, limit: Target? = none) -> Outcome {
-  var splitter = Splitter.new(Sizes { target, limit })
-  var outcome = Outcome {}, part = List<u8>(), at: Size = 0
+  var (splitter, part) = begin(Sizes { target, limit }, dump)
+  var outcome = Outcome {}, at = splitter.piece_start
   loop {
     piece = dump[at..].first_items(piece_size)
     match splitter.scan(piece, piece.size < piece_size) {
@@ -72,6 +72,8 @@ test "a part ends as soon as it has reached the target" {
 
 test "a byte order mark is copied, and isn't part of the first word" {
   expect split("\u{feff}a;b;", 4) == ["\u{feff}a;", "b;"]
+  expect split("\u{feff}a;", 3) == ["\u{feff}", "a;"]
+  expect split("\u{feff}") == ["\u{feff}"]
 }
 
 test problem_in {

@@ -101,15 +101,10 @@ spec fn is_in_same_insert(place: Reading, reading: Reading) -> Bool {
       or (reading.place is :after_row | :after_comma and reading.header == place.header))
 }
 
-// Where the lexer goes on from, between two pieces.
-spec fn Splitter.offset(self, dump: [u8]) -> Int {
-  if @piece_start == 0 { plain.text_start(dump) } else { @piece_start }
-}
-
-pub spec fn Splitter.reading(self, dump: [u8]) -> Reading { @reading_from(dump, @offset(dump)) }
+pub spec fn Splitter.reading(self, dump: [u8]) -> Reading { @reading_from(dump, @piece_start) }
 
 // Whether its state fits this dump.
-pub spec fn Splitter.follows(self, dump: [u8]) -> Bool { @follows_from(dump, @offset(dump)) }
+pub spec fn Splitter.follows(self, dump: [u8]) -> Bool { @follows_from(dump, @piece_start) }
 
 // Where the plain splitter ends the part that this one is in.
 pub spec fn Splitter.part_end(self, dump: [u8]) -> Reading? { @search().end(dump, @reading(dump)) }
