@@ -1,4 +1,5 @@
-// Counts lines, so that a flaw can say where it is. Every byte of a dump comes through here.
+// Counts lines, so that a flaw or a label can say where it is. Every byte of a dump comes through
+// here.
 import masks
 
 pub inline fn count_newlines(text: [u8]) -> Size {

@@ -5,6 +5,7 @@ part model/splitter, proofs/search, proofs/splitter
 import ./flaws { Flaw, Position, Problem }
 import ./grammar { Place }
 import ./inserts
+import ./labels
 import ./lexer { Lexeme, Lexer, Token }
 import ./lines
 import ./plain { Reading }
@@ -14,7 +15,8 @@ import ./session { Session, Setting }
 pub type Target = Size where it >= 1
 
 // A part ends once it has reached the target, or sooner if its whole file would be over the limit.
-pub data Sizes { target: Target, limit: Target? = none }
+// A label counts toward the limit, but not the target.
+pub data Sizes { target: Target, limit: Target? = none, has_labels: Bool = false }
 
 // A piece has to have this many bytes, unless it's the last. With a limit, it's more.
 pub const min_piece_size = lexer.lookahead + 1
@@ -54,6 +56,7 @@ pub data Seam { ending: List<u8> = [], opening: List<u8> = [], gap: Size = 0 }
 data Mark {
   is_between_rows: Bool = false,
   header: List<u8> = [],
+  line: Size = 1,
   first: Position = Position {},  // of the statement or row after it
   statement_at: ProofOnly<Int> = proof_only(0),
   name_at: ProofOnly<Size> = proof_only(0),
@@ -74,7 +77,8 @@ pub type Splitter {
   session: Session = Session.new(),
   held: List<u8> = [],                  // the latest setting, or insert's header
   name_at: Size = 0,                    // where the setting's name is, in a SET statement
-  pub readonly opening_size: Size = 0,  // of this part
+  pub readonly opening_size: Size = 0,  // of this part, without any byte order mark
+  pub readonly part_number: Size = 1,
   mark: Mark = Mark {},
 }
   claim @held.size <= 1 << 20 and @mark.header.size <= 1 << 20
@@ -86,7 +90,7 @@ pub type Splitter {
   }
 
 // Returns a splitter, and what the first part begins with. That's any byte order mark, which the
-// first piece has to start after. `start` is enough of the dump to show one.
+// first piece has to start after, and then any label. `start` is enough of the dump to show a mark.
 pub fn begin(sizes: Sizes, start: [u8]) -> (Splitter, List<u8>) {
   claim every dump: List<u8> {
     if start == dump.first_items(byte_order_mark.size) {
@@ -96,7 +100,14 @@ pub fn begin(sizes: Sizes, start: [u8]) -> (Splitter, List<u8>) {
   }
 
   offset = if start.starts_with(byte_order_mark) { byte_order_mark.size } else { 0 }
-  splitter = Splitter { sizes, piece_start: offset, counted: Position { offset } }
+  label: List<u8> = if sizes.has_labels { labels.label(1, [], 1) } else { [] }
+  splitter = Splitter {
+    sizes,
+    piece_start: offset,
+    counted: Position { offset },
+    opening_size: label.size,
+  }
+
   prove every dump: List<u8> {
     if start == dump.first_items(byte_order_mark.size) {
       splitter.follows(dump)
@@ -108,7 +119,7 @@ pub fn begin(sizes: Sizes, start: [u8]) -> (Splitter, List<u8>) {
     search_begins(splitter.search(), splitter.reading(dump), dump, sizes, 0)
   }
 
-  (splitter, copy start[..offset])
+  (splitter, start[..offset] + label)
 }
 
 // Scans the piece as far as the next cut. `is_last` says that it reaches the end of the dump.
@@ -514,7 +525,7 @@ fn Splitter.mark_here(edit self, piece: [u8], at: Size) {
   claim if (old self).can_mark(reading) { @marked_reading() == reading }
 
   if @place is :after_row {
-    @mark_comma(at)
+    @mark_comma(@locate(piece, at))
   } else {
     @mark_statement(@locate(piece, at), proof_only(@statement.offset))
   }
@@ -527,20 +538,19 @@ fn Splitter.mark_statement(edit self, statement: Position, earlier_at: ProofOnly
   claim if (old self).is_set_before(statement.offset) { @has_marked_session() }
 
   @session.mark(statement.offset)
-  (@mark.is_between_rows, @mark.first) = (false, statement)
+  (@mark.is_between_rows, @mark.line, @mark.first) = (false, statement.line, statement)
   (@mark.statement_at, @mark.name_at) = (earlier_at, proof_only(@name_at))
   @mark.header.clear()
 }
 
-fn Splitter.mark_comma(edit self, at: Size) {
-  claim @session.marked_at == @piece_start + at >= old @session.marked_at
-    and @is_same_but_mark(old self)
+fn Splitter.mark_comma(edit self, comma: Position) {
+  claim @session.marked_at == comma.offset >= old @session.marked_at and @is_same_but_mark(old self)
   claim @mark.is_between_rows and @mark.statement_at == @statement.offset
   claim @mark.header == if old @mark.header.size == 0 { @held } else { old @mark.header }
-  claim if (old self).is_set_before(@piece_start + at) { @has_marked_session() }
+  claim if (old self).is_set_before(comma.offset) { @has_marked_session() }
 
-  @session.mark(@piece_start + at)
-  @mark.is_between_rows = true
+  @session.mark(comma.offset)
+  (@mark.is_between_rows, @mark.line) = (true, comma.line)
   (@mark.statement_at, @mark.name_at) = (proof_only(@statement.offset), proof_only(@name_at))
 
   // A header may be long, so it's only copied for an insert's first comma.
@@ -579,7 +589,7 @@ fn Splitter.skip_rows(edit self, piece: [u8], from: Size, due: Int) -> Size {
 
   if @sizes.limit is not none and @transaction is none {
     if reach.comma is some(comma) {
-      @mark_comma(comma)
+      @mark_comma(@locate(piece, comma))
       @mark.first = @locate(piece, piece.skip(comma + 1, lexer.blanks))
     } else if reach.statement is not none {
       @mark_statement(@statement, proof_only(earlier_at))
@@ -728,6 +738,11 @@ fn Splitter.begin_part(edit self) -> Seam {
   if @mark.is_between_rows {
     (seam.ending, seam.gap) = (concat([@session.marked_terminator, "\n"]), 1)
     seam.opening.append(replace(edit @mark.header, []))
+  }
+
+  @part_number += 1
+  if @sizes.has_labels {
+    seam.opening = labels.label(@part_number, seam.opening, @mark.line) + seam.opening
   }
 
   seam.ending.extend(session.closing_script(@session.marked_terminator))

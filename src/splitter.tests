@@ -7,8 +7,14 @@ import ./samples
 data Outcome { parts: List<List<u8>> = [], cuts: List<Size> = [] }
 
 // Splits a dump that arrives in pieces of `piece_size` bytes.
-fn split_bytes(dump: [u8], target: Target, piece_size: Size, limit: Target? = none) -> Outcome {
-  var (splitter, part) = begin(Sizes { target, limit }, dump)
+fn split_bytes(
+  dump: [u8],
+  target: Target,
+  piece_size: Size,
+  limit: Target? = none,
+  has_labels: Bool = false,
+) -> Outcome {
+  var (splitter, part) = begin(Sizes { target, limit, has_labels }, dump)
   var outcome = Outcome {}, at = splitter.piece_start
   loop {
     piece = dump[at..].first_items(piece_size)
@@ -636,4 +642,121 @@ test "with a limit, the size of the pieces changes no part and no flaw" (seed: u
   limit = 1 + rng.below(dump.size + 60)
   expect limited(dump, Size.largest(), limit, small_piece_size + rng.below(2000))
     == limited(dump, Size.largest(), limit, small_piece_size)
+}
+
+fn labeled(dump: [u8], target: Target, limit: Target?, piece_size: Size) -> Expected {
+  outcome = split_bytes(dump, target, piece_size, limit, has_labels: true) catch flaw {
+    return Expected { refusal: "{flaw}" }
+  }
+
+  Expected { parts: outcome.parts }
+}
+
+// Returns the parts, or just the reason why there are none.
+fn with_labels(dump: Str, target: Target = Size.largest(), limit: Target? = none) -> List<Text> {
+  outcome = labeled(dump, target, limit, small_piece_size)
+  expect outcome == labeled(dump, target, limit, dump.size + small_piece_size)
+  if outcome.refusal is some(reason) { return [reason] }
+  outcome.parts.map(part => part.utf8_lossy())
+}
+
+const first_label = "-- part 1: line 2 here is line 1 of the dump\n"
+
+test "between rows, a label has the comma's line, wherever the rows are" {
+  expect with_labels("insert t values (1)\n-- a\n,\n\n(2);", 1) == [
+    "{first_label}insert t values (1)\n-- a\n;\n",
+    "-- part 2: line 2 here is line 3 of the dump\ninsert t values\n\n(2);",
+  ]
+}
+
+test "what moves under a limit is labeled with its own place, whatever came later" {
+  long = "'{"x\n".repeat(60)}'"
+  expect with_labels("use d;\n\nbegin;set a=1;b {long};commit;", limit: 198) == [
+    "{first_label}use d;\n\n",
+    "-- part 2: line 3 here is line 3 of the dump\nuse d;\nbegin;set a=1;b {long};commit;",
+  ]
+
+  expect with_labels("insert t values\n(1),\n(2),\n({long});", limit: 190) == [
+    "{first_label}insert t values\n(1),\n(2);\n",
+    "-- part 2: line 2 here is line 3 of the dump\ninsert t values\n({long});",
+  ]
+}
+
+test "a label counts toward the limit, and so does a byte order mark before it" {
+  start = each("", "\u{feff}")
+  size = start.size + first_label.size
+  expect with_labels("{start}a;b;", limit: size + 4) == ["{start}{first_label}a;b;"]
+  expect with_labels("{start}a;b;", limit: size + 3)
+    == ["{start}{first_label}a;", "-- part 2: line 2 here is line 1 of the dump\nb;"]
+  expect with_labels(start, limit: size) == ["{start}{first_label}"]
+  expect with_labels(start, limit: size - 1) == over_limit("line 1, byte 1", "{size}")
+}
+
+test "a label that gains a digit can be what doesn't fit" {
+  dump = "a;".repeat(10)
+  expect with_labels(dump, limit: 47) == over_limit("line 1, byte 19", "48")
+  expect with_labels(dump, limit: 48).size == 10
+}
+
+test "the parts of a valid dump have the labels that the rules give" (seed: u32) {
+  var rng = random.new(seed)
+  dump = ["", "\u{feff}"][rng.below(2)] + samples.valid_dump(edit rng)
+  for _ in 0..6 {
+    target = [Size.largest(), 1, 1 + rng.below(400)][rng.below(3)]
+    limit: Target? = if rng.below(3) == 0 { none } else { 1 + rng.below(dump.size + 110) }
+    outcome = labeled(dump, target, limit, small_piece_size + rng.below(2) * rng.below(2000))
+    expect outcome == limits.expected(dump, target, limit else Size.largest(), has_labels: true)
+    if outcome.refusal is none {
+      expect outcome.parts.flat_map(part => loader.load(part).effects) == loader.load(dump).effects
+    }
+  }
+}
+
+// Each row holds the number of its own line, so this needs no model.
+test "counting on from a label, each row is on its own line of the dump" (seed: u32) {
+  var rng = random.new(seed)
+  var dump = "", rows = 0
+  for _ in 0..rng.below(12) {
+    dump += ["", "set a = 'x\ny';\n", "-- a\r\n", "b '\r';"][rng.below(4)] + "insert t\nvalues"
+    for i in 0..=rng.below(9) {
+      dump += ["", "\n", "\n\n"][rng.below(3)] + (if i > 0 { "," } else { "" })
+      dump += ["", "\n", "/*\n*/"][rng.below(3)]
+      dump += "(@{dump.count("\n") + 1}@, {samples.row(edit rng)})"
+      rows += 1
+    }
+
+    dump += ";"
+  }
+
+  limit: Target? = if rng.below(2) == 0 { none } else { 600 + rng.below(600) }
+  for part in with_labels(dump, 1 + rng.below(1500), limit) {
+    lines = part.split('\n').list()
+    words = lines[0].words().list()
+    (some(here), some(there)) = (words[4].to_int(), words[8].to_int()) else panic("no label")
+    for index, line in lines {
+      for number in line.split('@').filter_map(piece => piece.to_int()) {
+        expect number == there + (index + 1 - here)
+        rows -= 1
+      }
+    }
+  }
+
+  expect rows == 0
+}
+
+test "without a limit, labels move no cut and change no flaw" (seed: u32) {
+  var rng = random.new(seed)
+  dump = samples.damaged(edit rng, samples.valid_dump(edit rng))
+  (target, piece_size) = (1 + rng.below(400), min_piece_size + rng.below(500))
+  expect labeled_answer(dump, target, piece_size) == answer(dump, target, piece_size)
+}
+
+// Leaves out each part's first line.
+fn labeled_answer(dump: [u8], target: Target, piece_size: Size) -> Answer {
+  outcome = split_bytes(dump, target, piece_size, has_labels: true) catch flaw {
+    return :refused(flaw)
+  }
+
+  parts = outcome.parts.map(part => copy part[part.find_or_end('\n') + 1..])
+  :parts(Outcome { parts, cuts: outcome.cuts })
 }
