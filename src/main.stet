@@ -1,4 +1,4 @@
-// dump-split DUMP FOLDER [--size SIZE] [--limit SIZE]
+// dump-split DUMP FOLDER [--size SIZE] [--limit SIZE] [--label]
 import cli
 import error
 import io
@@ -15,6 +15,7 @@ data Options {
   // how much of the script goes in each part, such as 500K or 2G (64M if there's no limit)
   size: Text?,
   limit: Text?,  // the most bytes that a part's file may have; a script that can't fit is refused
+  label: Bool,   // begin each part with a comment that says where its lines are in the script
 }
 
 Options is cli.Cli {
@@ -41,7 +42,8 @@ fn Options.sizes(self) -> Sizes {
   (size, limit) = (read_size("--size", @size), read_size("--limit", @limit))
 
   // A limit alone has no target, so it gets one that no dump reaches.
-  Sizes { target: size else (if limit is none { default_target } else { Size.largest() }), limit }
+  target = size else (if limit is none { default_target } else { Size.largest() })
+  Sizes { target, limit, has_labels: @label }
 }
 
 fn report(exit_code: u8, message: Str) -> u8 {

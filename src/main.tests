@@ -372,7 +372,11 @@ test "the files of a random dump are those that a limit's rules give" (seed: u32
   dump = if rng.below(2) == 0 { samples.valid_dump(edit rng) } else { samples.dense_dump(edit rng) }
   (target, limit) = (1 + rng.below(2 * dump.size + 1), 1 + rng.below(dump.size + 60))
   command = "{["random", "-"][rng.below(2)]} out -s {target} --limit {limit}"
-  expected = limits.expected(dump, target, limit)
+  check_files(dump, command, limits.expected(dump, target, limit))
+}
+
+// The command reads the file named random, or standard input.
+fn check_files(dump: Str, command: Str, expected: limits.Expected) {
   with_small_tool(() => {
     write_file("random", dump)
     outcome = run_command(command, input: dump)
@@ -442,4 +446,99 @@ test "a scratch file that an earlier run left isn't in the way" with scenarios {
     write_file(".partial-tree-of-out/.partial-tree-0/scratch", "stale")
     expect run_command("work out --limit 120") == success(2, 2, 118)
   })
+}
+
+fn label(part: Int, here: Int, there: Int) -> Text {
+  "-- part {part}: line {here} here is line {there} of the dump\n"
+}
+
+test "after a cut before a statement, a label has the line of its first word" with scenarios {
+  dump = "USE shop;\nCALL a();\n\n-- next\nCALL b();\n"
+  with_tool(() => {
+    expect split_with(dump, "--size 15 --label") == success(2, 1, 74)
+    expect written_parts() == [
+      "-- part 1: line 2 here is line 1 of the dump\nUSE shop;\nCALL a();\n\n-- next\n",
+      "-- part 2: line 3 here is line 5 of the dump\nUSE shop;\nCALL b();\n",
+    ]
+  })
+}
+
+test "after a cut between rows, a label has the line of the comma" with scenarios {
+  dump = "SET a = 1;\n\nINSERT INTO t\nVALUES\n(1),\n(2),\n(3,'x\ny'),\n(4);\n"
+  with_tool(() => {
+    expect split_with(dump, "--size 28 --label") == success(2, 2, 98)
+    expect written_parts()[1]
+      == label(2, 4, 5) + "SET a = 1;\nINSERT INTO t\nVALUES\n(2),\n(3,'x\ny'),\n(4);\n"
+  })
+}
+
+test "a label counts every line feed, and no carriage return" with scenarios {
+  dump = "SET note = 'a\nb';\r\nDELIMITER $$\r\nCALL a()$$\rCALL b()$$\r\nCALL c()$$\r\n"
+  with_tool(() => {
+    expect run_command("- out --size 22 --label", input: dump) == success(3, 2, 112)
+    parts = written_parts()
+    expect parts[1].starts_with(label(2, 5, 4)) and parts[2].starts_with(label(3, 5, 5))
+  })
+}
+
+test "a label's numbers have no commas or padding" with scenarios {
+  rows = List.filled_by(1150, i => "({1000 + i}),\n").join("")
+  with_tool(() => {
+    expect split_with("{"a;\n".repeat(9)}INSERT INTO t VALUES\n{rows}(0);\n", "--size 700 --label")
+      == CommandResult {
+        stdout: "Wrote 14 parts. The largest is part-000013.sql, with 774 bytes.\n",
+      }
+
+    expect written_parts()[12].starts_with(label(13, 2, 1060))
+  })
+}
+
+test "settings from one line of the dump each take a line of the part" with scenarios {
+  settings = "a b c d e f g h".words().map(name => "SET {name} = 1; ").join("")
+  with_tool(() => {
+    expect split_with("{settings}CALL a();\n", "--size 88 --label") == success(2, 2, 144)
+    expect written_parts()[1].starts_with(label(2, 10, 1))
+  })
+}
+
+test "a byte order mark stays ahead of the label" with scenarios {
+  with_tool(() => {
+    expect split_with("\u{feff}CALL a();\nb;\n", "--size 5 --label") == success(2, 1, 58)
+    expect written_parts() == ["\u{feff}{label(1, 2, 1)}CALL a();\n", "{label(2, 2, 2)}b;\n"]
+  })
+}
+
+test "an empty dump's part has just its label" with scenarios {
+  with_tool(() => {
+    expect split_with("", "--label")
+      == CommandResult { stdout: "Wrote 1 part. The largest is part-000001.sql, with 45 bytes.\n" }
+    expect written_parts() == [label(1, 2, 1)]
+  })
+}
+
+test "with labels, a refusal has the dump's own line and byte" with scenarios {
+  with_tool(() => {
+    expect split_with("a;\nb;\nCALL c('open;\n", "--size 1 --label")
+      == failure(1, "line 3, byte 7: a quote in this statement is never closed")
+  })
+}
+
+test "a label that's over the limit by itself leaves no parts" with scenarios {
+  with_tool(() => {
+    expect split_with("", "--label --limit 44")
+      == failure(1, "line 1, byte 1: this needs a part of 45 bytes, which is over the limit")
+    expect part_count() == 1  // That's dump.sql.
+  })
+}
+
+// A label is longer than a block here.
+test "the files of a random dump have the labels that the rules give" (seed: u32) with scenarios {
+  var rng = random.new(seed)
+  text = if rng.below(2) == 0 { samples.valid_dump(edit rng) } else { samples.dense_dump(edit rng) }
+  dump = ["", "\u{feff}"][rng.below(2)] + text
+  target = 1 + rng.below(2 * dump.size + 1)
+  limit: Size? = if rng.below(3) == 0 { none } else { 1 + rng.below(dump.size + 110) }
+  options = "-s {target} --label" + (limit.map(most => " --limit {most}") else "")
+  expected = limits.expected(dump, target, limit else Size.largest(), has_labels: true)
+  check_files(dump, "{["random", "-"][rng.below(2)]} out {options}", expected)
 }

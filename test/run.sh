@@ -44,3 +44,4 @@ expect_exit 2 "$PROGRAM" missing place/parts
 expect_exit 0 "$PROGRAM" --help
 grep -q usage out
 grep -q -e --limit out
+grep -q -e --label out
