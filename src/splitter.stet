@@ -56,7 +56,7 @@ pub data Seam { ending: List<u8> = [], opening: List<u8> = [], gap: Size = 0 }
 data Mark {
   is_between_rows: Bool = false,
   header: List<u8> = [],
-  line: Size = 1,
+  line: Size = 1,                 // which is only right if there are labels
   first: Position = Position {},  // of the statement or row after it
   statement_at: ProofOnly<Int> = proof_only(0),
   name_at: ProofOnly<Size> = proof_only(0),
@@ -525,7 +525,7 @@ fn Splitter.mark_here(edit self, piece: [u8], at: Size) {
   claim if (old self).can_mark(reading) { @marked_reading() == reading }
 
   if @place is :after_row {
-    @mark_comma(@locate(piece, at))
+    @mark_comma(piece, at)
   } else {
     @mark_statement(@locate(piece, at), proof_only(@statement.offset))
   }
@@ -543,14 +543,16 @@ fn Splitter.mark_statement(edit self, statement: Position, earlier_at: ProofOnly
   @mark.header.clear()
 }
 
-fn Splitter.mark_comma(edit self, comma: Position) {
-  claim @session.marked_at == comma.offset >= old @session.marked_at and @is_same_but_mark(old self)
+inline fn Splitter.mark_comma(edit self, piece: [u8], at: Size) {
+  claim @session.marked_at == @piece_start + at >= old @session.marked_at
+    and @is_same_but_mark(old self)
   claim @mark.is_between_rows and @mark.statement_at == @statement.offset
   claim @mark.header == if old @mark.header.size == 0 { @held } else { old @mark.header }
-  claim if (old self).is_set_before(comma.offset) { @has_marked_session() }
+  claim if (old self).is_set_before(@piece_start + at) { @has_marked_session() }
 
-  @session.mark(comma.offset)
-  (@mark.is_between_rows, @mark.line) = (true, comma.line)
+  @session.mark(@piece_start + at)
+  @mark.is_between_rows = true
+  if @sizes.has_labels { @mark.line = @locate(piece, at).line }
   (@mark.statement_at, @mark.name_at) = (proof_only(@statement.offset), proof_only(@name_at))
 
   // A header may be long, so it's only copied for an insert's first comma.
@@ -589,7 +591,7 @@ fn Splitter.skip_rows(edit self, piece: [u8], from: Size, due: Int) -> Size {
 
   if @sizes.limit is not none and @transaction is none {
     if reach.comma is some(comma) {
-      @mark_comma(@locate(piece, comma))
+      @mark_comma(piece, comma)
       @mark.first = @locate(piece, piece.skip(comma + 1, lexer.blanks))
     } else if reach.statement is not none {
       @mark_statement(@statement, proof_only(earlier_at))
