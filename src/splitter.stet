@@ -209,6 +209,7 @@ pub fn Splitter.scan(edit self, piece: [u8], is_last: Bool) -> Progress {
   loop {
     decreases @piece_start + piece.size - min(@latest_place(), @piece_start + piece.size)
     invariant at <= piece.size and @latest_place() >= (old self).latest_place()
+    invariant every dump: List<u8> { @keeps_lines(old self, dump, piece) }
     invariant every dump: List<u8> {
       if (old self).is_given(dump, piece, is_last) {
         @is_in_step(dump, at, (old self).part_end(dump))
@@ -341,6 +342,7 @@ fn Splitter.seek(edit self, piece: [u8], from: Size, is_last: Bool) -> Found {
   proved require from <= piece.size
   claim terminates
   claim @latest_place() >= (old self).latest_place()
+  claim every dump: List<u8> { fails or @keeps_lines(old self, dump, piece) }
   claim @sizes.limit is not none
     or (identical(@mark, old @mark) and @session.marked_at == old @session.marked_at)
   claim if succeeds and result is :beyond(at) {
@@ -382,6 +384,7 @@ fn Splitter.seek(edit self, piece: [u8], from: Size, is_last: Bool) -> Found {
     decreases piece.size - at
     invariant from <= at <= piece.size and @due_at() == @piece_start + due
     invariant @latest_place() >= (old self).latest_place()
+    invariant every dump: List<u8> { @keeps_lines(old self, dump, piece) }
     invariant has_limit
       or (identical(@mark, old @mark) and @session.marked_at == old @session.marked_at)
     invariant every dump: List<u8> {
@@ -469,6 +472,7 @@ fn Splitter.keep_mark(edit self, token: Token, piece: [u8], at: Size) {
   claim @due_at() == (old self).due_at() and @latest_place() >= (old self).latest_place()
   claim not @may_cut_before(token) or @piece_start + at <= @latest_place()
   claim @is_same_but_mark(old self)
+  claim every dump: List<u8> { @keeps_lines(old self, dump, piece) }
   claim every dump: List<u8> {
     reading = (old self).reading_at(@piece_start + at)
     if (old self).follows_from(dump, @piece_start + at)
@@ -490,6 +494,7 @@ fn Splitter.pass_place(edit self, piece: [u8], at: Size) {
   proved require @place is :between | :after_row, @transaction is none, @sizes.limit is not none
   proved require @latest_place() < @piece_start + at < @target_at()
   claim @session.marked_at == @piece_start + at and @is_same_but_mark(old self)
+  claim every dump: List<u8> { @keeps_lines(old self, dump, piece) }
   claim every dump: List<u8> {
     reading = (old self).reading_at(@piece_start + at)
     if (old self).follows_from(dump, @piece_start + at)
@@ -520,6 +525,7 @@ fn Splitter.mark_here(edit self, piece: [u8], at: Size) {
   claim @session.marked_at == @piece_start + at >= old @session.marked_at
     and @is_same_but_mark(old self)
   claim @mark.is_between_rows == (@place is :after_row)
+  claim every dump: List<u8> { @keeps_lines(old self, dump, piece) }
 
   spec reading = (old self).reading_at(old @piece_start + at)
   claim if (old self).can_mark(reading) { @marked_reading() == reading }
@@ -535,6 +541,7 @@ fn Splitter.mark_statement(edit self, statement: Position, earlier_at: ProofOnly
   claim @session.marked_at == statement.offset >= old @session.marked_at
     and @is_same_but_mark(old self)
   claim not @mark.is_between_rows and @mark.statement_at == earlier_at
+  claim @mark.line == statement.line
   claim if (old self).is_set_before(statement.offset) { @has_marked_session() }
 
   @session.mark(statement.offset)
@@ -547,6 +554,7 @@ inline fn Splitter.mark_comma(edit self, piece: [u8], at: Size) {
   claim @session.marked_at == @piece_start + at >= old @session.marked_at
     and @is_same_but_mark(old self)
   claim @mark.is_between_rows and @mark.statement_at == @statement.offset
+  claim every dump: List<u8> { @keeps_lines(old self, dump, piece) }
   claim @mark.header == if old @mark.header.size == 0 { @held } else { old @mark.header }
   claim if (old self).is_set_before(@piece_start + at) { @has_marked_session() }
 
@@ -568,6 +576,7 @@ fn Splitter.skip_rows(edit self, piece: [u8], from: Size, due: Int) -> Size {
   proved require piece.get(from - 1) == '(', @place is :after_row, @lexer.is_in_group()
   proved require @piece_start + due == @due_at()
   claim from <= result <= piece.size
+  claim every dump: List<u8> { @keeps_lines(old self, dump, piece) }
   claim @due_at() == (old self).due_at() and @latest_place() >= (old self).latest_place()
   claim @sizes.limit is not none
     or (identical(@mark, old @mark) and @session.marked_at == old @session.marked_at)
@@ -773,6 +782,7 @@ inline fn Splitter.follow(edit self, token: Token, piece: [u8], at: Size, token_
   }
 
   claim if succeeds and @place is :after_row { token is :group }
+  claim every dump: List<u8> { fails or @keeps_lines(old self, dump, piece) }
 
   if @place is :between {
     @statement = @locate(piece, at)
@@ -872,7 +882,13 @@ fn Splitter.move_on(edit self, piece: [u8], at: Size) {
 
 // Returns the position of `piece[at]`, which can't be before the last one that was asked for.
 fn Splitter.locate(edit self, piece: [u8], at: Size) -> Position {
+  claim every dump: List<u8> { @keeps_lines(old self, dump, piece) }
+
   newlines = lines.count_newlines(piece[@counted.offset - @piece_start..at])
   @counted = Position { offset: @piece_start + at, line: @counted.line + newlines }
+  prove every dump: List<u8> { @keeps_lines(old self, dump, piece) } by {
+    lines.lines_add_up(dump, old @counted.offset, @counted.offset)
+  }
+
   @counted
 }

@@ -101,10 +101,27 @@ spec fn is_in_same_insert(place: Reading, reading: Reading) -> Bool {
       or (reading.place is :after_row | :after_comma and reading.header == place.header))
 }
 
+// Whether the lines that it has counted are this dump's.
+spec fn Splitter.has_true_lines(self, dump: [u8]) -> Bool {
+  @counted.line == lines.line_at(dump, @counted.offset)
+    and (not @sizes.has_labels or @mark.line == lines.line_at(dump, @session.marked_at))
+}
+
+// Whether they still are, after some of a piece of it.
+spec fn Splitter.keeps_lines(self, earlier: Splitter, dump: [u8], piece: [u8]) -> Bool {
+  if lexer.is_piece(dump, earlier.piece_start, piece) and earlier.has_true_lines(dump) {
+    @has_true_lines(dump)
+  } else {
+    true
+  }
+}
+
 pub spec fn Splitter.reading(self, dump: [u8]) -> Reading { @reading_from(dump, @piece_start) }
 
 // Whether its state fits this dump.
-pub spec fn Splitter.follows(self, dump: [u8]) -> Bool { @follows_from(dump, @piece_start) }
+pub spec fn Splitter.follows(self, dump: [u8]) -> Bool {
+  @follows_from(dump, @piece_start) and @has_true_lines(dump)
+}
 
 // Where the plain splitter ends the part that this one is in.
 pub spec fn Splitter.part_end(self, dump: [u8]) -> Reading? { @search().end(dump, @reading(dump)) }
