@@ -6,7 +6,7 @@ import ./buffers { Buffer }
 import ./dumps { Dump }
 import ./flaws { Flaw }
 import ./lexer
-import ./plain { Part, Reading }
+import ./plain
 import ./splitter { Seam, Sizes, Splitter }
 
 pub type BlockSize = Size where it >= 1
@@ -91,8 +91,9 @@ pub fn read<E>(
   }
 
   // No buffer grows with a row, a comment or a transaction. Beyond a block and the lookahead, it
-  // only has what a cut adds, which is the settings and a header.
-  spec limit = block_size + (5 << 19) + 100 + if sizes.limit is none { 0 } else { 30 }
+  // only has what a cut adds, which is the settings, a header and any label.
+  spec label_size = if sizes.has_labels { 102 } else { 0 }
+  spec limit = block_size + (5 << 19) + 100 + label_size + if sizes.limit is none { 0 } else { 30 }
   claim before Dump.read_onto(_, filled, count) { filled.size + count <= limit }
   claim before Sent.send(_, block, _) { block.buffer.size <= limit }
 
@@ -104,16 +105,20 @@ pub fn read<E>(
   buffer.extend(first_opening)
   var scanned: Size = buffer.size
   buffer.extend(start.bytes()[scanner.piece_start..])
-  prove every contents: List<u8> { finds_the_rest(scanner, contents, [], []) } by {
-    parts_go_by_end(plain.first_reading(contents), contents, sizes, [], 0)
-  }
-
   var sent = Sent {}
   spec var opening: List<u8> = first_opening
+  spec var from: Int = scanner.piece_start
+  prove every contents: List<u8> {
+    if is_source(old dump, contents) {
+      start.bytes() == contents.first_items(splitter.byte_order_mark.size)
+        and finds_the_rest(scanner, contents, [], opening, from)
+    }
+  }
+
   loop {
     invariant dump.name() == (old dump).name() and dump.opened() == (old dump).opened()
     invariant scanner.sizes == sizes and not sent.is_all
-    invariant opening.size <= splitter.max_opening_size
+    invariant opening.size <= sizes.max_opening_size()
       and (scanned < block_size or scanned == opening.size)
     invariant buffer.size <= min(scanned, opening.size) + block_size + min_piece_size
     invariant sizes.limit is none
@@ -128,12 +133,14 @@ pub fn read<E>(
 
     invariant every contents: List<u8> {
       if is_source(old dump, contents) {
-        has_its_bytes(scanner, contents, opening, sent.unfinished + buffer.bytes()[..scanned])
+        has_its_bytes(scanner, contents, opening, from, sent.unfinished + buffer.bytes()[..scanned])
       }
     }
 
     invariant every contents: List<u8> {
-      if is_source(old dump, contents) { finds_the_rest(scanner, contents, sent.parts, opening) }
+      if is_source(old dump, contents) {
+        finds_the_rest(scanner, contents, sent.parts, opening, from)
+      }
     }
 
     if not is_last and buffer.size - scanned < min_piece_size {
@@ -146,21 +153,29 @@ pub fn read<E>(
     prove every contents: List<u8> {
       if is_source(old dump, contents) {
         scanner.is_given(contents, buffer.bytes()[scanned..], is_last)
-          and has_its_bytes(scanner, contents, opening, sent.unfinished + buffer.bytes()[..scanned])
-          and finds_the_rest(scanner, contents, done, opening)
+          and has_its_bytes(
+            scanner,
+            contents,
+            opening,
+            from,
+            sent.unfinished + buffer.bytes()[..scanned],
+          )
+          and finds_the_rest(scanner, contents, done, opening, from)
           and (not splitter.is_refused(contents, sizes, scanner.part_end(contents))
             or plain.part_texts(contents, sizes) is none)
       }
     } by {
-      part_goes_on(before, scanner, contents, done, opening)
+      part_goes_on(before, scanner, contents, done, opening, from)
     }
 
     match scanner.scan(buffer.bytes()[scanned..], is_last) {
       :more(size) => {
         prove every contents: List<u8> {
-          if is_source(old dump, contents) { finds_the_rest(scanner, contents, done, opening) }
+          if is_source(old dump, contents) {
+            finds_the_rest(scanner, contents, done, opening, from)
+          }
         } by {
-          part_goes_on(before, scanner, contents, done, opening)
+          part_goes_on(before, scanner, contents, done, opening, from)
         }
 
         scanned += size
@@ -181,11 +196,12 @@ pub fn read<E>(
               contents,
               done + [part + piece[..cut.at] + cut.ending],
               cut.opening,
+              scanner.part_start,
             )
           }
         } by {
-          part_ends(before, scanner, contents, done, opening)
-          part_grows(before, contents, opening, part, piece, cut.at)
+          part_ends(before, scanner, contents, done, opening, from)
+          part_grows(before, contents, opening, from, part, piece, cut.at)
         }
 
         var next = empty(spare)
@@ -197,6 +213,7 @@ pub fn read<E>(
         prove sent.parts == done + [part + piece[..cut.at] + cut.ending]
         prove buffer.bytes() == cut.opening + piece[cut.resume_at..]
         spec opening = cut.opening
+        spec from = scanner.part_start
         scanned = cut.opening.size
       }
       :earlier_cut(cut) => {
@@ -204,26 +221,32 @@ pub fn read<E>(
         spec end = bytes.size - cut.unsure
         prove every contents: List<u8> {
           if is_source(old dump, contents) {
-            finds_the_rest(scanner, contents, done + [bytes[..end] + seam.ending], seam.opening)
+            finds_the_rest(
+              scanner,
+              contents,
+              done + [bytes[..end] + seam.ending],
+              seam.opening,
+              scanner.part_start,
+            )
               and has_its_bytes(
                 scanner,
                 contents,
                 seam.opening,
+                scanner.part_start,
                 seam.opening + bytes[end + seam.gap..],
               )
           }
         } by {
-          part_ends(before, scanner, contents, done, opening)
-          part_grows(before, contents, opening, part, piece, cut.scanned)
-          part_is_divided(
-            contents, opening, before.part_start, scanner.piece_start, cut.unsure, seam.gap,
-          )
+          part_ends(before, scanner, contents, done, opening, from)
+          part_grows(before, contents, opening, from, part, piece, cut.scanned)
+          part_is_divided(contents, opening, from, scanner.piece_start, cut.unsure, seam.gap)
         }
 
         var next = empty(spare)
         next.extend(buffer.bytes()[scanned + cut.scanned..])
         buffer.truncate(scanned + cut.scanned)
         spec opening = cut.seam.opening
+        spec from = scanner.part_start
         full = replace(edit buffer, next)
         sent.send(Block { buffer: full, next: :new_part, unsure: cut.unsure, seam: cut.seam }, send)
         prove sent.parts == done + [bytes[..end] + seam.ending]
@@ -237,7 +260,7 @@ pub fn read<E>(
         prove every contents: List<u8> {
           if is_source(old dump, contents) { plain.part_texts(contents, sizes) == sent.parts }
         } by {
-          part_ends(before, scanner, contents, done, opening)
+          part_ends(before, scanner, contents, done, opening, from)
         }
 
         return sent

@@ -2,10 +2,11 @@
 //
 // It has the whole dump in view, and takes a step of the grammar for every token. It has no pieces,
 // no buffers and no fast path, and shares only the tables with the real one.
-part model/statements, proofs/places, proofs/plain
+part model/statements, proofs/labels, proofs/places, proofs/plain
 
 import ./grammar { Place }
 import ./lexer { Lexeme, Spot }
+import ./lines { line_at, newlines }
 import ./session { InForce }
 import ./splitter { Sizes, Target }
 
@@ -149,7 +150,7 @@ pub spec fn Reading.ending(self) -> [u8] {
   (if @place is :after_row { @terminator + "\n" } else { [] }) + session.closing(@terminator)
 }
 
-pub spec fn Reading.opening(self) -> [u8] { session.restoring(@settings, @terminator) + @header }
+pub spec fn Reading.repeated(self) -> [u8] { session.restoring(@settings, @terminator) + @header }
 
 pub spec fn Reading.resume_at(self) -> Int {
   if @place is :after_row { @at + 1 } else { @at }
@@ -158,6 +159,30 @@ pub spec fn Reading.resume_at(self) -> Int {
 pub spec fn Reading.resumed(self, dump: [u8]) -> Reading {
   if @place is not :after_row { return self }
   Reading { ..self, place: :after_comma, at: lexer.next_token(dump, Spot { at: @at + 1 }) }
+}
+
+pub spec fn label_text(number: Int, here: Int, there: Int) -> [u8] {
+  opaque
+
+  "-- part "
+    + signed_decimal(number)
+    + ": line "
+    + signed_decimal(here)
+    + " here is line "
+    + signed_decimal(there)
+    + " of the dump\n"
+}
+
+pub spec fn first_label(sizes: Sizes) -> [u8] {
+  if sizes.has_labels { label_text(1, 2, 1) } else { [] }
+}
+
+// What the part of this number begins with, if it comes after a cut here.
+pub spec fn Reading.opening(self, dump: [u8], sizes: Sizes, number: Int) -> [u8] {
+  opaque
+
+  if not sizes.has_labels { return @repeated() }
+  label_text(number, 2 + newlines(@repeated()), line_at(dump, @at)) + @repeated()
 }
 
 // Whether a part that's full at the offset `full_at` has room to end here. The dump's end adds
@@ -193,16 +218,29 @@ pub spec fn Reading.chosen_end(
   opening_size: Int,
   from: Int,
 ) -> Reading? {
-  claim if result is some(end) { end.at == dump.size or (end.at > from and end.may_cut(dump)) }
+  claim if result is some(end) {
+    @at <= end.at and (end.at == dump.size or (end.at > from and end.may_cut(dump)))
+  }
 
   limit = sizes.limit else return @part_end(dump, from + sizes.target)
   first = @part_end(dump, from + 1) else return none
   first.last_fit(dump, from + sizes.target, from + limit - opening_size)
 }
 
-// `share` is the part's own bytes of the dump.
+// A byte order mark counts as the first part's share here, since it counts toward the target.
+pub spec fn first_end(dump: [u8], sizes: Sizes) -> Reading? {
+  first_reading(dump).chosen_end(dump, sizes, first_label(sizes).size, 0)
+}
+
+// Where the part of this number ends, if it comes after a cut here.
+pub spec fn Reading.next_end(self, dump: [u8], sizes: Sizes, number: Int) -> Reading? {
+  @resumed(dump).chosen_end(dump, sizes, @opening(dump, sizes, number).size, @resume_at())
+}
+
+// `share` is the part's own bytes of the dump, which begin at the offset `from`.
 pub spec data Part {
   opening: List<u8>,
+  from: Int,
   share: List<u8>,
   ending: List<u8> = [],
   ends_between_rows: Bool = false,
@@ -210,9 +248,14 @@ pub spec data Part {
 
 pub spec fn Part.text(self) -> [u8] { @opening + @share + @ending }
 
+// A byte order mark goes ahead of the label.
+pub spec fn first_opening(dump: [u8], sizes: Sizes) -> [u8] {
+  dump[..text_start(dump)] + first_label(sizes)
+}
+
 // The parts of a dump, or none if it's refused.
 pub spec fn parts(dump: [u8], sizes: Sizes) -> List<Part>? {
-  first_reading(dump).parts(dump, sizes, [], 0)
+  parts_from(first_end(dump, sizes), dump, sizes, 1, first_opening(dump, sizes), text_start(dump))
 }
 
 pub spec fn part_texts(dump: [u8], sizes: Sizes) -> List<List<u8>>? {
@@ -220,16 +263,25 @@ pub spec fn part_texts(dump: [u8], sizes: Sizes) -> List<List<u8>>? {
   all.map(part => part.text())
 }
 
-// The part that this reading is in, whose share began at `from`, and all those after it.
-pub spec fn Reading.parts(self, dump: [u8], sizes: Sizes, opening: [u8], from: Int) -> List<Part>? {
-  decreases max(dump.size - from, 0)
+// The part that has this end, and all those after it.
+pub spec fn parts_from(
+  part_end: Reading?,
+  dump: [u8],
+  sizes: Sizes,
+  number: Int,
+  opening: [u8],
+  from: Int,
+) -> List<Part>? {
+  decreases bytes_left(part_end, dump)
 
-  end = @chosen_end(dump, sizes, opening.size, from) else return none
-  share = excerpt(dump, from, end.at)
-  if end.at == dump.size { return [Part { opening, share }] }
-  later = end.resumed(dump).parts(dump, sizes, end.opening(), end.resume_at()) else return none
-  [Part { opening, share, ending: end.ending(), ends_between_rows: end.place is :after_row }]
-    + later
+  end = part_end else return none
+  part = Part { opening, from, share: excerpt(dump, from, end.at) }
+  if end.at >= dump.size { return [part] }
+  (next_end, next_opening) =
+    (end.next_end(dump, sizes, number + 1), end.opening(dump, sizes, number + 1))
+  later =
+    parts_from(next_end, dump, sizes, number + 1, next_opening, end.resume_at()) else return none
+  [Part { ..part, ending: end.ending(), ends_between_rows: end.place is :after_row }] + later
 }
 
 // The parts' shares, with a comma put back wherever an insert was broken.
@@ -239,9 +291,10 @@ pub spec fn rejoined(all: [Part]) -> [u8] {
 
 // No byte of the dump is lost, repeated, changed or moved.
 pub proof fn parts_rejoin(dump: [u8], sizes: Sizes) {
-  claim if parts(dump, sizes) is some(all) { rejoined(all) == dump }
+  spec start = text_start(dump)
+  claim if parts(dump, sizes) is some(all) { all[0].text()[..start] + rejoined(all) == dump }
 
-  later_parts_rejoin(first_reading(dump), dump, sizes, [], 0)
+  later_parts_rejoin(first_end(dump, sizes), dump, sizes, 1, first_opening(dump, sizes), start)
 }
 
 // With a limit, no part is larger than it.
@@ -250,7 +303,32 @@ pub proof fn parts_fit(dump: [u8], sizes: Sizes) {
     every text in texts { text.size <= limit }
   }
 
-  later_parts_fit(first_reading(dump), dump, sizes, [], 0)
+  opening = first_opening(dump, sizes)
+  later_parts_fit(first_end(dump, sizes), dump, sizes, 1, opening, text_start(dump))
+}
+
+// Whether the part begins with the label of this number, after any byte order mark, and counting on
+// from that label leads to the right line of the dump at every byte of the share.
+pub spec fn Part.has_true_label(self, dump: [u8], number: Int) -> Bool {
+  opaque
+
+  (here, there) = (line_at(@text(), @opening.size), line_at(dump, @from))
+  appears_at(@text(), label_text(number, here, there), if number == 1 { @from } else { 0 })
+    and appears_at(dump, @share, @from)
+    and every k in 0..=@share.size {
+      line_at(dump, @from + k) == there + line_at(@text(), @opening.size + k) - here
+    }
+}
+
+pub proof fn labels_are_true(dump: [u8], sizes: Sizes) {
+  require sizes.has_labels
+  claim if parts(dump, sizes) is some(all) {
+    every i, part in all { part.has_true_label(dump, i + 1) }
+  }
+
+  opening = first_opening(dump, sizes)
+  first_label_is_right(dump, sizes)
+  later_labels_are_true(first_end(dump, sizes), dump, sizes, 1, opening, text_start(dump))
 }
 
 // A part ends where it would without a limit, if it fits there, and otherwise at the last earlier
@@ -261,13 +339,14 @@ pub proof fn part_ends_at_last_fit(
   dump: [u8],
   target: Target,
   limit: Target,
+  has_labels: Bool,
   opening_size: Int,
   from: Int,
   due: Int,
 ) {
   require from < due <= from + target
 
-  spec chosen = reading.chosen_end(dump, Sizes { target, limit }, opening_size, from)
+  spec chosen = reading.chosen_end(dump, Sizes { target, limit, has_labels }, opening_size, from)
   spec full_at = from + limit - opening_size
   claim if chosen is some(end) {
     end.fits(dump, full_at) and reading.part_end(dump, end.at.clamp(from + 1, from + target)) == end

@@ -30,7 +30,10 @@ const max_held_size = 1 << 20
 
 // The most bytes that a cut adds to the part before it, and to the part after it.
 pub const max_ending_size = 30
-pub const max_opening_size = session.max_script_size + max_held_size
+
+pub spec fn Sizes.max_opening_size(self) -> Int {
+  session.max_script_size + max_held_size + if @has_labels { labels.max_size } else { 0 }
+}
 
 // What to do with the piece that was scanned.
 pub type Progress =
@@ -92,10 +95,15 @@ pub type Splitter {
 // Returns a splitter, and what the first part begins with. That's any byte order mark, which the
 // first piece has to start after, and then any label. `start` is enough of the dump to show a mark.
 pub fn begin(sizes: Sizes, start: [u8]) -> (Splitter, List<u8>) {
+  claim result.0.sizes == sizes and result.0.part_number == 1 and result.0.part_start == 0
+  claim result.0.piece_start <= min(start.size, result.1.size)
+    and result.1.size <= sizes.max_opening_size()
   claim every dump: List<u8> {
     if start == dump.first_items(byte_order_mark.size) {
       result.0.follows(dump)
-        and result.0.part_end(dump) == plain.first_reading(dump).chosen_end(dump, sizes, 0, 0)
+        and result.0.part_end(dump) == plain.first_end(dump, sizes)
+        and result.0.piece_start == plain.text_start(dump)
+        and result.1 == plain.first_opening(dump, sizes)
     }
   }
 
@@ -110,13 +118,15 @@ pub fn begin(sizes: Sizes, start: [u8]) -> (Splitter, List<u8>) {
 
   prove every dump: List<u8> {
     if start == dump.first_items(byte_order_mark.size) {
-      splitter.follows(dump)
-        and splitter.part_end(dump) == plain.first_reading(dump).chosen_end(dump, sizes, 0, 0)
+      splitter.follows(dump) and splitter.part_end(dump) == plain.first_end(dump, sizes)
     }
   } by {
     plain.start_is_sound(dump)
+    prove offset == plain.text_start(dump)
+    prove lines.line_at(dump, 0) == 1
+    prove lines.line_at(dump, offset) == 1
     prove splitter.reading(dump) == plain.first_reading(dump)
-    search_begins(splitter.search(), splitter.reading(dump), dump, sizes, 0)
+    search_begins(splitter.search(), splitter.reading(dump), dump, sizes, label.size)
   }
 
   (splitter, start[..offset] + label)
@@ -159,18 +169,23 @@ pub fn Splitter.scan(edit self, piece: [u8], is_last: Bool) -> Progress {
       } else {
         match result {
           :more(_) => @follows(dump) and @part_end(dump) == part_end
-          :cut(cut) =>
-            part_end is some(last) and cut.is_at(old @piece_start, last) and @is_after(dump, last)
+          :cut(cut) => part_end is some(last)
+            and cut.is_at(old @piece_start, last, @opening_after(dump, last))
+            and @is_after(dump, last)
           :earlier_cut(cut) => part_end is some(last)
             and last.at == @piece_start - cut.unsure
             and last.may_cut(dump)
             and last.open_blocks == 0
-            and cut.seam.is_at(last)
+            and cut.seam.is_at(last, @opening_after(dump, last))
             and @is_after(dump, last)
           :finished => part_end is some(last) and last.at == dump.size
         }
       }
     }
+  }
+
+  claim if succeeds {
+    @part_number == old @part_number + Int(result is :cut(_) | :earlier_cut(_))
   }
 
   // It leaves no more than the lookahead unscanned, unless it cuts.
@@ -191,7 +206,7 @@ pub fn Splitter.scan(edit self, piece: [u8], is_last: Bool) -> Progress {
       and @piece_start - cut.unsure >= (old self).latest_place()
       and @part_start == @piece_start - cut.unsure + cut.seam.gap
       and cut.seam.ending.size <= max_ending_size
-      and cut.seam.opening.size <= max_opening_size
+      and cut.seam.opening.size <= @sizes.max_opening_size()
   }
 
   claim if succeeds and result is :cut(cut) {
@@ -202,7 +217,7 @@ pub fn Splitter.scan(edit self, piece: [u8], is_last: Bool) -> Progress {
   }
 
   claim if succeeds and result is :cut(cut) {
-    cut.ending.size <= max_ending_size and cut.opening.size <= max_opening_size
+    cut.ending.size <= max_ending_size and cut.opening.size <= @sizes.max_opening_size()
   }
 
   var at: Size = 0
@@ -658,15 +673,17 @@ fn Splitter.cut(edit self, piece: [u8], at: Size) -> Cut {
   claim @piece_start == old @piece_start + result.resume_at
     and @part_start == @piece_start
     and @latest_place() == @part_start
-  claim result.ending.size <= max_ending_size and result.opening.size <= max_opening_size
+    and @part_number == old @part_number + 1
+  claim result.ending.size <= max_ending_size and result.opening.size <= @sizes.max_opening_size()
 
   // The next part begins with every setting in force, in order, the terminator, and any header.
   spec end = (old self).reading_at(old @piece_start + at)
   claim every dump: List<u8> {
     if (old self).is_at(dump, piece, at, false)
         and (old self).is_at_place(dump, piece, at)
+        and (old self).has_true_lines(dump)
         and end.at > 0 {
-      result.is_at(old @piece_start, end) and @is_after(dump, end)
+      result.is_at(old @piece_start, end, @opening_after(dump, end)) and @is_after(dump, end)
     }
   }
 
@@ -677,12 +694,13 @@ fn Splitter.cut(edit self, piece: [u8], at: Size) -> Cut {
   prove every dump: List<u8> {
     if (old self).is_at(dump, piece, at, false)
         and (old self).is_at_place(dump, piece, at)
+        and (old self).has_true_lines(dump)
         and end.at > 0 {
-      ending == end.ending() and opening == end.opening() and @is_after(dump, end)
+      ending == end.ending() and opening == @opening_after(dump, end) and @is_after(dump, end)
     }
   } by {
     marking_is_sound(old self, end, dump)
-    prove ending == end.ending() and opening == end.opening()
+    prove ending == end.ending() and opening == @opening_after(dump, end)
     boundary_is_seen(end, dump)
     plain.step_is_sound(end, dump)
     prove @reading(dump) == end.resumed(dump)
@@ -702,16 +720,20 @@ fn Splitter.cut_earlier(edit self, piece: [u8], at: Size) -> EarlierCut {
       and @piece_start - result.unsure == old @session.marked_at
       and @part_start == old @session.marked_at + result.seam.gap
       and @latest_place() == @part_start
+      and @part_number == old @part_number + 1
       and result.seam.ending.size <= max_ending_size
-      and result.seam.opening.size <= max_opening_size
+      and result.seam.opening.size <= @sizes.max_opening_size()
   }
 
   spec end = (old self).marked_reading()
   claim every dump: List<u8> {
     if succeeds
         and (old self).is_at(dump, piece, at, false)
-        and (old self).is_at_place(dump, piece, at) {
-      end.may_cut(dump) and result.seam.is_at(end) and @is_after(dump, end)
+        and (old self).is_at_place(dump, piece, at)
+        and (old self).has_true_lines(dump) {
+      end.may_cut(dump)
+        and result.seam.is_at(end, @opening_after(dump, end))
+        and @is_after(dump, end)
     }
   }
 
@@ -724,12 +746,14 @@ fn Splitter.cut_earlier(edit self, piece: [u8], at: Size) -> EarlierCut {
   unsure = @unsure()
   cut = EarlierCut { scanned: at, unsure, seam: @begin_part() }
   prove every dump: List<u8> {
-    if (old self).is_at(dump, piece, at, false) and (old self).is_at_place(dump, piece, at) {
-      cut.seam.is_at(end) and @is_after(dump, end)
+    if (old self).is_at(dump, piece, at, false)
+        and (old self).is_at_place(dump, piece, at)
+        and (old self).has_true_lines(dump) {
+      cut.seam.is_at(end, @opening_after(dump, end)) and @is_after(dump, end)
     }
   } by {
     reading = (old self).reading_at(@piece_start)
-    search_goes_back((old self).search(), reading, dump, @sizes)
+    search_goes_back((old self).search(), reading, dump, @sizes, @part_number)
     search_begins(@search(), reading, dump, @sizes, @opening_size)
   }
 
@@ -739,11 +763,19 @@ fn Splitter.cut_earlier(edit self, piece: [u8], at: Size) -> EarlierCut {
 // Begins a part at the mark. Between rows, a terminator takes the comma's place, and the new part
 // repeats the header.
 fn Splitter.begin_part(edit self) -> Seam {
-  claim if session.is_in_order(@session.marked) { result.is_at((old self).marked_reading()) }
-  claim result.ending.size <= max_ending_size and result.opening.size <= max_opening_size
+  spec end = (old self).marked_reading()
+  claim every dump: List<u8> {
+    if session.is_in_order(@session.marked) and (old self).has_true_lines(dump) {
+      result.is_at(end, @opening_after(dump, end))
+    }
+  }
+
+  claim result.ending.size <= max_ending_size and result.opening.size <= @sizes.max_opening_size()
   claim result.gap == if @mark.is_between_rows { 1 } else { 0 }
   claim @part_start == @session.marked_at + result.gap and @opening_size == result.opening.size
   claim @mark.header.size == 0
+    and @mark.line == old @mark.line
+    and @part_number == old @part_number + 1
 
   var seam = Seam { opening: @session.restore_script() }
   if @mark.is_between_rows {

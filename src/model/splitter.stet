@@ -126,24 +126,26 @@ pub spec fn Splitter.follows(self, dump: [u8]) -> Bool {
 // Where the plain splitter ends the part that this one is in.
 pub spec fn Splitter.part_end(self, dump: [u8]) -> Reading? { @search().end(dump, @reading(dump)) }
 
-// Where it ends the part after one that ends here.
-pub spec fn next_end(dump: [u8], sizes: Sizes, end: Reading) -> Reading? {
-  end.resumed(dump).chosen_end(dump, sizes, end.opening().size, end.resume_at())
-}
-
-// Whether it finds no end for this part, or none for the next.
+// Whether it finds no end for this part, or not even a place for the next to end at.
 pub spec fn is_refused(dump: [u8], sizes: Sizes, part_end: Reading?) -> Bool {
   end = part_end else return true
-  sizes.limit is not none and end.at != dump.size and next_end(dump, sizes, end) is none
+  sizes.limit is not none
+    and end.at < dump.size
+    and end.resumed(dump).part_end(dump, end.resume_at() + 1) is none
+}
+
+// What this part begins with, if the one before it ends here.
+pub spec fn Splitter.opening_after(self, dump: [u8], end: Reading) -> [u8] {
+  end.opening(dump, @sizes, @part_number)
 }
 
 // Whether it follows the dump, in the part after one that ends here.
 pub spec fn Splitter.is_after(self, dump: [u8], end: Reading) -> Bool {
   @follows(dump)
-    and end.at != dump.size
+    and end.at < dump.size
     and @part_start == end.resume_at()
-    and @opening_size == end.opening().size
-    and @part_end(dump) == next_end(dump, @sizes, end)
+    and @opening_size == @opening_after(dump, end).size
+    and @part_end(dump) == end.next_end(dump, @sizes, @part_number)
 }
 
 // Whether it follows this dump, and the piece comes next in it.
@@ -157,14 +159,14 @@ spec fn Splitter.is_next(self, dump: [u8], piece: [u8], is_last: Bool) -> Bool {
 }
 
 // Whether this cut, in the piece that begins at `start`, is the plain splitter's at `end`.
-pub spec fn Cut.is_at(self, start: Int, end: Reading) -> Bool {
+pub spec fn Cut.is_at(self, start: Int, end: Reading, opening: [u8]) -> Bool {
   start + @at == end.at
     and start + @resume_at == end.resume_at()
     and @ending == end.ending()
-    and @opening == end.opening()
+    and @opening == opening
 }
 
 // Whether this is what the plain splitter adds and leaves out, if it cuts at `end`.
-pub spec fn Seam.is_at(self, end: Reading) -> Bool {
-  end.at + @gap == end.resume_at() and @ending == end.ending() and @opening == end.opening()
+pub spec fn Seam.is_at(self, end: Reading, opening: [u8]) -> Bool {
+  end.at + @gap == end.resume_at() and @ending == end.ending() and @opening == opening
 }

@@ -1,41 +1,22 @@
 // Why the blocks that are sent add up to the plain splitter's parts.
 part of blocks
 
-// The part that has this end, and all those after it.
-spec fn parts_from(
-  part_end: Reading?,
+// Whether the parts that have been sent, and those that the scanner will find, are all of them.
+// This part has `opening`, and then the dump from the offset `from` on.
+spec fn finds_the_rest(
+  scanner: Splitter,
   contents: [u8],
-  sizes: Sizes,
+  done: [List<u8>],
   opening: [u8],
   from: Int,
-) -> List<Part>? {
-  end = part_end else return none
-  share = plain.excerpt(contents, from, end.at)
-  if end.at == contents.size { return [Part { opening, share }] }
-  later =
-    end.resumed(contents).parts(contents, sizes, end.opening(), end.resume_at()) else return none
-  [Part { opening, share, ending: end.ending(), ends_between_rows: end.place is :after_row }]
-    + later
-}
-
-proof fn parts_go_by_end(reading: Reading, contents: [u8], sizes: Sizes, opening: [u8], from: Int) {
-  claim reading.parts(contents, sizes, opening, from) == parts_from(
-    reading.chosen_end(contents, sizes, opening.size, from),
-    contents,
-    sizes,
-    opening,
-    from,
-  )
-}
-
-// Whether the parts that have been sent, and those that the scanner will find, are all of them.
-spec fn finds_the_rest(scanner: Splitter, contents: [u8], done: [List<u8>], opening: [u8]) -> Bool {
+) -> Bool {
   opaque
 
-  rest =
-    parts_from(scanner.part_end(contents), contents, scanner.sizes, opening, scanner.part_start)
+  end = scanner.part_end(contents)
+  rest = plain.parts_from(end, contents, scanner.sizes, scanner.part_number, opening, from)
   all = plain.part_texts(contents, scanner.sizes)
-  if rest is some(parts) { all == done + parts.map(part => part.text()) } else { all is none }
+  plain.could_end(end, contents, from)
+    and if rest is some(parts) { all == done + parts.map(part => part.text()) } else { all is none }
 }
 
 proof fn part_goes_on(
@@ -44,14 +25,15 @@ proof fn part_goes_on(
   contents: [u8],
   done: [List<u8>],
   opening: [u8],
+  from: Int,
 ) {
-  require finds_the_rest(before, contents, done, opening), after.sizes == before.sizes
+  require finds_the_rest(before, contents, done, opening, from), after.sizes == before.sizes
 
   spec all = plain.part_texts(contents, before.sizes)
   claim if splitter.is_refused(contents, before.sizes, before.part_end(contents)) { all is none }
-  claim if after.part_start == before.part_start
+  claim if after.part_number == before.part_number
       and after.part_end(contents) == before.part_end(contents) {
-    finds_the_rest(after, contents, done, opening)
+    finds_the_rest(after, contents, done, opening, from)
   }
 }
 
@@ -61,41 +43,53 @@ proof fn part_ends(
   contents: [u8],
   done: [List<u8>],
   opening: [u8],
+  from: Int,
 ) {
-  require finds_the_rest(before, contents, done, opening), after.sizes == before.sizes
+  require finds_the_rest(before, contents, done, opening, from), after.sizes == before.sizes
   claim if before.part_end(contents) is some(end) {
-    text = opening + plain.excerpt(contents, before.part_start, end.at)
-    if end.at == contents.size {
-      plain.part_texts(contents, before.sizes) == done + [text]
-    } else if after.is_after(contents, end) {
-      finds_the_rest(after, contents, done + [text + end.ending()], end.opening())
-    }
+    text = opening + plain.excerpt(contents, from, end.at)
+    from <= end.at
+      and if end.at == contents.size {
+        plain.part_texts(contents, before.sizes) == done + [text]
+      } else if after.is_after(contents, end) and after.part_number == before.part_number + 1 {
+        next_opening = after.opening_after(contents, end)
+        finds_the_rest(
+          after,
+          contents,
+          done + [text + end.ending()],
+          next_opening,
+          after.part_start,
+        )
+      }
   }
 
-  unfold finds_the_rest(before, contents, done, opening)
-  if before.part_end(contents) is some(end) {
-    parts_go_by_end(end.resumed(contents), contents, before.sizes, end.opening(), end.resume_at())
-  }
+  unfold finds_the_rest(before, contents, done, opening, from)
 }
 
-// Whether the part so far is its opening and all that has been scanned since.
-spec fn has_its_bytes(scanner: Splitter, contents: [u8], opening: [u8], part: [u8]) -> Bool {
-  scanner.part_start <= scanner.piece_start <= contents.size
-    and part == opening + contents[scanner.part_start..scanner.piece_start]
+// Whether the part so far is its opening and all that has been scanned since `from`.
+spec fn has_its_bytes(
+  scanner: Splitter,
+  contents: [u8],
+  opening: [u8],
+  from: Int,
+  part: [u8],
+) -> Bool {
+  0 <= from <= scanner.piece_start <= contents.size
+    and part == opening + contents[from..scanner.piece_start]
 }
 
 proof fn part_grows(
   scanner: Splitter,
   contents: [u8],
   opening: [u8],
+  from: Int,
   part: [u8],
   piece: [u8],
   size: Int,
 ) {
-  require has_its_bytes(scanner, contents, opening, part), 0 <= size <= piece.size
+  require has_its_bytes(scanner, contents, opening, from, part), 0 <= size <= piece.size
   require lexer.is_piece(contents, scanner.piece_start, piece)
-  claim part + piece[..size]
-    == opening + plain.excerpt(contents, scanner.part_start, scanner.piece_start + size)
+  claim part + piece[..size] == opening + plain.excerpt(contents, from, scanner.piece_start + size)
 }
 
 // What's taken back from a part, without the gap, is the start of the next one's share.

@@ -1,25 +1,61 @@
 // What stays true as the plain splitter reads a dump.
 part of plain
 
-proof fn later_parts_rejoin(reading: Reading, dump: [u8], sizes: Sizes, opening: [u8], from: Int) {
-  require 0 <= from <= dump.size
-  decreases dump.size - from
-  claim if reading.parts(dump, sizes, opening, from) is some(all) { rejoined(all) == dump[from..] }
+// This gets smaller with each part.
+spec fn bytes_left(part_end: Reading?, dump: [u8]) -> Int {
+  if part_end is some(end) { max(dump.size - end.at, 0) + 1 } else { 0 }
+}
 
-  if reading.chosen_end(dump, sizes, opening.size, from) is some(end) and end.at != dump.size {
-    later_parts_rejoin(end.resumed(dump), dump, sizes, end.opening(), end.resume_at())
+// Whether a share that begins at `from` could have this end.
+pub spec fn could_end(part_end: Reading?, dump: [u8], from: Int) -> Bool {
+  end = part_end else return true
+  0 <= from <= end.at and (end.at == dump.size or end.may_cut(dump))
+}
+
+proof fn later_parts_rejoin(
+  part_end: Reading?,
+  dump: [u8],
+  sizes: Sizes,
+  number: Int,
+  opening: [u8],
+  from: Int,
+) {
+  require could_end(part_end, dump, from)
+  decreases bytes_left(part_end, dump)
+  claim if parts_from(part_end, dump, sizes, number, opening, from) is some(all) {
+    all[0].opening == opening and rejoined(all) == dump[from..]
+  }
+
+  if part_end is some(end) and end.at < dump.size {
+    (next_end, next_opening) =
+      (end.next_end(dump, sizes, number + 1), end.opening(dump, sizes, number + 1))
+    later_parts_rejoin(next_end, dump, sizes, number + 1, next_opening, end.resume_at())
   }
 }
 
-proof fn later_parts_fit(reading: Reading, dump: [u8], sizes: Sizes, opening: [u8], from: Int) {
-  require 0 <= from <= dump.size
-  decreases dump.size - from
-  claim if sizes.limit is some(limit) and reading.parts(dump, sizes, opening, from) is some(all) {
+proof fn later_parts_fit(
+  part_end: Reading?,
+  dump: [u8],
+  sizes: Sizes,
+  number: Int,
+  opening: [u8],
+  from: Int,
+) {
+  require could_end(part_end, dump, from)
+  require if sizes.limit is some(limit) and part_end is some(end) {
+    end.fits(dump, from + limit - opening.size)
+  }
+
+  decreases bytes_left(part_end, dump)
+  claim if sizes.limit is some(limit)
+      and parts_from(part_end, dump, sizes, number, opening, from) is some(all) {
     every part in all { part.text().size <= limit }
   }
 
-  if reading.chosen_end(dump, sizes, opening.size, from) is some(end) and end.at != dump.size {
-    later_parts_fit(end.resumed(dump), dump, sizes, end.opening(), end.resume_at())
+  if part_end is some(end) and end.at < dump.size {
+    (next_end, next_opening) =
+      (end.next_end(dump, sizes, number + 1), end.opening(dump, sizes, number + 1))
+    later_parts_fit(next_end, dump, sizes, number + 1, next_opening, end.resume_at())
   }
 }
 

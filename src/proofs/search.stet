@@ -93,14 +93,14 @@ proof fn mark_stays(search: Search, before: Reading, after: Reading, dump: [u8])
 }
 
 // After a cut at the mark, the next part's search may as well begin at this reading.
-proof fn search_goes_back(search: Search, reading: Reading, dump: [u8], sizes: Sizes) {
+proof fn search_goes_back(search: Search, reading: Reading, dump: [u8], sizes: Sizes, number: Int) {
   require search.is_sound(dump, reading), sizes.limit is not none, reading.is_place(dump)
   claim if search.marked is some(place) {
     place.may_cut(dump)
       and session.is_in_order(place.settings)
       and if place.resume_at() <= reading.at and place.at < reading.at {
-        reading.chosen_end(dump, sizes, place.opening().size, place.resume_at())
-          == next_end(dump, sizes, place)
+        reading.chosen_end(dump, sizes, place.opening(dump, sizes, number).size, place.resume_at())
+          == place.next_end(dump, sizes, number)
       }
   }
 
