@@ -174,8 +174,6 @@ pub fn read<E>(
           if is_source(old dump, contents) {
             finds_the_rest(scanner, contents, done, opening, from)
           }
-        } by {
-          part_goes_on(before, scanner, contents, done, opening, from)
         }
 
         scanned += size

@@ -121,10 +121,8 @@ pub fn begin(sizes: Sizes, start: [u8]) -> (Splitter, List<u8>) {
       splitter.follows(dump) and splitter.part_end(dump) == plain.first_end(dump, sizes)
     }
   } by {
+    // It starts where the plain splitter does, and looks for the same end.
     plain.start_is_sound(dump)
-    prove offset == plain.text_start(dump)
-    prove lines.line_at(dump, 0) == 1
-    prove lines.line_at(dump, offset) == 1
     prove splitter.reading(dump) == plain.first_reading(dump)
     search_begins(splitter.search(), splitter.reading(dump), dump, sizes, label.size)
   }
@@ -700,7 +698,6 @@ fn Splitter.cut(edit self, piece: [u8], at: Size) -> Cut {
     }
   } by {
     marking_is_sound(old self, end, dump)
-    prove ending == end.ending() and opening == @opening_after(dump, end)
     boundary_is_seen(end, dump)
     plain.step_is_sound(end, dump)
     prove @reading(dump) == end.resumed(dump)

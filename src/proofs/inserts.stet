@@ -15,7 +15,6 @@ proof fn rows_agree(run: Run, text: [u8], before: Reach, after: Reach) {
       rows_are_passed(run, text, before, comma - 1)
       reading = run.reading_at(Reach { ..before, at: comma - 1 })
       lexer.blanks_are_passed(run.dump, run.start, text, comma, comma)
-      prove reading == run.reading_before(after)
       if run.passes(comma) {
         comma_is_passed(run, text, reading, comma - 1, row)
         lexer.closing_keeps_step(run.dump, run.start, text, lexer.in_group(row), after.at)
@@ -37,7 +36,6 @@ proof fn joint_agrees(run: Run, text: [u8], before: Reach, header_at: Int, after
   if run.passes(header_at) {
     joint_is_passed(run, text, reading, before.at, header_at, after.at)
   } else if run.due == run.start + header_at {
-    prove run.dump[run.due] == text[header_at] and text[header_at] == reading.header[0]
     prove reading.header[0] == run.dump[reading.statement_at]
     terminator_is_passed(run, text, reading, before.at, header_at)
   }

@@ -17,7 +17,6 @@ proof fn first_label_is_right(dump: [u8], sizes: Sizes) {
 
   label_is_one_line(1, 2, 1)
   prove line_at(dump, text_start(dump)) == 1
-  prove newlines(first_opening(dump, sizes)) == 1
 }
 
 proof fn next_label_is_right(end: Reading, dump: [u8], sizes: Sizes, number: Int) {
@@ -25,9 +24,9 @@ proof fn next_label_is_right(end: Reading, dump: [u8], sizes: Sizes, number: Int
   claim has_right_label(end.opening(dump, sizes, number), dump, number, end.resume_at())
 
   label_is_one_line(number, 2 + newlines(end.repeated()), line_at(dump, end.at))
-  lines.lines_add_up(dump, end.at, end.resume_at())
+
+  // The comma that's left out ends no line, so the share begins on the comma's.
   prove line_at(dump, end.resume_at()) == line_at(dump, end.at)
-  prove newlines(end.opening(dump, sizes, number)) == 1 + newlines(end.repeated())
 }
 
 proof fn right_label_is_true(part: Part, dump: [u8], number: Int) {
@@ -36,14 +35,12 @@ proof fn right_label_is_true(part: Part, dump: [u8], number: Int) {
   claim part.has_true_label(dump, number)
 
   (text, start) = (part.text(), part.opening.size)
-  prove line_at(text, start) == 1 + newlines(part.opening)
   prove every k in 0..=part.share.size {
     line_at(dump, part.from + k) - line_at(dump, part.from)
       == line_at(text, start + k) - line_at(text, start)
   } by {
     lines.lines_add_up(dump, part.from, part.from + k)
     lines.lines_add_up(text, start, start + k)
-    prove dump[part.from..part.from + k] == text[start..start + k]
   }
 }
 

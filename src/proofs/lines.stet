@@ -7,10 +7,7 @@ spec fn low_bits(mask: u64, count: Int) -> u64 {
 
 proof fn one_more_bit(mask: u64, k: Int) {
   require 0 <= k < 64
-  claim low_bits(mask, k + 1).count_ones()
-      == low_bits(mask, k).count_ones() + Int((mask >> k) & 1) by {
-    cases k
-  }
+  claim low_bits(mask, k + 1).count_ones() == low_bits(mask, k).count_ones() + Int((mask >> k) & 1)
 }
 
 proof fn ones_are_newlines(mask: u64, block: [u8], count: Int) {

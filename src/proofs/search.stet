@@ -38,13 +38,7 @@ proof fn search_steps(search: Search, reading: Reading, dump: [u8], sizes: Sizes
   }
 
   plain.step_is_sound(reading, dump)
-  if reading.next(dump) is some(next) {
-    if search.marked is some(place) and place.place is :after_row {
-      boundary_is_seen(reading, dump)
-    }
-  } else {
-    search_fails(search, reading, dump, sizes)
-  }
+  if reading.next(dump) is none { search_fails(search, reading, dump, sizes) }
 }
 
 proof fn search_fails(search: Search, reading: Reading, dump: [u8], sizes: Sizes) {

@@ -127,8 +127,6 @@ proof fn marked_are_gathered(session: Session, unsorted: [Setting], sorted: [Set
   (all, at) = (listed(session.settings), session.marked_at)
   filters_agree(all, session.settings.values(), at)
   prove is_permutation(unnamed(set_before(session.in_force, at)), paired(kept))
-  prove is_permutation(paired(unsorted), unnamed(session.marked))
-  prove is_permutation(paired(sorted), paired(unsorted))
   permutation_sum(paired(sorted), unnamed(session.marked), pair => pair.1.size)
 }
 
