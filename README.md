@@ -8,9 +8,9 @@ were in force there.
     tmp/dump-split demo/suppliers.sql tmp/parts --size 300
     cat tmp/parts/part-000002.sql
 
-The command is `dump-split DUMP FOLDER [--size SIZE] [--limit SIZE]`. DUMP may be `-` for standard
-input, and FOLDER has to be new or empty. An empty one is replaced, so it can't be `.` or a link, and it
-loses its group and any ACL. Load the parts in the order of their names.
+The command is `dump-split DUMP FOLDER [--size SIZE] [--limit SIZE] [--label]`. DUMP may be `-` for
+standard input, and FOLDER has to be new or empty. An empty one is replaced, so it can't be `.` or a
+link, and it loses its group and any ACL. Load the parts in the order of their names.
 
 A part ends at the first place allowed once it has SIZE bytes of the dump (64M by default, where K is
 1,024). So it's a little over SIZE, or a lot if a transaction, statement or row is large. **If the
@@ -29,9 +29,9 @@ input and pipes aren't checked. If another file takes the dump's name during a r
 
 ## A hard limit
 With `--limit 1M`, no part's file has more than 1M. It's written as `--size` is, but counts all that a
-cut adds: the repeated settings, terminator and header at the start, and the terminator after a row
-and any `DELIMITER ;` at the end. Either option may be the larger, and with `--limit` alone there's no
-target, not even 64M.
+cut adds: any label and the repeated settings, terminator and header at the start, and the terminator
+after a row and any `DELIMITER ;` at the end. Either option may be the larger, and with `--limit` alone
+there's no target, not even 64M.
 
 A part ends where it would without the limit, if it fits there. Otherwise it ends at the last earlier
 place where it fits. So a row, statement or transaction that would overflow moves whole to the next
@@ -46,6 +46,20 @@ that it would have at its first place allowed. Damage before that place is repor
 What may yet have to move is held back. Beyond 2 MiB it waits in a scratch file on FOLDER's disk, which
 has no name and takes at most the limit. If FOLDER's own name has over 238 bytes, that file can't be
 made, so a run that needs it exits with 3.
+
+## Finding a part's line in the dump
+With `--label`, every part begins with a comment such as:
+
+    -- part 7: line 4 here is line 52310 of the dump
+
+The part's share of the dump begins on its line 4, after the label and the repeated settings, terminator
+and header. So if the new system rejects line 104 of this part, mend line 52410 of the dump. A share
+begins at a statement's first word, or just after the comma that was left out between two rows. Lines
+are counted as in a refusal: every line feed ends one, even in a string or a comment, and nothing else
+does. A byte order mark stays ahead of the first label, and an empty dump's part has just its label.
+
+A label doesn't count toward `--size`, so without a limit the cuts stay where they were. **It does count
+toward `--limit`,** so there a part may end sooner, and a dump that only just fitted may be refused.
 
 ## The script language
 It looks like SQL, but is no vendor's dialect. Keywords and the names of settings ignore case.
@@ -75,18 +89,20 @@ settings, 10 s. A tiny dump takes 8 ms. Each part that's written adds about 70 b
 100,000 settings in force at once take about 30 MB.
 
 `--limit` takes up to about 15% longer. A row, comment or transaction of over 2 MiB is written twice
-with it, so a dump of nothing but 10 MB transactions took 60% longer.
+with it, so a dump of nothing but 10 MB transactions took 60% longer. `--label` made no difference that
+could be measured on the 2 GiB dump.
 
 ## What's proved, and what's tested
 src/plain.stet says what the parts of a dump are. It's a plain splitter that sees the whole dump, and
 follows the lexer's and the grammar's tables token by token. The rest of it is in src/model/, and the
 lemmas are in src/proofs/.
 
-**Proved,** for every dump, size and limit: the bytes that the reading thread sends to be written are exactly
-the plain splitter's parts, and it refuses a dump only if that one does. This covers reading a file or
-a stream, the buffers, and the whole fast path, down to its bit masks. Of those parts, it's proved that:
-- **Nothing is lost, repeated, changed or moved.** Take away what each cut adds, put back the comma
-  where an insert was broken, and the parts join up into the dump, byte for byte.
+**Proved,** for every dump, size and limit, with labels or without: the bytes that the reading thread
+sends to be written are exactly the plain splitter's parts, and it refuses a dump only if that one does.
+This covers reading a file or a stream, the buffers, counting lines, and the whole fast path, down to
+its bit masks. Of those parts, it's proved that:
+- **Nothing is lost, repeated, changed or moved.** Take away any labels and what each cut adds, put back
+  the comma where an insert was broken, and the parts join up into the dump, byte for byte.
 - **A part ends only before a statement or between rows,** and never while a string, a comment, a
   parenthesis, a block or a transaction is open. A dump that ends in a statement or a transaction is
   refused.
@@ -97,14 +113,17 @@ a stream, the buffers, and the whole fast path, down to its bit masks. Of those 
 - **A `;` that isn't the terminator hides no setting or transaction.** Outside a block, the dump is
   refused if `SET`, `USE` or the start of a transaction comes next.
 - **No block opens at a `BEGIN` or `CASE` that's followed by `=`.**
-- **Each later part begins with every setting in force,** in the order they were last set, then the
-  terminator if it isn't `;`, and between rows the insert's own text from its first word to `VALUES`.
-  Every `SET` or `USE` statement replaces the setting of its name, and no other statement changes them.
+- **Each later part begins with every setting in force,** after any label, in the order they were last
+  set, then the terminator if it isn't `;`, and between rows the insert's own text from its first word
+  to `VALUES`. Every `SET` or `USE` statement replaces the setting of its name, and no other statement
+  changes them.
+- **A label is true.** With `--label`, each part begins with one that has its number, after any byte
+  order mark. Counting on from it, every byte of the part's share is on that line of the dump.
 - **Without a limit, a part ends at the first place allowed** once it has SIZE bytes of the dump, and
   never sooner.
-- **With a limit, no part is larger than it.** A part ends where it would without one if it fits there,
-  and otherwise at the last earlier place where it fits. It's only refused for its size if it fits at
-  none of those.
+- **With a limit, no part is larger than it,** even with its label. A part ends where it would without
+  a limit if it fits there, and otherwise at the last earlier place where it fits. It's only refused for its
+  size if it fits at none of those.
 
 It's also proved that the reader goes through the dump once, and that what it keeps doesn't grow with
 a row, a comment or a transaction. A buffer has at most its block of 256 KiB, and about 2.5 MiB for the
@@ -138,4 +157,6 @@ at once, change the dump before each file operation, and check every row of a 24
 test/memory.py gives it 96 MiB of one row, comment, transaction or the like, and fails if its peak
 memory is over 24 MiB. With a limit, the parts and refusals of random dumps are compared with those of
 src/limits.tests, which follows the rules above over the loader's places. test/limit.py moves a 500 MB
-transaction under `--limit 600M` in the same memory, with no file allowed to outgrow the limit.
+transaction under `--limit 600M` in the same memory, with no file allowed to outgrow the limit. Labels
+are compared with those of src/limits.tests too, with a limit and without. In test/labels.py, each row
+of a 60 MB dump holds the number of its own line, and has to be where its part's label says.
