@@ -93,14 +93,13 @@ with it, so a dump of nothing but 10 MB transactions took 60% longer. `--label` 
 could be measured on the 2 GiB dump.
 
 ## What's proved, and what's tested
-src/plain.stet says what the parts of a dump are. It's a plain splitter that sees the whole dump, and
-follows the lexer's and the grammar's tables token by token. The rest of it is in src/model/, and the
-lemmas are in src/proofs/.
+One thread reads the dump and works out the parts, and another writes them. The proofs are about the
+first. They show that its parts are exactly those of src/plain.stet, a plain splitter that sees the whole
+dump, and that it refuses a dump only if that one does. That covers reading a file or a stream, counting
+lines, and the whole fast path. The rest of the plain splitter is in src/model/, and the lemmas are in
+src/proofs/.
 
-**Proved,** for every dump, size and limit, with labels or without: the bytes that the reading thread
-sends to be written are exactly the plain splitter's parts, and it refuses a dump only if that one does.
-This covers reading a file or a stream, the buffers, counting lines, and the whole fast path, down to
-its bit masks. Of those parts, it's proved that:
+**Proved,** for every dump, size and limit, with labels or without:
 - **Nothing is lost, repeated, changed or moved.** Take away any labels and what each cut adds, put back
   the comma where an insert was broken, and the parts join up into the dump, byte for byte.
 - **A part ends only before a statement or between rows,** and never while a string, a comment, a
@@ -110,43 +109,42 @@ its bit masks. Of those parts, it's proved that:
   ends it but a statement that's just `COMMIT` or `ROLLBACK`, with any `WORK` or `TRANSACTION`. A
   statement that begins with `BEGIN` always opens a block or a transaction, and one that begins with
   `COMMIT` or `ROLLBACK` is refused outside a transaction.
-- **A `;` that isn't the terminator hides no setting or transaction.** Outside a block, the dump is
-  refused if `SET`, `USE` or the start of a transaction comes next.
+- **A setting or a transaction can't begin straight after a `;` that isn't the terminator.** Outside a
+  block, such a dump is refused.
 - **No block opens at a `BEGIN` or `CASE` that's followed by `=`.**
-- **Each later part begins with every setting in force,** after any label, in the order they were last
-  set, then the terminator if it isn't `;`, and between rows the insert's own text from its first word
-  to `VALUES`. Every `SET` or `USE` statement replaces the setting of its name, and no other statement
-  changes them.
+- **Each later part begins with the settings in force,** after any label, in the order they were last
+  set. Outside a block, every `SET` or `USE` statement replaces the setting of its name, and no other
+  statement changes them. Next comes the terminator, if it isn't `;`. If an insert was broken, its own
+  text follows, from its first word to `VALUES`.
 - **A label is true.** With `--label`, each part begins with one that has its number, after any byte
-  order mark. Counting on from it, every byte of the part's share is on that line of the dump.
-- **Without a limit, a part ends at the first place allowed** once it has SIZE bytes of the dump, and
-  never sooner.
+  order mark. Counting on from it gives the dump's line for every byte of the part's share.
+- **Without a limit, a part ends at the first place allowed** once it has SIZE bytes of the dump. Only
+  the last part can have fewer.
 - **With a limit, no part is larger than it,** even with its label. A part ends where it would without
-  a limit if it fits there, and otherwise at the last earlier place where it fits. It's only refused for its
-  size if it fits at none of those.
-
-It's also proved that the reader goes through the dump once, and that what it keeps doesn't grow with
-a row, a comment or a transaction. A buffer has at most its block of 256 KiB, and about 2.5 MiB for the
-settings and the header that a part repeats. The splitter keeps at most 1 MiB of one statement, and
-1 MiB of settings' text, and as much again for the last place where a part could end. Scanning what has
-been read always comes to an end. A regular file's last block is only sent if, after its last read, it
-has the size and the time that it was opened with.
+  a limit if it fits there, and otherwise at the last earlier place where it fits. It's only refused for
+  its size if it fits at none of those.
+- **The dump is read once, and no row, comment or transaction is too long for the reader's memory.** Each
+  of its buffers has at most 256 KiB, and about 2.5 MiB more for the settings and the header that a part
+  repeats. It also keeps up to 1 MiB of one statement and 1 MiB of settings' text, and as much again for
+  the last place where a part could end. Scanning what has been read always comes to an end.
+- **If DUMP names a regular file, the last part is only finished if the file's size and time haven't
+  changed** between its opening and the end of its reading.
 
 **Where the proofs stop.**
-- They suppose that the dump doesn't change while it's read, and say nothing of a run that panics,
-  can't read the dump, or never ends outside a scan. Some indexes, sums and sizes are only checked as
-  it runs.
-- Both splitters use the same tables of modes, keywords and grammar. Beyond what's said above of
-  transactions, settings and headers, it's only tested that those describe the language: where a
-  string or a block ends, which inserts have rows, and what's refused.
-- They end where `Sent.send` in src/blocks.stet is given a block, and beyond that only count one
-  message for each. That its bytes reach the other thread and its file is only tested, as is that the
-  folder has all of its parts or none, and that nothing is overwritten.
-- With a limit, a block says which bytes to hold back and which move to the next part. That the writer
-  does so, in memory or through the scratch file, is only tested. The count of bytes written to each
-  part is also checked against the limit on every run, before the folder appears.
+- **Recognizing the language is mostly just tested,** since both splitters use the same tables for it.
+  That includes where a string, a comment, a block or a statement begins and ends, which terminator a
+  `DELIMITER` puts in force, which inserts have rows, and any refusal that isn't listed above. So the rules
+  hold for the dump as those tables read it. If two unquoted names pair up as a block, as described under
+  "The script language", a setting between them is missing from later parts, with no warning.
+- **Writing the parts is only tested:** that the bytes reach the writing thread and their files, that the
+  folder has all of its parts or none, and that nothing is overwritten. So is holding back what may move
+  under a limit, in memory or in the scratch file. With a limit, each part's size is also checked on every
+  run, before the folder appears.
 - The line, the byte, the reason and the size in a refusal are only tested, and so are reading the
   options, the exit codes, the scratch file's size and the process's real memory.
+- The proofs of what's in the parts suppose that the dump doesn't change while it's read. They say nothing
+  of a run that can't read the dump, crashes or hangs. Some indexes, sums and sizes are only checked as it
+  runs, and one that's wrong crashes it.
 
 **Tested.** Random dumps, both whole and damaged, are split and run through a separate, plain loader
 that shares no table with the splitter. The parts have to give the same rows and statements as the
