@@ -2,7 +2,7 @@
 import random
 import server/scenarios {
   CommandResult, check_all_or_nothing, check_concurrent, main_host, read_file, run_command,
-  write_file,
+  start_command, wait_for, write_file,
 }
 import sim
 import ./limits
@@ -541,4 +541,44 @@ test "the files of a random dump have the labels that the rules give" (seed: u32
   options = "-s {target} --label" + (limit.map(most => " --limit {most}") else "")
   expected = limits.expected(dump, target, limit else Size.largest(), has_labels: true)
   check_files(dump, "{["random", "-"][rng.below(2)]} out {options}", expected)
+}
+
+type Tampering = removal | renaming | shortening | lengthening
+
+// The parts that are anywhere on the disk, even in a hidden folder, in the order of their names.
+fn part_paths() -> List<Text> {
+  main_host().edit_disk(disk => disk.files.keys().filter(path => path.contains("/part-"))).sorted()
+}
+
+// Does to a file what another program might.
+fn tamper(name: Str, how: Tampering) {
+  main_host()
+    .run_function(
+      () => {
+        path = system.any_path(name)
+        match how {
+          :removal => io.remove(path)
+          :renaming => io.rename(path, "moved")
+          :shortening => io.open_to_write(path).resize(1)
+          :lengthening => io.open_to_write(path).add("x")
+        }
+      } catch e {
+        panic("{e}")
+      }
+    )
+}
+
+test "a part that's changed while the pipe stalls is named, and leaves no parts" with scenarios {
+  (how, option) = (each(Tampering.all), each("--size 100", "--limit 100"))
+  with_small_tool(() => {
+    run = start_command("- out {option}")
+    run.type_text("CALL x();\n".repeat(34))
+    wait_for(1m, () => part_paths().size >= 3)
+    expect run.exit_code() is none
+    tamper(part_paths()[1], how)
+    run.close_input()
+    expect run.wait_for_exit(1m) == 3
+    expect run.stdout() == "" and run.stderr().contains("part-000002.sql")
+    expect part_paths() == []
+  })
 }
