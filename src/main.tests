@@ -2,7 +2,7 @@
 import random
 import server/scenarios {
   CommandResult, check_all_or_nothing, check_concurrent, main_host, read_file, run_command,
-  start_command, wait_for, write_file,
+  set_disk_fault, start_command, wait, wait_for, write_file,
 }
 import sim
 import ./limits
@@ -557,7 +557,7 @@ fn tamper(name: Str, how: Tampering) {
       () => {
         path = system.any_path(name)
         match how {
-          :removal => io.remove(path)
+          :removal => io.remove_tree(path)
           :renaming => io.rename(path, "moved")
           :shortening => io.open_to_write(path).resize(1)
           :lengthening => io.open_to_write(path).add("x")
@@ -580,5 +580,61 @@ test "a part that's changed while the pipe stalls is named, and leaves no parts"
     expect run.wait_for_exit(1m) == 3
     expect run.stdout() == "" and run.stderr().contains("part-000002.sql")
     expect part_paths() == []
+  })
+}
+
+// The hidden folder is laid out differently for a long name, and after a power cut.
+test "however and whenever parts are changed, the first of them is named" with scenarios {
+  set_time_limit(120s)
+
+  how = each(Tampering.all)
+  (folder, leftover) = each(
+    ("out", "unrelated"),
+    ("p".repeat(250), "unrelated"),
+    ("out", ".partial-tree-of-out/.partial-tree-0/stale"),
+  )
+
+  with_small_tool(() => {
+    write_file("five", "a;b;c;d;e;")
+    for operation in 1..1000 {
+      write_file(leftover, "stale")
+      (outcome, paused) = sim.pause_at_file_operation(
+        operation,
+        1m,
+        () => run_command("five {folder} -s 1"),
+        _ => {
+          paths = part_paths()
+          if paths.size >= 2 { tamper(paths[operation % (paths.size - 1)], how) }
+          if paths.last() is some(latest) { tamper(latest, :removal) }
+          paths.size
+        },
+      )
+
+      begun = paused else break
+      if begun == 0 {
+        expect outcome.exit_code == 0 and part_paths().size == 5
+        tamper(folder, :removal)
+        continue
+      }
+
+      expect outcome.exit_code == 3 and outcome.stdout == "" and part_paths() == []
+      expect outcome.stderr.contains("part-00000{1 + operation % max(begun - 1, 1)}.sql")
+      if begun == 5 { return }
+    }
+
+    panic("every run begins a fifth part")
+  })
+}
+
+test "a part that's changed while a slow disk takes the parts is named" with scenarios {
+  how = each(Tampering.all)
+  with_tool(() => {
+    set_disk_fault(:slow(10s))
+    run = start_command("other out -s 1")
+    wait_for(1m, () => part_paths().size == 3)
+    wait(5s)
+    tamper(part_paths()[2], how)
+    expect run.wait_for_exit(10m) == 3
+    expect run.stderr().contains("part-000003.sql") and part_paths() == []
   })
 }
