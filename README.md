@@ -44,8 +44,7 @@ That's where the part's first statement or row is, or line 1, byte 1 for the fir
 that it would have at its first place allowed. Damage before that place is reported instead.
 
 What may yet have to move is held back. Beyond 2 MiB it waits in a scratch file on FOLDER's disk, which
-has no name and takes at most the limit. If FOLDER's own name has over 238 bytes, that file can't be
-made, so a run that needs it exits with 3.
+has no name and takes at most the limit.
 
 ## Finding a part's line in the dump
 With `--label`, every part begins with a comment such as:

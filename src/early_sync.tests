@@ -1,14 +1,16 @@
-import file_trees
 import system { FakeDisk }
 import unix { FakeProcess }
+import ./unfinished
 
 with Fs, Disk, FileInfo, FileControl = FakeDisk.new(), Process = FakeProcess {}
 
 // Saves four bytes in a tree that has no last sync, so that any sync is an early one.
 fn save(folder: Path, step: Size) {
   options = system.TreeOptions { max_total_bytes: 4, durable: false }
-  file_trees.save_tree_with(folder, options, (edit tree) => during(folder, step, wrote => {
-    tree.add_file("a", fill: add => add("text"))
+
+  // allow(unused-provider): It only watches the library's own calls.
+  unfinished.save(folder, options, (edit writer, tree) => during(tree, step, wrote => {
+    writer.add_file("a", fill: add => add("text"))
     wrote("a", 4)
     _ = tasks.sleep(1s)
   }))

@@ -448,6 +448,12 @@ test "a scratch file that an earlier run left isn't in the way" with scenarios {
   })
 }
 
+test "a folder with a long name has a place for a scratch file" with scenarios {
+  with_moving_work(() => {
+    expect run_command("work {"p".repeat(250)} --limit 120") == success(2, 2, 118)
+  })
+}
+
 fn label(part: Int, here: Int, there: Int) -> Text {
   "-- part {part}: line {here} here is line {there} of the dump\n"
 }

@@ -1,11 +1,11 @@
 // Writes a new folder of numbered parts.
 import error
-import file_trees
 import io
 import system
 import ./backlog { Backlog }
 import ./blocks { Block, Next }
 import ./early_sync
+import ./unfinished
 
 pub data Summary { count: Size = 0, largest_name: Text = "", largest_size: Size = 0 }
 
@@ -27,16 +27,18 @@ pub fn write_all<E>(
   }
 
   var summary = Summary {}
-  file_trees.save_tree_with(
+
+  // allow(unused-provider): It only watches the library's own calls.
+  unfinished.save(
     folder,
     options,
-    (edit tree) => early_sync.during(folder, sync_step, wrote => {
+    (edit writer, tree) => early_sync.during(tree, sync_step, wrote => {
       var next: Next = :new_part, opening = List<u8>()
       var backlog = Backlog.new(limit else Size.largest(), max_held_size)
       while next is :new_part {
         name = part_name(summary.count + 1)
         var size: Size = 0
-        tree.add_file(name, fill: add => {
+        writer.add_file(name, fill: add => {
           add(opening)
           size += opening.size
           next = copy_part(block => {
@@ -44,7 +46,7 @@ pub fn write_all<E>(
             backlog.pass_on(
               block.buffer.bytes(),
               block.unsure,
-              () => new_scratch(folder),
+              () => new_scratch(tree),
               bytes => {
                 add(bytes)
                 size += bytes.size
@@ -74,12 +76,8 @@ pub fn write_all<E>(
 
 // The file loses its name at once. Until then it's in the unfinished tree, so that a run that's
 // killed leaves nothing anywhere else.
-fn new_scratch(folder: Path) -> io.File {
+fn new_scratch(tree: io.Folder) -> io.File {
   {
-    tree = early_sync.unfinished_tree(folder) else fail io.error(folder, :invalid)
-
-    // The tree may be one that a power cut left behind, with its scratch file's name.
-    tree.remove("scratch", durable: false)
     file = tree.create_new("scratch", replacing: none, mode: 0o600)
     tree.remove("scratch", durable: false)
     file
