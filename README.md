@@ -21,6 +21,12 @@ with the line, the byte and the reason. It's 2 for a wrong option or a dump that
 changed, and 3 if the parts can't be written. If only the closing message can't be printed, the parts
 are all there, and it's 101, or 141 for a closed pipe.
 
+The parts are written in a hidden folder. Just before FOLDER appears, each part has to be
+there under its name, with the size that was written. If another program has changed that,
+the run exits with 3, names the first such part and leaves none. **A change that keeps a part's size, or
+comes after that check, isn't noticed.** Shortening the part that's still being written can be such a
+change, since the next write fills the gap with zeros.
+
 If DUMP names a regular file, and its size or modification time changes between its opening and the end
 of its reading, the run fails and leaves no parts. A mere touch does that too. **An export that pauses
 for the whole run isn't noticed,** and nor is an edit that keeps both the size and the time. Standard
@@ -84,7 +90,7 @@ go. On four cores, the 2 GiB dump that `python3 bench/make_dump.py 2048` prints 
 
 Rows, and runs of inserts that have the same header, take a fast path. If each insert has one row and
 a different header from the last, 1 GiB takes about 3.5 s, and with nothing but procedures and
-settings, 10 s. A tiny dump takes 8 ms. Each part that's written adds about 70 bytes of memory, and
+settings, 10 s. A tiny dump takes 8 ms. Each part that's written adds about 80 bytes of memory, and
 100,000 settings in force at once take about 30 MB.
 
 `--limit` takes up to about 15% longer. A row, comment or transaction of over 2 MiB is written twice

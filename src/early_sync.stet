@@ -26,13 +26,16 @@ pub fn during<E>(tree: io.Folder, step: Size, write: fn(fn(Str, Size)) fails E |
         queue.close(batches)
       },
       () => {
-        while queue.pop(batches) is :ok(batch) { sync(tree, batch) }
+        while queue.pop(batches) is :ok(batch) {
+          tree.sync_all(batch) catch e { fail_unless_gone(e) }
+        }
       },
     )
   )
 }
 
-fn sync(tree: io.Folder, names: [Text]) {
-  // The system reports a lost write only once, so the last sync might not hear of this one.
-  tree.sync_all(names) catch e { fail e.error() }
+// The system reports a lost write only once, so the last sync might not hear of it. But a file that
+// has gone is left to the check of the parts, which names the first that's wrong.
+pub fn fail_unless_gone(failure: io.Error) {
+  if failure.reason is not :missing | :link { fail failure.error() }
 }

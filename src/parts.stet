@@ -7,7 +7,7 @@ import ./blocks { Block, Next }
 import ./early_sync
 import ./unfinished
 
-pub data Summary { count: Size = 0, largest_name: Text = "", largest_size: Size = 0 }
+pub data Summary { count: Size, largest_name: Text, largest_size: Size }
 
 // The folder appears with all of its parts or not at all, so a dump that turns out to be damaged
 // leaves nothing that could be loaded by mistake. An empty folder may be there already.
@@ -26,17 +26,15 @@ pub fn write_all<E>(
     allow_empty_target: true,
   }
 
-  var summary = Summary {}
+  var sizes = List<Size>()
 
   // allow(unused-provider): It only watches the library's own calls.
-  unfinished.save(
-    folder,
-    options,
-    (edit writer, tree) => early_sync.during(tree, sync_step, wrote => {
+  unfinished.save(folder, options, (edit writer, tree) => {
+    early_sync.during(tree, sync_step, wrote => {
       var next: Next = :new_part, opening = List<u8>()
       var backlog = Backlog.new(limit else Size.largest(), max_held_size)
       while next is :new_part {
-        name = part_name(summary.count + 1)
+        name = part_name(sizes.size + 1)
         var size: Size = 0
         writer.add_file(name, fill: add => {
           add(opening)
@@ -64,14 +62,29 @@ pub fn write_all<E>(
           })
         })
 
-        summary.record(name, size)
+        if limit is some(most) and size > most { panic("a part is over the limit") }
+        sizes.push(size)
       }
+    })
 
-      if limit is some(most) and summary.largest_size > most { panic("a part is over the limit") }
-    }),
-  )
+    // The wait for the disk comes first, so that the folder appears soon after the check.
+    tree.sync_tree() catch e { early_sync.fail_unless_gone(e) }
+    check_parts(tree, sizes)
+  })
 
-  summary
+  largest = sizes.find_max_by(size => size) else panic("there's always a part")
+  Summary { count: sizes.size, largest_name: part_name(largest + 1), largest_size: sizes[largest] }
+}
+
+// Fails at the first part that another program has taken away, or changed the size of.
+fn check_parts(tree: io.Folder, sizes: [Size]) {
+  for i, size in sizes {
+    name = part_name(i + 1)
+    found = tree.stat(name) catch e { fail e.error() }
+    if not (found is some(stat) and stat.kind is :file and stat.size == size) {
+      fail error.other("{system.unquoted_line(name)} has been removed or changed")
+    }
+  }
 }
 
 // The file loses its name at once. Until then it's in the unfinished tree, so that a run that's
@@ -84,11 +97,6 @@ fn new_scratch(tree: io.Folder) -> io.File {
   } catch e {
     fail error.other("there's no place for a scratch file: {e}")
   }
-}
-
-fn Summary.record(edit self, name: Str, size: Size) {
-  @count += 1
-  if @count == 1 or size > @largest_size { (@largest_name, @largest_size) = (name, size) }
 }
 
 // The names sort in the order of loading. For that, each digit after the sixth brings an x.
