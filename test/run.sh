@@ -25,6 +25,11 @@ cat parts/* | cmp - dump
 cat dump | expect_exit 0 "$PROGRAM" - piped --size 1
 diff -r parts piped
 
+# What has already been read of a file on standard input isn't read again.
+printf 'a;\nb;\n' > begun
+{ dd bs=3 count=1 > first 2> err; expect_exit 0 "$PROGRAM" - rest; } < begun
+printf 'b;\n' | cmp - rest/part-000001.sql
+
 # A refused dump leaves nothing behind, not even a hidden folder.
 mkdir place
 head -c 20 dump | expect_exit 1 "$PROGRAM" - place/parts --size 1
