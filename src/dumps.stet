@@ -47,7 +47,9 @@ pub spec fn Dump.opened(self) -> io.Stat? {
 // With no path, it's standard input. A file is large if it has over `large_size` bytes.
 pub fn open(path: Path?, large_size: Size) -> Dump {
   claim if succeeds { result.position() == 0 }
-  claim if succeeds and path is not none {
+
+  // Every regular file is watched, unless it's standard input and can only be read as a stream.
+  claim if succeeds and not (path is none and io.open_stdin returned none) {
     any io.File.stat(file) returned stat {
       file.name == result.name() and (stat.kind is not :file or result.opened() == stat)
     }
