@@ -17,7 +17,8 @@
 6. I get all of the parts or none, and nothing that I already had is overwritten. When a run succeeds,
    its folder appeared with every part, each at the size that was written.
 7. The dump is read once, and its rows are never held in memory.
-8. I get no parts from a file that was seen to change while it was read.
+8. I get no parts from a file that was seen to change while it was read, whether I named it or
+   redirected it.
 9. Whichever opening an insert has, each of its rows is in the parts exactly once, in order, under its
    own header.
 10. With `--limit`, no part is ever larger than the limit.
@@ -64,6 +65,8 @@
   byte order mark at its start goes at the very start of the first part, and counts toward the target.
 - A file is checked for changes when its reading ends. If it has changed and also seems damaged or has
   a part that can't fit, the change is what's reported.
+- A file on standard input is used up as soon as it's opened, even if the folder then can't be made. So
+  a second command that shares the same redirection finds it empty.
 - The parts are checked once, when all are written and synced. A link or anything else that isn't a
   regular file doesn't count as a part. Other files that were put among them aren't looked for.
 - A run that's killed, or can open no more files, leaves a hidden .partial-tree-of-FOLDER beside the

@@ -27,11 +27,13 @@ the run exits with 3, names the first such part and leaves none. **A change that
 comes after that check, isn't noticed.** Shortening the part that's still being written can be such a
 change, since the next write fills the gap with zeros.
 
-If DUMP names a regular file, and its size or modification time changes between its opening and the end
-of its reading, the run fails and leaves no parts. A mere touch does that too. **An export that pauses
-for the whole run isn't noticed,** and nor is an edit that keeps both the size and the time. Standard
-input and pipes aren't checked. If another file takes the dump's name during a run, as after `mv` or
-`sed -i`, that's no change to the dump, and the parts are those of the file that was opened.
+If the dump is a regular file, named or redirected as by `< dump.sql`, and its size or modification time
+changes between its opening and the end of its reading, the run fails and leaves no parts. A mere touch
+does that too. **An export that pauses for the whole run isn't noticed,** and nor is an edit that keeps
+both the size and the time. **Any other dump isn't checked:** a pipe, a terminal, a device, or a file on
+standard input that's partly read already or is open for writing too, as by `<>`. If another file takes
+the dump's name during a run, as after `mv` or `sed -i`, that's no change to the dump, and the parts are
+those of the file that was opened.
 
 ## A hard limit
 With `--limit 1M`, no part's file has more than 1M. It's written as `--size` is, but counts all that a
@@ -132,8 +134,9 @@ src/proofs/.
   of its buffers has at most 256 KiB, and about 2.5 MiB more for the settings and the header that a part
   repeats. It also keeps up to 1 MiB of one statement and 1 MiB of settings' text, and as much again for
   the last place where a part could end. Scanning what has been read always comes to an end.
-- **If DUMP names a regular file, the last part is only finished if the file's size and time haven't
-  changed** between its opening and the end of its reading.
+- **If the dump is a regular file, the last part is only finished if the file's size and time haven't
+  changed** between its opening and the end of its reading. That includes standard input, whenever Stet's
+  library offers it as a file. That it does so after `< dump.sql` is only tested.
 
 **Where the proofs stop.**
 - **Recognizing the language is mostly just tested,** since both splitters use the same tables for it.

@@ -59,8 +59,12 @@ pub fn open(path: Path?, large_size: Size) -> Dump {
     if succeeds and io.holds(result.name(), contents) { result.spans(contents) }
   }
 
-  named = path else return :stream(io.stdin(), none)
-  file = io.open(named)
+  file = if path is some(named) {
+    io.open(named)
+  } else {
+    io.open_stdin() else return :stream(io.stdin(), none)
+  }
+
   opened = file.stat()
   if opened.kind is not :file { return :stream(file.into_reader(), none) }
   if opened.size <= large_size {
