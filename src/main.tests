@@ -644,3 +644,33 @@ test "a part that's changed while a slow disk takes the parts is named" with sce
     expect run.stderr().contains("part-000003.sql") and part_paths() == []
   })
 }
+
+test "a savepoint is refused outside a transaction, or behind a semicolon" with scenarios {
+  outside = "open a transaction first, or this savepoint could be cut off from its statements"
+  hidden = "end the statement before this setting or transaction with the terminator"
+  (dump, reason) = each(
+    (
+      "CREATE TABLE t (a INT);\nSAVEPOINT s;\nINSERT INTO t VALUES (1),(2),(3),(4);\nRELEASE s;\n",
+      "line 2, byte 25: {outside}",
+    ),
+    ("BEGIN;\nSAVEPOINT s;\nCOMMIT;\nSavepoint s;\na;\n", "line 4, byte 29: {outside}"),
+    ("DELIMITER $$\nBEGIN$$\na; /* next */ savepoint s$$\nCOMMIT$$\n", "line 3, byte 36: {hidden}"),
+  )
+
+  with_tool(() => {
+    expect split_with(dump, "--size {each(64, 1)}") == failure(1, reason)
+    expect part_paths() == []
+  })
+}
+
+test "a savepoint is accepted in a transaction or a block, and as a name" with scenarios {
+  work = "BEGIN;\nSAVEPOINT s;\nINSERT INTO t VALUES (1),(2);\nRELEASE SAVEPOINT s;\nCOMMIT;\n"
+  rest = "CREATE PROCEDURE p() BEGIN a; SAVEPOINT s; END;\n"
+    + "SET savepoint = 1;\nINSERT INTO savepoint VALUES (3),(4);\n"
+  with_tool(() => {
+    expect split_with(work + rest, "--size 1") == success(5, 1, 79)
+    parts = written_parts()
+    expect parts[0] == work
+    expect parts[4] == "SET savepoint = 1;\nINSERT INTO savepoint VALUES(4);\n"
+  })
+}
