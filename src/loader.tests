@@ -219,7 +219,7 @@ fn Loader.run_statement(edit self) {
     ["set" | "use", ..] => fail Invalid {}
     ["begin", "<end>" | ";", ..] | ["begin" | "start", "work" | "transaction", ..] =>
       @set_transaction(true)
-    ["commit" | "rollback", ..] if not @is_in_transaction => fail Invalid {}
+    ["commit" | "rollback" | "savepoint", ..] if not @is_in_transaction => fail Invalid {}
     ["commit" | "rollback", ..]
       if kinds[1..].all(kind => kind is "work" | "transaction" | "<end>") => @set_transaction(false)
     _ if first_row(kinds) is some(row) => @run_rows(items, row)
@@ -228,7 +228,7 @@ fn Loader.run_statement(edit self) {
 }
 
 fn is_session_change(kinds: [Text]) -> Bool {
-  kinds is ["set" | "use", ..]
+  kinds is ["set" | "use" | "savepoint", ..]
     | ["begin", "<end>" | ";", ..]
     | ["begin" | "start", "work" | "transaction", ..]
 }

@@ -87,7 +87,7 @@ fn inner_statement(edit rng: Rng, depth: Size) -> Text {
     0 => "set {name(edit rng)} = {name(edit rng)}"
     1 => "set {name(edit rng)} = case when a then use else b end"
     2 => "insert into {name(edit rng)} {pick(edit rng, ["values", "(a) values", "select"])} (1)"
-    3 => "update t set a = 1 where case when b then 1 end = 1"
+    3 => pick(edit rng, ["update t set a = 1 where case when b then 1 end = 1", "savepoint s"])
     4 => "if a then {body(edit rng, depth - 1)}else {body(edit rng, depth - 1)}end if"
     5 => "case a when 1 then {body(edit rng, depth - 1)}end case"
     6 => "while a do {body(edit rng, depth - 1)}end while"
@@ -102,7 +102,7 @@ fn name(edit rng: Rng) -> Text { pick(edit rng, ["begin", "case", "end", "END", 
 fn data_statement(edit rng: Rng) -> Text {
   match rng.below(10) {
     0 => "SET {pick(edit rng, ["a", "A", "b"])} ={gap(edit rng)}{string(edit rng)}"
-    1 => pick(edit rng, ["set b=-1", "set c = end", "use x", "USE `y`", "", "savepoint s"])
+    1 => pick(edit rng, ["set b=-1", "set c = end", "use x", "USE `y`", "", "a savepoint"])
     2 => "update t set a = case when b then {string(edit rng)} end, c = {row(edit rng)}"
     3 => "create p() begin set a = 9; if x then begin; end if; case y when 1 then z; end case; end"
     4 => "insert into t select {rows(edit rng)}"
@@ -147,7 +147,8 @@ pub fn valid_dump(edit rng: Rng) -> Text {
         is_in_transaction = not is_in_transaction
       }
       2 => dump += insert_run(edit rng, terminator) + terminator
-      3 if is_in_transaction => dump += "rollback to s{terminator}"
+      3 if is_in_transaction =>
+        dump += pick(edit rng, ["savepoint s", "rollback to s"]) + terminator
       else => dump += data_statement(edit rng) + gap(edit rng) + terminator
     }
   }
@@ -183,6 +184,7 @@ pub fn damaged(edit rng: Rng, text: [u8]) -> List<u8> {
   extra = pick(edit rng, [
     "'", "\"", "`", "\\", "(", ")", ",", ";", "-", "--", "/*", "*/", "$", "\n", "@", "=",
     " begin ", " end ", " case ", " work ", " values ", " set ", " insert ", " delimiter ",
+    " savepoint ",
   ])
 
   concat([text[..at], extra, text[at..]])

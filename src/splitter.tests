@@ -215,7 +215,7 @@ test "transactions have to begin and end in turn" {
 
 test "a longer COMMIT or ROLLBACK needs an open transaction too" {
   finish = each("rollback to s", "commit and chain", "commit release", "commit transaction t")
-  expect flaw_in("savepoint s;\na;\n{finish};") == "line 3, byte 17: no transaction is open"
+  expect flaw_in("lock tables;\na;\n{finish};") == "line 3, byte 17: no transaction is open"
 }
 
 fn last_part(dump: Str) -> Text { split(dump).last() else panic("there's always a part") }
@@ -280,11 +280,19 @@ test "any terminator ends blocks and transactions" {
 }
 
 // The answer comes from how the statement was built, and not from the loader.
-test "after a semicolon, just a setting or a transaction outside a block is refused" (seed: u32) {
+test "after a semicolon, just a change to the session outside a block is refused" (seed: u32) {
   var rng = random.new(seed)
   mark = ["$$", "//", ";;", "$;$"][rng.below(4)]
   earlier = ["a", "a ';'", "begin a; end", "a case b end", "insert t", "replace", "a into", "start"]
-  hidden = ["set a = 1", "use d", "begin", "begin ; a", "begin work", "start transaction read only"]
+  hidden = [
+    "set a = 1",
+    "use d",
+    "begin",
+    "begin ; a",
+    "begin work",
+    "start transaction read only",
+    "savepoint s",
+  ]
   harmless = ["a", "update t set a = 1", "begin set a = 1; end", "start a", "commit", "", "`set`"]
   before = "{earlier[rng.below(earlier.size)]} ; {samples.gap(edit rng)}"
   for (choices, is_hidden) in [(hidden[..], true), (harmless[..], false)] {
@@ -509,7 +517,7 @@ test "the fast paths change nothing in a long run of inserts" (seed: u32) {
 
 test "any order of keywords is read as the loader reads it" (seed: u32) {
   var rng = random.new(seed)
-  keywords = "begin end case if then work start commit set use insert into values select"
+  keywords = "begin end case if then work start commit set use savepoint insert into values select"
   tokens = "{keywords} a 1 = , () ; ; ; ;"
   words = tokens.words().list()
   for _ in 0..40 {
@@ -521,7 +529,8 @@ test "any order of keywords is read as the loader reads it" (seed: u32) {
 test "any order of keywords under another terminator is read as the loader reads it" (seed: u32) {
   var rng = random.new(seed)
   words =
-    "begin begin end case then work start commit set use into a = ; ; ; ; $$ $$".words().list()
+    "begin begin end case then work start commit set use savepoint into a = ; ; ; ; $$ $$".words()
+      .list()
   for _ in 0..40 {
     statements = ["a; ", "begin "][rng.below(2)]
       + List.filled_by(rng.below(8), _ => words[rng.below(words.size)]).join(" ")

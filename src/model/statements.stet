@@ -80,6 +80,13 @@ pub proof fn finish_needs_transaction(reading: Reading, dump: [u8]) {
   claim (reading.next(dump) is not none) == reading.is_in_transaction
 }
 
+// A savepoint may open a transaction unseen, so a statement that begins with one needs an open one.
+pub proof fn savepoint_needs_transaction(reading: Reading, dump: [u8]) {
+  require 0 <= reading.at < dump.size, reading.place is :between
+  require word_at(dump, reading.at) == "savepoint"
+  claim (reading.next(dump) is not none) == reading.is_in_transaction
+}
+
 // A SET replaces the setting that its second word names, and a USE the database. No other statement
 // changes the settings.
 pub proof fn settings_are_kept(reading: Reading, next: Reading, dump: [u8]) {
@@ -101,18 +108,20 @@ pub proof fn settings_are_kept(reading: Reading, next: Reading, dump: [u8]) {
   }
 }
 
-// Whether the words here would be a setting, or begin a transaction, if they began a statement.
+// Whether the words here would be a setting, a savepoint or a transaction's start, if they began a
+// statement.
 pub spec fn is_session_change(dump: [u8], at: Int, terminator: [u8]) -> Bool {
   (word, second_at) = (word_at(dump, at), after_word(dump, at))
   is_alone = 0 <= second_at < dump.size
     and lexer.lexeme_at(dump, second_at, terminator).token is :terminator | :semicolon
   is_setting(dump, at)
+    or word == "savepoint"
     or (word == "begin" and is_alone)
     or ((word == "begin" or word == "start") and is_work(dump, second_at))
 }
 
-// Outside a block, no setting or transaction goes unseen behind a `;` that isn't the terminator.
-// The dump is refused at its first token or its second.
+// Outside a block, no setting, savepoint or transaction goes unseen behind a `;` that isn't the
+// terminator. The dump is refused at its first token or its second.
 pub proof fn semicolon_hides_nothing(first: Reading, second: Reading, dump: [u8]) {
   require 0 <= first.at < dump.size, first.lexeme(dump).token is :semicolon
   require first.next(dump) == second, second.open_blocks == 0
