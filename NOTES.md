@@ -9,7 +9,8 @@
 1. Every row and every other statement is in the parts exactly once, unchanged and in its order.
 2. A part ends only between statements or between the rows of an insert. It never ends in a string,
    a comment, parentheses or a block.
-3. A part never ends inside a transaction.
+3. A part never ends inside a transaction. Since a savepoint may open one, a savepoint that's in no
+   transaction or block gets the dump refused.
 4. Each part begins with the settings and the terminator that were in force there, so that it loads
    in a new session. Only its label comes before them.
 5. A part ends as soon as it may, once it has reached the target size. It only ends sooner if it
@@ -49,9 +50,9 @@
 - A statement that starts with `BEGIN;` opens a transaction under any terminator. Only the terminator
   can follow the COMMIT that ends it, so under `$$`, `COMMIT;$$` leaves it open, and so does
   `a; COMMIT$$`.
-- A setting behind a `;` that isn't the terminator is refused at its SET or USE, and a transaction at
-  the token after its BEGIN or START. If that `;` follows a setting or an insert's rows, it's refused
-  first, as anything else there would be.
+- A setting or savepoint behind a `;` that isn't the terminator is refused at its first word, and a
+  transaction at the token after its BEGIN or START, all for the same reason. If that `;` follows a
+  setting or an insert's rows, it's refused first, as anything else there would be.
 - A COMMIT or ROLLBACK with no open transaction is refused, since one may have begun unseen. That
   includes ROLLBACK TO and COMMIT AND CHAIN.
 - An unquoted begin or case before `=` is refused at the `=`.

@@ -77,9 +77,9 @@ It looks like SQL, but is no vendor's dialect. Keywords and the names of setting
 | Strings | `'…'`, `"…"` and `` `…` ``. A doubled quote stands for itself, and in the first two, `\` escapes the next byte. |
 | Comments | `--` to the end of the line, and `/* … */`, which nests. |
 | Blocks | `BEGIN … END` and `CASE … END` or `END CASE`, which nest. `END IF`, `END LOOP`, `END WHILE` and `END REPEAT` only occur inside one. A name that's `begin`, `case` or `end` needs no quotes in parentheses, as the name or the whole value in a `SET` statement, in a `USE` outside a block, or straight after `INTO`, so `INSERT INTO begin VALUES (1),(2);` is an ordinary insert. Quote it anywhere else, as in an `UPDATE`, and quote a column named `set` or `into`. If a `BEGIN` or `CASE` that would open a block is followed by `=`, the dump is refused. Elsewhere two unquoted names can still pair up as a block, and hide what's between them, as in `SELECT begin FROM t; SET a = 2; SELECT end FROM t;`. What a block does has no effect on the session. |
-| Terminator | `DELIMITER $$` changes it, to any 1 to 16 of `;$/\|!#%&^~?`. Only the terminator ends a statement. So outside a block, the dump is refused if any other `;` is followed by `SET`, `USE` or the start of a transaction, as in `a; SET b = 1$$` or `a; BEGIN$$`. |
+| Terminator | `DELIMITER $$` changes it, to any 1 to 16 of `;$/\|!#%&^~?`. Only the terminator ends a statement. So outside a block, the dump is refused if any other `;` is followed by `SET`, `USE`, `SAVEPOINT` or the start of a transaction, even inside a transaction, as in `a; SET b = 1$$` or `a; BEGIN$$`. |
 | Settings | `SET name = value` and `USE name`. A value is one word, number or string, and stands for itself. |
-| Transactions | From `BEGIN;`, `BEGIN TRANSACTION` or `START TRANSACTION` to `COMMIT` or `ROLLBACK`. `WORK` means `TRANSACTION`. They don't nest, and a longer statement such as `ROLLBACK TO s` or `COMMIT TRANSACTION t` doesn't end one. |
+| Transactions | From `BEGIN;`, `BEGIN TRANSACTION` or `START TRANSACTION` to `COMMIT` or `ROLLBACK`. `WORK` means `TRANSACTION`. They don't nest, and a longer statement such as `ROLLBACK TO s` or `COMMIT TRANSACTION t` doesn't end one. A statement that begins with `SAVEPOINT` is refused outside one, so open a transaction first. |
 | Inserts | `INSERT INTO name (columns) VALUES (row), (row)`, where the columns are optional, and so is `INTO` before a name of one word or string. `INSERT IGNORE INTO`, `INSERT OR IGNORE INTO`, `INSERT OR REPLACE INTO` and `REPLACE INTO` are read just as `INSERT INTO` is, but need their `INTO`. If anything follows the rows, the dump is refused. Any other insert, such as `INSERT OVERWRITE`, is kept whole. |
 
 An insert's header, as far as `VALUES`, may take 1 MiB, and so may the settings in force together.
@@ -115,9 +115,9 @@ src/proofs/.
 - **A transaction stays open** from its `BEGIN;`, `BEGIN TRANSACTION` or `START TRANSACTION`. Nothing
   ends it but a statement that's just `COMMIT` or `ROLLBACK`, with any `WORK` or `TRANSACTION`. A
   statement that begins with `BEGIN` always opens a block or a transaction, and one that begins with
-  `COMMIT` or `ROLLBACK` is refused outside a transaction.
-- **A setting or a transaction can't begin straight after a `;` that isn't the terminator.** Outside a
-  block, such a dump is refused.
+  `COMMIT`, `ROLLBACK` or `SAVEPOINT` is refused outside a transaction.
+- **A setting, a savepoint or a transaction can't begin straight after a `;` that isn't the terminator.**
+  Outside a block, such a dump is refused.
 - **No block opens at a `BEGIN` or `CASE` that's followed by `=`.**
 - **Each later part begins with the settings in force,** after any label, in the order they were last
   set. Outside a block, every `SET` or `USE` statement replaces the setting of its name, and no other

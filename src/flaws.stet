@@ -14,6 +14,7 @@ pub table Problem      | message: LogLine {
   unclosed_transaction | "this transaction has no COMMIT or ROLLBACK"
   nested_transaction   | "a transaction is already open"
   no_transaction       | "no transaction is open"
+  stray_savepoint      | "open a transaction first, or this savepoint could be cut off from its statements"
   hidden_statement     | "end the statement before this setting or transaction with the terminator"
   bad_set              | "expected SET name = value, where the value is one word, number or string"
   bad_use              | "expected USE and one name"

@@ -45,7 +45,7 @@ pub type Action =
   | carry_on
   | need_block(Problem)  // It's refused outside one.
   | begin_transaction
-  | need_transaction
+  | need_transaction(Problem)
   | end_transaction
   | mark_name
   | keep_setting
@@ -109,9 +109,10 @@ pub table step(place: Place, token: Token) -> (Place, Action) {
   :between           | :word(:start)                      => (:after_start, :carry_on)
   :after_first_begin | :word(:work)                       => (:ordinary, :begin_transaction)
   :after_start       | :word(:work)                       => (:ordinary, :begin_transaction)
-  :between           | :word(:finish)                     => (:after_finish, :need_transaction)
+  :between           | :word(:finish)                     => (:after_finish, :need_transaction(:no_transaction))
   :after_finish      | :word(:work)                       => (:after_finish, :carry_on)
   :after_finish      | :terminator                        => (:between, :end_transaction)
+  :between           | :word(:savepoint)                  => (:ordinary, :need_transaction(:stray_savepoint))
 
   // Settings. A value that depended on another setting could differ when it's repeated.
   :between           | :word(:set)                        => (:after_set, :carry_on)
@@ -135,9 +136,10 @@ pub table step(place: Place, token: Token) -> (Place, Action) {
   :after_delimiter   | :terminator                        => (:between, :change_terminator)
   :after_delimiter   | _                                  => (place, :refuse(:bad_terminator))
 
-  // Outside a block, a setting or a transaction after a mere semicolon would go unseen.
+  // Outside a block, a setting, savepoint or transaction after a mere semicolon would go unseen.
   :after_semicolon   | :word(:set)                        => (:inner_set, :need_block(:hidden_statement))
   :after_semicolon   | :word(:use)                        => (:ordinary, :need_block(:hidden_statement))
+  :after_semicolon   | :word(:savepoint)                  => (:ordinary, :need_block(:hidden_statement))
   :after_semicolon   | :word(:begin)                      => (:later_begin, :carry_on)
   :after_semicolon   | :word(:start)                      => (:later_start, :carry_on)
   :later_begin       | :terminator                        => (place, :refuse(:hidden_statement))

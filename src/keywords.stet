@@ -9,6 +9,7 @@ pub type Keyword =
   | work     // WORK or TRANSACTION
   | start
   | finish  // COMMIT or ROLLBACK
+  | savepoint
   | set
   | use
   | delimiter
@@ -55,6 +56,7 @@ table of_lower_case(word: [u8]) -> Keyword {
   "work" or "transaction"               => :work
   "start"                               => :start
   "commit" or "rollback"                => :finish
+  "savepoint"                           => :savepoint
   "set"                                 => :set
   "use"                                 => :use
   "delimiter"                           => :delimiter

@@ -92,7 +92,7 @@ pub spec fn Reading.with_token(self, dump: [u8], lexeme: Lexeme) -> Reading? {
     } else {
       Reading { ..next, is_in_transaction: true }
     }
-    :need_transaction => if @is_in_transaction { next } else { none }
+    :need_transaction(_) => if @is_in_transaction { next } else { none }
     :end_transaction => Reading { ..next, is_in_transaction: false }
     :mark_name => Reading { ..next, name_at: lexeme.from - statement_at }
     :keep_setting | :keep_database => {

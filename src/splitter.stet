@@ -829,8 +829,8 @@ inline fn Splitter.follow(edit self, token: Token, piece: [u8], at: Size, token_
       if @transaction is not none { @refuse_statement(:nested_transaction) }
       @transaction = @statement
     }
-    // A stray COMMIT means that a transaction began in some way that wasn't seen, and may be cut.
-    :need_transaction => if @transaction is none { @refuse_statement(:no_transaction) }
+    // A stray COMMIT or SAVEPOINT means a transaction that isn't seen to begin, and may be cut.
+    :need_transaction(problem) => if @transaction is none { @refuse_statement(problem) }
     :end_transaction => @transaction = none
     :mark_name => @name_at = @piece_start + at - @statement.offset
     :keep_setting | :keep_database => @keep_setting(piece, at, action is :keep_setting)

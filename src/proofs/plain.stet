@@ -159,6 +159,7 @@ proof fn keyword_is_spelled(dump: [u8], at: Int, terminator: [u8]) {
   claim (lexeme.token is :word(:replace)) == (word == "replace")
   claim (lexeme.token is :word(:values)) == (word == "values")
   claim (lexeme.token is :word(:set)) == (word == "set")
+  claim (lexeme.token is :word(:savepoint)) == (word == "savepoint")
   claim (lexeme.token is :word(:work)) == is_work(dump, at)
   claim (lexeme.token is :word(:finish)) == is_finish(dump, at)
   claim (lexeme.token is :word(:set | :use)) == is_setting(dump, at)
