@@ -1,4 +1,5 @@
 // These tests run the real main on a simulated machine.
+import file_details
 import random
 import server/scenarios {
   CommandResult, check_all_or_nothing, check_concurrent, main_host, read_file, run_command,
@@ -672,5 +673,70 @@ test "a savepoint is accepted in a transaction or a block, and as a name" with s
     parts = written_parts()
     expect parts[0] == work
     expect parts[4] == "SET savepoint = 1;\nINSERT INTO savepoint VALUES(4);\n"
+  })
+}
+
+fn set_mode(name: Str, mode: Int) {
+  main_host()
+    .run_function(() => file_details.chmod(system.any_path(name), mode) catch e { panic("{e}") })
+}
+
+fn mode_of(name: Str) -> Int? {
+  main_host()
+    .run_function(() => file_details.metadata(system.any_path(name), follow: false)?.mode catch e {
+      panic("{e}")
+    })
+}
+
+// Those in the hidden folder count too. The disk lists a file that has lost its name under a NUL.
+fn new_files_modes(earlier: [Text]) -> List<Int> {
+  paths = main_host().edit_disk(disk => disk.files.keys())
+  paths
+    .filter(path => not earlier.has(path) and not path.starts_with("\u{0}"))
+    .filter_map(path => mode_of(path))
+}
+
+test "parts have their dump's privacy, whatever the modes and the umask" (seed: u32)
+    with scenarios {
+  var rng = random.new(seed)
+  (mode, umask) = (0o400 | rng.below(0o400), rng.below(0o100))
+  made: Int? = if rng.below(2) == 0 { none } else { 0o700 | rng.below(0o100) }
+  with_small_tool(() => {
+    set_mode("dump", mode)
+    main_host().edit_disk(disk => {
+      disk.default_umask = umask
+      if made is not none { disk.folders["out"] = true }
+    })
+
+    if made is some(bits) { set_mode("out", bits) }
+    expect run_command("dump out -s 1").exit_code == 0
+    (folder_mode, part_mode) = if mode & 0o004 == 0 {
+      (made else 0o700, 0o600)
+    } else {
+      ((made else 0o777) & ~umask, 0o666 & ~umask)
+    }
+
+    expect mode_of("out") == folder_mode
+    expect part_paths().size >= 2 and part_paths().all(path => mode_of(path) == part_mode)
+  })
+}
+
+test "at no moment can anyone else read a file with a private dump's bytes" with scenarios {
+  with_moving_work(() => {
+    set_mode("work", 0o640)
+    for operation in 1..1000 {
+      earlier = main_host().edit_disk(disk => disk.files.keys())
+      (outcome, modes) = sim.pause_at_file_operation(
+        operation,
+        1m,
+        () => run_command("work out{operation} --limit 120"),
+        _ => new_files_modes(earlier),
+      )
+
+      expect outcome.exit_code == 0
+      expect (modes else return).all(mode => mode == 0o600)
+    }
+
+    panic("a run has fewer file operations than that")
   })
 }
