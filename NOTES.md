@@ -28,6 +28,7 @@
 12. Without `--limit`, a dump's parts and the speed are what they were before there was one.
 13. A label is true: counting on from it, each line of the part's share is at that line of the dump.
 14. Without `--label`, every dump gives the same parts as before there was one, as fast.
+15. The parts of a private file are never readable by anyone but me.
 
 ## Other rules
 - The script language is the one that README.md defines. Where a dump says something that couldn't be
@@ -68,6 +69,9 @@
   a part that can't fit, the change is what's reported.
 - A file on standard input is used up as soon as it's opened, even if the folder then can't be made. So
   a second command that shares the same redirection finds it empty.
+- A dump is private or not by its mode when it's opened, whatever its owner, its ACL or its folder's mode.
+- With a private dump, an empty folder keeps its mode whatever the umask, though its owner always gets every
+  right. With any other dump, the umask is taken off it.
 - The parts are checked once, when all are written and synced. A link or anything else that isn't a
   regular file doesn't count as a part. Other files that were put among them aren't looked for.
 - A run that's killed, or can open no more files, leaves a hidden .partial-tree-of-FOLDER beside the

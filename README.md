@@ -35,6 +35,11 @@ standard input that's partly read already or is open for writing too, as by `<>`
 the dump's name during a run, as after `mv` or `sed -i`, that's no change to the dump, and the parts are
 those of the file that was opened.
 
+If such a regular file's mode doesn't let "others" read it, as with 600 or 640, it's private. Each part
+then has mode 600 from its creation, and a new folder has 700. An empty folder that you made keeps its
+own mode. **A pipe's parts follow the umask,** as do those of any other dump, so run `umask 077` first
+if they should be private.
+
 ## A hard limit
 With `--limit 1M`, no part's file has more than 1M. It's written as `--size` is, but counts all that a
 cut adds: any label and the repeated settings, terminator and header at the start, and the terminator

@@ -1,4 +1,5 @@
 // Reads a dump in order, onto the end of its caller's buffer.
+import file_details
 import io
 import system
 import ./buffers { Buffer }
@@ -74,6 +75,15 @@ pub fn open(path: Path?, large_size: Size) -> Dump {
 
   size = file.size()
   :file(Watched { file, opened }, 0, size)
+}
+
+// Whether it's a regular file whose mode doesn't let others read it.
+pub fn Dump.is_private(self) -> Bool {
+  match self {
+    :stream(_, none) => false
+    :stream(_, some(watched)) | :file(watched, _, _) =>
+      file_details.metadata_of(watched.file).mode & 0o004 == 0
+  }
 }
 
 // Fails with `:changed` if a regular file's size or time isn't what it was when it was opened.

@@ -1,5 +1,6 @@
 // Writes a new folder of numbered parts.
 import error
+import file_details
 import io
 import system
 import ./backlog { Backlog }
@@ -14,6 +15,7 @@ pub data Summary { count: Size, largest_name: Text, largest_size: Size }
 // `copy_part` passes on the next part's blocks, and returns what comes after it.
 pub fn write_all<E>(
   folder: Path,
+  is_private: Bool,
   limit: Size?,
   sync_step: Size,
   max_held_size: Size,
@@ -22,7 +24,7 @@ pub fn write_all<E>(
   options = system.TreeOptions {
     max_total_bytes: Size.largest(),
     max_entries: Size.largest(),
-    mode: 0o666,
+    mode: if is_private { 0o600 } else { 0o666 },
     allow_empty_target: true,
   }
 
@@ -67,6 +69,10 @@ pub fn write_all<E>(
       }
     })
 
+    if is_private {
+      keep_mode(folder, tree) catch e { fail e.error() }
+    }
+
     // The wait for the disk comes first, so that the folder appears soon after the check.
     tree.sync_tree() catch e { early_sync.fail_unless_gone(e) }
     check_parts(tree, sizes)
@@ -74,6 +80,14 @@ pub fn write_all<E>(
 
   largest = sizes.find_max_by(size => size) else panic("there's always a part")
   Summary { count: sizes.size, largest_name: part_name(largest + 1), largest_size: sizes[largest] }
+}
+
+// Gives the tree the mode of any empty folder that it replaces, which the umask would narrow. Its
+// owner needs every right, to move it into place.
+fn keep_mode(folder: Path, tree: io.Folder) {
+  if file_details.metadata(folder, follow: false) is some(empty) {
+    file_details.set_metadata(tree, mode: empty.mode | 0o700)
+  }
 }
 
 // Fails at the first part that another program has taken away, or changed the size of.

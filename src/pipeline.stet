@@ -28,7 +28,7 @@ const buffer_count = 3
 const spare_room = 1024
 
 // The reader's failures are messages too, so that they come after the blocks before them.
-type Message = opened | block(Block) | refused(Flaw) | unreadable(io.Error)
+type Message = opened(is_private: Bool) | block(Block) | refused(Flaw) | unreadable(io.Error)
 
 data Canceled {}
 
@@ -63,37 +63,43 @@ pub fn split(path: Path?, folder: Path, sizes: Sizes, tuning: Tuning) -> Summary
 // The folder is only begun once the dump is open, and the dump is only read once the folder is
 // begun.
 fn write(folder: Path, limit: Size?, tuning: Tuning) -> Summary {
-  _ = receive()
+  :opened(is_private) = receive() else panic("the dump is opened first")
   var has_buffers = false
-  parts.write_all(folder, limit, tuning.sync_step, tuning.max_held_size, write_block => {
-    if not has_buffers {
-      for _ in 0..buffer_count {
-        _ = queue.put(spares, Buffer.new(tuning.block_size + spare_room))
+  parts.write_all(
+    folder,
+    is_private,
+    limit,
+    tuning.sync_step,
+    tuning.max_held_size,
+    write_block => {
+      if not has_buffers {
+        for _ in 0..buffer_count {
+          _ = queue.put(spares, Buffer.new(tuning.block_size + spare_room))
+        }
+
+        has_buffers = true
       }
 
-      has_buffers = true
-    }
-
-    copy_part(write_block)
-  })
+      copy_part(write_block)
+    },
+  )
 }
 
 // Passes each block of the next part to `write_block`, and returns what comes after the part.
 fn copy_part(write_block: fn(Block) fails error.Error) -> Next {
   loop {
-    var block = receive() else panic("the dump is only opened once")
+    :block(block) = receive() else panic("the dump is only opened once")
     write_block(block)
     _ = queue.put(spares, take block.buffer)
     if block.next is not :same_part { return block.next }
   }
 }
 
-// Returns the reader's next block, or none at first, once it has opened the dump.
-fn receive() -> Block? {
+// Returns the reader's next message, unless it's a failure.
+fn receive() -> Message {
   :ok(message) = queue.pop(messages) else fail error.other("it was canceled")
-  match take message {
-    :opened => none
-    :block(block) => block
+  match message {
+    :opened(_) | :block(_) => message
     :refused(flaw) => fail flaw
     :unreadable(failure) => fail failure
   }
@@ -126,7 +132,7 @@ fn send_blocks(path: Path?, sizes: Sizes, block_size: BlockSize) {
   claim if succeeds { send.calls.size == blocks.Sent.send.calls.size + 1 }
 
   var dump = dumps.open(path, large_size: block_size)
-  send(:opened)
+  send(:opened(dump.is_private()))
   {
     _ = blocks.read(edit dump, sizes, block_size, take_spare, (take block) => send(:block(block)))
   } catch e {
