@@ -740,3 +740,20 @@ test "at no moment can anyone else read a file with a private dump's bytes" with
     panic("a run has fewer file operations than that")
   })
 }
+
+fn calls(count: Size) -> Text { "CALL x();\n".repeat(count) }
+
+test "a KB has 1,000 bytes, in a limit or a size" with scenarios {
+  with_tool(() => {
+    expect split_with(calls(150), "--limit 1KB").stdout
+      == "Wrote 2 parts. The largest is part-000001.sql, with 1,000 bytes.\n"
+    expect run_command("- half --size 0.5kb", input: calls(150)) == success(3, 1, 500)
+  })
+}
+
+test "a K or a KiB has 1,024 bytes, even for a folder with a long name" with scenarios {
+  with_tool(() => {
+    expect run_command("- {"p".repeat(250)} --size 1KiB --limit 1K", input: calls(200)).stdout
+      == "Wrote 2 parts. The largest is part-000001.sql, with 1,020 bytes.\n"
+  })
+}
