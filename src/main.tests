@@ -250,6 +250,13 @@ test parse_target {
   "-1"   => none
 }
 
+test "every unit has its size, in any case" {
+  (prefix, power) = each(("k", 1), ("m", 2), ("g", 3), ("t", 4), ("p", 5))
+  (suffix, base) = each(("b", 1000), ("", 1024), ("i", 1024), ("ib", 1024))
+  unit = each(prefix, prefix.upper_ascii()) + each(suffix, suffix.upper_ascii())
+  expect parse_target("3{each("", " ")}{unit}") == 3 * base.pow(power)
+}
+
 test "whatever fails, there are all of the parts or none" with scenarios {
   with_tool(() => check_all_or_nothing("dump out -s 1"))
 }
