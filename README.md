@@ -12,9 +12,12 @@ The command is `dump-split DUMP FOLDER [--size SIZE] [--limit SIZE] [--label]`. 
 standard input, and FOLDER has to be new or empty. An empty one is replaced, so it can't be `.` or a
 link, and it loses its group and any ACL. Load the parts in the order of their names.
 
-A part ends at the first place allowed once it has SIZE bytes of the dump (64M by default, where K is
-1,024). So it's a little over SIZE, or a lot if a transaction, statement or row is large. **If the
-new system has a hard limit, give it as `--limit`,** which is described below.
+A part ends at the first place allowed once it has SIZE bytes of the dump (64M by default). So it's a
+little over SIZE, or a lot if a transaction, statement or row is large. **If the new system has a hard
+limit, give it as `--limit`,** which is described below.
+
+In both options, KB, MB, GB, TB and PB are powers of 1,000, while K, Ki, KiB and the like are powers of
+1,024. Either may be in upper or lower case. So `1MB` is 1,000,000 bytes, and `1M` is 1,048,576.
 
 The folder appears with all of its parts or not at all. The exit code is 1 if the dump is refused,
 with the line, the byte and the reason. It's 2 for a wrong option or a dump that can't be read or has

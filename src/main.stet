@@ -9,6 +9,8 @@ import ./pipeline { Tuning }
 import ./splitter { Sizes, Target }
 
 // Divides a database script into numbered parts that can be loaded one after another.
+// In a SIZE, KB, MB, GB, TB and PB are powers of 1,000, in upper or lower case.
+// K, Ki, KiB and the like are powers of 1,024.
 data Options {
   dump: cli.FileOrDash,  // the script, or - for standard input
   folder: cli.File,      // where the parts go, which has to be new or empty
@@ -28,7 +30,11 @@ const exit_refused = 1
 const exit_unreadable = 2
 const exit_unwritable = 3
 
-fn parse_target(text: Str) -> Target? { Target.of(try settings.SizeBase.binary.parse_size(text)) }
+// A unit with an i, such as KiB, is a power of 1,024 in either base.
+fn parse_target(text: Str) -> Target? {
+  base: settings.SizeBase = if text.lower_ascii().ends_with("b") { :decimal } else { :binary }
+  Target.of(try base.parse_size(text))
+}
 
 fn read_size(option: Str, text: Text?) -> Target? {
   given = try text

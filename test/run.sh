@@ -50,3 +50,5 @@ expect_exit 0 "$PROGRAM" --help
 grep -q usage out
 grep -q -e --limit out
 grep -q -e --label out
+grep -q 'powers of 1,000' out
+grep -q 'powers of 1,024' out
