@@ -1,9 +1,7 @@
 # Notes
 
 ## Open questions
-- **Does a label count toward `--limit`?** The ticket only says that it doesn't count toward the target.
-  Rule 10 says that no part is larger than the limit, so it counts. A label can then make a part end
-  sooner, or get a dump refused that would fit without labels, even an empty one.
+None.
 
 ## Rules that must always hold
 1. Every row and every other statement is in the parts exactly once, unchanged and in its order.
@@ -22,7 +20,7 @@
    redirected it.
 9. Whichever opening an insert has, each of its rows is in the parts exactly once, in order, under its
    own header.
-10. With `--limit`, no part is ever larger than the limit.
+10. With `--limit`, no part is ever larger than the limit, counting its label.
 11. A row, statement or transaction that moves to the next part is there whole, exactly once and in
     order, under the settings that were in force for it.
 12. Without `--limit`, a dump's parts and the speed are what they were before there was one.

@@ -153,9 +153,9 @@ src/proofs/.
   hold for the dump as those tables read it. If two unquoted names pair up as a block, as described under
   "The script language", a setting between them is missing from later parts, with no warning.
 - **Writing the parts is only tested:** that the bytes reach the writing thread and their files, that the
-  folder has all of its parts or none, and that nothing is overwritten. So is holding back what may move
-  under a limit, in memory or in the scratch file. With a limit, each part's size is also checked on every
-  run, before the folder appears.
+  folder has all of its parts or none, that nothing is overwritten, and that a private dump's parts are
+  private. So is holding back what may move under a limit, in memory or in the scratch file. Each part's
+  name and size, and that it's within any limit, are also checked on every run, before the folder appears.
 - The line, the byte, the reason and the size in a refusal are only tested, and so are reading the
   options, the exit codes, the scratch file's size and the process's real memory.
 - The proofs of what's in the parts suppose that the dump doesn't change while it's read. They say nothing
@@ -167,7 +167,8 @@ that shares no table with the splitter. The parts have to give the same rows and
 dump, in the same order and under the same settings, and end at the earliest places allowed. Whole ones
 also go through the command, into files. Generated blocks and headers are checked without the loader
 too, in case it shares a mistake. Other tests kill the command, cut its power, fail its disk, run two
-at once, change the dump before each file operation, and check every row of a 240 MB dump.
+at once, and check every row of a 240 MB dump. Before each file operation in turn, they change the dump,
+change the unfinished parts, or look at their modes.
 test/memory.py gives it 96 MiB of one row, comment, transaction or the like, and fails if its peak
 memory is over 24 MiB. With a limit, the parts and refusals of random dumps are compared with those of
 src/limits.tests, which follows the rules above over the loader's places. test/limit.py moves a 500 MB
