@@ -36,7 +36,6 @@ proof fn joint_agrees(run: Run, text: [u8], before: Reach, header_at: Int, after
   if run.passes(header_at) {
     joint_is_passed(run, text, reading, before.at, header_at, after.at)
   } else if run.due == run.start + header_at {
-    prove reading.header[0] == run.dump[reading.statement_at]
     terminator_is_passed(run, text, reading, before.at, header_at)
   }
 }
