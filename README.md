@@ -24,11 +24,10 @@ with the line, the byte and the reason. It's 2 for a wrong option or a dump that
 changed, and 3 if the parts can't be written. If only the closing message can't be printed, the parts
 are all there, and it's 101, or 141 for a closed pipe.
 
-The parts are written in a hidden folder. Just before FOLDER appears, each part has to be
-there under its name, with the size that was written. If another program has changed that,
-the run exits with 3, names the first such part and leaves none. **A change that keeps a part's size, or
-comes after that check, isn't noticed.** Shortening the part that's still being written can be such a
-change, since the next write fills the gap with zeros.
+The parts are written in a hidden folder. Just before FOLDER appears, each part has to be there under its
+name, with the size that was written. Otherwise the run exits with 3, names the first part that isn't, and
+leaves none. **A change that keeps a part's size, or comes after that check, isn't noticed.** Shortening
+the part that's still being written can be such a change, since the next write fills the gap with zeros.
 
 If the dump is a regular file, named or redirected as by `< dump.sql`, and its size or modification time
 changes between its opening and the end of its reading, the run fails and leaves no parts. A mere touch
