@@ -1,32 +1,24 @@
 # Notes
 
-## Open questions
-None.
-
 ## Rules that must always hold
-1. Every row and every other statement is in the parts exactly once, unchanged and in its order.
-2. A part ends only between statements or between the rows of an insert. It never ends in a string,
-   a comment, parentheses or a block.
-3. A part never ends inside a transaction. Since a savepoint may open one, a savepoint that's in no
-   transaction or block gets the dump refused.
-4. Each part begins with the settings and the terminator that were in force there, so that it loads
+1. Every row and every other statement is in the parts exactly once, unchanged and in its order. A row is
+   under its own header, whichever opening its insert has. Whatever a limit moves to the next part is
+   there whole, under the settings that were in force for it.
+2. A part ends only between statements or between the rows of an insert. It never ends in a string, a
+   comment, parentheses, a block or a transaction. Since a savepoint may open a transaction, one that's
+   in no transaction or block gets the dump refused.
+3. Each part begins with the settings and the terminator that were in force there, so that it loads
    in a new session. Only its label comes before them.
-5. A part ends as soon as it may, once it has reached the target size. It only ends sooner if it
-   wouldn't fit the limit there, and then at the last place where it does.
-6. I get all of the parts or none, and nothing that I already had is overwritten. When a run succeeds,
+4. No part is ever larger than the limit, counting its label. A part ends as soon as it may, once it has
+   reached the target size. It only ends sooner if it wouldn't fit the limit there, and then at the last
+   place where it does.
+5. I get all of the parts or none, and nothing that I already had is overwritten. When a run succeeds,
    its folder appeared with every part, each at the size that was written.
-7. The dump is read once, and its rows are never held in memory.
-8. I get no parts from a file that was seen to change while it was read, whether I named it or
+6. The dump is read once, and its rows are never held in memory.
+7. I get no parts from a file that was seen to change while it was read, whether I named it or
    redirected it.
-9. Whichever opening an insert has, each of its rows is in the parts exactly once, in order, under its
-   own header.
-10. With `--limit`, no part is ever larger than the limit, counting its label.
-11. A row, statement or transaction that moves to the next part is there whole, exactly once and in
-    order, under the settings that were in force for it.
-12. Without `--limit`, a dump's parts and the speed are what they were before there was one.
-13. A label is true: counting on from it, each line of the part's share is at that line of the dump.
-14. Without `--label`, every dump gives the same parts as before there was one, as fast.
-15. The parts of a private file are never readable by anyone but me.
+8. A label is true: counting on from it, each line of the part's share is at that line of the dump.
+9. The parts of a private file are never readable by anyone but me.
 
 ## Other rules
 - The script language is the one that README.md defines. Where a dump says something that couldn't be

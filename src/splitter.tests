@@ -441,7 +441,8 @@ test "a header's 1 MiB includes the blanks in its opening" {
   expect problem_in_large("{start} {padding}{padding}t values (1);") is none
 }
 
-// Checks rules 1 to 5 of NOTES.md against the plain loader, and that both refuse the same dumps.
+// Checks that the parts load as the dump does and end at the earliest places allowed, going by the
+// plain loader, and that both refuse the same dumps.
 fn check_against_loader(dump: [u8], target: Target, piece_size: Size) {
   loaded = loader.load(dump) catch _ {
     expect split_bytes(dump, target, piece_size) fails Flaw { .. }
