@@ -1,20 +1,17 @@
 import random
-import ./limits { Expected }
+import ./limits
 import ./loader { Effect }
 import ./samples
 
 // `cuts` are the offsets in the dump at which parts end.
 data Outcome { parts: List<List<u8>> = [], cuts: List<Size> = [] }
 
-// Splits a dump that arrives in pieces of `piece_size` bytes.
-fn split_bytes(
-  dump: [u8],
-  target: Target,
-  piece_size: Size,
-  limit: Target? = none,
-  has_labels: Bool = false,
-) -> Outcome {
-  var (splitter, part) = begin(Sizes { target, limit, has_labels }, dump)
+type Answer = parts(Outcome) | refused(Flaw)
+
+// Splits a dump that arrives in pieces, each with `extra` more bytes than a piece has to have.
+fn split_bytes(dump: [u8], sizes: Sizes, extra: Size = 0) -> Outcome {
+  piece_size = sizes.min_piece_size() + extra
+  var (splitter, part) = begin(sizes, dump)
   var outcome = Outcome {}, at = splitter.piece_start
   loop {
     piece = dump[at..].first_items(piece_size)
@@ -39,21 +36,44 @@ fn split_bytes(
       }
       :finished => {
         outcome.parts.push(concat([part, piece]))
+        if sizes.limit is some(limit) { expect outcome.parts.all(whole => whole.size <= limit) }
+
         return outcome
       }
     }
   }
 }
 
+fn answer(dump: [u8], sizes: Sizes, extra: Size = 0) -> Answer {
+  :parts(split_bytes(dump, sizes, extra) catch flaw { return :refused(flaw) })
+}
+
 // With the default target, a part ends wherever it may.
 fn split(dump: Str, target: Target = 1) -> List<Text> {
-  outcome = split_bytes(dump, target, min_piece_size)
-  expect outcome == split_bytes(dump, target, dump.size + min_piece_size)
+  outcome = split_bytes(dump, Sizes { target })
+  expect outcome == split_bytes(dump, Sizes { target }, dump.size)
   outcome.parts.map(part => part.utf8_lossy())
 }
 
+// Returns the parts, or just the reason why there are none. By default there's no target.
+fn parts_or_flaw(
+  dump: Str,
+  target: Target = Size.largest(),
+  limit: Target? = none,
+  has_labels: Bool = false,
+) -> List<Text> {
+  sizes = Sizes { target, limit, has_labels }
+  found = answer(dump, sizes)
+  expect found == answer(dump, sizes, dump.size)
+  match found {
+    :parts(outcome) => outcome.parts.map(part => part.utf8_lossy())
+    :refused(flaw) => ["{flaw}"]
+  }
+}
+
 fn flaw_in(dump: Str) -> Text {
-  expect answer(dump, Size.largest(), dump.size + 1) == answer(dump, Size.largest(), min_piece_size)
+  one_part = Sizes { target: Size.largest() }
+  expect answer(dump, one_part, dump.size) == answer(dump, one_part)
   _ = split(dump) catch flaw { return "{flaw}" }
   "none"
 }
@@ -250,7 +270,10 @@ test "a setting that can't be repeated safely is refused" {
 fn setting_of_size(name: Str, size: Size) -> Text { "set {name}='{"x".repeat(size - 8)}';" }
 
 fn problem_in_large(dump: Str) -> Problem? {
-  _ = split_bytes(dump, Size.largest(), 1 << 16) catch flaw { return flaw.problem }
+  _ = split_bytes(dump, Sizes { target: Size.largest() }, 1 << 16) catch flaw {
+    return flaw.problem
+  }
+
   none
 }
 
@@ -395,7 +418,7 @@ test "whatever follows a listed opening is read as it is after INSERT INTO" (see
 
     // They're the same size, so that the cuts and flaws are at the same offsets.
     (plain, other) = ("insert into".pad_end(30), samples.opening(edit rng).pad_end(30))
-    expected = match take answer(concat([plain, rest]), 1, min_piece_size) {
+    expected = match take answer(concat([plain, rest]), Sizes { target: 1 }) {
       :parts(outcome) => Answer.parts(Outcome {
         parts: outcome.parts.map(part => part.replace(plain, other)),
         cuts: outcome.cuts,
@@ -403,7 +426,7 @@ test "whatever follows a listed opening is read as it is after INSERT INTO" (see
       :refused(flaw) => :refused(flaw)
     }
 
-    expect answer(concat([other, rest]), 1, min_piece_size + rng.below(200)) == expected
+    expect answer(concat([other, rest]), Sizes { target: 1 }, rng.below(200)) == expected
   }
 }
 
@@ -436,20 +459,21 @@ test "a header's 1 MiB includes the blanks in its opening" {
 
   padding = " ".repeat((1 << 20) - "{start}{rest} t values".size)
   header = "{start}{padding}{rest} t values"
-  expect split_bytes("{header}(1),(2);", 1, 1 << 16).parts[1] == "{header}(2);".bytes
+  expect split_bytes("{header}(1),(2);", Sizes { target: 1 }, 1 << 16).parts[1]
+    == "{header}(2);".bytes
   expect problem_in_large("{start} {padding}{rest} t values (1);") == :header_too_large
   expect problem_in_large("{start} {padding}{padding}t values (1);") is none
 }
 
 // Checks that the parts load as the dump does and end at the earliest places allowed, going by the
 // plain loader, and that both refuse the same dumps.
-fn check_against_loader(dump: [u8], target: Target, piece_size: Size) {
+fn check_against_loader(dump: [u8], target: Target, extra: Size = 0) {
   loaded = loader.load(dump) catch _ {
-    expect split_bytes(dump, target, piece_size) fails Flaw { .. }
+    expect split_bytes(dump, Sizes { target }, extra) fails Flaw { .. }
     return
   }
 
-  outcome = split_bytes(dump, target, piece_size)
+  outcome = split_bytes(dump, Sizes { target }, extra)
 
   // The parts do what the dump does, whether each has a new session or they all share one.
   var effects = List<Effect>()
@@ -472,7 +496,7 @@ test "the parts of a valid dump load as the dump does" (seed: u32) {
   dump = samples.valid_dump(edit rng)
   expect loader.load(dump) succeeds
   for target in [1, 1 + rng.below(100), 1 + rng.below(1000)] {
-    check_against_loader(dump, target, min_piece_size + rng.below(500))
+    check_against_loader(dump, target, rng.below(500))
   }
 }
 
@@ -481,14 +505,8 @@ test "a damaged dump is refused, or else loads as its parts do" (seed: u32) {
   dump = samples.valid_dump(edit rng)
   for _ in 0..4 {
     damaged = samples.damaged(edit rng, dump)
-    check_against_loader(damaged, 1 + rng.below(400), min_piece_size + rng.below(500))
+    check_against_loader(damaged, 1 + rng.below(400), rng.below(500))
   }
-}
-
-type Answer = parts(Outcome) | refused(Flaw)
-
-fn answer(dump: [u8], target: Target, piece_size: Size) -> Answer {
-  :parts(split_bytes(dump, target, piece_size) catch flaw { return :refused(flaw) })
 }
 
 // The smallest piece is too short for the fast paths, so there the lexer reads every byte.
@@ -500,9 +518,8 @@ test "the fast paths change no part and no flaw" (seed: u32) {
     samples.damaged(edit rng, whole),
     copy whole[..rng.below(whole.size + 1)],
   ] {
-    target = 1 + rng.below(2 * dump.size + 1)
-    expect answer(dump, target, min_piece_size + rng.below(2000))
-      == answer(dump, target, min_piece_size)
+    sizes = Sizes { target: 1 + rng.below(2 * dump.size + 1) }
+    expect answer(dump, sizes, rng.below(2000)) == answer(dump, sizes)
   }
 }
 
@@ -511,8 +528,8 @@ test "the fast paths change nothing in a long run of inserts" (seed: u32) {
   header = ["insert t values ", "insert `t's` values", "insert t /* ' \\ */ values"][rng.below(3)]
   whole = List.filled_by(rng.below(60), _ => header + samples.long_row(edit rng) + ";\n").join("")
   for dump in [copy whole.bytes, samples.damaged(edit rng, whole)] {
-    target = 1 + rng.below(2 * dump.size + 1)
-    expect answer(dump, target, dump.size + min_piece_size) == answer(dump, target, min_piece_size)
+    sizes = Sizes { target: 1 + rng.below(2 * dump.size + 1) }
+    expect answer(dump, sizes, dump.size) == answer(dump, sizes)
   }
 }
 
@@ -523,7 +540,7 @@ test "any order of keywords is read as the loader reads it" (seed: u32) {
   words = tokens.words().list()
   for _ in 0..40 {
     dump = List.filled_by(rng.below(7), _ => words[rng.below(words.size)]).join(" ") + "; a;"
-    check_against_loader(dump, 1, min_piece_size)
+    check_against_loader(dump, 1)
   }
 }
 
@@ -535,7 +552,7 @@ test "any order of keywords under another terminator is read as the loader reads
   for _ in 0..40 {
     statements = ["a; ", "begin "][rng.below(2)]
       + List.filled_by(rng.below(8), _ => words[rng.below(words.size)]).join(" ")
-    check_against_loader("delimiter $$\n{statements}$$ a$$", 1, min_piece_size)
+    check_against_loader("delimiter $$\n{statements}$$ a$$", 1)
   }
 }
 
@@ -545,30 +562,20 @@ test "any words between INSERT and its rows are read as the loader reads them" (
   for _ in 0..40 {
     header = List.filled_by(rng.below(5), _ => words[rng.below(words.size)]).join(" ")
     for first in ["insert", "replace"] {
-      check_against_loader("{first} {header} values (1),(2);", 1, min_piece_size)
+      check_against_loader("{first} {header} values (1),(2);", 1)
     }
   }
 }
 
-const small_piece_size = Sizes { target: 1, limit: 1 }.min_piece_size()
-
-fn limited(dump: [u8], target: Target, limit: Target, piece_size: Size) -> Expected {
-  outcome = split_bytes(dump, target, piece_size, limit) catch flaw {
-    return Expected { refusal: "{flaw}" }
-  }
-
-  expect outcome.parts.all(part => part.size <= limit)
-  Expected { parts: outcome.parts }
-}
-
-// Returns the parts, or just the reason why there are none.
-fn within(dump: Str, limit: Target, target: Target = Size.largest()) -> List<Text> {
-  outcome = limited(dump, target, limit, small_piece_size)
-  expect outcome == limited(dump, target, limit, dump.size + small_piece_size)
-  if outcome.refusal is some(reason) {
-    [reason]
-  } else {
-    outcome.parts.map(part => part.utf8_lossy())
+// Checks a valid dump's parts or refusal against src/limits.tests, and that the parts load.
+fn check_against_rules(dump: [u8], sizes: Sizes, extra: Size) {
+  expected = limits.expected(dump, sizes.target, sizes.limit else Size.largest(), sizes.has_labels)
+  match answer(dump, sizes, extra) {
+    :parts(outcome) => {
+      expect expected.refusal is none and outcome.parts == expected.parts
+      expect outcome.parts.flat_map(part => loader.load(part).effects) == loader.load(dump).effects
+    }
+    :refused(flaw) => expect expected.refusal == "{flaw}"
   }
 }
 
@@ -577,49 +584,54 @@ fn over_limit(position: Str, size: Str) -> List<Text> {
 }
 
 test "a part that wouldn't fit ends at the last place where it does" {
-  expect within("a;b;c;d;e;", 5) == ["a;b;", "c;d;", "e;"]
-  expect within("a;b;c;d;e;", 5, target: 5) == ["a;b;", "c;d;", "e;"]
-  expect within("a;b;c;d;e;", 99, target: 5) == ["a;b;c;", "d;e;"]
-  expect within("a;b;", Size.largest()) == ["a;b;"]
-  expect within("", 1) == [""]
+  expect parts_or_flaw("a;b;c;d;e;", limit: 5) == ["a;b;", "c;d;", "e;"]
+  expect parts_or_flaw("a;b;c;d;e;", target: 5, limit: 5) == ["a;b;", "c;d;", "e;"]
+  expect parts_or_flaw("a;b;c;d;e;", target: 5, limit: 99) == ["a;b;c;", "d;e;"]
+  expect parts_or_flaw("a;b;", limit: Size.largest()) == ["a;b;"]
+  expect parts_or_flaw("", limit: 1) == [""]
 }
 
 test "a part goes on past a place where it has no room for its ending, if it fits at a later one" {
   start = "delimiter $$\na '{"x".repeat(each(0..70))}'$$"
-  expect within("{start}b$$c$$", start.size + 6) == ["{start}b$$c$$"]
-  expect within("{start}delimiter ;\nb;c;", start.size + 12) == ["{start}delimiter ;\n", "b;c;"]
+  expect parts_or_flaw("{start}b$$c$$", limit: start.size + 6) == ["{start}b$$c$$"]
+  expect parts_or_flaw("{start}delimiter ;\nb;c;", limit: start.size + 12)
+    == ["{start}delimiter ;\n", "b;c;"]
 }
 
 test "but it doesn't go on past the place where it would end without a limit" {
-  expect within("delimiter $$\na$$b$$", 19, target: 14) == over_limit("line 1, byte 1", "26")
+  expect parts_or_flaw("delimiter $$\na$$b$$", target: 14, limit: 19)
+    == over_limit("line 1, byte 1", "26")
 }
 
 test "what moves has the settings, terminator and header of its place, whatever came later" {
   long = "/*{"x".repeat(99)}*/"
   work = "begin;set b=2;set a=3;set a=4;{long}commit;"
-  expect within("set a=1;x {long};{work}y {long};", 160)
+  expect parts_or_flaw("set a=1;x {long};{work}y {long};", limit: 160)
     == ["set a=1;x {long};", "set a=1;\n{work}", "set b=2;\nset a=4;\ny {long};"]
-  expect within("x {long};delimiter $$ {long}a$$", 130) == ["x {long};", "delimiter $$ {long}a$$"]
-  expect within("insert t values ({long}),(2);;{long}", 130)
+  expect parts_or_flaw("x {long};delimiter $$ {long}a$$", limit: 130)
+    == ["x {long};", "delimiter $$ {long}a$$"]
+  expect parts_or_flaw("insert t values ({long}),(2);;{long}", limit: 130)
     == ["insert t values ({long});\n", "insert t values(2);;{long}"]
 }
 
 test "a part that fits nowhere is reported at its first statement or row" {
   long = "'{"x".repeat(1000)}'"
-  expect within("-- a\n\nb {long};", 5) == over_limit("line 1, byte 1", "6")
-  expect within("a;\n begin;\nb {long};\ncommit;c;", 99) == over_limit("line 2, byte 5", "1,020")
-  expect within("insert t values (1),(2),\n ({long}),(3);", 99)
+  expect parts_or_flaw("-- a\n\nb {long};", limit: 5) == over_limit("line 1, byte 1", "6")
+  expect parts_or_flaw("a;\n begin;\nb {long};\ncommit;c;", limit: 99)
+    == over_limit("line 2, byte 5", "1,020")
+  expect parts_or_flaw("insert t values (1),(2),\n ({long}),(3);", limit: 99)
     == over_limit("line 2, byte 27", "1,023")
-  expect within("insert t values (1), -- a\n({long});", 99)
+  expect parts_or_flaw("insert t values (1), -- a\n({long});", limit: 99)
     == over_limit("line 2, byte 27", "1,026")
 }
 
 test "damage is only reported if it's before the first place of a part that can't fit" {
-  expect within("a;b 'long' );c;", 4) == ["line 1, byte 12: this parenthesis closes nothing"]
-  expect within("a;b 'long'", 4)
+  expect parts_or_flaw("a;b 'long' );c;", limit: 4)
+    == ["line 1, byte 12: this parenthesis closes nothing"]
+  expect parts_or_flaw("a;b 'long'", limit: 4)
     == ["line 1, byte 3: the dump ends before this statement's terminator"]
-  expect within("a;b 'long';c );", 4) == over_limit("line 1, byte 3", "9")
-  expect within("delimiter $$\na)", 20) == over_limit("line 1, byte 1", "26")
+  expect parts_or_flaw("a;b 'long';c );", limit: 4) == over_limit("line 1, byte 3", "9")
+  expect parts_or_flaw("delimiter $$\na)", limit: 20) == over_limit("line 1, byte 1", "26")
 }
 
 test "the parts of a valid dump are those that a limit's rules give" (seed: u32) {
@@ -628,11 +640,7 @@ test "the parts of a valid dump are those that a limit's rules give" (seed: u32)
   for _ in 0..6 {
     target = [Size.largest(), 1 + rng.below(400)][rng.below(2)]
     limit = 1 + rng.below(dump.size + 60)
-    outcome = limited(dump, target, limit, small_piece_size + rng.below(2) * rng.below(2000))
-    expect outcome == limits.expected(dump, target, limit)
-    if outcome.refusal is none {
-      expect outcome.parts.flat_map(part => loader.load(part).effects) == loader.load(dump).effects
-    }
+    check_against_rules(dump, Sizes { target, limit }, rng.below(2) * rng.below(2000))
   }
 }
 
@@ -641,39 +649,21 @@ test "every limit is followed, among statements that are shorter than an ending"
   dump = samples.dense_dump(edit rng)
   target = [Size.largest(), 1 + rng.below(100)][rng.below(2)]
   for limit in 1..dump.size + 2 {
-    expect limited(dump, target, limit, small_piece_size + rng.below(2) * rng.below(200))
-      == limits.expected(dump, target, limit)
+    check_against_rules(dump, Sizes { target, limit }, rng.below(2) * rng.below(200))
   }
 }
 
 test "with a limit, the size of the pieces changes no part and no flaw" (seed: u32) {
   var rng = random.new(seed)
   dump = samples.damaged(edit rng, samples.valid_dump(edit rng))
-  limit = 1 + rng.below(dump.size + 60)
-  expect limited(dump, Size.largest(), limit, small_piece_size + rng.below(2000))
-    == limited(dump, Size.largest(), limit, small_piece_size)
-}
-
-fn labeled(dump: [u8], target: Target, limit: Target?, piece_size: Size) -> Expected {
-  outcome = split_bytes(dump, target, piece_size, limit, has_labels: true) catch flaw {
-    return Expected { refusal: "{flaw}" }
-  }
-
-  Expected { parts: outcome.parts }
-}
-
-// Returns the parts, or just the reason why there are none.
-fn with_labels(dump: Str, target: Target = Size.largest(), limit: Target? = none) -> List<Text> {
-  outcome = labeled(dump, target, limit, small_piece_size)
-  expect outcome == labeled(dump, target, limit, dump.size + small_piece_size)
-  if outcome.refusal is some(reason) { return [reason] }
-  outcome.parts.map(part => part.utf8_lossy())
+  sizes = Sizes { target: Size.largest(), limit: 1 + rng.below(dump.size + 60) }
+  expect answer(dump, sizes, rng.below(2000)) == answer(dump, sizes)
 }
 
 const first_label = "-- part 1: line 2 here is line 1 of the dump\n"
 
 test "between rows, a label has the comma's line, wherever the rows are" {
-  expect with_labels("insert t values (1)\n-- a\n,\n\n(2);", 1) == [
+  expect parts_or_flaw("insert t values (1)\n-- a\n,\n\n(2);", target: 1, has_labels: true) == [
     "{first_label}insert t values (1)\n-- a\n;\n",
     "-- part 2: line 2 here is line 3 of the dump\ninsert t values\n\n(2);",
   ]
@@ -681,12 +671,13 @@ test "between rows, a label has the comma's line, wherever the rows are" {
 
 test "what moves under a limit is labeled with its own place, whatever came later" {
   long = "'{"x\n".repeat(60)}'"
-  expect with_labels("use d;\n\nbegin;set a=1;b {long};commit;", limit: 198) == [
-    "{first_label}use d;\n\n",
-    "-- part 2: line 3 here is line 3 of the dump\nuse d;\nbegin;set a=1;b {long};commit;",
-  ]
+  expect parts_or_flaw("use d;\n\nbegin;set a=1;b {long};commit;", limit: 198, has_labels: true)
+    == [
+      "{first_label}use d;\n\n",
+      "-- part 2: line 3 here is line 3 of the dump\nuse d;\nbegin;set a=1;b {long};commit;",
+    ]
 
-  expect with_labels("insert t values\n(1),\n(2),\n({long});", limit: 190) == [
+  expect parts_or_flaw("insert t values\n(1),\n(2),\n({long});", limit: 190, has_labels: true) == [
     "{first_label}insert t values\n(1),\n(2);\n",
     "-- part 2: line 2 here is line 3 of the dump\ninsert t values\n({long});",
   ]
@@ -695,17 +686,19 @@ test "what moves under a limit is labeled with its own place, whatever came late
 test "a label counts toward the limit, and so does a byte order mark before it" {
   start = each("", "\u{feff}")
   size = start.size + first_label.size
-  expect with_labels("{start}a;b;", limit: size + 4) == ["{start}{first_label}a;b;"]
-  expect with_labels("{start}a;b;", limit: size + 3)
+  expect parts_or_flaw("{start}a;b;", limit: size + 4, has_labels: true)
+    == ["{start}{first_label}a;b;"]
+  expect parts_or_flaw("{start}a;b;", limit: size + 3, has_labels: true)
     == ["{start}{first_label}a;", "-- part 2: line 2 here is line 1 of the dump\nb;"]
-  expect with_labels(start, limit: size) == ["{start}{first_label}"]
-  expect with_labels(start, limit: size - 1) == over_limit("line 1, byte 1", "{size}")
+  expect parts_or_flaw(start, limit: size, has_labels: true) == ["{start}{first_label}"]
+  expect parts_or_flaw(start, limit: size - 1, has_labels: true)
+    == over_limit("line 1, byte 1", "{size}")
 }
 
 test "a label that gains a digit can be what doesn't fit" {
   dump = "a;".repeat(10)
-  expect with_labels(dump, limit: 47) == over_limit("line 1, byte 19", "48")
-  expect with_labels(dump, limit: 48).size == 10
+  expect parts_or_flaw(dump, limit: 47, has_labels: true) == over_limit("line 1, byte 19", "48")
+  expect parts_or_flaw(dump, limit: 48, has_labels: true).size == 10
 }
 
 test "the parts of a valid dump have the labels that the rules give" (seed: u32) {
@@ -714,11 +707,8 @@ test "the parts of a valid dump have the labels that the rules give" (seed: u32)
   for _ in 0..6 {
     target = [Size.largest(), 1, 1 + rng.below(400)][rng.below(3)]
     limit: Target? = if rng.below(3) == 0 { none } else { 1 + rng.below(dump.size + 110) }
-    outcome = labeled(dump, target, limit, small_piece_size + rng.below(2) * rng.below(2000))
-    expect outcome == limits.expected(dump, target, limit else Size.largest(), has_labels: true)
-    if outcome.refusal is none {
-      expect outcome.parts.flat_map(part => loader.load(part).effects) == loader.load(dump).effects
-    }
+    sizes = Sizes { target, limit, has_labels: true }
+    check_against_rules(dump, sizes, rng.below(2) * rng.below(2000))
   }
 }
 
@@ -739,7 +729,7 @@ test "counting on from a label, each row is on its own line of the dump" (seed: 
   }
 
   limit: Target? = if rng.below(2) == 0 { none } else { 600 + rng.below(600) }
-  for part in with_labels(dump, 1 + rng.below(1500), limit) {
+  for part in parts_or_flaw(dump, 1 + rng.below(1500), limit, has_labels: true) {
     lines = part.split('\n').list()
     words = lines[0].words().list()
     (some(here), some(there)) = (words[4].to_int(), words[8].to_int()) else panic("no label")
@@ -757,16 +747,11 @@ test "counting on from a label, each row is on its own line of the dump" (seed: 
 test "without a limit, labels move no cut and change no flaw" (seed: u32) {
   var rng = random.new(seed)
   dump = samples.damaged(edit rng, samples.valid_dump(edit rng))
-  (target, piece_size) = (1 + rng.below(400), min_piece_size + rng.below(500))
-  expect labeled_answer(dump, target, piece_size) == answer(dump, target, piece_size)
-}
-
-// Leaves out each part's first line.
-fn labeled_answer(dump: [u8], target: Target, piece_size: Size) -> Answer {
-  outcome = split_bytes(dump, target, piece_size, has_labels: true) catch flaw {
-    return :refused(flaw)
+  (target, extra) = (1 + rng.below(400), rng.below(500))
+  var labeled = answer(dump, Sizes { target, has_labels: true }, extra)
+  if edit labeled is :parts(outcome) {
+    for edit part in outcome.parts { part.remove_range(0, part.find_or_end('\n') + 1) }
   }
 
-  parts = outcome.parts.map(part => copy part[part.find_or_end('\n') + 1..])
-  :parts(Outcome { parts, cuts: outcome.cuts })
+  expect labeled == answer(dump, Sizes { target }, extra)
 }
