@@ -7,7 +7,7 @@ import server/scenarios {
 }
 import sim
 import ./limits
-import ./loader { Effect }
+import ./loader
 import ./samples
 
 const sample = "drop a;\ndrop ';';\n"
@@ -26,8 +26,40 @@ fn with_small_tool(scene: fn()) {
   scenarios.run(small_main, autostart: false, files: [("dump", long), ("other", sample)], scene)
 }
 
+// Splits the dump into out/.
+fn split_with(dump: Str, options: Str) -> CommandResult {
+  write_file("dump.sql", dump)
+  run_command("dump.sql out {options}")
+}
+
+// `largest` is the number of the largest part, which has `size` bytes.
+fn success(count: Int, largest: Int, size: Int) -> CommandResult {
+  parts = if count == 1 { "1 part" } else { "{count} parts" }
+  name = part_name(largest)
+  CommandResult {
+    stdout: "Wrote {parts}. The largest is {name}, with {size.with_commas()} bytes.\n",
+  }
+}
+
+expect success(1, 1, 1000).stdout
+  == "Wrote 1 part. The largest is part-000001.sql, with 1,000 bytes.\n"
+
 fn failure(exit_code: u8, message: Str) -> CommandResult {
   CommandResult { exit_code, stderr: "dump-split: {message}\n" }
+}
+
+fn part_name(number: Int) -> Text { "part-{number.zero_pad(6)}.sql" }
+
+// The parts that are anywhere on the disk, even in a hidden folder, in the order of their names.
+fn part_paths() -> List<Text> {
+  main_host().edit_disk(disk => disk.files.keys().filter(path => path.contains("/part-"))).sorted()
+}
+
+// Reads those parts, which all have to be in out/, and numbered from 1.
+fn written_parts() -> List<Text> {
+  paths = part_paths()
+  expect paths == List.filled_by(paths.size, i => "out/{part_name(i + 1)}")
+  paths.map(path => read_file(path) else panic("it was just listed"))
 }
 
 test "it writes numbered parts, and names the largest" with scenarios {
@@ -43,21 +75,13 @@ test "it reads standard input, and an empty dump has one empty part" with scenar
   with_tool(() => {
     expect run_command("- out", input: sample).exit_code == 0
     expect read_file("out/part-000001.sql") == sample
-    expect run_command("- empty")
-      == CommandResult { stdout: "Wrote 1 part. The largest is part-000001.sql, with 0 bytes.\n" }
+    expect run_command("- empty") == success(1, 1, 0)
   })
-}
-
-// Splits the dump into out/, with a part ending wherever it may.
-fn split_finely(dump: Str) -> CommandResult {
-  write_file("dump.sql", dump)
-  run_command("dump.sql out --size 1")
 }
 
 test "INSERT IGNORE INTO is broken between rows" with scenarios {
   with_tool(() => {
-    expect split_finely("INSERT IGNORE INTO t VALUES (1),(2),(3);\n")
-      == CommandResult { stdout: "Wrote 3 parts. The largest is part-000001.sql, with 33 bytes.\n" }
+    expect split_with("INSERT IGNORE INTO t VALUES (1),(2),(3);\n", "--size 1") == success(3, 1, 33)
     expect read_file("out/part-000001.sql") == "INSERT IGNORE INTO t VALUES (1);\n"
     expect read_file("out/part-000002.sql") == "INSERT IGNORE INTO t VALUES(2);\n"
     expect read_file("out/part-000003.sql") == "INSERT IGNORE INTO t VALUES(3);\n"
@@ -69,8 +93,7 @@ test "so are INSERT OR IGNORE INTO, INSERT OR REPLACE INTO and REPLACE INTO" wit
     + "INSERT OR /* ; */ REPLACE\nINTO b VALUES (3),(4);\n"
     + "DELIMITER $$\nREPLACE INTO `c d` (id, note) VALUES (5,'a'), (6,'x$$y')$$\n"
   with_tool(() => {
-    expect split_finely(dump)
-      == CommandResult { stdout: "Wrote 8 parts. The largest is part-000007.sql, with 83 bytes.\n" }
+    expect split_with(dump, "--size 1") == success(8, 7, 83)
     expect read_file("out/part-000008.sql")
       == "USE shop;\nDELIMITER $$\nREPLACE INTO `c d` (id, note) VALUES (6,'x$$y')$$\n"
   })
@@ -81,18 +104,15 @@ test "an insert is kept whole in a transaction, or if it has any other opening" 
     + "INSERT OVERWRITE INTO t VALUES (3),(4);\nINSERT OR ABORT INTO t VALUES (5),(6);\n"
     + "INSERT IGNORE t VALUES (7),(8);\nREPLACE t VALUES (9),(10);\n"
     + "REPLACE INTO t SELECT a, b FROM u;\n"
-  with_tool(() => {
-    expect split_finely(dump)
-      == CommandResult { stdout: "Wrote 6 parts. The largest is part-000001.sql, with 46 bytes.\n" }
-  })
+  with_tool(() => { expect split_with(dump, "--size 1") == success(6, 1, 46) })
 }
 
 test "nothing can follow the rows of an INSERT IGNORE INTO" with scenarios {
   dump = "a;\nINSERT IGNORE INTO t VALUES (1),(2) ON DUPLICATE KEY UPDATE a = 1;\n"
   reason = "only rows with commas between them can follow an insert's VALUES"
   with_tool(() => {
-    expect split_finely(dump) == failure(1, "line 2, byte 40: {reason}")
-    expect read_file("out/part-000001.sql") is none
+    expect split_with(dump, "--size 1") == failure(1, "line 2, byte 40: {reason}")
+    expect part_paths() == []
   })
 }
 
@@ -110,8 +130,9 @@ test "under another terminator, a semicolon can't hide a setting or a transactio
 
   reason = "end the statement before this setting or transaction with the terminator"
   with_tool(() => {
-    expect split_finely("DELIMITER $$\n{statements}") == failure(1, "{position}: {reason}")
-    expect read_file("out/part-000001.sql") is none
+    expect split_with("DELIMITER $$\n{statements}", "--size 1")
+      == failure(1, "{position}: {reason}")
+    expect part_paths() == []
   })
 }
 
@@ -123,8 +144,8 @@ test "two unquoted columns can't hide a setting" with scenarios {
 
   reason = "quote the name before this =, or it would be read as BEGIN or CASE"
   with_tool(() => {
-    expect split_finely(dump) == failure(1, "{position}: {reason}")
-    expect read_file("out/part-000001.sql") is none
+    expect split_with(dump, "--size 1") == failure(1, "{position}: {reason}")
+    expect part_paths() == []
   })
 }
 
@@ -132,11 +153,7 @@ test "names, blocks and semicolons that hide nothing are accepted" with scenario
   dump = "SET begin = 1;\nUPDATE t SET `begin` = 1, `case` = 2;\nDELIMITER $$\nDROP PROCEDURE p;\n"
     + "CREATE PROCEDURE p() BEGIN a; SET begin = 2; START TRANSACTION; COMMIT; END;$$\n"
     + "b; BEGIN c; END$$\nUPDATE t SET a = '; SET b = 1'$$\n"
-  with_tool(() => {
-    expect split_finely(dump) == CommandResult {
-      stdout: "Wrote 6 parts. The largest is part-000004.sql, with 138 bytes.\n",
-    }
-  })
+  with_tool(() => { expect split_with(dump, "--size 1") == success(6, 4, 138) })
 }
 
 test "a part is copied whole, wherever it ends in a block" with scenarios {
@@ -162,14 +179,9 @@ test "the files of a random dump load as the dump does" (seed: u32) with scenari
   with_small_tool(() => {
     write_file("random", dump)
     outcome = run_command(command, input: dump)
-    var effects = List<Effect>(), count = 0
-    while read_file("out/part-{(count + 1).zero_pad(6)}.sql") is some(part) {
-      effects.append(loader.load(part).effects)
-      count += 1
-    }
-
-    expect outcome.exit_code == 0 and outcome.stdout.starts_with("Wrote {count} part")
-    expect effects == loader.load(dump).effects
+    parts = written_parts()
+    expect outcome.exit_code == 0 and outcome.stdout.starts_with("Wrote {parts.size} part")
+    expect parts.flat_map(part => loader.load(part).effects) == loader.load(dump).effects
   })
 }
 
@@ -177,13 +189,8 @@ test "a damaged dump leaves no parts" with scenarios {
   with_tool(() => {
     expect run_command("- out -s 1", input: "a;\nb;\nc")
       == failure(1, "line 3, byte 7: the dump ends before this statement's terminator")
-    expect read_file("out/part-000001.sql") is none
+    expect part_paths() == []
   })
-}
-
-// This counts those in the hidden folder too.
-fn part_count() -> Size {
-  main_host().edit_disk(disk => disk.files.count((path, _) => path.ends_with(".sql")))
 }
 
 test "however and whenever a dump changes while it's read, there are no parts" with scenarios {
@@ -199,7 +206,7 @@ test "however and whenever a dump changes while it's read, there are no parts" w
     var begun: Int = 0
     for operation in 1..1000 {
       write_file("live", dump)
-      earlier_parts = part_count()
+      earlier_parts = part_paths().size
       (outcome, parts_seen) = sim.pause_at_file_operation(
         operation,
         1m,
@@ -207,14 +214,14 @@ test "however and whenever a dump changes while it's read, there are no parts" w
         _ => {
           main_host().edit_disk(disk => { disk.time += 1_000_000_000 })
           write_file("live", later)
-          part_count() - earlier_parts
+          part_paths().size - earlier_parts
         },
       )
 
       seen = parts_seen else return
       begun = max(begun, seen)  // A refused run ends by removing its parts.
       if outcome == failure(2, "the dump changed while it was being read") {
-        expect part_count() == earlier_parts
+        expect part_paths().size == earlier_parts
       } else if begun == 0 {
         expect outcome == on_later  // It wasn't open yet.
       } else {
@@ -273,24 +280,6 @@ test "two runs never mix their parts in one folder" with scenarios {
   with_tool(() => check_concurrent("dump out -s 1", "other out -s 1", busy: ["busy"]))
 }
 
-// Returns the parts in out/.
-fn written_parts() -> List<Text> {
-  var parts = List<Text>()
-  while read_file("out/part-{(parts.size + 1).zero_pad(6)}.sql") is some(part) { parts.push(part) }
-  parts
-}
-
-fn split_with(dump: Str, options: Str) -> CommandResult {
-  write_file("dump.sql", dump)
-  run_command("dump.sql out {options}")
-}
-
-fn success(count: Int, largest: Int, size: Int) -> CommandResult {
-  CommandResult {
-    stdout: "Wrote {count} parts. The largest is part-00000{largest}.sql, with {size} bytes.\n",
-  }
-}
-
 const seven_rows = "USE shop;\nINSERT INTO t VALUES (1),(2),(3),(4),(5),(6),(7);\n"
 const short_work = "a;\nb;\nBEGIN;\nINSERT INTO t VALUES (1),(2);\nCOMMIT;\nc;\nd;\ne;\nf;\ng;\n"
 
@@ -336,7 +325,7 @@ test "a transaction or a row that fits in no part leaves no parts" with scenario
 
   with_tool(() => {
     expect split_with(dump, "--limit {limit}") == failure(1, "{reason}, which is over the limit")
-    expect part_count() == 1  // That's dump.sql.
+    expect part_paths() == []
   })
 }
 
@@ -428,7 +417,7 @@ test "a change to the dump is reported ahead of a part that can't fit" with scen
         _ => {
           main_host().edit_disk(disk => { disk.time += 1_000_000_000 })
           write_file("live", dump)
-          part_count()
+          part_paths().size
         },
       )
 
@@ -499,9 +488,7 @@ test "a label's numbers have no commas or padding" with scenarios {
   rows = List.filled_by(1150, i => "({1000 + i}),\n").join("")
   with_tool(() => {
     expect split_with("{"a;\n".repeat(9)}INSERT INTO t VALUES\n{rows}(0);\n", "--size 700 --label")
-      == CommandResult {
-        stdout: "Wrote 14 parts. The largest is part-000013.sql, with 774 bytes.\n",
-      }
+      == success(14, 13, 774)
 
     expect written_parts()[12].starts_with(label(13, 2, 1060))
   })
@@ -524,8 +511,7 @@ test "a byte order mark stays ahead of the label" with scenarios {
 
 test "an empty dump's part has just its label" with scenarios {
   with_tool(() => {
-    expect split_with("", "--label")
-      == CommandResult { stdout: "Wrote 1 part. The largest is part-000001.sql, with 45 bytes.\n" }
+    expect split_with("", "--label") == success(1, 1, 45)
     expect written_parts() == [label(1, 2, 1)]
   })
 }
@@ -541,7 +527,7 @@ test "a label that's over the limit by itself leaves no parts" with scenarios {
   with_tool(() => {
     expect split_with("", "--label --limit 44")
       == failure(1, "line 1, byte 1: this needs a part of 45 bytes, which is over the limit")
-    expect part_count() == 1  // That's dump.sql.
+    expect part_paths() == []
   })
 }
 
@@ -558,11 +544,6 @@ test "the files of a random dump have the labels that the rules give" (seed: u32
 }
 
 type Tampering = removal | renaming | shortening | lengthening
-
-// The parts that are anywhere on the disk, even in a hidden folder, in the order of their names.
-fn part_paths() -> List<Text> {
-  main_host().edit_disk(disk => disk.files.keys().filter(path => path.contains("/part-"))).sorted()
-}
 
 // Does to a file what another program might.
 fn tamper(name: Str, how: Tampering) {
@@ -632,7 +613,7 @@ test "however and whenever parts are changed, the first of them is named" with s
       }
 
       expect outcome.exit_code == 3 and outcome.stdout == "" and part_paths() == []
-      expect outcome.stderr.contains("part-00000{1 + operation % max(begun - 1, 1)}.sql")
+      expect outcome.stderr.contains(part_name(1 + operation % max(begun - 1, 1)))
       if begun == 5 { return }
     }
 
@@ -752,15 +733,14 @@ fn calls(count: Size) -> Text { "CALL x();\n".repeat(count) }
 
 test "a KB has 1,000 bytes, in a limit or a size" with scenarios {
   with_tool(() => {
-    expect split_with(calls(150), "--limit 1KB").stdout
-      == "Wrote 2 parts. The largest is part-000001.sql, with 1,000 bytes.\n"
+    expect split_with(calls(150), "--limit 1KB") == success(2, 1, 1000)
     expect run_command("- half --size 0.5kb", input: calls(150)) == success(3, 1, 500)
   })
 }
 
 test "a K or a KiB has 1,024 bytes, even for a folder with a long name" with scenarios {
   with_tool(() => {
-    expect run_command("- {"p".repeat(250)} --size 1KiB --limit 1K", input: calls(200)).stdout
-      == "Wrote 2 parts. The largest is part-000001.sql, with 1,020 bytes.\n"
+    expect run_command("- {"p".repeat(250)} --size 1KiB --limit 1K", input: calls(200))
+      == success(2, 1, 1020)
   })
 }
