@@ -62,6 +62,32 @@ fn written_parts() -> List<Text> {
   paths.map(path => read_file(path) else panic("it was just listed"))
 }
 
+// Runs the command once for each of its file operations, and calls `interfere` with that one's
+// number just before it. `check` gets the run's outcome, what `interfere` returned, and the number.
+// Returns the outcome of the last run, which was left alone unless `interfere` returned `until`.
+fn pause_at_each_file_operation<T: Equal + Copy>(
+  command: Str,
+  prepare: fn(),
+  interfere: concurrent fn(Int) -> T,
+  check: fn(CommandResult, T, Int),
+  until: T? = none,
+) -> CommandResult {
+  for operation in 1..1000 {
+    prepare()
+    (outcome, paused) = sim.pause_at_file_operation(
+      operation,
+      1m,
+      () => run_command(command),
+      _ => interfere(operation),
+    )
+    seen = paused else return outcome
+    check(outcome, seen, operation)
+    if until == seen { return outcome }
+  }
+
+  panic("a run has fewer file operations than that")
+}
+
 test "it writes numbered parts, and names the largest" with scenarios {
   with_tool(() => {
     expect run_command("dump out --size 1")
@@ -193,6 +219,12 @@ test "a damaged dump leaves no parts" with scenarios {
   })
 }
 
+// Writes the file named live again, a second later.
+fn change_live(dump: Str) {
+  main_host().edit_disk(disk => { disk.time += 1_000_000_000 })
+  write_file("live", dump)
+}
+
 test "however and whenever a dump changes while it's read, there are no parts" with scenarios {
   // It's a small file or a large one, and its last statement may not be all there yet.
   dump = each("a;", "drop a;").repeat(7) + each("z;", "z")
@@ -203,33 +235,31 @@ test "however and whenever a dump changes while it's read, there are no parts" w
     on_later = run_command("live later -s 1")
     write_file("live", dump)
     on_first = run_command("live first -s 1")
+    earlier_parts = part_paths().size
     var begun: Int = 0
-    for operation in 1..1000 {
-      write_file("live", dump)
-      earlier_parts = part_paths().size
-      (outcome, parts_seen) = sim.pause_at_file_operation(
-        operation,
-        1m,
-        () => run_command("live out{operation} -s 1"),
-        _ => {
-          main_host().edit_disk(disk => { disk.time += 1_000_000_000 })
-          write_file("live", later)
-          part_paths().size - earlier_parts
-        },
-      )
+    undisturbed = pause_at_each_file_operation(
+      "live out -s 1",
+      prepare: () => {
+        write_file("live", dump)
+        tamper("out", :removal)
+      },
+      interfere: _ => {
+        change_live(later)
+        part_paths().size - earlier_parts
+      },
+      check: (outcome, parts_seen, _) => {
+        begun = max(begun, parts_seen)  // A refused run ends by removing its parts.
+        if outcome == failure(2, "the dump changed while it was being read") {
+          expect part_paths().size == earlier_parts
+        } else if begun == 0 {
+          expect outcome == on_later  // It wasn't open yet.
+        } else {
+          expect begun >= 5 and outcome == on_first  // The reader is at most three parts ahead.
+        }
+      },
+    )
 
-      seen = parts_seen else return
-      begun = max(begun, seen)  // A refused run ends by removing its parts.
-      if outcome == failure(2, "the dump changed while it was being read") {
-        expect part_paths().size == earlier_parts
-      } else if begun == 0 {
-        expect outcome == on_later  // It wasn't open yet.
-      } else {
-        expect begun >= 5 and outcome == on_first  // The reader is at most three parts ahead.
-      }
-    }
-
-    panic("a run has fewer file operations than that")
+    expect undisturbed == on_first
   })
 }
 
@@ -408,32 +438,23 @@ test "a change to the dump is reported ahead of a part that can't fit" with scen
   refusal = failure(1, "line 1, byte 64: this needs a part of 105 bytes, which is over the limit")
   with_small_tool(() => {
     var changes_seen = 0
-    for operation in 1..1000 {
-      write_file("live", dump)
-      (outcome, paused) = sim.pause_at_file_operation(
-        operation,
-        1m,
-        () => run_command("live out --limit 7"),
-        _ => {
-          main_host().edit_disk(disk => { disk.time += 1_000_000_000 })
-          write_file("live", dump)
-          part_paths().size
-        },
-      )
+    undisturbed = pause_at_each_file_operation(
+      "live out --limit 7",
+      prepare: () => write_file("live", dump),
+      interfere: _ => {
+        change_live(dump)
+        part_paths().size
+      },
+      check: (outcome, begun, _) => {
+        if outcome == failure(2, "the dump changed while it was being read") {
+          changes_seen += 1
+        } else {
+          expect outcome == refusal and (begun == 0 or changes_seen > 0)
+        }
+      },
+    )
 
-      begun = paused else {
-        expect changes_seen > 0 and outcome == refusal
-        return
-      }
-
-      if outcome == failure(2, "the dump changed while it was being read") {
-        changes_seen += 1
-      } else {
-        expect outcome == refusal and (begun == 0 or changes_seen > 0)
-      }
-    }
-
-    panic("a run has fewer file operations than that")
+    expect changes_seen > 0 and undisturbed == refusal
   })
 }
 
@@ -591,33 +612,30 @@ test "however and whenever parts are changed, the first of them is named" with s
 
   with_small_tool(() => {
     write_file("five", "a;b;c;d;e;")
-    for operation in 1..1000 {
-      write_file(leftover, "stale")
-      (outcome, paused) = sim.pause_at_file_operation(
-        operation,
-        1m,
-        () => run_command("five {folder} -s 1"),
-        _ => {
-          paths = part_paths()
-          if paths.size >= 2 { tamper(paths[operation % (paths.size - 1)], how) }
-          if paths.last() is some(latest) { tamper(latest, :removal) }
-          paths.size
-        },
-      )
-
-      begun = paused else break
-      if begun == 0 {
-        expect outcome.exit_code == 0 and part_paths().size == 5
+    last = pause_at_each_file_operation(
+      "five {folder} -s 1",
+      prepare: () => {
+        write_file(leftover, "stale")
         tamper(folder, :removal)
-        continue
-      }
+      },
+      interfere: operation => {
+        paths = part_paths()
+        if paths.size >= 2 { tamper(paths[operation % (paths.size - 1)], how) }
+        if paths.last() is some(latest) { tamper(latest, :removal) }
+        paths.size
+      },
+      check: (outcome, begun, operation) => {
+        if begun == 0 {
+          expect outcome.exit_code == 0 and part_paths().size == 5
+        } else {
+          expect outcome.exit_code == 3 and outcome.stdout == "" and part_paths() == []
+          expect outcome.stderr.contains(part_name(1 + operation % max(begun - 1, 1)))
+        }
+      },
+      until: 5,
+    )
 
-      expect outcome.exit_code == 3 and outcome.stdout == "" and part_paths() == []
-      expect outcome.stderr.contains(part_name(1 + operation % max(begun - 1, 1)))
-      if begun == 5 { return }
-    }
-
-    panic("every run begins a fifth part")
+    expect last.exit_code == 3  // So some run was paused in its fifth part.
   })
 }
 
@@ -712,20 +730,17 @@ test "parts have their dump's privacy, whatever the modes and the umask" (seed: 
 test "at no moment can anyone else read a file with a private dump's bytes" with scenarios {
   with_moving_work(() => {
     set_mode("work", 0o640)
-    for operation in 1..1000 {
-      earlier = main_host().edit_disk(disk => disk.files.keys())
-      (outcome, modes) = sim.pause_at_file_operation(
-        operation,
-        1m,
-        () => run_command("work out{operation} --limit 120"),
-        _ => new_files_modes(earlier),
-      )
+    earlier = main_host().edit_disk(disk => disk.files.keys())
+    undisturbed = pause_at_each_file_operation(
+      "work out --limit 120",
+      prepare: () => tamper("out", :removal),
+      interfere: _ => new_files_modes(earlier),
+      check: (outcome, modes, _) => {
+        expect outcome.exit_code == 0 and modes.all(mode => mode == 0o600)
+      },
+    )
 
-      expect outcome.exit_code == 0
-      expect (modes else return).all(mode => mode == 0o600)
-    }
-
-    panic("a run has fewer file operations than that")
+    expect undisturbed.exit_code == 0
   })
 }
 
