@@ -10,6 +10,8 @@ import ./limits
 import ./loader
 import ./samples
 
+// ## Helpers
+
 const sample = "drop a;\ndrop ';';\n"
 
 fn with_tool(scene: fn()) {
@@ -24,6 +26,13 @@ fn small_main() -> u8 {
 fn with_small_tool(scene: fn()) {
   long = "insert t values {"('some text'),".repeat(6)}(1);"
   scenarios.run(small_main, autostart: false, files: [("dump", long), ("other", sample)], scene)
+}
+
+fn with_moving_work(scene: fn()) {
+  with_small_tool(() => {
+    write_file("work", "{"drop a;".repeat(5)}begin;{"drop b;".repeat(15)}commit;")
+    scene()
+  })
 }
 
 // Splits the dump into out/.
@@ -62,6 +71,40 @@ fn written_parts() -> List<Text> {
   paths.map(path => read_file(path) else panic("it was just listed"))
 }
 
+// The command reads the file named random, or standard input.
+fn check_files(dump: Str, command: Str, expected: limits.Expected) {
+  with_small_tool(() => {
+    write_file("random", dump)
+    outcome = run_command(command, input: dump)
+    expect written_parts() == expected.parts.map(part => part.utf8_lossy())
+    expect if expected.refusal is some(reason) {
+      outcome == failure(1, reason)
+    } else {
+      outcome.exit_code == 0
+    }
+  })
+}
+
+type Tampering = removal | renaming | shortening | lengthening
+
+// Does to a file what another program might.
+fn tamper(name: Str, how: Tampering) {
+  main_host()
+    .run_function(
+      () => {
+        path = system.any_path(name)
+        match how {
+          :removal => io.remove_tree(path)
+          :renaming => io.rename(path, "moved")
+          :shortening => io.open_to_write(path).resize(1)
+          :lengthening => io.open_to_write(path).add("x")
+        }
+      } catch e {
+        panic("{e}")
+      }
+    )
+}
+
 // Runs the command once for each of its file operations, and calls `interfere` with that one's
 // number just before it. `check` gets the run's outcome, what `interfere` returned, and the number.
 // Returns the outcome of the last run, which was left alone unless `interfere` returned `until`.
@@ -88,6 +131,8 @@ fn pause_at_each_file_operation<T: Equal + Copy>(
   panic("a run has fewer file operations than that")
 }
 
+// ## Writing parts
+
 test "it writes numbered parts, and names the largest" with scenarios {
   with_tool(() => {
     expect run_command("dump out --size 1")
@@ -104,6 +149,84 @@ test "it reads standard input, and an empty dump has one empty part" with scenar
     expect run_command("- empty") == success(1, 1, 0)
   })
 }
+
+test "a part is copied whole, wherever it ends in a block" with scenarios {
+  // The statement has 256 KiB and a few bytes more or less.
+  long = "a '{"x".repeat((256 << 10) - 5 + each(-41, -9, -8, -7, 0, 1, 24, 25, 26, 33))}';"
+  with_tool(() => {
+    write_file("long", "use d;  " + long + long + long)
+    expect run_command("long out --size 300K").exit_code == 0
+    expect read_file("out/part-000001.sql") == "use d;  " + long + long
+    expect read_file("out/part-000002.sql") == "use d;\n" + long
+    expect run_command("long small --size 1K").exit_code == 0
+    expect read_file("small/part-000001.sql") == "use d;  " + long
+    expect read_file("small/part-000002.sql") == "use d;\n" + long
+    expect read_file("small/part-000003.sql") == "use d;\n" + long
+  })
+}
+
+// The proofs stop at the blocks that the reader sends, so this follows them into the files.
+test "the files of a random dump load as the dump does" (seed: u32) with scenarios {
+  var rng = random.new(seed)
+  dump = samples.valid_dump(edit rng)
+  command = "{["random", "-"][rng.below(2)]} out -s {1 + rng.below(300)}"
+  with_small_tool(() => {
+    write_file("random", dump)
+    outcome = run_command(command, input: dump)
+    parts = written_parts()
+    expect outcome.exit_code == 0 and outcome.stdout.starts_with("Wrote {parts.size} part")
+    expect parts.flat_map(part => loader.load(part).effects) == loader.load(dump).effects
+  })
+}
+
+// ## Options and units
+
+test "a missing dump or a bad size exits with 2" with scenarios {
+  with_tool(() => {
+    expect run_command("x out") == failure(2, "can't read the dump: \"x\": no such file or folder")
+    refused = run_command("dump out --size {each("0", "lots", "1.5")}")
+    expect refused.exit_code == 2 and refused.stderr.contains("--size has to be 1 or more bytes")
+  })
+}
+
+test "a bad limit exits with 2" with scenarios {
+  with_tool(() => {
+    refused = split_with("a;\n", "--limit {each("0", "lots", "1.5")}")
+    expect refused.exit_code == 2 and refused.stderr.contains("--limit has to be 1 or more bytes")
+  })
+}
+
+test parse_target {
+  "1"    => 1
+  "500K" => 512_000
+  "2g"   => 2_147_483_648
+  "-1"   => none
+}
+
+test "every unit has its size, in any case" {
+  (prefix, power) = each(("k", 1), ("m", 2), ("g", 3), ("t", 4), ("p", 5))
+  (suffix, base) = each(("b", 1000), ("", 1024), ("i", 1024), ("ib", 1024))
+  unit = each(prefix, prefix.upper_ascii()) + each(suffix, suffix.upper_ascii())
+  expect parse_target("3{each("", " ")}{unit}") == 3 * base.pow(power)
+}
+
+fn calls(count: Size) -> Text { "CALL x();\n".repeat(count) }
+
+test "a KB has 1,000 bytes, in a limit or a size" with scenarios {
+  with_tool(() => {
+    expect split_with(calls(150), "--limit 1KB") == success(2, 1, 1000)
+    expect run_command("- half --size 0.5kb", input: calls(150)) == success(3, 1, 500)
+  })
+}
+
+test "a K or a KiB has 1,024 bytes, even for a folder with a long name" with scenarios {
+  with_tool(() => {
+    expect run_command("- {"p".repeat(250)} --size 1KiB --limit 1K", input: calls(200))
+      == success(2, 1, 1020)
+  })
+}
+
+// ## Inserts
 
 test "INSERT IGNORE INTO is broken between rows" with scenarios {
   with_tool(() => {
@@ -141,6 +264,8 @@ test "nothing can follow the rows of an INSERT IGNORE INTO" with scenarios {
     expect part_paths() == []
   })
 }
+
+// ## Settings and transactions that could go unseen
 
 test "under another terminator, a semicolon can't hide a setting or a transaction" with scenarios {
   (statements, position) = each(
@@ -182,133 +307,37 @@ test "names, blocks and semicolons that hide nothing are accepted" with scenario
   with_tool(() => { expect split_with(dump, "--size 1") == success(6, 4, 138) })
 }
 
-test "a part is copied whole, wherever it ends in a block" with scenarios {
-  // The statement has 256 KiB and a few bytes more or less.
-  long = "a '{"x".repeat((256 << 10) - 5 + each(-41, -9, -8, -7, 0, 1, 24, 25, 26, 33))}';"
-  with_tool(() => {
-    write_file("long", "use d;  " + long + long + long)
-    expect run_command("long out --size 300K").exit_code == 0
-    expect read_file("out/part-000001.sql") == "use d;  " + long + long
-    expect read_file("out/part-000002.sql") == "use d;\n" + long
-    expect run_command("long small --size 1K").exit_code == 0
-    expect read_file("small/part-000001.sql") == "use d;  " + long
-    expect read_file("small/part-000002.sql") == "use d;\n" + long
-    expect read_file("small/part-000003.sql") == "use d;\n" + long
-  })
-}
+test "a savepoint is refused outside a transaction, or behind a semicolon" with scenarios {
+  outside = "open a transaction first, or this savepoint could be cut off from its statements"
+  hidden = "end the statement before this setting or transaction with the terminator"
+  (dump, reason) = each(
+    (
+      "CREATE TABLE t (a INT);\nSAVEPOINT s;\nINSERT INTO t VALUES (1),(2),(3),(4);\nRELEASE s;\n",
+      "line 2, byte 25: {outside}",
+    ),
+    ("BEGIN;\nSAVEPOINT s;\nCOMMIT;\nSavepoint s;\na;\n", "line 4, byte 29: {outside}"),
+    ("DELIMITER $$\nBEGIN$$\na; /* next */ savepoint s$$\nCOMMIT$$\n", "line 3, byte 36: {hidden}"),
+  )
 
-// The proofs stop at the blocks that the reader sends, so this follows them into the files.
-test "the files of a random dump load as the dump does" (seed: u32) with scenarios {
-  var rng = random.new(seed)
-  dump = samples.valid_dump(edit rng)
-  command = "{["random", "-"][rng.below(2)]} out -s {1 + rng.below(300)}"
-  with_small_tool(() => {
-    write_file("random", dump)
-    outcome = run_command(command, input: dump)
-    parts = written_parts()
-    expect outcome.exit_code == 0 and outcome.stdout.starts_with("Wrote {parts.size} part")
-    expect parts.flat_map(part => loader.load(part).effects) == loader.load(dump).effects
-  })
-}
-
-test "a damaged dump leaves no parts" with scenarios {
   with_tool(() => {
-    expect run_command("- out -s 1", input: "a;\nb;\nc")
-      == failure(1, "line 3, byte 7: the dump ends before this statement's terminator")
+    expect split_with(dump, "--size {each(64, 1)}") == failure(1, reason)
     expect part_paths() == []
   })
 }
 
-// Writes the file named live again, a second later.
-fn change_live(dump: Str) {
-  main_host().edit_disk(disk => { disk.time += 1_000_000_000 })
-  write_file("live", dump)
-}
-
-test "however and whenever a dump changes while it's read, there are no parts" with scenarios {
-  // It's a small file or a large one, and its last statement may not be all there yet.
-  dump = each("a;", "drop a;").repeat(7) + each("z;", "z")
-  start = dump[..dump.size - 2]
-  later = each(dump + ";", "{start}y;", "{start});", copy dump[..2], copy dump)
-  with_small_tool(() => {
-    write_file("live", later)
-    on_later = run_command("live later -s 1")
-    write_file("live", dump)
-    on_first = run_command("live first -s 1")
-    earlier_parts = part_paths().size
-    var begun: Int = 0
-    undisturbed = pause_at_each_file_operation(
-      "live out -s 1",
-      prepare: () => {
-        write_file("live", dump)
-        tamper("out", :removal)
-      },
-      interfere: _ => {
-        change_live(later)
-        part_paths().size - earlier_parts
-      },
-      check: (outcome, parts_seen, _) => {
-        begun = max(begun, parts_seen)  // A refused run ends by removing its parts.
-        if outcome == failure(2, "the dump changed while it was being read") {
-          expect part_paths().size == earlier_parts
-        } else if begun == 0 {
-          expect outcome == on_later  // It wasn't open yet.
-        } else {
-          expect begun >= 5 and outcome == on_first  // The reader is at most three parts ahead.
-        }
-      },
-    )
-
-    expect undisturbed == on_first
-  })
-}
-
-test "nothing is overwritten" with scenarios {
+test "a savepoint is accepted in a transaction or a block, and as a name" with scenarios {
+  work = "BEGIN;\nSAVEPOINT s;\nINSERT INTO t VALUES (1),(2);\nRELEASE SAVEPOINT s;\nCOMMIT;\n"
+  rest = "CREATE PROCEDURE p() BEGIN a; SAVEPOINT s; END;\n"
+    + "SET savepoint = 1;\nINSERT INTO savepoint VALUES (3),(4);\n"
   with_tool(() => {
-    expect run_command("dump out").exit_code == 0
-    expect run_command("other out") == failure(3, "can't write the parts: out: it already exists")
-    expect run_command("dump dump") == failure(3, "can't write the parts: dump: it already exists")
-    expect read_file("out/part-000001.sql") == sample and read_file("dump") == sample
+    expect split_with(work + rest, "--size 1") == success(5, 1, 79)
+    parts = written_parts()
+    expect parts[0] == work
+    expect parts[4] == "SET savepoint = 1;\nINSERT INTO savepoint VALUES(4);\n"
   })
 }
 
-test "a missing dump or a bad size exits with 2" with scenarios {
-  with_tool(() => {
-    expect run_command("x out") == failure(2, "can't read the dump: \"x\": no such file or folder")
-    refused = run_command("dump out --size {each("0", "lots", "1.5")}")
-    expect refused.exit_code == 2 and refused.stderr.contains("--size has to be 1 or more bytes")
-  })
-}
-
-test parse_target {
-  "1"    => 1
-  "500K" => 512_000
-  "2g"   => 2_147_483_648
-  "-1"   => none
-}
-
-test "every unit has its size, in any case" {
-  (prefix, power) = each(("k", 1), ("m", 2), ("g", 3), ("t", 4), ("p", 5))
-  (suffix, base) = each(("b", 1000), ("", 1024), ("i", 1024), ("ib", 1024))
-  unit = each(prefix, prefix.upper_ascii()) + each(suffix, suffix.upper_ascii())
-  expect parse_target("3{each("", " ")}{unit}") == 3 * base.pow(power)
-}
-
-test "whatever fails, there are all of the parts or none" with scenarios {
-  with_tool(() => check_all_or_nothing("dump out -s 1"))
-}
-
-test "whatever fails while parts are synced early, there are all or none" with scenarios {
-  with_small_tool(() => check_all_or_nothing("dump out -s 50"))
-}
-
-test "two runs that sync early never mix their parts" with scenarios {
-  with_small_tool(() => check_concurrent("dump out -s 50", "other out -s 1", busy: ["busy"]))
-}
-
-test "two runs never mix their parts in one folder" with scenarios {
-  with_tool(() => check_concurrent("dump out -s 1", "other out -s 1", busy: ["busy"]))
-}
+// ## The limit
 
 const seven_rows = "USE shop;\nINSERT INTO t VALUES (1),(2),(3),(4),(5),(6),(7);\n"
 const short_work = "a;\nb;\nBEGIN;\nINSERT INTO t VALUES (1),(2);\nCOMMIT;\nc;\nd;\ne;\nf;\ng;\n"
@@ -386,13 +415,6 @@ test "a transaction that moves has the settings from before it" with scenarios {
   })
 }
 
-test "a bad limit exits with 2" with scenarios {
-  with_tool(() => {
-    refused = split_with("a;\n", "--limit {each("0", "lots", "1.5")}")
-    expect refused.exit_code == 2 and refused.stderr.contains("--limit has to be 1 or more bytes")
-  })
-}
-
 // What's held back goes through the scratch file here, once it has over 20 bytes.
 test "the files of a random dump are those that a limit's rules give" (seed: u32) with scenarios {
   var rng = random.new(seed)
@@ -400,62 +422,6 @@ test "the files of a random dump are those that a limit's rules give" (seed: u32
   (target, limit) = (1 + rng.below(2 * dump.size + 1), 1 + rng.below(dump.size + 60))
   command = "{["random", "-"][rng.below(2)]} out -s {target} --limit {limit}"
   check_files(dump, command, limits.expected(dump, target, limit))
-}
-
-// The command reads the file named random, or standard input.
-fn check_files(dump: Str, command: Str, expected: limits.Expected) {
-  with_small_tool(() => {
-    write_file("random", dump)
-    outcome = run_command(command, input: dump)
-    expect written_parts() == expected.parts.map(part => part.utf8_lossy())
-    expect if expected.refusal is some(reason) {
-      outcome == failure(1, reason)
-    } else {
-      outcome.exit_code == 0
-    }
-  })
-}
-
-fn with_moving_work(scene: fn()) {
-  with_small_tool(() => {
-    write_file("work", "{"drop a;".repeat(5)}begin;{"drop b;".repeat(15)}commit;")
-    scene()
-  })
-}
-
-test "whatever fails while a transaction moves, there are all of the parts or none" with scenarios {
-  with_moving_work(() => check_all_or_nothing("work out --limit 120"))
-}
-
-test "two runs that use scratch files never mix their parts" with scenarios {
-  with_moving_work(() => check_concurrent("work out --limit 120", "work out --limit 140", busy: [
-    "busy",
-  ]))
-}
-
-test "a change to the dump is reported ahead of a part that can't fit" with scenarios {
-  dump = "{"drop a;".repeat(9)}drop {"b".repeat(99)};"
-  refusal = failure(1, "line 1, byte 64: this needs a part of 105 bytes, which is over the limit")
-  with_small_tool(() => {
-    var changes_seen = 0
-    undisturbed = pause_at_each_file_operation(
-      "live out --limit 7",
-      prepare: () => write_file("live", dump),
-      interfere: _ => {
-        change_live(dump)
-        part_paths().size
-      },
-      check: (outcome, begun, _) => {
-        if outcome == failure(2, "the dump changed while it was being read") {
-          changes_seen += 1
-        } else {
-          expect outcome == refusal and (begun == 0 or changes_seen > 0)
-        }
-      },
-    )
-
-    expect changes_seen > 0 and undisturbed == refusal
-  })
 }
 
 // A power cut can bring back part of a killed run's hidden folder, which then isn't removed.
@@ -471,6 +437,8 @@ test "a folder with a long name has a place for a scratch file" with scenarios {
     expect run_command("work {"p".repeat(250)} --limit 120") == success(2, 2, 118)
   })
 }
+
+// ## Labels
 
 fn label(part: Int, here: Int, there: Int) -> Text {
   "-- part {part}: line {here} here is line {there} of the dump\n"
@@ -564,25 +532,123 @@ test "the files of a random dump have the labels that the rules give" (seed: u32
   check_files(dump, "{["random", "-"][rng.below(2)]} out {options}", expected)
 }
 
-type Tampering = removal | renaming | shortening | lengthening
+// ## All of the parts or none
 
-// Does to a file what another program might.
-fn tamper(name: Str, how: Tampering) {
-  main_host()
-    .run_function(
-      () => {
-        path = system.any_path(name)
-        match how {
-          :removal => io.remove_tree(path)
-          :renaming => io.rename(path, "moved")
-          :shortening => io.open_to_write(path).resize(1)
-          :lengthening => io.open_to_write(path).add("x")
-        }
-      } catch e {
-        panic("{e}")
-      }
-    )
+test "a damaged dump leaves no parts" with scenarios {
+  with_tool(() => {
+    expect run_command("- out -s 1", input: "a;\nb;\nc")
+      == failure(1, "line 3, byte 7: the dump ends before this statement's terminator")
+    expect part_paths() == []
+  })
 }
+
+test "nothing is overwritten" with scenarios {
+  with_tool(() => {
+    expect run_command("dump out").exit_code == 0
+    expect run_command("other out") == failure(3, "can't write the parts: out: it already exists")
+    expect run_command("dump dump") == failure(3, "can't write the parts: dump: it already exists")
+    expect read_file("out/part-000001.sql") == sample and read_file("dump") == sample
+  })
+}
+
+test "whatever fails, there are all of the parts or none" with scenarios {
+  with_tool(() => check_all_or_nothing("dump out -s 1"))
+}
+
+test "whatever fails while parts are synced early, there are all or none" with scenarios {
+  with_small_tool(() => check_all_or_nothing("dump out -s 50"))
+}
+
+test "whatever fails while a transaction moves, there are all of the parts or none" with scenarios {
+  with_moving_work(() => check_all_or_nothing("work out --limit 120"))
+}
+
+test "two runs never mix their parts in one folder" with scenarios {
+  with_tool(() => check_concurrent("dump out -s 1", "other out -s 1", busy: ["busy"]))
+}
+
+test "two runs that sync early never mix their parts" with scenarios {
+  with_small_tool(() => check_concurrent("dump out -s 50", "other out -s 1", busy: ["busy"]))
+}
+
+test "two runs that use scratch files never mix their parts" with scenarios {
+  with_moving_work(() => check_concurrent("work out --limit 120", "work out --limit 140", busy: [
+    "busy",
+  ]))
+}
+
+// ## A dump that changes during a run
+
+// Writes the file named live again, a second later.
+fn change_live(dump: Str) {
+  main_host().edit_disk(disk => { disk.time += 1_000_000_000 })
+  write_file("live", dump)
+}
+
+test "however and whenever a dump changes while it's read, there are no parts" with scenarios {
+  // It's a small file or a large one, and its last statement may not be all there yet.
+  dump = each("a;", "drop a;").repeat(7) + each("z;", "z")
+  start = dump[..dump.size - 2]
+  later = each(dump + ";", "{start}y;", "{start});", copy dump[..2], copy dump)
+  with_small_tool(() => {
+    write_file("live", later)
+    on_later = run_command("live later -s 1")
+    write_file("live", dump)
+    on_first = run_command("live first -s 1")
+    earlier_parts = part_paths().size
+    var begun: Int = 0
+    undisturbed = pause_at_each_file_operation(
+      "live out -s 1",
+      prepare: () => {
+        write_file("live", dump)
+        tamper("out", :removal)
+      },
+      interfere: _ => {
+        change_live(later)
+        part_paths().size - earlier_parts
+      },
+      check: (outcome, parts_seen, _) => {
+        begun = max(begun, parts_seen)  // A refused run ends by removing its parts.
+        if outcome == failure(2, "the dump changed while it was being read") {
+          expect part_paths().size == earlier_parts
+        } else if begun == 0 {
+          expect outcome == on_later  // It wasn't open yet.
+        } else {
+          expect begun >= 5 and outcome == on_first  // The reader is at most three parts ahead.
+        }
+      },
+    )
+
+    expect undisturbed == on_first
+  })
+}
+
+test "a change to the dump is reported ahead of a part that can't fit" with scenarios {
+  dump = "{"drop a;".repeat(9)}drop {"b".repeat(99)};"
+  refusal = failure(1, "line 1, byte 64: this needs a part of 105 bytes, which is over the limit")
+  with_small_tool(() => {
+    var changes_seen = 0
+    undisturbed = pause_at_each_file_operation(
+      "live out --limit 7",
+      prepare: () => write_file("live", dump),
+      interfere: _ => {
+        change_live(dump)
+        part_paths().size
+      },
+      check: (outcome, begun, _) => {
+        if outcome == failure(2, "the dump changed while it was being read") {
+          changes_seen += 1
+        } else {
+          expect outcome == refusal and (begun == 0 or changes_seen > 0)
+        }
+      },
+    )
+
+    expect changes_seen > 0 and undisturbed == refusal
+  })
+}
+
+// ## Parts that change during a run
 
 test "a part that's changed while the pipe stalls is named, and leaves no parts" with scenarios {
   (how, option) = (each(Tampering.all), each("--size 100", "--limit 100"))
@@ -652,35 +718,7 @@ test "a part that's changed while a slow disk takes the parts is named" with sce
   })
 }
 
-test "a savepoint is refused outside a transaction, or behind a semicolon" with scenarios {
-  outside = "open a transaction first, or this savepoint could be cut off from its statements"
-  hidden = "end the statement before this setting or transaction with the terminator"
-  (dump, reason) = each(
-    (
-      "CREATE TABLE t (a INT);\nSAVEPOINT s;\nINSERT INTO t VALUES (1),(2),(3),(4);\nRELEASE s;\n",
-      "line 2, byte 25: {outside}",
-    ),
-    ("BEGIN;\nSAVEPOINT s;\nCOMMIT;\nSavepoint s;\na;\n", "line 4, byte 29: {outside}"),
-    ("DELIMITER $$\nBEGIN$$\na; /* next */ savepoint s$$\nCOMMIT$$\n", "line 3, byte 36: {hidden}"),
-  )
-
-  with_tool(() => {
-    expect split_with(dump, "--size {each(64, 1)}") == failure(1, reason)
-    expect part_paths() == []
-  })
-}
-
-test "a savepoint is accepted in a transaction or a block, and as a name" with scenarios {
-  work = "BEGIN;\nSAVEPOINT s;\nINSERT INTO t VALUES (1),(2);\nRELEASE SAVEPOINT s;\nCOMMIT;\n"
-  rest = "CREATE PROCEDURE p() BEGIN a; SAVEPOINT s; END;\n"
-    + "SET savepoint = 1;\nINSERT INTO savepoint VALUES (3),(4);\n"
-  with_tool(() => {
-    expect split_with(work + rest, "--size 1") == success(5, 1, 79)
-    parts = written_parts()
-    expect parts[0] == work
-    expect parts[4] == "SET savepoint = 1;\nINSERT INTO savepoint VALUES(4);\n"
-  })
-}
+// ## Private dumps
 
 fn set_mode(name: Str, mode: Int) {
   main_host()
@@ -741,21 +779,5 @@ test "at no moment can anyone else read a file with a private dump's bytes" with
     )
 
     expect undisturbed.exit_code == 0
-  })
-}
-
-fn calls(count: Size) -> Text { "CALL x();\n".repeat(count) }
-
-test "a KB has 1,000 bytes, in a limit or a size" with scenarios {
-  with_tool(() => {
-    expect split_with(calls(150), "--limit 1KB") == success(2, 1, 1000)
-    expect run_command("- half --size 0.5kb", input: calls(150)) == success(3, 1, 500)
-  })
-}
-
-test "a K or a KiB has 1,024 bytes, even for a folder with a long name" with scenarios {
-  with_tool(() => {
-    expect run_command("- {"p".repeat(250)} --size 1KiB --limit 1K", input: calls(200))
-      == success(2, 1, 1020)
   })
 }

@@ -3,6 +3,8 @@ import ./limits
 import ./loader { Effect }
 import ./samples
 
+// ## Helpers
+
 // `cuts` are the offsets in the dump at which parts end.
 data Outcome { parts: List<List<u8>> = [], cuts: List<Size> = [] }
 
@@ -83,6 +85,60 @@ fn problem_in(dump: Str) -> Problem? {
   none
 }
 
+fn last_part(dump: Str) -> Text { split(dump).last() else panic("there's always a part") }
+
+fn problem_in_large(dump: Str) -> Problem? {
+  _ = split_bytes(dump, Sizes { target: Size.largest() }, 1 << 16) catch flaw {
+    return flaw.problem
+  }
+
+  none
+}
+
+// Checks that the parts load as the dump does and end at the earliest places allowed, going by the
+// plain loader, and that both refuse the same dumps.
+fn check_against_loader(dump: [u8], target: Target, extra: Size = 0) {
+  loaded = loader.load(dump) catch _ {
+    expect split_bytes(dump, Sizes { target }, extra) fails Flaw { .. }
+    return
+  }
+
+  outcome = split_bytes(dump, Sizes { target }, extra)
+
+  // The parts do what the dump does, whether each has a new session or they all share one.
+  var effects = List<Effect>()
+  for part in outcome.parts { effects.append(loader.load(part).effects) }
+  expect effects == loaded.effects
+  expect loader.load(outcome.parts.flat_map(part => copy part)).effects == loaded.effects
+
+  var earliest_cuts = List<Size>(), part_start = 0
+  for at in loaded.boundaries {
+    if at - part_start < target { continue }
+    earliest_cuts.push(at)
+    part_start = if dump[at] == ',' { at + 1 } else { at }
+  }
+
+  expect outcome.cuts == earliest_cuts
+}
+
+// Checks a valid dump's parts or refusal against src/limits.tests, and that the parts load.
+fn check_against_rules(dump: [u8], sizes: Sizes, extra: Size) {
+  expected = limits.expected(dump, sizes.target, sizes.limit else Size.largest(), sizes.has_labels)
+  match answer(dump, sizes, extra) {
+    :parts(outcome) => {
+      expect expected.refusal is none and outcome.parts == expected.parts
+      expect outcome.parts.flat_map(part => loader.load(part).effects) == loader.load(dump).effects
+    }
+    :refused(flaw) => expect expected.refusal == "{flaw}"
+  }
+}
+
+fn over_limit(position: Str, size: Str) -> List<Text> {
+  ["{position}: this needs a part of {size} bytes, which is over the limit"]
+}
+
+// ## Where a part ends
+
 test "a part ends before a statement's first word" {
   expect split("a; b;\n;c;") == ["a; ", "b;\n;", "c;"]
   expect split("a ';' (;) /* ; */ -- ;\n; b;") == ["a ';' (;) /* ; */ -- ;\n; ", "b;"]
@@ -101,6 +157,8 @@ test "a byte order mark is copied, and isn't part of the first word" {
   expect split("\u{feff}a;", 3) == ["\u{feff}", "a;"]
   expect split("\u{feff}") == ["\u{feff}"]
 }
+
+// ## Flaws
 
 test problem_in {
   "a; b"                 => :no_terminator
@@ -129,6 +187,8 @@ test "a flaw says where it is after a run of inserts" {
   expect flaw_in(run + "insert t values (1) x" + " ".repeat(99))
     == "line 41, byte 521: only rows with commas between them can follow an insert's VALUES"
 }
+
+// ## Blocks
 
 test "a block is never broken" {
   statement = each(
@@ -207,6 +267,8 @@ test "a name that needs no quotes can come before an =" {
   expect split("{statement}z;")[0] == statement
 }
 
+// ## Transactions
+
 test "a transaction is never broken" {
   opener = each("BEGIN;", "begin work;", "begin /**/ transaction;", "start transaction read only;")
   closer = each("COMMIT;", "commit work;", "rollback;", "rollback transaction;")
@@ -238,7 +300,7 @@ test "a longer COMMIT or ROLLBACK needs an open transaction too" {
   expect flaw_in("lock tables;\na;\n{finish};") == "line 3, byte 17: no transaction is open"
 }
 
-fn last_part(dump: Str) -> Text { split(dump).last() else panic("there's always a part") }
+// ## Settings
 
 test "a part begins with the settings in force, and no later ones" {
   expect split("set a = 1;x;set a = 2;y;")
@@ -269,14 +331,6 @@ test "a setting that can't be repeated safely is refused" {
 // Returns a SET statement that has `size` bytes before its terminator.
 fn setting_of_size(name: Str, size: Size) -> Text { "set {name}='{"x".repeat(size - 8)}';" }
 
-fn problem_in_large(dump: Str) -> Problem? {
-  _ = split_bytes(dump, Sizes { target: Size.largest() }, 1 << 16) catch flaw {
-    return flaw.problem
-  }
-
-  none
-}
-
 test "the settings in force may take 1 MiB" {
   half = setting_of_size("a", 1 << 19)
   expect problem_in_large(setting_of_size("a", 1 << 20)) is none
@@ -284,6 +338,8 @@ test "the settings in force may take 1 MiB" {
   expect problem_in_large(half + half + half + setting_of_size("b", 1 << 19)) is none
   expect problem_in_large(half + setting_of_size("b", (1 << 19) + 1)) == :settings_too_large
 }
+
+// ## Terminators
 
 test "the script can change its terminator, and each part follows it" {
   expect split("set a=1;delimiter $$\nb;c$d'$$'$$set a=2$$delimiter ;\ne;") == [
@@ -335,6 +391,8 @@ test "a terminator is a short run of punctuation" {
   expect problem_in("delimiter $$") is none
   expect problem_in("delimiter $$\na;") == :no_terminator
 }
+
+// ## Inserts
 
 test "an insert is broken between rows, and its header is repeated" {
   expect split("INSERT INTO `t` (a, b) VALUES (1, '),('),\n(2, f(3), (4)) /* , */ ,(5);z;") == [
@@ -465,31 +523,7 @@ test "a header's 1 MiB includes the blanks in its opening" {
   expect problem_in_large("{start} {padding}{padding}t values (1);") is none
 }
 
-// Checks that the parts load as the dump does and end at the earliest places allowed, going by the
-// plain loader, and that both refuse the same dumps.
-fn check_against_loader(dump: [u8], target: Target, extra: Size = 0) {
-  loaded = loader.load(dump) catch _ {
-    expect split_bytes(dump, Sizes { target }, extra) fails Flaw { .. }
-    return
-  }
-
-  outcome = split_bytes(dump, Sizes { target }, extra)
-
-  // The parts do what the dump does, whether each has a new session or they all share one.
-  var effects = List<Effect>()
-  for part in outcome.parts { effects.append(loader.load(part).effects) }
-  expect effects == loaded.effects
-  expect loader.load(outcome.parts.flat_map(part => copy part)).effects == loaded.effects
-
-  var earliest_cuts = List<Size>(), part_start = 0
-  for at in loaded.boundaries {
-    if at - part_start < target { continue }
-    earliest_cuts.push(at)
-    part_start = if dump[at] == ',' { at + 1 } else { at }
-  }
-
-  expect outcome.cuts == earliest_cuts
-}
+// ## Random dumps, against the plain loader
 
 test "the parts of a valid dump load as the dump does" (seed: u32) {
   var rng = random.new(seed)
@@ -506,30 +540,6 @@ test "a damaged dump is refused, or else loads as its parts do" (seed: u32) {
   for _ in 0..4 {
     damaged = samples.damaged(edit rng, dump)
     check_against_loader(damaged, 1 + rng.below(400), rng.below(500))
-  }
-}
-
-// The smallest piece is too short for the fast paths, so there the lexer reads every byte.
-test "the fast paths change no part and no flaw" (seed: u32) {
-  var rng = random.new(seed)
-  whole = samples.valid_dump(edit rng).into_bytes()
-  for dump in [
-    copy whole,
-    samples.damaged(edit rng, whole),
-    copy whole[..rng.below(whole.size + 1)],
-  ] {
-    sizes = Sizes { target: 1 + rng.below(2 * dump.size + 1) }
-    expect answer(dump, sizes, rng.below(2000)) == answer(dump, sizes)
-  }
-}
-
-test "the fast paths change nothing in a long run of inserts" (seed: u32) {
-  var rng = random.new(seed)
-  header = ["insert t values ", "insert `t's` values", "insert t /* ' \\ */ values"][rng.below(3)]
-  whole = List.filled_by(rng.below(60), _ => header + samples.long_row(edit rng) + ";\n").join("")
-  for dump in [copy whole.bytes, samples.damaged(edit rng, whole)] {
-    sizes = Sizes { target: 1 + rng.below(2 * dump.size + 1) }
-    expect answer(dump, sizes, dump.size) == answer(dump, sizes)
   }
 }
 
@@ -567,21 +577,33 @@ test "any words between INSERT and its rows are read as the loader reads them" (
   }
 }
 
-// Checks a valid dump's parts or refusal against src/limits.tests, and that the parts load.
-fn check_against_rules(dump: [u8], sizes: Sizes, extra: Size) {
-  expected = limits.expected(dump, sizes.target, sizes.limit else Size.largest(), sizes.has_labels)
-  match answer(dump, sizes, extra) {
-    :parts(outcome) => {
-      expect expected.refusal is none and outcome.parts == expected.parts
-      expect outcome.parts.flat_map(part => loader.load(part).effects) == loader.load(dump).effects
-    }
-    :refused(flaw) => expect expected.refusal == "{flaw}"
+// ## The fast paths
+
+// The smallest piece is too short for the fast paths, so there the lexer reads every byte.
+test "the fast paths change no part and no flaw" (seed: u32) {
+  var rng = random.new(seed)
+  whole = samples.valid_dump(edit rng).into_bytes()
+  for dump in [
+    copy whole,
+    samples.damaged(edit rng, whole),
+    copy whole[..rng.below(whole.size + 1)],
+  ] {
+    sizes = Sizes { target: 1 + rng.below(2 * dump.size + 1) }
+    expect answer(dump, sizes, rng.below(2000)) == answer(dump, sizes)
   }
 }
 
-fn over_limit(position: Str, size: Str) -> List<Text> {
-  ["{position}: this needs a part of {size} bytes, which is over the limit"]
+test "the fast paths change nothing in a long run of inserts" (seed: u32) {
+  var rng = random.new(seed)
+  header = ["insert t values ", "insert `t's` values", "insert t /* ' \\ */ values"][rng.below(3)]
+  whole = List.filled_by(rng.below(60), _ => header + samples.long_row(edit rng) + ";\n").join("")
+  for dump in [copy whole.bytes, samples.damaged(edit rng, whole)] {
+    sizes = Sizes { target: 1 + rng.below(2 * dump.size + 1) }
+    expect answer(dump, sizes, dump.size) == answer(dump, sizes)
+  }
 }
+
+// ## The limit
 
 test "a part that wouldn't fit ends at the last place where it does" {
   expect parts_or_flaw("a;b;c;d;e;", limit: 5) == ["a;b;", "c;d;", "e;"]
@@ -659,6 +681,8 @@ test "with a limit, the size of the pieces changes no part and no flaw" (seed: u
   sizes = Sizes { target: Size.largest(), limit: 1 + rng.below(dump.size + 60) }
   expect answer(dump, sizes, rng.below(2000)) == answer(dump, sizes)
 }
+
+// ## Labels
 
 const first_label = "-- part 1: line 2 here is line 1 of the dump\n"
 
