@@ -150,6 +150,24 @@ test "it reads standard input, and an empty dump has one empty part" with scenar
   })
 }
 
+test "a procedure stays whole, whatever its comments, strings and blocks hold" with scenarios {
+  procedure = "CREATE PROCEDURE p() BEGIN /* a; /* END; */ b; */ IF x THEN CASE y WHEN 1 THEN "
+    + "CALL q('it\\'s; END;'); END CASE; END IF; END;\n"
+  with_tool(() => {
+    expect split_with("{procedure}CALL p();\n", "-s 1") == success(2, 1, 125)
+    expect written_parts() == [procedure, "CALL p();\n"]
+  })
+}
+
+test "settings are repeated in the order they were last set, even if rolled back" with scenarios {
+  last = "CALL the_last_and_longest_statement_of_all();\n"
+  dump = "SET a = 1;\nSET b = 2;\nBEGIN;\nSET A = 333;\nROLLBACK;\n{last}"
+  with_tool(() => {
+    expect split_with(dump, "--size 1") == success(4, 4, 70)
+    expect written_parts()[3] == "SET b = 2;\nSET A = 333;\n{last}"
+  })
+}
+
 test "a part is copied whole, wherever it ends in a block" with scenarios {
   // The statement has 256 KiB and a few bytes more or less.
   long = "a '{"x".repeat((256 << 10) - 5 + each(-41, -9, -8, -7, 0, 1, 24, 25, 26, 33))}';"
@@ -256,6 +274,21 @@ test "an insert is kept whole in a transaction, or if it has any other opening" 
   with_tool(() => { expect split_with(dump, "--size 1") == success(6, 1, 46) })
 }
 
+test "a no-break space hides a setting, and an odd name keeps an insert whole" with scenarios {
+  whole: List<Text> = [
+    "USE\u{a0}other;\n",
+    "INSERT INTO t$1 VALUES (1),(2);\n",
+    "INSERT INTO [t] VALUES (1),(2);\n",
+  ]
+
+  dump = "USE a;\n{whole.join("")}INSERT INTO a.b VALUES (1),(2);\n"
+  broken: List<Text> = ["INSERT INTO a.b VALUES (1);\n", "INSERT INTO a.b VALUES(2);\n"]
+  with_tool(() => {
+    expect split_with(dump, "--size 1") == success(6, 3, 39)
+    expect written_parts()[1..] == (whole + broken).map(share => "USE a;\n{share}")
+  })
+}
+
 test "nothing can follow the rows of an INSERT IGNORE INTO" with scenarios {
   dump = "a;\nINSERT IGNORE INTO t VALUES (1),(2) ON DUPLICATE KEY UPDATE a = 1;\n"
   reason = "only rows with commas between them can follow an insert's VALUES"
@@ -305,6 +338,14 @@ test "names, blocks and semicolons that hide nothing are accepted" with scenario
     + "CREATE PROCEDURE p() BEGIN a; SET begin = 2; START TRANSACTION; COMMIT; END;$$\n"
     + "b; BEGIN c; END$$\nUPDATE t SET a = '; SET b = 1'$$\n"
   with_tool(() => { expect split_with(dump, "--size 1") == success(6, 4, 138) })
+}
+
+test "a COMMIT that names its transaction doesn't end it" with scenarios {
+  with_tool(() => {
+    expect split_with("CALL a();\nSTART TRANSACTION;\nCALL b();\nCOMMIT TRANSACTION t;\n", "")
+      == failure(1, "line 2, byte 11: this transaction has no COMMIT or ROLLBACK")
+    expect part_paths() == []
+  })
 }
 
 test "a savepoint is refused outside a transaction, or behind a semicolon" with scenarios {
@@ -400,6 +441,14 @@ test "the limit counts the terminator and its DELIMITER lines" with scenarios {
       "{start}(7),(8)$$\nDELIMITER ;\n",
       "SET a = 1;\nx;\n",
     ]
+  })
+}
+
+test "a dump that fits the limit is one part, though no earlier cut would fit" with scenarios {
+  dump = "DELIMITER $$\nCALL first()$$b$$c$$"
+  with_tool(() => {
+    expect split_with(dump, "--limit 33") == success(1, 1, 33)
+    expect written_parts() == [dump]
   })
 }
 
@@ -512,6 +561,23 @@ test "with labels, a refusal has the dump's own line and byte" with scenarios {
   })
 }
 
+test "a row that moves under a limit is labeled with its comma's line" with scenarios {
+  dump = "USE shop;\nINSERT INTO t VALUES\n(1),\n(2),\n(3,'a note; of\ntwo lines'),\n(4);\n"
+  with_tool(() => {
+    expect run_command("- out --label --limit 104", input: dump) == success(3, 2, 104)
+    expect written_parts()[1]
+      == label(2, 3, 4) + "USE shop;\nINSERT INTO t VALUES\n(3,'a note; of\ntwo lines');\n"
+  })
+}
+
+test "a tenth part whose label doesn't fit takes the other nine with it" with scenarios {
+  with_tool(() => {
+    expect split_with("a;".repeat(10), "--label --limit 47")
+      == failure(1, "line 1, byte 19: this needs a part of 48 bytes, which is over the limit")
+    expect part_paths() == []
+  })
+}
+
 test "a label that's over the limit by itself leaves no parts" with scenarios {
   with_tool(() => {
     expect split_with("", "--label --limit 44")
@@ -548,6 +614,14 @@ test "nothing is overwritten" with scenarios {
     expect run_command("other out") == failure(3, "can't write the parts: out: it already exists")
     expect run_command("dump dump") == failure(3, "can't write the parts: dump: it already exists")
     expect read_file("out/part-000001.sql") == sample and read_file("dump") == sample
+  })
+}
+
+test "a folder that holds any other file is left as it was" with scenarios {
+  with_tool(() => {
+    write_file("out/keep.txt", "mine\n")
+    expect split_with("a;\n", "") == failure(3, "can't write the parts: out: it already exists")
+    expect read_file("out/keep.txt") == "mine\n" and part_paths() == []
   })
 }
 
