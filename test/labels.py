@@ -35,10 +35,14 @@ with open("dump.sql", "wb") as dump:
     dump.write(MARK + b"\n".join(lines))
 
 rows = [number for number, line in enumerate(lines, 1) if ROW.search(line)]
-for source, option in [("dump.sql", "--size"), ("-", "--limit")]:
-    with open("dump.sql", "rb") as dump:
-        command = [os.environ["PROGRAM"], source, "parts", option, "5M", "--label"]
-        subprocess.run(command, stdin=dump, check=True)
+
+# Only a pipe is read as a stream. A redirected file is read as a named one is.
+for start, option in [
+    ('"$PROGRAM" dump.sql', "--size"),
+    ('< dump.sql "$PROGRAM" -', "--limit"),
+    ('cat dump.sql | "$PROGRAM" -', "--limit"),
+]:
+    subprocess.run(f"{start} parts {option} 5M --label", shell=True, check=True)
 
     found = []
     for number, name in enumerate(sorted(os.listdir("parts")), 1):

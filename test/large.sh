@@ -27,7 +27,12 @@ rm -r one_core
 "$PROGRAM" dump.sql limited --limit 40M
 STET_CORES=1 "$PROGRAM" - one_core --limit 40M < dump.sql
 diff -r limited one_core
-rm -r one_core dump.sql
+rm -r one_core
+
+# Only a pipe is read as a stream. A redirected file is read as a named one is.
+cat dump.sql | STET_CORES=1 "$PROGRAM" - piped --limit 40M
+diff -r limited piped
+rm -r piped dump.sql
 
 expected=$({ rows 6000000; rows 1000000; } | cksum)
 actual=$(cat parts/* | grep '^(' | sed 's/[,$]*$//' | cksum)

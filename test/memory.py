@@ -1,5 +1,6 @@
 #!/usr/bin/env python3
 """Checks the peak memory of the built program, $PROGRAM, on dumps that have one huge thing each."""
+import contextlib
 import itertools
 import os
 import shutil
@@ -27,20 +28,37 @@ DUMPS = {
     "setting": (b"SET a = '", b"some text ", b"';", 1),
 }
 
+
+@contextlib.contextmanager
+def open_input(source):
+    if source == "piped":
+        with subprocess.Popen(["cat", "dump.sql"], stdout=subprocess.PIPE) as cat:
+            yield cat.stdout
+    else:
+        with open("dump.sql", "rb") as dump:
+            yield dump
+
+
+def run(source, options):
+    """Returns the exit code and the peak memory in MiB."""
+    command = [os.environ["PROGRAM"], "dump.sql" if source == "named" else "-", "parts", *options]
+    with open_input(source) as stdin:
+        child = subprocess.Popen(command, stdin=stdin)
+        _, status, usage = os.wait4(child.pid, 0)
+
+    return os.waitstatus_to_exitcode(status), usage.ru_maxrss / 1024
+
+
 for name, (start, middle, end, expected_code) in DUMPS.items():
     with open("dump.sql", "wb") as dump:
         dump.write(start)
         dump.writelines([middle * (MIB // len(middle))] * DUMP_MIB)
         dump.write(end)
 
-    # A large file and standard input are read in different ways.
-    for source, options in itertools.product(["dump.sql", "-"], [[], ["--limit", "100M"]]):
-        with open("dump.sql", "rb") as dump:
-            child = subprocess.Popen([os.environ["PROGRAM"], source, "parts", *options], stdin=dump)
-            _, status, usage = os.wait4(child.pid, 0)
-
-        code, peak_mib = os.waitstatus_to_exitcode(status), usage.ru_maxrss / 1024
-        outcome = f"a huge {name} from {source} {options}: exit code {code}, and {peak_mib:.0f} MiB"
+    # Only a pipe is read as a stream. A redirected file is read as a named one is.
+    for source, options in itertools.product(["named", "redirected", "piped"], [[], ["--limit", "100M"]]):
+        code, peak_mib = run(source, options)
+        outcome = f"a huge {name}, {source}, {options}: exit code {code}, and {peak_mib:.0f} MiB"
         print(outcome)
         assert code == expected_code and peak_mib <= LIMIT_MIB, outcome
         if code == 0:
