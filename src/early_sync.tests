@@ -8,7 +8,8 @@ with Fs, Disk, FileInfo, FileControl = FakeDisk.new(), Process = FakeProcess {}
 fn save(folder: Path, step: Size) {
   options = system.TreeOptions { max_total_bytes: 4, durable: false }
 
-  // allow(unused-provider): It only watches the library's own calls.
+  // allow(unused-provider): The `Fs` that `unfinished.save` provides is only for the library's own
+  // calls, so this closure doesn't need it.
   unfinished.save(folder, options, (edit writer, tree) => during(tree, step, wrote => {
     writer.add_file("a", fill: add => add("text"))
     wrote("a", 4)

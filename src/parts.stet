@@ -1,85 +1,101 @@
 // Writes a new folder of numbered parts.
 import error
 import file_details
+import file_trees { TreeWriter }
 import io
 import system
 import ./backlog { Backlog }
-import ./blocks { Block, Next }
+import ./blocks { Block }
 import ./early_sync
+import ./joiner { Joiner }
 import ./unfinished
+
+pub data Options { is_private: Bool, limit: Size?, sync_step: Size, max_held_size: Size }
 
 pub data Summary { count: Size, largest_name: Text, largest_size: Size }
 
 // The folder appears with all of its parts or not at all, so a dump that turns out to be damaged
 // leaves nothing that could be loaded by mistake. An empty folder may be there already.
-// `copy_part` passes on the next part's blocks, and returns what comes after it.
+// `on_begun` is called once the folder is begun, and `copy_part` passes on the next part's blocks.
 pub fn write_all<E>(
   folder: Path,
-  is_private: Bool,
-  limit: Size?,
-  sync_step: Size,
-  max_held_size: Size,
-  copy_part: fn(fn(Block) fails error.Error) -> Next fails E | error.Error,
+  options: Options,
+  on_begun: fn(),
+  copy_part: fn(fn(Block) fails error.Error) fails E | error.Error,
 ) -> Summary {
-  options = system.TreeOptions {
+  var sizes = List<Size>()
+
+  // allow(unused-provider): The `Fs` that `unfinished.save` provides is only for the library's own
+  // calls, so this closure doesn't need it.
+  unfinished.save(folder, tree_options(options.is_private), (edit writer, tree) => {
+    on_begun()
+    sizes = write_parts(edit writer, tree, options, copy_part)
+    finish(folder, tree, options, sizes)
+  })
+
+  largest = sizes.find_max_by(size => size) else panic("there's always a part")
+  Summary { count: sizes.size, largest_name: part_name(largest + 1), largest_size: sizes[largest] }
+}
+
+fn tree_options(is_private: Bool) -> system.TreeOptions {
+  system.TreeOptions {
     max_total_bytes: Size.largest(),
     max_entries: Size.largest(),
     mode: if is_private { 0o600 } else { 0o666 },
     allow_empty_target: true,
   }
+}
 
-  var sizes = List<Size>()
-
-  // allow(unused-provider): It only watches the library's own calls.
-  unfinished.save(folder, options, (edit writer, tree) => {
-    early_sync.during(tree, sync_step, wrote => {
-      var next: Next = :new_part, opening = List<u8>()
-      var backlog = Backlog.new(limit else Size.largest(), max_held_size)
-      while next is :new_part {
-        name = part_name(sizes.size + 1)
-        var size: Size = 0
-        writer.add_file(name, fill: add => {
-          add(opening)
-          size += opening.size
-          next = copy_part(block => {
-            earlier_size = size
-            backlog.pass_on(
-              block.buffer.bytes(),
-              block.unsure,
-              () => new_scratch(tree),
-              bytes => {
-                add(bytes)
-                size += bytes.size
-              },
-            )
-
-            if block.next is not :same_part {
-              add(block.seam.ending)
-              size += block.seam.ending.size
-              backlog.skip(block.seam.gap)
-              opening = block.seam.opening
-            }
-
-            wrote(name, size - earlier_size)
-          })
-        })
-
-        if limit is some(most) and size > most { panic("a part is over the limit") }
-        sizes.push(size)
-      }
-    })
-
-    if is_private {
-      keep_mode(folder, tree) catch e { fail e.error() }
+// Returns the size of each part.
+fn write_parts<E>(
+  edit writer: TreeWriter,
+  tree: io.Folder,
+  options: Options,
+  copy_part: fn(fn(Block) fails error.Error) fails E | error.Error,
+) -> List<Size> {
+  backlog = Backlog.new(options.limit else Size.largest(), options.max_held_size)
+  var joiner = Joiner.new(tree, backlog), sizes = List<Size>()
+  early_sync.during(tree, options.sync_step, wrote => {
+    while not joiner.is_finished {
+      name = part_name(sizes.size + 1)
+      sizes.push(write_part(edit writer, name, edit joiner, copy_part, wrote))
     }
-
-    // The wait for the disk comes first, so that the folder appears soon after the check.
-    tree.sync_tree() catch e { early_sync.fail_unless_gone(e) }
-    check_parts(tree, sizes)
   })
 
-  largest = sizes.find_max_by(size => size) else panic("there's always a part")
-  Summary { count: sizes.size, largest_name: part_name(largest + 1), largest_size: sizes[largest] }
+  sizes
+}
+
+// Returns the part's size, and reports each block's share of it to `wrote`.
+fn write_part<E>(
+  edit writer: TreeWriter,
+  name: Str,
+  edit joiner: Joiner,
+  copy_part: fn(fn(Block) fails error.Error) fails E | error.Error,
+  wrote: fn(Str, Size),
+) -> Size {
+  var size: Size = 0
+  writer.add_file(name, fill: add => copy_part(block => {
+    added = joiner.join(block, add)
+    size += added
+    wrote(name, added)
+  }))
+
+  size
+}
+
+// Does what's left before the tree takes the folder's place.
+fn finish(folder: Path, tree: io.Folder, options: Options, sizes: [Size]) {
+  if options.limit is some(limit) and sizes.any(size => size > limit) {
+    panic("a part is over the limit")
+  }
+
+  if options.is_private {
+    keep_mode(folder, tree) catch e { fail e.error() }
+  }
+
+  // The wait for the disk comes first, so that the folder appears soon after the check.
+  tree.sync_tree() catch e { early_sync.fail_unless_gone(e) }
+  check_parts(tree, sizes)
 }
 
 // Gives the tree the mode of any empty folder that it replaces, which the umask would narrow. Its
@@ -98,18 +114,6 @@ fn check_parts(tree: io.Folder, sizes: [Size]) {
     if not (found is some(stat) and stat.kind is :file and stat.size == size) {
       fail error.other("{system.unquoted_line(name)} has been removed or changed")
     }
-  }
-}
-
-// The file loses its name at once. Until then it's in the unfinished tree, so that a run that's
-// killed leaves nothing anywhere else.
-fn new_scratch(tree: io.Folder) -> io.File {
-  {
-    file = tree.create_new("scratch", replacing: none, mode: 0o600)
-    tree.remove("scratch", durable: false)
-    file
-  } catch e {
-    fail error.other("there's no place for a scratch file: {e}")
   }
 }
 

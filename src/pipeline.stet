@@ -5,7 +5,7 @@ import error
 import io
 import queue
 import tasks
-import ./blocks { Block, BlockSize, Next }
+import ./blocks { Block, BlockSize }
 import ./buffers { Buffer }
 import ./dumps
 import ./flaws { Flaw }
@@ -64,34 +64,28 @@ pub fn split(path: Path?, folder: Path, sizes: Sizes, tuning: Tuning) -> Summary
 // begun.
 fn write(folder: Path, limit: Size?, tuning: Tuning) -> Summary {
   :opened(is_private) = receive() else panic("the dump is opened first")
-  var has_buffers = false
-  parts.write_all(
-    folder,
+  options = parts.Options {
     is_private,
     limit,
-    tuning.sync_step,
-    tuning.max_held_size,
-    write_block => {
-      if not has_buffers {
-        for _ in 0..buffer_count {
-          _ = queue.put(spares, Buffer.new(tuning.block_size + spare_room))
-        }
+    sync_step: tuning.sync_step,
+    max_held_size: tuning.max_held_size,
+  }
 
-        has_buffers = true
-      }
-
-      copy_part(write_block)
-    },
-  )
+  parts.write_all(folder, options, () => hand_out_buffers(tuning.block_size), copy_part)
 }
 
-// Passes each block of the next part to `write_block`, and returns what comes after the part.
-fn copy_part(write_block: fn(Block) fails error.Error) -> Next {
+// The reader waits for these before it reads anything.
+fn hand_out_buffers(block_size: BlockSize) {
+  for _ in 0..buffer_count { _ = queue.put(spares, Buffer.new(block_size + spare_room)) }
+}
+
+// Passes each block of the next part to `write_block`.
+fn copy_part(write_block: fn(Block) fails error.Error) {
   loop {
     :block(block) = receive() else panic("the dump is only opened once")
     write_block(block)
     _ = queue.put(spares, take block.buffer)
-    if block.next is not :same_part { return block.next }
+    if block.next is not :same_part { return }
   }
 }
 

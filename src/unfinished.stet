@@ -1,7 +1,10 @@
 // Gives access to a new folder while `file_trees` is still building it.
 //
 // It can't be found by its path. The hidden folder that it's in has a hash for a name if its own
-// name is long, and may also hold trees that earlier runs left. So this sees where it's made.
+// name is long, and may also hold trees that earlier runs left. So this sees where it's made,
+// by wrapping `Fs` in a `Witness` that passes every call on unchanged.
+//
+// Stet calls such wrappers experimental, so look here first after an upgrade of the toolchain.
 import error
 import file_details
 import file_trees { TreeWriter }
