@@ -33,8 +33,8 @@ pub data Flaw { problem: Problem, position: Position, part_size: Size? = none }
 
 pub Flaw is Shown {
   fn text(self) -> LogLine {
-    place: LogLine = "line {@position.line}, byte {@position.offset + 1}"
-    size = @part_size else return "{place}: {@problem.message}"
-    "{place}: this needs a part of {system.unquoted_line(size.with_commas())} bytes, {@problem.message}"
+    position: LogLine = "line {@position.line}, byte {@position.offset + 1}"
+    size = @part_size else return "{position}: {@problem.message}"
+    "{position}: this needs a part of {system.unquoted_line(size.with_commas())} bytes, {@problem.message}"
   }
 }

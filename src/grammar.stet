@@ -1,9 +1,9 @@
-// The shapes of statements, as tables over the place in a statement and the next token.
+// The shapes of statements, as tables over the state in a statement and the next token.
 import ./flaws { Problem }
 import ./lexer { Token }
 
 // `is_held` says that the statement so far may have to be repeated in a later part.
-pub table Place  | is_held: Bool = false {
+pub table State  | is_held: Bool = false {
   between   // statements
   ordinary  // in a statement that's only copied
   after_begin
@@ -57,7 +57,7 @@ pub type Action =
 // Returns how many more blocks are open at this token than at the last one. What BEGIN, CASE or END
 // does depends on the token after it. IF, LOOP, WHILE and REPEAT aren't counted, and nor are their
 // ENDs, as they only occur inside a BEGIN.
-pub table blocks_opened(place: Place, token: Token) -> Int {
+pub table blocks_opened(state: State, token: Token) -> Int {
   :later_begin                       | :terminator or :semicolon or :word(:work) => 0
   :later_begin                       | _                                         => 1
   :after_begin or :after_first_begin | :terminator or :semicolon or :word(:work) => 0
@@ -69,9 +69,9 @@ pub table blocks_opened(place: Place, token: Token) -> Int {
   _                                  | _                                         => 0
 }
 
-// Returns the place after a token, and what the token does. Inside a block, the caller passes a
+// Returns the state after a token, and what the token does. Inside a block, the caller passes a
 // terminator as a mere semicolon.
-pub table step(place: Place, token: Token) -> (Place, Action) {
+pub table step(state: State, token: Token) -> (State, Action) {
   // Inserts. One with no list of rows is ordinary, and so is one with any other word in its header,
   // which might not be safe to repeat. Nothing may follow the rows, since the parts that have been
   // written by then wouldn't have it.
@@ -98,9 +98,9 @@ pub table step(place: Place, token: Token) -> (Place, Action) {
   :after_values      | :group                             => (:after_row, :carry_on)
   :after_row         | :comma                             => (:after_comma, :carry_on)
   :after_row         | :terminator                        => (:between, :carry_on)
-  :after_row         | _                                  => (place, :refuse(:bad_rows))
+  :after_row         | _                                  => (state, :refuse(:bad_rows))
   :after_comma       | :group                             => (:after_row, :carry_on)
-  :after_comma       | _                                  => (place, :refuse(:bad_rows))
+  :after_comma       | _                                  => (state, :refuse(:bad_rows))
 
   // Transactions. ROLLBACK TO and COMMIT AND CHAIN are ordinary, so they leave one open.
   :between           | :word(:begin)                      => (:after_first_begin, :carry_on)
@@ -117,24 +117,24 @@ pub table step(place: Place, token: Token) -> (Place, Action) {
   // Settings. A value that depended on another setting could differ when it's repeated.
   :between           | :word(:set)                        => (:after_set, :carry_on)
   :after_set         | :word(_)                           => (:after_name, :mark_name)
-  :after_set         | _                                  => (place, :refuse(:bad_set))
+  :after_set         | _                                  => (state, :refuse(:bad_set))
   :after_name        | :equals                            => (:after_equals, :carry_on)
-  :after_name        | _                                  => (place, :refuse(:bad_set))
+  :after_name        | _                                  => (state, :refuse(:bad_set))
   :after_equals      | :word(_) or :bare_value or :quoted => (:after_value, :carry_on)
   :after_equals      | :sign                              => (:after_sign, :carry_on)
-  :after_equals      | _                                  => (place, :refuse(:bad_set))
+  :after_equals      | _                                  => (state, :refuse(:bad_set))
   :after_sign        | :bare_value                        => (:after_value, :carry_on)
-  :after_sign        | _                                  => (place, :refuse(:bad_set))
+  :after_sign        | _                                  => (state, :refuse(:bad_set))
   :after_value       | :terminator                        => (:between, :keep_setting)
-  :after_value       | _                                  => (place, :refuse(:bad_set))
+  :after_value       | _                                  => (state, :refuse(:bad_set))
   :between           | :word(:use)                        => (:after_use, :carry_on)
   :after_use         | :word(_) or :bare_value or :quoted => (:after_database, :carry_on)
-  :after_use         | _                                  => (place, :refuse(:bad_use))
+  :after_use         | _                                  => (state, :refuse(:bad_use))
   :after_database    | :terminator                        => (:between, :keep_database)
-  :after_database    | _                                  => (place, :refuse(:bad_use))
+  :after_database    | _                                  => (state, :refuse(:bad_use))
   :between           | :word(:delimiter)                  => (:after_delimiter, :carry_on)
   :after_delimiter   | :terminator                        => (:between, :change_terminator)
-  :after_delimiter   | _                                  => (place, :refuse(:bad_terminator))
+  :after_delimiter   | _                                  => (state, :refuse(:bad_terminator))
 
   // Outside a block, a setting, savepoint or transaction after a mere semicolon would go unseen.
   :after_semicolon   | :word(:set)                        => (:inner_set, :need_block(:hidden_statement))
@@ -142,7 +142,7 @@ pub table step(place: Place, token: Token) -> (Place, Action) {
   :after_semicolon   | :word(:savepoint)                  => (:ordinary, :need_block(:hidden_statement))
   :after_semicolon   | :word(:begin)                      => (:later_begin, :carry_on)
   :after_semicolon   | :word(:start)                      => (:later_start, :carry_on)
-  :later_begin       | :terminator                        => (place, :refuse(:hidden_statement))
+  :later_begin       | :terminator                        => (state, :refuse(:hidden_statement))
   :later_begin       | :semicolon                         => (:after_semicolon, :need_block(:hidden_statement))
   :later_begin       | :word(:work)                       => (:ordinary, :need_block(:hidden_statement))
   :later_start       | :word(:work)                       => (:ordinary, :need_block(:hidden_statement))
@@ -160,27 +160,27 @@ pub table step(place: Place, token: Token) -> (Place, Action) {
   _                  | :word(:then) or :word(:control)    => (:inner_start, :carry_on)
 
   // Blocks. None begins with `=`, so there the BEGIN or CASE was meant as a name.
-  :after_begin       | :equals                            => (place, :refuse(:unquoted_name))
-  :after_first_begin | :equals                            => (place, :refuse(:unquoted_name))
-  :later_begin       | :equals                            => (place, :refuse(:unquoted_name))
-  :after_case        | :equals                            => (place, :refuse(:unquoted_name))
+  :after_begin       | :equals                            => (state, :refuse(:unquoted_name))
+  :after_first_begin | :equals                            => (state, :refuse(:unquoted_name))
+  :later_begin       | :equals                            => (state, :refuse(:unquoted_name))
+  :after_case        | :equals                            => (state, :refuse(:unquoted_name))
   :after_end         | :word(:case)                       => (:ordinary, :carry_on)
   _                  | :word(:begin)                      => (:after_begin, :carry_on)
   _                  | :word(:case)                       => (:after_case, :carry_on)
   _                  | :word(:end)                        => (:after_end, :need_block(:stray_end))
 
   // Any other statement
-  _                  | :stray_close                       => (place, :refuse(:stray_close))
+  _                  | :stray_close                       => (state, :refuse(:stray_close))
   _                  | :terminator                        => (:between, :carry_on)
   :between           | :word(_)                           => (:ordinary, :carry_on)
-  :between           | _                                  => (place, :refuse(:no_first_word))
+  :between           | _                                  => (state, :refuse(:no_first_word))
   _                  | :semicolon                         => (:after_semicolon, :carry_on)
   _                  | _                                  => (:ordinary, :carry_on)
 }
 
 // Whether a part may end just before this token. Waiting for the next statement's first word means
 // that the blanks and comments at the end of a dump never get a part of their own.
-pub table is_boundary(place: Place, token: Token) -> Bool {
+pub table is_boundary(state: State, token: Token) -> Bool {
   :between   | :word(_) => true
   :after_row | :comma   => true
   _          | _        => false

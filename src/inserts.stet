@@ -4,7 +4,7 @@
 // to be compared with the last one.
 part proofs/inserts
 
-import ./grammar { Place }
+import ./grammar { State }
 import ./lexer
 import ./plain { Reading }
 import ./rows
@@ -37,7 +37,7 @@ pub spec data Run { dump: List<u8>, start: Int, first: Reading, due: Int }
 // Whether the text is from this dump.
 pub spec fn Run.is_over(self, text: [u8]) -> Bool {
   lexer.is_piece(@dump, @start, text)
-    and @first.place is :after_row
+    and @first.state is :after_row
     and @first.open_blocks == 0
     and lexer.is_terminator(@first.terminator)
 }
@@ -67,7 +67,7 @@ pub spec fn Run.leads_to(self, reach: Reach) -> Bool {
 pub spec fn Run.reading_before(self, reach: Reach) -> Reading {
   if reach.comma is some(comma) { return Reading { ..@reading_at(reach), at: @start + comma } }
   earlier = @reading_at(Reach { at: 0, statement: reach.earlier_statement })
-  Reading { ..earlier, place: :between, header: [], at: @start + (reach.statement else 0) }
+  Reading { ..earlier, state: :between, header: [], at: @start + (reach.statement else 0) }
 }
 
 // Whether the plain splitter gets as far, if no part is due before then, and whether a part that's
@@ -86,7 +86,7 @@ pub simd fn skip(text: [u8], from: Size, terminator: [u8], header: [u8]) -> Reac
   require from <= text.size
   proved require text.get(from - 1) == '('
 
-  // The plain splitter gets to the same place, with nothing else changed, and could cut nowhere
+  // The plain splitter gets to the same byte, with nothing else changed, and could cut nowhere
   // after the last place that's reported.
   claim every run: Run {
     if run.begins(text, from, terminator, header) { run.agrees(result) }

@@ -4,7 +4,7 @@
 // no buffers and no fast path, and shares only the tables with the real one.
 part model/statements, proofs/labels, proofs/places, proofs/plain
 
-import ./grammar { Place }
+import ./grammar { State }
 import ./lexer { Lexeme, Spot }
 import ./lines { line_at, newlines }
 import ./session { InForce }
@@ -13,7 +13,7 @@ import ./splitter { Sizes, Target }
 // All that's known just before the token at `at`.
 pub spec data Reading {
   at: Int,
-  place: Place = :between,
+  state: State = :between,
   open_blocks: Int = 0,
   is_in_transaction: Bool = false,
   statement_at: Int = 0,
@@ -32,12 +32,12 @@ pub spec fn first_reading(dump: [u8]) -> Reading {
   Reading { at: lexer.next_token(dump, Spot { at: text_start(dump) }) }
 }
 
-pub spec fn is_in_header(place: Place) -> Bool {
-  place is :after_insert | :after_ignore | :after_or | :before_into | :after_into | :in_table
+pub spec fn is_in_header(state: State) -> Bool {
+  state is :after_insert | :after_ignore | :after_or | :before_into | :after_into | :in_table
     | :after_table | :after_columns
 }
 
-pub spec fn is_in_rows(place: Place) -> Bool { place is :after_values | :after_row | :after_comma }
+pub spec fn is_in_rows(state: State) -> Bool { state is :after_values | :after_row | :after_comma }
 
 pub spec fn excerpt(text: [u8], from: Int, to: Int) -> [u8] {
   if 0 <= from <= to <= text.size { text[from..to] } else { [] }
@@ -51,7 +51,7 @@ pub spec fn word_at(text: [u8], at: Int) -> [u8] {
 pub spec fn Reading.lexeme(self, dump: [u8]) -> Lexeme {
   require 0 <= @at < dump.size
 
-  if @place is :after_delimiter {
+  if @state is :after_delimiter {
     lexer.new_terminator_lexeme(dump, @at)
   } else {
     lexer.lexeme_at(dump, @at, @terminator)
@@ -72,16 +72,16 @@ pub spec fn setting_at(dump: [u8], from: Int, to: Int, name_at: Int?) -> InForce
 pub spec fn Reading.with_token(self, dump: [u8], lexeme: Lexeme) -> Reading? {
   opaque
 
-  statement_at = if @place is :between { lexeme.from } else { @statement_at }
-  open_blocks = @open_blocks + grammar.blocks_opened(@place, lexeme.token)
+  statement_at = if @state is :between { lexeme.from } else { @statement_at }
+  open_blocks = @open_blocks + grammar.blocks_opened(@state, lexeme.token)
   is_inner = lexeme.token is :terminator and open_blocks > 0
-  (place, action) = grammar.step(@place, if is_inner { :semicolon } else { lexeme.token })
+  (state, action) = grammar.step(@state, if is_inner { :semicolon } else { lexeme.token })
   next = Reading {
     ..self,
-    place,
+    state,
     open_blocks,
     statement_at,
-    header: if is_in_rows(place) { @header } else { [] },
+    header: if is_in_rows(state) { @header } else { [] },
   }
 
   match action {
@@ -120,7 +120,7 @@ pub spec fn Reading.next(self, dump: [u8]) -> Reading? {
 
 // A part may end before a statement's first word or the comma after a row, outside a transaction.
 pub spec fn Reading.may_cut(self, dump: [u8]) -> Bool {
-  0 <= @at < dump.size and not @is_in_transaction and match @place {
+  0 <= @at < dump.size and not @is_in_transaction and match @state {
     :between => dump[@at] is 'a'..='z' | 'A'..='Z' | '_'
     :after_row => dump[@at] == ','
     else => false
@@ -136,7 +136,7 @@ pub spec fn Reading.part_end(self, dump: [u8], due: Int) -> Reading? {
   }
 
   if not (0 <= @at < dump.size) {
-    is_whole = @at == dump.size and @place is :between and not @is_in_transaction
+    is_whole = @at == dump.size and @state is :between and not @is_in_transaction
     return if is_whole { self } else { none }
   }
 
@@ -147,18 +147,18 @@ pub spec fn Reading.part_end(self, dump: [u8], due: Int) -> Reading? {
 
 // These four say what a cut here does. Between rows, a terminator takes the comma's place.
 pub spec fn Reading.ending(self) -> [u8] {
-  (if @place is :after_row { @terminator + "\n" } else { [] }) + session.closing(@terminator)
+  (if @state is :after_row { @terminator + "\n" } else { [] }) + session.closing(@terminator)
 }
 
 pub spec fn Reading.repeated(self) -> [u8] { session.restoring(@settings, @terminator) + @header }
 
 pub spec fn Reading.resume_at(self) -> Int {
-  if @place is :after_row { @at + 1 } else { @at }
+  if @state is :after_row { @at + 1 } else { @at }
 }
 
 pub spec fn Reading.resumed(self, dump: [u8]) -> Reading {
-  if @place is not :after_row { return self }
-  Reading { ..self, place: :after_comma, at: lexer.next_token(dump, Spot { at: @at + 1 }) }
+  if @state is not :after_row { return self }
+  Reading { ..self, state: :after_comma, at: lexer.next_token(dump, Spot { at: @at + 1 }) }
 }
 
 pub spec fn label_text(number: Int, here: Int, there: Int) -> [u8] {
@@ -281,7 +281,7 @@ pub spec fn parts_from(
     (end.next_end(dump, sizes, number + 1), end.opening(dump, sizes, number + 1))
   later =
     parts_from(next_end, dump, sizes, number + 1, next_opening, end.resume_at()) else return none
-  [Part { ..part, ending: end.ending(), ends_between_rows: end.place is :after_row }] + later
+  [Part { ..part, ending: end.ending(), ends_between_rows: end.state is :after_row }] + later
 }
 
 // The parts' shares, with a comma put back wherever an insert was broken.

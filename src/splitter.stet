@@ -3,7 +3,7 @@
 part model/splitter, proofs/search, proofs/splitter
 
 import ./flaws { Flaw, Position, Problem }
-import ./grammar { Place }
+import ./grammar { State }
 import ./inserts
 import ./labels
 import ./lexer { Lexeme, Lexer, Token }
@@ -70,7 +70,7 @@ pub const byte_order_mark: [u8; 3] = [0xef, 0xbb, 0xbf]
 pub type Splitter {
   pub readonly sizes: Sizes,
   lexer: Lexer = Lexer.new(),
-  place: Place = :between,
+  state: State = :between,
   open_blocks: Size = 0,
   pub readonly piece_start: Size = 0,  // the offset of the piece in the dump
   pub readonly part_start: Size = 0,   // where this part's share of the dump begins
@@ -87,7 +87,7 @@ pub type Splitter {
   claim @held.size <= 1 << 20 and @mark.header.size <= 1 << 20
   claim @mark.is_between_rows or @mark.header.size == 0
   claim if @open_blocks > 0 {
-    @place is :ordinary | :after_begin | :after_first_begin | :after_case | :after_end
+    @state is :ordinary | :after_begin | :after_first_begin | :after_case | :after_end
       | :after_semicolon | :later_begin | :later_start | :inner_start | :inner_set | :inner_name
       | :inner_equals | :before_name
   }
@@ -145,16 +145,16 @@ pub fn Splitter.scan(edit self, piece: [u8], is_last: Bool) -> Progress {
 
   // It ends between statements, where nothing is left out, or between rows, where a comma is.
   claim if succeeds and result is :cut(cut) {
-    if @place is :between {
+    if @state is :between {
       cut.resume_at == cut.at
     } else {
-      @place is :after_comma and piece.get(cut.at) == ',' and cut.resume_at == cut.at + 1
+      @state is :after_comma and piece.get(cut.at) == ',' and cut.resume_at == cut.at + 1
     }
   }
 
   // A dump that stops in a statement or a transaction is refused.
   claim if succeeds and result is :finished {
-    is_last and @place is :between and @transaction is none
+    is_last and @state is :between and @transaction is none
   }
 
   // It does just what the plain splitter does with the whole dump. So it passes no place at which
@@ -281,7 +281,7 @@ fn Splitter.end_with_ending(self, piece: [u8], at: Size) -> Int {
 
   if at == piece.size { return @piece_start + at }
   terminator = @session.terminator
-  row_ending = if @place is :after_row { terminator.size + 1 } else { 0 }
+  row_ending = if @state is :after_row { terminator.size + 1 } else { 0 }
   @piece_start + at + row_ending + session.closing_script(terminator).size
 }
 
@@ -367,12 +367,12 @@ fn Splitter.seek(edit self, piece: [u8], from: Size, is_last: Bool) -> Found {
       and @transaction is none
       and @open_blocks == 0
       and if at == piece.size {
-        is_last and @place is :between
+        is_last and @state is :between
       } else {
         @piece_start + at >= @search().next_due()
           and (is_last or at + @sizes.min_piece_size() <= piece.size)
           and @lexer.is_outside()
-          and (@place is :between or (@place is :after_row and piece[at] == ','))
+          and (@state is :between or (@state is :after_row and piece[at] == ','))
       }
   }
 
@@ -416,7 +416,7 @@ fn Splitter.seek(edit self, piece: [u8], from: Size, is_last: Bool) -> Found {
     }
 
     if at >= end { break }
-    (token, token_end) = if @place is :after_delimiter {
+    (token, token_end) = if @state is :after_delimiter {
       lexer.new_terminator_at(piece, at)
     } else {
       lexer.token_at(piece, at, @session.terminator)
@@ -453,7 +453,7 @@ fn Splitter.seek(edit self, piece: [u8], from: Size, is_last: Bool) -> Found {
       }
     }
 
-    at = if @place is :after_row { @skip_rows(piece, token_end, due) } else { token_end }
+    at = if @state is :after_row { @skip_rows(piece, token_end, due) } else { token_end }
   }
 
   if not is_last { return :beyond(at) }
@@ -497,14 +497,14 @@ fn Splitter.keep_mark(edit self, token: Token, piece: [u8], at: Size) {
 
   if @may_cut_before(token) {
     if @piece_start + at > @latest_place() { @pass_place(piece, at) }
-  } else if @place is :after_comma and @mark.is_between_rows {
+  } else if @state is :after_comma and @mark.is_between_rows {
     @mark.first = @locate(piece, at)
   }
 }
 
 // Marks a place that the part goes on past, where it fits or is known to fit later.
 fn Splitter.pass_place(edit self, piece: [u8], at: Size) {
-  proved require @place is :between | :after_row, @transaction is none, @sizes.limit is not none
+  proved require @state is :between | :after_row, @transaction is none, @sizes.limit is not none
   proved require @latest_place() < @piece_start + at < @target_at()
   claim @session.marked_at == @piece_start + at and @is_same_but_mark(old self)
   claim every dump: List<u8> { @keeps_lines(old self, dump, piece) }
@@ -534,16 +534,16 @@ fn Splitter.pass_place(edit self, piece: [u8], at: Size) {
 }
 
 fn Splitter.mark_here(edit self, piece: [u8], at: Size) {
-  proved require @place is :between | :after_row, @transaction is none
+  proved require @state is :between | :after_row, @transaction is none
   claim @session.marked_at == @piece_start + at >= old @session.marked_at
     and @is_same_but_mark(old self)
-  claim @mark.is_between_rows == (@place is :after_row)
+  claim @mark.is_between_rows == (@state is :after_row)
   claim every dump: List<u8> { @keeps_lines(old self, dump, piece) }
 
   spec reading = (old self).reading_at(old @piece_start + at)
   claim if (old self).can_mark(reading) { @marked_reading() == reading }
 
-  if @place is :after_row {
+  if @state is :after_row {
     @mark_comma(piece, at)
   } else {
     @mark_statement(@locate(piece, at), proof_only(@statement.offset))
@@ -581,12 +581,12 @@ inline fn Splitter.mark_comma(edit self, piece: [u8], at: Size) {
 }
 
 fn Splitter.may_cut_before(self, token: Token) -> Bool {
-  @transaction is none and grammar.is_boundary(@place, token)
+  @transaction is none and grammar.is_boundary(@state, token)
 }
 
 // Passes over rows, and inserts like this one, but not over a place at which the part should end.
 fn Splitter.skip_rows(edit self, piece: [u8], from: Size, due: Int) -> Size {
-  proved require piece.get(from - 1) == '(', @place is :after_row, @lexer.is_in_group()
+  proved require piece.get(from - 1) == '(', @state is :after_row, @lexer.is_in_group()
   proved require @piece_start + due == @due_at()
   claim from <= result <= piece.size
   claim every dump: List<u8> { @keeps_lines(old self, dump, piece) }
@@ -662,12 +662,12 @@ fn Splitter.skip_rows(edit self, piece: [u8], from: Size, due: Int) -> Size {
 
 // Ends the part at the place `piece[at]`.
 fn Splitter.cut(edit self, piece: [u8], at: Size) -> Cut {
-  proved require @place is :between | :after_row,
+  proved require @state is :between | :after_row,
     @transaction is none,
     at < piece.size,
     @lexer.is_outside()
-  claim @place == if old @place is :after_row { Place.after_comma } else { :between }
-  claim result.at == at and result.resume_at == at + if old @place is :after_row { 1 } else { 0 }
+  claim @state == if old @state is :after_row { State.after_comma } else { :between }
+  claim result.at == at and result.resume_at == at + if old @state is :after_row { 1 } else { 0 }
   claim @piece_start == old @piece_start + result.resume_at
     and @part_start == @piece_start
     and @latest_place() == @part_start
@@ -687,7 +687,7 @@ fn Splitter.cut(edit self, piece: [u8], at: Size) -> Cut {
 
   @mark_here(piece, at)
   Seam { ending, opening, gap } = take @begin_part()
-  if @place is :after_row { @place = :after_comma }
+  if @state is :after_row { @state = :after_comma }
   @move_on(piece, at + gap)
   prove every dump: List<u8> {
     if (old self).is_at(dump, piece, at, false)
@@ -709,7 +709,7 @@ fn Splitter.cut(edit self, piece: [u8], at: Size) -> Cut {
 
 // Ends the part at the mark, since it doesn't fit at the next place, `piece[at]`, or any later one.
 fn Splitter.cut_earlier(edit self, piece: [u8], at: Size) -> EarlierCut {
-  proved require @place is :between | :after_row, @sizes.limit is not none
+  proved require @state is :between | :after_row, @sizes.limit is not none
   claim fails == (old @session.marked_at <= old @part_start)
   claim if succeeds {
     result.scanned == at
@@ -793,7 +793,7 @@ fn Splitter.begin_part(edit self) -> Seam {
 // Takes the grammar's step for the token `piece[at..token_end]`.
 inline fn Splitter.follow(edit self, token: Token, piece: [u8], at: Size, token_end: Size) {
   proved require at < token_end <= piece.size
-  proved require if @place is :after_delimiter and token is :terminator {
+  proved require if @state is :after_delimiter and token is :terminator {
     lexer.is_terminator(piece[at..token_end])
   }
 
@@ -810,18 +810,18 @@ inline fn Splitter.follow(edit self, token: Token, piece: [u8], at: Size, token_
     }
   }
 
-  claim if succeeds and @place is :after_row { token is :group }
+  claim if succeeds and @state is :after_row { token is :group }
   claim every dump: List<u8> { fails or @keeps_lines(old self, dump, piece) }
 
-  if @place is :between {
+  if @state is :between {
     @statement = @locate(piece, at)
     @held.clear()
   }
 
-  @open_blocks += grammar.blocks_opened(@place, token)
+  @open_blocks += grammar.blocks_opened(@state, token)
   is_inner = token is :terminator and @open_blocks > 0
-  (place, action) = grammar.step(@place, if is_inner { :semicolon } else { token })
-  @place = place
+  (state, action) = grammar.step(@state, if is_inner { :semicolon } else { token })
+  @state = state
   match action {
     :carry_on => {}
     :need_block(problem) => if @open_blocks == 0 { @refuse(problem, piece, at) }
@@ -890,7 +890,7 @@ fn Splitter.hold(edit self, piece: [u8], to: Size) -> Bool {
 fn Splitter.check_end(self) {
   if @lexer.unclosed() is some(problem) { @refuse_statement(problem) }
   if @open_blocks > 0 { @refuse_statement(:unclosed_block) }
-  if @place is not :between { @refuse_statement(:no_terminator) }
+  if @state is not :between { @refuse_statement(:no_terminator) }
   if @transaction is some(position) { fail Flaw { problem: :unclosed_transaction, position } }
 }
 
@@ -905,7 +905,7 @@ fn Splitter.refuse(edit self, problem: Problem, piece: [u8], at: Size) -> never 
 // Leaves the piece, whose byte `at` will be the first of the next one.
 fn Splitter.move_on(edit self, piece: [u8], at: Size) {
   // A statement that's too long is only refused if it turns out to be needed.
-  if @place.is_held { _ = @hold(piece, at) }
+  if @state.is_held { _ = @hold(piece, at) }
   @piece_start = @locate(piece, at).offset
 }
 

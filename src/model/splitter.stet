@@ -4,14 +4,14 @@ part of splitter
 spec fn Splitter.reading_at(self, at: Int) -> Reading {
   Reading {
     at,
-    place: @place,
+    state: @state,
     open_blocks: @open_blocks,
     is_in_transaction: @transaction is not none,
     statement_at: @statement.offset,
     name_at: @name_at,
     settings: @session.in_force,
     terminator: @session.terminator,
-    header: if plain.is_in_rows(@place) { @held } else { [] },
+    header: if plain.is_in_rows(@state) { @held } else { [] },
   }
 }
 
@@ -30,7 +30,7 @@ spec fn Splitter.follows_from(self, dump: [u8], offset: Int) -> Bool {
 spec fn Splitter.marked_reading(self) -> Reading {
   Reading {
     at: @session.marked_at,
-    place: if @mark.is_between_rows { :after_row } else { :between },
+    state: if @mark.is_between_rows { :after_row } else { :between },
     statement_at: @mark.statement_at,
     name_at: @mark.name_at,
     settings: @session.marked,
@@ -89,7 +89,7 @@ spec fn Search.is_sound(self, dump: [u8], reading: Reading) -> Bool {
         and place.may_cut(dump)
         and session.is_in_order(place.settings)
         and place.part_end(dump, place.at + 1) == reading.part_end(dump, place.at + 1)
-        and (place.place is :between or is_in_same_insert(place, reading))
+        and (place.state is :between or is_in_same_insert(place, reading))
     }
 }
 
@@ -97,8 +97,8 @@ spec fn Search.is_sound(self, dump: [u8], reading: Reading) -> Bool {
 spec fn is_in_same_insert(place: Reading, reading: Reading) -> Bool {
   not reading.is_in_transaction
     and reading.open_blocks == 0
-    and (reading.place is :between
-      or (reading.place is :after_row | :after_comma and reading.header == place.header))
+    and (reading.state is :between
+      or (reading.state is :after_row | :after_comma and reading.header == place.header))
 }
 
 // Whether the lines that it has counted are this dump's.

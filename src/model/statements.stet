@@ -38,7 +38,7 @@ pub spec fn after_any_work(dump: [u8], at: Int) -> Int {
 
 // `BEGIN;`, `BEGIN TRANSACTION` and `START TRANSACTION` open a transaction before a part can end.
 pub proof fn transaction_begins(first: Reading, second: Reading, dump: [u8]) {
-  require 0 <= first.at < dump.size, first.place is :between, first.open_blocks == 0
+  require 0 <= first.at < dump.size, first.state is :between, first.open_blocks == 0
   require first.next(dump) == second, 0 <= second.at < dump.size
 
   spec word = word_at(dump, first.at)
@@ -59,7 +59,7 @@ pub proof fn transaction_begins(first: Reading, second: Reading, dump: [u8]) {
 
 // Whatever follows a statement's first BEGIN is in a block or a transaction.
 pub proof fn begin_opens_something(first: Reading, second: Reading, dump: [u8]) {
-  require 0 <= first.at < dump.size, first.place is :between, first.open_blocks == 0
+  require 0 <= first.at < dump.size, first.state is :between, first.open_blocks == 0
   require word_at(dump, first.at) == "begin", first.next(dump) == second, 0 <= second.at < dump.size
   claim if second.next(dump) is some(third) { third.open_blocks > 0 or third.is_in_transaction }
 }
@@ -76,13 +76,13 @@ pub proof fn transaction_lasts(reading: Reading, next: Reading, dump: [u8]) {
 
 // However it goes on, a statement that begins with COMMIT or ROLLBACK needs an open transaction.
 pub proof fn finish_needs_transaction(reading: Reading, dump: [u8]) {
-  require 0 <= reading.at < dump.size, reading.place is :between, is_finish(dump, reading.at)
+  require 0 <= reading.at < dump.size, reading.state is :between, is_finish(dump, reading.at)
   claim (reading.next(dump) is not none) == reading.is_in_transaction
 }
 
 // A savepoint may open a transaction unseen, so a statement that begins with one needs an open one.
 pub proof fn savepoint_needs_transaction(reading: Reading, dump: [u8]) {
-  require 0 <= reading.at < dump.size, reading.place is :between
+  require 0 <= reading.at < dump.size, reading.state is :between
   require word_at(dump, reading.at) == "savepoint"
   claim (reading.next(dump) is not none) == reading.is_in_transaction
 }
@@ -92,7 +92,7 @@ pub proof fn savepoint_needs_transaction(reading: Reading, dump: [u8]) {
 pub proof fn settings_are_kept(reading: Reading, next: Reading, dump: [u8]) {
   require reading.is_sound(dump), 0 <= reading.at < dump.size, reading.next(dump) == next
 
-  spec ends_statement = reading.place is not :between and next.place is :between
+  spec ends_statement = reading.state is not :between and next.state is :between
   claim if ends_statement and is_setting(dump, reading.statement_at) {
     start = reading.statement_at
     name_at: Int? = if word_at(dump, start) == "set" {
@@ -144,8 +144,8 @@ pub proof fn name_opens_no_block(reading: Reading, next: Reading, dump: [u8]) {
 // A cut between rows repeats the insert's own text, from its first word to its VALUES.
 pub proof fn header_is_kept(reading: Reading, dump: [u8]) {
   require reading.is_sound(dump)
-  claim if reading.place is :between { reading.header.size == 0 }
-  claim if reading.place is :after_row {
+  claim if reading.state is :between { reading.header.size == 0 }
+  claim if reading.state is :after_row {
     is_insert(dump, reading.statement_at)
       and appears_at(dump, reading.header, reading.statement_at)
       and word_at(dump, reading.statement_at + reading.header.size - 6) == "values"

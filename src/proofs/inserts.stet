@@ -64,7 +64,7 @@ proof fn comma_is_passed(run: Run, text: [u8], reading: Reading, close: Int, row
 
   lexer.blanks_are_passed(run.dump, run.start, text, close + 1, close + 1)
   lexer.blanks_are_passed(run.dump, run.start, text, close + 2, row - 1)
-  before_row = Reading { ..reading, place: :after_comma, at: run.start + row - 1 }
+  before_row = Reading { ..reading, state: :after_comma, at: run.start + row - 1 }
   row_is_opened(before_row, run.dump, run.due)
 }
 
@@ -78,28 +78,28 @@ spec fn Run.is_after_row(self, reading: Reading, text: [u8], close: Int) -> Bool
 
 proof fn row_is_opened(reading: Reading, dump: [u8], due: Int) {
   require reading.is_sound(dump),
-    reading.place is :after_values | :after_comma,
+    reading.state is :after_values | :after_comma,
     dump.get(reading.at) == '('
 
   spec after_row = Reading {
     ..reading,
-    place: :after_row,
+    state: :after_row,
     at: lexer.next_token(dump, lexer.in_group(reading.at + 1)),
   }
 
   claim reading.leads_to(after_row, dump, due)
 }
 
-proof fn header_step(place: Place, token: lexer.Token) {
-  spec step = grammar.step(place, token)
+proof fn header_step(state: State, token: lexer.Token) {
+  spec step = grammar.step(state, token)
 
-  require place is :between or plain.is_in_header(place),
+  require state is :between or plain.is_in_header(state),
     plain.is_in_header(step.0) or step.0 is :after_values
 
   require step.1 is not :refuse(_)
 
   claim token is :word(_) | :bare_value | :quoted | :group
-  claim grammar.blocks_opened(place, token) == 0
+  claim grammar.blocks_opened(state, token) == 0
   claim if step.0 is :after_values {
     step.1 is :keep_header and token is :word(_)
   } else {
@@ -110,18 +110,18 @@ proof fn header_step(place: Place, token: lexer.Token) {
 proof fn header_is_repeated(
   dump: [u8],
   at: Int,
-  place: Place,
+  state: State,
   terminator: [u8],
   end: Int,
   distance: Int,
 ) {
-  require plain.header_end(dump, at, place, terminator) == end,
+  require plain.header_end(dump, at, state, terminator) == end,
     lexer.is_repeated(dump, at, end, distance)
   decreases end - at
-  claim plain.header_end(dump, at + distance, place, terminator) == end + distance
+  claim plain.header_end(dump, at + distance, state, terminator) == end + distance
 
   lexeme = lexer.lexeme_at(dump, at, terminator)
-  next = grammar.step(place, lexeme.token).0
+  next = grammar.step(state, lexeme.token).0
   lexer.token_is_repeated(dump, at, end, distance, terminator)
   if next is not :after_values {
     header_is_repeated(dump, lexer.token_after(dump, lexeme), next, terminator, end, distance)
@@ -130,10 +130,10 @@ proof fn header_is_repeated(
 
 proof fn header_is_read(reading: Reading, dump: [u8], due: Int, end: Int) {
   require reading.is_sound(dump),
-    plain.header_end(dump, reading.at, reading.place, reading.terminator) == end
-  require reading.place is not :between or reading.is_in_transaction or reading.at < due
+    plain.header_end(dump, reading.at, reading.state, reading.terminator) == end
+  require reading.state is not :between or reading.is_in_transaction or reading.at < due
 
-  spec statement_at = if reading.place is :between { reading.at } else { reading.statement_at }
+  spec statement_at = if reading.state is :between { reading.at } else { reading.statement_at }
   spec header = plain.excerpt(dump, statement_at, end)
 
   require header.size <= 1 << 20
@@ -141,17 +141,17 @@ proof fn header_is_read(reading: Reading, dump: [u8], due: Int, end: Int) {
 
   spec at = lexer.next_token(dump, lexer.Spot { at: end })
   claim reading.leads_to(
-    Reading { ..reading, place: :after_values, statement_at, header, at },
+    Reading { ..reading, state: :after_values, statement_at, header, at },
     dump,
     due,
   )
 
   unfold reading.with_token(dump, reading.lexeme(dump))
   lexeme = reading.lexeme(dump)
-  header_step(reading.place, lexeme.token)
+  header_step(reading.state, lexeme.token)
 
   plain.step_is_sound(reading, dump)
-  if reading.next(dump) is some(next) and next.place is not :after_values {
+  if reading.next(dump) is some(next) and next.state is not :after_values {
     header_is_read(next, dump, due, end)
   }
 }
@@ -168,7 +168,7 @@ proof fn terminator_is_passed(run: Run, text: [u8], reading: Reading, close: Int
   require every i in gap..header_at { lexer.blanks.has(text[i]) }
 
   claim reading.leads_to(
-    Reading { ..reading, place: :between, header: [], at: run.start + header_at },
+    Reading { ..reading, state: :between, header: [], at: run.start + header_at },
     run.dump,
     run.due,
   )
@@ -217,7 +217,7 @@ proof fn joint_is_passed(
     statement_at - earlier,
   )
   header_is_read(
-    Reading { ..reading, place: :between, header: [], at: statement_at },
+    Reading { ..reading, state: :between, header: [], at: statement_at },
     dump,
     run.due,
     end,
@@ -225,7 +225,7 @@ proof fn joint_is_passed(
 
   lexer.blanks_are_passed(dump, run.start, text, header_at + header.size, row - 1)
   row_is_opened(
-    Reading { ..reading, place: :after_values, statement_at, at: run.start + row - 1 },
+    Reading { ..reading, state: :after_values, statement_at, at: run.start + row - 1 },
     dump,
     run.due,
   )

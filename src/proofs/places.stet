@@ -3,7 +3,7 @@ part of plain
 
 // Whether `part_end` could stop here.
 pub spec fn Reading.is_place(self, dump: [u8]) -> Bool {
-  @may_cut(dump) or (@at == dump.size and @place is :between and not @is_in_transaction)
+  @may_cut(dump) or (@at == dump.size and @state is :between and not @is_in_transaction)
 }
 
 pub proof fn ends_compose(reading: Reading, dump: [u8], earlier: Int, later: Int) {
@@ -26,7 +26,7 @@ pub proof fn resuming_passes_no_place(place: Reading, dump: [u8]) {
   claim place.resumed(dump).part_end(dump, place.resume_at() + 1)
     == place.part_end(dump, place.at + 1)
 
-  if place.place is :after_row {
+  if place.state is :after_row {
     resumed = place.resumed(dump)
     prove place.next(dump) == resumed
     ends_compose(resumed, dump, place.at + 1, place.at + 2)

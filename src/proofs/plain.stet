@@ -60,13 +60,13 @@ proof fn later_parts_fit(
 }
 
 // Returns where the header's VALUES ends, if the tokens from `at` on lead to one.
-pub spec fn header_end(dump: [u8], at: Int, place: Place, terminator: [u8]) -> Int? {
+pub spec fn header_end(dump: [u8], at: Int, state: State, terminator: [u8]) -> Int? {
   decreases max(dump.size - at, 0)
   claim if result is some(end) { 0 <= at < end <= dump.size }
 
-  if not (0 <= at < dump.size and (place is :between or is_in_header(place))) { return none }
+  if not (0 <= at < dump.size and (state is :between or is_in_header(state))) { return none }
   lexeme = lexer.lexeme_at(dump, at, terminator)
-  (next, action) = grammar.step(place, lexeme.token)
+  (next, action) = grammar.step(state, lexeme.token)
   if next is :between or action is :refuse(_) { return none }
   if next is :after_values {
     lexeme.to
@@ -77,28 +77,28 @@ pub spec fn header_end(dump: [u8], at: Int, place: Place, terminator: [u8]) -> I
 
 pub spec fn Reading.has_sound_header(self, dump: [u8]) -> Bool {
   end = header_end(dump, @statement_at, :between, @terminator)
-  if is_in_rows(@place) {
+  if is_in_rows(@state) {
     end == @statement_at + @header.size
       and appears_at(dump, @header, @statement_at)
       and @header.size <= 1 << 20
   } else {
     @header.size == 0
-      and (not is_in_header(@place) or end == header_end(dump, @at, @place, @terminator))
+      and (not is_in_header(@state) or end == header_end(dump, @at, @state, @terminator))
   }
 }
 
 pub spec fn Reading.has_sound_settings(self) -> Bool {
-  next_offset = if @place is :between { @at } else { @statement_at }
+  next_offset = if @state is :between { @at } else { @statement_at }
   0 <= next_offset <= @at
     and session.is_in_order(@settings)
     and every setting in @settings { setting.offset < next_offset }
 }
 
-pub spec fn Reading.has_sound_place(self, dump: [u8]) -> Bool {
-  is_in_setting = @place is :after_set | :after_name | :after_equals | :after_sign | :after_value
+pub spec fn Reading.has_sound_state(self, dump: [u8]) -> Bool {
+  is_in_setting = @state is :after_set | :after_name | :after_equals | :after_sign | :after_value
     | :after_use | :after_database
-  (@place is :between or is_in_setting == is_setting(dump, @statement_at))
-    and if @place is :after_finish {
+  (@state is :between or is_in_setting == is_setting(dump, @statement_at))
+    and if @state is :after_finish {
       is_finish(dump, @statement_at)
         and after_any_work(dump, after_word(dump, @statement_at)) == after_any_work(dump, @at)
     }
@@ -106,7 +106,7 @@ pub spec fn Reading.has_sound_place(self, dump: [u8]) -> Bool {
 
 pub spec fn Reading.has_sound_name(self, dump: [u8]) -> Bool {
   (first_word, second_at) = (word_at(dump, @statement_at), after_word(dump, @statement_at))
-  match @place {
+  match @state {
     :after_set => first_word == "set" and @at == second_at
     :after_name | :after_equals | :after_sign | :after_value =>
       first_word == "set" and @statement_at + @name_at == second_at
@@ -115,13 +115,13 @@ pub spec fn Reading.has_sound_name(self, dump: [u8]) -> Bool {
   }
 }
 
-// What's true of every reading that's reached: its place and header fit the statement's words, and
+// What's true of every reading that's reached: its state and header fit the statement's words, and
 // its settings are in the dump's order.
 pub spec fn Reading.is_sound(self, dump: [u8]) -> Bool {
   opaque
   @has_sound_header(dump)
     and @has_sound_settings()
-    and @has_sound_place(dump)
+    and @has_sound_state(dump)
     and @has_sound_name(dump)
 }
 
@@ -143,7 +143,7 @@ pub proof fn step_is_sound(reading: Reading, dump: [u8]) {
   if reading.next(dump) is some(next) {
     prove next.has_sound_settings()
     prove next.has_sound_header(dump)
-    prove next.has_sound_place(dump)
+    prove next.has_sound_state(dump)
     prove next.has_sound_name(dump)
   }
 }
@@ -166,10 +166,10 @@ proof fn keyword_is_spelled(dump: [u8], at: Int, terminator: [u8]) {
   claim if lexeme.token is :word(_) { lexeme.to == lexer.word_end(dump, at) }
 }
 
-pub proof fn header_has_its_words(dump: [u8], at: Int, place: Place, terminator: [u8]) {
+pub proof fn header_has_its_words(dump: [u8], at: Int, state: State, terminator: [u8]) {
   decreases max(dump.size - at, 0)
-  claim if header_end(dump, at, place, terminator) is some(end) {
-    word_at(dump, end - 6) == "values" and (place is not :between or is_insert(dump, at))
+  claim if header_end(dump, at, state, terminator) is some(end) {
+    word_at(dump, end - 6) == "values" and (state is not :between or is_insert(dump, at))
   }
 
   if 0 <= at < dump.size {
@@ -177,7 +177,7 @@ pub proof fn header_has_its_words(dump: [u8], at: Int, place: Place, terminator:
     header_has_its_words(
       dump,
       lexer.token_after(dump, lexeme),
-      grammar.step(place, lexeme.token).0,
+      grammar.step(state, lexeme.token).0,
       terminator,
     )
   }

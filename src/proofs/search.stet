@@ -21,7 +21,7 @@ proof fn search_has_passed(search: Search, reading: Reading, dump: [u8]) {
   claim if search.marked is some(place) {
     search.full_at is not none
       and place.at < search.due
-      and (place.place is :between or is_in_same_insert(place, reading))
+      and (place.state is :between or is_in_same_insert(place, reading))
   }
 }
 
@@ -67,7 +67,7 @@ proof fn mark_moves(search: Search, before: Reading, place: Reading, after: Read
   require place.may_cut(dump), session.is_in_order(place.settings)
   require before.part_end(dump, place.at) == place
   require after.part_end(dump, place.at + 1) == before.part_end(dump, place.at + 1)
-  require place.place is :between or is_in_same_insert(place, after)
+  require place.state is :between or is_in_same_insert(place, after)
 
   spec moved = Search { ..search, marked: place }
   claim moved.is_sound(dump, after) and moved.end(dump, after) == search.end(dump, before)

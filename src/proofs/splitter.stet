@@ -86,8 +86,8 @@ proof fn boundary_is_seen(reading: Reading, dump: [u8]) {
   require 0 <= reading.at < dump.size
   claim reading.may_cut(dump)
     == (not reading.is_in_transaction
-      and grammar.is_boundary(reading.place, reading.lexeme(dump).token))
-  claim if reading.may_cut(dump) and reading.place is :after_row {
+      and grammar.is_boundary(reading.state, reading.lexeme(dump).token))
+  claim if reading.may_cut(dump) and reading.state is :after_row {
     reading.next(dump) == reading.resumed(dump)
   }
 }
@@ -133,7 +133,7 @@ spec fn Splitter.has_marked_session(self) -> Bool {
 // Whether marking this reading would record it as it is.
 spec fn Splitter.can_mark(self, reading: Reading) -> Bool {
   @is_set_before(reading.at)
-    and (reading.place is :between or @mark.header.size == 0 or @mark.header == reading.header)
+    and (reading.state is :between or @mark.header.size == 0 or @mark.header == reading.header)
 }
 
 proof fn marking_is_sound(splitter: Splitter, reading: Reading, dump: [u8]) {
@@ -141,7 +141,7 @@ proof fn marking_is_sound(splitter: Splitter, reading: Reading, dump: [u8]) {
   require splitter.search().is_sound(dump, reading)
   require splitter.mark.header.size == 0 or splitter.session.marked_at > splitter.part_start
   claim splitter.can_mark(reading) and session.is_in_order(reading.settings)
-  claim reading.place is :between or splitter.is_set_before(reading.statement_at)
+  claim reading.state is :between or splitter.is_set_before(reading.statement_at)
 }
 
 // Whether it's at a place from which it could look for the next, as a new part.
