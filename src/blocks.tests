@@ -3,14 +3,14 @@ import random
 import system { FakeDisk }
 import ./flaws { Flaw }
 import ./samples
-import ./splitter { Target }
+import ./splitter { PartSize }
 
 with Fs, Disk, FileInfo, FileControl = FakeDisk.new()
 
 type Answer = parts(List<List<u8>>) | refused(Flaw)
 
-// The same job, with the whole dump in view and no blocks.
-fn plain_answer(dump: [u8], target: Target) -> Answer {
+// What the real splitter gives when it has the whole dump in view.
+fn answer_without_blocks(dump: [u8], target: PartSize) -> Answer {
   var (scanner, opening) = splitter.begin(Sizes { target }, dump)
   var parts = List<List<u8>>()
   var rest = dump[scanner.piece_start..]
@@ -30,7 +30,7 @@ fn used_buffer() -> Buffer {
   buffer
 }
 
-fn answer(take dump: Dump, target: Target, block_size: BlockSize) -> Answer {
+fn answer(take dump: Dump, target: PartSize, block_size: BlockSize) -> Answer {
   var source = dump, parts = List<List<u8>>(), part = List<u8>()
   _ = read(edit source, Sizes { target }, block_size, used_buffer, (take block) => {
     part.extend(block.buffer.bytes())
@@ -54,7 +54,7 @@ test "the blocks add up to the parts, from a stream or a file" (seed: u32) {
     target = 1 + rng.below(400)
     for large_size in [0, dump.size] {
       expect answer(dumps.open("dump", large_size), target, 1 + rng.below(200))
-        == plain_answer(dump, target)
+        == answer_without_blocks(dump, target)
     }
   }
 }
@@ -64,7 +64,7 @@ test "a byte order mark, or the start of one, can be all of a dump or span block
   Fs.files["dump"] = dump
   target = each(1, 4)
   expect answer(dumps.open("dump", each(0, dump.size)), target, each(1, 2, 99))
-    == plain_answer(dump, target)
+    == answer_without_blocks(dump, target)
 }
 
 test "a part can be larger than a read, which is smaller than a block" {
@@ -72,7 +72,7 @@ test "a part can be larger than a read, which is smaller than a block" {
   Fs.files["dump"] = copy dump.bytes
   target = each(1000, small_read_size + 1, 70_000)
   expect answer(dumps.open("dump", each(0, dump.size)), target, 50_000)
-    == plain_answer(dump, target)
+    == answer_without_blocks(dump, target)
 }
 
 test "a file that gets longer isn't taken for a whole one" {

@@ -6,7 +6,7 @@ import settings
 import system
 import ./flaws { Flaw }
 import ./pipeline { Tuning }
-import ./splitter { Sizes, Target }
+import ./splitter { PartSize, Sizes }
 
 // Divides a database script into numbered parts that can be loaded one after another.
 // In a SIZE, KB, MB, GB, TB and PB are powers of 1,000, in upper or lower case.
@@ -31,14 +31,14 @@ const exit_unreadable = 2
 const exit_unwritable = 3
 
 // A unit with an i, such as KiB, is a power of 1,024 in either base.
-fn parse_target(text: Str) -> Target? {
+fn parse_size(text: Str) -> PartSize? {
   base: settings.SizeBase = if text.lower_ascii().ends_with("b") { :decimal } else { :binary }
-  Target.of(try base.parse_size(text))
+  PartSize.of(try base.parse_size(text))
 }
 
-fn read_size(option: Str, text: Text?) -> Target? {
+fn read_size(option: Str, text: Text?) -> PartSize? {
   given = try text
-  parse_target(given) else fail cli.invalid(
+  parse_size(given) else fail cli.invalid(
     "dump-split",
     "{system.unquoted_line(option)} has to be 1 or more bytes, such as 64M",
   )

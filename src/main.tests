@@ -20,7 +20,7 @@ fn with_tool(scene: fn()) {
 
 // It treats a few bytes as main treats megabytes.
 fn small_main() -> u8 {
-  run(Tuning { block_size: 33, sync_step: 1, max_held_size: 20 })
+  run(Tuning { block_size: 33, sync_step: 1, max_backlog_memory: 20 })
 }
 
 fn with_small_tool(scene: fn()) {
@@ -214,7 +214,7 @@ test "a bad limit exits with 2" with scenarios {
   })
 }
 
-test parse_target {
+test parse_size {
   "1"    => 1
   "500K" => 512_000
   "2g"   => 2_147_483_648
@@ -225,7 +225,7 @@ test "every unit has its size, in any case" {
   (prefix, power) = each(("k", 1), ("m", 2), ("g", 3), ("t", 4), ("p", 5))
   (suffix, base) = each(("b", 1000), ("", 1024), ("i", 1024), ("ib", 1024))
   unit = each(prefix, prefix.upper_ascii()) + each(suffix, suffix.upper_ascii())
-  expect parse_target("3{each("", " ")}{unit}") == 3 * base.pow(power)
+  expect parse_size("3{each("", " ")}{unit}") == 3 * base.pow(power)
 }
 
 fn calls(count: Size) -> Text { "CALL x();\n".repeat(count) }

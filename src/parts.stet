@@ -10,7 +10,7 @@ import ./early_sync
 import ./joiner { Joiner }
 import ./unfinished
 
-pub data Options { is_private: Bool, limit: Size?, sync_step: Size, max_held_size: Size }
+pub data Options { is_private: Bool, limit: Size?, sync_step: Size, max_backlog_memory: Size }
 
 pub data Summary { count: Size, largest_name: Text, largest_size: Size }
 
@@ -53,7 +53,7 @@ fn write_parts<E>(
   options: Options,
   copy_part: fn(fn(Block) fails error.Error) fails E | error.Error,
 ) -> List<Size> {
-  backlog = Backlog.new(options.limit else Size.largest(), options.max_held_size)
+  backlog = Backlog.new(options.limit else Size.largest(), options.max_backlog_memory)
   var joiner = Joiner.new(tree, backlog), sizes = List<Size>()
   early_sync.during(tree, options.sync_step, wrote => {
     while not joiner.is_finished {

@@ -18,7 +18,7 @@ pub data Tuning {
   // The system takes writes fastest if they're this large, and start at a multiple of it.
   block_size: BlockSize = 256 << 10,
   sync_step: Size = 64 << 20,
-  max_held_size: Size = 2 << 20,  // Beyond this, bytes that may move wait on the disk.
+  max_backlog_memory: Size = 2 << 20,  // Beyond this, bytes that may move wait on the disk.
 }
 
 // One is being filled, one is being written, and one lets each side go on without waiting.
@@ -68,7 +68,7 @@ fn write(folder: Path, limit: Size?, tuning: Tuning) -> Summary {
     is_private,
     limit,
     sync_step: tuning.sync_step,
-    max_held_size: tuning.max_held_size,
+    max_backlog_memory: tuning.max_backlog_memory,
   }
 
   parts.write_all(folder, options, () => hand_out_buffers(tuning.block_size), copy_part)

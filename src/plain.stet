@@ -8,7 +8,7 @@ import ./grammar { State }
 import ./lexer { Lexeme, Spot }
 import ./lines { line_at, newlines }
 import ./session { InForce }
-import ./splitter { Sizes, Target }
+import ./splitter { PartSize, Sizes }
 
 // All that's known just before the token at `at`.
 pub spec data Reading {
@@ -337,8 +337,8 @@ pub proof fn labels_are_true(dump: [u8], sizes: Sizes) {
 pub proof fn part_ends_at_last_fit(
   reading: Reading,
   dump: [u8],
-  target: Target,
-  limit: Target,
+  target: PartSize,
+  limit: PartSize,
   has_labels: Bool,
   opening_size: Int,
   from: Int,

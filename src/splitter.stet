@@ -11,18 +11,16 @@ import ./lines
 import ./plain { Reading }
 import ./session { Session, Setting }
 
-// How many of the dump's bytes a part should hold.
-pub type Target = Size where it >= 1
+// A size that's asked of a part, as its target or its limit.
+pub type PartSize = Size where it >= 1
 
-// A part ends once it has reached the target, or sooner if its whole file would be over the limit.
-// A label counts toward the limit, but not the target.
-pub data Sizes { target: Target, limit: Target? = none, has_labels: Bool = false }
+// A part ends once it has `target` bytes of the dump, or sooner if its whole file would be over the
+// limit. A label counts toward the limit, but not the target.
+pub data Sizes { target: PartSize, limit: PartSize? = none, has_labels: Bool = false }
 
-// A piece has to have this many bytes, unless it's the last. With a limit, it's more.
-pub const min_piece_size = lexer.lookahead + 1
-
+// A piece has to have this many bytes, unless it's the last.
 pub fn Sizes.min_piece_size(self) -> Size {
-  min_piece_size + if @limit is none { 0 } else { max_ending_size }
+  lexer.lookahead + 1 + if @limit is none { 0 } else { max_ending_size }
 }
 
 // The most bytes of one statement that are kept in memory.

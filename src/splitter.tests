@@ -51,7 +51,7 @@ fn answer(dump: [u8], sizes: Sizes, extra: Size = 0) -> Answer {
 }
 
 // With the default target, a part ends wherever it may.
-fn split(dump: Str, target: Target = 1) -> List<Text> {
+fn split(dump: Str, target: PartSize = 1) -> List<Text> {
   outcome = split_bytes(dump, Sizes { target })
   expect outcome == split_bytes(dump, Sizes { target }, dump.size)
   outcome.parts.map(part => part.utf8_lossy())
@@ -60,8 +60,8 @@ fn split(dump: Str, target: Target = 1) -> List<Text> {
 // Returns the parts, or just the reason why there are none. By default there's no target.
 fn parts_or_flaw(
   dump: Str,
-  target: Target = Size.largest(),
-  limit: Target? = none,
+  target: PartSize = Size.largest(),
+  limit: PartSize? = none,
   has_labels: Bool = false,
 ) -> List<Text> {
   sizes = Sizes { target, limit, has_labels }
@@ -97,7 +97,7 @@ fn problem_in_large(dump: Str) -> Problem? {
 
 // Checks that the parts load as the dump does and end at the earliest places allowed, going by the
 // plain loader, and that both refuse the same dumps.
-fn check_against_loader(dump: [u8], target: Target, extra: Size = 0) {
+fn check_against_loader(dump: [u8], target: PartSize, extra: Size = 0) {
   loaded = loader.load(dump) catch _ {
     expect split_bytes(dump, Sizes { target }, extra) fails Flaw { .. }
     return
@@ -730,7 +730,7 @@ test "the parts of a valid dump have the labels that the rules give" (seed: u32)
   dump = ["", "\u{feff}"][rng.below(2)] + samples.valid_dump(edit rng)
   for _ in 0..6 {
     target = [Size.largest(), 1, 1 + rng.below(400)][rng.below(3)]
-    limit: Target? = if rng.below(3) == 0 { none } else { 1 + rng.below(dump.size + 110) }
+    limit: PartSize? = if rng.below(3) == 0 { none } else { 1 + rng.below(dump.size + 110) }
     sizes = Sizes { target, limit, has_labels: true }
     check_against_rules(dump, sizes, rng.below(2) * rng.below(2000))
   }
@@ -752,7 +752,7 @@ test "counting on from a label, each row is on its own line of the dump" (seed: 
     dump += ";"
   }
 
-  limit: Target? = if rng.below(2) == 0 { none } else { 600 + rng.below(600) }
+  limit: PartSize? = if rng.below(2) == 0 { none } else { 600 + rng.below(600) }
   for part in parts_or_flaw(dump, 1 + rng.below(1500), limit, has_labels: true) {
     lines = part.split('\n').list()
     words = lines[0].words().list()
