@@ -7,7 +7,7 @@ import ./dumps { Dump }
 import ./flaws { Flaw }
 import ./lexer
 import ./plain
-import ./splitter { Seam, Sizes, Splitter }
+import ./splitter { Cut, Seam, Sizes, Splitter }
 
 pub type BlockSize = Size where it >= 1
 
@@ -55,6 +55,21 @@ pub spec fn is_source(dump: Dump, contents: [u8]) -> Bool {
   io.holds(dump.name(), contents) and dump.spans(contents)
 }
 
+// The most bytes that a buffer ever has. The numbers are written out, and not taken from the code
+// that they bound, so that a change there can't loosen the claim unnoticed.
+spec fn max_buffer_size(sizes: Sizes, block_size: BlockSize) -> Int {
+  settings = 3 << 19  // They take up to 1 MiB, and their terminators half as much again.
+  delimiter_line = 32
+  header = 1 << 20
+  label = if sizes.has_labels { 102 } else { 0 }  // That's 42 of words, and three 20-digit numbers.
+  ending = 30  // That's a 16-byte terminator, a line feed and "\nDELIMITER ;\n".
+
+  // That's a byte to scan, and the 32 that the lexer needs in view. A limit looks an ending
+  // further.
+  lookahead = 33 + if sizes.limit is none { 0 } else { ending }
+  label + settings + delimiter_line + header + block_size + lookahead + ending
+}
+
 // The dump is read and scanned in the buffer that's then sent. `spare` returns one to use again.
 pub fn read<E>(
   edit dump: Dump,
@@ -92,10 +107,9 @@ pub fn read<E>(
 
   // No buffer grows with a row, a comment or a transaction. Beyond a block and the lookahead, it
   // only has what a cut adds, which is the settings, a header and any label.
-  spec label_size = if sizes.has_labels { 102 } else { 0 }
-  spec limit = block_size + (5 << 19) + 100 + label_size + if sizes.limit is none { 0 } else { 30 }
-  claim before Dump.read_onto(_, filled, count) { filled.size + count <= limit }
-  claim before Sent.send(_, block, _) { block.buffer.size <= limit }
+  spec max_size = max_buffer_size(sizes, block_size)
+  claim before Dump.read_onto(_, filled, count) { filled.size + count <= max_size }
+  claim before Sent.send(_, block, _) { block.buffer.size <= max_size }
 
   read_size = max(min(sizes.target, sizes.limit else Size.largest()), small_read_size)
   min_piece_size = sizes.min_piece_size()
@@ -106,21 +120,12 @@ pub fn read<E>(
   var scanned: Size = buffer.size
   buffer.extend(start.bytes()[scanner.piece_start..])
   var sent = Sent {}
-  spec var opening: List<u8> = first_opening
-  spec var from: Int = scanner.piece_start
-  prove every contents: List<u8> {
-    if is_source(old dump, contents) {
-      start.bytes() == contents.first_items(splitter.byte_order_mark.size)
-        and finds_the_rest(scanner, contents, [], opening, from)
-    }
-  }
-
+  proof reading_begins(scanner, first_opening)
   loop {
     invariant dump.name() == (old dump).name() and dump.opened() == (old dump).opened()
     invariant scanner.sizes == sizes and not sent.is_all
-    invariant opening.size <= sizes.max_opening_size()
-      and (scanned < block_size or scanned == opening.size)
-    invariant buffer.size <= min(scanned, opening.size) + block_size + min_piece_size
+    invariant scanned < block_size or scanned <= sizes.max_opening_size()
+    invariant buffer.size <= min(scanned, sizes.max_opening_size()) + block_size + min_piece_size
     invariant sizes.limit is none
       or scanner.piece_start - scanner.latest_place() <= sent.unsure + scanned
     invariant scanned <= buffer.size
@@ -133,13 +138,7 @@ pub fn read<E>(
 
     invariant every contents: List<u8> {
       if is_source(old dump, contents) {
-        has_its_bytes(scanner, contents, opening, from, sent.unfinished + buffer.bytes()[..scanned])
-      }
-    }
-
-    invariant every contents: List<u8> {
-      if is_source(old dump, contents) {
-        finds_the_rest(scanner, contents, sent.parts, opening, from)
+        is_in_step(scanner, contents, sent.parts, sent.unfinished + buffer.bytes()[..scanned])
       }
     }
 
@@ -152,119 +151,77 @@ pub fn read<E>(
     spec (part, piece) = (sent.unfinished + buffer.bytes()[..scanned], buffer.bytes()[scanned..])
     prove every contents: List<u8> {
       if is_source(old dump, contents) {
-        scanner.is_given(contents, buffer.bytes()[scanned..], is_last)
-          and has_its_bytes(
-            scanner,
-            contents,
-            opening,
-            from,
-            sent.unfinished + buffer.bytes()[..scanned],
-          )
-          and finds_the_rest(scanner, contents, done, opening, from)
-          and (not splitter.is_refused(contents, sizes, scanner.part_end(contents))
-            or plain.part_texts(contents, sizes) is none)
+        scanner.is_given(contents, piece, is_last) and is_in_step(scanner, contents, done, part)
       }
-    } by {
-      part_goes_on(before, scanner, contents, done, opening, from)
     }
 
     match scanner.scan(buffer.bytes()[scanned..], is_last) {
       :more(size) => {
-        prove every contents: List<u8> {
-          if is_source(old dump, contents) {
-            finds_the_rest(scanner, contents, done, opening, from)
-          }
-        }
-
+        proof part_goes_on(before, scanner, done, part, piece, size)
         scanned += size
         if scanned < block_size { continue }
         whole = scanned.round_down(block_size)
-        var next = empty(spare)
-        next.extend(buffer.bytes()[whole..])
-        buffer.truncate(whole)
+        full = take_front(edit buffer, whole, [], spare)
         scanned -= whole
         unsure = max(scanner.unsure() - scanned, 0)
-        sent.send(Block { buffer: replace(edit buffer, next), next: :same_part, unsure }, send)
+        sent.send(Block { buffer: full, next: :same_part, unsure }, send)
       }
       :cut(cut) => {
-        prove every contents: List<u8> {
-          if is_source(old dump, contents) {
-            finds_the_rest(
-              scanner,
-              contents,
-              done + [part + piece[..cut.at] + cut.ending],
-              cut.opening,
-              scanner.part_start,
-            )
-          }
-        } by {
-          part_ends(before, scanner, contents, done, opening, from)
-          part_grows(before, contents, opening, from, part, piece, cut.at)
-        }
-
-        var next = empty(spare)
-        next.extend(cut.opening)
-        next.extend(buffer.bytes()[scanned + cut.resume_at..])
-        buffer.truncate(scanned + cut.at)
-        buffer.extend(cut.ending)
-        sent.send(Block { buffer: replace(edit buffer, next), next: :new_part }, send)
-        prove sent.parts == done + [part + piece[..cut.at] + cut.ending]
-        prove buffer.bytes() == cut.opening + piece[cut.resume_at..]
-        spec opening = cut.opening
-        spec from = scanner.part_start
-        scanned = cut.opening.size
-      }
-      :earlier_cut(cut) => {
-        spec (bytes, seam) = (part + piece[..cut.scanned], cut.seam)
-        spec end = bytes.size - cut.unsure
-        prove every contents: List<u8> {
-          if is_source(old dump, contents) {
-            finds_the_rest(
-              scanner,
-              contents,
-              done + [bytes[..end] + seam.ending],
-              seam.opening,
-              scanner.part_start,
-            )
-              and has_its_bytes(
-                scanner,
-                contents,
-                seam.opening,
-                scanner.part_start,
-                seam.opening + bytes[end + seam.gap..],
-              )
-          }
-        } by {
-          part_ends(before, scanner, contents, done, opening, from)
-          part_grows(before, contents, opening, from, part, piece, cut.scanned)
-          part_is_divided(contents, opening, from, scanner.piece_start, cut.unsure, seam.gap)
-        }
-
-        var next = empty(spare)
-        next.extend(buffer.bytes()[scanned + cut.scanned..])
-        buffer.truncate(scanned + cut.scanned)
-        spec opening = cut.seam.opening
-        spec from = scanner.part_start
-        full = replace(edit buffer, next)
-        sent.send(Block { buffer: full, next: :new_part, unsure: cut.unsure, seam: cut.seam }, send)
-        prove sent.parts == done + [bytes[..end] + seam.ending]
-        prove sent.unfinished == seam.opening + bytes[end + seam.gap..]
-        scanned = 0
+        spec (ended, begun) = (part_before(cut, part, piece), part_after(cut, part, piece))
+        proof part_is_cut(before, scanner, done, part, piece, cut)
+        sent.send(take_last_block(edit buffer, edit scanned, cut, spare), send)
+        prove sent.parts == done + [ended]
+        prove sent.unfinished + buffer.bytes()[..scanned] == begun
       }
       :finished => {
+        proof last_part_ends(before, done, part, piece)
+
         // The folder appears once the last block is written, so this has to come first.
         dump.check_unchanged()
         sent.send(Block { buffer, next: :nothing }, send)
-        prove every contents: List<u8> {
-          if is_source(old dump, contents) { plain.part_texts(contents, sizes) == sent.parts }
-        } by {
-          part_ends(before, scanner, contents, done, opening, from)
-        }
-
         return sent
       }
     }
   }
+}
+
+// Takes a part's last block from `buffer`, in which the piece that was cut begins at `scanned`.
+// Leaves `scanned` where the next piece begins.
+inline fn take_last_block<E>(
+  edit buffer: Buffer,
+  edit scanned: Size,
+  take cut: Cut,
+  spare: fn() -> Buffer fails E,
+) -> Block {
+  end = scanned + cut.scanned
+  if cut.is_earlier() {
+    // What moves may have been sent already, so the writer has to put the seam in.
+    last = take_front(edit buffer, end, [], spare)
+    scanned = 0
+    return Block { buffer: last, next: :new_part, unsure: cut.unsure, seam: take cut.seam }
+  }
+
+  // Putting the seam in the buffers saves two writes, and keeps the next part's writes aligned.
+  var last = take_front(edit buffer, end, cut.seam.opening, spare)
+  last.truncate(end - cut.unsure)
+  last.extend(cut.seam.ending)
+  scanned = cut.seam.opening.size
+  Block { buffer: last, next: :new_part }
+}
+
+// Returns the first `size` bytes of `buffer`, and leaves `replacement` where they were. Only what
+// comes after them is copied.
+inline fn take_front<E>(
+  edit buffer: Buffer,
+  size: Size,
+  replacement: [u8],
+  spare: fn() -> Buffer fails E,
+) -> Buffer {
+  var rest = empty(spare)
+  rest.extend(replacement)
+  rest.extend(buffer.bytes()[size..])
+  buffer.truncate(size)
+  replace(edit buffer, rest)
 }
 
 inline fn empty<E>(spare: fn() -> Buffer fails E) -> Buffer {

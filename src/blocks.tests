@@ -15,8 +15,8 @@ fn answer_without_blocks(dump: [u8], target: PartSize) -> Answer {
   var parts = List<List<u8>>()
   var rest = dump[scanner.piece_start..]
   while (scanner.scan(rest, true) catch flaw { return :refused(flaw) }) is :cut(cut) {
-    parts.push(concat([opening, rest[..cut.at], cut.ending]))
-    (opening, rest) = (cut.opening, rest[cut.resume_at..])
+    parts.push(concat([opening, rest[..cut.scanned - cut.unsure], cut.seam.ending]))
+    (opening, rest) = (cut.seam.opening, rest[cut.scanned..])
   }
 
   parts.push(concat([opening, rest]))

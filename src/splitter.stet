@@ -37,20 +37,18 @@ pub spec fn Sizes.max_opening_size(self) -> Int {
 pub type Progress =
   | more(Size)  // Copy this many bytes to the part. The rest begin the next piece.
   | cut(Cut)
-  | earlier_cut(EarlierCut)
   | finished  // Copy it all. That's the end of the last part.
 
-// The part ends with `piece[..at]` and then `ending`. The next part begins with `opening`, and the
-// next piece starts at `resume_at`. Only the comma between two rows is ever left out.
-pub data Cut { at: Size, resume_at: Size, ending: List<u8>, opening: List<u8> }
+// Copy `scanned` bytes, as for `more`, and then take back the last `unsure` bytes of the part,
+// which may be from earlier pieces. The seam goes between the part and those bytes.
+pub data Cut { scanned: Size, unsure: Size, seam: Seam } where seam.gap <= unsure
 
-// The part has no room for all that was scanned. Copy `scanned` bytes, as for `more`, and then take
-// back the last `unsure` bytes of the part, which may be from earlier pieces. They begin the next.
-pub data EarlierCut { scanned: Size, unsure: Size, seam: Seam } where 0 < unsure, seam.gap <= unsure
-
-// What goes between a part and the bytes that were taken back from it, of which the first `gap` are
-// left out. That's the comma between two rows.
+// The part ends with `ending`, and the next begins with `opening`. Then come the bytes that were
+// taken back, without the first `gap` of them. Only the comma between two rows is ever left out.
 pub data Seam { ending: List<u8> = [], opening: List<u8> = [], gap: Size = 0 }
+
+// Whether the part had no room for all that was scanned, so that some of it moves to the next one.
+pub fn Cut.is_earlier(self) -> Bool { @unsure > @seam.gap }
 
 // The latest place at which a part could have ended. The session has its offset and its settings.
 // Without a limit there's no going back, so a place is only marked to be cut at.
@@ -133,21 +131,23 @@ pub fn Splitter.scan(edit self, piece: [u8], is_last: Bool) -> Progress {
   require is_last or piece.size >= @sizes.min_piece_size()
   claim terminates
 
-  // A part ends only outside every string, block and transaction, once it has reached the target.
-  claim if succeeds and result is :cut(cut) {
+  // Unless it goes back, a part ends only outside every string, block and transaction, once it has
+  // reached the target.
+  claim if succeeds and result is :cut(cut) and not cut.is_earlier() {
     @lexer.is_outside()
       and @open_blocks == 0
       and @transaction is none
-      and old @piece_start + cut.at >= old @part_start + @sizes.target
+      and @piece_start - cut.unsure >= old @part_start + @sizes.target
   }
 
   // It ends between statements, where nothing is left out, or between rows, where a comma is.
-  claim if succeeds and result is :cut(cut) {
-    if @state is :between {
-      cut.resume_at == cut.at
-    } else {
-      @state is :after_comma and piece.get(cut.at) == ',' and cut.resume_at == cut.at + 1
-    }
+  claim if succeeds and result is :cut(cut) and not cut.is_earlier() {
+    0 <= cut.scanned - cut.unsure < piece.size
+      and if @state is :between {
+        cut.seam.gap == 0
+      } else {
+        @state is :after_comma and piece.get(cut.scanned - 1) == ',' and cut.seam.gap == 1
+      }
   }
 
   // A dump that stops in a statement or a transaction is refused.
@@ -166,9 +166,6 @@ pub fn Splitter.scan(edit self, piece: [u8], is_last: Bool) -> Progress {
         match result {
           :more(_) => @follows(dump) and @part_end(dump) == part_end
           :cut(cut) => part_end is some(last)
-            and cut.is_at(old @piece_start, last, @opening_after(dump, last))
-            and @is_after(dump, last)
-          :earlier_cut(cut) => part_end is some(last)
             and last.at == @piece_start - cut.unsure
             and last.may_cut(dump)
             and last.open_blocks == 0
@@ -180,9 +177,7 @@ pub fn Splitter.scan(edit self, piece: [u8], is_last: Bool) -> Progress {
     }
   }
 
-  claim if succeeds {
-    @part_number == old @part_number + Int(result is :cut(_) | :earlier_cut(_))
-  }
+  claim if succeeds { @part_number == old @part_number + Int(result is :cut(_)) }
 
   // It leaves no more than the lookahead unscanned, unless it cuts.
   claim if succeeds and result is :more(size) {
@@ -194,26 +189,18 @@ pub fn Splitter.scan(edit self, piece: [u8], is_last: Bool) -> Progress {
       and @latest_place() >= (old self).latest_place()
   }
 
-  // It only takes back what came after the latest place.
-  claim if succeeds and result is :earlier_cut(cut) {
-    @sizes.limit is not none
-      and cut.scanned <= piece.size
+  // It only goes back under a limit, and only takes back what came after the latest place.
+  claim if succeeds and result is :cut(cut) and cut.is_earlier() {
+    @sizes.limit is not none and @piece_start - cut.unsure >= (old self).latest_place()
+  }
+
+  claim if succeeds and result is :cut(cut) {
+    cut.scanned <= piece.size
       and @piece_start == old @piece_start + cut.scanned
-      and @piece_start - cut.unsure >= (old self).latest_place()
       and @part_start == @piece_start - cut.unsure + cut.seam.gap
+      and @latest_place() == @part_start
       and cut.seam.ending.size <= max_ending_size
       and cut.seam.opening.size <= @sizes.max_opening_size()
-  }
-
-  claim if succeeds and result is :cut(cut) {
-    cut.at < piece.size
-      and @part_start == old @piece_start + cut.resume_at
-      and @piece_start == @part_start
-      and @latest_place() == @part_start
-  }
-
-  claim if succeeds and result is :cut(cut) {
-    cut.ending.size <= max_ending_size and cut.opening.size <= @sizes.max_opening_size()
   }
 
   var at: Size = 0
@@ -248,7 +235,7 @@ pub fn Splitter.scan(edit self, piece: [u8], is_last: Bool) -> Progress {
     if @full_at() is some(full_at)
         and @end_with_ending(piece, at) > full_at
         and not @fits_later(piece, at, is_last, full_at) {
-      return :earlier_cut(@cut_earlier(piece, at))
+      return :cut(@cut_earlier(piece, at))
     }
 
     prove every dump: List<u8> {
@@ -665,12 +652,14 @@ fn Splitter.cut(edit self, piece: [u8], at: Size) -> Cut {
     at < piece.size,
     @lexer.is_outside()
   claim @state == if old @state is :after_row { State.after_comma } else { :between }
-  claim result.at == at and result.resume_at == at + if old @state is :after_row { 1 } else { 0 }
-  claim @piece_start == old @piece_start + result.resume_at
+  claim result.unsure == result.seam.gap == if old @state is :after_row { 1 } else { 0 }
+  claim result.scanned == at + result.seam.gap
+  claim @piece_start == old @piece_start + result.scanned
     and @part_start == @piece_start
     and @latest_place() == @part_start
     and @part_number == old @part_number + 1
-  claim result.ending.size <= max_ending_size and result.opening.size <= @sizes.max_opening_size()
+  claim result.seam.ending.size <= max_ending_size
+    and result.seam.opening.size <= @sizes.max_opening_size()
 
   // The next part begins with every setting in force, in order, the terminator, and any header.
   spec end = (old self).reading_at(old @piece_start + at)
@@ -679,20 +668,20 @@ fn Splitter.cut(edit self, piece: [u8], at: Size) -> Cut {
         and (old self).is_at_place(dump, piece, at)
         and (old self).has_true_lines(dump)
         and end.at > 0 {
-      result.is_at(old @piece_start, end, @opening_after(dump, end)) and @is_after(dump, end)
+      result.seam.is_at(end, @opening_after(dump, end)) and @is_after(dump, end)
     }
   }
 
   @mark_here(piece, at)
-  Seam { ending, opening, gap } = take @begin_part()
+  seam = @begin_part()
   if @state is :after_row { @state = :after_comma }
-  @move_on(piece, at + gap)
+  @move_on(piece, at + seam.gap)
   prove every dump: List<u8> {
     if (old self).is_at(dump, piece, at, false)
         and (old self).is_at_place(dump, piece, at)
         and (old self).has_true_lines(dump)
         and end.at > 0 {
-      ending == end.ending() and opening == @opening_after(dump, end) and @is_after(dump, end)
+      seam.is_at(end, @opening_after(dump, end)) and @is_after(dump, end)
     }
   } by {
     marking_is_sound(old self, end, dump)
@@ -702,15 +691,16 @@ fn Splitter.cut(edit self, piece: [u8], at: Size) -> Cut {
     search_begins(@search(), end.resumed(dump), dump, @sizes, @opening_size)
   }
 
-  Cut { at, resume_at: at + gap, ending, opening }
+  Cut { scanned: at + seam.gap, unsure: seam.gap, seam }
 }
 
 // Ends the part at the mark, since it doesn't fit at the next place, `piece[at]`, or any later one.
-fn Splitter.cut_earlier(edit self, piece: [u8], at: Size) -> EarlierCut {
+fn Splitter.cut_earlier(edit self, piece: [u8], at: Size) -> Cut {
   proved require @state is :between | :after_row, @sizes.limit is not none
   claim fails == (old @session.marked_at <= old @part_start)
   claim if succeeds {
     result.scanned == at
+      and result.is_earlier()
       and @piece_start == old @piece_start + at
       and @piece_start - result.unsure == old @session.marked_at
       and @part_start == old @session.marked_at + result.seam.gap
@@ -739,7 +729,8 @@ fn Splitter.cut_earlier(edit self, piece: [u8], at: Size) -> EarlierCut {
 
   @move_on(piece, at)
   unsure = @unsure()
-  cut = EarlierCut { scanned: at, unsure, seam: @begin_part() }
+  cut = Cut { scanned: at, unsure, seam: @begin_part() }
+  if not cut.is_earlier() { panic("there's a row or a statement between two places") }
   prove every dump: List<u8> {
     if (old self).is_at(dump, piece, at, false)
         and (old self).is_at_place(dump, piece, at)

@@ -23,12 +23,6 @@ fn split_bytes(dump: [u8], sizes: Sizes, extra: Size = 0) -> Outcome {
         at += size
       }
       :cut(cut) => {
-        outcome.parts.push(concat([part, piece[..cut.at], cut.ending]))
-        outcome.cuts.push(at + cut.at)
-        part = cut.opening
-        at += cut.resume_at
-      }
-      :earlier_cut(cut) => {
         part.extend(piece[..cut.scanned])
         at += cut.scanned
         moved = part.split_off(part.size - cut.unsure)

@@ -158,14 +158,6 @@ spec fn Splitter.is_next(self, dump: [u8], piece: [u8], is_last: Bool) -> Bool {
     and (not is_last or @piece_start + piece.size == dump.size)
 }
 
-// Whether this cut, in the piece that begins at `start`, is the plain splitter's at `end`.
-pub spec fn Cut.is_at(self, start: Int, end: Reading, opening: [u8]) -> Bool {
-  start + @at == end.at
-    and start + @resume_at == end.resume_at()
-    and @ending == end.ending()
-    and @opening == opening
-}
-
 // Whether this is what the plain splitter adds and leaves out, if it cuts at `end`.
 pub spec fn Seam.is_at(self, end: Reading, opening: [u8]) -> Bool {
   end.at + @gap == end.resume_at() and @ending == end.ending() and @opening == opening
