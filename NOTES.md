@@ -21,21 +21,14 @@
 9. The parts of a private file are never readable by anyone but me.
 
 ## Other rules
-- The script language is the one that README.md defines. Where a dump says something that couldn't be
-  carried safely into a later part, the whole dump is refused.
-- A session holds only SET, USE and the terminator. Temporary tables, locks and variables aren't carried
-  into later parts.
-- If a part can't fit and the dump is only damaged after its first place, the part is what's reported.
-- Parts are named part-000001.sql and so on. From the millionth, each further digit brings an x, as
-  in part-x1000000.sql, so that the names still sort in order.
-- A part's label, and the settings and the header that it repeats, don't count toward the target.
+- From the millionth part, each further digit of its number brings an x, as in part-x1000000.sql, so that
+  the names still sort in order.
 - A part can fit at a later place though it didn't at an earlier one, since the dump's end adds
   nothing and a cut under `;` adds no `DELIMITER ;`. It then goes on to the later one.
-- An insert of any size is broken if the target falls inside it, unless it's in a transaction.
 - In `INSERT IGNORE VALUES (1),(2)`, which has no INTO, IGNORE is the table's name.
 - Comments before a statement stay in the earlier part. So those at the dump's start can be a part
-  of their own, under a small target or limit. An empty dump has one empty part.
-- Settings are repeated in the order in which they were last set. ROLLBACK doesn't undo one.
+  of their own, under a small target or limit. An empty dump has one part, empty but for any label.
+- ROLLBACK doesn't undo a setting.
 - If the terminator isn't `;` where a part is cut, the part ends with `DELIMITER ;`, so the parts can
   also be loaded in one session.
 - A statement that starts with `BEGIN;` opens a transaction under any terminator. Only the terminator
@@ -44,25 +37,21 @@
 - A setting or savepoint behind a `;` that isn't the terminator is refused at its first word, and a
   transaction at the token after its BEGIN or START, all for the same reason. If that `;` follows a
   setting or an insert's rows, it's refused first, as anything else there would be.
-- A COMMIT or ROLLBACK with no open transaction is refused, since one may have begun unseen. That
-  includes ROLLBACK TO and COMMIT AND CHAIN.
 - An unquoted begin or case before `=` is refused at the `=`.
 - A number with a signed exponent, such as 1e-5, isn't one value, so a SET of it is refused.
 - END LOOP and BEGIN WORK always mean that. So a loop whose condition ends with a CASE's END is
   refused, as is a block that starts with a label named work.
-- Only a line feed ends a line, so a `--` comment goes on past a lone carriage return.
-- A dump that ends inside anything is refused. One that was cut short between statements, outside a
-  transaction, can't be told from a whole one.
-- The dump is bytes in UTF-8, Latin-1 or the like, where a byte below 128 is always ASCII. A UTF-8
-  byte order mark at its start goes at the very start of the first part, and counts toward the target.
+- A `--` comment goes on past a lone carriage return.
+- A UTF-8 byte order mark at the dump's start goes at the very start of the first part, and counts toward
+  the target.
 - A file is checked for changes when its reading ends. If it has changed and also seems damaged or has
   a part that can't fit, the change is what's reported.
-- A file on standard input is used up as soon as it's opened, even if the folder then can't be made. So
-  a second command that shares the same redirection finds it empty.
 - A dump is private or not by its mode when it's opened, whatever its owner, its ACL or its folder's mode.
 - With a private dump, an empty folder keeps its mode whatever the umask, though its owner always gets every
   right. With any other dump, the umask is taken off it.
 - The parts are checked once, when all are written and synced. A link or anything else that isn't a
   regular file doesn't count as a part. Other files that were put among them aren't looked for.
+- If the very last sync fails, which comes after the folder has appeared, the exit code is 3 though the
+  folder is whole.
 - A run that's killed, or can open no more files, leaves a hidden .partial-tree-of-FOLDER beside the
   folder, which the next run for that folder removes.
