@@ -33,9 +33,6 @@ proof fn reading_begins(scanner: Splitter, opening: [u8]) {
         and opening == plain.first_opening(contents, scanner.sizes) {
       is_in_step(scanner, contents, [], opening)
     }
-  } by {
-    prove finds_the_rest(scanner, contents, [], opening, scanner.piece_start)
-    step_is_kept(scanner, contents, [], opening, opening)
   }
 }
 
@@ -56,12 +53,6 @@ proof fn part_goes_on(
         and after.part_end(contents) == before.part_end(contents) {
       is_in_step(after, contents, done, part + piece[..size])
     }
-  } by {
-    unfold is_in_step(before, contents, done, part)
-    (opening, from) = (opening_of(before, contents, part), share_start(before, contents))
-    rest_is_unchanged(before, after, contents, done, opening, from)
-    part_grows(before, contents, opening, from, part, piece, size)
-    step_is_kept(after, contents, done, opening, part + piece[..size])
   }
 }
 
@@ -98,12 +89,10 @@ proof fn part_is_cut(
       is_in_step(after, contents, ended, begun)
     }
   } by {
-    unfold is_in_step(before, contents, done, part)
     (opening, from) = (opening_of(before, contents, part), share_start(before, contents))
     part_ends(before, after, contents, done, opening, from)
     part_grows(before, contents, opening, from, part, piece, cut.scanned)
     part_is_divided(contents, opening, from, after.piece_start, cut.unsure, cut.seam.gap)
-    step_is_kept(after, contents, ended, cut.seam.opening, begun)
   }
 }
 
@@ -117,27 +106,7 @@ proof fn last_part_ends(scanner: Splitter, done: [List<u8>], part: [u8], piece: 
     }
   } by {
     unfold is_in_step(scanner, contents, done, part)
-    (opening, from) = (opening_of(scanner, contents, part), share_start(scanner, contents))
-    part_ends(scanner, scanner, contents, done, opening, from)
-    part_grows(scanner, contents, opening, from, part, piece, piece.size)
   }
-}
-
-proof fn step_is_kept(
-  scanner: Splitter,
-  contents: [u8],
-  done: [List<u8>],
-  opening: [u8],
-  part: [u8],
-) {
-  spec from = share_start(scanner, contents)
-
-  require has_its_bytes(scanner, contents, opening, from, part)
-  require finds_the_rest(scanner, contents, done, opening, from)
-
-  claim is_in_step(scanner, contents, done, part)
-
-  prove opening_of(scanner, contents, part) == opening
 }
 
 // Whether the parts that have been sent, and those that the scanner will find, are all of them.
@@ -156,20 +125,6 @@ spec fn finds_the_rest(
   all = plain.part_texts(contents, scanner.sizes)
   plain.could_end(end, contents, from)
     and if rest is some(parts) { all == done + parts.map(part => part.text()) } else { all is none }
-}
-
-proof fn rest_is_unchanged(
-  before: Splitter,
-  after: Splitter,
-  contents: [u8],
-  done: [List<u8>],
-  opening: [u8],
-  from: Int,
-) {
-  require finds_the_rest(before, contents, done, opening, from), after.sizes == before.sizes
-  require after.part_number == before.part_number
-  require after.part_end(contents) == before.part_end(contents)
-  claim finds_the_rest(after, contents, done, opening, from)
 }
 
 proof fn part_ends(
