@@ -138,7 +138,7 @@ pub fn read<E>(
 
     invariant every contents: List<u8> {
       if is_source(old dump, contents) {
-        is_in_step(scanner, contents, sent.parts, sent.unfinished + buffer.bytes()[..scanned])
+        matches_plain(scanner, contents, sent.parts, sent.unfinished + buffer.bytes()[..scanned])
       }
     }
 
@@ -151,7 +151,7 @@ pub fn read<E>(
     spec (part, piece) = (sent.unfinished + buffer.bytes()[..scanned], buffer.bytes()[scanned..])
     prove every contents: List<u8> {
       if is_source(old dump, contents) {
-        scanner.is_given(contents, piece, is_last) and is_in_step(scanner, contents, done, part)
+        scanner.is_given(contents, piece, is_last) and matches_plain(scanner, contents, done, part)
       }
     }
 

@@ -2,7 +2,7 @@
 part of blocks
 
 // Whether `done` and then `part` are what the plain splitter makes of all that has been scanned.
-spec fn is_in_step(scanner: Splitter, contents: [u8], done: [List<u8>], part: [u8]) -> Bool {
+spec fn matches_plain(scanner: Splitter, contents: [u8], done: [List<u8>], part: [u8]) -> Bool {
   opaque
 
   claim if result and splitter.is_refused(contents, scanner.sizes, scanner.part_end(contents)) {
@@ -31,7 +31,7 @@ proof fn reading_begins(scanner: Splitter, opening: [u8]) {
     if scanner.part_end(contents) == plain.first_end(contents, scanner.sizes)
         and scanner.piece_start == plain.text_start(contents)
         and opening == plain.first_opening(contents, scanner.sizes) {
-      is_in_step(scanner, contents, [], opening)
+      matches_plain(scanner, contents, [], opening)
     }
   }
 }
@@ -48,10 +48,10 @@ proof fn part_goes_on(
   require after.part_start == before.part_start
   require 0 <= size <= piece.size, after.piece_start == before.piece_start + size
   claim every contents: List<u8> {
-    if is_in_step(before, contents, done, part)
+    if matches_plain(before, contents, done, part)
         and lexer.is_piece(contents, before.piece_start, piece)
         and after.part_end(contents) == before.part_end(contents) {
-      is_in_step(after, contents, done, part + piece[..size])
+      matches_plain(after, contents, done, part + piece[..size])
     }
   }
 }
@@ -80,13 +80,13 @@ proof fn part_is_cut(
 
   spec (ended, begun) = (done + [part_before(cut, part, piece)], part_after(cut, part, piece))
   claim every contents: List<u8> {
-    if is_in_step(before, contents, done, part)
+    if matches_plain(before, contents, done, part)
         and lexer.is_piece(contents, before.piece_start, piece)
         and before.part_end(contents) is some(end)
         and end.at == after.piece_start - cut.unsure
         and cut.seam.is_at(end, after.opening_after(contents, end))
         and after.is_after(contents, end) {
-      is_in_step(after, contents, ended, begun)
+      matches_plain(after, contents, ended, begun)
     }
   } by {
     (opening, from) = (opening_of(before, contents, part), share_start(before, contents))
@@ -98,14 +98,14 @@ proof fn part_is_cut(
 
 proof fn last_part_ends(scanner: Splitter, done: [List<u8>], part: [u8], piece: [u8]) {
   claim every contents: List<u8> {
-    if is_in_step(scanner, contents, done, part)
+    if matches_plain(scanner, contents, done, part)
         and scanner.is_given(contents, piece, true)
         and scanner.part_end(contents) is some(end)
         and end.at == contents.size {
       plain.part_texts(contents, scanner.sizes) == done + [part + piece]
     }
   } by {
-    unfold is_in_step(scanner, contents, done, part)
+    unfold matches_plain(scanner, contents, done, part)
   }
 }
 
